@@ -1,0 +1,50 @@
+// Each particle's class, from its heading and from what turns it around on either side.
+import ./barrier { Barrier, TrialEnergy, barrier }
+import ./particle { Heading, Momentum, Particle, one }
+
+pub table Fate | label: Str {
+  orbiting     | "Orbiting"
+  escaping     | "Escaping"
+  falling      | "Falling in"
+}
+
+// A particle has an outer turning point when its energy is under 1.
+table decide(heading: Heading, inner: Barrier, turns_outside: Bool) -> Fate {
+  _        | :wall or :crest | true  => :orbiting
+  _        | :wall           | false => :escaping
+  _        | :open           | true  => :falling
+  :inward  | :crest          | false => :orbiting
+  :inward  | :open           | false => :falling
+  :outward | _               | false => :escaping
+}
+
+pub fn fate_at(energy: TrialEnergy, momentum: Momentum, heading: Heading) -> Fate {
+  decide(heading, barrier(energy, momentum), energy < one)
+}
+
+pub fn fate(particle: Particle) -> Fate {
+  fate_at(particle.energy, particle.momentum, particle.launch.heading)
+}
+
+// A particle is borderline if its energy is this near to one that would change its class: 0.0005.
+pub const margin = 50
+
+// Whether the barrier's peak is within the margin, and decides the particle's class.
+pub fn is_near_peak(particle: Particle) -> Bool {
+  (lower, higher) = (particle.energy - margin, particle.energy + margin)
+  leaves_anyway = particle.launch.heading == :outward and lower >= one
+  not leaves_anyway
+    and barrier(lower, particle.momentum) != :open
+    and barrier(higher, particle.momentum) != :wall
+}
+
+// Whether the escape energy is within the margin, and decides the particle's class.
+pub fn is_near_escape(particle: Particle) -> Bool {
+  (lower, higher) = (particle.energy - margin, particle.energy + margin)
+  if not (lower < one <= higher) { return false }
+  particle.launch.heading == :outward or barrier(lower, particle.momentum) != :open
+}
+
+pub fn is_borderline(particle: Particle) -> Bool {
+  is_near_peak(particle) or is_near_escape(particle)
+}

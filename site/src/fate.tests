@@ -1,0 +1,54 @@
+import ./particle { Launch }
+import ./samples { launched, spread }
+import ./stepper
+
+// At r = 12 with L = 4, the potential is 25/27, whose root is 0.962250….
+expect Particle.launched(96_225, 400_000, Launch { radius: 12, heading: :inward }) is none
+expect fate(launched(96_226, 400_000)) == :orbiting
+
+test "the class is what happens when the motion is stepped through" {
+  launch = Launch { radius: each(6, 12, 40), heading: each(:inward, :outward) }
+  for particle in spread(launch) {
+    expected: Fate = match stepper.fly(particle).ending {
+      :fell => :falling
+      :left => :escaping
+      :stayed => :orbiting
+    }
+
+    expect (particle, fate(particle)) == (particle, expected)
+  }
+}
+
+test "all three classes meet at E = 1 and L = 4" {
+  expect fate(launched(99_999, 400_000)) == :orbiting
+  expect fate(launched(100_000, 400_001)) == :escaping
+  expect fate(launched(100_001, 400_000)) == :falling
+  expect fate(launched(100_000, 399_999)) == :falling
+}
+
+test "a particle that's exactly at the peak winds onto it, unless it's already leaving" {
+  expect barrier(100_000, 400_000) == :crest
+  expect fate(launched(100_000, 400_000)) == :orbiting
+  expect fate(launched(100_000, 400_000, heading: :outward)) == :escaping
+  expect is_borderline(launched(100_000, 400_000, heading: each(:inward, :outward)))
+}
+
+test "the margin reaches 0.0005 each way from the escape energy" {
+  marked = [99_949, 99_950, 100_049, 100_050].map(e => is_borderline(launched(e, 450_000)))
+  expect marked == [false, true, true, false]
+}
+
+test "the margin reaches 0.0005 each way from the peak" {
+  // With L = 3.8 the peak is at E = 0.976037….
+  marked = [97_553, 97_554, 97_653, 97_654].map(e => is_borderline(launched(e, 380_000)))
+  expect marked == [false, true, true, false]
+}
+
+test "a threshold that makes no difference isn't a border" {
+  expect not is_borderline(launched(100_000, 300_000))
+  expect is_borderline(launched(100_000, 300_000, heading: :outward))
+
+  // With L = 5 the peak is at E = 1.141591….
+  expect is_borderline(launched(114_159, 500_000))
+  expect not is_borderline(launched(114_159, 500_000, heading: :outward))
+}
