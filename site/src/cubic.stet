@@ -1,0 +1,67 @@
+// Lemmas about the cubic a·x³ − 3b·x + c, which tie its discriminant to where it's negative.
+// Each x is a fraction n / d, and the cubic is multiplied through by d³.
+
+pub spec fn cubic(a: Int, b: Int, c: Int, n: Int, d: Int) -> Int {
+  a * n * n * n - 3 * b * n * d * d + c * d * d * d
+}
+
+// With b ≤ 0, the cubic only rises.
+pub proof fn rises(a: Int, b: Int, c: Int, start: Int, n: Int, d: Int) {
+  require a >= 0, b <= 0, d > 0, start <= n
+  claim cubic(a, b, c, start, d) <= cubic(a, b, c, n, d)
+
+  prove start * start * start <= n * n * n
+}
+
+// Left of zero the cubic bends downward, so it's not negative between two points where it isn't.
+pub proof fn arches(a: Int, b: Int, c: Int, low: Int, n: Int, high: Int, d: Int) {
+  require a >= 0, low <= n <= high <= 0
+  require cubic(a, b, c, low, d) >= 0, cubic(a, b, c, high, d) >= 0
+  claim cubic(a, b, c, n, d) >= 0
+
+  spec bulge = a * (high - low) * (n - low) * (high - n) * -(low + n + high)
+  mul_nonnegative(a, high - low)
+  mul_nonnegative(a * (high - low), n - low)
+  mul_nonnegative(a * (high - low) * (n - low), high - n)
+  mul_nonnegative(a * (high - low) * (n - low) * (high - n), -(low + n + high))
+  prove (high - low) * cubic(a, b, c, n, d)
+    == (high - n) * cubic(a, b, c, low, d) + (n - low) * cubic(a, b, c, high, d) + bulge
+}
+
+// Right of zero, the dip stays at or above zero if the discriminant allows.
+pub proof fn dip_is_shallow(a: Int, b: Int, c: Int, n: Int, d: Int) {
+  require a >= 0, b >= 0, c >= 0, n >= 0, d > 0, a * c * c >= 4 * b * b * b
+  claim cubic(a, b, c, n, d) >= 0
+
+  spec y = a * n * n * n
+  spec z = c * d * d * d
+  spec w = 3 * b * n * d * d
+  mul_monotonic(4 * b * b * b, a * c * c, n * n * n * d * d * d * d * d * d)
+  prove 27 * y * z * z >= 4 * w * w * w
+  sum_beats_product(y, z, w)
+}
+
+// The arithmetic mean of y, z/2 and z/2 is at least their geometric mean.
+proof fn sum_beats_product(y: Int, z: Int, w: Int) {
+  require y >= 0, z >= 0, 27 * y * z * z >= 4 * w * w * w
+  claim y + z >= w
+
+  spec square = (2 * y - z) * (2 * y - z)
+  mul_nonnegative(square, y + 4 * z)
+  prove 4 * (y + z) * (y + z) * (y + z) - 27 * y * z * z == square * (y + 4 * z)
+  cubes_keep_order(y + z, w)
+}
+
+proof fn cubes_keep_order(larger: Int, smaller: Int) {
+  require larger * larger * larger >= smaller * smaller * smaller
+  claim larger >= smaller
+}
+
+// Otherwise the cubic is negative at x = c / 2b, or if that isn't positive, at x = b / a.
+pub proof fn dip_is_deep(a: Int, b: Int, c: Int) {
+  require 0 < b < a, c <= 0 or a * c * c < 4 * b * b * b
+  claim if c <= 0 { cubic(a, b, c, b, a) < 0 } else { cubic(a, b, c, c, 2 * b) < 0 and c < 4 * b }
+
+  prove cubic(a, b, c, b, a) == a * b * b * (b - 3 * a) + c * a * a * a
+  prove cubic(a, b, c, c, 2 * b) == c * (a * c * c - 4 * b * b * b)
+}

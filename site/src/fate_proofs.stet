@@ -1,0 +1,158 @@
+// Proofs that each class means what it says about the effective potential. None of this runs.
+import ./barrier { TrialEnergy, barrier }
+import ./cubic { arches, cubic, dip_is_deep, dip_is_shallow, rises }
+import ./fate { fate, is_borderline, margin }
+import ./particle { Momentum, Particle, can_be_at, one }
+
+// The fraction top / bottom.
+spec data Place { top: Int, bottom: Int }
+
+spec fn reaches(particle: Particle, place: Place) -> Bool {
+  can_be_at(particle.energy, particle.momentum, place.top, place.bottom)
+}
+
+spec fn a_of(particle: Particle) -> Int { particle.momentum * particle.momentum }
+spec fn b_of(particle: Particle) -> Int { a_of(particle) - 12 * one * one }
+
+spec fn c_of(particle: Particle) -> Int {
+  108 * particle.energy * particle.energy - 72 * one * one - 2 * a_of(particle)
+}
+
+// The cubic has the sign of E² less the potential, however its fraction is scaled.
+proof fn cubic_is_the_gap(particle: Particle, top: Int, bottom: Int, scale: Int) {
+  require scale > 0
+
+  spec value =
+    cubic(a_of(particle), b_of(particle), c_of(particle), (6 * bottom - top) * scale, top * scale)
+  claim (value >= 0) == can_be_at(particle.energy, particle.momentum, top, bottom)
+
+  spec gap = particle.energy * particle.energy * top * top * top
+    - (top - 2 * bottom) * (one * one * top * top + a_of(particle) * bottom * bottom)
+  prove value == 108 * scale * scale * scale * gap
+  signs_agree(value, scale, gap)
+}
+
+proof fn signs_agree(value: Int, scale: Int, gap: Int) {
+  require scale > 0, value == 108 * scale * scale * scale * gap
+  claim (value >= 0) == (gap >= 0)
+}
+
+// Nothing stops a falling particle: it can be at every radius inside its start.
+pub proof fn falling_is_never_blocked(particle: Particle, top: Int, bottom: Int) {
+  require fate(particle) == :falling, 0 < top <= particle.launch.radius * bottom
+  claim can_be_at(particle.energy, particle.momentum, top, bottom)
+
+  spec (a, b, c) = (a_of(particle), b_of(particle), c_of(particle))
+  spec radius: Int = particle.launch.radius
+  spec (start, n, d) = ((6 - radius) * top, (6 * bottom - top) * radius, top * radius)
+  cubic_is_the_gap(particle, radius, 1, top)
+  cubic_is_the_gap(particle, top, bottom, radius)
+  prove barrier(particle.energy, particle.momentum) == :open
+  if b <= 0 {
+    rises(a, b, c, start, n, d)
+  } else if n <= 0 {
+    arches(a, b, c, start, n, 0, d)
+  } else {
+    dip_is_shallow(a, b, c, n, d)
+  }
+}
+
+// Nothing stops an escaping particle: it can be at every radius outside its start.
+pub proof fn escaping_is_never_blocked(particle: Particle, top: Int, bottom: Int) {
+  require fate(particle) == :escaping, bottom > 0, top >= particle.launch.radius * bottom
+  claim can_be_at(particle.energy, particle.momentum, top, bottom)
+
+  spec radius: Int = particle.launch.radius
+  spec (start, n, d) = ((6 - radius) * top, (6 * bottom - top) * radius, top * radius)
+  cubic_is_the_gap(particle, radius, 1, top)
+  cubic_is_the_gap(particle, top, bottom, radius)
+  cubic_is_the_gap(particle, 1, 0, d)
+  arches(a_of(particle), b_of(particle), c_of(particle), -d, n, start, d)
+}
+
+// A radius under the barrier's peak.
+spec fn inside_barrier(particle: Particle) -> Place {
+  (a, b, c) = (a_of(particle), b_of(particle), c_of(particle))
+  if c <= 0 {
+    Place { top: 6 * a, bottom: a + b }
+  } else {
+    Place { top: 12 * b, bottom: c + 2 * b }
+  }
+}
+
+// Whether there's a radius between the horizon and the start where the particle can't be.
+spec fn is_blocked_inside(particle: Particle) -> Bool {
+  place = inside_barrier(particle)
+  0 < 2 * place.bottom < place.top < particle.launch.radius * place.bottom
+    and not reaches(particle, place)
+}
+
+spec fn is_blocked_outside(particle: Particle) -> Bool {
+  not reaches(particle, Place { top: 1_000_000, bottom: 1 })
+}
+
+spec fn is_on_crest(particle: Particle) -> Bool {
+  barrier(particle.energy, particle.momentum) == :crest
+}
+
+proof fn walls_block(particle: Particle) {
+  require barrier(particle.energy, particle.momentum) == :wall
+  claim is_blocked_inside(particle)
+
+  spec (a, b, c) = (a_of(particle), b_of(particle), c_of(particle))
+  spec place = inside_barrier(particle)
+  dip_is_deep(a, b, c)
+  cubic_is_the_gap(particle, place.top, place.bottom, 1)
+  if c <= 0 {
+    prove cubic(a, b, c, 6 * b, 6 * a) == 216 * cubic(a, b, c, b, a)
+  } else {
+    prove cubic(a, b, c, 6 * c, 12 * b) == 216 * cubic(a, b, c, c, 2 * b)
+  }
+}
+
+// An orbiting particle is hemmed in on both sides, and one that ends up going against its heading
+// has something in its way. The exception is an exact tie with the peak, which is borderline.
+pub proof fn turns_are_real(particle: Particle) {
+  spec (class, heading) = (fate(particle), particle.launch.heading)
+  claim if class == :orbiting {
+    (is_blocked_inside(particle) and is_blocked_outside(particle))
+      or (is_on_crest(particle) and is_borderline(particle))
+  }
+
+  claim if class == :escaping and heading == :inward { is_blocked_inside(particle) }
+  claim if class == :falling and heading == :outward { is_blocked_outside(particle) }
+
+  if barrier(particle.energy, particle.momentum) == :wall { walls_block(particle) }
+  more_energy_clears_more(particle.energy - margin, particle.energy, particle.momentum)
+  more_energy_clears_more(particle.energy, particle.energy + margin, particle.momentum)
+}
+
+proof fn more_energy_clears_more(lower: TrialEnergy, higher: TrialEnergy, momentum: Momentum) {
+  require lower <= higher
+  claim Int(barrier(lower, momentum)) <= Int(barrier(higher, momentum))
+
+  spec a = momentum * momentum
+  spec low = 108 * lower * lower - 72 * one * one - 2 * a
+  spec high = 108 * higher * higher - 72 * one * one - 2 * a
+  prove low <= high
+  if low > 0 and a > 0 { squares_grow(a, low, high) }
+}
+
+proof fn squares_grow(a: Int, low: Int, high: Int) {
+  require a > 0, 0 < low <= high
+  claim low == high or a * low * low < a * high * high
+}
+
+// No border goes unmarked: if a particle isn't borderline, then every one like it whose energy is
+// within the margin has the same class.
+pub proof fn borders_are_marked(particle: Particle, other: Particle) {
+  require other.momentum == particle.momentum, other.launch == particle.launch
+  require -margin <= other.energy - particle.energy <= margin
+  claim is_borderline(particle) or fate(other) == fate(particle)
+
+  spec (lower, higher) = (particle.energy - margin, particle.energy + margin)
+  more_energy_clears_more(lower, particle.energy, particle.momentum)
+  more_energy_clears_more(lower, other.energy, particle.momentum)
+  more_energy_clears_more(particle.energy, higher, particle.momentum)
+  more_energy_clears_more(other.energy, higher, particle.momentum)
+}
