@@ -1,0 +1,87 @@
+// The effective potential in floats, and the turning points that it sets.
+//
+// Much of this uses the depth u = 1/r, in which E² less the potential is a cubic. Whether a turning
+// point exists is always settled exactly elsewhere, so rounding can only move one a little.
+import math { tau }
+import ./barrier { barrier }
+import ./fate { fate }
+import ./particle { Particle, one, real }
+
+pub const horizon = 2.0
+
+// The least energy with which a particle can be at this radius.
+pub fn level(momentum: F64, radius: F64) -> F64 {
+  ((1.0 - horizon / radius) * (1.0 + (momentum / radius).powi(2))).sqrt()
+}
+
+// The radius of the barrier's peak, where the unstable circular orbit is.
+pub fn peak_radius(momentum: F64) -> F64? {
+  if momentum * momentum < 12.0 { return none }
+  6.0 / (1.0 + (1.0 - 12.0 / (momentum * momentum)).sqrt())
+}
+
+// The depths at which E² equals the potential: the outer turning point, which isn't positive if the
+// particle has the energy to leave, the inner one, and the far side of the barrier.
+pub data Roots { outer: F64, inner: F64, beyond: F64 }
+
+// This is none for a particle that clears the barrier, whose cubic has only one real root.
+pub fn roots(particle: Particle) -> Roots? {
+  if barrier(particle.energy, particle.momentum) == :open { return none }
+
+  (e, a) = (real(particle.energy), real(particle.momentum).powi(2))
+  (b, c) = (a - 12.0, 108.0 * e * e - 72.0 - 2.0 * a)
+  dip = (b / a).sqrt()
+  angle = (-c / (2.0 * b * dip)).clamp(-1.0, 1.0).acos()
+  [beyond, inner, outer] = [0.0, 1.0, 2.0].map(
+    n => (1.0 + 2.0 * dip * ((angle - n * tau) / 3.0).cos()) / 6.0
+  ) else panic("a cubic has three roots")
+
+  // A particle that starts at a turning point mustn't be rounded to the wrong side of it.
+  start = start_depth(particle)
+  Roots { outer: min(outer, start), inner: max(inner, start), beyond: max(beyond, inner) }
+}
+
+// The one real root of a particle that clears the barrier.
+pub fn lone_root(particle: Particle) -> F64 {
+  (e, l) = (real(particle.energy), real(particle.momentum))
+  var forbidden = -1.0, allowed = start_depth(particle)
+  for _ in 0..64 {
+    u = (forbidden + allowed) / 2.0
+    if e * e >= (1.0 - 2.0 * u) * (1.0 + l * l * u * u) { allowed = u } else { forbidden = u }
+  }
+
+  allowed
+}
+
+pub fn start_depth(particle: Particle) -> F64 { 1.0 / F64(particle.launch.radius) }
+
+// The radius at which the particle stops coming in, if it ever does. One that's launched outward
+// and escapes never comes in.
+pub fn closest_approach(particle: Particle) -> F64? {
+  if fate(particle) == :escaping and particle.launch.heading == :outward { return none }
+  1.0 / (try roots(particle)).inner
+}
+
+// The radius at which the particle stops going out, if it ever does.
+pub fn farthest_reach(particle: Particle) -> F64? {
+  if particle.energy >= one { return none }
+  if roots(particle) is some(found) { return 1.0 / found.outer }
+  if particle.launch.heading == :inward { return none }
+  1.0 / lone_root(particle)
+}
+
+// How many times the particle goes round the hole in a lap, which is from one closest approach to
+// the next. Newton's answer is always 1.
+pub fn rotation_per_lap(particle: Particle) -> F64? {
+  if particle.energy >= one or barrier(particle.energy, particle.momentum) != :wall { return none }
+
+  // The angle is a complete elliptic integral, which Gauss's mean gives to full precision.
+  Roots { outer, inner, beyond } = try roots(particle)
+  1.0 / gauss_mean((2.0 * (beyond - outer)).sqrt(), (2.0 * (beyond - inner)).sqrt())
+}
+
+fn gauss_mean(first: F64, second: F64) -> F64 {
+  var a = first, b = second
+  for _ in 0..8 { (a, b) = ((a + b) / 2.0, (a * b).sqrt()) }
+  a
+}
