@@ -1,4 +1,6 @@
-// Particles for other files' tests.
+// Particles and orbits for other files' tests.
+import ./grid { home }
+import ./orbit { Orbit, survey }
 import ./particle { Energy, Heading, Launch, Momentum, Particle, Radius }
 
 pub fn launched(
@@ -23,4 +25,10 @@ pub fn spread(launch: Launch) -> List<Particle> {
   energies.flat_map(
     energy => momenta.filter_map(momentum => Particle.launched(energy, momentum, launch))
   )
+}
+
+// The orbits that the page opens with. Figures that tests expect of them were worked out by a
+// separate program, which found turning points by bisection and rotations by quadrature.
+pub fn home_orbits(heading: Heading = :inward) -> List<Orbit> {
+  survey(home, Launch { radius: 12, heading }, 5)
 }

@@ -1,0 +1,29 @@
+// The four quantities that can be brushed.
+import ./orbit { Orbit }
+
+// A measure's values are whole numbers, with the decimal point `places` from the right.
+pub table Measure | label: Str         | unit: Str | places: Int {
+  energy          | "Energy"           | ""        | 5
+  momentum        | "Angular momentum" | " M"      | 5
+  closest         | "Closest approach" | " M"      | 3
+  rotation        | "Rotation per lap" | " turns"  | 3
+}
+
+pub fn Measure.read(self, orbit: Orbit) -> Int? {
+  match self {
+    :energy => orbit.particle.energy
+    :momentum => orbit.particle.momentum
+    :closest => orbit.closest
+    :rotation => orbit.rotation
+  }
+}
+
+pub fn Measure.real(self, value: Int) -> F64 { F64(value) / 10.0.powi(@places) }
+
+// The exact value, with no zeros at its end.
+pub fn Measure.number(self, value: Int) -> Text { @real(value).without_exponent() }
+
+pub fn Measure.with_unit(self, value: Int) -> Text { "{@number(value)}{@unit}" }
+
+expect Measure.energy.number(94_480) == "0.9448" and Measure.energy.number(100_000) == "1"
+expect Measure.closest.with_unit(4_507) == "4.507 M"

@@ -1,0 +1,52 @@
+// A particle with all that the atlas knows about it.
+import ./fate { Fate, fate, is_borderline }
+import ./flower { Flower, Rotation, Tolerance, flower, full_turn }
+import ./grid { Grid }
+import ./particle { Launch, Particle }
+import ./potential { closest_approach, rotation_per_lap }
+
+// The closest approach and the rotation are in thousandths, just as they're shown, so a brush takes
+// in exactly the particles whose figures are within it.
+pub type Orbit {
+  pub readonly particle: Particle,
+  pub readonly fate: Fate,
+  pub readonly is_borderline: Bool,
+  pub readonly closest: Int?,
+  pub readonly rotation: Int?,
+  pub readonly flower: Flower?,
+}
+  claim @fate == fate(@particle) and @is_borderline == is_borderline(@particle)
+
+pub fn Orbit.new(particle: Particle, tolerance: Tolerance) -> Orbit {
+  claim result.particle == particle
+
+  turns = rotation_per_lap(particle)
+  Orbit {
+    particle,
+    fate: fate(particle),
+    is_borderline: is_borderline(particle),
+    closest: closest_approach(particle).map(radius => rounded(radius, 1000)),
+    rotation: turns.map(count => rounded(count, 1000)),
+    flower: if turns is some(count) { flower(rounded(count, full_turn), tolerance) } else { none },
+  }
+}
+
+fn rounded(value: F64, scale: Int) -> Int {
+  (value * F64(scale)).round().to_int() else panic("a turning point or a rotation isn't finite")
+}
+
+// No two particles of one grid have the same id.
+pub fn Orbit.id(self) -> Text { "{@particle.energy}/{@particle.momentum}" }
+
+// An orbit for each cell in which a particle can start, a row at a time from the lowest energy.
+pub fn survey(grid: Grid, launch: Launch, tolerance: Tolerance) -> List<Orbit> {
+  var orbits = List<Orbit>()
+  for row in 0..grid.energies.count {
+    for column in 0..grid.momenta.count {
+      found = Particle.launched(grid.energies.at(row), grid.momenta.at(column), launch)
+      if found is some(particle) { orbits.push(Orbit(particle, tolerance)) }
+    }
+  }
+
+  orbits
+}
