@@ -14,6 +14,8 @@ pub data Ruler { first: Int, step: Int, count: Int } where step >= 1 and count >
 
 pub fn Ruler.at(self, index: Int) -> Int { @first + index * @step }
 
+pub fn Ruler.index_of(self, value: Int) -> Int { (value - @first).floor_div(@step) }
+
 pub fn Ruler.span(self) -> Span { Span { low: @first, high: @at(@count - 1) } }
 
 // Where a value lies, counted in cells from the outer edge of the first one.

@@ -1,0 +1,26 @@
+import test_tabs { css, open_tab }
+import ./page { corners, counts, outline }
+
+with test_tabs
+
+test "the page opens with every particle selected, counted and marked" {
+  tab = open_tab("/")
+  expect counts(tab) == "9,140 2,942 1,764 4,434"
+  expect tab.texts(css(".switches.marks b")) == ["300", "122"]
+  expect corners(outline(tab, "#map .flower")).size == 300
+  expect corners(outline(tab, "#map .borderline")).has((56.5, 30.5))
+  expect tab.is_disabled("Select all")
+}
+
+test "the switches narrow the selection, and the counts still add up" {
+  tab = open_tab("/")
+  tab.click("Falling in")
+  expect counts(tab) == "4,706 2,942 1,764 0"
+  expect tab.count(css("#map .selected .falling")) == 0
+  tab.click("Only flowers")
+  expect counts(tab) == "300 300 0 0"
+  tab.click("Select all")
+  expect counts(tab) == "9,140 2,942 1,764 4,434" and tab.is_checked("Falling in")
+  tab.click("Only borderline")
+  expect tab.texts(css(".total")) == ["122 of 9,140 particles"]
+}

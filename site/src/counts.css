@@ -1,0 +1,34 @@
+.counts {
+  display: flex;
+  flex-wrap: wrap;
+  align-items: center;
+  gap: 6px 14px;
+}
+
+.total { min-width: 11.5rem; margin: 0; color: var(--muted-foreground); }
+.total b { color: var(--foreground); font-size: 1.3rem; }
+b { font-variant-numeric: tabular-nums; }
+
+.switches { display: flex; flex-wrap: wrap; gap: 6px; }
+
+label {
+  display: flex;
+  align-items: center;
+  gap: 6px;
+  padding: 4px 10px 4px 8px;
+  border: 1px solid var(--border);
+  border-radius: 99px;
+  font-size: 0.85rem;
+  font-weight: 400;
+  cursor: pointer;
+}
+
+label:has(:checked) {
+  border-color: color-mix(in srgb, var(--tone) 45%, transparent);
+  background: color-mix(in srgb, var(--tone) 12%, transparent);
+}
+
+label b { min-width: 2.5em; color: var(--tone); text-align: right; }
+.marks label b { min-width: 1.7em; }
+input { --primary: var(--tone); margin: 0; accent-color: var(--tone); }
+button { margin-left: auto; }

@@ -1,0 +1,74 @@
+.map {
+  --hatching: repeating-linear-gradient(135deg, #0a0d18 0 5px, #1a2034 5px 6px);
+  display: flex;
+  flex-direction: column;
+}
+
+.frame {
+  display: grid;
+  flex: 1;
+  grid-template:
+    "name-up ticks-up plot" minmax(280px, 1fr)
+    ". . ticks-across" 18px
+    ". . name-across" auto
+    / auto 46px minmax(0, 1fr);
+}
+
+.axis-name { color: var(--muted-foreground); font-size: 0.78rem; text-align: center; }
+.axis-name.up { grid-area: name-up; line-height: 1; writing-mode: vertical-rl; rotate: 180deg; }
+.axis-name.across { grid-area: name-across; }
+.ticks.up { grid-area: ticks-up; }
+.ticks.across { grid-area: ticks-across; }
+
+.plot {
+  position: relative;
+  grid-area: plot;
+  overflow: hidden;
+  border-radius: 4px;
+  background: var(--hatching);
+}
+
+svg { position: absolute; width: 100%; height: 100%; }
+
+.patch {
+  fill: color-mix(in oklab, var(--tone) calc(30% + var(--shade) * 5%), var(--background));
+  shape-rendering: crispEdges;
+}
+
+.left-out .patch {
+  fill: color-mix(in oklab, var(--tone) calc(11% + var(--shade) * 1%), var(--background));
+}
+
+.threshold, .marks { fill: none; vector-effect: non-scaling-stroke; }
+.threshold { stroke: rgb(255 255 255 / 30%); }
+.marks { stroke: var(--tone); }
+.marks.flower { stroke-width: 3.2; stroke-linecap: round; }
+.marks.borderline { stroke-width: 3.6; stroke-linecap: square; }
+
+.class-name {
+  position: absolute;
+  translate: -50% -50%;
+  color: rgb(255 255 255 / 88%);
+  font: italic 1.15rem var(--font-heading);
+  text-shadow: 0 0 6px rgb(0 0 0 / 70%);
+  white-space: nowrap;
+  pointer-events: none;
+}
+
+.legend {
+  display: flex;
+  flex-wrap: wrap;
+  justify-content: center;
+  gap: 2px 14px;
+  margin: 6px 0 0;
+  padding: 0;
+  color: var(--muted-foreground);
+  font-size: 0.75rem;
+}
+
+.legend li { display: flex; align-items: center; gap: 5px; margin: 0; }
+.legend i { width: 6px; height: 6px; background: var(--tone); }
+.legend .flower { border-radius: 50%; }
+.legend .shades, .legend .hatched { width: 22px; height: 10px; border-radius: 2px; }
+.legend .shades { background: linear-gradient(90deg, #222c52, var(--orbiting)); }
+.legend .hatched { background: var(--hatching); outline: 1px solid var(--border); }

@@ -1,0 +1,85 @@
+// The map of starting conditions, with a cell for each particle.
+import ./atlas
+import ./fate { Fate }
+import ./grid { columns, rows }
+import ./map_shapes { Patch, escape_line, marks, name_spot, patches, peak_line, ruler_ticks }
+import ./span { Span }
+import ./svg { Spot }
+
+pub view FateMap() {
+  <section class="panel map" aria-labelledby="map-title">
+    <header><h2 id="map-title">"Starting conditions"</h2></header>
+    <div class="frame">
+      <span class="axis-name up">"Energy E"</span>
+      <div class="ticks up">
+        for tick in ruler_ticks(atlas.grid.energies, :energy) key tick.label {
+          <span style.bottom="{tick.at * 100.0}%">{tick.label}</span>
+        }
+      </div>
+      <div class="plot">
+        <Plot/>
+        <ClassNames/>
+      </div>
+      <div class="ticks across">
+        for tick in ruler_ticks(atlas.grid.momenta, :momentum) key tick.label {
+          <span style.left="{tick.at * 100.0}%">{tick.label}</span>
+        }
+      </div>
+      <span class="axis-name across">"Angular momentum L / M"</span>
+    </div>
+    <Legend/>
+  </section>
+}
+
+view Plot() {
+  live closest = Span.around(atlas.orbits.filter_map(orbit => orbit.closest))
+  live everything = patches(atlas.grid, atlas.orbits, @closest)
+  live selected = patches(atlas.grid, atlas.selected, @closest)
+  live flowers = atlas.selected.filter(orbit => orbit.flower is not none)
+  live borderline = atlas.selected.filter(orbit => orbit.is_borderline)
+
+  <svg
+    id="map"
+    viewBox="0 0 {columns} {rows}"
+    preserveAspectRatio="none"
+    role="img"
+    aria-label="Map of energy against angular momentum"
+  >
+    <g class="left-out"><Patches patches={@everything}/></g>
+    <g class="selected"><Patches patches={@selected}/></g>
+    <path class="threshold" d={escape_line(atlas.grid)}/>
+    <path class="threshold" d={peak_line(atlas.grid)}/>
+    <path class="borderline marks" d={marks(atlas.grid, @borderline)}/>
+    <path class="flower marks" d={marks(atlas.grid, @flowers)}/>
+  </svg>
+}
+
+view Patches(patches: [Patch]) {
+  for patch in patches key (patch.fate, patch.shade) {
+    <path class="patch {patch.fate.name}" style.--shade={patch.shade} d={patch.outline}/>
+  }
+}
+
+view ClassNames() {
+  for fate in Fate.all {
+    if name_spot(atlas.grid, atlas.orbits, fate) is some(spot) {
+      <Pin spot={spot} class="class-name">{fate.label}</Pin>
+    }
+  }
+}
+
+// Text isn't drawn in the SVG, since that's stretched to fill its frame.
+view Pin(spot: Spot, children: view(), ...span) {
+  <span style.left="{spot.x * 100.0 / F64(columns)}%" style.top="{spot.y * 100.0 / F64(rows)}%" ...>
+    children()
+  </span>
+}
+
+view Legend() {
+  <ul class="legend">
+    <li><i class="flower"></i>"Flower"</li>
+    <li><i class="borderline"></i>"Borderline"</li>
+    <li><i class="shades"></i>"Comes closer"</li>
+    <li><i class="hatched"></i>"Can't start at {atlas.launch.radius} M"</li>
+  </ul>
+}

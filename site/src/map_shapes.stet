@@ -1,0 +1,99 @@
+// What's drawn on the map. A cell is one unit square, and y runs down from the highest energy.
+import ./fate { Fate }
+import ./grid { Grid, Ruler, columns, rows }
+import ./measure { Measure }
+import ./orbit { Orbit }
+import ./particle { Particle, one, real }
+import ./potential { level, peak_radius }
+import ./span { Span }
+import ./svg { Spot }
+import ./ticks { Tick, round_values }
+
+pub fn spot(grid: Grid, energy: F64, momentum: F64) -> Spot {
+  Spot { x: grid.momenta.position(momentum), y: F64(rows) - grid.energies.position(energy) }
+}
+
+pub fn spot_of(grid: Grid, particle: Particle) -> Spot {
+  spot(grid, F64(particle.energy), F64(particle.momentum))
+}
+
+const shades = 10
+
+// The cells of one class and one shade. The closer an orbit comes, the higher its shade.
+pub data Patch { fate: Fate, shade: Int, outline: Text }
+
+data Run { fate: Fate, shade: Int, x: Int, y: Int, length: Int = 1 }
+
+fn shade(orbit: Orbit, closest: Span?) -> Int {
+  (some(radius), some(range)) = (orbit.closest, closest) else return shades / 2
+  (range.high - radius) * shades / range.size()
+}
+
+// Neighbors in a row are joined, which makes the outlines about a tenth as long.
+fn runs(grid: Grid, orbits: [Orbit], closest: Span?) -> List<Run> {
+  var found = List<Run>()
+  for orbit in orbits {
+    cell = Run {
+      fate: orbit.fate,
+      shade: shade(orbit, closest),
+      x: grid.momenta.index_of(orbit.particle.momentum),
+      y: rows - 1 - grid.energies.index_of(orbit.particle.energy),
+    }
+
+    if found.last() is some(last) and cell == Run { ..last, x: last.x + last.length, length: 1 } {
+      found[found.size - 1].length += 1
+    } else {
+      found.push(cell)
+    }
+  }
+
+  found
+}
+
+// `closest` is the range of closest approaches that the shades are spread over.
+pub fn patches(grid: Grid, orbits: [Orbit], closest: Span?) -> List<Patch> {
+  var outlines = Map<(Fate, Int), Text>()
+  for run in runs(grid, orbits, closest) {
+    edit outline = outlines.get_or_insert((run.fate, run.shade), "")
+    outline.add("M{run.x} {run.y}h{run.length}v1h-{run.length}z")
+  }
+
+  outlines.map((look, outline) => Patch { fate: look.0, shade: look.1, outline })
+}
+
+pub fn marks(grid: Grid, orbits: [Orbit]) -> Text {
+  svg.dots(orbits.map(orbit => spot_of(grid, orbit.particle)))
+}
+
+// The energy of the barrier's peak, across the map.
+pub fn peak_line(grid: Grid) -> Text {
+  var spots = List<Spot>()
+  for column in -1..=columns {
+    momentum = grid.momenta.at(column)
+    radius = peak_radius(real(momentum)) else continue
+    spots.push(spot(grid, level(real(momentum), radius) * F64(one), F64(momentum)))
+  }
+
+  svg.line(spots)
+}
+
+pub fn escape_line(grid: Grid) -> Text {
+  y = spot(grid, F64(one), 0.0).y
+  svg.line([Spot { x: 0.0, y }, Spot { x: F64(columns), y }])
+}
+
+// Where to write a class's name: halfway along the middle row of its cells. A class with too few
+// cells to hold its name has none.
+pub fn name_spot(grid: Grid, orbits: [Orbit], fate: Fate) -> Spot? {
+  members = orbits.filter_map(orbit => if orbit.fate == fate { orbit.particle } else { none })
+  if members.size < 600 { return none }
+  middle_row = members.filter(particle => particle.energy == members[members.size / 2].energy)
+  spot_of(grid, middle_row[middle_row.size / 2])
+}
+
+pub fn ruler_ticks(ruler: Ruler, measure: Measure) -> List<Tick> {
+  round_values(ruler.first, ruler.span().high, 6).map(value => Tick {
+    at: ruler.position(F64(value)) / F64(ruler.count),
+    label: measure.number(value),
+  })
+}
