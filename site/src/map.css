@@ -31,12 +31,12 @@
 svg { position: absolute; width: 100%; height: 100%; }
 
 .patch {
-  fill: color-mix(in oklab, var(--tone) calc(30% + var(--shade) * 5%), var(--background));
+  fill: color-mix(in oklab, var(--tone) calc(20% + var(--shade) * 6.5%), var(--background));
   shape-rendering: crispEdges;
 }
 
 .left-out .patch {
-  fill: color-mix(in oklab, var(--tone) calc(11% + var(--shade) * 1%), var(--background));
+  fill: color-mix(in oklab, var(--tone) calc(9% + var(--shade) * 1.3%), var(--background));
 }
 
 .threshold, .marks { fill: none; vector-effect: non-scaling-stroke; }

@@ -3,7 +3,6 @@ import ./atlas
 import ./fate { Fate }
 import ./grid { columns, rows }
 import ./map_shapes { Patch, escape_line, marks, name_spot, patches, peak_line, ruler_ticks }
-import ./span { Span }
 import ./svg { Spot }
 
 pub view FateMap() {
@@ -32,9 +31,8 @@ pub view FateMap() {
 }
 
 view Plot() {
-  live closest = Span.around(atlas.orbits.filter_map(orbit => orbit.closest))
-  live everything = patches(atlas.grid, atlas.orbits, @closest)
-  live selected = patches(atlas.grid, atlas.selected, @closest)
+  live everything = patches(atlas.grid, atlas.orbits)
+  live selected = patches(atlas.grid, atlas.selected)
   live flowers = atlas.selected.filter(orbit => orbit.flower is not none)
   live borderline = atlas.selected.filter(orbit => orbit.is_borderline)
 
@@ -79,7 +77,7 @@ view Legend() {
   <ul class="legend">
     <li><i class="flower"></i>"Flower"</li>
     <li><i class="borderline"></i>"Borderline"</li>
-    <li><i class="shades"></i>"Comes closer"</li>
+    <li><i class="shades"></i>"Nearer the barrier's peak"</li>
     <li><i class="hatched"></i>"Can't start at {atlas.launch.radius} M"</li>
   </ul>
 }

@@ -5,7 +5,6 @@ import ./measure { Measure }
 import ./orbit { Orbit }
 import ./particle { Particle, one, real }
 import ./potential { level, peak_radius }
-import ./span { Span }
 import ./svg { Spot }
 import ./ticks { Tick, round_values }
 
@@ -19,23 +18,26 @@ pub fn spot_of(grid: Grid, particle: Particle) -> Spot {
 
 const shades = 10
 
-// The cells of one class and one shade. The closer an orbit comes, the higher its shade.
+// The cells of one class and one shade. The shade rises toward the barrier's peak.
 pub data Patch { fate: Fate, shade: Int, outline: Text }
 
 data Run { fate: Fate, shade: Int, x: Int, y: Int, length: Int = 1 }
 
-fn shade(orbit: Orbit, closest: Span?) -> Int {
-  (some(radius), some(range)) = (orbit.closest, closest) else return shades / 2
-  (range.high - radius) * shades / range.size()
+// With no barrier, the shades carry on from where it vanished, at r = 6.
+fn shade(grid: Grid, particle: Particle) -> Int {
+  momentum = real(particle.momentum)
+  peak = level(momentum, peak_radius(momentum) else 6.0)
+  distance = (real(particle.energy) - peak).abs() / real(grid.energies.span().size())
+  shades - 1 - (distance.sqrt() * 8.0).to_int_clamped(0, shades - 1)
 }
 
 // Neighbors in a row are joined, which makes the outlines about a tenth as long.
-fn runs(grid: Grid, orbits: [Orbit], closest: Span?) -> List<Run> {
+fn runs(grid: Grid, orbits: [Orbit]) -> List<Run> {
   var found = List<Run>()
   for orbit in orbits {
     cell = Run {
       fate: orbit.fate,
-      shade: shade(orbit, closest),
+      shade: shade(grid, orbit.particle),
       x: grid.momenta.index_of(orbit.particle.momentum),
       y: rows - 1 - grid.energies.index_of(orbit.particle.energy),
     }
@@ -50,10 +52,9 @@ fn runs(grid: Grid, orbits: [Orbit], closest: Span?) -> List<Run> {
   found
 }
 
-// `closest` is the range of closest approaches that the shades are spread over.
-pub fn patches(grid: Grid, orbits: [Orbit], closest: Span?) -> List<Patch> {
+pub fn patches(grid: Grid, orbits: [Orbit]) -> List<Patch> {
   var outlines = Map<(Fate, Int), Text>()
-  for run in runs(grid, orbits, closest) {
+  for run in runs(grid, orbits) {
     edit outline = outlines.get_or_insert((run.fate, run.shade), "")
     outline.add("M{run.x} {run.y}h{run.length}v1h-{run.length}z")
   }
