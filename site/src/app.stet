@@ -1,5 +1,7 @@
 import ./counts { Counts }
+import ./histogram { Histogram }
 import ./map { FateMap }
+import ./measure { Measure }
 
 view Page() {
   <div class="page dark">
@@ -10,9 +12,12 @@ view Page() {
       </hgroup>
     </header>
     <main>
-      <div class="browser">
-        <Counts/>
-        <div class="charts"><FateMap/></div>
+      <div class="summary"><Counts/></div>
+      <div class="charts">
+        <FateMap/>
+        <section class="panel histograms" aria-label="Histograms">
+          for measure in Measure.all { <Histogram measure={measure}/> }
+        </section>
       </div>
     </main>
   </div>

@@ -1,10 +1,13 @@
 // What the page knows: the settings that people choose, and all that follows from them.
+import ./axis { Axis }
 import ./fate { Fate }
 import ./flower { Tolerance }
 import ./grid { Grid, home }
+import ./measure { Measure }
 import ./orbit { survey }
 import ./particle { Launch }
 import ./selection { Filter, select, tally }
+import ./span { Span }
 
 pub var grid: Grid = home
 pub var launch = Launch { radius: 12, heading: :inward }
@@ -14,6 +17,20 @@ pub var filter = Filter {}
 pub live orbits = survey(@grid, @launch, @tolerance)
 pub live selected = select(@orbits, @filter)
 pub live counts = tally(@selected)
+
+live axes = Measure.all.map(measure => Axis(measure, @grid, @orbits))
+
+pub fn axis_of(measure: Measure) -> Axis { @axes[Int(measure)] }
+
+pub fn brushed_bins(measure: Measure) -> Span? {
+  @axes[Int(measure)].bins_in(try @filter.brush(measure))
+}
+
+pub fn set_brush(measure: Measure, values: Span?) { @filter.set_brush(measure, values) }
+
+pub fn brush_bins(measure: Measure, bins: Span?) {
+  set_brush(measure, bins.map(chosen => @axes[Int(measure)].values_in(chosen)))
+}
 
 pub fn show_class(fate: Fate, is_shown: Bool) { @filter.set_shown(fate, is_shown) }
 pub fn show_only_flowers(is_on: Bool) { @filter.only_flowers = is_on }

@@ -2,7 +2,7 @@
 import ./atlas
 import ./fate { Fate }
 import ./grid { columns, rows }
-import ./map_shapes { Patch, escape_line, marks, name_spot, patches, peak_line, ruler_ticks }
+import ./map_shapes { Patch, escape_line, marks, name_spot, patches, peak_line }
 import ./svg { Spot }
 
 pub view FateMap() {
@@ -11,7 +11,7 @@ pub view FateMap() {
     <div class="frame">
       <span class="axis-name up">"Energy E"</span>
       <div class="ticks up">
-        for tick in ruler_ticks(atlas.grid.energies, :energy) key tick.label {
+        for tick in atlas.axis_of(:energy).ticks(6) key tick.label {
           <span style.bottom="{tick.at * 100.0}%">{tick.label}</span>
         }
       </div>
@@ -20,7 +20,7 @@ pub view FateMap() {
         <ClassNames/>
       </div>
       <div class="ticks across">
-        for tick in ruler_ticks(atlas.grid.momenta, :momentum) key tick.label {
+        for tick in atlas.axis_of(:momentum).ticks(8) key tick.label {
           <span style.left="{tick.at * 100.0}%">{tick.label}</span>
         }
       </div>

@@ -1,12 +1,10 @@
 // What's drawn on the map. A cell is one unit square, and y runs down from the highest energy.
 import ./fate { Fate }
-import ./grid { Grid, Ruler, columns, rows }
-import ./measure { Measure }
+import ./grid { Grid, columns, rows }
 import ./orbit { Orbit }
 import ./particle { Particle, one, real }
 import ./potential { level, peak_radius }
 import ./svg { Spot }
-import ./ticks { Tick, round_values }
 
 pub fn spot(grid: Grid, energy: F64, momentum: F64) -> Spot {
   Spot { x: grid.momenta.position(momentum), y: F64(rows) - grid.energies.position(energy) }
@@ -90,11 +88,4 @@ pub fn name_spot(grid: Grid, orbits: [Orbit], fate: Fate) -> Spot? {
   if members.size < 600 { return none }
   middle_row = members.filter(particle => particle.energy == members[members.size / 2].energy)
   spot_of(grid, middle_row[middle_row.size / 2])
-}
-
-pub fn ruler_ticks(ruler: Ruler, measure: Measure) -> List<Tick> {
-  round_values(ruler.first, ruler.span().high, 6).map(value => Tick {
-    at: ruler.position(F64(value)) / F64(ruler.count),
-    label: measure.number(value),
-  })
 }

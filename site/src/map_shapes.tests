@@ -33,9 +33,3 @@ test "the two thresholds cross at E = 1 and L = 4" {
   expect escape_line(home) == "M0 30.5L121 30.5"
   expect peak_line(home).contains("L56.5 30.5L")
 }
-
-test "a tick is in the middle of the cell that has its value" {
-  ticks = ruler_ticks(home.momenta, :momentum)
-  expect ticks.map(tick => tick.label) == ["3.5", "4", "4.5"]
-  expect ticks[1].at == 56.5 / 121.0
-}

@@ -94,6 +94,17 @@ pub fn Tally.count(self, fate: Fate) -> Int {
 
 pub fn Tally.total(self) -> Int { @orbiting + @escaping + @falling }
 
+pub fn Tally.add(edit self, orbit: Orbit) {
+  match orbit.fate {
+    :orbiting => @orbiting += 1
+    :escaping => @escaping += 1
+    :falling => @falling += 1
+  }
+
+  if orbit.flower is not none { @flowers += 1 }
+  if orbit.is_borderline { @borderline += 1 }
+}
+
 pub fn tally(orbits: [Orbit]) -> Tally {
   claim result.orbiting + result.escaping + result.falling == orbits.size
   claim every fate: Fate {
@@ -104,16 +115,6 @@ pub fn tally(orbits: [Orbit]) -> Tally {
   claim result.borderline == orbits.count(orbit => orbit.is_borderline)
 
   var counts = Tally {}
-  for orbit in orbits {
-    match orbit.fate {
-      :orbiting => counts.orbiting += 1
-      :escaping => counts.escaping += 1
-      :falling => counts.falling += 1
-    }
-
-    if orbit.flower is not none { counts.flowers += 1 }
-    if orbit.is_borderline { counts.borderline += 1 }
-  }
-
+  for orbit in orbits { counts.add(orbit) }
   counts
 }

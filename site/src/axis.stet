@@ -1,0 +1,89 @@
+// The bins along a chart's axis. Brushes snap to them.
+import ./grid { Grid, Ruler }
+import ./measure { Measure }
+import ./orbit { Orbit }
+import ./span { Span }
+import ./ticks { Tick, round_values }
+
+// The bins are in rising order, and don't overlap.
+pub data Axis { measure: Measure, bins: List<Span> } where bins.size > 0
+
+const most_outcome_bins = 60
+
+// A starting condition has a bin for each row or column of the grid. An outcome's bins reach from
+// its least value among the orbits to its greatest.
+pub fn Axis.new(measure: Measure, grid: Grid, orbits: [Orbit]) -> Axis {
+  bins = match measure {
+    :energy => cell_bins(grid.energies)
+    :momentum => cell_bins(grid.momenta)
+    :closest => widening_bins(extent(measure, orbits) else Span.between(3000, 12_000))
+    :rotation => widening_bins(extent(measure, orbits) else Span.between(1000, 3000))
+  }
+
+  Axis { measure, bins }
+}
+
+pub fn extent(measure: Measure, orbits: [Orbit]) -> Span? {
+  Span.around(orbits.filter_map(orbit => measure.read(orbit)))
+}
+
+fn cell_bins(ruler: Ruler) -> List<Span> {
+  List.filled_by(ruler.count, i => Span.between(ruler.at(i), ruler.at(i)))
+}
+
+// The scale is logarithmic, since both outcomes crowd at their low ends.
+fn widening_bins(values: Span) -> List<Span> {
+  ratio = F64(values.high + 1) / F64(values.low)
+  var bins = List<Span>(), low = values.low
+  for i in 1..=most_outcome_bins {
+    edge = F64(values.low) * ratio.pow(F64(i) / F64(most_outcome_bins))
+    next = edge.round().to_int_clamped(values.low, values.high + 1)
+    if next > low { bins.push(Span { low, high: next - 1 }) }
+    low = max(low, next)
+  }
+
+  bins
+}
+
+pub fn Axis.all_bins(self) -> Span { Span { low: 0, high: @bins.size - 1 } }
+
+// The first and last of the bins that share a value with `values`.
+pub fn Axis.bins_in(self, values: Span) -> Span? {
+  low = @bins.partition_point(bin => bin.high < values.low)
+  high = @bins.partition_point(bin => bin.low <= values.high) - 1
+  if low <= high { Span { low, high } } else { none }
+}
+
+pub fn Axis.bin_of(self, value: Int) -> Int? {
+  index = @bins.partition_point(bin => bin.high < value)
+  if (try @bins.get(index)).has(value) { index } else { none }
+}
+
+pub fn Axis.values_in(self, bins: Span) -> Span {
+  Span.between(@bins[bins.low].low, @bins[bins.high].high)
+}
+
+// The bin at a share of the way along the axis. Past either end, it's the one at that end.
+pub fn Axis.bin_at(self, share: F64) -> Int {
+  (share * F64(@bins.size)).floor().to_int_clamped(0, @bins.size - 1)
+}
+
+// How far along the axis a value is, from 0 to 1, if it's on the axis at all.
+pub fn Axis.share(self, value: Int) -> F64? {
+  if not @values_in(@all_bins()).has(value) { return none }
+  index = @bins.partition_point(bin => bin.high < value)
+  bin = @bins[index]
+  cells = if bin.has(value) {
+    F64(index) + (F64(value - bin.low) + 0.5) / F64(bin.size())
+  } else {
+    F64(index) + 0.5 - F64(bin.low - value) / F64(bin.low - @bins[index - 1].high)
+  }
+
+  cells / F64(@bins.size)
+}
+
+pub fn Axis.ticks(self, most: Int) -> List<Tick> {
+  values = @values_in(@all_bins())
+  round_values(values.low, values.high, most)
+    .filter_map(value => Tick { at: try @share(value), label: @measure.number(value) })
+}

@@ -1,0 +1,21 @@
+.histogram { --thumb-width: 9px; display: flex; flex: 1; flex-direction: column; }
+
+header { display: flex; align-items: center; gap: 4px; min-height: 20px; font-size: 0.75rem; }
+h3 { margin: 0 auto 0 0; font: 600 0.8rem var(--font-sans); white-space: nowrap; }
+.range { font-variant-numeric: tabular-nums; text-align: right; }
+.clear { display: flex; width: auto; padding: 3px; border-radius: 4px; color: var(--muted-foreground); }
+.clear:hover { color: var(--foreground); }
+
+/* The thumbs' inner edges point at their values, so the chart is set in by a thumb on each side. */
+.chart, .ticks { margin-inline: var(--thumb-width); }
+.chart { position: relative; flex: 1; min-height: 40px; }
+.ticks { height: 13px; }
+.ticks.across span { top: 1px; }
+
+svg { position: absolute; width: 100%; height: 100%; shape-rendering: crispEdges; }
+.left-out { fill: #232a42; }
+.bars { fill: color-mix(in oklab, var(--tone) 82%, var(--background)); }
+.brush { fill: rgb(255 255 255 / 9%); }
+
+.slider { min-height: 0; height: 14px; }
+.slider :global(input) { height: 14px; min-height: 0; }

@@ -1,0 +1,89 @@
+// A histogram of one measure, which shows the selection in front of all the particles.
+import icons { Icon }
+import widgets/range_slider { Range }
+import ./atlas
+import ./axis { Axis }
+import ./bars { bars, chart_height, class_outline, whole_outline }
+import ./fate { Fate }
+import ./measure { Measure }
+import ./span { Span }
+
+pub view Histogram(measure: Measure) {
+  live axis = atlas.axis_of(measure)
+
+  <div class="histogram" id="chart-{measure.name}">
+    <header>
+      <h3>{measure.label}</h3>
+      if atlas.filter.brush(measure) is some(brush) {
+        <span class="range">"{measure.number(brush.low)} to {measure.with_unit(brush.high)}"</span>
+        <button
+          class="plain clear"
+          aria-label="Clear the {measure.label.lower_ascii()} brush"
+          on.click={atlas.set_brush(measure, none)}
+        >
+          <Icon name={icons.x}/>
+        </button>
+      } else {
+        <span class="muted">{measure.hint}</span>
+      }
+    </header>
+    <div class="chart"><Bars axis={@axis}/></div>
+    <BrushSlider axis={@axis}/>
+    <div class="ticks across">
+      for tick in @axis.ticks(5) key tick.label {
+        <span style.left="{tick.at * 100.0}%">{tick.label}</span>
+      }
+    </div>
+  </div>
+}
+
+view Bars(axis: Axis) {
+  live everything = bars(axis, atlas.orbits)
+  live selected = bars(axis, atlas.selected)
+  live tallest = @everything.map(bar => bar.total()).max() else 0
+
+  <svg
+    viewBox="0 0 {axis.bins.size} {chart_height}"
+    preserveAspectRatio="none"
+    role="img"
+    aria-label="{axis.measure.label} histogram"
+  >
+    if atlas.brushed_bins(axis.measure) is some(bins) {
+      <rect class="brush" x={bins.low} width={bins.size()} height={chart_height}/>
+    }
+    <path class="left-out" d={whole_outline(@everything, @tallest)}/>
+    for fate in Fate.all {
+      <path class="bars {fate.name}" d={class_outline(@selected, fate, @tallest)}/>
+    }
+  </svg>
+}
+
+// The slider's positions are the edges between bins. It lets a keyboard set the brush.
+view BrushSlider(axis: Axis) {
+  live bins = atlas.brushed_bins(axis.measure) else axis.all_bins()
+  var edges = Range { low: 0, high: 0 }
+
+  task follow_brush {
+    restart on @bins
+
+    @edges = Range { low: @bins.low, high: @bins.high + 1 }
+  }
+
+  fn apply() {
+    // Where the thumbs meet, the brush keeps one bin.
+    low = min(@edges.low, if @edges.high == @edges.low { @bins.high } else { axis.bins.size })
+    chosen = Span { low, high: max(@edges.high - 1, low) }
+    atlas.brush_bins(axis.measure, if chosen == axis.all_bins() { none } else { chosen })
+    @edges = Range { low: chosen.low, high: chosen.high + 1 }
+  }
+
+  <range_slider.Slider
+    class="slider"
+    aria-label="{axis.measure.label} brush"
+    low_label="Least {axis.measure.label.lower_ascii()}"
+    high_label="Greatest {axis.measure.label.lower_ascii()}"
+    max={axis.bins.size}
+    value={edit @edges}
+    on.input={apply()}
+  />
+}
