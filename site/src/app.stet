@@ -1,10 +1,11 @@
+import ./brushing
 import ./counts { Counts }
 import ./histogram { Histogram }
 import ./map { FateMap }
 import ./measure { Measure }
 
 view Page() {
-  <div class="page dark">
+  <div class="page dark" on.keydown.escape={brushing.cancel()}>
     <header class="masthead">
       <hgroup>
         <h1>"Atlas of Black Hole Orbits"</h1>

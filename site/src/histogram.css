@@ -1,4 +1,4 @@
-.histogram { --thumb-width: 9px; display: flex; flex: 1; flex-direction: column; }
+.histogram { --thumb-width: 10px; display: flex; flex: 1; flex-direction: column; }
 
 header { display: flex; align-items: center; gap: 4px; min-height: 20px; font-size: 0.75rem; }
 h3 { margin: 0 auto 0 0; font: 600 0.8rem var(--font-sans); white-space: nowrap; }
@@ -12,10 +12,21 @@ h3 { margin: 0 auto 0 0; font: 600 0.8rem var(--font-sans); white-space: nowrap;
 .ticks { height: 13px; }
 .ticks.across span { top: 1px; }
 
-svg { position: absolute; width: 100%; height: 100%; shape-rendering: crispEdges; }
+svg {
+  position: absolute;
+  width: 100%;
+  height: 100%;
+  shape-rendering: crispEdges;
+  cursor: crosshair;
+  touch-action: pan-y;
+}
+
+path { pointer-events: none; }
 .left-out { fill: #232a42; }
 .bars { fill: color-mix(in oklab, var(--tone) 82%, var(--background)); }
-.brush { fill: rgb(255 255 255 / 9%); }
+.brush { fill: rgb(255 255 255 / 9%); cursor: grab; }
 
-.slider { min-height: 0; height: 14px; }
+.slider { --thumb-width: 10px; --primary: #8f9abf; --input: var(--border); height: 14px; min-height: 0; }
 .slider :global(input) { height: 14px; min-height: 0; }
+.slider :global(input::-webkit-slider-thumb) { width: 10px; height: 10px; }
+.slider :global(input::-moz-range-thumb) { width: 10px; height: 10px; }

@@ -4,6 +4,7 @@ import widgets/range_slider { Range }
 import ./atlas
 import ./axis { Axis }
 import ./bars { bars, chart_height, class_outline, whole_outline }
+import ./brushing
 import ./fate { Fate }
 import ./measure { Measure }
 import ./span { Span }
@@ -47,6 +48,10 @@ view Bars(axis: Axis) {
     preserveAspectRatio="none"
     role="img"
     aria-label="{axis.measure.label} histogram"
+    on.pointerdown={brushing.press(event, axis.measure)}
+    on.pointermove={brushing.move(event)}
+    on.pointerup={if brushing.release(event) { atlas.set_brush(axis.measure, none) }}
+    on.pointercancel={brushing.cancel()}
   >
     if atlas.brushed_bins(axis.measure) is some(bins) {
       <rect class="brush" x={bins.low} width={bins.size()} height={chart_height}/>

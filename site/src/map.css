@@ -5,6 +5,7 @@
 }
 
 .frame {
+  user-select: none;
   display: grid;
   flex: 1;
   grid-template:
@@ -28,7 +29,9 @@
   background: var(--hatching);
 }
 
-svg { position: absolute; width: 100%; height: 100%; }
+svg { position: absolute; width: 100%; height: 100%; cursor: crosshair; touch-action: none; }
+path { pointer-events: none; }
+.brush { fill: transparent; stroke: white; vector-effect: non-scaling-stroke; cursor: grab; }
 
 .patch {
   fill: color-mix(in oklab, var(--tone) calc(20% + var(--shade) * 6.5%), var(--background));

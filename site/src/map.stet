@@ -1,8 +1,10 @@
 // The map of starting conditions, with a cell for each particle.
 import ./atlas
+import ./brushing
 import ./fate { Fate }
 import ./grid { columns, rows }
 import ./map_shapes { Patch, escape_line, marks, name_spot, patches, peak_line }
+import ./span { Span }
 import ./svg { Spot }
 
 pub view FateMap() {
@@ -42,6 +44,10 @@ view Plot() {
     preserveAspectRatio="none"
     role="img"
     aria-label="Map of energy against angular momentum"
+    on.pointerdown={brushing.press(event, :momentum, up: :energy)}
+    on.pointermove={brushing.move(event)}
+    on.pointerup={brushing.release(event)}
+    on.pointercancel={brushing.cancel()}
   >
     <g class="left-out"><Patches patches={@everything}/></g>
     <g class="selected"><Patches patches={@selected}/></g>
@@ -49,7 +55,25 @@ view Plot() {
     <path class="threshold" d={peak_line(atlas.grid)}/>
     <path class="borderline marks" d={marks(atlas.grid, @borderline)}/>
     <path class="flower marks" d={marks(atlas.grid, @flowers)}/>
+    <Brush/>
   </svg>
+}
+
+view Brush() {
+  live across = atlas.brushed_bins(:momentum)
+  live up = atlas.brushed_bins(:energy)
+
+  if @across is not none or @up is not none {
+    wide = @across else Span.between(0, columns - 1)
+    tall = @up else Span.between(0, rows - 1)
+    <rect
+      class="brush"
+      x={wide.low}
+      y={rows - 1 - tall.high}
+      width={wide.size()}
+      height={tall.size()}
+    />
+  }
 }
 
 view Patches(patches: [Patch]) {

@@ -15,3 +15,18 @@ pub fn corners(outline: Str) -> List<(F64, F64)> {
 pub fn outline(tab: BrowserTab, selector: Str) -> Text {
   tab.attribute(css(selector), "d") else panic("{selector} isn't a path")
 }
+
+// Points at the middle of a cell of the map. Rows count up from the lowest energy.
+pub fn point_at_cell(tab: BrowserTab, column: Int, row: Int) {
+  tab.point_at(css("#map"), F64(column) + 0.5, 100.5 - F64(row))
+}
+
+pub fn drag_on_map(tab: BrowserTab, from: (Int, Int), to: (Int, Int)) {
+  point_at_cell(tab, from.0, from.1)
+  tab.pointer_down()
+  point_at_cell(tab, to.0, to.1)
+  tab.pointer_up()
+}
+
+// What each brush takes in.
+pub fn ranges(tab: BrowserTab) -> List<Text> { tab.texts(css(".range")) }

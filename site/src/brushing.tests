@@ -1,0 +1,59 @@
+import test_tabs { css, open_tab }
+import ./page { counts, drag_on_map, point_at_cell, ranges }
+
+with test_tabs
+
+const box: List<Text> = ["0.984 to 1.008", "3.8 to 4.2 M"]
+
+test "a drag on the map brushes both of its axes, and a drag inside the brush slides it" {
+  tab = open_tab("/")
+  drag_on_map(tab, (72, 80), (40, 50))
+  expect ranges(tab) == box and counts(tab) == "1,023 441 151 431"
+  drawn = ["x", "y", "width", "height"].map(name => tab.attribute(css("#map .brush"), name))
+  expect drawn == ["40", "20", "33", "31"]
+  expect tab.value("Least energy") == "50"
+
+  // It stops at the map's edge, and keeps its size.
+  drag_on_map(tab, (50, 60), (58, 140))
+  expect ranges(tab) == ["1 to 1.024", "3.9 to 4.3 M"]
+}
+
+test "Escape undoes a drag, and the rest of that drag does nothing" {
+  tab = open_tab("/")
+  drag_on_map(tab, (40, 50), (72, 80))
+  point_at_cell(tab, 5, 90)
+  tab.pointer_down()
+  point_at_cell(tab, 20, 70)
+  expect ranges(tab) != box
+  tab.press("escape")
+  point_at_cell(tab, 30, 60)
+  tab.pointer_up()
+  expect ranges(tab) == box
+}
+
+test "a second finger is ignored, and an interrupted touch is undone" {
+  tab = open_tab("/")
+  tab.finger_down(css("#map"), 40.5, 50.5)
+  tab.finger_down(css("#map"), 100.0, 90.0, finger: 2)
+  tab.finger_move(css("#map"), 72.5, 20.5)
+  tab.finger_move(css("#map"), 110.0, 80.0, finger: 2)
+  tab.finger_up(finger: 2)
+  expect ranges(tab) == box
+  tab.cancel_touch()
+  expect ranges(tab).is_empty()
+}
+
+test "a drag on a histogram brushes an outcome, and a click clears it" {
+  tab = open_tab("/")
+  chart = css("#chart-rotation .chart svg")
+  tab.point_at(chart, 30.5, 50.0)
+  tab.pointer_down()
+  tab.point_at(chart, 75.0, 50.0)
+  tab.pointer_up()
+
+  // The axis runs from 1.211 to 3.295, so its middle is at their geometric mean.
+  expect ranges(tab) == ["1.998 to 3.295 turns"]
+  expect counts(tab) == "115 115 0 0"
+  tab.click(chart)
+  expect counts(tab) == "9,140 2,942 1,764 4,434"
+}
