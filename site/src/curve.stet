@@ -1,0 +1,60 @@
+// A particle's motion as a function of a phase that runs smoothly through its turning points.
+//
+// The depth u = 1/r comes from a formula, and only the angle and the time are added up. So however
+// long a path is, no error can build up and carry it over the barrier.
+import ./particle { Particle, real }
+import ./potential { Roots, lone_root, roots }
+
+// A `swing` is between two roots, with the outer one at phase 0 and the inner one at π. A `dive`
+// has only an outer root, which is at phase 0. Both are heading outward just before phase 0.
+type Kind = swing(Roots) | dive(F64)
+
+pub type Curve { kind: Kind, momentum: F64 }
+
+pub fn Curve.new(particle: Particle) -> Curve {
+  kind: Kind = if roots(particle) is some(found) {
+    :swing(found)
+  } else {
+    :dive(lone_root(particle))
+  }
+
+  Curve { kind, momentum: real(particle.momentum) }
+}
+
+pub fn Curve.depth(self, phase: F64) -> F64 {
+  match @kind {
+    :swing(ends) => ends.outer + (ends.inner - ends.outer) * (phase / 2.0).sin().powi(2)
+    :dive(root) => root + phase * phase
+  }
+}
+
+// The first phase from 0 on at which the particle is at this depth.
+pub fn Curve.phase_at(self, depth: F64) -> F64 {
+  match @kind {
+    :swing(ends) =>
+      2.0 * max(depth - ends.outer, 0.0).sqrt().atan2(max(ends.inner - depth, 0.0).sqrt())
+    :dive(root) => max(depth - root, 0.0).sqrt()
+  }
+}
+
+// How fast the angle and the particle's own time grow with the phase.
+fn Curve.rates(self, phase: F64) -> (F64, F64) {
+  (u, l) = (@depth(phase), @momentum)
+  pace = match @kind {
+    :swing(ends) => 1.0 / (l * (2.0 * (ends.beyond - u)).sqrt())
+    :dive(root) => {
+      // This is what's left of the cubic when its root is divided out.
+      linear = l * l * (2.0 * root - 1.0)
+      2.0 / (2.0 * l * l * u * u + linear * (u + root) + 2.0).sqrt()
+    }
+  }
+
+  (l * pace, pace / (u * u))
+}
+
+// The angle and the time from one phase to another that's near it, by Simpson's rule.
+pub fn Curve.advance(self, from: F64, to: F64) -> (F64, F64) {
+  (first, middle, last) = (@rates(from), @rates((from + to) / 2.0), @rates(to))
+  weight = (to - from) / 6.0
+  (weight * (first.0 + 4.0 * middle.0 + last.0), weight * (first.1 + 4.0 * middle.1 + last.1))
+}

@@ -1,0 +1,122 @@
+// The path that's drawn for an orbit, as points that are close enough to join with straight lines.
+import math { pi, tau }
+import ./curve { Curve }
+import ./orbit { Orbit }
+import ./potential { closest_approach, farthest_reach, horizon, start_depth }
+
+// `time` is the particle's own, since its launch.
+pub data Point { radius: F64, angle: F64 = 0.0, time: F64 = 0.0 }
+
+pub type Track {
+  pub readonly points: List<Point>,
+  pub readonly inner: F64,
+  pub readonly outer: F64,
+}
+  claim @inner <= @outer and @points.size > 0
+  claim every point in @points { @inner <= point.radius <= @outer }
+
+// A line across this much angle sags from a circle by under 0.04% of its radius.
+const longest_arc = 3.0 * pi / 180.0
+
+// A path that never ends stops this far short of the phase at which it would reach the crest.
+const crest_gap = 1e-4
+
+pub fn trace(orbit: Orbit) -> Track {
+  claim if closest_approach(orbit.particle) is some(closest) {
+    every point in result.points { point.radius >= closest }
+  }
+
+  claim if farthest_reach(orbit.particle) is some(farthest) {
+    every point in result.points { point.radius <= farthest }
+  }
+
+  inner = closest_approach(orbit.particle) else horizon
+  outer = farthest_reach(orbit.particle) else edge(orbit)
+  curve = Curve(orbit.particle)
+  start = curve.phase_at(start_depth(orbit.particle))
+  from = if orbit.particle.launch.heading == :inward { start } else { -start }
+  Track(follow(curve, from, last_phase(orbit, curve, from)), inner, outer)
+}
+
+// A radius at a turning point can be rounded to just beyond it, so each is held within them.
+fn Track.new(points: [Point], inner: F64, outer: F64) -> Track {
+  require inner <= outer, points.size > 0
+  claim identical(result.inner, inner) and identical(result.outer, outer)
+
+  held = points.map(point => Point { ..point, radius: within(point.radius, inner, outer) })
+  Track { points: held, inner, outer }
+}
+
+fn within(radius: F64, inner: F64, outer: F64) -> F64 {
+  if radius > outer { outer } else if radius >= inner { radius } else { inner }
+}
+
+// How far out the picture goes for a particle that has no outer turning point.
+fn edge(orbit: Orbit) -> F64 {
+  start = F64(orbit.particle.launch.radius)
+  if orbit.fate == :escaping { max(2.0 * start, 20.0) } else { start }
+}
+
+// A flower is followed until it closes, and another orbit for up to a dozen turns.
+pub fn laps(orbit: Orbit) -> Int? {
+  if orbit.flower is some(flower) { return flower.shape.petals }
+  (12_000 / (try orbit.rotation)).clamp(1, 7)
+}
+
+fn last_phase(orbit: Orbit, curve: Curve, from: F64) -> F64 {
+  match orbit.fate {
+    :orbiting => if laps(orbit) is some(count) { from + F64(count) * tau } else { pi - crest_gap }
+    :falling => curve.phase_at(1.0 / horizon)
+    :escaping => {
+      leaving = -curve.phase_at(1.0 / edge(orbit))
+      if orbit.particle.launch.heading == :inward { tau + leaving } else { leaving }
+    }
+  }
+}
+
+fn follow(curve: Curve, from: F64, to: F64) -> List<Point> {
+  var point = Point { radius: 1.0 / curve.depth(from) }, phase = from, step = 0.05
+  var points: List<Point> = [point]
+  while phase < to {
+    // Stopping at each multiple of π puts a point on each turning point.
+    next_turn = ((phase / pi + 1e-9).floor() + 1.0) * pi
+    next = min(phase + step, min(next_turn, to))
+    (angle, time) = curve.advance(phase, next)
+    if angle > longest_arc or not is_nearly_straight(curve, phase, next) {
+      step *= 0.6
+      continue
+    }
+
+    point = Point {
+      radius: 1.0 / curve.depth(next),
+      angle: point.angle + angle,
+      time: point.time + time,
+    }
+
+    points.push(point)
+    (phase, step) = (next, min(step * 1.2, 0.1))
+  }
+
+  points
+}
+
+fn is_nearly_straight(curve: Curve, from: F64, to: F64) -> Bool {
+  (first, last) = (1.0 / curve.depth(from), 1.0 / curve.depth(to))
+  middle = 1.0 / curve.depth((from + to) / 2.0)
+  (last - first).abs() <= 0.06 * middle and ((first + last) / 2.0 - middle).abs() <= 0.001 * middle
+}
+
+pub fn Track.duration(self) -> F64 { @points[@points.size - 1].time }
+
+// Where the particle is at a time, which stops at either end of the track.
+pub fn Track.at(self, time: F64) -> Point {
+  claim @inner <= result.radius <= @outer
+
+  index = @points.partition_point(point => point.time <= time)
+  if index == 0 { return @points[0] }
+  before = @points[index - 1]
+  after = @points.get(index) else return before
+  share = (time - before.time) / (after.time - before.time)
+  radius = within(before.radius + share * (after.radius - before.radius), @inner, @outer)
+  Point { radius, angle: before.angle + share * (after.angle - before.angle), time }
+}

@@ -1,0 +1,79 @@
+import ./particle { Energy, Heading, Launch, Momentum, Particle }
+import ./samples { launched, spread }
+import ./stepper
+
+test "every point of a track is where the stepped motion is at that time" {
+  set_time_limit(120s)
+  launch = Launch { radius: each(6, 12, 40), heading: each(:inward, :outward) }
+  for particle in spread(launch) {
+    // Out at a thousand M, a lap is too long for the model to keep time in.
+    if farthest_reach(particle) is some(radius) and radius > 200.0 { continue }
+
+    var model = stepper.start(particle), now = 0.0
+    for point in trace(Orbit(particle, 5)).points {
+      for _ in 0..4 { model = model.after((point.time - now) / 4.0, particle) }
+      now = point.time
+      expect point.radius.is_near(model.radius, 1e-3 * model.radius)
+      expect point.angle.is_near(model.angle, 1e-3)
+    }
+  }
+}
+
+fn expect_sound_track(particle: Particle) {
+  orbit = Orbit(particle, 5)
+  track = trace(orbit)
+  (first, last) = (track.points[0], track.points[track.points.size - 1])
+  expect first.radius.is_near(F64(particle.launch.radius), 1e-6)
+  for i in 1..track.points.size {
+    (before, after) = (track.points[i - 1], track.points[i])
+    expect 0.0 <= after.angle - before.angle <= longest_arc + 1e-9 and after.time >= before.time
+  }
+
+  match orbit.fate {
+    :falling => expect last.radius.is_near(2.0, 1e-9)
+    :escaping => expect last.radius.is_near(edge(orbit), 1e-6)
+    :orbiting => if potential.rotation_per_lap(particle) is some(turns) {
+      expect last.radius.is_near(first.radius, 1e-6)
+      expect last.angle.is_near(F64(laps(orbit) else 0) * turns * tau, 1e-3)
+      expect track.points.any(point => point.radius.is_near(track.inner, 1e-9 * track.inner))
+      expect track.points.any(point => point.radius.is_near(track.outer, 1e-9 * track.outer))
+    }
+  }
+}
+
+test "a track starts at the launch, and ends as its class says" (
+  energy: Energy,
+  momentum: Momentum,
+  launch: Launch,
+) {
+  expect_sound_track(Particle.launched(energy, momentum, launch) else return)
+}
+
+test "so do those that are a hair from a border" {
+  heading = each(Heading.all)
+  for energy in 99_999..=100_001 {
+    for momentum in [0, 399_999, 400_000, 400_001, 480_000] {
+      expect_sound_track(launched(energy, momentum, heading: heading))
+    }
+  }
+
+  // These are by the innermost stable circular orbit, and on a nearly circular one.
+  for momentum in 346_405..346_420 {
+    expect_sound_track(launched(94_282, momentum, radius: 6, heading: heading))
+  }
+
+  expect_sound_track(launched(94_331, 347_000, radius: 6, heading: heading))
+  expect_sound_track(launched(96_226, 400_000, heading: heading))
+}
+
+test "a particle at the crest winds round r = 4 without crossing it" {
+  track = trace(Orbit(launched(100_000, 400_000), 5))
+  last = track.at(track.duration() + 1.0)
+  expect last.radius.is_near(4.0, 1e-6) and last.angle > 4.0 * tau
+}
+
+test "between two points, a particle is partway from one to the next" {
+  points = [Point { radius: 10.0 }, Point { radius: 8.0, angle: 0.04, time: 4.0 }]
+  expect Track(points, 2.0, 10.0).at(1.0) == Point { radius: 9.5, angle: 0.01, time: 1.0 }
+  expect Track(points, 2.0, 10.0).at(-1.0) == points[0]
+}
