@@ -9,3 +9,4 @@ main { display: grid; grid-template-columns: minmax(0, 1fr) clamp(330px, 27vw, 4
 .summary { grid-column: 1 / -1; }
 .histograms { display: flex; flex-direction: column; gap: 4px; }
 .charts { display: grid; grid-template-columns: minmax(0, 1.75fr) minmax(0, 1fr); gap: 12px; }
+.paths { grid-column: 1; }

@@ -3,6 +3,7 @@ import ./counts { Counts }
 import ./histogram { Histogram }
 import ./map { FateMap }
 import ./measure { Measure }
+import ./results { Results }
 
 view Page() {
   <div class="page dark" on.keydown.escape={brushing.cancel()}>
@@ -20,6 +21,7 @@ view Page() {
           for measure in Measure.all { <Histogram measure={measure}/> }
         </section>
       </div>
+      <div class="paths"><Results/></div>
     </main>
   </div>
 }

@@ -5,7 +5,7 @@ import ./flower { Tolerance }
 import ./grid { Grid, home }
 import ./measure { Measure }
 import ./orbit { survey }
-import ./particle { Launch }
+import ./particle { Energy, Launch, Momentum }
 import ./selection { Filter, select, tally }
 import ./span { Span }
 
@@ -13,6 +13,10 @@ pub var grid: Grid = home
 pub var launch = Launch { radius: 12, heading: :inward }
 pub var tolerance: Tolerance = 5
 pub var filter = Filter {}
+pub var is_squeezed = false
+
+// The particle that's being looked at. It needn't be selected, or even on the grid.
+pub var chosen: (Energy, Momentum) = (96_880, 383_750)
 
 pub live orbits = survey(@grid, @launch, @tolerance)
 pub live selected = select(@orbits, @filter)
@@ -36,3 +40,6 @@ pub fn show_class(fate: Fate, is_shown: Bool) { @filter.set_shown(fate, is_shown
 pub fn show_only_flowers(is_on: Bool) { @filter.only_flowers = is_on }
 pub fn show_only_borderline(is_on: Bool) { @filter.only_borderline = is_on }
 pub fn clear_filter() { @filter = Filter {} }
+
+pub fn choose(energy: Energy, momentum: Momentum) { @chosen = (energy, momentum) }
+pub fn set_squeezed(is_on: Bool) { @is_squeezed = is_on }

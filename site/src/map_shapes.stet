@@ -21,11 +21,8 @@ pub data Patch { fate: Fate, shade: Int, outline: Text }
 
 data Run { fate: Fate, shade: Int, x: Int, y: Int, length: Int = 1 }
 
-// With no barrier, the shades carry on from where it vanished, at r = 6.
-fn shade(grid: Grid, particle: Particle) -> Int {
-  momentum = real(particle.momentum)
-  peak = level(momentum, peak_radius(momentum) else 6.0)
-  distance = (real(particle.energy) - peak).abs() / real(grid.energies.span().size())
+fn shade(grid: Grid, orbit: Orbit) -> Int {
+  distance = F64(orbit.from_peak) / F64(grid.energies.span().size())
   shades - 1 - (distance.sqrt() * 8.0).to_int_clamped(0, shades - 1)
 }
 
@@ -35,7 +32,7 @@ fn runs(grid: Grid, orbits: [Orbit]) -> List<Run> {
   for orbit in orbits {
     cell = Run {
       fate: orbit.fate,
-      shade: shade(grid, orbit.particle),
+      shade: shade(grid, orbit),
       x: grid.momenta.index_of(orbit.particle.momentum),
       y: rows - 1 - grid.energies.index_of(orbit.particle.energy),
     }

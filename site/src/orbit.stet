@@ -2,8 +2,8 @@
 import ./fate { Fate, fate, is_borderline }
 import ./flower { Flower, Rotation, Tolerance, flower, full_turn }
 import ./grid { Grid }
-import ./particle { Launch, Particle }
-import ./potential { closest_approach, rotation_per_lap }
+import ./particle { Launch, Particle, one }
+import ./potential { closest_approach, energy_from_peak, rotation_per_lap }
 
 // The closest approach and the rotation are in thousandths, just as they're shown, so a brush takes
 // in exactly the particles whose figures are within it.
@@ -14,6 +14,7 @@ pub type Orbit {
   pub readonly closest: Int?,
   pub readonly rotation: Int?,
   pub readonly flower: Flower?,
+  pub readonly from_peak: Int,  // In hundred-thousandths, as the energy is.
 }
   claim @fate == fate(@particle) and @is_borderline == is_borderline(@particle)
 
@@ -28,6 +29,7 @@ pub fn Orbit.new(particle: Particle, tolerance: Tolerance) -> Orbit {
     closest: closest_approach(particle).map(radius => rounded(radius, 1000)),
     rotation: turns.map(count => rounded(count, 1000)),
     flower: if turns is some(count) { flower(rounded(count, full_turn), tolerance) } else { none },
+    from_peak: rounded(energy_from_peak(particle), one),
   }
 }
 

@@ -20,6 +20,13 @@ pub fn peak_radius(momentum: F64) -> F64? {
   6.0 / (1.0 + (1.0 - 12.0 / (momentum * momentum)).sqrt())
 }
 
+// How far the energy is from that of the barrier's peak, on either side. With no barrier, it's
+// measured from the potential at r = 6, where the peak was when it vanished.
+pub fn energy_from_peak(particle: Particle) -> F64 {
+  momentum = real(particle.momentum)
+  (real(particle.energy) - level(momentum, peak_radius(momentum) else 6.0)).abs()
+}
+
 // The depths at which E² equals the potential: the outer turning point, which isn't positive if the
 // particle has the energy to leave, the inner one, and the far side of the barrier.
 pub data Roots { outer: F64, inner: F64, beyond: F64 }

@@ -1,0 +1,43 @@
+import test_tabs { css, open_tab }
+import ./page { corners, outline }
+
+with test_tabs
+
+test "the gallery has a flower of each shape, and paths of each class" {
+  tab = open_tab("/")
+  expect tab.texts(css("#flowers b"))[..3]
+    == ["1 petal, 2 turns", "2 petals, 3 turns", "2 petals, 5 turns"]
+  expect tab.count(css("#flowers .tile")) == 12
+  expect ["orbiting", "escaping", "falling"].all(name => tab.count(css("#others .{name}")) == 4)
+  tab.click("Show all 18 shapes")
+  expect tab.count(css("#flowers .tile")) == 18
+}
+
+test "the gallery follows the selection, and says when there's nothing in it" {
+  tab = open_tab("/")
+  tab.click("Orbiting")
+  tab.click("Escaping")
+  expect tab.texts(css(".tile b")) == List.filled(12, "Falling in")
+  tab.click("Only borderline")
+  expect tab.count(css(".tile .edge")) == 12
+  tab.click("Only flowers")
+  expect tab.count(css(".tile")) == 0 and tab.has_text(css(".empty"), "No particle fits")
+}
+
+test "a tile draws its own orbit, between its turning points" {
+  tab = open_tab("/")
+  tab.type("Least energy", "31")
+  tab.type("Greatest energy", "32")
+  tab.type("Least angular momentum", "43")
+  tab.type("Greatest angular momentum", "44")
+  expect tab.texts(css(".tile")) == ["3 petals, 5 turns E 0.9688 · L 3.8375"]
+
+  // This orbit turns at 6.064 M and 23.067 M. The picture's rim is at 1000.
+  for innermost in [262.9, 512.7] {
+    distances = corners(outline(tab, ".tile path")).map(((x, y)) => x.hypot(y))
+    expect distances.all(distance => innermost - 0.1 <= distance <= 1000.01)
+    expect distances.any(distance => distance < innermost + 0.1)
+    expect distances.count(distance => distance > 999.99) == 3
+    tab.click("Square-root radius")
+  }
+}

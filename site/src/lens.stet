@@ -1,0 +1,29 @@
+// How a path is laid out in a picture, whose middle is the hole and whose y runs down.
+import ./svg { Spot }
+import ./track { Point, Track }
+
+// A path's farthest point is drawn this far from the middle.
+pub const rim = 1000.0
+
+// With `is_squeezed`, a radius is drawn by its square root, which opens out the whirls of a wide
+// orbit. Either way a greater radius is drawn farther out, and angles are true.
+pub data Lens { reach: F64, is_squeezed: Bool }
+
+pub fn Lens.new(track: Track, is_squeezed: Bool) -> Lens {
+  Lens { reach: track.outer, is_squeezed }
+}
+
+pub fn Lens.distance(self, radius: F64) -> F64 {
+  share = radius / @reach
+  rim * if @is_squeezed { share.sqrt() } else { share }
+}
+
+pub fn Lens.spot(self, point: Point) -> Spot {
+  distance = @distance(point.radius)
+  Spot { x: distance * point.angle.cos(), y: -distance * point.angle.sin() }
+}
+
+pub fn Lens.line(self, points: [Point]) -> Text { svg.line(points.map(point => @spot(point))) }
+
+expect Lens { reach: 40.0, is_squeezed: false }.distance(10.0) == 250.0
+expect Lens { reach: 40.0, is_squeezed: true }.distance(10.0) == 500.0

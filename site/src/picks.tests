@@ -1,0 +1,25 @@
+import ./samples { home_orbits }
+
+test "there's one flower for each shape, simplest first" {
+  shapes = clearest_flowers(home_orbits()).filter_map(orbit => orbit.flower?.shape)
+  expect shapes.map(shape => "{shape.turns}/{shape.petals}").join(" ")
+    == "2/1 3/2 5/2 4/3 5/3 7/3 5/4 7/4 9/4 11/4 7/5 8/5 9/5 11/5 12/5 14/5 11/6 13/6"
+}
+
+test "a sample shares its places between the classes" {
+  orbits = home_orbits()
+  picked = sample(orbits, 12)
+  expect Fate.all.map(fate => picked.count(orbit => orbit.fate == fate)) == [4, 4, 4]
+  expect picked[0].from_peak == 0 and picked[3].from_peak > 10_000
+
+  few = orbits.filter(orbit => orbit.fate == :escaping)[..1] + orbits[..50]
+  expect sample(few, 12).count(orbit => orbit.fate == :falling) == 11
+}
+
+test "a sample of a small selection has no orbit twice" {
+  orbits = home_orbits()
+  for size in 0..30 {
+    picked = sample(orbits[5000..5000 + size], 12)
+    expect Set.of(picked.map(orbit => orbit.id())).size == min(size, 12) == picked.size
+  }
+}

@@ -1,0 +1,3 @@
+.results { container-type: inline-size; min-height: 320px; }
+.results > header { gap: 6px 18px; }
+label { display: flex; align-items: center; gap: 6px; font-size: 0.8rem; font-weight: 400; }
