@@ -10,3 +10,22 @@ main { display: grid; grid-template-columns: minmax(0, 1fr) clamp(330px, 27vw, 4
 .histograms { display: flex; flex-direction: column; gap: 4px; }
 .charts { display: grid; grid-template-columns: minmax(0, 1.75fr) minmax(0, 1fr); gap: 12px; }
 .paths { grid-column: 1; }
+
+.side {
+  position: sticky;
+  top: 8px;
+  grid-area: 2 / 2 / 4;
+  align-self: start;
+  max-height: calc(100dvh - 16px);
+  overflow-y: auto;
+}
+
+@media (max-width: 1000px) {
+  main { grid-template-columns: minmax(0, 1fr); }
+  .side { position: static; grid-area: auto; max-height: none; }
+}
+
+@media (max-width: 680px) {
+  .page { padding-inline: 10px; }
+  .charts { grid-template-columns: minmax(0, 1fr); }
+}

@@ -1,6 +1,7 @@
 import ./brushing
 import ./counts { Counts }
 import ./histogram { Histogram }
+import ./inspector { Inspector }
 import ./map { FateMap }
 import ./measure { Measure }
 import ./results { Results }
@@ -21,6 +22,7 @@ view Page() {
           for measure in Measure.all { <Histogram measure={measure}/> }
         </section>
       </div>
+      <div class="side"><Inspector/></div>
       <div class="paths"><Results/></div>
     </main>
   </div>

@@ -2,10 +2,10 @@
 import ./axis { Axis }
 import ./fate { Fate }
 import ./flower { Tolerance }
-import ./grid { Grid, home }
+import ./grid { Grid, columns, home, rows }
 import ./measure { Measure }
-import ./orbit { survey }
-import ./particle { Energy, Launch, Momentum }
+import ./orbit { Orbit, survey }
+import ./particle { Energy, Launch, Momentum, Particle }
 import ./selection { Filter, select, tally }
 import ./span { Span }
 
@@ -21,6 +21,11 @@ pub var chosen: (Energy, Momentum) = (96_880, 383_750)
 pub live orbits = survey(@grid, @launch, @tolerance)
 pub live selected = select(@orbits, @filter)
 pub live counts = tally(@selected)
+pub live chosen_orbit = orbit_at(@chosen.0, @chosen.1)
+
+pub fn orbit_at(energy: Energy, momentum: Momentum) -> Orbit? {
+  Orbit(try Particle.launched(energy, momentum, @launch), @tolerance)
+}
 
 live axes = Measure.all.map(measure => Axis(measure, @grid, @orbits))
 
@@ -42,4 +47,14 @@ pub fn show_only_borderline(is_on: Bool) { @filter.only_borderline = is_on }
 pub fn clear_filter() { @filter = Filter {} }
 
 pub fn choose(energy: Energy, momentum: Momentum) { @chosen = (energy, momentum) }
+
+pub fn choose_cell(row: Int, column: Int) {
+  choose(@grid.energies.at(row.clamp(0, rows - 1)), @grid.momenta.at(column.clamp(0, columns - 1)))
+}
+
+// Moves by whole cells, and comes onto the map if the chosen particle was off it.
+pub fn move_choice(up: Int, right: Int) {
+  choose_cell(@grid.energies.index_of(@chosen.0) + up, @grid.momenta.index_of(@chosen.1) + right)
+}
+
 pub fn set_squeezed(is_on: Bool) { @is_squeezed = is_on }

@@ -1,5 +1,6 @@
 // Small pictures of some of the selected orbits.
 import ./atlas
+import ./inspector { inspect }
 import ./lens { Lens }
 import ./orbit { Orbit }
 import ./picks { clearest_flowers, sample }
@@ -59,7 +60,7 @@ view Tile(orbit: Orbit) {
     class="plain tile {orbit.fate.name}"
     class.flower={orbit.flower is not none}
     aria-pressed={atlas.chosen == (orbit.particle.energy, orbit.particle.momentum)}
-    on.click={atlas.choose(orbit.particle.energy, orbit.particle.momentum)}
+    on.click={inspect(orbit)}
   >
     <svg viewBox="-1060 -1060 2120 2120" aria-hidden="true">
       <circle r={@lens.distance(horizon)}/>

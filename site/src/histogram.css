@@ -24,6 +24,7 @@ svg {
 path { pointer-events: none; }
 .left-out { fill: #232a42; }
 .bars { fill: color-mix(in oklab, var(--tone) 82%, var(--background)); }
+.chosen { stroke: white; vector-effect: non-scaling-stroke; }
 .brush { fill: rgb(255 255 255 / 9%); cursor: grab; }
 
 .slider { --thumb-width: 10px; --primary: #8f9abf; --input: var(--border); height: 14px; min-height: 0; }

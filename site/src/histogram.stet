@@ -38,10 +38,13 @@ pub view Histogram(measure: Measure) {
   </div>
 }
 
+fn chosen_share(axis: Axis) -> F64? { axis.share(try axis.measure.read(try atlas.chosen_orbit)) }
+
 view Bars(axis: Axis) {
   live everything = bars(axis, atlas.orbits)
   live selected = bars(axis, atlas.selected)
   live tallest = @everything.map(bar => bar.total()).max() else 0
+  live chosen = chosen_share(axis)
 
   <svg
     viewBox="0 0 {axis.bins.size} {chart_height}"
@@ -59,6 +62,9 @@ view Bars(axis: Axis) {
     <path class="left-out" d={whole_outline(@everything, @tallest)}/>
     for fate in Fate.all {
       <path class="bars {fate.name}" d={class_outline(@selected, fate, @tallest)}/>
+    }
+    if @chosen is some(share) {
+      <path class="chosen" d="M{share * F64(axis.bins.size)} 0v{chart_height}"/>
     }
   </svg>
 }

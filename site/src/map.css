@@ -58,6 +58,17 @@ path { pointer-events: none; }
   pointer-events: none;
 }
 
+.chosen {
+  position: absolute;
+  width: 15px;
+  height: 15px;
+  translate: -50% -50%;
+  border: 2px solid white;
+  border-radius: 50%;
+  box-shadow: 0 0 0 1.5px rgb(0 0 0 / 70%), inset 0 0 0 1px rgb(0 0 0 / 70%);
+  pointer-events: none;
+}
+
 .legend {
   display: flex;
   flex-wrap: wrap;

@@ -3,7 +3,7 @@ import ./atlas
 import ./brushing
 import ./fate { Fate }
 import ./grid { columns, rows }
-import ./map_shapes { Patch, escape_line, marks, name_spot, patches, peak_line }
+import ./map_shapes { Patch, escape_line, marks, name_spot, patches, peak_line, spot }
 import ./span { Span }
 import ./svg { Spot }
 
@@ -17,9 +17,19 @@ pub view FateMap() {
           <span style.bottom="{tick.at * 100.0}%">{tick.label}</span>
         }
       </div>
-      <div class="plot">
+      <div
+        class="plot"
+        tabindex="0"
+        role="application"
+        aria-label="Map. The arrow keys choose a particle."
+        on.keydown.up.prevent={atlas.move_choice(1, 0)}
+        on.keydown.down.prevent={atlas.move_choice(-1, 0)}
+        on.keydown.left.prevent={atlas.move_choice(0, -1)}
+        on.keydown.right.prevent={atlas.move_choice(0, 1)}
+      >
         <Plot/>
         <ClassNames/>
+        <Pin at={spot(atlas.grid, F64(atlas.chosen.0), F64(atlas.chosen.1))} class="chosen">""</Pin>
       </div>
       <div class="ticks across">
         for tick in atlas.axis_of(:momentum).ticks(8) key tick.label {
@@ -30,6 +40,13 @@ pub view FateMap() {
     </div>
     <Legend/>
   </section>
+}
+
+fn choose_under(event: PointerEvent) {
+  atlas.choose_cell(
+    brushing.bin_under(event, :energy, true),
+    brushing.bin_under(event, :momentum, false),
+  )
 }
 
 view Plot() {
@@ -46,7 +63,7 @@ view Plot() {
     aria-label="Map of energy against angular momentum"
     on.pointerdown={brushing.press(event, :momentum, up: :energy)}
     on.pointermove={brushing.move(event)}
-    on.pointerup={brushing.release(event)}
+    on.pointerup={if brushing.release(event) { choose_under(event) }}
     on.pointercancel={brushing.cancel()}
   >
     <g class="left-out"><Patches patches={@everything}/></g>
@@ -84,15 +101,15 @@ view Patches(patches: [Patch]) {
 
 view ClassNames() {
   for fate in Fate.all {
-    if name_spot(atlas.grid, atlas.orbits, fate) is some(spot) {
-      <Pin spot={spot} class="class-name">{fate.label}</Pin>
+    if name_spot(atlas.grid, atlas.orbits, fate) is some(middle) {
+      <Pin at={middle} class="class-name">{fate.label}</Pin>
     }
   }
 }
 
 // Text isn't drawn in the SVG, since that's stretched to fill its frame.
-view Pin(spot: Spot, children: view(), ...span) {
-  <span style.left="{spot.x * 100.0 / F64(columns)}%" style.top="{spot.y * 100.0 / F64(rows)}%" ...>
+view Pin(at: Spot, children: view(), ...span) {
+  <span style.left="{at.x * 100.0 / F64(columns)}%" style.top="{at.y * 100.0 / F64(rows)}%" ...>
     children()
   </span>
 }

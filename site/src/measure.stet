@@ -25,5 +25,11 @@ pub fn Measure.number(self, value: Int) -> Text { @real(value).without_exponent(
 
 pub fn Measure.with_unit(self, value: Int) -> Text { "{@number(value)}{@unit}" }
 
+// The nearest value to a number that someone has typed.
+pub fn Measure.parse(self, text: Str) -> Int? {
+  (try text.trim().replace(",", ".").to_float() * 10.0.powi(@places)).round().to_int()
+}
+
+expect Measure.energy.parse(" 0,9448") == 94_480 and Measure.energy.parse("1e99") is none
 expect Measure.energy.number(94_480) == "0.9448" and Measure.energy.number(100_000) == "1"
 expect Measure.closest.with_unit(4_507) == "4.507 M"

@@ -1,11 +1,70 @@
 // What the page says about an orbit.
+import ./barrier { barrier }
+import ./fate { is_near_escape, is_near_peak, margin }
 import ./measure { Measure }
 import ./orbit { Orbit }
+import ./particle { Particle, real }
+import ./potential { farthest_reach, peak_radius }
 
 pub fn title(orbit: Orbit) -> Text {
   if orbit.flower is some(flower) { flower.shape.text() } else { orbit.fate.label }
 }
 
 pub fn start(orbit: Orbit) -> Text {
-  "E {Measure.energy.number(orbit.particle.energy)} · L {Measure.momentum.number(orbit.particle.momentum)}"
+  energy = Measure.energy.number(orbit.particle.energy)
+  "E {energy} · L {Measure.momentum.number(orbit.particle.momentum)}"
+}
+
+// Why the orbit is in its class.
+pub fn reason(orbit: Orbit) -> Text {
+  particle = orbit.particle
+  match (orbit.fate, particle.launch.heading) {
+    (:orbiting, _) if barrier(particle.energy, particle.momentum) == :crest => "Its energy is exactly that of the barrier's peak, so it winds for ever toward the unstable circular orbit."
+    (:orbiting, _) => "The barrier turns it back, and it lacks the energy to leave."
+    (:escaping, :inward) => "The barrier turns it back, and it has the energy to leave."
+    (:escaping, :outward) => "It starts outward with the energy to leave, and never turns."
+    (:falling, :inward) => why_it_falls(particle)
+    (:falling, :outward) => "It lacks the energy to leave, and comes back. {why_it_falls(particle)}"
+  }
+}
+
+fn why_it_falls(particle: Particle) -> Str {
+  if peak_radius(real(particle.momentum)) is none {
+    "It has too little angular momentum to raise a barrier."
+  } else {
+    "It has the energy to clear the barrier."
+  }
+}
+
+// Which border the orbit is near, if it's borderline.
+pub fn border(orbit: Orbit) -> Text? {
+  near = match (is_near_peak(orbit.particle), is_near_escape(orbit.particle)) {
+    (true, true) => "both the barrier's peak and the escape energy"
+    (true, false) => "the barrier's peak"
+    (false, true) => "the escape energy"
+    (false, false) => return none
+  }
+
+  "Its energy is within {Measure.energy.number(margin)} of {near}."
+}
+
+pub data Fact { key name: Text, value: Text }
+
+pub fn facts(orbit: Orbit) -> List<Fact> {
+  farthest = farthest_reach(orbit.particle).map(radius => "{radius.round_to(3)} M")
+  var found: List<Fact> = [
+    Fact { name: "Closest approach", value: figure(orbit, :closest) },
+    Fact { name: "Farthest reach", value: farthest else "None" },
+    Fact { name: "Rotation per lap", value: figure(orbit, :rotation) },
+  ]
+  if orbit.flower is some(flower) {
+    found.push(Fact { name: "Misses closing by", value: "{flower.miss_in_degrees().to_fixed(1)}°" })
+    found.push(Fact { name: "Zooms, whirls, vertex", value: flower.shape.taxonomy() })
+  }
+
+  found
+}
+
+fn figure(orbit: Orbit, measure: Measure) -> Text {
+  measure.read(orbit).map(value => measure.with_unit(value)) else "None"
 }

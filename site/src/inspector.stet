@@ -1,0 +1,108 @@
+// The panel about the chosen particle.
+import ./atlas
+import ./measure { Measure }
+import ./orbit { Orbit }
+import ./particle { Energy, Momentum, least_energy, most_energy, most_momentum, one, real }
+import ./portrait { Portrait }
+import ./potential { level }
+import ./track { trace }
+import ./wording
+
+// On a narrow screen, the panel isn't beside the orbits that are picked from.
+pub fn inspect(orbit: Orbit) {
+  atlas.choose(orbit.particle.energy, orbit.particle.momentum)
+  if Window.matches_media("(max-width: 1000px)") { Window.scroll_into_view("inspector") }
+}
+
+pub view Inspector() {
+  <aside id="inspector" class="panel inspector" aria-label="The chosen particle">
+    if atlas.chosen_orbit is some(orbit) {
+      <Report orbit={orbit} key={orbit.particle}/>
+    } else {
+      <NoParticle/>
+    }
+    <StartFields/>
+  </aside>
+}
+
+view Report(orbit: Orbit) {
+  live track = trace(orbit)
+
+  <header class={orbit.fate.name}>
+    <h2>{wording.title(orbit)}</h2>
+    if orbit.flower is not none { <span class="tag">{orbit.fate.label}</span> }
+    if orbit.is_borderline { <span class="tag borderline">"Borderline"</span> }
+  </header>
+  <div class="figures {orbit.fate.name}" class.flower={orbit.flower is not none}>
+    <Portrait orbit={orbit} track={@track}/>
+  </div>
+  <p class="reason">
+    {wording.reason(orbit)}
+    if wording.border(orbit) is some(border) { " {border}" }
+  </p>
+  <dl>
+    for fact in wording.facts(orbit) { <div><dt>"{fact.name} "</dt><dd>{fact.value}</dd></div> }
+  </dl>
+}
+
+view NoParticle() {
+  live radius = atlas.launch.radius
+  live least = (level(real(atlas.chosen.1), F64(@radius)) * F64(one)).ceil() / F64(one)
+
+  <header><h2>"No such particle"</h2></header>
+  <p class="reason">
+    "With this angular momentum, it takes an energy of {@least} to be at {@radius} M. Choose a colored cell on the map."
+  </p>
+}
+
+view StartFields() {
+  var problem = ""
+
+  fn set_energy(text: Str) {
+    energy = Energy.of(Measure.energy.parse(text) else -1) else {
+      @problem = "Energy has to be a number from {real(least_energy)} to {real(most_energy)}."
+      return
+    }
+
+    @problem = ""
+    atlas.choose(energy, atlas.chosen.1)
+  }
+
+  fn set_momentum(text: Str) {
+    momentum = Momentum.of(Measure.momentum.parse(text) else -1) else {
+      @problem = "Angular momentum has to be a number from 0 to {real(most_momentum)}."
+      return
+    }
+
+    @problem = ""
+    atlas.choose(atlas.chosen.0, momentum)
+  }
+
+  task forget_problem {
+    restart on atlas.chosen
+
+    @problem = ""
+  }
+
+  <div class="fields">
+    <label>
+      "E"
+      <input
+        aria-label="Chosen energy"
+        inputmode="decimal"
+        value={Measure.energy.number(atlas.chosen.0)}
+        on.change={set_energy(value)}
+      />
+    </label>
+    <label>
+      "L / M"
+      <input
+        aria-label="Chosen angular momentum"
+        inputmode="decimal"
+        value={Measure.momentum.number(atlas.chosen.1)}
+        on.change={set_momentum(value)}
+      />
+    </label>
+  </div>
+  if not @problem.is_empty() { <p class="danger problem" role="alert">{@problem}</p> }
+}

@@ -1,0 +1,65 @@
+import test_tabs { BrowserTab, css, open_tab, role }
+import ./page { corners, counts, outline, point_at_cell }
+
+with test_tabs
+
+fn heading(tab: BrowserTab) -> List<Text> { tab.texts(css("#inspector h2, #inspector .tag")) }
+
+fn start(tab: BrowserTab) -> Text {
+  "{tab.value("Chosen energy")} {tab.value("Chosen angular momentum")}"
+}
+
+fn enter(tab: BrowserTab, field: Str, text: Str) {
+  tab.type(field, text)
+  tab.press("enter")
+}
+
+test "the chosen flower's figures are shown, and it's drawn between its two rings" {
+  tab = open_tab("/")
+  expect heading(tab) == ["3 petals, 5 turns", "Orbiting"]
+  expect tab.texts(css("#inspector dd"))
+    == ["6.064 M", "23.067 M", "1.667 turns", "0.1°", "(3, 0, 2)"]
+
+  ring = tab.attribute(css(".portrait .hole + .turn"), "r")?.to_float() else 0.0
+  expect ring.is_near(1000.0 * 6.064 / 23.067, 0.1)
+  points = corners(outline(tab, ".portrait .track"))
+  expect points.size > 600 and points.all(((x, y)) => ring - 0.01 <= x.hypot(y) <= 1000.01)
+  expect outline(tab, "#chart-energy .chosen") == "M31.5 0v100"
+}
+
+test "a tile, a click on the map and the arrow keys each choose a particle" {
+  tab = open_tab("/")
+  tab.click(css(".tile", showing: "4 petals, 11 turns"))
+  expect heading(tab) == ["4 petals, 11 turns", "Orbiting", "Borderline"]
+  expect tab.has_text(css(".reason"), "within 0.0005 of the barrier's peak.")
+
+  point_at_cell(tab, 56, 70)
+  tab.pointer_down()
+  tab.pointer_up()
+  expect start(tab) == "1 4" and tab.has_text(css(".reason"), "winds for ever")
+  expect counts(tab) == "9,140 2,942 1,764 4,434"
+
+  tab.press("right")
+  expect start(tab) == "1 4.0125" and heading(tab) == ["Escaping", "Borderline"]
+  tab.press("up")
+  tab.press("left")
+  expect start(tab) == "1.0008 4" and heading(tab) == ["Falling in"]
+  expect tab.texts(css("#inspector dd")) == ["None", "None", "None"]
+}
+
+test "any energy and angular momentum can be typed, and a mistake is explained" {
+  tab = open_tab("/")
+  enter(tab, "Chosen angular momentum", "0")
+  expect tab.texts(css(".reason")) == ["It has too little angular momentum to raise a barrier."]
+
+  enter(tab, "Chosen energy", each("lots", "", "1.5"))
+  expect tab.texts(role(:alert)) == ["Energy has to be a number from 0.8 to 1.4."]
+  expect start(tab) == "0.9688 0"
+
+  // At r = 12 with L = 0, the least energy is √(5/6) = 0.912871….
+  enter(tab, "Chosen energy", "0.9")
+  expect heading(tab) == ["No such particle"] and tab.count(role(:alert)) == 0
+  expect tab.has_text(css(".reason"), "an energy of 0.91288 to be at 12 M")
+  enter(tab, "Chosen energy", "0.91288")
+  expect heading(tab) == ["Falling in"]
+}

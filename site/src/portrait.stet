@@ -1,0 +1,33 @@
+// The large picture of the chosen orbit.
+import extra/zoomable { Zoom, Zoomable }
+import ./atlas
+import ./lens { Lens }
+import ./orbit { Orbit }
+import ./potential { closest_approach, farthest_reach, horizon }
+import ./track { Track }
+
+pub view Portrait(orbit: Orbit, track: Track) {
+  var zoom = Zoom.new()
+  live lens = Lens(track, atlas.is_squeezed)
+  live turns = [closest_approach(orbit.particle), farthest_reach(orbit.particle)]
+  live start = @lens.spot(track.points[0])
+
+  <Zoomable class="portrait" label="The chosen path" zoom={edit @zoom} most={32.0}>
+    // Lines keep their width on the screen as the picture is enlarged.
+    <svg viewBox="-1300 -1060 2600 2120" style.--pixel={7.5 / @zoom.scale} aria-hidden="true">
+      <defs>
+        <radialGradient id="halo">
+          <stop offset="0.45" stop-color="#aab8ff" stop-opacity="0.4"/>
+          <stop offset="1" stop-color="#aab8ff" stop-opacity="0"/>
+        </radialGradient>
+      </defs>
+      <circle fill="url(#halo)" r={@lens.distance(horizon) * 1.7}/>
+      <circle class="hole" r={@lens.distance(horizon)}/>
+      for i, turn in @turns key i {
+        if turn is some(radius) { <circle class="turn" r={@lens.distance(radius)}/> }
+      }
+      <path class="track" d={@lens.line(track.points)}/>
+      <circle class="start" cx={@start.x} cy={@start.y} r={26.0 / @zoom.scale}/>
+    </svg>
+  </Zoomable>
+}
