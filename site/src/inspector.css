@@ -15,7 +15,7 @@
 
 dl { display: block; margin: 0; font-size: 0.8rem; }
 dl div { display: flex; justify-content: space-between; padding: 1px 0; border-top: 1px solid var(--border); }
-dt { color: var(--muted-foreground); font-weight: 400; }
+dt { color: var(--muted-foreground); font: inherit; }
 dd { margin: 0; font-variant-numeric: tabular-nums; }
 
 .fields { display: grid; grid-template-columns: 1fr 1fr; gap: 12px; }

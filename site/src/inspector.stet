@@ -3,7 +3,7 @@ import ./atlas
 import ./measure { Measure }
 import ./orbit { Orbit }
 import ./particle { Energy, Momentum, least_energy, most_energy, most_momentum, one, real }
-import ./portrait { Portrait }
+import ./playback { Playback }
 import ./potential { level }
 import ./track { trace }
 import ./wording
@@ -34,7 +34,7 @@ view Report(orbit: Orbit) {
     if orbit.is_borderline { <span class="tag borderline">"Borderline"</span> }
   </header>
   <div class="figures {orbit.fate.name}" class.flower={orbit.flower is not none}>
-    <Portrait orbit={orbit} track={@track}/>
+    <Playback orbit={orbit} track={@track}/>
   </div>
   <p class="reason">
     {wording.reason(orbit)}

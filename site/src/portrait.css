@@ -5,6 +5,12 @@ svg { display: block; width: 100%; height: auto; stroke-width: var(--pixel); }
 .turn { fill: none; stroke: #69739a; stroke-dasharray: calc(var(--pixel) * 3); }
 .start { fill: var(--background); stroke: white; }
 
+.particle { fill: white; stroke: rgb(255 255 255 / 25%); stroke-width: calc(var(--pixel) * 7); }
+
+/* The zoom buttons go down the side, where they're clear of the path. */
+.portrait :global(div:has(> button)) { flex-direction: column; }
+.portrait :global(button) { width: 24px; min-width: 0; height: 24px; min-height: 0; padding: 4px; }
+
 .track {
   fill: none;
   stroke: var(--tone);

@@ -3,13 +3,15 @@ import extra/zoomable { Zoom, Zoomable }
 import ./atlas
 import ./lens { Lens }
 import ./orbit { Orbit }
-import ./potential { closest_approach, farthest_reach, horizon }
-import ./track { Track }
+import ./potential { horizon, turning_points }
+import ./track { Point, Track }
 
-pub view Portrait(orbit: Orbit, track: Track) {
+pub view Portrait(orbit: Orbit, track: Track, now: Point) {
   var zoom = Zoom.new()
   live lens = Lens(track, atlas.is_squeezed)
-  live turns = [closest_approach(orbit.particle), farthest_reach(orbit.particle)]
+  live turns = turning_points(orbit.particle)
+  live outline = @lens.line(track.points)
+  live here = @lens.spot(now)
   live start = @lens.spot(track.points[0])
 
   <Zoomable class="portrait" label="The chosen path" zoom={edit @zoom} most={32.0}>
@@ -23,11 +25,10 @@ pub view Portrait(orbit: Orbit, track: Track) {
       </defs>
       <circle fill="url(#halo)" r={@lens.distance(horizon) * 1.7}/>
       <circle class="hole" r={@lens.distance(horizon)}/>
-      for i, turn in @turns key i {
-        if turn is some(radius) { <circle class="turn" r={@lens.distance(radius)}/> }
-      }
-      <path class="track" d={@lens.line(track.points)}/>
+      for i, radius in @turns key i { <circle class="turn" r={@lens.distance(radius)}/> }
+      <path class="track" d={@outline}/>
       <circle class="start" cx={@start.x} cy={@start.y} r={26.0 / @zoom.scale}/>
+      <circle class="particle" cx={@here.x} cy={@here.y} r={32.0 / @zoom.scale}/>
     </svg>
   </Zoomable>
 }

@@ -77,6 +77,10 @@ pub fn farthest_reach(particle: Particle) -> F64? {
   1.0 / lone_root(particle)
 }
 
+pub fn turning_points(particle: Particle) -> List<F64> {
+  [closest_approach(particle), farthest_reach(particle)].filter_map(radius => radius)
+}
+
 // How many times the particle goes round the hole in a lap, which is from one closest approach to
 // the next. Newton's answer is always 1.
 pub fn rotation_per_lap(particle: Particle) -> F64? {

@@ -19,7 +19,7 @@ test "the turning points and the rotation are those of the stepped motion" {
   launch = Launch { radius: each(6, 12, 40), heading: each(:inward, :outward) }
   for particle in spread(launch) {
     turns = stepper.fly(particle).turns
-    reported = [closest_approach(particle), farthest_reach(particle)].filter_map(radius => radius)
+    reported = turning_points(particle)
     expect reported.size == min(turns.size, 2)
     for turn in turns {
       expect reported.any(radius => radius.is_near(turn.radius, 1e-6 * radius))

@@ -1,0 +1,53 @@
+import test_tabs { BrowserTab, css, open_blank_tab, open_tab, wait }
+import ./page { corners, outline }
+
+with test_tabs
+
+fn clock(tab: BrowserTab) -> Text { tab.texts(css(".clock")).join("") }
+
+test "the particle moves until it's paused, and starts over when another is chosen" {
+  tab = open_tab("/")
+  wait(500ms)
+  tab.click("Pause")
+  paused = clock(tab)
+  expect paused != "τ 0 M · r 12.0 M"
+  wait(1s)
+  expect clock(tab) == paused
+  tab.click(css(".tile", showing: "1 petal, 2 turns"))
+  expect clock(tab) == "τ 0 M · r 12.0 M" and tab.is_visible("Play")
+}
+
+test "the slider takes a falling particle to the horizon" {
+  tab = open_tab("/")
+  tab.type("Chosen angular momentum", "0")
+  tab.type("Chosen energy", "1")
+  tab.press("enter")
+  tab.type("Proper time", "1000")
+
+  // Dropping straight in with E = 1 takes (√2 / 3)(12^1.5 − 2^1.5) = 18.26.
+  expect clock(tab) == "τ 18 M · r 2.0 M" and tab.is_visible("Play")
+  expect corners(outline(tab, ".potential .particle"))[0].0 == 0.0
+  expect outline(tab, ".potential .turns") == ""
+}
+
+test "the energy line meets the potential at the turning points, and is above it between them" {
+  tab = open_tab("/")
+  [inner, outer] = corners(outline(tab, ".potential .turns")) else panic("there are two")
+  expect corners(outline(tab, ".potential .visited")) == [inner, outer]
+
+  // The chart runs from 2 M to 1.7 times the farthest reach of 23.067 M.
+  expect inner.0.is_near(37.27, 0.02) and outer.0.is_near(82.17, 0.02)
+  expect tab.texts(css(".potential .across span")) == ["2", "5", "10", "20"]
+  for (x, y) in corners(outline(tab, ".potential .hill")) {
+    if inner.0 < x < outer.0 { expect y >= inner.1 }
+    if inner.0 - 5.0 < x < inner.0 or x > outer.0 { expect y <= inner.1 }
+  }
+}
+
+test "nothing moves by itself for someone who asks for less motion" {
+  tab = open_blank_tab()
+  tab.set_reduced_motion(true)
+  tab.visit("/")
+  wait(500ms)
+  expect clock(tab) == "τ 0 M · r 12.0 M" and tab.is_visible("Play")
+}

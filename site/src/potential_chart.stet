@@ -1,0 +1,43 @@
+// The chosen particle's effective potential, with its energy drawn across the radii that it visits.
+import ./orbit { Orbit }
+import ./particle { real }
+import ./potential { turning_points }
+import ./potential_plot { Plot }
+import ./svg
+import ./track { Track }
+
+pub view PotentialChart(orbit: Orbit, track: Track, radius: F64) {
+  live plot = Plot(orbit.particle, track)
+  live energy = real(orbit.particle.energy)
+  live nearest = track.points.map(point => point.radius).min() else track.inner
+  live visited = svg.line([@plot.spot(@nearest, @energy), @plot.spot(track.outer, @energy)])
+  live turns = svg.dots(turning_points(orbit.particle).map(turn => @plot.spot(turn, @energy)))
+  live outline = @plot.outline()
+  live level = @plot.spot(track.outer, @energy).y
+
+  <figure class="potential">
+    <div class="ticks up">
+      for tick in @plot.energy_ticks() key tick.label {
+        <span style.bottom="{tick.at * 100.0}%">{tick.label}</span>
+      }
+    </div>
+    <svg
+      viewBox="0 0 100 100"
+      preserveAspectRatio="none"
+      role="img"
+      aria-label="The effective potential and the particle's energy"
+    >
+      <path class="hill" d={@outline}/>
+      <path class="energy" d="M0 {@level}H100"/>
+      <path class="visited" d={@visited}/>
+      <path class="turns" d={@turns}/>
+      <path class="particle" d={svg.dots([@plot.spot(radius, @energy)])}/>
+    </svg>
+    <div class="ticks across">
+      for tick in @plot.radius_ticks() key tick.label {
+        <span style.left="{tick.at * 100.0}%">{tick.label}</span>
+      }
+    </div>
+    <figcaption>"Effective potential by r / M"</figcaption>
+  </figure>
+}
