@@ -1,7 +1,9 @@
+import widgets/tooltips
 import ./brushing
 import ./counts { Counts }
 import ./histogram { Histogram }
 import ./inspector { Inspector }
+import ./launcher { Launcher }
 import ./map { FateMap }
 import ./measure { Measure }
 import ./results { Results }
@@ -13,6 +15,7 @@ view Page() {
         <h1>"Atlas of Black Hole Orbits"</h1>
         <p>"Each cell is a particle thrown near a nonrotating black hole."</p>
       </hgroup>
+      <Launcher/>
     </header>
     <main>
       <div class="summary"><Counts/></div>
@@ -25,5 +28,6 @@ view Page() {
       <div class="side"><Inspector/></div>
       <div class="paths"><Results/></div>
     </main>
+    <tooltips.Tooltips/>
   </div>
 }

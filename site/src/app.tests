@@ -24,3 +24,23 @@ test "the switches narrow the selection, and the counts still add up" {
   tab.click("Only borderline")
   expect tab.texts(css(".total")) == ["122 of 9,140 particles"]
 }
+
+test "the launch decides which particles there are, and their classes" {
+  tab = open_tab("/")
+  tab.click("Outward")
+  expect counts(tab) == "9,140 2,941 3,751 2,448"
+  tab.click("Inward")
+  tab.type("Launch radius", "20")
+  expect counts(tab) == "8,507 2,749 1,764 3,994"
+
+  // The chosen orbit reaches only 23 M.
+  tab.type("Launch radius", "24")
+  expect tab.is_visible("No such particle")
+}
+
+test "a wider tolerance finds more flowers" {
+  tab = open_tab("/")
+  tab.type("Flower tolerance in degrees", "8")
+  expect tab.texts(css(".switches .flower b")) == ["487"]
+  expect corners(outline(tab, "#map .flower")).size == 487
+}

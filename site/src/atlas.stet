@@ -58,3 +58,6 @@ pub fn move_choice(up: Int, right: Int) {
 }
 
 pub fn set_squeezed(is_on: Bool) { @is_squeezed = is_on }
+pub fn set_grid(take next: Grid) { @grid = next }
+pub fn set_launch(next: Launch) { @launch = next }
+pub fn set_tolerance(degrees: Tolerance) { @tolerance = degrees }

@@ -6,10 +6,11 @@ import ./grid { columns, rows }
 import ./map_shapes { Patch, escape_line, marks, name_spot, patches, peak_line, spot }
 import ./span { Span }
 import ./svg { Spot }
+import ./zoom_buttons { ZoomButtons }
 
 pub view FateMap() {
   <section class="panel map" aria-labelledby="map-title">
-    <header><h2 id="map-title">"Starting conditions"</h2></header>
+    <header><h2 id="map-title">"Starting conditions"</h2><ZoomButtons/></header>
     <div class="frame">
       <span class="axis-name up">"Energy E"</span>
       <div class="ticks up">

@@ -7,6 +7,17 @@ pub view Results() {
     <header>
       <h2>"Paths"</h2>
       <label>
+        <span class="tolerance">"Flowers close within " <b>"{atlas.tolerance}°"</b></span>
+        <input
+          type="range"
+          aria-label="Flower tolerance in degrees"
+          min="1"
+          max="10"
+          value={atlas.tolerance}
+          on.input={atlas.set_tolerance(value)}
+        />
+      </label>
+      <label>
         <input
           type="checkbox"
           role="switch"
