@@ -5,6 +5,8 @@ hgroup { margin-right: auto; }
 h1 { margin: 0; font-size: 1.75rem; font-weight: 500; letter-spacing: 0; }
 hgroup p { margin: 0; color: var(--muted-foreground); font-size: 0.9rem; }
 
+.tools { display: flex; align-items: center; gap: 4px; }
+
 main { display: grid; grid-template-columns: minmax(0, 1fr) clamp(330px, 27vw, 460px); gap: 12px; }
 .summary { grid-column: 1 / -1; }
 .histograms { display: flex; flex-direction: column; gap: 4px; }

@@ -1,4 +1,7 @@
+import site
+import widgets/toasts
 import widgets/tooltips
+import ./address { CopyLink }
 import ./brushing
 import ./counts { Counts }
 import ./histogram { Histogram }
@@ -8,6 +11,9 @@ import ./map { FateMap }
 import ./measure { Measure }
 import ./results { Results }
 
+// The built page works from any folder.
+const config = site.Config { base: "./" }
+
 view Page() {
   <div class="page dark" on.keydown.escape={brushing.cancel()}>
     <header class="masthead">
@@ -16,6 +22,7 @@ view Page() {
         <p>"Each cell is a particle thrown near a nonrotating black hole."</p>
       </hgroup>
       <Launcher/>
+      <div class="tools"><CopyLink/></div>
     </header>
     <main>
       <div class="summary"><Counts/></div>
@@ -28,6 +35,7 @@ view Page() {
       <div class="side"><Inspector/></div>
       <div class="paths"><Results/></div>
     </main>
+    <toasts.ToastList/>
     <tooltips.Tooltips/>
   </div>
 }

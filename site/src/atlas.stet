@@ -2,21 +2,39 @@
 import ./axis { Axis }
 import ./fate { Fate }
 import ./flower { Tolerance }
-import ./grid { Grid, columns, home, rows }
+import ./grid { Grid, columns, rows }
 import ./measure { Measure }
 import ./orbit { Orbit, survey }
 import ./particle { Energy, Launch, Momentum, Particle }
+import ./scene { Scene }
 import ./selection { Filter, select, tally }
 import ./span { Span }
 
-pub var grid: Grid = home
-pub var launch = Launch { radius: 12, heading: :inward }
-pub var tolerance: Tolerance = 5
-pub var filter = Filter {}
-pub var is_squeezed = false
+const first = Scene {}
+
+// These are separate vars so that moving a brush doesn't survey the grid again.
+pub var grid = first.grid
+pub var launch = first.launch
+pub var tolerance: Tolerance = first.tolerance
+pub var filter = first.filter
+pub var is_squeezed = first.is_squeezed
 
 // The particle that's being looked at. It needn't be selected, or even on the grid.
-pub var chosen: (Energy, Momentum) = (96_880, 383_750)
+pub var chosen: (Energy, Momentum) = first.chosen
+
+pub live scene = Scene {
+  grid: @grid,
+  launch: @launch,
+  tolerance: @tolerance,
+  filter: @filter,
+  chosen: @chosen,
+  is_squeezed: @is_squeezed,
+}
+
+pub fn show(next: Scene) {
+  (@grid, @launch, @tolerance) = (next.grid, next.launch, next.tolerance)
+  (@filter, @chosen, @is_squeezed) = (next.filter, next.chosen, next.is_squeezed)
+}
 
 pub live orbits = survey(@grid, @launch, @tolerance)
 pub live selected = select(@orbits, @filter)

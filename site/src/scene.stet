@@ -1,0 +1,102 @@
+// All that someone can set, and how it's written in the page's address.
+import ./fate { Fate }
+import ./flower { Tolerance }
+import ./grid { Grid, home }
+import ./measure { Measure }
+import ./particle { Energy, Heading, Launch, Momentum, Radius }
+import ./selection { Filter }
+import ./span { Span }
+
+pub data Scene {
+  grid: Grid = home,
+  launch: Launch = Launch { radius: 12, heading: :inward },
+  tolerance: Tolerance = 5,
+  filter: Filter = Filter {},
+  chosen: (Energy, Momentum) = (96_880, 383_750),
+  is_squeezed: Bool = false,
+}
+
+// The query string, which has just the settings that differ from the first screen's.
+pub fn Scene.query(self) -> Text {
+  usual = Scene {}.settings()
+  @settings().filter(setting => not usual.has(setting)).join("&")
+}
+
+fn Scene.settings(self) -> List<Text> {
+  var all: List<Text> = [
+    "rows={write_span(:energy, @grid.energies.span())}",
+    "columns={write_span(:momentum, @grid.momenta.span())}",
+    "radius={@launch.radius}",
+    "heading={@launch.heading.name}",
+    "tolerance={@tolerance}",
+    "hide={@filter.hidden.map(fate => fate.name).join("_")}",
+    "flowers={@filter.only_flowers}",
+    "borderline={@filter.only_borderline}",
+    "e={Measure.energy.number(@chosen.0)}",
+    "l={Measure.momentum.number(@chosen.1)}",
+    "root={@is_squeezed}",
+  ]
+  for measure in Measure.all {
+    if @filter.brush(measure) is some(span) {
+      all.push("{measure.name}={write_span(measure, span)}")
+    }
+  }
+
+  all
+}
+
+fn write_span(measure: Measure, span: Span) -> Text {
+  "{measure.number(span.low)}_{measure.number(span.high)}"
+}
+
+// A setting that's missing or can't be read is as it is on the first screen.
+pub fn Scene.read(query: Str) -> Scene {
+  usual = Scene {}
+  Scene {
+    grid: Grid.covering(
+      read_span(:energy, setting(query, "rows")) else home.energies.span(),
+      read_span(:momentum, setting(query, "columns")) else home.momenta.span(),
+    ),
+    launch: Launch {
+      radius: Radius.of(setting(query, "radius").to_int() else 0) else usual.launch.radius,
+      heading: Heading.from_name(setting(query, "heading")) else usual.launch.heading,
+    },
+    tolerance: Tolerance.of(setting(query, "tolerance").to_int() else 0) else usual.tolerance,
+    filter: read_filter(query),
+    chosen: read_chosen(query, usual.chosen),
+    is_squeezed: setting(query, "root") == "true",
+  }
+}
+
+fn read_filter(query: Str) -> Filter {
+  var filter = Filter {
+    hidden: Fate.all.filter(fate => setting(query, "hide").contains(fate.name)),
+    only_flowers: setting(query, "flowers") == "true",
+    only_borderline: setting(query, "borderline") == "true",
+  }
+
+  for measure in Measure.all {
+    filter.set_brush(measure, read_span(measure, setting(query, measure.name)))
+  }
+
+  filter
+}
+
+fn read_chosen(query: Str, usual: (Energy, Momentum)) -> (Energy, Momentum) {
+  energy = Energy.of(Measure.energy.parse(setting(query, "e")) else -1)
+  momentum = Momentum.of(Measure.momentum.parse(setting(query, "l")) else -1)
+  (energy else usual.0, momentum else usual.1)
+}
+
+fn read_span(measure: Measure, text: Str) -> Span? {
+  (low, high) = text.cut('_')
+  Span.between(try measure.parse(low), try measure.parse(try high))
+}
+
+fn setting(query: Str, name: Str) -> Text {
+  for part in query.split('&') {
+    if part.strip_prefix("{name}=") is some(value) { return value }
+  }
+
+  ""
+}
