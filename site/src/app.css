@@ -1,12 +1,5 @@
 .page { max-width: 1800px; margin: 0 auto; padding: 12px 18px 32px; }
 
-.masthead { display: flex; flex-wrap: wrap; align-items: center; gap: 8px 16px; margin-bottom: 10px; }
-hgroup { margin-right: auto; }
-h1 { margin: 0; font-size: 1.75rem; font-weight: 500; letter-spacing: 0; }
-hgroup p { margin: 0; color: var(--muted-foreground); font-size: 0.9rem; }
-
-.tools { display: flex; align-items: center; gap: 4px; }
-
 main { display: grid; grid-template-columns: minmax(0, 1fr) clamp(330px, 27vw, 460px); gap: 12px; }
 .summary { grid-column: 1 / -1; }
 .histograms { display: flex; flex-direction: column; gap: 4px; }

@@ -1,13 +1,12 @@
 import site
 import widgets/toasts
 import widgets/tooltips
-import ./address { CopyLink }
 import ./brushing
 import ./counts { Counts }
 import ./histogram { Histogram }
 import ./inspector { Inspector }
-import ./launcher { Launcher }
 import ./map { FateMap }
+import ./masthead { Masthead }
 import ./measure { Measure }
 import ./results { Results }
 
@@ -16,14 +15,7 @@ const config = site.Config { base: "./" }
 
 view Page() {
   <div class="page dark" on.keydown.escape={brushing.cancel()}>
-    <header class="masthead">
-      <hgroup>
-        <h1>"Atlas of Black Hole Orbits"</h1>
-        <p>"Each cell is a particle thrown near a nonrotating black hole."</p>
-      </hgroup>
-      <Launcher/>
-      <div class="tools"><CopyLink/></div>
-    </header>
+    <Masthead/>
     <main>
       <div class="summary"><Counts/></div>
       <div class="charts">

@@ -1,0 +1,32 @@
+import test_tabs { css, open_tab, role }
+import ./page { counts }
+
+with test_tabs
+
+test "each sight shows what its note says" {
+  set_time_limit(120s)
+  (name, note, expected, chosen) = each(
+    ("Zoom and whirl", "whirls round", "1,559 1,559 0 0", "6 petals, 13 turns"),
+    ("Where three fates meet", "slightest nudge", "12,221 4,656 1,466 6,099", "Orbiting"),
+    ("Slingshots", "still get away", "1,161 1 1,160 0", "Escaping"),
+    ("The last stable orbits", "a sliver", "7,646 1,847 0 5,799", "4 petals, 11 turns"),
+    ("Nearly Newton", "Mercury", "7,909 5,852 2,057 0", "Orbiting"),
+    ("What goes up", "Thrown outward", "9,140 2,941 3,751 2,448", "Falling in"),
+  )
+  tab = open_tab("/?hide=orbiting&tolerance=1")
+  tab.click("Sights")
+  tab.click(name)
+  expect counts(tab) == expected and tab.texts(css("#inspector h2")) == [chosen]
+  expect tab.has_text(css(".note"), note)
+
+  tab.click("Only flowers")
+  expect tab.has_text(css(".note"), "Drag on any chart")
+}
+
+test "the guide opens and closes" {
+  tab = open_tab("/")
+  tab.click("Guide")
+  expect tab.has_text(role(:dialog), "within 0.0005 of the peak")
+  tab.press("escape")
+  expect tab.count(role(:dialog)) == 0
+}

@@ -1,0 +1,79 @@
+// Views of the atlas that are worth a visit.
+import ./grid { Grid }
+import ./particle { Launch }
+import ./scene { Scene }
+import ./selection { Filter }
+import ./span { Span }
+
+pub data Sight { key name: Text, note: Text, scene: Scene }
+
+fn over(energies: (Int, Int), momenta: (Int, Int)) -> Grid {
+  Grid.covering(Span.between(energies.0, energies.1), Span.between(momenta.0, momenta.1))
+}
+
+pub const sights: List<Sight> = [
+  Sight {
+    name: "The whole atlas",
+    note: "Each cell is a particle near a black hole. Drag on any chart to select, and click to look closer.",
+    scene: Scene {},
+  },
+  Sight {
+    name: "Zoom and whirl",
+    note: "Just under the barrier's peak, an orbit whirls round the hole before it zooms out again.",
+    scene: Scene {
+      grid: over((96_500, 98_500), (370_000, 388_000)),
+      filter: Filter { rotation: Span.between(2000, 9000) },
+      chosen: (98_340, 387_400),
+    },
+  },
+  Sight {
+    name: "Where three fates meet",
+    note: "Around E = 1 and L = 4, the slightest nudge decides whether a particle stays, leaves or falls.",
+    scene: Scene {
+      grid: over((99_600, 100_400), (397_000, 403_000)),
+      chosen: (100_000, 400_000),
+      is_squeezed: true,
+    },
+  },
+  Sight {
+    name: "Slingshots",
+    note: "Fast particles can dip almost to 3 M, where light circles the hole, and still get away.",
+    scene: Scene {
+      grid: over((100_000, 130_000), (390_000, 630_000)),
+      filter: Filter { closest: Span.between(3000, 4500) },
+      chosen: (114_159, 500_000),
+    },
+  },
+  Sight {
+    name: "The last stable orbits",
+    note: "Near 6 M the well is so shallow that a lap takes many turns, and only a sliver can stay.",
+    scene: Scene {
+      grid: over((94_300, 94_900), (347_000, 354_200)),
+      launch: Launch { radius: 7, heading: :inward },
+      chosen: (94_690, 352_040),
+    },
+  },
+  Sight {
+    name: "Nearly Newton",
+    note: "Far out, an orbit is an ellipse that creeps forward on each lap, as Mercury's does.",
+    scene: Scene {
+      grid: over((98_000, 100_400), (420_000, 900_000)),
+      launch: Launch { radius: 40, heading: :inward },
+      chosen: (99_440, 752_000),
+    },
+  },
+  Sight {
+    name: "What goes up",
+    note: "Thrown outward, a particle with E ≥ 1 always leaves. One with less comes back to face the barrier.",
+    scene: Scene { launch: Launch { radius: 12, heading: :outward }, chosen: (97_604, 380_000) },
+  },
+]
+
+// The sight that a scene is still at, whichever particle has been chosen since.
+pub fn sight_at(scene: Scene) -> Sight {
+  found = sights.first_where(
+    sight => (sight.scene.grid, sight.scene.launch, sight.scene.filter)
+      == (scene.grid, scene.launch, scene.filter)
+  )
+  found else sights[0]
+}
