@@ -9,6 +9,10 @@
 
   --background: #070912;
   --card: #0e1220;
+  --popover: #141a2e;
+  --secondary: #1f2640;
+  --muted: #1a2036;
+  --accent: #232a42;
   --border: #232a42;
 
   --orbiting: #7c9bff;

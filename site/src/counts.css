@@ -5,7 +5,7 @@
   gap: 6px 14px;
 }
 
-.total { min-width: 11.5rem; margin: 0; color: var(--muted-foreground); }
+.total { min-width: 12.2rem; margin: 0; color: var(--muted-foreground); }
 .total b { color: var(--foreground); font-size: 1.3rem; }
 b { font-variant-numeric: tabular-nums; }
 
@@ -29,6 +29,5 @@ label:has(:checked) {
 }
 
 label b { min-width: 2.5em; color: var(--tone); text-align: right; }
-.marks label b { min-width: 1.7em; }
 input { --primary: var(--tone); margin: 0; accent-color: var(--tone); }
 button { margin-left: auto; }

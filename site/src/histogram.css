@@ -9,6 +9,7 @@ h3 { margin: 0 auto 0 0; font: 600 0.8rem var(--font-sans); white-space: nowrap;
 /* The thumbs' inner edges point at their values, so the chart is set in by a thumb on each side. */
 .chart, .ticks { margin-inline: var(--thumb-width); }
 .chart { position: relative; flex: 1; min-height: 40px; }
+.chart p { margin: 12px 0 0; font-size: 0.75rem; text-align: center; }
 .ticks { height: 13px; }
 .ticks.across span { top: 1px; }
 

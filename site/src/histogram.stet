@@ -2,7 +2,7 @@
 import icons { Icon }
 import widgets/range_slider { Range }
 import ./atlas
-import ./axis { Axis }
+import ./axis { Axis, extent }
 import ./bars { bars, chart_height, class_outline, whole_outline }
 import ./brushing
 import ./fate { Fate }
@@ -28,7 +28,12 @@ pub view Histogram(measure: Measure) {
         <span class="muted">{measure.hint}</span>
       }
     </header>
-    <div class="chart"><Bars axis={@axis}/></div>
+    <div class="chart">
+      <Bars axis={@axis}/>
+      if extent(measure, atlas.orbits) is none {
+        <p class="muted">"No particle on this map has one."</p>
+      }
+    </div>
     <BrushSlider axis={@axis}/>
     <div class="ticks across">
       for tick in @axis.ticks(5) key tick.label {

@@ -34,7 +34,7 @@ path { pointer-events: none; }
 .brush { fill: transparent; stroke: white; vector-effect: non-scaling-stroke; cursor: grab; }
 
 .patch {
-  fill: color-mix(in oklab, var(--tone) calc(20% + var(--shade) * 6.5%), var(--background));
+  fill: color-mix(in oklab, var(--tone) calc(27% + var(--shade) * 6%), var(--background));
   shape-rendering: crispEdges;
 }
 
@@ -42,18 +42,20 @@ path { pointer-events: none; }
   fill: color-mix(in oklab, var(--tone) calc(9% + var(--shade) * 1.3%), var(--background));
 }
 
-.threshold, .marks { fill: none; vector-effect: non-scaling-stroke; }
+.threshold, .marks.flower { fill: none; vector-effect: non-scaling-stroke; }
 .threshold { stroke: rgb(255 255 255 / 30%); }
 .marks { stroke: var(--tone); }
 .marks.flower { stroke-width: 3.2; stroke-linecap: round; }
-.marks.borderline { stroke-width: 3.6; stroke-linecap: square; }
+
+/* A borderline cell is paler, so that its class still shows. */
+.marks.borderline { stroke-linecap: square; opacity: 0.5; shape-rendering: crispEdges; }
 
 .class-name {
   position: absolute;
   translate: -50% -50%;
   color: rgb(255 255 255 / 88%);
   font: italic 1.15rem var(--font-heading);
-  text-shadow: 0 0 6px rgb(0 0 0 / 70%);
+  text-shadow: 0 0 3px black, 0 0 8px rgb(0 0 0 / 70%);
   white-space: nowrap;
   pointer-events: none;
 }
@@ -83,6 +85,7 @@ path { pointer-events: none; }
 .legend li { display: flex; align-items: center; gap: 5px; margin: 0; }
 .legend i { width: 6px; height: 6px; background: var(--tone); }
 .legend .flower { border-radius: 50%; }
-.legend .shades, .legend .hatched { width: 22px; height: 10px; border-radius: 2px; }
+.legend .borderline { background: linear-gradient(90deg, #e0a9a8 50%, #adbbee 0); }
+.legend .borderline, .legend .shades, .legend .hatched { width: 22px; height: 10px; border-radius: 2px; }
 .legend .shades { background: linear-gradient(90deg, #222c52, var(--orbiting)); }
 .legend .hatched { background: var(--hatching); outline: 1px solid var(--border); }

@@ -51,8 +51,9 @@ fn choose_under(event: PointerEvent) {
 }
 
 view Plot() {
-  live everything = patches(atlas.grid, atlas.orbits)
-  live selected = patches(atlas.grid, atlas.selected)
+  live farthest = atlas.orbits.map(orbit => orbit.from_peak).max() else 0
+  live everything = patches(atlas.grid, atlas.orbits, @farthest)
+  live selected = patches(atlas.grid, atlas.selected, @farthest)
   live flowers = atlas.selected.filter(orbit => orbit.flower is not none)
   live borderline = atlas.selected.filter(orbit => orbit.is_borderline)
 

@@ -21,18 +21,18 @@ pub data Patch { fate: Fate, shade: Int, outline: Text }
 
 data Run { fate: Fate, shade: Int, x: Int, y: Int, length: Int = 1 }
 
-fn shade(grid: Grid, orbit: Orbit) -> Int {
-  distance = F64(orbit.from_peak) / F64(grid.energies.span().size())
-  shades - 1 - (distance.sqrt() * 8.0).to_int_clamped(0, shades - 1)
+fn shade(orbit: Orbit, farthest: Int) -> Int {
+  distance = F64(orbit.from_peak) / F64(farthest + 1)
+  shades - 1 - (distance.sqrt() * F64(shades)).to_int_clamped(0, shades - 1)
 }
 
 // Neighbors in a row are joined, which makes the outlines about a tenth as long.
-fn runs(grid: Grid, orbits: [Orbit]) -> List<Run> {
+fn runs(grid: Grid, orbits: [Orbit], farthest: Int) -> List<Run> {
   var found = List<Run>()
   for orbit in orbits {
     cell = Run {
       fate: orbit.fate,
-      shade: shade(grid, orbit),
+      shade: shade(orbit, farthest),
       x: grid.momenta.index_of(orbit.particle.momentum),
       y: rows - 1 - grid.energies.index_of(orbit.particle.energy),
     }
@@ -47,9 +47,10 @@ fn runs(grid: Grid, orbits: [Orbit]) -> List<Run> {
   found
 }
 
-pub fn patches(grid: Grid, orbits: [Orbit]) -> List<Patch> {
+// `farthest` is the distance from the peak that gets the darkest shade.
+pub fn patches(grid: Grid, orbits: [Orbit], farthest: Int) -> List<Patch> {
   var outlines = Map<(Fate, Int), Text>()
-  for run in runs(grid, orbits) {
+  for run in runs(grid, orbits, farthest) {
     edit outline = outlines.get_or_insert((run.fate, run.shade), "")
     outline.add("M{run.x} {run.y}h{run.length}v1h-{run.length}z")
   }

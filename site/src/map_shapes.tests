@@ -12,7 +12,7 @@ fn rectangles(outline: Str) -> List<(Int, Int, Int)> {
 test "each orbit's cell is painted once, in its class" {
   orbits = home_orbits()
   var painted = Map<(Int, Int), Fate>()
-  for patch in patches(home, orbits) {
+  for patch in patches(home, orbits, 10_000) {
     expect 0 <= patch.shade < shades
     for (left, y, length) in rectangles(patch.outline) {
       for x in left..left + length {

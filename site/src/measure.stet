@@ -3,7 +3,7 @@ import ./orbit { Orbit }
 
 // A measure's values are whole numbers, with the decimal point `places` from the right.
 pub table Measure | label: Str         | unit: Str | places: Int | hint: Str {
-  energy          | "Energy"           | ""        | 5           | "1 is enough to escape"
+  energy          | "Energy"           | ""        | 5           | "escape takes 1 or more"
   momentum        | "Angular momentum" | " M"      | 5           | "in M"
   closest         | "Closest approach" | " M"      | 3           | "in M, if it turns back"
   rotation        | "Rotation per lap" | " turns"  | 3           | "in turns, if it orbits"

@@ -37,7 +37,7 @@ pub const sights: List<Sight> = [
   },
   Sight {
     name: "Slingshots",
-    note: "Fast particles can dip almost to 3 M, where light circles the hole, and still get away.",
+    note: "Fast particles can dip toward 3 M, where light circles the hole, and still get away.",
     scene: Scene {
       grid: over((100_000, 130_000), (390_000, 630_000)),
       filter: Filter { closest: Span.between(3000, 4500) },

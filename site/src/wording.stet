@@ -19,7 +19,8 @@ pub fn start(orbit: Orbit) -> Text {
 pub fn reason(orbit: Orbit) -> Text {
   particle = orbit.particle
   match (orbit.fate, particle.launch.heading) {
-    (:orbiting, _) if barrier(particle.energy, particle.momentum) == :crest => "Its energy is exactly that of the barrier's peak, so it winds for ever toward the unstable circular orbit."
+    (:orbiting, _) if barrier(particle.energy, particle.momentum) == :crest =>
+      "It winds for ever onto the unstable circular orbit."
     (:orbiting, _) => "The barrier turns it back, and it lacks the energy to leave."
     (:escaping, :inward) => "The barrier turns it back, and it has the energy to leave."
     (:escaping, :outward) => "It starts outward with the energy to leave, and never turns."
