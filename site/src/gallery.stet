@@ -60,7 +60,7 @@ view Tile(orbit: Orbit) {
     class="plain tile {orbit.fate.name}"
     class.flower={orbit.flower is not none}
     aria-pressed={atlas.chosen == (orbit.particle.energy, orbit.particle.momentum)}
-    on.click={inspect(orbit)}
+    on.click={inspect(orbit.particle.energy, orbit.particle.momentum)}
   >
     <svg viewBox="-1060 -1060 2120 2120" aria-hidden="true">
       <circle r={@lens.distance(horizon)}/>

@@ -9,8 +9,8 @@ import ./track { trace }
 import ./wording
 
 // On a narrow screen, the panel isn't beside the orbits that are picked from.
-pub fn inspect(orbit: Orbit) {
-  atlas.choose(orbit.particle.energy, orbit.particle.momentum)
+pub fn inspect(energy: Energy, momentum: Momentum) {
+  atlas.choose(energy, momentum)
   if Window.matches_media("(max-width: 1000px)") { Window.scroll_into_view("inspector") }
 }
 

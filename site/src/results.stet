@@ -1,11 +1,29 @@
 // The panel that shows the selected orbits.
+import widgets/tabs
 import ./atlas
 import ./gallery { Gallery }
+import ./orbit_table { Download, OrbitTable }
+
+table Tab | label: Str {
+  paths   | "Paths"
+  list    | "Table"
+}
 
 pub view Results() {
+  var shown = Tab.paths
+
   <section class="panel results" aria-label="Selected orbits">
     <header>
-      <h2>"Paths"</h2>
+      <tabs.Tabs
+        id="results"
+        class="tabs"
+        aria-label="How to show them"
+        items={Tab.all}
+        selected={@shown}
+        on.select={@shown = value}
+      >
+        view label(tab) { {tab.label} }
+      </tabs.Tabs>
       <label>
         <span class="tolerance">"Flowers close within " <b>"{atlas.tolerance}°"</b></span>
         <input
@@ -26,8 +44,18 @@ pub view Results() {
         />
         "Square-root radius"
       </label>
+      <Download/>
     </header>
-    if atlas.selected.is_empty() { <Nothing/> } else { <Gallery/> }
+    <tabs.Panel id="results" class="shown">
+      if atlas.selected.is_empty() {
+        <Nothing/>
+      } else {
+        match @shown {
+          :paths => <Gallery/>
+          :list => <OrbitTable/>
+        }
+      }
+    </tabs.Panel>
   </section>
 }
 

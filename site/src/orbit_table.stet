@@ -1,0 +1,69 @@
+// Every selected orbit, in a table that can be sorted and downloaded.
+import browser
+import icons { Icon }
+import extra/data_table { column }
+import ./atlas
+import ./inspector { inspect }
+import ./particle { real }
+import ./rows { Row, to_csv }
+
+pub view OrbitTable() {
+  live columns = [
+    column("energy", "Energy", numeric: true),
+    column("momentum", "L / M", numeric: true),
+    column("class", "Class"),
+    column("closest", "Closest / M", numeric: true),
+    column("farthest", "Farthest / M", numeric: true),
+    column("rotation", "Turns per lap", numeric: true),
+    column("petals", "Petals", numeric: true),
+    column("borderline", "Borderline"),
+  ]
+  live rows = atlas.selected.map(orbit => Row(orbit))
+  live table = data_table.table(
+    @rows,
+    row => "{row.energy}/{row.momentum}",
+    @columns,
+    default_sort: "-rotation",
+  )
+
+  <div class="stack">
+    <data_table.Table table={@table} label="Selected orbits" class="in-pane">
+      view cell(row, field) {
+        match field {
+          "energy" => <Chooser row={row}/>
+          "momentum" => "{real(row.momentum).to_fixed(5)}"
+          "closest" => "{fixed(row.closest)}"
+          "farthest" => "{fixed(row.farthest)}"
+          "rotation" => "{fixed(row.rotation)}"
+          "borderline" => if row.borderline { "Borderline" }
+          else => "{@table.cell_text(row, field)}"
+        }
+      }
+    </data_table.Table>
+    <data_table.Footer table={@table}/>
+  </div>
+}
+
+fn fixed(value: F64?) -> Text { value.map(number => number.to_fixed(3)) else "" }
+
+view Chooser(row: Row) {
+  <button
+    class="link row-link"
+    aria-current={if atlas.chosen == (row.energy, row.momentum) { "true" }}
+    on.click={inspect(row.energy, row.momentum)}
+  >
+    {real(row.energy).to_fixed(5)}
+  </button>
+}
+
+pub view Download() {
+  <button
+    class="ghost icon small"
+    aria-label="Download the selection as CSV"
+    data-tip="Download the selection as CSV"
+    disabled={atlas.selected.is_empty()}
+    on.click={Files.download(File([to_csv(atlas.selected)], "orbits.csv"))}
+  >
+    <Icon name={icons.download}/>
+  </button>
+}

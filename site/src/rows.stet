@@ -1,0 +1,50 @@
+// Orbits as rows of a table, and of a CSV file.
+import fields
+import ./measure { Measure }
+import ./orbit { Orbit }
+import ./particle { Energy, Momentum }
+import ./potential { farthest_reach }
+
+pub data Row {
+  energy: Energy,
+  momentum: Momentum,
+  class: Text,
+  closest: F64?,
+  farthest: F64?,
+  rotation: F64?,
+  petals: Int?,
+  borderline: Bool,
+}
+
+pub Row is fields.Fields
+
+pub fn Row.new(orbit: Orbit) -> Row {
+  Row {
+    energy: orbit.particle.energy,
+    momentum: orbit.particle.momentum,
+    class: orbit.fate.label,
+    closest: orbit.closest.map(value => Measure.closest.real(value)),
+    farthest: farthest_reach(orbit.particle).map(radius => radius.round_to(3)),
+    rotation: orbit.rotation.map(value => Measure.rotation.real(value)),
+    petals: orbit.flower?.shape.petals,
+    borderline: orbit.is_borderline,
+  }
+}
+
+const heading = "energy,angular_momentum,launch_radius,heading,class,borderline,closest_approach,farthest_reach,turns_per_lap,petals"
+
+// Every field is a number or a plain word, so none needs quoting.
+pub fn to_csv(orbits: [Orbit]) -> Text {
+  var text = "{heading}\n"
+  for orbit in orbits {
+    (row, launch) = (Row(orbit), orbit.particle.launch)
+    text.add("{Measure.energy.number(row.energy)},{Measure.momentum.number(row.momentum)},")
+    text.add("{launch.radius},{launch.heading.name},{orbit.fate.name},{row.borderline},")
+    text.add("{field(row.closest)},{field(row.farthest)},{field(row.rotation)},")
+    text.add("{field(row.petals.map(count => F64(count)))}\n")
+  }
+
+  text
+}
+
+fn field(value: F64?) -> Text { value.map(number => number.without_exponent()) else "" }
