@@ -1,12 +1,9 @@
 // Small pictures of some of the selected orbits.
 import ./atlas
 import ./inspector { inspect }
-import ./lens { Lens }
 import ./orbit { Orbit }
 import ./picks { clearest_flowers, sample }
-import ./potential { horizon }
-import ./track { trace }
-import ./wording
+import ./thumbnail { Thumbnail }
 
 const shelf_size = 12
 
@@ -53,21 +50,11 @@ view Shelf(title: Str, note: Str, orbits: [Orbit], ...section) {
 }
 
 view Tile(orbit: Orbit) {
-  live track = trace(orbit)
-  live lens = Lens(@track, atlas.is_squeezed)
-
   <button
-    class="plain tile {orbit.fate.name}"
-    class.flower={orbit.flower is not none}
+    class="plain tile"
     aria-pressed={atlas.chosen == (orbit.particle.energy, orbit.particle.momentum)}
     on.click={inspect(orbit.particle.energy, orbit.particle.momentum)}
   >
-    <svg viewBox="-1060 -1060 2120 2120" aria-hidden="true">
-      <circle r={@lens.distance(horizon)}/>
-      <path d={@lens.line(@track.points)}/>
-    </svg>
-    <b>"{wording.title(orbit)} "</b>
-    <small>"{wording.start(orbit)} "</small>
-    if orbit.is_borderline { <span class="edge">"Borderline"</span> }
+    <Thumbnail orbit={orbit}/>
   </button>
 }

@@ -71,6 +71,17 @@ path { pointer-events: none; }
   pointer-events: none;
 }
 
+.preview {
+  position: absolute;
+  inset: auto 6px 6px auto;
+  width: 122px;
+  border: 1px solid var(--border);
+  border-radius: 11px;
+  pointer-events: none;
+}
+
+.preview.aside { inset: 6px auto auto 6px; }
+
 .legend {
   display: flex;
   flex-wrap: wrap;

@@ -6,7 +6,11 @@ import ./grid { columns, rows }
 import ./map_shapes { Patch, escape_line, marks, name_spot, patches, peak_line, spot }
 import ./span { Span }
 import ./svg { Spot }
+import ./thumbnail { Thumbnail }
 import ./zoom_buttons { ZoomButtons }
+
+// The row and the column that the mouse is over.
+var hovered: (Int, Int)? = none
 
 pub view FateMap() {
   <section class="panel map" aria-labelledby="map-title">
@@ -31,6 +35,9 @@ pub view FateMap() {
         <Plot/>
         <ClassNames/>
         <Pin at={spot(atlas.grid, F64(atlas.chosen.0), F64(atlas.chosen.1))} class="chosen">""</Pin>
+        if @hovered is some((row, column)) {
+          <Preview row={row} column={column}/>
+        }
       </div>
       <div class="ticks across">
         for tick in atlas.axis_of(:momentum).ticks(8) key tick.label {
@@ -43,11 +50,22 @@ pub view FateMap() {
   </section>
 }
 
+fn cell_under(event: PointerEvent) -> (Int, Int) {
+  (brushing.bin_under(event, :energy, true), brushing.bin_under(event, :momentum, false))
+}
+
 fn choose_under(event: PointerEvent) {
-  atlas.choose_cell(
-    brushing.bin_under(event, :energy, true),
-    brushing.bin_under(event, :momentum, false),
-  )
+  (row, column) = cell_under(event)
+  atlas.choose_cell(row, column)
+}
+
+// It sits in the bottom right corner, unless the pointer is near there.
+view Preview(row: Int, column: Int) {
+  if atlas.orbit_at(atlas.grid.energies.at(row), atlas.grid.momenta.at(column)) is some(orbit) {
+    <div class="preview" class.aside={row < rows * 6 / 10 and column > columns * 6 / 10}>
+      <Thumbnail orbit={orbit}/>
+    </div>
+  }
 }
 
 view Plot() {
@@ -64,7 +82,11 @@ view Plot() {
     role="img"
     aria-label="Map of energy against angular momentum"
     on.pointerdown={brushing.press(event, :momentum, up: :energy)}
-    on.pointermove={brushing.move(event)}
+    on.pointermove={
+      brushing.move(event)
+      @hovered = if event.touch or brushing.is_dragging { none } else { cell_under(event) }
+    }
+    on.pointerleave={@hovered = none}
     on.pointerup={if brushing.release(event) { choose_under(event) }}
     on.pointercancel={brushing.cancel()}
   >

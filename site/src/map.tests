@@ -1,0 +1,30 @@
+import test_tabs { css, open_tab }
+import ./page { point_at_cell }
+
+with test_tabs
+
+test "the particle under the mouse is previewed, out of the mouse's way" {
+  tab = open_tab("/")
+  point_at_cell(tab, 32, 26)
+  expect tab.texts(css(".preview")) == ["4 petals, 11 turns E 0.9648 · L 3.7 Borderline"]
+  point_at_cell(tab, 110, 50)
+  expect tab.bounding_box(css(".preview")).x < tab.bounding_box(css("#map")).x + 20.0
+
+  // No particle can start in this corner.
+  point_at_cell(tab, 110, 5)
+  expect tab.count(css(".preview")) == 0
+  point_at_cell(tab, 32, 26)
+  tab.hover("Guide")
+  expect tab.count(css(".preview")) == 0
+}
+
+test "the ring and the axes' labels are where their values are on the map" {
+  tab = open_tab("/?e=1&l=4")
+  map = tab.bounding_box(css("#map"))
+  (x, y) = (map.x + map.width * 56.5 / 121.0, map.y + map.height * 30.5 / 101.0)
+  ring = tab.bounding_box(css(".map .chosen"))
+  across = tab.bounding_box(css(".map .ticks.across span", text: "4"))
+  up = tab.bounding_box(css(".map .ticks.up span", text: "1"))
+  for box in [ring, across] { expect (box.x + box.width / 2.0).is_near(x, 1.0) }
+  for box in [ring, up] { expect (box.y + box.height / 2.0).is_near(y, 1.0) }
+}

@@ -1,0 +1,33 @@
+.thumbnail {
+  height: 100%;
+  position: relative;
+  display: flex;
+  flex-direction: column;
+  align-items: center;
+  gap: 0;
+  padding: 8px 2px 6px;
+  border-radius: 10px;
+  background: radial-gradient(at 50% 40%, color-mix(in srgb, var(--tone) 11%, transparent), transparent 70%)
+    var(--background);
+  text-align: center;
+}
+
+svg { width: 86%; height: auto; margin-bottom: 2px; }
+path, circle { vector-effect: non-scaling-stroke; }
+path { fill: none; stroke: var(--tone); stroke-width: 1.2; stroke-linejoin: round; }
+circle { fill: black; stroke: #6a7396; }
+
+b { font-size: 0.78rem; font-weight: 500; }
+small { color: var(--muted-foreground); font-size: 0.68rem; }
+
+.edge {
+  position: absolute;
+  top: 4px;
+  left: 4px;
+  padding: 0 5px;
+  border-radius: 3px;
+  background: rgb(244 246 255 / 85%);
+  color: var(--background);
+  font-size: 0.62rem;
+  font-weight: 600;
+}
