@@ -3,7 +3,7 @@
 main { display: grid; grid-template-columns: minmax(0, 1fr) clamp(330px, 27vw, 460px); gap: 12px; }
 .summary { grid-column: 1 / -1; }
 .histograms { display: flex; flex-direction: column; gap: 4px; }
-.charts { display: grid; grid-template-columns: minmax(0, 1.75fr) minmax(0, 1fr); gap: 12px; }
+.charts { display: grid; grid-template-columns: minmax(0, 1.75fr) minmax(280px, 1fr); gap: 12px; }
 .paths { grid-column: 1; }
 
 .side {
@@ -15,12 +15,12 @@ main { display: grid; grid-template-columns: minmax(0, 1fr) clamp(330px, 27vw, 4
   overflow-y: auto;
 }
 
-@media (max-width: 1000px) {
+@media (max-width: 1140px) {
   main { grid-template-columns: minmax(0, 1fr); }
   .side { position: static; grid-area: auto; max-height: none; }
 }
 
-@media (max-width: 680px) {
+@media (max-width: 760px) {
   .page { padding-inline: 10px; }
   .charts { grid-template-columns: minmax(0, 1fr); }
 }

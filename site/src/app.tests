@@ -1,5 +1,5 @@
 import test_tabs { css, open_tab }
-import ./page { corners, counts, outline }
+import ./page { corners, counts, drag_on_map, outline }
 
 with test_tabs
 
@@ -43,4 +43,23 @@ test "a wider tolerance finds more flowers" {
   tab.type("Flower tolerance in degrees", "8")
   expect tab.texts(css(".switches .flower b")) == ["487"]
   expect corners(outline(tab, "#map .flower")).size == 487
+}
+
+test "the page fits a phone, a tablet and a laptop, and a drag doesn't move the map" {
+  set_time_limit(120s)
+  tab = open_tab("/?rows=0.965_0.985&columns=3.7_3.88&rotation=2_9")
+  tab.resize(each(360, 820, 1280), 800)
+  before = tab.bounding_box(css("#map"))
+  drag_on_map(tab, (41, 51), (43, 53))
+  expect tab.bounding_box(css("#map")) == before
+  expect not tab.overflows_horizontally(css("html"))
+  tab.click("Table")
+  expect not tab.overflows_horizontally(css("html"))
+}
+
+test "nothing that someone does at random breaks the page" {
+  set_time_limit(180s)
+  tab = open_tab("/")
+  tab.set_frame_rate(5)
+  tab.run_random_steps(60)
 }

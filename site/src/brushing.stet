@@ -79,3 +79,11 @@ task drop_gesture {
 
   @gesture = none
 }
+
+// A button that's let go in another window may never be reported.
+task cancel_on_blur {
+  loop {
+    await Window.wait_for(["blur"])
+    cancel()
+  }
+}

@@ -31,3 +31,10 @@ label:has(:checked) {
 label b { min-width: 2.5em; color: var(--tone); text-align: right; }
 input { --primary: var(--tone); margin: 0; accent-color: var(--tone); }
 button { margin-left: auto; }
+
+@media (max-width: 760px) {
+  .switches { display: grid; order: 1; width: 100%; grid-auto-columns: 1fr; grid-auto-flow: column; }
+  label { flex-wrap: wrap; gap: 0 6px; padding-inline: 7px; border-radius: 10px; font-size: 0.8rem; }
+  label b { margin-left: auto; }
+  .classes label b { width: 100%; font-size: 1rem; }
+}

@@ -1,9 +1,9 @@
 .histogram { --thumb-width: 10px; display: flex; flex: 1; flex-direction: column; }
 
-header { display: flex; align-items: center; gap: 4px; min-height: 20px; font-size: 0.75rem; }
-h3 { margin: 0 auto 0 0; font: 600 0.8rem var(--font-sans); white-space: nowrap; }
+header { display: flex; align-items: center; gap: 4px; min-height: 20px; font-size: 0.75rem; white-space: nowrap; }
+h3 { margin: 0 auto 0 0; overflow: hidden; font: 600 0.8rem var(--font-sans); text-overflow: ellipsis; }
 .range { font-variant-numeric: tabular-nums; text-align: right; }
-.clear { display: flex; width: auto; padding: 3px; border-radius: 4px; color: var(--muted-foreground); }
+.clear { display: flex; flex: none; width: auto; padding: 3px; border-radius: 4px; color: var(--muted-foreground); }
 .clear:hover { color: var(--foreground); }
 
 /* The thumbs' inner edges point at their values, so the chart is set in by a thumb on each side. */
@@ -32,3 +32,7 @@ path { pointer-events: none; }
 .slider :global(input) { height: 14px; min-height: 0; }
 .slider :global(input::-webkit-slider-thumb) { width: 10px; height: 10px; }
 .slider :global(input::-moz-range-thumb) { width: 10px; height: 10px; }
+
+@media (max-width: 760px) {
+  .chart { min-height: 56px; }
+}

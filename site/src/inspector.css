@@ -21,3 +21,16 @@ dd { margin: 0; font-variant-numeric: tabular-nums; }
 .fields { display: grid; grid-template-columns: 1fr 1fr; gap: 12px; }
 label { display: flex; align-items: center; gap: 6px; font-size: 0.8rem; white-space: nowrap; }
 input { width: 100%; min-width: 0; min-height: 28px; padding-block: 2px; }
+
+/* On a tablet the panel is as wide as the page, so the words go beside the pictures. */
+@media (min-width: 700px) and (max-width: 1140px) {
+  .inspector {
+    display: grid;
+    grid-template-columns: minmax(0, 1.2fr) minmax(0, 1fr);
+    grid-template-rows: auto auto auto auto 1fr;
+    gap: 10px 20px;
+  }
+
+  .inspector > header { grid-column: 1 / -1; }
+  .figures { grid-row: 2 / 6; }
+}

@@ -11,7 +11,7 @@ import ./wording
 // On a narrow screen, the panel isn't beside the orbits that are picked from.
 pub fn inspect(energy: Energy, momentum: Momentum) {
   atlas.choose(energy, momentum)
-  if Window.matches_media("(max-width: 1000px)") { Window.scroll_into_view("inspector") }
+  if Window.matches_media("(max-width: 1140px)") { Window.scroll_into_view("inspector") }
 }
 
 pub view Inspector() {

@@ -4,4 +4,4 @@ label { display: flex; align-items: center; gap: 6px; font-size: 0.8rem; font-we
 .tolerance { min-width: 11.2em; white-space: nowrap; }
 input[type="range"] { width: 80px; }
 .tabs { margin: 0 auto 0 0; }
-.shown { margin: 0; padding: 0; }
+.shown { margin: 0; padding: 4px 0 0; }

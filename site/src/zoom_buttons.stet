@@ -23,9 +23,14 @@ pub view ZoomButtons() {
   live closer = closer_grid()
   live wider = atlas.grid.zoomed_out()
 
-  <button class="small" disabled={@closer is none} on.click={zoom_in(@closer else return)}>
+  <button
+    class="small"
+    aria-label="Zoom to selection"
+    disabled={@closer is none}
+    on.click={zoom_in(@closer else return)}
+  >
     <Icon name={icons.zoom_in}/>
-    "Zoom to selection"
+    <span>"Zoom"<span class="wide-only">" to selection"</span></span>
   </button>
   <button
     class="ghost icon small"
