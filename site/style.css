@@ -7,13 +7,14 @@
   --font-heading: "Iowan Old Style", "Palatino Linotype", Palatino, Georgia, "Liberation Serif", serif;
   --radius: 8px;
 
-  --background: #070912;
-  --card: #0e1220;
-  --popover: #141a2e;
-  --secondary: #1f2640;
-  --muted: #1a2036;
-  --accent: #232a42;
-  --border: #232a42;
+  /* The page is always dark on a screen. The light colors are for paper. */
+  --background: light-dark(#fff, #070912);
+  --card: light-dark(#fff, #0e1220);
+  --popover: light-dark(#fff, #141a2e);
+  --secondary: light-dark(#eef0f8, #1f2640);
+  --muted: light-dark(#f4f5fb, #1a2036);
+  --accent: light-dark(#eef0f8, #232a42);
+  --border: light-dark(#d5d9ea, #232a42);
 
   --orbiting: #7c9bff;
   --escaping: #3fd8bd;

@@ -26,7 +26,7 @@ input { width: 100%; min-width: 0; min-height: 28px; padding-block: 2px; }
 @media (min-width: 700px) and (max-width: 1140px) {
   .inspector {
     display: grid;
-    grid-template-columns: minmax(0, 1.2fr) minmax(0, 1fr);
+    grid-template-columns: minmax(0, 400px) minmax(0, 1fr);
     grid-template-rows: auto auto auto auto 1fr;
     gap: 10px 20px;
   }

@@ -9,7 +9,7 @@
   display: grid;
   flex: 1;
   grid-template:
-    "name-up ticks-up plot" minmax(clamp(280px, 35vh, 480px), 1fr)
+    "name-up ticks-up plot" minmax(clamp(280px, min(35vh, 75vw), 480px), 1fr)
     ". . ticks-across" 18px
     ". . name-across" auto
     / auto 46px minmax(0, 1fr);

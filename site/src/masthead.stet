@@ -5,14 +5,14 @@ import ./address { CopyLink }
 import ./atlas
 import ./guide { Guide }
 import ./launcher { Launcher }
-import ./sights { sight_at, sights }
+import ./sights { note_for, sights }
 
 pub view Masthead() {
   var shows_guide = false
 
   <header class="masthead">
     <h1>"Atlas of Black Hole Orbits"</h1>
-    <p class="note">{sight_at(atlas.scene).note}</p>
+    <p class="note">{note_for(atlas.scene)}</p>
     <div class="controls">
       <Launcher/>
       <div class="tools">

@@ -69,11 +69,11 @@ pub const sights: List<Sight> = [
   },
 ]
 
-// The sight that a scene is still at, whichever particle has been chosen since.
-pub fn sight_at(scene: Scene) -> Sight {
-  found = sights.first_where(
+// The note of the sight that a scene is still at, whichever particle has been chosen since.
+pub fn note_for(scene: Scene) -> Text {
+  index = sights.find_where(
     sight => (sight.scene.grid, sight.scene.launch, sight.scene.filter)
       == (scene.grid, scene.launch, scene.filter)
   )
-  found else sights[0]
+  sights[index else 0].note
 }
