@@ -65,12 +65,18 @@ pub fn start_depth(particle: Particle) -> F64 { 1.0 / F64(particle.launch.radius
 // The radius at which the particle stops coming in, if it ever does. One that's launched outward
 // and escapes never comes in.
 pub fn closest_approach(particle: Particle) -> F64? {
+  claim if fate(particle) == :orbiting { result is not none }
+  claim if fate(particle) == :falling { result is none }
+
   if fate(particle) == :escaping and particle.launch.heading == :outward { return none }
   1.0 / (try roots(particle)).inner
 }
 
 // The radius at which the particle stops going out, if it ever does.
 pub fn farthest_reach(particle: Particle) -> F64? {
+  claim if fate(particle) == :orbiting and particle.energy < one { result is not none }
+  claim if fate(particle) == :escaping { result is none }
+
   if particle.energy >= one { return none }
   if roots(particle) is some(found) { return 1.0 / found.outer }
   if particle.launch.heading == :inward { return none }
