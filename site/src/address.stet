@@ -5,7 +5,7 @@ import router
 import widgets/toasts
 import ./atlas
 import ./brushing
-import ./scene { Scene }
+import ./model/scene { Scene }
 
 live addressed = Scene.read(router.url.cut('#').0.cut('?').1 else "")
 

@@ -7,7 +7,7 @@ import ./histogram { Histogram }
 import ./inspector { Inspector }
 import ./map { FateMap }
 import ./masthead { Masthead }
-import ./measure { Measure }
+import ./model/measure { Measure }
 import ./results { Results }
 
 // The built page works from any folder.

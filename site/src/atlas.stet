@@ -1,14 +1,14 @@
 // What the page knows: the settings that people choose, and all that follows from them.
-import ./axis { Axis }
-import ./fate { Fate }
-import ./flower { Tolerance }
-import ./grid { Grid, columns, rows }
-import ./measure { Measure }
-import ./orbit { Orbit, survey }
-import ./particle { Energy, Launch, Momentum, Particle }
-import ./scene { Scene }
-import ./selection { Filter, select, tally }
-import ./span { Span }
+import ./model/axis { Axis }
+import ./model/grid { Grid, columns, rows, survey }
+import ./model/measure { Measure }
+import ./model/scene { Scene }
+import ./model/selection { Filter, select, tally }
+import ./model/span { Span }
+import ./physics/fate { Fate }
+import ./physics/flower { Tolerance }
+import ./physics/orbit { Orbit }
+import ./physics/particle { Energy, Launch, Momentum, Particle }
 
 const first = Scene {}
 

@@ -1,8 +1,8 @@
 // The drag that's under way on a chart, if there is one.
 import ./atlas
-import ./drag { Drag }
-import ./measure { Measure }
-import ./span { Span }
+import ./model/drag { Drag }
+import ./model/measure { Measure }
+import ./model/span { Span }
 
 // A press that moves by fewer pixels than this is a click.
 const least_drag = 4.0

@@ -1,7 +1,7 @@
 // The size of the selection and of each class in it, with the switches that narrow it.
 import ./atlas
-import ./fate { Fate }
-import ./selection { Filter }
+import ./model/selection { Filter }
+import ./physics/fate { Fate }
 
 pub view Counts() {
   <section class="counts" aria-label="Selection">

@@ -1,8 +1,8 @@
 // Small pictures of some of the selected orbits.
 import ./atlas
 import ./inspector { inspect }
-import ./orbit { Orbit }
-import ./picks { clearest_flowers, sample }
+import ./model/picks { clearest_flowers, sample }
+import ./physics/orbit { Orbit }
 import ./thumbnail { Thumbnail }
 
 const shelf_size = 12

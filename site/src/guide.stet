@@ -1,8 +1,8 @@
 // The dialog that explains how to read the atlas.
 import widgets/dialog
-import ./fate { margin }
-import ./flower { most_petals }
-import ./particle { real }
+import ./physics/fate { margin }
+import ./physics/flower { most_petals }
+import ./physics/particle { real }
 
 pub view Guide(on.close) {
   <dialog.Dialog class="guide" aria-labelledby="guide-title" on.close={on.close()}>

@@ -2,12 +2,12 @@
 import icons { Icon }
 import widgets/range_slider { Range }
 import ./atlas
-import ./axis { Axis, extent }
-import ./bars { bars, chart_height, class_outline, whole_outline }
 import ./brushing
-import ./fate { Fate }
-import ./measure { Measure }
-import ./span { Span }
+import ./drawing/bars { bars, chart_height, class_outline, whole_outline }
+import ./model/axis { Axis, extent }
+import ./model/measure { Measure }
+import ./model/span { Span }
+import ./physics/fate { Fate }
 
 pub view Histogram(measure: Measure) {
   live axis = atlas.axis_of(measure)

@@ -1,12 +1,12 @@
 // The panel about the chosen particle.
 import ./atlas
-import ./measure { Measure }
-import ./orbit { Orbit }
-import ./particle { Energy, Momentum, least_energy, most_energy, most_momentum, one, real }
+import ./model/measure { Measure }
+import ./model/wording
+import ./physics/orbit { Orbit }
+import ./physics/particle { Energy, Momentum, least_energy, most_energy, most_momentum, one, real }
+import ./physics/potential { level }
+import ./physics/track { trace }
 import ./playback { Playback }
-import ./potential { level }
-import ./track { trace }
-import ./wording
 
 // On a narrow screen, the panel isn't beside the orbits that are picked from.
 pub fn inspect(energy: Energy, momentum: Momentum) {

@@ -1,6 +1,6 @@
 // Where every particle starts, and which way it's heading.
 import ./atlas
-import ./particle { Heading, Launch, least_radius, most_radius }
+import ./physics/particle { Heading, Launch, least_radius, most_radius }
 
 pub view Launcher() {
   <div class="launcher" role="group" aria-label="Launch">

@@ -1,11 +1,11 @@
 // The map of starting conditions, with a cell for each particle.
 import ./atlas
 import ./brushing
-import ./fate { Fate }
-import ./grid { columns, rows }
-import ./map_shapes { Patch, escape_line, marks, name_spot, patches, peak_line, spot }
-import ./span { Span }
-import ./svg { Spot }
+import ./drawing/map_shapes { Patch, escape_line, marks, name_spot, patches, peak_line, spot }
+import ./drawing/svg { Spot }
+import ./model/grid { columns, rows }
+import ./model/span { Span }
+import ./physics/fate { Fate }
 import ./thumbnail { Thumbnail }
 import ./zoom_buttons { ZoomButtons }
 

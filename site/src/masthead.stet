@@ -5,7 +5,7 @@ import ./address { CopyLink }
 import ./atlas
 import ./guide { Guide }
 import ./launcher { Launcher }
-import ./sights { note_for, sights }
+import ./model/sights { note_for, sights }
 
 pub view Masthead() {
   var shows_guide = false

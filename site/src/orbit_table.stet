@@ -4,8 +4,8 @@ import icons { Icon }
 import extra/data_table { column }
 import ./atlas
 import ./inspector { inspect }
-import ./particle { real }
-import ./rows { Row, to_csv }
+import ./model/rows { Row, to_csv }
+import ./physics/particle { real }
 
 pub view OrbitTable() {
   live columns = [

@@ -1,9 +1,9 @@
 // Moves the chosen particle along its path, by its own clock.
 import icons { Icon }
-import ./orbit { Orbit }
+import ./physics/orbit { Orbit }
+import ./physics/track { Track, laps }
 import ./portrait { Portrait }
 import ./potential_chart { PotentialChart }
-import ./track { Track, laps }
 
 const seconds_per_lap = 4.0
 

@@ -1,10 +1,10 @@
 // The large picture of the chosen orbit.
 import extra/zoomable { Zoom, Zoomable }
 import ./atlas
-import ./lens { Lens }
-import ./orbit { Orbit }
-import ./potential { horizon, turning_points }
-import ./track { Point, Track }
+import ./drawing/lens { Lens }
+import ./physics/orbit { Orbit }
+import ./physics/potential { horizon, turning_points }
+import ./physics/track { Point, Track }
 
 pub view Portrait(orbit: Orbit, track: Track, now: Point) {
   var zoom = Zoom.new()

@@ -1,10 +1,10 @@
 // The chosen particle's effective potential, with its energy drawn across the radii that it visits.
-import ./orbit { Orbit }
-import ./particle { real }
-import ./potential { turning_points }
-import ./potential_plot { Plot }
-import ./svg
-import ./track { Track }
+import ./drawing/potential_plot { Plot }
+import ./drawing/svg
+import ./physics/orbit { Orbit }
+import ./physics/particle { real }
+import ./physics/potential { turning_points }
+import ./physics/track { Track }
 
 pub view PotentialChart(orbit: Orbit, track: Track, radius: F64) {
   live plot = Plot(orbit.particle, track)

@@ -1,7 +1,7 @@
 // Particles and orbits for other files' tests.
-import ./grid { home }
-import ./orbit { Orbit, survey }
-import ./particle { Energy, Heading, Launch, Momentum, Particle, Radius }
+import ./model/grid { home, survey }
+import ./physics/orbit { Orbit }
+import ./physics/particle { Energy, Heading, Launch, Momentum, Particle, Radius }
 
 pub fn launched(
   energy: Energy,

@@ -1,10 +1,10 @@
 // A small picture of an orbit, with its name and its starting conditions.
 import ./atlas
-import ./lens { Lens }
-import ./orbit { Orbit }
-import ./potential { horizon }
-import ./track { trace }
-import ./wording
+import ./drawing/lens { Lens }
+import ./model/wording
+import ./physics/orbit { Orbit }
+import ./physics/potential { horizon }
+import ./physics/track { trace }
 
 pub view Thumbnail(orbit: Orbit) {
   live track = trace(orbit)

@@ -1,9 +1,9 @@
 // Buttons that lay a new grid of particles over a smaller or a larger part of the map.
 import icons { Icon }
 import ./atlas
-import ./axis { extent }
-import ./grid { Grid, home }
-import ./selection { Filter }
+import ./model/axis { extent }
+import ./model/grid { Grid, home }
+import ./model/selection { Filter }
 
 // The finer grid that just holds the selection, if there is one.
 fn closer_grid() -> Grid? {

@@ -1,9 +1,9 @@
 // Orbits as rows of a table, and of a CSV file.
 import fields
+import ../physics/orbit { Orbit }
+import ../physics/particle { Energy, Momentum }
+import ../physics/potential { farthest_reach }
 import ./measure { Measure }
-import ./orbit { Orbit }
-import ./particle { Energy, Momentum }
-import ./potential { farthest_reach }
 
 pub data Row {
   energy: Energy,

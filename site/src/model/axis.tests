@@ -1,6 +1,6 @@
-import ./bars { bars, class_outline, whole_outline }
+import ../drawing/bars { bars, class_outline, whole_outline }
+import ../samples { home_orbits }
 import ./grid { home }
-import ./samples { home_orbits }
 import ./selection { Tally, tally }
 
 type Thousandths = Int where 1000 <= it <= 99_000

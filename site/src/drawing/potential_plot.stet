@@ -1,10 +1,10 @@
 // Where things go in the chart of the effective potential. Radius runs across on a logarithmic
 // scale from the horizon, and both ways the chart is 100 units long.
-import ./particle { Particle, real }
-import ./potential { horizon, level, peak_radius }
+import ../model/ticks { Tick, round_values }
+import ../physics/particle { Particle, real }
+import ../physics/potential { horizon, level, peak_radius }
+import ../physics/track { Track }
 import ./svg { Spot }
-import ./ticks { Tick, round_values }
-import ./track { Track }
 
 pub type Plot { momentum: F64, farthest: F64, lowest: F64, highest: F64 }
 

@@ -1,5 +1,5 @@
 // The four quantities that can be brushed.
-import ./orbit { Orbit }
+import ../physics/orbit { Orbit }
 
 // A measure's values are whole numbers, with the decimal point `places` from the right.
 pub table Measure | label: Str         | unit: Str | places: Int | hint: Str {

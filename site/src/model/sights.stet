@@ -1,6 +1,6 @@
 // Views of the atlas that are worth a visit.
+import ../physics/particle { Launch }
 import ./grid { Grid }
-import ./particle { Launch }
 import ./scene { Scene }
 import ./selection { Filter }
 import ./span { Span }

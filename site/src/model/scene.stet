@@ -1,9 +1,9 @@
 // All that someone can set, and how it's written in the page's address.
-import ./fate { Fate }
-import ./flower { Tolerance }
+import ../physics/fate { Fate }
+import ../physics/flower { Tolerance }
+import ../physics/particle { Energy, Heading, Launch, Momentum, Radius }
 import ./grid { Grid, home }
 import ./measure { Measure }
-import ./particle { Energy, Heading, Launch, Momentum, Radius }
 import ./selection { Filter }
 import ./span { Span }
 

@@ -1,9 +1,9 @@
 // What's drawn on the map. A cell is one unit square, and y runs down from the highest energy.
-import ./fate { Fate }
-import ./grid { Grid, columns, rows }
-import ./orbit { Orbit }
-import ./particle { Particle, one, real }
-import ./potential { level, peak_radius }
+import ../model/grid { Grid, columns, rows }
+import ../physics/fate { Fate }
+import ../physics/orbit { Orbit }
+import ../physics/particle { Particle, one, real }
+import ../physics/potential { level, peak_radius }
 import ./svg { Spot }
 
 pub fn spot(grid: Grid, energy: F64, momentum: F64) -> Spot {

@@ -1,6 +1,6 @@
 // How a path is laid out in a picture, whose middle is the hole and whose y runs down.
+import ../physics/track { Point, Track }
 import ./svg { Spot }
-import ./track { Point, Track }
 
 // A path's farthest point is drawn this far from the middle.
 pub const rim = 1000.0

@@ -1,5 +1,5 @@
-import ./grid { home }
-import ./samples { home_orbits }
+import ../model/grid { home }
+import ../samples { home_orbits }
 
 // The left edge, the top and the length of each rectangle in an outline.
 fn rectangles(outline: Str) -> List<(Int, Int, Int)> {

@@ -1,4 +1,4 @@
-import ./samples { home_orbits }
+import ../samples { home_orbits }
 
 fn counts(filter: Filter) -> (Int, Int, Int) {
   found = tally(select(home_orbits(), filter))

@@ -1,10 +1,10 @@
 // What the page says about an orbit.
-import ./barrier { barrier }
-import ./fate { is_near_escape, is_near_peak, margin }
+import ../physics/barrier { barrier }
+import ../physics/fate { is_near_escape, is_near_peak, margin }
+import ../physics/orbit { Orbit }
+import ../physics/particle { Particle, real }
+import ../physics/potential { farthest_reach, peak_radius }
 import ./measure { Measure }
-import ./orbit { Orbit }
-import ./particle { Particle, real }
-import ./potential { farthest_reach, peak_radius }
 
 pub fn title(orbit: Orbit) -> Text {
   if orbit.flower is some(flower) { flower.shape.text() } else { orbit.fate.label }

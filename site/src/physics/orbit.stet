@@ -1,8 +1,7 @@
 // A particle with all that the atlas knows about it.
 import ./fate { Fate, fate, is_borderline }
 import ./flower { Flower, Rotation, Tolerance, flower, full_turn }
-import ./grid { Grid }
-import ./particle { Launch, Particle, one }
+import ./particle { Particle, one }
 import ./potential { closest_approach, energy_from_peak, rotation_per_lap }
 
 // The closest approach and the rotation are in thousandths, just as they're shown, so a brush takes
@@ -39,16 +38,3 @@ fn rounded(value: F64, scale: Int) -> Int {
 
 // No two particles of one grid have the same id.
 pub fn Orbit.id(self) -> Text { "{@particle.energy}/{@particle.momentum}" }
-
-// An orbit for each cell in which a particle can start, a row at a time from the lowest energy.
-pub fn survey(grid: Grid, launch: Launch, tolerance: Tolerance) -> List<Orbit> {
-  var orbits = List<Orbit>()
-  for row in 0..grid.energies.count {
-    for column in 0..grid.momenta.count {
-      found = Particle.launched(grid.energies.at(row), grid.momenta.at(column), launch)
-      if found is some(particle) { orbits.push(Orbit(particle, tolerance)) }
-    }
-  }
-
-  orbits
-}

@@ -1,4 +1,4 @@
-import ./samples { home_orbits }
+import ../samples { home_orbits }
 
 test "there's one flower for each shape, simplest first" {
   shapes = clearest_flowers(home_orbits()).filter_map(orbit => orbit.flower?.shape)

@@ -1,5 +1,5 @@
+import ../samples { home_orbits, launched }
 import ./flower { Shape }
-import ./samples { home_orbits, launched }
 
 test "an orbit has the figures of its particle" {
   orbit = Orbit(launched(96_480, 370_000), 5)

@@ -1,8 +1,8 @@
 // The bars of a histogram, with the classes stacked in each.
-import ./axis { Axis }
-import ./fate { Fate }
-import ./orbit { Orbit }
-import ./selection { Tally }
+import ../model/axis { Axis }
+import ../model/selection { Tally }
+import ../physics/fate { Fate }
+import ../physics/orbit { Orbit }
 
 pub fn bars(axis: Axis, orbits: [Orbit]) -> List<Tally> {
   var counts = List.filled(axis.bins.size, Tally {})

@@ -1,5 +1,5 @@
+import ../samples { launched, spread }
 import ./particle { Energy, Heading, Launch, Momentum, Particle }
-import ./samples { launched, spread }
 import ./stepper
 
 test "every point of a track is where the stepped motion is at that time" {

@@ -1,6 +1,8 @@
 // The starting conditions that the atlas samples: a row for each energy, and a column for each
 // angular momentum.
-import ./particle { least_energy, most_energy, most_momentum }
+import ../physics/flower { Tolerance }
+import ../physics/orbit { Orbit }
+import ../physics/particle { Launch, Particle, least_energy, most_energy, most_momentum }
 import ./span { Span }
 
 pub const rows = 101
@@ -45,4 +47,17 @@ pub fn Grid.covering(energies: Span, momenta: Span) -> Grid {
 pub fn Grid.zoomed_out(self) -> Grid {
   (energies, momenta) = (@energies.span(), @momenta.span())
   Grid.covering(energies.widened(energies.size() / 2), momenta.widened(momenta.size() / 2))
+}
+
+// An orbit for each cell in which a particle can start, a row at a time from the lowest energy.
+pub fn survey(grid: Grid, launch: Launch, tolerance: Tolerance) -> List<Orbit> {
+  var orbits = List<Orbit>()
+  for row in 0..grid.energies.count {
+    for column in 0..grid.momenta.count {
+      found = Particle.launched(grid.energies.at(row), grid.momenta.at(column), launch)
+      if found is some(particle) { orbits.push(Orbit(particle, tolerance)) }
+    }
+  }
+
+  orbits
 }

@@ -1,8 +1,8 @@
 // Which orbits of a selection the gallery shows.
-import ./fate { Fate }
-import ./flower { Shape }
-import ./orbit { Orbit }
-import ./potential { closest_approach, farthest_reach }
+import ../physics/fate { Fate }
+import ../physics/flower { Shape }
+import ../physics/orbit { Orbit }
+import ../physics/potential { closest_approach, farthest_reach }
 
 // The clearest example of each shape of flower, with the simplest shape first.
 pub fn clearest_flowers(orbits: [Orbit]) -> List<Orbit> {

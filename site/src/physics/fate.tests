@@ -1,5 +1,5 @@
+import ../samples { launched, spread }
 import ./particle { Launch }
-import ./samples { launched, spread }
 import ./stepper
 
 // At r = 12 with L = 4, the potential is 25/27, whose root is 0.962250….

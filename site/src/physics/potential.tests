@@ -1,5 +1,5 @@
+import ../samples { launched, spread }
 import ./particle { Energy, Launch, Momentum }
-import ./samples { launched, spread }
 import ./stepper
 
 fn is_about(found: F64?, expected: F64, tolerance: F64 = 1e-9) -> Bool {

@@ -1,7 +1,7 @@
 // Which orbits the brushes and switches pick out, and how many of each class that is.
-import ./fate { Fate }
+import ../physics/fate { Fate }
+import ../physics/orbit { Orbit }
 import ./measure { Measure }
-import ./orbit { Orbit }
 import ./span { Span }
 
 pub data Filter {

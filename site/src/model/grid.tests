@@ -1,4 +1,4 @@
-import ./particle { Energy, Momentum }
+import ../physics/particle { Energy, Momentum }
 
 expect home.energies == Ruler { first: 94_400, step: 80, count: 101 }
 expect home.momenta == Ruler { first: 330_000, step: 1250, count: 121 }

@@ -1,7 +1,7 @@
 // The bins along a chart's axis. Brushes snap to them.
+import ../physics/orbit { Orbit }
 import ./grid { Grid, Ruler }
 import ./measure { Measure }
-import ./orbit { Orbit }
 import ./span { Span }
 import ./ticks { Tick, round_values }
 
