@@ -9,8 +9,6 @@ pub spec fn cubic(a: Int, b: Int, c: Int, n: Int, d: Int) -> Int {
 pub proof fn rises(a: Int, b: Int, c: Int, start: Int, n: Int, d: Int) {
   require a >= 0, b <= 0, d > 0, start <= n
   claim cubic(a, b, c, start, d) <= cubic(a, b, c, n, d)
-
-  prove start * start * start <= n * n * n
 }
 
 // Left of zero the cubic bends downward, so it's not negative between two points where it isn't.
@@ -20,9 +18,7 @@ pub proof fn arches(a: Int, b: Int, c: Int, low: Int, n: Int, high: Int, d: Int)
   claim cubic(a, b, c, n, d) >= 0
 
   spec bulge = a * (high - low) * (n - low) * (high - n) * -(low + n + high)
-  mul_nonnegative(a, high - low)
   mul_nonnegative(a * (high - low), n - low)
-  mul_nonnegative(a * (high - low) * (n - low), high - n)
   mul_nonnegative(a * (high - low) * (n - low) * (high - n), -(low + n + high))
   prove (high - low) * cubic(a, b, c, n, d)
     == (high - n) * cubic(a, b, c, low, d) + (n - low) * cubic(a, b, c, high, d) + bulge
@@ -37,7 +33,6 @@ pub proof fn dip_is_shallow(a: Int, b: Int, c: Int, n: Int, d: Int) {
   spec z = c * d * d * d
   spec w = 3 * b * n * d * d
   mul_monotonic(4 * b * b * b, a * c * c, n * n * n * d * d * d * d * d * d)
-  prove 27 * y * z * z >= 4 * w * w * w
   sum_beats_product(y, z, w)
 }
 
@@ -48,13 +43,9 @@ proof fn sum_beats_product(y: Int, z: Int, w: Int) {
 
   spec square = (2 * y - z) * (2 * y - z)
   mul_nonnegative(square, y + 4 * z)
-  prove 4 * (y + z) * (y + z) * (y + z) - 27 * y * z * z == square * (y + 4 * z)
-  cubes_keep_order(y + z, w)
-}
 
-proof fn cubes_keep_order(larger: Int, smaller: Int) {
-  require larger * larger * larger >= smaller * smaller * smaller
-  claim larger >= smaller
+  // This identity is the whole argument, though the prover can find it alone.
+  prove 4 * (y + z) * (y + z) * (y + z) - 27 * y * z * z == square * (y + 4 * z)
 }
 
 // Otherwise the cubic is negative at x = c / 2b, or if that isn't positive, at x = b / a.
@@ -62,6 +53,7 @@ pub proof fn dip_is_deep(a: Int, b: Int, c: Int) {
   require 0 < b < a, c <= 0 or a * c * c < 4 * b * b * b
   claim if c <= 0 { cubic(a, b, c, b, a) < 0 } else { cubic(a, b, c, c, 2 * b) < 0 and c < 4 * b }
 
+  // These are its two values there, written so that their signs can be seen.
   prove cubic(a, b, c, b, a) == a * b * b * (b - 3 * a) + c * a * a * a
   prove cubic(a, b, c, c, 2 * b) == c * (a * c * c - 4 * b * b * b)
 }

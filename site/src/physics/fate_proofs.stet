@@ -134,7 +134,6 @@ proof fn more_energy_clears_more(lower: TrialEnergy, higher: TrialEnergy, moment
   spec a = momentum * momentum
   spec low = 108 * lower * lower - 72 * one * one - 2 * a
   spec high = 108 * higher * higher - 72 * one * one - 2 * a
-  prove low <= high
   if low > 0 and a > 0 { squares_grow(a, low, high) }
 }
 
@@ -151,8 +150,6 @@ pub proof fn borders_are_marked(particle: Particle, other: Particle) {
   claim is_borderline(particle) or fate(other) == fate(particle)
 
   spec (lower, higher) = (particle.energy - margin, particle.energy + margin)
-  more_energy_clears_more(lower, particle.energy, particle.momentum)
   more_energy_clears_more(lower, other.energy, particle.momentum)
-  more_energy_clears_more(particle.energy, higher, particle.momentum)
   more_energy_clears_more(other.energy, higher, particle.momentum)
 }
