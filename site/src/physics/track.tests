@@ -1,20 +1,26 @@
 import ../samples { launched, spread }
-import ./particle { Energy, Heading, Launch, Momentum, Particle }
+import ./particle { Energy, Heading, Launch, Momentum, Particle, real }
 import ./stepper
 
 test "every point of a track is where the stepped motion is at that time" {
   set_time_limit(120s)
   launch = Launch { radius: each(6, 12, 40), heading: each(:inward, :outward) }
   for particle in spread(launch) {
-    // Out at a thousand M, a lap is too long for the model to keep time in.
-    if farthest_reach(particle) is some(radius) and radius > 200.0 { continue }
+    // A lap out to a thousand M takes so long that two clocks which agree to one part in a million
+    // put the particle in visibly different places when it comes back.
+    is_wide = farthest_reach(particle) is some(radius) and radius > 200.0
+    drift = if is_wide { 1e-6 } else { 0.0 }
 
     var model = stepper.start(particle), now = 0.0
     for point in trace(Orbit(particle, 5)).points {
       for _ in 0..4 { model = model.after((point.time - now) / 4.0, particle) }
       now = point.time
-      expect point.radius.is_near(model.radius, 1e-3 * model.radius)
-      expect point.angle.is_near(model.angle, 1e-3)
+      turning = real(particle.momentum) / model.radius.powi(2)
+      expect point.radius.is_near(
+        model.radius,
+        1e-3 * model.radius + drift * now * model.speed.abs(),
+      )
+      expect point.angle.is_near(model.angle, 1e-3 + drift * now * turning)
     }
   }
 }
