@@ -1,5 +1,5 @@
 import test_tabs { css, open_tab }
-import ./page { corners, outline }
+import ./page { corners, number, outline }
 
 with test_tabs
 
@@ -33,6 +33,7 @@ test "a tile draws its own orbit, between its turning points" {
   expect tab.texts(css(".tile")) == ["3 petals, 5 turns E 0.9688 · L 3.8375"]
 
   // This orbit turns at 6.064 M and 23.067 M. The picture's rim is at 1000.
+  expect number(tab, ".tile circle", "r").is_near(86.7, 0.1)
   for innermost in [262.9, 512.7] {
     distances = corners(outline(tab, ".tile path")).map(((x, y)) => x.hypot(y))
     expect distances.all(distance => innermost - 0.1 <= distance <= 1000.01)

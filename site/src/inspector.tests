@@ -1,5 +1,5 @@
 import test_tabs { BrowserTab, css, open_tab, role }
-import ./page { corners, counts, outline, point_at_cell }
+import ./page { corners, counts, number, outline, point_at_cell }
 
 with test_tabs
 
@@ -20,8 +20,9 @@ test "the chosen flower's figures are shown, and it's drawn between its two ring
   expect tab.texts(css("#inspector dd"))
     == ["6.064 M", "23.067 M", "1.667 turns", "0.1°", "(3, 0, 2)"]
 
-  ring = tab.attribute(css(".portrait .hole + .turn"), "r")?.to_float() else 0.0
+  ring = number(tab, ".portrait .hole + .turn", "r")
   expect ring.is_near(1000.0 * 6.064 / 23.067, 0.1)
+  expect number(tab, ".portrait .hole", "r").is_near(1000.0 * 2.0 / 23.067, 0.1)
   points = corners(outline(tab, ".portrait .track"))
   expect points.size > 600 and points.all(((x, y)) => ring - 0.01 <= x.hypot(y) <= 1000.01)
   expect outline(tab, "#chart-energy .chosen") == "M31.5 0v100"
@@ -41,6 +42,7 @@ test "a tile, a click on the map and the arrow keys each choose a particle" {
 
   tab.press("right")
   expect start(tab) == "1 4.0125" and heading(tab) == ["Escaping", "Borderline"]
+  expect tab.has_text(css(".reason"), "within 0.0005 of the escape energy.")
   tab.press("up")
   tab.press("left")
   expect start(tab) == "1.0008 4" and heading(tab) == ["Falling in"]

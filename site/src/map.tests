@@ -1,5 +1,5 @@
 import test_tabs { css, open_tab }
-import ./page { point_at_cell }
+import ./page { corners, outline, point_at_cell }
 
 with test_tabs
 
@@ -27,4 +27,12 @@ test "the ring and the axes' labels are where their values are on the map" {
   up = tab.bounding_box(css(".map .ticks.up span", text: "1"))
   for box in [ring, across] { expect (box.x + box.width / 2.0).is_near(x, 1.0) }
   for box in [ring, up] { expect (box.y + box.height / 2.0).is_near(y, 1.0) }
+}
+
+test "only the selected particles are marked" {
+  tab = open_tab("/?energy=0.984_1.008&momentum=3.8_4.2")
+  (flowers, borderline) =
+    (corners(outline(tab, "#map .flower")), corners(outline(tab, "#map .borderline")))
+  expect flowers.size == 41 and borderline.size == 34
+  expect (flowers + borderline).all(((x, y)) => 40.0 < x < 73.0 and 20.0 < y < 51.0)
 }

@@ -8,7 +8,7 @@ pub fn counts(tab: BrowserTab) -> Text { tab.texts(css(".total b, .classes b")).
 pub fn corners(outline: Str) -> List<(F64, F64)> {
   outline.replace("L", "M").split('M').list().filter_map(part => {
     (x, rest) = part.cut(' ')
-    (try x.to_float(), try (try rest).cut('h').0.to_float())
+    (try x.to_float(), try (try rest).lower_ascii().cut('h').0.to_float())
   })
 }
 
@@ -30,3 +30,7 @@ pub fn drag_on_map(tab: BrowserTab, from: (Int, Int), to: (Int, Int)) {
 
 // What each brush takes in.
 pub fn ranges(tab: BrowserTab) -> List<Text> { tab.texts(css(".range")) }
+
+pub fn number(tab: BrowserTab, selector: Str, attribute: Str) -> F64 {
+  tab.attribute(css(selector), attribute)?.to_float() else panic("{attribute} isn't a number")
+}

@@ -1,5 +1,5 @@
 import test_tabs { BrowserTab, css, open_blank_tab, open_tab, wait }
-import ./page { corners, outline }
+import ./page { corners, number, outline }
 
 with test_tabs
 
@@ -50,4 +50,24 @@ test "nothing moves by itself for someone who asks for less motion" {
   tab.visit("/")
   wait(500ms)
   expect clock(tab) == "τ 0 M · r 12.0 M" and tab.is_visible("Play")
+}
+
+test "the dot goes counterclockwise, by 5/3 of a turn in each lap" {
+  tab = open_tab("/")
+  expect corners(outline(tab, ".portrait .track"))[1].1 < 0.0
+
+  // The first and second of its three laps end at 12 M, which is drawn at 520.
+  for (notch, x, y) in [("333", -260.0, 450.0), ("667", -260.0, -450.0)] {
+    tab.type("Proper time", notch)
+    expect number(tab, ".portrait .particle", "cx").is_near(x, 12.0)
+    expect number(tab, ".portrait .particle", "cy").is_near(y, 12.0)
+  }
+}
+
+test "the potential's labels are level with their energies" {
+  tab = open_tab("/?e=0.97&l=3.8375")
+  chart = tab.bounding_box(css(".potential svg"))
+  line = chart.y + chart.height * corners(outline(tab, ".potential .energy"))[0].1 / 100.0
+  label = tab.bounding_box(css(".potential .up span", text: "0.97"))
+  expect (label.y + label.height / 2.0).is_near(line, 1.0)
 }

@@ -1,4 +1,4 @@
-import ../samples { home_orbits }
+import ../samples { home_orbits, launched }
 
 test "there's one flower for each shape, simplest first" {
   shapes = clearest_flowers(home_orbits()).filter_map(orbit => orbit.flower?.shape)
@@ -22,4 +22,10 @@ test "a sample of a small selection has no orbit twice" {
     picked = sample(orbits[5000..5000 + size], 12)
     expect Set.of(picked.map(orbit => orbit.id())).size == min(size, 12) == picked.size
   }
+}
+
+test "of two flowers of one shape, the one that closes well and isn't a ring is picked" {
+  // These miss by 0.6° and 0.1°, and reach 1.7 and 3.8 times as far as they come near.
+  (ring, open) = (Orbit(launched(95_680, 373_750), 5), Orbit(launched(96_880, 383_750), 5))
+  expect clearest_flowers([ring, open]) == [open] and clearest_flowers([open, ring]) == [open]
 }
