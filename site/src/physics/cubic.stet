@@ -9,6 +9,7 @@ pub spec fn cubic(a: Int, b: Int, c: Int, n: Int, d: Int) -> Int {
 pub proof fn rises(a: Int, b: Int, c: Int, start: Int, n: Int, d: Int) {
   require a >= 0, b <= 0, d > 0, start <= n
   claim cubic(a, b, c, start, d) <= cubic(a, b, c, n, d)
+  claim if start < n and b < a { cubic(a, b, c, start, d) < cubic(a, b, c, n, d) }
 }
 
 // Left of zero the cubic bends downward, so it's not negative between two points where it isn't.
@@ -36,10 +37,26 @@ pub proof fn dip_is_shallow(a: Int, b: Int, c: Int, n: Int, d: Int) {
   sum_beats_product(y, z, w)
 }
 
+// With room to spare in the discriminant, the dip doesn't even touch zero.
+pub proof fn dip_is_clear(a: Int, b: Int, c: Int, n: Int, d: Int) {
+  require a >= 0, b >= 0, c >= 0, n > 0, d > 0, a * c * c > 4 * b * b * b
+  claim cubic(a, b, c, n, d) > 0
+
+  spec y = a * n * n * n
+  spec z = c * d * d * d
+  spec w = 3 * b * n * d * d
+  spec scale = n * n * n * d * d * d * d * d * d
+  prove scale > 0
+  mul_monotonic(4 * b * b * b + 1, a * c * c, scale)
+  prove 27 * y * z * z > 4 * w * w * w
+  sum_beats_product(y, z, w)
+}
+
 // The arithmetic mean of y, z/2 and z/2 is at least their geometric mean.
 proof fn sum_beats_product(y: Int, z: Int, w: Int) {
   require y >= 0, z >= 0, 27 * y * z * z >= 4 * w * w * w
   claim y + z >= w
+  claim if 27 * y * z * z > 4 * w * w * w { y + z > w }
 
   spec square = (2 * y - z) * (2 * y - z)
   mul_nonnegative(square, y + 4 * z)
@@ -48,7 +65,15 @@ proof fn sum_beats_product(y: Int, z: Int, w: Int) {
   prove 4 * (y + z) * (y + z) * (y + z) - 27 * y * z * z == square * (y + 4 * z)
 }
 
-// Otherwise the cubic is negative at x = c / 2b, or if that isn't positive, at x = b / a.
+// If the discriminant is zero, the dip touches zero at x = c / 2b.
+pub proof fn dip_touches(a: Int, b: Int, c: Int) {
+  require 0 < b < a, c > 0, a * c * c == 4 * b * b * b
+  claim cubic(a, b, c, c, 2 * b) == 0 and c < 4 * b
+
+  prove cubic(a, b, c, c, 2 * b) == c * (a * c * c - 4 * b * b * b)
+}
+
+// A deeper dip is negative at x = c / 2b, or if that isn't positive, at x = b / a.
 pub proof fn dip_is_deep(a: Int, b: Int, c: Int) {
   require 0 < b < a, c <= 0 or a * c * c < 4 * b * b * b
   claim if c <= 0 { cubic(a, b, c, b, a) < 0 } else { cubic(a, b, c, c, 2 * b) < 0 and c < 4 * b }

@@ -1,5 +1,6 @@
 import ../samples { launched, spread }
-import ./particle { Launch }
+import ./particle { Launch, most_momentum, real }
+import ./potential { level, peak_radius }
 import ./stepper
 
 // At r = 12 with L = 4, the potential is 25/27, whose root is 0.962250….
@@ -51,4 +52,20 @@ test "a threshold that makes no difference isn't a border" {
   // With L = 5 the peak is at E = 1.141591….
   expect is_borderline(launched(114_159, 500_000))
   expect not is_borderline(launched(114_159, 500_000, heading: :outward))
+}
+
+test "a particle that's exactly 0.0005 under the peak is marked, though the tie itself orbits" {
+  expect is_borderline(launched(99_950, 400_000)) and not is_borderline(launched(99_949, 400_000))
+}
+
+// ties_are_exact proves that a tie is a real one. This finds that there's just the one.
+test "E = 1 and L = 4 is the only tie with the peak" {
+  var ties = List<(Int, Int)>()
+  for momentum in 0..=most_momentum {
+    radius = peak_radius(real(momentum)) else continue
+    nearest = (level(real(momentum), radius) * 1e5).round().to_int_clamped(0, 2 * one)
+    if barrier(nearest, momentum) == :crest { ties.push((nearest, momentum)) }
+  }
+
+  expect ties == [(100_000, 400_000)]
 }

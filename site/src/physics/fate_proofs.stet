@@ -1,7 +1,7 @@
 // Proofs that each class means what it says about the effective potential. None of this runs.
 import ./barrier { TrialEnergy, barrier }
-import ./cubic { arches, cubic, dip_is_deep, dip_is_shallow, rises }
-import ./fate { fate, is_borderline, margin }
+import ./cubic { arches, cubic, dip_is_clear, dip_is_deep, dip_is_shallow, dip_touches, rises }
+import ./fate { fate, fate_at, is_borderline, margin }
 import ./particle { Momentum, Particle, can_be_at, one }
 
 // The fraction top / bottom.
@@ -9,6 +9,12 @@ spec data Place { top: Int, bottom: Int }
 
 spec fn reaches(particle: Particle, place: Place) -> Bool {
   can_be_at(particle.energy, particle.momentum, place.top, place.bottom)
+}
+
+// Whether the particle's energy is exactly the potential there.
+spec fn touches(particle: Particle, place: Place) -> Bool {
+  (e, l, top, bottom) = (particle.energy, particle.momentum, place.top, place.bottom)
+  e * e * top * top * top == (top - 2 * bottom) * (one * one * top * top + l * l * bottom * bottom)
 }
 
 spec fn a_of(particle: Particle) -> Int { particle.momentum * particle.momentum }
@@ -25,6 +31,7 @@ proof fn cubic_is_the_gap(particle: Particle, top: Int, bottom: Int, scale: Int)
   spec value =
     cubic(a_of(particle), b_of(particle), c_of(particle), (6 * bottom - top) * scale, top * scale)
   claim (value >= 0) == can_be_at(particle.energy, particle.momentum, top, bottom)
+  claim (value == 0) == touches(particle, Place { top, bottom })
 
   spec gap = particle.energy * particle.energy * top * top * top
     - (top - 2 * bottom) * (one * one * top * top + a_of(particle) * bottom * bottom)
@@ -34,26 +41,39 @@ proof fn cubic_is_the_gap(particle: Particle, top: Int, bottom: Int, scale: Int)
 
 proof fn signs_agree(value: Int, scale: Int, gap: Int) {
   require scale > 0, value == 108 * scale * scale * scale * gap
-  claim (value >= 0) == (gap >= 0)
+  claim (value >= 0) == (gap >= 0) and (value == 0) == (gap == 0)
 }
 
-// Nothing stops a falling particle: it can be at every radius inside its start.
+// Nothing stops a falling particle: it can be at every radius inside its start, and it isn't level
+// with the potential anywhere inside 6 M, where the peak is.
 pub proof fn falling_is_never_blocked(particle: Particle, top: Int, bottom: Int) {
   require fate(particle) == :falling, 0 < top <= particle.launch.radius * bottom
   claim can_be_at(particle.energy, particle.momentum, top, bottom)
+  claim if top < 6 * bottom { not touches(particle, Place { top, bottom }) }
+
+  only_walls_block(particle, top, bottom)
+}
+
+proof fn only_walls_block(particle: Particle, top: Int, bottom: Int) {
+  require barrier(particle.energy, particle.momentum) != :wall
+  require 0 < top <= particle.launch.radius * bottom
+  claim can_be_at(particle.energy, particle.momentum, top, bottom)
+  claim if top < 6 * bottom and touches(particle, Place { top, bottom }) { is_on_crest(particle) }
 
   spec (a, b, c) = (a_of(particle), b_of(particle), c_of(particle))
   spec radius: Int = particle.launch.radius
   spec (start, n, d) = ((6 - radius) * top, (6 * bottom - top) * radius, top * radius)
   cubic_is_the_gap(particle, radius, 1, top)
   cubic_is_the_gap(particle, top, bottom, radius)
-  prove barrier(particle.energy, particle.momentum) == :open
   if b <= 0 {
+    prove if top < 6 * bottom { start <= 0 and n > 0 }
     rises(a, b, c, start, n, d)
   } else if n <= 0 {
     arches(a, b, c, start, n, 0, d)
-  } else {
+  } else if is_on_crest(particle) {
     dip_is_shallow(a, b, c, n, d)
+  } else {
+    dip_is_clear(a, b, c, n, d)
   }
 }
 
@@ -110,6 +130,22 @@ proof fn walls_block(particle: Particle) {
   }
 }
 
+// A particle is treated as a tie only if its energy is exactly the peak's: it's level with the
+// potential at one radius between the horizon and 6 M, and not under it anywhere inside its start.
+pub proof fn ties_are_exact(particle: Particle, top: Int, bottom: Int) {
+  require is_on_crest(particle), 0 < top <= particle.launch.radius * bottom
+
+  spec peak = inside_barrier(particle)
+  claim 0 < 2 * peak.bottom < peak.top < 6 * peak.bottom and touches(particle, peak)
+  claim can_be_at(particle.energy, particle.momentum, top, bottom)
+
+  spec (a, b, c) = (a_of(particle), b_of(particle), c_of(particle))
+  only_walls_block(particle, top, bottom)
+  dip_touches(a, b, c)
+  cubic_is_the_gap(particle, peak.top, peak.bottom, 1)
+  prove cubic(a, b, c, 6 * c, 12 * b) == 216 * cubic(a, b, c, c, 2 * b)
+}
+
 // An orbiting particle is hemmed in on both sides, and one that ends up going against its heading
 // has something in its way. The exception is an exact tie with the peak, which is borderline.
 pub proof fn turns_are_real(particle: Particle) {
@@ -143,13 +179,27 @@ proof fn squares_grow(a: Int, low: Int, high: Int) {
 }
 
 // No border goes unmarked: if a particle isn't borderline, then every one like it whose energy is
-// within the margin has the same class.
+// within 0.0005 has the same class.
 pub proof fn borders_are_marked(particle: Particle, other: Particle) {
   require other.momentum == particle.momentum, other.launch == particle.launch
-  require -margin <= other.energy - particle.energy <= margin
+  require -50 <= other.energy - particle.energy <= 50
   claim is_borderline(particle) or fate(other) == fate(particle)
 
   spec (lower, higher) = (particle.energy - margin, particle.energy + margin)
   more_energy_clears_more(lower, other.energy, particle.momentum)
   more_energy_clears_more(other.energy, higher, particle.momentum)
+}
+
+// Nothing else is marked: a borderline particle's class is different 0.0005 above its energy from
+// what it is 0.0005 below, or else the peak is at the very top of that range. The 50 is written
+// out, so that this would refuse a wider margin.
+pub proof fn only_borders_are_marked(particle: Particle) {
+  require is_borderline(particle)
+
+  spec (lower, higher) = (particle.energy - 50, particle.energy + 50)
+  spec (momentum, heading) = (particle.momentum, particle.launch.heading)
+  claim fate_at(lower, momentum, heading) != fate_at(higher, momentum, heading)
+    or barrier(higher, momentum) == :crest
+
+  more_energy_clears_more(lower, higher, momentum)
 }
