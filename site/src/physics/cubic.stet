@@ -25,6 +25,17 @@ pub proof fn arches(a: Int, b: Int, c: Int, low: Int, n: Int, high: Int, d: Int)
     == (high - n) * cubic(a, b, c, low, d) + (n - low) * cubic(a, b, c, high, d) + bulge
 }
 
+// From zero to its dip, the cubic only falls.
+pub proof fn descends(a: Int, b: Int, c: Int, n: Int, end: Int, d: Int) {
+  require a >= 0, 0 <= n <= end, a * end * end <= b * d * d
+  claim cubic(a, b, c, n, d) >= cubic(a, b, c, end, d)
+
+  spec slope = 3 * b * d * d - a * (end * end + end * n + n * n)
+  mul_monotonic(end * end + end * n + n * n, 3 * end * end, a)
+  mul_nonnegative(end - n, slope)
+  prove cubic(a, b, c, n, d) - cubic(a, b, c, end, d) == (end - n) * slope
+}
+
 // Right of zero, the dip stays at or above zero if the discriminant allows.
 pub proof fn dip_is_shallow(a: Int, b: Int, c: Int, n: Int, d: Int) {
   require a >= 0, b >= 0, c >= 0, n >= 0, d > 0, a * c * c >= 4 * b * b * b

@@ -5,27 +5,27 @@ import ./fate { fate, fate_at, is_borderline, margin }
 import ./particle { Momentum, Particle, can_be_at, one }
 
 // The fraction top / bottom.
-spec data Place { top: Int, bottom: Int }
+pub spec data Place { top: Int, bottom: Int }
 
-spec fn reaches(particle: Particle, place: Place) -> Bool {
+pub spec fn reaches(particle: Particle, place: Place) -> Bool {
   can_be_at(particle.energy, particle.momentum, place.top, place.bottom)
 }
 
 // Whether the particle's energy is exactly the potential there.
-spec fn touches(particle: Particle, place: Place) -> Bool {
+pub spec fn touches(particle: Particle, place: Place) -> Bool {
   (e, l, top, bottom) = (particle.energy, particle.momentum, place.top, place.bottom)
   e * e * top * top * top == (top - 2 * bottom) * (one * one * top * top + l * l * bottom * bottom)
 }
 
-spec fn a_of(particle: Particle) -> Int { particle.momentum * particle.momentum }
-spec fn b_of(particle: Particle) -> Int { a_of(particle) - 12 * one * one }
+pub spec fn a_of(particle: Particle) -> Int { particle.momentum * particle.momentum }
+pub spec fn b_of(particle: Particle) -> Int { a_of(particle) - 12 * one * one }
 
-spec fn c_of(particle: Particle) -> Int {
+pub spec fn c_of(particle: Particle) -> Int {
   108 * particle.energy * particle.energy - 72 * one * one - 2 * a_of(particle)
 }
 
 // The cubic has the sign of E² less the potential, however its fraction is scaled.
-proof fn cubic_is_the_gap(particle: Particle, top: Int, bottom: Int, scale: Int) {
+pub proof fn cubic_is_the_gap(particle: Particle, top: Int, bottom: Int, scale: Int) {
   require scale > 0
 
   spec value =
@@ -91,7 +91,7 @@ pub proof fn escaping_is_never_blocked(particle: Particle, top: Int, bottom: Int
 }
 
 // A radius under the barrier's peak.
-spec fn inside_barrier(particle: Particle) -> Place {
+pub spec fn inside_barrier(particle: Particle) -> Place {
   (a, b, c) = (a_of(particle), b_of(particle), c_of(particle))
   if c <= 0 {
     Place { top: 6 * a, bottom: a + b }
@@ -115,7 +115,7 @@ spec fn is_on_crest(particle: Particle) -> Bool {
   barrier(particle.energy, particle.momentum) == :crest
 }
 
-proof fn walls_block(particle: Particle) {
+pub proof fn walls_block(particle: Particle) {
   require barrier(particle.energy, particle.momentum) == :wall
   claim is_blocked_inside(particle)
 

@@ -1,11 +1,13 @@
 // The effective potential in floats, and the turning points that it sets.
 //
 // Much of this uses the depth u = 1/r, in which E² less the potential is a cubic. Whether a turning
-// point exists is always settled exactly elsewhere, so rounding can only move one a little.
+// point exists, and where it is to within 0.00001 M, are settled exactly. Floats add the last
+// digits.
 import math { tau }
 import ./barrier { barrier }
 import ./fate { fate }
 import ./particle { Particle, one, real }
+import ./turning { Mark, inner_mark, outer_mark }
 
 pub const horizon = 2.0
 
@@ -62,25 +64,66 @@ pub fn lone_root(particle: Particle) -> F64 {
 
 pub fn start_depth(particle: Particle) -> F64 { 1.0 / F64(particle.launch.radius) }
 
-// The radius at which the particle stops coming in, if it ever does. One that's launched outward
-// and escapes never comes in.
+// Where the particle stops coming in, if it ever does, in hundred-thousandths and rounded up. One
+// that's launched outward and escapes never comes in.
+pub fn closest_mark(particle: Particle) -> Mark? {
+  claim (result is not none) == match fate(particle) {
+    :orbiting => true
+    :escaping => particle.launch.heading == :inward
+    :falling => false
+  }
+
+  if fate(particle) == :escaping and particle.launch.heading == :outward { return none }
+  guess = F64(one) / (try roots(particle)).inner
+  inner_mark(particle, guess.ceil().to_int_clamped())
+}
+
+// Where the particle stops going out, if it ever does, in hundred-thousandths and rounded down.
+pub fn farthest_mark(particle: Particle) -> Mark? {
+  claim (result is not none) == match fate(particle) {
+    :orbiting => particle.energy < one
+    :escaping => false
+    :falling => particle.launch.heading == :outward
+  }
+
+  guess = F64(one) / try outer_depth(particle)
+  outer_mark(particle, guess.floor().to_int_clamped(0, Int(1) << 40))
+}
+
+fn outer_depth(particle: Particle) -> F64? {
+  if particle.energy >= one { return none }
+  if roots(particle) is some(found) { return found.outer }
+  if particle.launch.heading == :inward { return none }
+  lone_root(particle)
+}
+
 pub fn closest_approach(particle: Particle) -> F64? {
   claim if fate(particle) == :orbiting { result is not none }
   claim if fate(particle) == :falling { result is none }
+  claim match closest_mark(particle) {
+    some(mark) => result is some(radius) and real(mark - 1) <= radius <= real(mark)
+    none => result is none
+  }
 
-  if fate(particle) == :escaping and particle.launch.heading == :outward { return none }
-  1.0 / (try roots(particle)).inner
+  mark = try closest_mark(particle)
+  within(1.0 / (try roots(particle)).inner, real(mark - 1), real(mark))
 }
 
-// The radius at which the particle stops going out, if it ever does.
 pub fn farthest_reach(particle: Particle) -> F64? {
   claim if fate(particle) == :orbiting and particle.energy < one { result is not none }
   claim if fate(particle) == :escaping { result is none }
+  claim match farthest_mark(particle) {
+    some(mark) => result is some(radius) and real(mark) <= radius <= real(mark + 1)
+    none => result is none
+  }
 
-  if particle.energy >= one { return none }
-  if roots(particle) is some(found) { return 1.0 / found.outer }
-  if particle.launch.heading == :inward { return none }
-  1.0 / lone_root(particle)
+  mark = try farthest_mark(particle)
+  within(1.0 / try outer_depth(particle), real(mark), real(mark + 1))
+}
+
+// Unlike clamp, this gives a radius within the limits even for NaN.
+pub fn within(radius: F64, inner: F64, outer: F64) -> F64 {
+  if radius > outer { outer } else if radius >= inner { radius } else { inner }
 }
 
 pub fn turning_points(particle: Particle) -> List<F64> {

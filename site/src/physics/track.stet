@@ -2,7 +2,7 @@
 import math { pi, tau }
 import ./curve { Curve }
 import ./orbit { Orbit }
-import ./potential { closest_approach, farthest_reach, horizon, start_depth }
+import ./potential { closest_approach, farthest_reach, horizon, start_depth, within }
 
 // `time` is the particle's own, since its launch.
 pub data Point { radius: F64, angle: F64 = 0.0, time: F64 = 0.0 }
@@ -45,10 +45,6 @@ fn Track.new(points: [Point], inner: F64, outer: F64) -> Track {
 
   held = points.map(point => Point { ..point, radius: within(point.radius, inner, outer) })
   Track { points: held, inner, outer }
-}
-
-fn within(radius: F64, inner: F64, outer: F64) -> F64 {
-  if radius > outer { outer } else if radius >= inner { radius } else { inner }
 }
 
 // How far out the picture goes for a particle that has no outer turning point.

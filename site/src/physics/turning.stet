@@ -1,0 +1,58 @@
+// Turning points in whole numbers, so that they can be proved to be the potential's.
+//
+// A radius is in hundred-thousandths of M here. Each search takes a guess, which can only make it
+// quicker. turning_proofs.stet says what the answers mean.
+import ./barrier { barrier }
+import ./particle { Particle, can_be_at, one }
+
+// No particle with E < 1 gets this far out.
+const beyond_reach = 100_001 * one
+
+pub type Mark = Int where 2 * one <= it <= beyond_reach
+
+fn is_allowed(particle: Particle, radius: Mark) -> Bool {
+  claim result == can_be_at(particle.energy, particle.momentum, radius, one)
+
+  (e, l, r) = (particle.energy, particle.momentum, i128(radius))
+  without_spin = i128(e * e - one * one) * r + 2 * one * one * one
+
+  // The first test keeps the second from overflowing, far beyond a turning point.
+  without_spin >= 0 and without_spin * r * r >= i128(l * l) * (r - 2 * one) * (one * one)
+}
+
+// Whether the particle comes in as far as this. It may be allowed on the far side of the barrier
+// too, but it can't get there. From the peak to the bottom of the well, r² ≤ L²(r − 3).
+pub fn comes_in_to(particle: Particle, radius: Mark) -> Bool {
+  l = particle.momentum
+  is_outside_peak = radius >= 6 * one or one * radius * radius <= l * l * (radius - 3 * one)
+  is_outside_peak and is_allowed(particle, radius)
+}
+
+// The least radius that the particle comes in to. It turns between this and the next one down.
+pub fn inner_mark(particle: Particle, guess: Int) -> Mark {
+  proved require barrier(particle.energy, particle.momentum) != :open
+  claim 3 * one < result <= particle.launch.radius * one
+  claim comes_in_to(particle, result) and not comes_in_to(particle, result - 1)
+
+  first_where(3 * one, particle.launch.radius * one, guess, r => comes_in_to(particle, r))
+}
+
+// The greatest radius that the particle goes out to. It turns between this and the next one up.
+pub fn outer_mark(particle: Particle, guess: Int) -> Mark {
+  proved require particle.energy < one
+  claim result >= particle.launch.radius * one
+  claim can_be_at(particle.energy, particle.momentum, result, one)
+  claim not can_be_at(particle.energy, particle.momentum, result + 1, one)
+
+  start = particle.launch.radius * one
+  first_where(start, beyond_reach, guess + 1, r => not is_allowed(particle, r)) - 1
+}
+
+// Where a test that's false at `low` and true at `high` changes.
+fn first_where(low: Mark, high: Mark, guess: Int, is_past: fn(Mark) -> Bool) -> Mark {
+  proved require low < high, not is_past(low), is_past(high)
+  claim low < result <= high and is_past(result) and not is_past(result - 1)
+
+  if low < guess <= high and is_past(guess) and not is_past(guess - 1) { return guess }
+  low + (high - low).partition_point(offset => not is_past(low + offset))
+}

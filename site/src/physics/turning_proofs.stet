@@ -1,0 +1,120 @@
+// Proofs that a particle's turning points are where the potential first stops it. None of this
+// runs.
+import ./barrier { barrier }
+import ./cubic { arches, cubic, descends }
+import ./fate_proofs {
+  Place, a_of, b_of, c_of, cubic_is_the_gap, inside_barrier, reaches, ties_are_exact, touches,
+  walls_block,
+}
+import ./particle { Particle, one }
+import ./potential { closest_mark, farthest_mark }
+import ./turning { Mark, comes_in_to }
+
+// Whether a place is from `low` to `high` hundred-thousandths.
+spec fn is_between(place: Place, low: Int, high: Int) -> Bool {
+  place.bottom > 0 and low * place.bottom <= place.top * one <= high * place.bottom
+}
+
+// Nothing stops a particle between its start and its closest approach.
+pub proof fn way_in_is_clear(particle: Particle, mark: Mark, place: Place) {
+  require closest_mark(particle) == mark, is_between(place, mark, particle.launch.radius * one)
+  claim reaches(particle, place)
+
+  spec (a, b, c) = (a_of(particle), b_of(particle), c_of(particle))
+  spec (top, bottom) = (place.top, place.bottom)
+  spec radius: Int = particle.launch.radius
+  spec d = top * radius * mark
+  spec start = (6 - radius) * top * mark
+  spec n = (6 * bottom - top) * radius * mark
+  spec end = (6 * one - mark) * top * radius
+  prove comes_in_to(particle, mark)
+  prove top > 0
+  cubic_is_the_gap(particle, radius, 1, top * mark)
+  cubic_is_the_gap(particle, top, bottom, radius * mark)
+  cubic_is_the_gap(particle, mark, one, top * radius)
+  mul_monotonic(top, radius * bottom, 6 * mark)
+  mul_monotonic(mark * bottom, top * one, 6 * radius)
+  prove start <= n <= end
+  if mark >= 6 * one {
+    arches(a, b, c, start, n, end, d)
+  } else {
+    prove a * (6 * one - mark) * (6 * one - mark) <= b * mark * mark
+    mul_monotonic(
+      a * (6 * one - mark) * (6 * one - mark),
+      b * mark * mark,
+      top * radius * top * radius,
+    )
+    descends(a, b, c, max(n, 0), end, d)
+    if n < 0 { arches(a, b, c, start, n, 0, d) }
+  }
+}
+
+// The potential is at least the particle's energy somewhere that it would have to cross, to get
+// more than 0.00001 M inside its closest approach. A barrier can be thinner than that.
+pub proof fn way_in_ends(particle: Particle, mark: Mark) {
+  require closest_mark(particle) == mark
+
+  spec next = Place { top: mark - 1, bottom: one }
+  spec stop = if reaches(particle, next) { inside_barrier(particle) } else { next }
+  claim is_between(stop, mark - 1, particle.launch.radius * one)
+  claim not reaches(particle, stop) or touches(particle, stop)
+
+  prove not comes_in_to(particle, mark - 1)
+  prove barrier(particle.energy, particle.momentum) != :open
+  if barrier(particle.energy, particle.momentum) == :wall {
+    walls_block(particle)
+  } else {
+    ties_are_exact(particle, 1, 1)
+  }
+
+  if reaches(particle, next) { stop_is_outside_peak(particle, mark - 1) }
+}
+
+proof fn stop_is_outside_peak(particle: Particle, radius: Int) {
+  require barrier(particle.energy, particle.momentum) != :open, 0 < radius < 6 * one
+  require one * radius * radius > a_of(particle) * (radius - 3 * one)
+
+  spec place = inside_barrier(particle)
+  claim radius * place.bottom <= place.top * one
+
+  spec (a, b, c) = (a_of(particle), b_of(particle), c_of(particle))
+  prove a * (6 * one - radius) * (6 * one - radius) > b * radius * radius
+  if c <= 0 {
+    prove a * b * b <= b * a * a
+    fractions_in_order(a, b, b, a, 6 * one - radius, radius)
+  } else {
+    fractions_in_order(a, b, c, 2 * b, 6 * one - radius, radius)
+  }
+}
+
+// If n / d is at most √(b / a) and m / e is more, they're in that order.
+proof fn fractions_in_order(a: Int, b: Int, n: Int, d: Int, m: Int, e: Int) {
+  require a > 0, n >= 0, m >= 0, d > 0, e > 0, a * n * n <= b * d * d, a * m * m > b * e * e
+  claim n * e <= m * d
+
+  mul_monotonic(a * n * n, b * d * d, e * e)
+  mul_monotonic(b * e * e + 1, a * m * m, d * d)
+  prove a * (n * e) * (n * e) < a * (m * d) * (m * d)
+}
+
+// Nothing stops a particle between its start and its farthest reach, and it can't be 0.00001 M
+// beyond that.
+pub proof fn way_out_is_clear(particle: Particle, mark: Mark, place: Place) {
+  require farthest_mark(particle) == mark, is_between(place, particle.launch.radius * one, mark)
+  claim reaches(particle, place)
+  claim not reaches(particle, Place { top: mark + 1, bottom: one })
+
+  spec (top, bottom) = (place.top, place.bottom)
+  spec radius: Int = particle.launch.radius
+  spec start = (6 - radius) * top * mark
+  spec n = (6 * bottom - top) * radius * mark
+  spec end = (6 * one - mark) * top * radius
+  prove top > 0
+  cubic_is_the_gap(particle, radius, 1, top * mark)
+  cubic_is_the_gap(particle, top, bottom, radius * mark)
+  cubic_is_the_gap(particle, mark, one, top * radius)
+  mul_monotonic(radius * bottom, top, 6 * mark)
+  mul_monotonic(top * one, mark * bottom, 6 * radius)
+  prove end <= n <= start <= 0
+  arches(a_of(particle), b_of(particle), c_of(particle), end, n, start, top * radius * mark)
+}
