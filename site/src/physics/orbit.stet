@@ -1,8 +1,9 @@
 // A particle with all that the atlas knows about it.
+import ./barrier { barrier }
 import ./fate { Fate, fate, is_borderline }
 import ./flower { Flower, Rotation, Tolerance, flower, full_turn }
 import ./particle { Particle, one }
-import ./potential { closest_approach, energy_from_peak, rotation_per_lap }
+import ./potential { closest_mark, energy_from_peak, rotation_per_lap }
 
 // The closest approach and the rotation are in thousandths, just as they're shown, so a brush takes
 // in exactly the particles whose figures are within it.
@@ -17,15 +18,40 @@ pub type Orbit {
 }
   claim @fate == fate(@particle) and @is_borderline == is_borderline(@particle)
 
+  // The closest approach is within 0.0005 M of both ends of the step in which the particle turns.
+  claim match closest_mark(@particle) {
+    some(mark) =>
+      @closest is some(shown) and shown * 100 - 50 <= mark - 1 and mark <= shown * 100 + 50
+    none => @closest is none
+  }
+
+  // Just the particles that finish laps have a rotation, and only they can be flowers.
+  claim (@rotation is not none)
+    == (@fate == :orbiting and barrier(@particle.energy, @particle.momentum) != :crest)
+  claim if @flower is not none { @rotation is not none }
+  claim if rotation_per_lap(@particle) is some(turns) {
+    @rotation is some(shown) and is_rounded(turns, 1000, shown)
+  }
+
+spec fn is_rounded(value: F64, scale: Int, count: Int) -> Bool {
+  F64(count) == (value * F64(scale)).round()
+}
+
+// Whether the orbit is marked with just the flower, if any, that its particle draws.
+pub spec fn Orbit.is_judged_at(self, tolerance: Tolerance) -> Bool {
+  turns = rotation_per_lap(@particle) else return @flower is none
+  @flower == flower(rounded(turns, full_turn), tolerance)
+}
+
 pub fn Orbit.new(particle: Particle, tolerance: Tolerance) -> Orbit {
-  claim result.particle == particle
+  claim result.particle == particle and result.is_judged_at(tolerance)
 
   turns = rotation_per_lap(particle)
   Orbit {
     particle,
     fate: fate(particle),
     is_borderline: is_borderline(particle),
-    closest: closest_approach(particle).map(radius => rounded(radius, 1000)),
+    closest: closest_mark(particle).map(mark => (mark + 49) / 100),
     rotation: turns.map(count => rounded(count, 1000)),
     flower: if turns is some(count) { flower(rounded(count, full_turn), tolerance) } else { none },
     from_peak: rounded(energy_from_peak(particle), one),
@@ -33,7 +59,9 @@ pub fn Orbit.new(particle: Particle, tolerance: Tolerance) -> Orbit {
 }
 
 fn rounded(value: F64, scale: Int) -> Int {
-  (value * F64(scale)).round().to_int() else panic("a turning point or a rotation isn't finite")
+  claim is_rounded(value, scale, result)
+
+  (value * F64(scale)).round().to_int() else panic("a rotation or a height isn't finite")
 }
 
 // No two particles of one grid have the same id.

@@ -1,5 +1,8 @@
+import math { pi }
 import ../samples { home_orbits, launched }
 import ./flower { Shape }
+import ./particle { Energy, Launch, Radius, real }
+import ./potential { closest_approach, farthest_reach, level, peak_radius }
 
 test "an orbit has the figures of its particle" {
   orbit = Orbit(launched(96_480, 370_000), 5)
@@ -18,5 +21,61 @@ test "only orbiting particles have laps, and falling ones have no closest approa
   for orbit in home_orbits(each(:inward, :outward)) {
     if orbit.fate != :orbiting { expect orbit.rotation is none and orbit.flower is none }
     if orbit.fate == :falling { expect orbit.closest is none }
+  }
+}
+
+// Darwin's integral for the turns in a lap, which needs only the two turning points.
+fn turns_between(inner: F64, outer: F64) -> F64 {
+  (latus, eccentricity) = (2.0 * inner * outer / (inner + outer), (outer - inner) / (outer + inner))
+  var total = 0.0
+  for i in 0..1000 {
+    anomaly = pi * (F64(i) + 0.5) / 1000.0
+    total += (latus / (latus - 6.0 - 2.0 * eccentricity * anomaly.cos())).sqrt()
+  }
+
+  total / 1000.0
+}
+
+fn expect_true_figures(particle: Particle, tolerance: Tolerance) {
+  orbit = Orbit(particle, tolerance)
+  (some(inner), some(outer)) = (closest_approach(particle), farthest_reach(particle)) else return
+  turns = turns_between(inner, outer)
+  expect orbit.closest is some(shown) and F64(shown).is_near(1000.0 * inner, 0.5)
+  expect orbit.rotation is some(shown) and F64(shown).is_near(1000.0 * turns, 0.501)
+
+  // A rotation is rounded to a millionth of a turn, which is up to 0.0011° after six laps.
+  misses =
+    List.filled_by(7, laps => 360.0 * (F64(laps) * turns - (F64(laps) * turns).round()).abs())
+  for laps in 1..(orbit.flower?.shape.petals else 7) {
+    expect misses[laps] > F64(tolerance) - 0.002
+  }
+
+  if orbit.flower is some(found) {
+    expect found.miss_in_degrees().is_near(misses[found.shape.petals], 0.002)
+    expect found.miss_in_degrees() <= F64(tolerance)
+    expect F64(found.shape.turns) == (F64(found.shape.petals) * turns).round()
+  }
+}
+
+test "the rotation and the flower agree with Darwin's integral, all over the bound orbits" {
+  (radius, tolerance): (Radius, Tolerance) = each((6, 10), (12, 5), (40, 1))
+  for energy in 94_300..100_000 by 211 {
+    for momentum in 346_500..900_000 by 2003 {
+      if Particle.launched(energy, momentum, Launch { radius, heading: :inward })
+          is some(particle) {
+        expect_true_figures(particle, tolerance)
+      }
+    }
+  }
+}
+
+test "so do those of the orbits that whirl most, just under the peak" {
+  for momentum in 346_500..400_000 by 97 {
+    peak = level(real(momentum), peak_radius(real(momentum)) else panic("it has a peak"))
+    under = (peak * 1e5).floor().to_int_clamped(80_000, 140_000)
+    if Particle.launched(under, momentum, Launch { radius: 6, heading: :inward })
+        is some(particle) {
+      expect_true_figures(particle, 10)
+    }
   }
 }
