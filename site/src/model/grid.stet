@@ -2,7 +2,7 @@
 // angular momentum.
 import ../physics/flower { Tolerance }
 import ../physics/orbit { Orbit }
-import ../physics/particle { Launch, Particle, least_energy, most_energy, most_momentum }
+import ../physics/particle { Launch, Particle, can_be_at, least_energy, most_energy, most_momentum }
 import ./span { Span }
 
 pub const rows = 101
@@ -14,7 +14,11 @@ const all_momenta = Span { low: 0, high: most_momentum }
 // Evenly spaced values.
 pub data Ruler { first: Int, step: Int, count: Int } where step >= 1 and count >= 2
 
-pub fn Ruler.at(self, index: Int) -> Int { @first + index * @step }
+pub fn Ruler.at(self, index: Int) -> Int {
+  claim if 0 <= index < @count { @has(result) }
+
+  @first + index * @step
+}
 
 pub fn Ruler.index_of(self, value: Int) -> Int { (value - @first).floor_div(@step) }
 
@@ -23,8 +27,19 @@ pub fn Ruler.span(self) -> Span { Span { low: @first, high: @at(@count - 1) } }
 // Where a value lies, counted in cells from the outer edge of the first one.
 pub fn Ruler.position(self, value: F64) -> F64 { (value - F64(@first)) / F64(@step) + 0.5 }
 
+spec fn Ruler.is_within(self, limits: Span) -> Bool {
+  limits.low <= @first and @first + (@count - 1) * @step <= limits.high
+}
+
 // The finest ruler that covers as much of `wanted` as is within the limits.
 fn fit(wanted: Span, count: Int, limits: Span) -> Ruler {
+  proved require (count, limits) == (rows, all_energies)
+    or (count, limits) == (columns, all_momenta)
+  claim result.count == count and result.is_within(limits)
+  claim every value in wanted.low..=wanted.high {
+    if limits.has(value) { result.span().has(value) }
+  }
+
   (low, high) =
     (wanted.low.clamp(limits.low, limits.high), wanted.high.clamp(limits.low, limits.high))
   step = max((high - low).ceil_div(count - 1), 1)
@@ -34,6 +49,8 @@ fn fit(wanted: Span, count: Int, limits: Span) -> Ruler {
 }
 
 pub type Grid { pub readonly energies: Ruler, pub readonly momenta: Ruler }
+  claim @energies.count == rows and @energies.is_within(all_energies)
+  claim @momenta.count == columns and @momenta.is_within(all_momenta)
 
 // Here the three classes share the map, and the point where they meet is one of the particles.
 pub const home =
@@ -49,11 +66,71 @@ pub fn Grid.zoomed_out(self) -> Grid {
   Grid.covering(energies.widened(energies.size() / 2), momenta.widened(momenta.size() / 2))
 }
 
+// A cell's energy and angular momentum.
+spec fn Grid.cell(self, row: Int, column: Int) -> (Int, Int) {
+  (@energies.first + row * @energies.step, @momenta.first + column * @momenta.step)
+}
+
+spec fn cell_of(orbit: Orbit) -> (Int, Int) { (orbit.particle.energy, orbit.particle.momentum) }
+
+spec fn is_in_order(orbits: [Orbit]) -> Bool {
+  every later in 0..orbits.size {
+    every earlier in 0..later { cell_of(orbits[earlier]) < cell_of(orbits[later]) }
+  }
+}
+
+spec fn Ruler.has(self, value: Int) -> Bool {
+  opaque
+
+  any index in 0..@count { value == @first + index * @step }
+}
+
+spec fn is_from(orbit: Orbit, grid: Grid, launch: Launch) -> Bool {
+  particle = orbit.particle
+  grid.energies.has(particle.energy)
+    and grid.momenta.has(particle.momentum)
+    and particle.launch == launch
+}
+
+spec fn is_surveyed(cell: (Int, Int), launch: Launch, orbits: [Orbit]) -> Bool {
+  if can_be_at(cell.0, cell.1, launch.radius, 1) {
+    any orbit in orbits { cell_of(orbit) == cell }
+  }
+}
+
 // An orbit for each cell in which a particle can start, a row at a time from the lowest energy.
 pub fn survey(grid: Grid, launch: Launch, tolerance: Tolerance) -> List<Orbit> {
+  // No cell is missed, none comes twice, and there's nothing else.
+  claim every row in 0..rows {
+    every column in 0..columns { is_surveyed(grid.cell(row, column), launch, result) }
+  }
+
+  claim is_in_order(result)
+  claim every orbit in result { is_from(orbit, grid, launch) }
+  claim every orbit in result { orbit.is_judged_at(tolerance) }
+
   var orbits = List<Orbit>()
   for row in 0..grid.energies.count {
+    invariant every done in 0..row {
+      every column in 0..columns { is_surveyed(grid.cell(done, column), launch, orbits) }
+    }
+
+    invariant is_in_order(orbits)
+    invariant every orbit in orbits { cell_of(orbit).0 < grid.cell(row, 0).0 }
+    invariant every orbit in orbits { is_from(orbit, grid, launch) }
+    invariant every orbit in orbits { orbit.is_judged_at(tolerance) }
+
     for column in 0..grid.momenta.count {
+      invariant every done in 0..row {
+        every other in 0..columns { is_surveyed(grid.cell(done, other), launch, orbits) }
+      }
+
+      invariant every done in 0..column { is_surveyed(grid.cell(row, done), launch, orbits) }
+      invariant is_in_order(orbits)
+      invariant every orbit in orbits { cell_of(orbit) < grid.cell(row, column) }
+      invariant every orbit in orbits { is_from(orbit, grid, launch) }
+      invariant every orbit in orbits { orbit.is_judged_at(tolerance) }
+
       found = Particle.launched(grid.energies.at(row), grid.momenta.at(column), launch)
       if found is some(particle) { orbits.push(Orbit(particle, tolerance)) }
     }

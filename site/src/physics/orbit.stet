@@ -39,8 +39,11 @@ spec fn is_rounded(value: F64, scale: Int, count: Int) -> Bool {
 
 // Whether the orbit is marked with just the flower, if any, that its particle draws.
 pub spec fn Orbit.is_judged_at(self, tolerance: Tolerance) -> Bool {
+  opaque
+
   turns = rotation_per_lap(@particle) else return @flower is none
-  @flower == flower(rounded(turns, full_turn), tolerance)
+  rotation = Rotation.of(rounded(turns, full_turn)) else return false
+  @flower == flower(rotation, tolerance)
 }
 
 pub fn Orbit.new(particle: Particle, tolerance: Tolerance) -> Orbit {
