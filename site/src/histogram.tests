@@ -1,4 +1,4 @@
-import test_tabs { css, open_tab }
+import test_tabs { BrowserTab, css, open_tab }
 import ./page { corners, counts, outline }
 
 with test_tabs
@@ -42,4 +42,41 @@ test "thumbs that are pushed together keep one bin" {
   tab.click("Select all")
   tab.type("Greatest angular momentum", "0")
   expect tab.texts(css(".range")) == ["3.3 to 3.3 M"]
+}
+
+// The height of each bar of a path, by its bin. A bar is written as "M3 90h1v-40h-1z".
+fn heights(tab: BrowserTab, selector: Str) -> Map<Int, F64> {
+  var found = Map<Int, F64>()
+  for bar in outline(tab, selector).split('M') {
+    bin = bar.cut(' ').0.to_int() else continue
+    found[bin] = bar.cut_text("v-").1?.cut('h').0.to_float() else panic("a bar has a height")
+  }
+
+  found
+}
+
+// How many particles of each class a chart draws, given how many its gray bars stand for. The
+// square of a bar's height goes by its count, and its classes share that height.
+fn drawn_counts(tab: BrowserTab, chart: Str, everything: Int) -> List<Int> {
+  var gray = 0.0
+  for _, height in heights(tab, "#chart-{chart} .left-out") { gray += height * height }
+  classes = ["orbiting", "escaping", "falling"].map(name => heights(tab, "#chart-{chart} .{name}"))
+  classes.map(class => {
+    var area = 0.0
+    for bin, height in class {
+      for other in classes { area += height * (other.get(bin) else 0.0) }
+    }
+
+    (F64(everything) * area / gray).round().to_int_clamped()
+  })
+}
+
+test "each chart's bars add up to the selected particles that have its measure" {
+  tab = open_tab("/?energy=0.984_1.008&momentum=3.8_4.2")
+  expect drawn_counts(tab, "energy", 9140) == [441, 151, 431]
+  expect drawn_counts(tab, "momentum", 9140) == [441, 151, 431]
+  expect drawn_counts(tab, "closest", 4706) == [441, 151, 0]
+
+  // The particle at the peak orbits, but never finishes a lap.
+  expect drawn_counts(tab, "rotation", 2941) == [440, 0, 0]
 }

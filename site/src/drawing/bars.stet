@@ -4,9 +4,35 @@ import ../model/selection { Tally }
 import ../physics/fate { Fate }
 import ../physics/orbit { Orbit }
 
+spec fn is_in_bin(orbit: Orbit, axis: Axis, index: Int) -> Bool {
+  (some(value), some(bin)) = (axis.measure.read(orbit), axis.bins.get(index)) else return false
+  bin.low <= value <= bin.high
+}
+
+// Each bar has, of each class, the orbits that are in its bin.
+spec fn are_counted(counts: [Tally], axis: Axis, orbits: [Orbit]) -> Bool {
+  counts.size == axis.bins.size and every index, bar in counts {
+    every fate: Fate {
+      bar.count(fate) == orbits.count(orbit => orbit.fate == fate and is_in_bin(orbit, axis, index))
+    }
+  }
+}
+
+// The bars add up to the orbits that have the measure.
+spec fn add_up(counts: [Tally], axis: Axis, orbits: [Orbit]) -> Bool {
+  counts.sum(bar => bar.orbiting + bar.escaping + bar.falling)
+    == orbits.count(orbit => axis.measure.read(orbit) is not none)
+}
+
 pub fn bars(axis: Axis, orbits: [Orbit]) -> List<Tally> {
+  claim are_counted(result, axis, orbits)
+  claim add_up(result, axis, orbits)
+
   var counts = List.filled(axis.bins.size, Tally {})
-  for orbit in orbits {
+  for done, orbit in orbits {
+    invariant are_counted(counts, axis, orbits[..done])
+    invariant add_up(counts, axis, orbits[..done])
+
     value = axis.measure.read(orbit) else continue
     counts[axis.bin_of(value) else panic("an orbit is off its axis")].add(orbit)
   }

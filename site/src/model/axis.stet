@@ -5,14 +5,30 @@ import ./measure { Measure }
 import ./span { Span }
 import ./ticks { Tick, round_values }
 
-// The bins are in rising order, and don't overlap.
-pub data Axis { measure: Measure, bins: List<Span> } where bins.size > 0
+pub type Axis { pub readonly measure: Measure, pub readonly bins: List<Span> } where bins.size > 0
+  claim are_in_order(@bins)
+
+// The bins rise, and don't overlap.
+spec fn are_in_order(bins: [Span]) -> Bool {
+  every later in 0..bins.size {
+    every earlier in 0..later { bins[earlier].high < bins[later].low }
+  }
+}
+
+spec fn is_binned(value: Int, bins: [Span]) -> Bool {
+  any bin in bins { bin.low <= value <= bin.high }
+}
 
 const most_outcome_bins = 60
 
 // A starting condition has a bin for each row or column of the grid. An outcome's bins reach from
 // its least value among the orbits to its greatest.
 pub fn Axis.new(measure: Measure, grid: Grid, orbits: [Orbit]) -> Axis {
+  claim result.measure == measure
+  claim every orbit in orbits {
+    if grid.has(orbit) and measure.read(orbit) is some(value) { is_binned(value, result.bins) }
+  }
+
   bins = match measure {
     :energy => cell_bins(grid.energies)
     :momentum => cell_bins(grid.momenta)
@@ -24,24 +40,42 @@ pub fn Axis.new(measure: Measure, grid: Grid, orbits: [Orbit]) -> Axis {
 }
 
 pub fn extent(measure: Measure, orbits: [Orbit]) -> Span? {
+  claim every orbit in orbits {
+    if measure.read(orbit) is some(value) { result is some(span) and span.has(value) }
+  }
+
   Span.around(orbits.filter_map(orbit => measure.read(orbit)))
 }
 
 fn cell_bins(ruler: Ruler) -> List<Span> {
+  claim are_in_order(result)
+  claim every value: Int {
+    if ruler.has(value) { is_binned(value, result) }
+  }
+
   List.filled_by(ruler.count, i => Span.between(ruler.at(i), ruler.at(i)))
 }
 
 // The scale is logarithmic, since both outcomes crowd at their low ends.
 fn widening_bins(values: Span) -> List<Span> {
+  claim are_in_order(result)
+  claim every value in values.low..=values.high { is_binned(value, result) }
+
   ratio = F64(values.high + 1) / F64(values.low)
   var bins = List<Span>(), low = values.low
-  for i in 1..=most_outcome_bins {
+  for i in 1..most_outcome_bins {
+    invariant values.low <= low <= values.high + 1 and are_in_order(bins)
+    invariant every bin in bins { bin.high < low }
+    invariant every value in values.low..low { is_binned(value, bins) }
+
     edge = F64(values.low) * ratio.pow(F64(i) / F64(most_outcome_bins))
     next = edge.round().to_int_clamped(values.low, values.high + 1)
     if next > low { bins.push(Span { low, high: next - 1 }) }
     low = max(low, next)
   }
 
+  // The last bin ends at the greatest value, however the powers were rounded.
+  if low <= values.high { bins.push(Span { low, high: values.high }) }
   bins
 }
 
@@ -55,6 +89,9 @@ pub fn Axis.bins_in(self, values: Span) -> Span? {
 }
 
 pub fn Axis.bin_of(self, value: Int) -> Int? {
+  claim if result is some(index) { 0 <= index < @bins.size }
+  claim every index, bin in @bins { (result == index) == (bin.low <= value <= bin.high) }
+
   index = @bins.partition_point(bin => bin.high < value)
   if (try @bins.get(index)).has(value) { index } else { none }
 }

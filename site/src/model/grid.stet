@@ -79,17 +79,14 @@ spec fn is_in_order(orbits: [Orbit]) -> Bool {
   }
 }
 
-spec fn Ruler.has(self, value: Int) -> Bool {
+pub spec fn Ruler.has(self, value: Int) -> Bool {
   opaque
 
   any index in 0..@count { value == @first + index * @step }
 }
 
-spec fn is_from(orbit: Orbit, grid: Grid, launch: Launch) -> Bool {
-  particle = orbit.particle
-  grid.energies.has(particle.energy)
-    and grid.momenta.has(particle.momentum)
-    and particle.launch == launch
+pub spec fn Grid.has(self, orbit: Orbit) -> Bool {
+  @energies.has(orbit.particle.energy) and @momenta.has(orbit.particle.momentum)
 }
 
 spec fn is_surveyed(cell: (Int, Int), launch: Launch, orbits: [Orbit]) -> Bool {
@@ -106,7 +103,7 @@ pub fn survey(grid: Grid, launch: Launch, tolerance: Tolerance) -> List<Orbit> {
   }
 
   claim is_in_order(result)
-  claim every orbit in result { is_from(orbit, grid, launch) }
+  claim every orbit in result { grid.has(orbit) and orbit.particle.launch == launch }
   claim every orbit in result { orbit.is_judged_at(tolerance) }
 
   var orbits = List<Orbit>()
@@ -117,7 +114,7 @@ pub fn survey(grid: Grid, launch: Launch, tolerance: Tolerance) -> List<Orbit> {
 
     invariant is_in_order(orbits)
     invariant every orbit in orbits { cell_of(orbit).0 < grid.cell(row, 0).0 }
-    invariant every orbit in orbits { is_from(orbit, grid, launch) }
+    invariant every orbit in orbits { grid.has(orbit) and orbit.particle.launch == launch }
     invariant every orbit in orbits { orbit.is_judged_at(tolerance) }
 
     for column in 0..grid.momenta.count {
@@ -128,7 +125,7 @@ pub fn survey(grid: Grid, launch: Launch, tolerance: Tolerance) -> List<Orbit> {
       invariant every done in 0..column { is_surveyed(grid.cell(row, done), launch, orbits) }
       invariant is_in_order(orbits)
       invariant every orbit in orbits { cell_of(orbit) < grid.cell(row, column) }
-      invariant every orbit in orbits { is_from(orbit, grid, launch) }
+      invariant every orbit in orbits { grid.has(orbit) and orbit.particle.launch == launch }
       invariant every orbit in orbits { orbit.is_judged_at(tolerance) }
 
       found = Particle.launched(grid.energies.at(row), grid.momenta.at(column), launch)

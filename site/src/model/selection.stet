@@ -107,6 +107,7 @@ pub fn Tally.add(edit self, orbit: Orbit) {
 
 pub fn tally(orbits: [Orbit]) -> Tally {
   claim result.orbiting + result.escaping + result.falling == orbits.size
+  claim result.total() == orbits.size
   claim every fate: Fate {
     result.count(fate) == orbits.count(orbit => orbit.fate == fate)
   }
