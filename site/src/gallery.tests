@@ -42,3 +42,13 @@ test "a tile draws its own orbit, between its turning points" {
     tab.click("Square-root radius")
   }
 }
+
+test "every path on both shelves is under the brushes" {
+  tab = open_tab("/?energy=0.984_1.008&momentum=3.8_4.2")
+  expect tab.count(css("#flowers .tile")) > 0 and tab.count(css("#others .tile")) == 12
+  for start in tab.texts(css(".tile small")) {
+    [energy, momentum] =
+      start.words().list().filter_map(word => word.to_float()) else panic("a tile has both")
+    expect 0.984 <= energy <= 1.008 and 3.8 <= momentum <= 4.2
+  }
+}

@@ -1,18 +1,69 @@
 // Which orbits of a selection the gallery shows.
-import ../physics/fate { Fate }
 import ../physics/flower { Shape }
 import ../physics/orbit { Orbit }
 import ../physics/potential { closest_approach, farthest_reach }
 
-// The clearest example of each shape of flower, with the simplest shape first.
-pub fn clearest_flowers(orbits: [Orbit]) -> List<Orbit> {
-  claim every pick in result { orbits.has(pick) and pick.flower is not none }
+pub const shelf_size = 12
 
-  var best = Map<Shape, Orbit>()
-  for orbit in orbits {
+// `shapes` is how many shapes of flower the selection has, which can be more than are shown.
+pub data Shelves { flowers: List<Orbit>, others: List<Orbit>, shapes: Int }
+
+pub fn shelves(selected: [Orbit], shows_every_shape: Bool) -> Shelves {
+  claim every pick in result.flowers { selected.has(pick) and pick.flower is not none }
+  claim every pick in result.others { selected.has(pick) and not result.flowers.has(pick) }
+
+  // Each shelf is as full as it can be.
+  claim if shows_every_shape or result.flowers.size < shelf_size {
+    has_every_shape(result.flowers, selected)
+  }
+
+  claim result.flowers.all_distinct(pick => pick.flower?.shape)
+  claim result.others.size
+    == min(shelf_size, selected.count(orbit => not result.flowers.has(orbit)))
+
+  // Every class that's selected has a path on one shelf or the other.
+  claim every orbit in selected {
+    result.flowers.has(orbit) or any pick in result.others { pick.fate == orbit.fate }
+  }
+
+  clearest = clearest_flowers(selected)
+  shown = if shows_every_shape { clearest.size } else { min(clearest.size, shelf_size) }
+  flowers = clearest[..shown].list()
+  rest = selected.filter(orbit => orbit.flower is none or not flowers.has(orbit))
+  proof count_same(
+    selected,
+    orbit => orbit.flower is none or not flowers.has(orbit),
+    orbit => not flowers.has(orbit),
+  )
+  Shelves { flowers, others: sample(rest, shelf_size), shapes: clearest.size }
+}
+
+spec fn has_every_shape(picks: [Orbit], orbits: [Orbit]) -> Bool {
+  every orbit in orbits {
+    if orbit.flower is not none {
+      any pick in picks { pick.flower?.shape == orbit.flower?.shape }
+    }
+  }
+}
+
+// The clearest example of each shape of flower, with the simplest shape first.
+fn clearest_flowers(orbits: [Orbit]) -> List<Orbit> {
+  claim every pick in result { orbits.has(pick) and pick.flower is not none }
+  claim has_every_shape(result, orbits)
+  claim result.all_distinct(pick => pick.flower?.shape)
+
+  var best = Map<Shape, Orbit>(), flaws = Map<Shape, F64>()
+  for done, orbit in orbits {
+    invariant every shape, pick in best { orbits.has(pick) and pick.flower?.shape == shape }
+    invariant every seen in orbits[..done] {
+      if seen.flower is some(flower) { best.has(flower.shape) }
+    }
+
     shape = orbit.flower?.shape else continue
-    if best.get(shape) is some(rival) and flaw(rival) <= flaw(orbit) { continue }
+    own = flaw(orbit)
+    if best.has(shape) and flaws[shape] <= own { continue }
     best[shape] = orbit
+    flaws[shape] = own
   }
 
   best.values().sorted_by(orbit => (orbit.flower?.shape.petals else 0, orbit.rotation else 0))
@@ -29,22 +80,70 @@ fn flaw(orbit: Orbit) -> F64 {
 }
 
 // Up to `count` orbits, shared between the classes as evenly as their sizes allow.
-pub fn sample(orbits: [Orbit], count: Size) -> List<Orbit> {
-  classes = Fate.all.map(fate => orbits.filter(orbit => orbit.fate == fate))
-  var shares = List.filled(classes.size, 0)
-  for _ in 0..count {
-    for i, members in classes {
-      if shares.sum() < count and shares[i] < members.size { shares[i] += 1 }
+fn sample(orbits: [Orbit], count: Size) -> List<Orbit> {
+  claim every pick in result { orbits.has(pick) }
+  claim result.size == min(count, orbits.size)
+  claim every orbit in orbits {
+    if count >= 3 {
+      any pick in result { pick.fate == orbit.fate }
     }
   }
 
-  var picked = List<Orbit>()
-  for i, members in classes { picked.append(strangest_first(members, shares[i])) }
+  orbiting = orbits.filter(orbit => orbit.fate == :orbiting)
+  escaping = orbits.filter(orbit => orbit.fate == :escaping)
+  falling = orbits.filter(orbit => orbit.fate == :falling)
+  proof classes_add_up(orbits)
+  shares = deal(count, [orbiting.size, escaping.size, falling.size])
+  picked = strangest_first(orbiting, shares[0])
+    + strangest_first(escaping, shares[1])
+    + strangest_first(falling, shares[2])
+  prove if count >= 3 and orbiting.size > 0 { picked[0].fate == :orbiting }
+  prove if count >= 3 and escaping.size > 0 { picked[shares[0]].fate == :escaping }
+  prove if count >= 3 and falling.size > 0 { picked[shares[0] + shares[1]].fate == :falling }
   picked
 }
 
+proof fn classes_add_up(orbits: [Orbit]) {
+  claim orbits.size
+    == orbits.count(orbit => orbit.fate == :orbiting)
+      + orbits.count(orbit => orbit.fate == :escaping)
+      + orbits.count(orbit => orbit.fate == :falling)
+
+  if orbits.size > 0 { classes_add_up(orbits[..orbits.size - 1]) }
+}
+
+// Deals out places one at a time, to each class in turn that has an orbit left to fill one.
+fn deal(places: Size, sizes: [Size; 3]) -> [Size; 3] {
+  claim result[0] + result[1] + result[2] == min(places, sizes[0] + sizes[1] + sizes[2])
+  claim every i in 0..3 { result[i] <= sizes[i] }
+  claim every i in 0..3 {
+    every j in 0..3 { result[i] == sizes[i] or result[j] <= result[i] + 1 }
+  }
+
+  var shares: [Size; 3] = [0; 3]
+  for round in 0..places {
+    invariant shares[0] + shares[1] + shares[2] <= places
+    invariant every i in 0..3 { shares[i] <= min(round, sizes[i]) }
+    invariant every i in 0..3 {
+      shares[0] + shares[1] + shares[2] == places or shares[i] == min(round, sizes[i])
+    }
+
+    invariant every i in 0..3 {
+      every j in 0..3 { shares[i] == sizes[i] or shares[j] <= shares[i] + 1 }
+    }
+
+    for i in 0..3 {
+      if shares[0] + shares[1] + shares[2] < places and shares[i] < sizes[i] { shares[i] += 1 }
+    }
+  }
+
+  shares
+}
+
 // Paths are strangest next to the barrier's peak, so the picks crowd there and thin out beyond.
-fn strangest_first(orbits: [Orbit], count: Int) -> List<Orbit> {
+fn strangest_first(orbits: [Orbit], count: Size) -> List<Orbit> {
+  claim result.size == count and every pick in result { orbits.has(pick) }
+
   ranked = orbits.sorted_by(orbit => orbit.from_peak)
   List.filled_by(
     count,

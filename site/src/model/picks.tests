@@ -1,3 +1,4 @@
+import ../physics/fate { Fate }
 import ../samples { home_orbits, launched }
 
 test "there's one flower for each shape, simplest first" {
@@ -28,4 +29,13 @@ test "of two flowers of one shape, the one that closes well and isn't a ring is 
   // These miss by 0.6° and 0.1°, and reach 1.7 and 3.8 times as far as they come near.
   (ring, open) = (Orbit(launched(95_680, 373_750), 5), Orbit(launched(96_880, 383_750), 5))
   expect clearest_flowers([ring, open]) == [open] and clearest_flowers([open, ring]) == [open]
+}
+
+test "the shelves have twelve shapes until all are asked for, and no orbit twice" {
+  flowers = home_orbits().filter(orbit => orbit.flower is not none)
+  for (shows_every_shape, size) in [(false, 12), (true, 18)] {
+    picks = shelves(flowers, shows_every_shape)
+    expect (picks.flowers.size, picks.others.size, picks.shapes) == (size, 12, 18)
+    expect Set.of((picks.flowers + picks.others).map(orbit => orbit.id())).size == size + 12
+  }
 }
