@@ -36,7 +36,7 @@ test "a tile draws its own orbit, between its turning points" {
   expect number(tab, ".tile circle", "r").is_near(86.7, 0.1)
   for innermost in [262.9, 512.7] {
     distances = corners(outline(tab, ".tile path")).map(((x, y)) => x.hypot(y))
-    expect distances.all(distance => innermost - 0.1 <= distance <= 1000.01)
+    expect distances.all(distance => innermost - 0.1 <= distance <= 1000.0)
     expect distances.any(distance => distance < innermost + 0.1)
     expect distances.count(distance => distance > 999.99) == 3
     tab.click("Square-root radius")

@@ -1,5 +1,5 @@
 import test_tabs { BrowserTab, css, open_tab, role }
-import ./page { corners, counts, number, outline, point_at_cell }
+import ./page { corners, counts, number, outline, point_at_cell, reach_of }
 
 with test_tabs
 
@@ -24,7 +24,7 @@ test "the chosen flower's figures are shown, and it's drawn between its two ring
   expect ring.is_near(1000.0 * 6.064 / 23.067, 0.1)
   expect number(tab, ".portrait .hole", "r").is_near(1000.0 * 2.0 / 23.067, 0.1)
   points = corners(outline(tab, ".portrait .track"))
-  expect points.size > 600 and points.all(((x, y)) => ring - 0.01 <= x.hypot(y) <= 1000.01)
+  expect points.size > 600 and points.all(((x, y)) => ring <= x.hypot(y) <= 1000.0)
   expect outline(tab, "#chart-energy .chosen") == "M31.5 0v100"
 }
 
@@ -64,4 +64,11 @@ test "any energy and angular momentum can be typed, and a mistake is explained" 
   expect tab.has_text(css(".reason"), "an energy of 0.91288 to be at 12 M")
   enter(tab, "Chosen energy", "0.91288")
   expect heading(tab) == ["Falling in"]
+}
+
+test "no line of a wide orbit's portrait crosses either of its rings" {
+  tab = open_tab("/?e={each("0.9992", "0.99999")}&l=4.2&root={each(false, true)}")
+  (nearest, farthest) = reach_of(outline(tab, ".portrait .track"))
+  expect nearest >= number(tab, ".portrait .hole + .turn", "r")
+  expect farthest <= number(tab, ".portrait .turn + .turn", "r")
 }

@@ -34,3 +34,19 @@ pub fn ranges(tab: BrowserTab) -> List<Text> { tab.texts(css(".range")) }
 pub fn number(tab: BrowserTab, selector: Str, attribute: Str) -> F64 {
   tab.attribute(css(selector), attribute)?.to_float() else panic("{attribute} isn't a number")
 }
+
+// How near to the origin a path's lines come, and how far from it they go.
+pub fn reach_of(path: Str) -> (F64, F64) {
+  points = corners(path)
+  var nearest = points[0].0.hypot(points[0].1), farthest = nearest
+  for i in 1..points.size {
+    ((x, y), (to_x, to_y)) = (points[i - 1], points[i])
+    (dx, dy) = (to_x - x, to_y - y)
+    if dx == 0.0 and dy == 0.0 { continue }
+    share = (-(x * dx + y * dy) / (dx * dx + dy * dy)).clamp(0.0, 1.0)
+    nearest = min(nearest, (x + share * dx).hypot(y + share * dy))
+    farthest = max(farthest, to_x.hypot(to_y))
+  }
+
+  (nearest, farthest)
+}

@@ -2,6 +2,7 @@
 import extra/zoomable { Zoom, Zoomable }
 import ./atlas
 import ./drawing/lens { Lens }
+import ./drawing/outline { Outline }
 import ./physics/orbit { Orbit }
 import ./physics/potential { horizon, turning_points }
 import ./physics/track { Point, Track }
@@ -10,7 +11,7 @@ pub view Portrait(orbit: Orbit, track: Track, now: Point) {
   var zoom = Zoom.new()
   live lens = Lens(track, atlas.is_squeezed)
   live turns = turning_points(orbit.particle)
-  live outline = @lens.line(track.points)
+  live outline = Outline(track, @lens).text()
   live here = @lens.spot(now)
   live start = @lens.spot(track.points[0])
 

@@ -23,7 +23,5 @@ pub fn Lens.spot(self, point: Point) -> Spot {
   Spot { x: distance * point.angle.cos(), y: -distance * point.angle.sin() }
 }
 
-pub fn Lens.line(self, points: [Point]) -> Text { svg.line(points.map(point => @spot(point))) }
-
 expect Lens { reach: 40.0, is_squeezed: false }.distance(10.0) == 250.0
 expect Lens { reach: 40.0, is_squeezed: true }.distance(10.0) == 500.0

@@ -15,8 +15,11 @@ pub type Track {
   claim @inner <= @outer and @points.size > 0
   claim every point in @points { @inner <= point.radius <= @outer }
 
-// A line across this much angle sags from a circle by under 0.04% of its radius.
 const longest_arc = 3.0 * pi / 180.0
+
+// Points that are drawn this share outside the inner turning point are close enough together that
+// the lines between them stay outside it too.
+pub const clearance = 2e-5
 
 // A path that never ends stops this far short of the phase at which it would reach the crest.
 const crest_gap = 1e-4
@@ -30,12 +33,16 @@ pub fn trace(orbit: Orbit) -> Track {
     every point in result.points { point.radius <= farthest }
   }
 
+  // The outline and the moving dot are held to these.
+  claim if closest_approach(orbit.particle) is some(closest) { result.inner == closest }
+  claim if farthest_reach(orbit.particle) is some(farthest) { result.outer == farthest }
+
   inner = closest_approach(orbit.particle) else horizon
   outer = farthest_reach(orbit.particle) else edge(orbit)
   curve = Curve(orbit.particle)
   start = curve.phase_at(start_depth(orbit.particle))
   from = if orbit.particle.launch.heading == :inward { start } else { -start }
-  Track(follow(curve, from, last_phase(orbit, curve, from)), inner, outer)
+  Track(follow(curve, from, last_phase(orbit, curve, from), inner), inner, outer)
 }
 
 // A radius at a turning point can be rounded to just beyond it, so each is held within them.
@@ -70,7 +77,7 @@ fn last_phase(orbit: Orbit, curve: Curve, from: F64) -> F64 {
   }
 }
 
-fn follow(curve: Curve, from: F64, to: F64) -> List<Point> {
+fn follow(curve: Curve, from: F64, to: F64, inner: F64) -> List<Point> {
   var point = Point { radius: 1.0 / curve.depth(from) }, phase = from, step = 0.05
   var points: List<Point> = [point]
   while phase < to {
@@ -78,22 +85,27 @@ fn follow(curve: Curve, from: F64, to: F64) -> List<Point> {
     next_turn = ((phase / pi + 1e-9).floor() + 1.0) * pi
     next = min(phase + step, min(next_turn, to))
     (angle, time) = curve.advance(phase, next)
-    if angle > longest_arc or not is_nearly_straight(curve, phase, next) {
+    radius = 1.0 / curve.depth(next)
+    if angle > longest_arc
+        or could_cut_in(min(point.radius, radius) / inner, angle)
+        or not is_nearly_straight(curve, phase, next) {
       step *= 0.6
       continue
     }
 
-    point = Point {
-      radius: 1.0 / curve.depth(next),
-      angle: point.angle + angle,
-      time: point.time + time,
-    }
-
+    point = Point { radius, angle: point.angle + angle, time: point.time + time }
     points.push(point)
     (phase, step) = (next, min(step * 1.2, 0.1))
   }
 
   points
+}
+
+// Whether a line across this angle might sag inside the inner turning point, if its nearer end is
+// `ratio` times as far out. This allows for radii that are drawn by their square roots, and has a
+// little to spare for rounding.
+fn could_cut_in(ratio: F64, angle: F64) -> Bool {
+  max(ratio, 1.0 + 2.0 * clearance) * (1.0 - angle * angle / 2.0) < 1.0 + clearance / 10.0
 }
 
 fn is_nearly_straight(curve: Curve, from: F64, to: F64) -> Bool {
