@@ -1,7 +1,7 @@
 // Which orbits of a selection the gallery shows.
 import ../physics/flower { Shape }
 import ../physics/orbit { Orbit }
-import ../physics/potential { closest_approach, farthest_reach }
+import ../physics/potential { roots }
 
 pub const shelf_size = 12
 
@@ -52,7 +52,7 @@ fn clearest_flowers(orbits: [Orbit]) -> List<Orbit> {
   claim has_every_shape(result, orbits)
   claim result.all_distinct(pick => pick.flower?.shape)
 
-  var best = Map<Shape, Orbit>(), flaws = Map<Shape, F64>()
+  var best = Map<Shape, Orbit>()
   for done, orbit in orbits {
     invariant every shape, pick in best { orbits.has(pick) and pick.flower?.shape == shape }
     invariant every seen in orbits[..done] {
@@ -60,10 +60,8 @@ fn clearest_flowers(orbits: [Orbit]) -> List<Orbit> {
     }
 
     shape = orbit.flower?.shape else continue
-    own = flaw(orbit)
-    if best.has(shape) and flaws[shape] <= own { continue }
+    if best.get(shape) is some(rival) and flaw(rival) <= flaw(orbit) { continue }
     best[shape] = orbit
-    flaws[shape] = own
   }
 
   best.values().sorted_by(orbit => (orbit.flower?.shape.petals else 0, orbit.rotation else 0))
@@ -71,12 +69,8 @@ fn clearest_flowers(orbits: [Orbit]) -> List<Orbit> {
 
 // A flower is clearest when it closes well, and its petals are neither stubs nor needles.
 fn flaw(orbit: Orbit) -> F64 {
-  (some(flower), some(inner), some(outer)) = (
-    orbit.flower,
-    closest_approach(orbit.particle),
-    farthest_reach(orbit.particle),
-  ) else return F64.infinity()
-  flower.miss_in_degrees() + 3.0 * (outer / inner / 5.0).ln().abs()
+  (some(flower), some(depths)) = (orbit.flower, roots(orbit.particle)) else return F64.infinity()
+  flower.miss_in_degrees() + 3.0 * (depths.inner / depths.outer / 5.0).ln().abs()
 }
 
 // Up to `count` orbits, shared between the classes as evenly as their sizes allow.

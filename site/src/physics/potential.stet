@@ -73,9 +73,12 @@ pub fn closest_mark(particle: Particle) -> Mark? {
     :falling => false
   }
 
-  if fate(particle) == :escaping and particle.launch.heading == :outward { return none }
-  guess = F64(one) / (try roots(particle)).inner
-  inner_mark(particle, guess.ceil().to_int_clamped())
+  inner_mark(particle, try closest_estimate(particle))
+}
+
+fn closest_estimate(particle: Particle) -> F64? {
+  if particle.launch.heading == :outward and fate(particle) == :escaping { return none }
+  1.0 / (try roots(particle)).inner
 }
 
 // Where the particle stops going out, if it ever does, in hundred-thousandths and rounded down.
@@ -86,15 +89,14 @@ pub fn farthest_mark(particle: Particle) -> Mark? {
     :falling => particle.launch.heading == :outward
   }
 
-  guess = F64(one) / try outer_depth(particle)
-  outer_mark(particle, guess.floor().to_int_clamped(0, Int(1) << 40))
+  outer_mark(particle, try farthest_estimate(particle))
 }
 
-fn outer_depth(particle: Particle) -> F64? {
+fn farthest_estimate(particle: Particle) -> F64? {
   if particle.energy >= one { return none }
-  if roots(particle) is some(found) { return found.outer }
+  if roots(particle) is some(found) { return 1.0 / found.outer }
   if particle.launch.heading == :inward { return none }
-  lone_root(particle)
+  1.0 / lone_root(particle)
 }
 
 pub fn closest_approach(particle: Particle) -> F64? {
@@ -105,8 +107,8 @@ pub fn closest_approach(particle: Particle) -> F64? {
     none => result is none
   }
 
-  mark = try closest_mark(particle)
-  within(1.0 / (try roots(particle)).inner, real(mark - 1), real(mark))
+  estimate = try closest_estimate(particle)
+  within_step(estimate, inner_mark(particle, estimate) - 1)
 }
 
 pub fn farthest_reach(particle: Particle) -> F64? {
@@ -117,8 +119,15 @@ pub fn farthest_reach(particle: Particle) -> F64? {
     none => result is none
   }
 
-  mark = try farthest_mark(particle)
-  within(1.0 / try outer_depth(particle), real(mark), real(mark + 1))
+  estimate = try farthest_estimate(particle)
+  within_step(estimate, outer_mark(particle, estimate))
+}
+
+// Holds an estimate to the step of 0.00001 M that starts at `mark`.
+fn within_step(estimate: F64, mark: Mark) -> F64 {
+  claim real(mark) <= result <= real(mark + 1)
+
+  within(estimate, real(mark), real(mark + 1))
 }
 
 // Unlike clamp, this gives a radius within the limits even for NaN.

@@ -1,7 +1,7 @@
 // Turning points in whole numbers, so that they can be proved to be the potential's.
 //
-// A radius is in hundred-thousandths of M here. Each search takes a guess, which can only make it
-// quicker. turning_proofs.stet says what the answers mean.
+// A radius is in hundred-thousandths of M here. Each search takes a guess in M, which can only make
+// it quicker. turning_proofs.stet says what the answers mean.
 import ./barrier { barrier }
 import ./particle { Particle, can_be_at, one }
 
@@ -29,7 +29,7 @@ pub fn comes_in_to(particle: Particle, radius: Mark) -> Bool {
 }
 
 // The least radius that the particle comes in to. It turns between this and the next one down.
-pub fn inner_mark(particle: Particle, guess: Int) -> Mark {
+pub fn inner_mark(particle: Particle, guess: F64) -> Mark {
   proved require barrier(particle.energy, particle.momentum) != :open
   claim 3 * one < result <= particle.launch.radius * one
   claim comes_in_to(particle, result) and not comes_in_to(particle, result - 1)
@@ -38,21 +38,22 @@ pub fn inner_mark(particle: Particle, guess: Int) -> Mark {
 }
 
 // The greatest radius that the particle goes out to. It turns between this and the next one up.
-pub fn outer_mark(particle: Particle, guess: Int) -> Mark {
+pub fn outer_mark(particle: Particle, guess: F64) -> Mark {
   proved require particle.energy < one
   claim result >= particle.launch.radius * one
   claim can_be_at(particle.energy, particle.momentum, result, one)
   claim not can_be_at(particle.energy, particle.momentum, result + 1, one)
 
   start = particle.launch.radius * one
-  first_where(start, beyond_reach, guess + 1, r => not is_allowed(particle, r)) - 1
+  first_where(start, beyond_reach, guess, r => not is_allowed(particle, r)) - 1
 }
 
 // Where a test that's false at `low` and true at `high` changes.
-fn first_where(low: Mark, high: Mark, guess: Int, is_past: fn(Mark) -> Bool) -> Mark {
+fn first_where(low: Mark, high: Mark, guess: F64, is_past: fn(Mark) -> Bool) -> Mark {
   proved require low < high, not is_past(low), is_past(high)
   claim low < result <= high and is_past(result) and not is_past(result - 1)
 
-  if low < guess <= high and is_past(guess) and not is_past(guess - 1) { return guess }
+  likely = (guess * F64(one)).ceil().to_int_clamped(low + 1, high)
+  if is_past(likely) and not is_past(likely - 1) { return likely }
   low + (high - low).partition_point(offset => not is_past(low + offset))
 }

@@ -14,7 +14,7 @@ test "a bad guess gives the same turning points" (
   energy: Energy,
   momentum: Momentum,
   launch: Launch,
-  guess: u32,
+  guess: F64,
 ) {
   particle = Particle.launched(energy, momentum, launch) else return
   if closest_mark(particle) is some(mark) { expect inner_mark(particle, guess) == mark }
@@ -23,9 +23,9 @@ test "a bad guess gives the same turning points" (
 
 test "a guess at the far side of the barrier isn't taken for the turning point" {
   // That's the root at 2.5 M.
-  expect inner_mark(launched(100_000, 500_000), each(249_999..=250_001)) == 1_000_000
+  expect inner_mark(launched(100_000, 500_000), each(2.499_985, 2.499_995, 2.500_005)) == 1_000_000
 }
 
 test "the search for a near turning point doesn't overflow far beyond it" {
-  expect outer_mark(launched(81_650, 0, radius: 6, heading: :outward), 0) == 600_010
+  expect outer_mark(launched(81_650, 0, radius: 6, heading: :outward), 0.0) == 600_010
 }
