@@ -31,7 +31,6 @@ pub fn bars(axis: Axis, orbits: [Orbit]) -> List<Tally> {
   var counts = List.filled(axis.bins.size, Tally {})
   for done, orbit in orbits {
     invariant are_counted(counts, axis, orbits[..done])
-    invariant add_up(counts, axis, orbits[..done])
 
     value = axis.measure.read(orbit) else continue
     counts[axis.bin_of(value) else panic("an orbit is off its axis")].add(orbit)

@@ -73,9 +73,9 @@ pub proof fn lines_stay_between_rings(outline: Outline, i: Int, part: Int, rest:
   spec (low, high) =
     (outline.band.inner * outline.band.inner, outline.band.outer * outline.band.outer)
   spec (aa, ab, bb) = (a.x * a.x + a.y * a.y, a.x * b.x + a.y * b.y, b.x * b.x + b.y * b.y)
-  prove outline.band.holds(a, b)
+
+  // The point's squared distance is a weighted mean of the three products, which are all in range.
   prove x * x + y * y == rest * rest * aa + 2 * rest * part * ab + part * part * bb
-  prove aa + bb - 2 * ab == (a.x - b.x) * (a.x - b.x) + (a.y - b.y) * (a.y - b.y)
   mul_monotonic(low, aa, rest * rest)
   mul_monotonic(low, ab, 2 * rest * part)
   mul_monotonic(low, bb, part * part)

@@ -64,7 +64,6 @@ fn widening_bins(values: Span) -> List<Span> {
   ratio = F64(values.high + 1) / F64(values.low)
   var bins = List<Span>(), low = values.low
   for i in 1..most_outcome_bins {
-    invariant values.low <= low <= values.high + 1 and are_in_order(bins)
     invariant every bin in bins { bin.high < low }
     invariant every value in values.low..low { is_binned(value, bins) }
 

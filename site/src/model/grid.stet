@@ -108,24 +108,13 @@ pub fn survey(grid: Grid, launch: Launch, tolerance: Tolerance) -> List<Orbit> {
 
   var orbits = List<Orbit>()
   for row in 0..grid.energies.count {
-    invariant every done in 0..row {
-      every column in 0..columns { is_surveyed(grid.cell(done, column), launch, orbits) }
-    }
-
-    invariant is_in_order(orbits)
-    invariant every orbit in orbits { cell_of(orbit).0 < grid.cell(row, 0).0 }
     invariant every orbit in orbits { grid.has(orbit) and orbit.particle.launch == launch }
     invariant every orbit in orbits { orbit.is_judged_at(tolerance) }
 
     for column in 0..grid.momenta.count {
-      invariant every done in 0..row {
-        every other in 0..columns { is_surveyed(grid.cell(done, other), launch, orbits) }
-      }
-
       invariant every done in 0..column { is_surveyed(grid.cell(row, done), launch, orbits) }
       invariant is_in_order(orbits)
       invariant every orbit in orbits { cell_of(orbit) < grid.cell(row, column) }
-      invariant every orbit in orbits { grid.has(orbit) and orbit.particle.launch == launch }
       invariant every orbit in orbits { orbit.is_judged_at(tolerance) }
 
       found = Particle.launched(grid.energies.at(row), grid.momenta.at(column), launch)

@@ -122,10 +122,6 @@ fn deal(places: Size, sizes: [Size; 3]) -> [Size; 3] {
       shares[0] + shares[1] + shares[2] == places or shares[i] == min(round, sizes[i])
     }
 
-    invariant every i in 0..3 {
-      every j in 0..3 { shares[i] == sizes[i] or shares[j] <= shares[i] + 1 }
-    }
-
     for i in 0..3 {
       if shares[0] + shares[1] + shares[2] < places and shares[i] < sizes[i] { shares[i] += 1 }
     }

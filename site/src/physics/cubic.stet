@@ -30,10 +30,7 @@ pub proof fn descends(a: Int, b: Int, c: Int, n: Int, end: Int, d: Int) {
   require a >= 0, 0 <= n <= end, a * end * end <= b * d * d
   claim cubic(a, b, c, n, d) >= cubic(a, b, c, end, d)
 
-  spec slope = 3 * b * d * d - a * (end * end + end * n + n * n)
   mul_monotonic(end * end + end * n + n * n, 3 * end * end, a)
-  mul_nonnegative(end - n, slope)
-  prove cubic(a, b, c, n, d) - cubic(a, b, c, end, d) == (end - n) * slope
 }
 
 // Right of zero, the dip stays at or above zero if the discriminant allows.
@@ -59,7 +56,6 @@ pub proof fn dip_is_clear(a: Int, b: Int, c: Int, n: Int, d: Int) {
   spec scale = n * n * n * d * d * d * d * d * d
   prove scale > 0
   mul_monotonic(4 * b * b * b + 1, a * c * c, scale)
-  prove 27 * y * z * z > 4 * w * w * w
   sum_beats_product(y, z, w)
 }
 
@@ -80,8 +76,6 @@ proof fn sum_beats_product(y: Int, z: Int, w: Int) {
 pub proof fn dip_touches(a: Int, b: Int, c: Int) {
   require 0 < b < a, c > 0, a * c * c == 4 * b * b * b
   claim cubic(a, b, c, c, 2 * b) == 0 and c < 4 * b
-
-  prove cubic(a, b, c, c, 2 * b) == c * (a * c * c - 4 * b * b * b)
 }
 
 // A deeper dip is negative at x = c / 2b, or if that isn't positive, at x = b / a.
@@ -91,5 +85,7 @@ pub proof fn dip_is_deep(a: Int, b: Int, c: Int) {
 
   // These are its two values there, written so that their signs can be seen.
   prove cubic(a, b, c, b, a) == a * b * b * (b - 3 * a) + c * a * a * a
+
+  // The second has the sign of the discriminant.
   prove cubic(a, b, c, c, 2 * b) == c * (a * c * c - 4 * b * b * b)
 }

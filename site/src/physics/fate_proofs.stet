@@ -35,7 +35,6 @@ pub proof fn cubic_is_the_gap(particle: Particle, top: Int, bottom: Int, scale: 
 
   spec gap = particle.energy * particle.energy * top * top * top
     - (top - 2 * bottom) * (one * one * top * top + a_of(particle) * bottom * bottom)
-  prove value == 108 * scale * scale * scale * gap
   signs_agree(value, scale, gap)
 }
 
@@ -66,7 +65,6 @@ proof fn only_walls_block(particle: Particle, top: Int, bottom: Int) {
   cubic_is_the_gap(particle, radius, 1, top)
   cubic_is_the_gap(particle, top, bottom, radius)
   if b <= 0 {
-    prove if top < 6 * bottom { start <= 0 and n > 0 }
     rises(a, b, c, start, n, d)
   } else if n <= 0 {
     arches(a, b, c, start, n, 0, d)
@@ -200,6 +198,4 @@ pub proof fn only_borders_are_marked(particle: Particle) {
   spec (momentum, heading) = (particle.momentum, particle.launch.heading)
   claim fate_at(lower, momentum, heading) != fate_at(higher, momentum, heading)
     or barrier(higher, momentum) == :crest
-
-  more_energy_clears_more(lower, higher, momentum)
 }

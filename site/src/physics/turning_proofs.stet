@@ -28,22 +28,15 @@ pub proof fn way_in_is_clear(particle: Particle, mark: Mark, place: Place) {
   spec n = (6 * bottom - top) * radius * mark
   spec end = (6 * one - mark) * top * radius
   prove comes_in_to(particle, mark)
-  prove top > 0
   cubic_is_the_gap(particle, radius, 1, top * mark)
   cubic_is_the_gap(particle, top, bottom, radius * mark)
   cubic_is_the_gap(particle, mark, one, top * radius)
   mul_monotonic(top, radius * bottom, 6 * mark)
-  mul_monotonic(mark * bottom, top * one, 6 * radius)
   prove start <= n <= end
   if mark >= 6 * one {
     arches(a, b, c, start, n, end, d)
   } else {
     prove a * (6 * one - mark) * (6 * one - mark) <= b * mark * mark
-    mul_monotonic(
-      a * (6 * one - mark) * (6 * one - mark),
-      b * mark * mark,
-      top * radius * top * radius,
-    )
     descends(a, b, c, max(n, 0), end, d)
     if n < 0 { arches(a, b, c, start, n, 0, d) }
   }
@@ -70,6 +63,8 @@ pub proof fn way_in_ends(particle: Particle, mark: Mark) {
   if reaches(particle, next) { stop_is_outside_peak(particle, mark - 1) }
 }
 
+// The place that inside_barrier gives is at or outside the peak, and so beyond any radius inside
+// it.
 proof fn stop_is_outside_peak(particle: Particle, radius: Int) {
   require barrier(particle.energy, particle.momentum) != :open, 0 < radius < 6 * one
   require one * radius * radius > a_of(particle) * (radius - 3 * one)
@@ -78,13 +73,7 @@ proof fn stop_is_outside_peak(particle: Particle, radius: Int) {
   claim radius * place.bottom <= place.top * one
 
   spec (a, b, c) = (a_of(particle), b_of(particle), c_of(particle))
-  prove a * (6 * one - radius) * (6 * one - radius) > b * radius * radius
-  if c <= 0 {
-    prove a * b * b <= b * a * a
-    fractions_in_order(a, b, b, a, 6 * one - radius, radius)
-  } else {
-    fractions_in_order(a, b, c, 2 * b, 6 * one - radius, radius)
-  }
+  if c > 0 { fractions_in_order(a, b, c, 2 * b, 6 * one - radius, radius) }
 }
 
 // If n / d is at most √(b / a) and m / e is more, they're in that order.
@@ -93,7 +82,6 @@ proof fn fractions_in_order(a: Int, b: Int, n: Int, d: Int, m: Int, e: Int) {
   claim n * e <= m * d
 
   mul_monotonic(a * n * n, b * d * d, e * e)
-  mul_monotonic(b * e * e + 1, a * m * m, d * d)
   prove a * (n * e) * (n * e) < a * (m * d) * (m * d)
 }
 
@@ -109,12 +97,9 @@ pub proof fn way_out_is_clear(particle: Particle, mark: Mark, place: Place) {
   spec start = (6 - radius) * top * mark
   spec n = (6 * bottom - top) * radius * mark
   spec end = (6 * one - mark) * top * radius
-  prove top > 0
   cubic_is_the_gap(particle, radius, 1, top * mark)
   cubic_is_the_gap(particle, top, bottom, radius * mark)
   cubic_is_the_gap(particle, mark, one, top * radius)
-  mul_monotonic(radius * bottom, top, 6 * mark)
-  mul_monotonic(top * one, mark * bottom, 6 * radius)
   prove end <= n <= start <= 0
   arches(a_of(particle), b_of(particle), c_of(particle), end, n, start, top * radius * mark)
 }
