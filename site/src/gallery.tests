@@ -1,5 +1,5 @@
 import test_tabs { css, open_tab }
-import ./page { corners, number, outline }
+import ./page { corners, number, outline, reach_of }
 
 with test_tabs
 
@@ -51,4 +51,11 @@ test "every path on both shelves is under the brushes" {
       start.words().list().filter_map(word => word.to_float()) else panic("a tile has both")
     expect 0.984 <= energy <= 1.008 and 3.8 <= momentum <= 4.2
   }
+}
+
+test "a tile draws its own orbit, and not the chosen one" {
+  // This orbit turns at 6.627 M and 32.403 M.
+  tab = open_tab("/?energy=0.976_0.976&momentum=4_4")
+  (nearest, farthest) = reach_of(outline(tab, ".tile path"))
+  expect nearest.is_near(1000.0 * 6.627 / 32.403, 0.1) and 999.9 < farthest <= 1000.0
 }

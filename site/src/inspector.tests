@@ -72,3 +72,18 @@ test "no line of a wide orbit's portrait crosses either of its rings" {
   expect nearest >= number(tab, ".portrait .hole + .turn", "r")
   expect farthest <= number(tab, ".portrait .turn + .turn", "r")
 }
+
+test "the chosen particle is a flower only within the tolerance" {
+  // Two laps of this orbit miss by 5.29°.
+  tab = open_tab("/?e=0.976&l=4.01")
+  expect heading(tab) == ["Orbiting"]
+  tab.type("Flower tolerance in degrees", "6")
+  expect heading(tab) == ["2 petals, 3 turns", "Orbiting"]
+}
+
+test "the portrait's rings follow the square-root switch" {
+  tab = open_tab("/")
+  tab.click("Square-root radius")
+  ring = number(tab, ".portrait .hole + .turn", "r")
+  expect ring.is_near(1000.0 * (6.064 / 23.067).sqrt(), 0.1)
+}
