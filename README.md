@@ -36,40 +36,70 @@ to 1.4 and L from 0 to 9, in steps of 0.00001. The brief left these choices open
 
 ## The rules, and what's proved
 
+A proof is about calls that return. That none panics is only tested, and so is all that a view does
+with the answers.
+
 **Every particle has exactly one class, decided from its starting motion and turning points.** The
-class is worked out in whole numbers, with no rounding. It's proved that the potential never stops a
-falling particle inside its start, or an escaping one outside it, and that one which ends up going
-against its heading has something in its way. It's proved that an orbiting particle is blocked on
-both sides, unless the code finds an exact tie with the peak. Finding that tie is only tested.
+class is worked out in whole numbers, with no rounding.
+
+- It's proved that the potential never stops a falling particle inside its start, or an escaping one
+  outside it, and that one which ends up going against its heading has something in its way.
+- It's proved that an orbiting particle is blocked on both sides, unless it ties with the peak. A
+  particle is treated as a tie only if its energy is exactly the peak's, and one whose energy is
+  exactly the peak's is never classed as falling. A test finds that E = 1, L = 4 is the only tie.
+- It's proved that the survey has exactly one orbit for each cell where a particle can start, and no
+  others, each with the launch and the tolerance that were asked for.
 
 **Class counts add up to the selection.** It's proved that the selection is exactly the particles
 that pass every brush and switch, that each class's count is right, and that they add up to its size.
 
+- It's proved that every surveyed value has just one bin in its histogram, that each bar counts each
+  class in its bin, and that the bars add up to the selected particles that have that measure.
+  Turning counts into heights is only tested.
+- It's proved that both shelves of the gallery come from the selection, and share no orbit. The first
+  has one flower of each selected shape, or at least twelve shapes until all are asked for. The second
+  has twelve of the rest, or as many as there are, and leaves out none of their classes. That it has no
+  orbit twice, and which examples are chosen, are only tested.
+
 **Borderline cases are marked.** It's proved that if a particle isn't marked, then changing its
-energy by up to 0.0005 can't change its class. That the mark goes no wider is only tested.
+energy by up to 0.0005 can't change its class. It's proved that if it is marked, then the rule for
+classes gives different answers 0.0005 above and below its energy, or else the peak is exactly 0.0005
+above it. The lower energy may be too little to start at the launch radius.
 
-**A bound path is never drawn beyond its turning points.** It's proved that an orbiting particle has
-a closest approach, and a farthest reach if E < 1, and that every point of its path lies between
-them, as does the moving dot. That holds because each point is clamped to them. The turning points
-themselves are floats, and their values are only tested. Points are joined by straight lines, which
-can cut inside the inner turning point by up to 0.04% of its radius.
+**A bound path is never drawn beyond its turning points.** This has three links.
 
-It's also proved that, given an orbit's rotation, it's called a flower exactly when it closes within
-the tolerance, and with the fewest petals that do so.
+1. It's proved that an orbiting particle has a closest approach, and a farthest reach if E < 1, and
+   that each is within 0.00001 M of where the potential first stops it. Finer digits are only tested.
+2. It's proved that every point of its path lies between those two, as does the moving dot's radius.
+   That holds because each is clamped to them. That the points follow the true motion is only tested.
+3. The straight lines that join the points are **checked on every call,** in whole numbers, and a
+   path that failed would panic and not be drawn. It's proved that every point of a line that passes
+   is between the two rings. That no path fails is only tested, as are the scale that turns a radius
+   into a ring, and writing the corners out. To keep the lines outside the inner ring, a corner next
+   to it is drawn about 0.002% too far out. A line's thickness isn't counted.
+
+**The brushes act on each particle's own figures.** It's proved that an orbit's closest approach is
+within 0.0005 M of the true one, and that it has a rotation exactly when it's orbiting and not a tie.
+Its rotation and its flower are proved to come from the rotation that's calculated for its particle.
+Given that, it's called a flower exactly when it closes within the tolerance, and with the fewest
+petals that do so. The calculation of the rotation is only tested.
 
 ## What's only tested
 
 - Classes, turning points, rotations and whole paths are compared with a Runge-Kutta integration of
-  the geodesic equation, for a spread of particles and launches.
+  the geodesic equation, for a spread of particles and launches. Rotations and flowers are also
+  compared with Darwin's integral, across the bound orbits and just under the peak.
+- The text of a path is read back, and each of its lines is measured against the turning points. That
+  covers generated particles, the widest and the roundest orbits, and those beside the peak.
 - The counts for several maps and brushes are compared with figures from a separate calculation.
 - Page tests read back the counts, the charts, the paths, the table and the CSV. They also try
   interrupted drags, a second finger, mistyped numbers, mangled links, Back, and small screens.
 
 ## The code
 
-In site/src, physics/ has the particles and the proofs of their classes, model/ has the grid, the
-selection and links, and drawing/ turns those into shapes. None of them has a var or a view.
-atlas.stet has the page's state, and the files beside it are its views.
+In site/src, physics/ has the particles and the proofs of their classes and turning points, model/
+has the grid, the selection and links, and drawing/ turns those into shapes. None of them has a var
+or a view. atlas.stet has the page's state, and the files beside it are its views.
 
 It uses Stet's look, data table, zoomable, range slider, tabs, menus, dialog, tooltips, toasts and
 icons. It leaves out three parts that might have fitted:
