@@ -45,6 +45,16 @@ test "the margin reaches 0.0005 each way from the peak" {
   expect marked == [false, true, true, false]
 }
 
+test "a particle is marked if a little more angular momentum would keep it in orbit" {
+  // The barrier appears at L = √12 = 3.464101…, so no change of energy alone would save these.
+  expect fate(launched(94_284, 346_455, radius: 6)) == :orbiting
+  expect fate(launched(94_284, 346_410, radius: 6)) == :falling
+  expect is_borderline(launched(94_284, 346_410, radius: 6))
+
+  // This is as near as can be typed to the innermost stable circular orbit.
+  expect is_borderline(launched(94_281, 346_410, radius: 6, heading: each(:inward, :outward)))
+}
+
 test "a threshold that makes no difference isn't a border" {
   expect not is_borderline(launched(100_000, 300_000))
   expect is_borderline(launched(100_000, 300_000, heading: :outward))
