@@ -176,11 +176,13 @@ proof fn squares_grow(a: Int, low: Int, high: Int) {
   claim low == high or a * low * low < a * high * high
 }
 
-// No border goes unmarked: if a particle isn't borderline, then every one like it whose energy is
-// within 0.0005 has the same class.
+// No border goes unmarked: if a particle isn't borderline, then every one like it that differs by
+// up to 0.0005, in either its energy or its angular momentum, has the same class.
 pub proof fn borders_are_marked(particle: Particle, other: Particle) {
-  require other.momentum == particle.momentum, other.launch == particle.launch
+  require other.launch == particle.launch
+  require other.energy == particle.energy or other.momentum == particle.momentum
   require -50 <= other.energy - particle.energy <= 50
+  require -50 <= other.momentum - particle.momentum <= 50
   claim is_borderline(particle) or fate(other) == fate(particle)
 
   spec (lower, higher) = (particle.energy - margin, particle.energy + margin)
