@@ -28,7 +28,8 @@ to 1.4 and L from 0 to 9, in steps of 0.00001. The brief left these choices open
 - A particle that's exactly at the peak and heading for it, as with E = 1 and L = 4, winds onto the
   unstable circular orbit for ever. It's classed as orbiting. Otherwise, E = 1 is enough to escape.
 - **Borderline** is a mark and not a fourth class. It means that E is within 0.0005 of the peak or
-  of 1, where that decides the class.
+  of 1, where that decides the class, or that changing L by 0.0005 would change the class. The last
+  adds only particles beside the innermost stable orbit, which have no barrier yet.
 - A **lap** runs from one closest approach to the next. A **flower** is within the chosen angle of
   its start after six laps or fewer.
 - Only a particle that turns back from the hole has a **closest approach**, and only one that
@@ -61,10 +62,11 @@ that pass every brush and switch, that each class's count is right, and that the
   has twelve of the rest, or as many as there are, and leaves out none of their classes. That it has no
   orbit twice, and which examples are chosen, are only tested.
 
-**Borderline cases are marked.** It's proved that if a particle isn't marked, then changing its
-energy by up to 0.0005 can't change its class. It's proved that if it is marked, then the rule for
-classes gives different answers 0.0005 above and below its energy, or else the peak is exactly 0.0005
-above it. The lower energy may be too little to start at the launch radius.
+**Borderline cases are marked.** It's proved that if a particle isn't marked, then changing either
+its energy or its angular momentum by up to 0.0005 can't change its class. Changing both at once can.
+It's proved that if it is marked, then the rule for classes gives different answers 0.0005 above and
+below one of the two, or else the peak is exactly 0.0005 above its energy. The particle on the other
+side may have too little energy to start at the launch radius.
 
 **A bound path is never drawn beyond its turning points.** This has three links.
 

@@ -25,7 +25,7 @@ pub view Guide(on.close) {
       <dd>"It heads inward, at once or after turning, and nothing stops it."</dd>
       <dt class="borderline">"Borderline"</dt>
       <dd>
-        "Its energy is within {real(margin)} of the peak or of 1, where that decides its class. It still has one class."
+        "Its energy is within {real(margin)} of the peak or of 1, where that decides its class, or as small a change in L would alter its class. It still has one class."
       </dd>
       <dt class="flower">"Flower"</dt>
       <dd>

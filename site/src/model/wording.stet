@@ -1,6 +1,6 @@
 // What the page says about an orbit.
 import ../physics/barrier { barrier }
-import ../physics/fate { is_near_escape, is_near_peak, margin }
+import ../physics/fate { is_near_escape, is_near_in_momentum, is_near_peak, margin }
 import ../physics/orbit { Orbit }
 import ../physics/particle { Particle, real }
 import ../physics/potential { farthest_reach, peak_radius }
@@ -39,10 +39,14 @@ fn why_it_falls(particle: Particle) -> Str {
 
 // Which border the orbit is near, if it's borderline.
 pub fn border(orbit: Orbit) -> Text? {
+  claim (result is not none) == orbit.is_borderline
+
   near = match (is_near_peak(orbit.particle), is_near_escape(orbit.particle)) {
     (true, true) => "both the barrier's peak and the escape energy"
     (true, false) => "the barrier's peak"
     (false, true) => "the escape energy"
+    (false, false) if is_near_in_momentum(orbit.particle) =>
+      return "Its angular momentum is within {Measure.momentum.with_unit(margin)} of a border."
     (false, false) => return none
   }
 

@@ -22,3 +22,8 @@ test "a particle at both borders is told of both" {
     == "Its energy is within 0.0005 of both the barrier's peak and the escape energy."
   expect border(orbit_of(97_000, 400_000)) is none
 }
+
+test "a particle that's just short of a barrier is told so" {
+  expect border(Orbit(launched(94_281, 346_410, radius: 6), 5))
+    == "Its angular momentum is within 0.0005 M of a border."
+}

@@ -89,3 +89,16 @@ pub proof fn dip_is_deep(a: Int, b: Int, c: Int) {
   // The second has the sign of the discriminant.
   prove cubic(a, b, c, c, 2 * b) == c * (a * c * c - 4 * b * b * b)
 }
+
+// If a and b = a − gap both grow while c shrinks, a dip that reached zero goes below it.
+pub proof fn dip_deepens(a: Int, next_a: Int, gap: Int, c: Int, next_c: Int) {
+  require 0 < gap < a < next_a, 0 < next_c < c
+
+  spec (b, next_b) = (a - gap, next_a - gap)
+  claim if a * c * c <= 4 * b * b * b { next_a * next_c * next_c < 4 * next_b * next_b * next_b }
+
+  mul_monotonic(b * b, next_b * next_b, a * next_b)
+  mul_monotonic(next_a * b, a * next_b, b * b)
+  mul_monotonic(next_c * next_c + 1, c * c, a * next_a)
+  if a * c * c <= 4 * b * b * b { mul_monotonic(a * c * c, 4 * b * b * b, next_a) }
+}

@@ -1,6 +1,6 @@
 // Each particle's class, from its heading and from what turns it around on either side.
 import ./barrier { Barrier, TrialEnergy, barrier }
-import ./particle { Heading, Momentum, Particle, one }
+import ./particle { Heading, Momentum, Particle, most_momentum, one }
 
 pub table Fate | label: Str {
   orbiting     | "Orbiting"
@@ -26,7 +26,8 @@ pub fn fate(particle: Particle) -> Fate {
   fate_at(particle.energy, particle.momentum, particle.launch.heading)
 }
 
-// A particle is borderline if its energy is this near to one that would change its class: 0.0005.
+// A particle is borderline if its energy, or its angular momentum, is this near to one that would
+// change its class: 0.0005.
 pub const margin = 50
 
 // Whether the barrier's peak is within the margin, and decides the particle's class.
@@ -45,6 +46,14 @@ pub fn is_near_escape(particle: Particle) -> Bool {
   particle.launch.heading == :outward or barrier(lower, particle.momentum) != :open
 }
 
+// Whether an angular momentum within the margin would change the particle's class. Such a particle
+// is near the peak too, unless L is just under √12, where the barrier has yet to appear.
+pub fn is_near_in_momentum(particle: Particle) -> Bool {
+  (energy, heading) = (particle.energy, particle.launch.heading)
+  fate_at(energy, max(particle.momentum - margin, 0), heading)
+    != fate_at(energy, min(particle.momentum + margin, most_momentum), heading)
+}
+
 pub fn is_borderline(particle: Particle) -> Bool {
-  is_near_peak(particle) or is_near_escape(particle)
+  is_near_peak(particle) or is_near_escape(particle) or is_near_in_momentum(particle)
 }

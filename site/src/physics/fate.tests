@@ -55,6 +55,11 @@ test "a particle is marked if a little more angular momentum would keep it in or
   expect is_borderline(launched(94_281, 346_410, radius: 6, heading: each(:inward, :outward)))
 }
 
+test "the margin reaches 0.0005 M below the angular momentum at which the barrier appears" {
+  marked = [346_360, 346_361].map(l => is_borderline(launched(94_280, l, radius: 6)))
+  expect marked == [false, true]
+}
+
 test "a threshold that makes no difference isn't a border" {
   expect not is_borderline(launched(100_000, 300_000))
   expect is_borderline(launched(100_000, 300_000, heading: :outward))

@@ -1,8 +1,10 @@
 // Proofs that each class means what it says about the effective potential. None of this runs.
 import ./barrier { TrialEnergy, barrier }
-import ./cubic { arches, cubic, dip_is_clear, dip_is_deep, dip_is_shallow, dip_touches, rises }
+import ./cubic {
+  arches, cubic, dip_deepens, dip_is_clear, dip_is_deep, dip_is_shallow, dip_touches, rises,
+}
 import ./fate { fate, fate_at, is_borderline, margin }
-import ./particle { Momentum, Particle, can_be_at, one }
+import ./particle { Momentum, Particle, can_be_at, most_momentum, one }
 
 // The fraction top / bottom.
 pub spec data Place { top: Int, bottom: Int }
@@ -176,6 +178,17 @@ proof fn squares_grow(a: Int, low: Int, high: Int) {
   claim low == high or a * low * low < a * high * high
 }
 
+proof fn more_momentum_blocks_more(energy: TrialEnergy, less: Momentum, more: Momentum) {
+  require less <= more
+  claim Int(barrier(energy, more)) <= Int(barrier(energy, less))
+
+  spec (low, high) = (less * less, more * more)
+  spec c = 108 * energy * energy - 72 * one * one
+  if less < more and low > 12 * one * one and c > 2 * high {
+    dip_deepens(low, high, 12 * one * one, c - 2 * low, c - 2 * high)
+  }
+}
+
 // No border goes unmarked: if a particle isn't borderline, then every one like it that differs by
 // up to 0.0005, in either its energy or its angular momentum, has the same class.
 pub proof fn borders_are_marked(particle: Particle, other: Particle) {
@@ -188,16 +201,24 @@ pub proof fn borders_are_marked(particle: Particle, other: Particle) {
   spec (lower, higher) = (particle.energy - margin, particle.energy + margin)
   more_energy_clears_more(lower, other.energy, particle.momentum)
   more_energy_clears_more(other.energy, higher, particle.momentum)
+
+  spec (less, more) =
+    (max(particle.momentum - margin, 0), min(particle.momentum + margin, most_momentum))
+  more_momentum_blocks_more(particle.energy, less, other.momentum)
+  more_momentum_blocks_more(particle.energy, other.momentum, more)
+  more_momentum_blocks_more(particle.energy, less, particle.momentum)
+  more_momentum_blocks_more(particle.energy, particle.momentum, more)
 }
 
-// Nothing else is marked: a borderline particle's class is different 0.0005 above its energy from
-// what it is 0.0005 below, or else the peak is at the very top of that range. The 50 is written
-// out, so that this would refuse a wider margin.
+// Nothing else is marked: a borderline particle's class is different 0.0005 above its energy or its
+// angular momentum from what it is 0.0005 below, or else the peak is exactly 0.0005 above its
+// energy. The 50 is written out, so that this would refuse a wider margin.
 pub proof fn only_borders_are_marked(particle: Particle) {
   require is_borderline(particle)
 
-  spec (lower, higher) = (particle.energy - 50, particle.energy + 50)
-  spec (momentum, heading) = (particle.momentum, particle.launch.heading)
-  claim fate_at(lower, momentum, heading) != fate_at(higher, momentum, heading)
-    or barrier(higher, momentum) == :crest
+  spec (energy, momentum, heading) = (particle.energy, particle.momentum, particle.launch.heading)
+  spec (less, more) = (max(momentum - 50, 0), min(momentum + 50, most_momentum))
+  claim fate_at(energy - 50, momentum, heading) != fate_at(energy + 50, momentum, heading)
+    or fate_at(energy, less, heading) != fate_at(energy, more, heading)
+    or barrier(energy + 50, momentum) == :crest
 }
