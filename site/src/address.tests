@@ -32,6 +32,15 @@ test "Back undoes a whole drag or a click, and Forward does it again" {
   expect counts(tab) == "1,023 441 151 431"
 }
 
+test "Back brings back a selection that was cleared from the keyboard" {
+  tab = open_tab("/")
+  drag_on_map(tab, (40, 50), (72, 80))
+  tab.press_in("Select all", "enter")
+  expect counts(tab) == "9,140 2,942 1,764 4,434"
+  tab.back()
+  expect counts(tab) == "1,023 441 151 431"
+}
+
 test "a quick run of changes isn't undone by the address catching up" {
   tab = open_tab("/?rows=0.8_0.801")
   for row in 1..=40 { tab.type("Least energy", "{row}") }
