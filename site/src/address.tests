@@ -1,4 +1,5 @@
-import test_tabs { open_tab, wait }
+import random
+import test_tabs { BrowserTab, css, open_tab, wait }
 import ./page { counts, drag_on_map, point_at_cell, ranges }
 
 with test_tabs
@@ -39,6 +40,57 @@ test "Back brings back a selection that was cleared from the keyboard" {
   expect counts(tab) == "9,140 2,942 1,764 4,434"
   tab.back()
   expect counts(tab) == "1,023 441 151 431"
+}
+
+// A control, and the keys that make one change with it. A run along a slider or the map is one.
+fn controls() -> List<(Text, Text)> {
+  [
+    ("Launch radius", "right right right"),
+    ("Flower tolerance in degrees", "right right"),
+    ("Least energy", "right right right"),
+    ("Greatest angular momentum", "left left"),
+    ("Least closest approach", "right right"),
+    ("Greatest rotation per lap", "left left"),
+    (css(".plot"), "up right up"),
+    ("Chosen energy", "end backspace enter"),
+    ("Outward", "enter"),
+    ("Escaping", "space"),
+    ("Falling in", "space"),
+    ("Only flowers", "space"),
+    ("Only borderline", "space"),
+    ("Square-root radius", "space"),
+    ("Clear the energy brush", "enter"),
+    ("Select all", "enter"),
+    ("Zoom to selection", "enter"),
+    ("Zoom the map out", "enter"),
+    ("Back to the first map", "enter"),
+    ("Sights", "enter down enter"),
+    (css("#others .tile:first-child"), "enter"),
+  ]
+}
+
+fn use_keys(tab: BrowserTab, control: Str, keys: Str) {
+  if tab.count(control) == 0 or tab.is_disabled(control) { return }
+  tab.focus(control)
+  for key in keys.words() { tab.press(key) }
+}
+
+test "Back undoes one change at a time, whichever controls made them and in whatever order" {
+  set_time_limit(120s)
+  var rng = random.new(each(1, 2, 3)), order = controls()
+  rng.shuffle(edit order)
+  tab = open_tab("/?hide=escaping&energy=0.96_1.02")
+  var visited = [tab.address()].list()
+  for (control, keys) in order {
+    use_keys(tab, control, keys)
+    if tab.address() != visited.last() { visited.push(tab.address()) }
+  }
+
+  expect visited.size > 15
+  for address in reverse visited[..visited.size - 1] {
+    tab.back()
+    expect tab.address() == address
+  }
 }
 
 test "a quick run of changes isn't undone by the address catching up" {
