@@ -9,7 +9,8 @@ over energy E and angular momentum L, and classes each as orbiting, escaping or 
   potential, or type any E and L.
 - **Zoom to selection** lays a finer grid there. Gold marks are flowers: orbits that nearly close.
 - **Sights** has places to start. The address holds the view, so it can be shared and Back undoes a
-  change. The selection can be downloaded as CSV.
+  change. A run of moves along one slider, or of arrow keys on the map, is one change. The selection
+  can be downloaded as CSV.
 
 It's written in Stet, whose pages are experimental, and it has only been tried in Chromium.
 

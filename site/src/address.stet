@@ -19,8 +19,14 @@ task follow_address {
 task write_address {
   restart on atlas.scene, brushing.is_dragging
 
+  write_step()
+}
+
+// Each change is a step for Back to undo. A slider writes each of its moves itself, under the name
+// of a `run`, so that they make one step.
+pub fn write_step(run: Str = "") {
   if brushing.is_dragging or atlas.scene == @addressed { return }
-  router.step(safe_href("?{atlas.scene.query()}") else panic("a query is a safe address"), "scene")
+  router.step(safe_href("?{atlas.scene.query()}") else panic("a query is a safe address"), run)
 }
 
 action copy_link() {

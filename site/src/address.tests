@@ -93,6 +93,24 @@ test "Back undoes one change at a time, whichever controls made them and in what
   }
 }
 
+test "a slider's run ends when another control is used, or the slider is taken hold of again" {
+  set_time_limit(120s)
+  tab = open_tab("/")
+  use_keys(tab, "Launch radius", "right right")
+  use_keys(tab, "Outward", "enter")
+  use_keys(tab, "Launch radius", "right right")
+  slider = tab.bounding_box("Launch radius")
+  tab.point_at("Launch radius", slider.width / 2.0, slider.height / 2.0)
+  tab.pointer_down()
+  for share in [0.7, 1.0] { tab.point_at("Launch radius", slider.width * share, 0.0) }
+  tab.pointer_up()
+  expect tab.address() == "/?radius=40&heading=outward"
+  for query in ["?radius=16&heading=outward", "?radius=14&heading=outward", "?radius=14", ""] {
+    tab.back()
+    expect tab.address() == "/{query}"
+  }
+}
+
 test "a quick run of changes isn't undone by the address catching up" {
   tab = open_tab("/?rows=0.8_0.801")
   for row in 1..=40 { tab.type("Least energy", "{row}") }

@@ -1,6 +1,7 @@
 // A histogram of one measure, which shows the selection in front of all the particles.
 import icons { Icon }
 import widgets/range_slider { Range }
+import ./address { write_step }
 import ./atlas
 import ./brushing
 import ./drawing/bars { bars, chart_height, class_outline, whole_outline }
@@ -91,6 +92,7 @@ view BrushSlider(axis: Axis) {
     chosen = Span { low, high: max(@edges.high - 1, low) }
     atlas.brush_bins(axis.measure, if chosen == axis.all_bins() { none } else { chosen })
     @edges = Range { low: chosen.low, high: chosen.high + 1 }
+    write_step(run: axis.measure.name)
   }
 
   <range_slider.Slider

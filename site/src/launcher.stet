@@ -1,4 +1,5 @@
 // Where every particle starts, and which way it's heading.
+import ./address { write_step }
 import ./atlas
 import ./physics/particle { Heading, Launch, least_radius, most_radius }
 
@@ -12,7 +13,10 @@ pub view Launcher() {
         min={least_radius}
         max={most_radius}
         value={atlas.launch.radius}
-        on.input={atlas.set_launch(Launch { ..atlas.launch, radius: value })}
+        on.input={
+          atlas.set_launch(Launch { ..atlas.launch, radius: value })
+          write_step(run: "radius")
+        }
       />
     </label>
     <div class="segmented">

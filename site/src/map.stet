@@ -1,4 +1,5 @@
 // The map of starting conditions, with a cell for each particle.
+import ./address { write_step }
 import ./atlas
 import ./brushing
 import ./drawing/map_shapes { Patch, escape_line, marks, name_spot, patches, peak_line, spot }
@@ -27,10 +28,10 @@ pub view FateMap() {
         tabindex="0"
         role="application"
         aria-label="Map. The arrow keys choose a particle."
-        on.keydown.up.prevent={atlas.move_choice(1, 0)}
-        on.keydown.down.prevent={atlas.move_choice(-1, 0)}
-        on.keydown.left.prevent={atlas.move_choice(0, -1)}
-        on.keydown.right.prevent={atlas.move_choice(0, 1)}
+        on.keydown.up.prevent={step_across(1, 0)}
+        on.keydown.down.prevent={step_across(-1, 0)}
+        on.keydown.left.prevent={step_across(0, -1)}
+        on.keydown.right.prevent={step_across(0, 1)}
       >
         <Plot/>
         <ClassNames/>
@@ -48,6 +49,11 @@ pub view FateMap() {
     </div>
     <Legend/>
   </section>
+}
+
+fn step_across(up: Int, right: Int) {
+  atlas.move_choice(up, right)
+  write_step(run: "map")
 }
 
 fn cell_under(event: PointerEvent) -> (Int, Int) {

@@ -1,5 +1,6 @@
 // The panel that shows the selected orbits.
 import widgets/tabs
+import ./address { write_step }
 import ./atlas
 import ./gallery { Gallery }
 import ./orbit_table { Download, OrbitTable }
@@ -32,7 +33,10 @@ pub view Results() {
           min="1"
           max="10"
           value={atlas.tolerance}
-          on.input={atlas.set_tolerance(value)}
+          on.input={
+            atlas.set_tolerance(value)
+            write_step(run: "tolerance")
+          }
         />
       </label>
       <label>
