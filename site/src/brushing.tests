@@ -43,6 +43,17 @@ test "a second finger is ignored, and an interrupted touch is undone" {
   expect ranges(tab).is_empty()
 }
 
+test "a palm that brushes the screen doesn't undo a drag with the mouse" {
+  tab = open_tab("/")
+  point_at_cell(tab, 40, 50)
+  tab.pointer_down()
+  point_at_cell(tab, 72, 80)
+  tab.finger_down(css("#chart-energy .chart svg"), 10.0, 50.0)
+  tab.cancel_touch()
+  tab.pointer_up()
+  expect ranges(tab) == box
+}
+
 test "a drag on a histogram brushes an outcome, and a click clears it" {
   tab = open_tab("/")
   chart = css("#chart-rotation .chart svg")
