@@ -54,6 +54,29 @@ test "a palm that brushes the screen doesn't undo a drag with the mouse" {
   expect ranges(tab) == box
 }
 
+test "whatever another pointer does on any chart, a drag ends as it would have alone" {
+  set_time_limit(120s)
+  (map, histogram) = (css("#map"), css("#chart-energy .chart svg"))
+  (dragged, expected) =
+    each((map, "energy=0.984_1.008&momentum=3.8_4.2"), (histogram, "energy=0.976_1.0016"))
+  touched = each(map, histogram)
+  tab = open_tab("/")
+  tab.point_at(dragged, 40.5, 50.5)
+  tab.pointer_down()
+  tab.point_at(dragged, 60.5, 30.5)
+  for does_slide in [false, true] {
+    for is_canceled in [false, true] {
+      tab.finger_down(touched, 10.0, 80.0)
+      if does_slide { tab.finger_move(touched, 90.0, 80.0) }
+      if is_canceled { tab.cancel_touch() } else { tab.finger_up() }
+    }
+  }
+
+  tab.point_at(dragged, 72.5, 20.5)
+  tab.pointer_up()
+  expect tab.address() == "/?{expected}"
+}
+
 test "a drag on a histogram brushes an outcome, and a click clears it" {
   tab = open_tab("/")
   chart = css("#chart-rotation .chart svg")
