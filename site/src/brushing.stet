@@ -47,9 +47,14 @@ fn is_inside(part: Part) -> Bool {
   atlas.brushed_bins(part.measure) is some(bins) and bins.has(part.drag.from)
 }
 
+// A gesture hears only the pointer that began it.
+fn gesture_of(event: PointerEvent) -> Gesture? {
+  held = try @gesture
+  if held.pointer == event.id { held } else { none }
+}
+
 pub fn move(event: PointerEvent) {
-  held = @gesture else return
-  if held.pointer != event.id { return }
+  held = gesture_of(event) else return
   if not held.has_moved and (event.x - held.x).hypot(event.y - held.y) < least_drag { return }
 
   @gesture = Gesture { ..held, has_moved: true }
@@ -61,10 +66,13 @@ pub fn move(event: PointerEvent) {
 
 // Returns true if the press turned out to be a click.
 pub fn release(event: PointerEvent) -> ignorable Bool {
-  held = @gesture else return false
-  if held.pointer != event.id { return false }
+  held = gesture_of(event) else return false
   @gesture = none
   not held.has_moved
+}
+
+pub fn interrupt(event: PointerEvent) {
+  if gesture_of(event) is not none { cancel() }
 }
 
 // Puts the brushes back as they were before the drag.

@@ -60,7 +60,7 @@ view Bars(axis: Axis) {
     on.pointerdown={brushing.press(event, axis.measure)}
     on.pointermove={brushing.move(event)}
     on.pointerup={if brushing.release(event) { atlas.set_brush(axis.measure, none) }}
-    on.pointercancel={brushing.cancel()}
+    on.pointercancel={brushing.interrupt(event)}
   >
     if atlas.brushed_bins(axis.measure) is some(bins) {
       <rect class="brush" x={bins.low} width={bins.size()} height={chart_height}/>

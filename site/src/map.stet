@@ -94,7 +94,7 @@ view Plot() {
     }
     on.pointerleave={@hovered = none}
     on.pointerup={if brushing.release(event) { choose_under(event) }}
-    on.pointercancel={brushing.cancel()}
+    on.pointercancel={brushing.interrupt(event)}
   >
     <g class="left-out"><Patches patches={@everything}/></g>
     <g class="selected"><Patches patches={@selected}/></g>
