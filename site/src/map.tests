@@ -36,3 +36,10 @@ test "only the selected particles are marked" {
   expect flowers.size == 41 and borderline.size == 34
   expect (flowers + borderline).all(((x, y)) => 40.0 < x < 73.0 and 20.0 < y < 51.0)
 }
+
+test "an arrow key steps from the cell that the ring is in" {
+  // This particle is between cells, and nearest to the one at E = 0.9696 and L = 3.85.
+  tab = open_tab("/?e=0.9695&l=3.849")
+  tab.press_in(css(".plot"), "right")
+  expect tab.address() == "/?e=0.9696&l=3.8625"
+}
