@@ -20,7 +20,12 @@ pub fn Ruler.at(self, index: Int) -> Int {
   @first + index * @step
 }
 
-pub fn Ruler.index_of(self, value: Int) -> Int { (value - @first).floor_div(@step) }
+// The cell that a value is drawn in, which reaches half a step each way from its own value.
+pub fn Ruler.index_of(self, value: Int) -> Int {
+  claim -@step <= 2 * (value - (@first + result * @step)) < @step
+
+  (value - @first).floor_div(@step)
+}
 
 pub fn Ruler.span(self) -> Span { Span { low: @first, high: @at(@count - 1) } }
 
