@@ -24,7 +24,7 @@ pub fn Ruler.at(self, index: Int) -> Int {
 pub fn Ruler.index_of(self, value: Int) -> Int {
   claim -@step <= 2 * (value - (@first + result * @step)) < @step
 
-  (value - @first).floor_div(@step)
+  (value - @first + @step / 2).floor_div(@step)
 }
 
 pub fn Ruler.span(self) -> Span { Span { low: @first, high: @at(@count - 1) } }
