@@ -43,3 +43,9 @@ test "an arrow key steps from the cell that the ring is in" {
   tab.press_in(css(".plot"), "right")
   expect tab.address() == "/?e=0.9696&l=3.8625"
 }
+
+test "the browser's key for Back doesn't choose another particle" {
+  tab = open_tab("/")
+  tab.press_in(css(".plot"), "alt+left")
+  expect tab.value("Chosen angular momentum") == "3.8375"
+}
