@@ -49,3 +49,16 @@ test "the browser's key for Back doesn't choose another particle" {
   tab.press_in(css(".plot"), "alt+left")
   expect tab.value("Chosen angular momentum") == "3.8375"
 }
+
+test "each arrow key moves one cell, and none does as part of a shortcut" {
+  (key, query) =
+    each(("up", "e=0.9696"), ("down", "e=0.968"), ("left", "l=3.825"), ("right", "l=3.85"))
+  tab = open_tab("/")
+  for held in ["alt", "ctrl", "meta", "shift"] {
+    tab.press_in(css(".plot"), "{held}+{key}")
+    expect tab.address() == "/"
+  }
+
+  tab.press(key)
+  expect tab.address() == "/?{query}"
+}
