@@ -28,10 +28,7 @@ pub view FateMap() {
         tabindex="0"
         role="application"
         aria-label="Map. The arrow keys choose a particle."
-        on.keydown.up.prevent={step_across(1, 0)}
-        on.keydown.down.prevent={step_across(-1, 0)}
-        on.keydown.left.prevent={step_across(0, -1)}
-        on.keydown.right.prevent={step_across(0, 1)}
+        on.keydown={step_across(event)}
       >
         <Plot/>
         <ClassNames/>
@@ -51,8 +48,18 @@ pub view FateMap() {
   </section>
 }
 
-fn step_across(up: Int, right: Int) {
-  atlas.move_choice(up, right)
+fn step_across(event: KeyEvent) {
+  // An arrow with another key is the browser's, as Alt+Left is for Back.
+  if event.alt or event.ctrl or event.meta or event.shift { return }
+  match event.key {
+    "ArrowUp" => atlas.move_choice(1, 0)
+    "ArrowDown" => atlas.move_choice(-1, 0)
+    "ArrowLeft" => atlas.move_choice(0, -1)
+    "ArrowRight" => atlas.move_choice(0, 1)
+    else => return
+  }
+
+  event.prevent_default()
   write_step(run: "map")
 }
 
