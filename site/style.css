@@ -16,11 +16,15 @@
   --accent: light-dark(#eef0f8, #232a42);
   --border: light-dark(#d5d9ea, #232a42);
 
+  /* For what's drawn over a chart, and the glow that sets it off. */
+  --ink: light-dark(black, white);
+  --glow: light-dark(white, black);
+
   --orbiting: #7c9bff;
   --escaping: #3fd8bd;
   --falling: #f2705b;
   --flower: #ffd166;
-  --borderline: #f4f6ff;
+  --borderline: light-dark(#2b3150, #f4f6ff);
 }
 
 /* Whatever stands for a class or a mark is drawn in `--tone`. */

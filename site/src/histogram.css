@@ -23,10 +23,10 @@ svg {
 }
 
 path { pointer-events: none; }
-.left-out { fill: #232a42; }
+.left-out { fill: var(--border); }
 .bars { fill: color-mix(in oklab, var(--tone) 82%, var(--background)); }
-.chosen { stroke: white; vector-effect: non-scaling-stroke; }
-.brush { fill: rgb(255 255 255 / 9%); cursor: grab; }
+.chosen { stroke: var(--ink); vector-effect: non-scaling-stroke; }
+.brush { fill: color-mix(in srgb, var(--ink) 9%, transparent); cursor: grab; }
 
 .slider { --thumb-width: 10px; --primary: #8f9abf; --input: var(--border); height: 14px; min-height: 0; }
 .slider :global(input) { height: 14px; min-height: 0; }

@@ -1,5 +1,6 @@
 .map {
-  --hatching: repeating-linear-gradient(135deg, #0a0d18 0 5px, #1a2034 5px 6px);
+  --hatching: repeating-linear-gradient(135deg, light-dark(#fff, #0a0d18) 0 5px, light-dark(#d5d9ea, #1a2034) 5px 6px);
+  --soft-glow: color-mix(in srgb, var(--glow) 70%, transparent);
   display: flex;
   flex-direction: column;
 }
@@ -31,7 +32,7 @@
 
 svg { position: absolute; width: 100%; height: 100%; cursor: crosshair; touch-action: none; }
 path { pointer-events: none; }
-.brush { fill: transparent; stroke: white; vector-effect: non-scaling-stroke; cursor: grab; }
+.brush { fill: transparent; stroke: var(--ink); vector-effect: non-scaling-stroke; cursor: grab; }
 
 .patch {
   fill: color-mix(in oklab, var(--tone) calc(27% + var(--shade) * 6%), var(--background));
@@ -43,19 +44,19 @@ path { pointer-events: none; }
 }
 
 .threshold, .marks.flower { fill: none; vector-effect: non-scaling-stroke; }
-.threshold { stroke: rgb(255 255 255 / 30%); }
+.threshold { stroke: color-mix(in srgb, var(--ink) 30%, transparent); }
 .marks { stroke: var(--tone); }
 .marks.flower { stroke-width: 3.2; stroke-linecap: round; }
 
-/* A borderline cell is paler, so that its class still shows. */
+/* A borderline cell is only tinted, so that its class still shows. */
 .marks.borderline { stroke-linecap: square; opacity: 0.5; shape-rendering: crispEdges; }
 
 .class-name {
   position: absolute;
   translate: -50% -50%;
-  color: rgb(255 255 255 / 88%);
+  color: color-mix(in srgb, var(--ink) 88%, transparent);
   font: italic 1.15rem var(--font-heading);
-  text-shadow: 0 0 3px black, 0 0 8px rgb(0 0 0 / 70%);
+  text-shadow: 0 0 3px var(--glow), 0 0 8px var(--soft-glow);
   white-space: nowrap;
   pointer-events: none;
 }
@@ -65,9 +66,9 @@ path { pointer-events: none; }
   width: 15px;
   height: 15px;
   translate: -50% -50%;
-  border: 2px solid white;
+  border: 2px solid var(--ink);
   border-radius: 50%;
-  box-shadow: 0 0 0 1.5px rgb(0 0 0 / 70%), inset 0 0 0 1px rgb(0 0 0 / 70%);
+  box-shadow: 0 0 0 1.5px var(--soft-glow), inset 0 0 0 1px var(--soft-glow);
   pointer-events: none;
 }
 
@@ -96,7 +97,7 @@ path { pointer-events: none; }
 .legend li { display: flex; align-items: center; gap: 5px; margin: 0; }
 .legend i { width: 6px; height: 6px; background: var(--tone); }
 .legend .flower { border-radius: 50%; }
-.legend .borderline { background: linear-gradient(90deg, #e0a9a8 50%, #adbbee 0); }
+.legend .borderline { background: linear-gradient(90deg, light-dark(#8f6268, #e0a9a8) 50%, light-dark(#6070a8, #adbbee) 0); }
 .legend .borderline, .legend .shades, .legend .hatched { width: 22px; height: 10px; border-radius: 2px; }
-.legend .shades { background: linear-gradient(90deg, #222c52, var(--orbiting)); }
+.legend .shades { background: linear-gradient(90deg, light-dark(#dce4ff, #222c52), var(--orbiting)); }
 .legend .hatched { background: var(--hatching); outline: 1px solid var(--border); }

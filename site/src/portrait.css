@@ -3,9 +3,13 @@ svg { display: block; width: 100%; height: auto; stroke-width: var(--pixel); }
 
 .hole { fill: black; stroke: #c3ccf5; }
 .turn { fill: none; stroke: #69739a; stroke-dasharray: calc(var(--pixel) * 3); }
-.start { fill: var(--background); stroke: white; }
+.start { fill: var(--background); stroke: var(--ink); }
 
-.particle { fill: white; stroke: rgb(255 255 255 / 25%); stroke-width: calc(var(--pixel) * 7); }
+.particle {
+  fill: var(--ink);
+  stroke: color-mix(in srgb, var(--ink) 25%, transparent);
+  stroke-width: calc(var(--pixel) * 7);
+}
 
 /* The zoom buttons go down the side, where they're clear of the path. */
 .portrait :global(div:has(> button)) { flex-direction: column; }

@@ -19,8 +19,8 @@ figcaption {
 }
 
 path { fill: none; stroke-linecap: round; vector-effect: non-scaling-stroke; }
-.hill { fill: #1c2340; stroke: #8f9abf; stroke-width: 1.3; }
+.hill { fill: light-dark(#e4e7f4, #1c2340); stroke: #8f9abf; stroke-width: 1.3; }
 .energy { stroke: var(--tone); stroke-dasharray: 1 4; opacity: 0.7; }
 .visited { stroke: var(--tone); stroke-width: 2; }
 .turns { stroke: var(--tone); stroke-width: 7; }
-.particle { stroke: white; stroke-width: 8; }
+.particle { stroke: var(--ink); stroke-width: 8; }

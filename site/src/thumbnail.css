@@ -26,8 +26,8 @@ small { color: var(--muted-foreground); font-size: 0.68rem; }
   left: 4px;
   padding: 0 5px;
   border-radius: 3px;
-  background: rgb(244 246 255 / 85%);
-  color: var(--background);
+  background: light-dark(#d5d9ea, rgb(244 246 255 / 85%));
+  color: light-dark(var(--borderline), var(--background));
   font-size: 0.62rem;
   font-weight: 600;
 }
