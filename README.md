@@ -46,9 +46,10 @@ class is worked out in whole numbers, with no rounding.
 
 - It's proved that the potential never stops a falling particle inside its start, or an escaping one
   outside it, and that one which ends up going against its heading has something in its way.
-- It's proved that an orbiting particle is blocked on both sides, unless it ties with the peak. A
-  particle is treated as a tie only if its energy is exactly the peak's, and one whose energy is
-  exactly the peak's is never classed as falling. A test finds that E = 1, L = 4 is the only tie.
+- It's proved that an orbiting particle is blocked on both sides, unless it ties with the peak, and
+  even then it's blocked outside if it starts outward. A particle is treated as a tie only if its
+  energy is exactly the peak's, and one whose energy is exactly the peak's is never classed as
+  falling. A test finds that E = 1, L = 4 is the only tie.
 - It's proved that the survey has exactly one orbit for each cell where a particle can start, and no
   others, each with the launch and the tolerance that were asked for.
 

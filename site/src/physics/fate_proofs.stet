@@ -155,6 +155,9 @@ pub proof fn turns_are_real(particle: Particle) {
       or (is_on_crest(particle) and is_borderline(particle))
   }
 
+  // Not even a tie is called orbiting if it's on its way out, with nothing to turn it back.
+  claim if class == :orbiting and heading == :outward { is_blocked_outside(particle) }
+
   claim if class == :escaping and heading == :inward { is_blocked_inside(particle) }
   claim if class == :falling and heading == :outward { is_blocked_outside(particle) }
 
