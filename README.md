@@ -61,8 +61,8 @@ that pass every brush and switch, that each class's count is right, and that the
   Turning counts into heights is only tested.
 - It's proved that both shelves of the gallery come from the selection, and share no orbit. The first
   has one flower of each selected shape, or at least twelve shapes until all are asked for. The second
-  has twelve of the rest, or as many as there are, and leaves out none of their classes. That it has no
-  orbit twice, and which examples are chosen, are only tested.
+  has twelve different ones of the rest, or as many as there are, and leaves out none of their
+  classes. Which examples are chosen is only tested.
 
 **Borderline cases are marked.** It's proved that if a particle isn't marked, then changing either
 its energy or its angular momentum by up to 0.0005 can't change its class. Changing both at once can.

@@ -17,7 +17,11 @@ pub fn shelves(selected: [Orbit], shows_every_shape: Bool) -> Shelves {
     has_every_shape(result.flowers, selected)
   }
 
+  // The button that shows the rest of the shapes is drawn when `shapes` is more than a shelf holds.
+  claim if result.shapes <= shelf_size { has_every_shape(result.flowers, selected) }
+
   claim result.flowers.all_distinct(pick => pick.flower?.shape)
+  claim if selected.all_distinct(orbit => orbit) { result.others.all_distinct(pick => pick) }
   claim result.others.size
     == min(shelf_size, selected.count(orbit => not result.flowers.has(orbit)))
 
@@ -77,6 +81,7 @@ fn flaw(orbit: Orbit) -> F64 {
 fn sample(orbits: [Orbit], count: Size) -> List<Orbit> {
   claim every pick in result { orbits.has(pick) }
   claim result.size == min(count, orbits.size)
+  claim if orbits.all_distinct(orbit => orbit) { result.all_distinct(pick => pick) }
   claim every orbit in orbits {
     if count >= 3 {
       any pick in result { pick.fate == orbit.fate }
@@ -133,10 +138,46 @@ fn deal(places: Size, sizes: [Size; 3]) -> [Size; 3] {
 // Paths are strangest next to the barrier's peak, so the picks crowd there and thin out beyond.
 fn strangest_first(orbits: [Orbit], count: Size) -> List<Orbit> {
   claim result.size == count and every pick in result { orbits.has(pick) }
+  claim if count <= orbits.size and orbits.all_distinct(orbit => orbit) {
+    result.all_distinct(pick => pick)
+  }
 
   ranked = orbits.sorted_by(orbit => orbit.from_peak)
-  List.filled_by(
-    count,
-    i => ranked[i + (ranked.size - count) * i.pow(3) / max(count - 1, 1).pow(3)],
-  )
+  proof permutation_distinct(orbits, ranked, orbit => orbit)
+  ranks(count, ranked.size).map(rank => ranked[rank])
+}
+
+// Which of `size` orbits to pick, with gaps that widen by the cube.
+fn ranks(count: Size, size: Size) -> List<Int> {
+  claim result.size == count
+  claim if count <= size { are_rising(result) }
+
+  var found = List<Int>()
+  (spare, scale) = (size - count, max(count - 1, 1).pow(3))
+  for i in 0..count {
+    invariant found.size == i
+    invariant if spare >= 0 {
+      are_rising(found) and every rank in found { rank < i + spare * (i * i * i) / scale }
+    }
+
+    proof cubes_rise(i, spare, scale)
+    found.push(i + spare * i.pow(3) / scale)
+  }
+
+  found
+}
+
+spec fn are_rising(numbers: [Int]) -> Bool {
+  every later in 0..numbers.size {
+    every earlier in 0..later { numbers[earlier] < numbers[later] }
+  }
+}
+
+proof fn cubes_rise(i: Int, spare: Int, scale: Int) {
+  require i >= 0, scale > 0
+  claim if spare >= 0 {
+    spare * (i * i * i) / scale <= spare * ((i + 1) * (i + 1) * (i + 1)) / scale
+  }
+
+  if spare >= 0 { mul_monotonic(i * i * i, (i + 1) * (i + 1) * (i + 1), spare) }
 }
