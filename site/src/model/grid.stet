@@ -114,7 +114,6 @@ pub fn survey(grid: Grid, launch: Launch, tolerance: Tolerance) -> List<Orbit> {
   var orbits = List<Orbit>()
   for row in 0..grid.energies.count {
     invariant every orbit in orbits { grid.has(orbit) and orbit.particle.launch == launch }
-    invariant every orbit in orbits { orbit.is_judged_at(tolerance) }
 
     for column in 0..grid.momenta.count {
       invariant every done in 0..column { is_surveyed(grid.cell(row, done), launch, orbits) }

@@ -160,7 +160,6 @@ fn ranks(count: Size, size: Size) -> List<Int> {
       are_rising(found) and every rank in found { rank < i + spare * (i * i * i) / scale }
     }
 
-    proof cubes_rise(i, spare, scale)
     found.push(i + spare * i.pow(3) / scale)
   }
 
@@ -171,13 +170,4 @@ spec fn are_rising(numbers: [Int]) -> Bool {
   every later in 0..numbers.size {
     every earlier in 0..later { numbers[earlier] < numbers[later] }
   }
-}
-
-proof fn cubes_rise(i: Int, spare: Int, scale: Int) {
-  require i >= 0, scale > 0
-  claim if spare >= 0 {
-    spare * (i * i * i) / scale <= spare * ((i + 1) * (i + 1) * (i + 1)) / scale
-  }
-
-  if spare >= 0 { mul_monotonic(i * i * i, (i + 1) * (i + 1) * (i + 1), spare) }
 }

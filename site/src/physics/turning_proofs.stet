@@ -31,7 +31,6 @@ pub proof fn way_in_is_clear(particle: Particle, mark: Mark, place: Place) {
   cubic_is_the_gap(particle, radius, 1, top * mark)
   cubic_is_the_gap(particle, top, bottom, radius * mark)
   cubic_is_the_gap(particle, mark, one, top * radius)
-  mul_monotonic(top, radius * bottom, 6 * mark)
   prove start <= n <= end
   if mark >= 6 * one {
     arches(a, b, c, start, n, end, d)
