@@ -19,6 +19,16 @@ It's written in Stet, whose pages are experimental, and it has only been tried i
     stet test           # runs the tests
     stet release        # writes the site to site/dist
 
+## Questions for the owner
+
+- **Should a nudge to E and L at once count as borderline?** Today each is nudged alone. So at 6 M,
+  E = 0.9429 and L = 3.4641 falls unmarked, though E = 0.94284 and L = 3.46455 orbits. Counting both
+  would widen the band along the peak by about an eighth.
+- **Should a particle be marked if the one across the border couldn't start there?** Today it is,
+  since it still grazes the barrier's peak. The other choice would make marks depend on the radius.
+- **Is the particle that winds onto the peak for ever orbiting?** Today it is, and it's marked. It
+  has no outer turning point, so the other choice is a class of its own.
+
 ## What the words mean
 
 Units have G = c = M = 1. The effective potential is V(r) = √[(1 − 2/r)(1 + L²/r²)]. E runs from 0.8
@@ -97,7 +107,9 @@ petals that do so. The calculation of the rotation is only tested.
   covers generated particles, the widest and the roundest orbits, and those beside the peak.
 - The counts for several maps and brushes are compared with figures from a separate calculation.
 - Page tests read back the counts, the charts, the paths, the table and the CSV. They also try
-  interrupted drags, a second finger, mistyped numbers, mangled links, Back, and small screens.
+  interrupted drags, stray touches, mistyped numbers, mangled links and small screens, and Back after
+  each control that changes the view.
+- No test sees colors. One reads the style sheets, and checks that each white has a color for paper.
 
 ## The code
 
