@@ -108,7 +108,7 @@ petals that do so. The calculation of the rotation is only tested.
 - The counts for several maps and brushes are compared with figures from a separate calculation.
 - Page tests read back the counts, the charts, the paths, the table and the CSV. They also try
   interrupted drags, stray touches, mistyped numbers, mangled links and small screens, and Back after
-  each control that changes the view.
+  each kind of control.
 - No test sees colors. One reads the style sheets, and checks that each white has a color for paper.
 
 ## The code

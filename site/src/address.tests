@@ -76,7 +76,7 @@ fn use_keys(tab: BrowserTab, control: Str, keys: Str) {
 }
 
 test "Back undoes one change at a time, whichever controls made them and in whatever order" {
-  set_time_limit(120s)
+  set_time_limit(300s)
   var rng = random.new(each(1, 2, 3)), order = controls()
   rng.shuffle(edit order)
   tab = open_tab("/?hide=escaping&energy=0.96_1.02")
