@@ -19,20 +19,11 @@ It's written in Stet, whose pages are experimental, and it has only been tried i
     stet test           # runs the tests
     stet release        # writes the site to site/dist
 
-## Questions for the owner
-
-- **Should a nudge to E and L at once count as borderline?** Today each is nudged alone. So at 6 M,
-  E = 0.9429 and L = 3.4641 falls unmarked, though E = 0.94284 and L = 3.46455 orbits. Counting both
-  would widen the band along the peak by about an eighth.
-- **Should a particle be marked if the one across the border couldn't start there?** Today it is,
-  since it still grazes the barrier's peak. The other choice would make marks depend on the radius.
-- **Is the particle that winds onto the peak for ever orbiting?** Today it is, and it's marked. It
-  has no outer turning point, so the other choice is a class of its own.
-
 ## What the words mean
 
 Units have G = c = M = 1. The effective potential is V(r) = √[(1 − 2/r)(1 + L²/r²)]. E runs from 0.8
-to 1.4 and L from 0 to 9, in steps of 0.00001. The brief left these choices open:
+to 1.4 and L from 0 to 9. The chosen particle's E has up to ten decimals, and more are rounded to the
+nearest, with a tie going up. L, the grid and the brushes go in steps of 0.00001.
 
 - Every particle starts at one radius, from 6 to 40 M, heading inward or outward. That's always
   outside the barrier's peak. A cell whose E is below V there has no particle, and isn't counted.
@@ -40,11 +31,21 @@ to 1.4 and L from 0 to 9, in steps of 0.00001. The brief left these choices open
   unstable circular orbit for ever. It's classed as orbiting. Otherwise, E = 1 is enough to escape.
 - **Borderline** is a mark and not a fourth class. It means that E is within 0.0005 of the peak or
   of 1, where that decides the class, or that changing L by 0.0005 would change the class. The last
-  adds only particles beside the innermost stable orbit, which have no barrier yet.
+  adds only particles beside the innermost stable orbit, which have no barrier yet. E and L are each
+  nudged alone, and it doesn't matter whether the particle across the border could start.
 - A **lap** runs from one closest approach to the next. A **flower** is within the chosen angle of
   its start after six laps or fewer.
 - Only a particle that turns back from the hole has a **closest approach**, and only one that
   finishes laps has a **rotation per lap**. A brush on either leaves the others out.
+- The **periodic table** covers 36 shapes: one to six petals, more turns than petals but at most four
+  times as many, and no common factor. A shape **exists** at an L if some orbit with that L and E
+  below 1 turns exactly turns ÷ petals times per lap. It then has a tile, whose figures are those of
+  that E rounded to ten decimals. The other shapes are listed with the range of L that they need.
+  Brushes, switches and the launch change none of this, and the tiles join no count.
+- **Choosing a tile** moves the launch, if its orbit can't start there, to the nearest whole radius
+  at which it can. One Back undoes both. A tile whose orbit crosses no whole radius can't be chosen.
+- A shape's **family** is the curve of E against L along which it closes exactly, from its circular
+  orbit up to E = 1. The map draws it while the chosen particle is a flower of one of the 36 shapes.
 
 ## The rules, and what's proved
 
