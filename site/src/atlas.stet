@@ -67,12 +67,12 @@ pub fn clear_filter() { @filter = Filter {} }
 pub fn choose(energy: Energy, momentum: Momentum) { @chosen = (energy, momentum) }
 
 pub fn choose_cell(row: Int, column: Int) {
-  choose(@grid.energies.at(row.clamp(0, rows - 1)), @grid.momenta.at(column.clamp(0, columns - 1)))
+  choose(@grid.energy_at(row.clamp(0, rows - 1)), @grid.momenta.at(column.clamp(0, columns - 1)))
 }
 
 // Moves by whole cells, and comes onto the map if the chosen particle was off it.
 pub fn move_choice(up: Int, right: Int) {
-  choose_cell(@grid.energies.index_of(@chosen.0) + up, @grid.momenta.index_of(@chosen.1) + right)
+  choose_cell(@grid.row_of(@chosen.0) + up, @grid.momenta.index_of(@chosen.1) + right)
 }
 
 pub fn set_squeezed(is_on: Bool) { @is_squeezed = is_on }

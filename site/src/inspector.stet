@@ -1,10 +1,12 @@
 // The panel about the chosen particle.
 import ./atlas
+import ./model/energy_text { read_energy, write_energy }
 import ./model/measure { Measure }
 import ./model/wording
 import ./physics/orbit { Orbit }
-import ./physics/particle { Energy, Momentum, least_energy, most_energy, most_momentum, one, real }
-import ./physics/potential { level }
+import ./physics/particle {
+  Energy, Momentum, least_energy, least_to_start, most_energy, most_momentum, real,
+}
 import ./physics/track { trace }
 import ./playback { Playback }
 
@@ -47,7 +49,7 @@ view Report(orbit: Orbit) {
 
 view NoParticle() {
   live radius = atlas.launch.radius
-  live least = (level(real(atlas.chosen.1), F64(@radius)) * F64(one)).ceil() / F64(one)
+  live least = write_energy(least_to_start(atlas.chosen.1, @radius))
 
   <header><h2>"No such particle"</h2></header>
   <p class="reason">
@@ -59,8 +61,8 @@ view StartFields() {
   var problem = ""
 
   fn set_energy(text: Str) {
-    energy = Energy.of(Measure.energy.parse(text) else -1) else {
-      @problem = "Energy has to be a number from {real(least_energy)} to {real(most_energy)}."
+    energy = read_energy(text) else {
+      @problem = "Energy has to be a number from {write_energy(least_energy)} to {write_energy(most_energy)}."
       return
     }
 
@@ -90,7 +92,7 @@ view StartFields() {
       <input
         aria-label="Chosen energy"
         inputmode="decimal"
-        value={Measure.energy.number(atlas.chosen.0)}
+        value={write_energy(atlas.chosen.0)}
         on.change={set_energy(value)}
       />
     </label>

@@ -58,12 +58,28 @@ test "any energy and angular momentum can be typed, and a mistake is explained" 
   expect tab.texts(role(:alert)) == ["Energy has to be a number from 0.8 to 1.4."]
   expect start(tab) == "0.9688 0"
 
-  // At r = 12 with L = 0, the least energy is √(5/6) = 0.912871….
+  // At r = 12 with L = 0, the least energy is √(5/6) = 0.91287092917….
   enter(tab, "Chosen energy", "0.9")
   expect heading(tab) == ["No such particle"] and tab.count(role(:alert)) == 0
-  expect tab.has_text(css(".reason"), "an energy of 0.91288 to be at 12 M")
-  enter(tab, "Chosen energy", "0.91288")
+  expect tab.has_text(css(".reason"), "an energy of 0.9128709292 to be at 12 M")
+  enter(tab, "Chosen energy", "0.9128709291")
+  expect heading(tab) == ["No such particle"]
+  enter(tab, "Chosen energy", "0.9128709292")
   expect heading(tab) == ["Falling in"]
+}
+
+test "an energy's tenth decimal can decide its class, and an eleventh is rounded away" {
+  tab = open_tab("/?l=3.9")
+  for (energy, class) in [("0.9877458769", "Orbiting"), ("0.987745877", "Falling in")] {
+    enter(tab, "Chosen energy", energy)
+    expect heading(tab) == [class, "Borderline"] and tab.address() == "/?e={energy}&l=3.9"
+    expect corners(outline(tab, ".portrait .track")).size > 400
+  }
+
+  enter(tab, "Chosen energy", "0.98774539928")
+  tab.reload()
+  expect start(tab) == "0.9877453993 3.9"
+  expect heading(tab) == ["1 petal, 4 turns", "Orbiting", "Borderline"]
 }
 
 test "no line of a wide orbit's portrait crosses either of its rings" {

@@ -2,7 +2,7 @@
 import ./address { write_step }
 import ./atlas
 import ./brushing
-import ./drawing/map_shapes { Patch, escape_line, marks, name_spot, patches, peak_line, spot }
+import ./drawing/map_shapes { Patch, escape_line, marks, name_spot, patches, peak_line, spot_at }
 import ./drawing/svg { Spot }
 import ./model/grid { columns, rows }
 import ./model/span { Span }
@@ -32,7 +32,7 @@ pub view FateMap() {
       >
         <Plot/>
         <ClassNames/>
-        <Pin at={spot(atlas.grid, F64(atlas.chosen.0), F64(atlas.chosen.1))} class="chosen">""</Pin>
+        <Pin at={spot_at(atlas.grid, atlas.chosen.0, atlas.chosen.1)} class="chosen">""</Pin>
         if @hovered is some((row, column)) {
           <Preview row={row} column={column}/>
         }
@@ -74,7 +74,7 @@ fn choose_under(event: PointerEvent) {
 
 // It sits in the bottom right corner, unless the pointer is near there.
 view Preview(row: Int, column: Int) {
-  if atlas.orbit_at(atlas.grid.energies.at(row), atlas.grid.momenta.at(column)) is some(orbit) {
+  if atlas.orbit_at(atlas.grid.energy_at(row), atlas.grid.momenta.at(column)) is some(orbit) {
     <div class="preview" class.aside={row < rows * 6 / 10 and column > columns * 6 / 10}>
       <Thumbnail orbit={orbit}/>
     </div>

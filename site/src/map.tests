@@ -44,6 +44,14 @@ test "an arrow key steps from the cell that the ring is in" {
   expect tab.address() == "/?e=0.9696&l=3.8625"
 }
 
+test "so it does when the tenth decimal decides which cell that is" {
+  // Halfway between two rows is E = 0.9692.
+  (energy, query) = each(("0.9691999999", "l=3.85"), ("0.9692", "e=0.9696&l=3.85"))
+  tab = open_tab("/?e={energy}")
+  tab.press_in(css(".plot"), "right")
+  expect tab.address() == "/?{query}"
+}
+
 test "the browser's key for Back doesn't choose another particle" {
   tab = open_tab("/")
   tab.press_in(css(".plot"), "alt+left")

@@ -5,7 +5,7 @@ import extra/data_table { column }
 import ./atlas
 import ./inspector { inspect }
 import ./model/rows { Row, to_csv }
-import ./physics/particle { real }
+import ./physics/particle { real, real_energy }
 
 pub view OrbitTable() {
   live columns = [
@@ -52,7 +52,7 @@ view Chooser(row: Row) {
     aria-current={if atlas.chosen == (row.energy, row.momentum) { "true" }}
     on.click={inspect(row.energy, row.momentum)}
   >
-    {real(row.energy).to_fixed(5)}
+    {real_energy(row.energy).to_fixed(5)}
   </button>
 }
 

@@ -2,13 +2,13 @@
 import ./drawing/potential_plot { Plot }
 import ./drawing/svg
 import ./physics/orbit { Orbit }
-import ./physics/particle { real }
+import ./physics/particle { real_energy }
 import ./physics/potential { turning_points }
 import ./physics/track { Track }
 
 pub view PotentialChart(orbit: Orbit, track: Track, radius: F64) {
   live plot = Plot(orbit.particle, track)
-  live energy = real(orbit.particle.energy)
+  live energy = real_energy(orbit.particle.energy)
   live nearest = track.points.map(point => point.radius).min() else track.inner
   live visited = svg.line([@plot.spot(@nearest, @energy), @plot.spot(track.outer, @energy)])
   live turns = svg.dots(turning_points(orbit.particle).map(turn => @plot.spot(turn, @energy)))

@@ -1,7 +1,7 @@
 // Particles and orbits for other files' tests.
 import ./model/grid { home, survey }
 import ./physics/orbit { Orbit }
-import ./physics/particle { Energy, Heading, Launch, Momentum, Particle, Radius }
+import ./physics/particle { Energy, Heading, Launch, Momentum, Particle, Radius, from_steps }
 
 pub fn launched(
   energy: Energy,
@@ -14,7 +14,7 @@ pub fn launched(
 
 // Particles all over the range that the page allows, and more closely where the classes meet.
 pub fn spread(launch: Launch) -> List<Particle> {
-  energies: List<Energy> = [
+  energies: List<Int> = [
     82_000, 93_000, 94_500, 95_500, 96_400, 97_300, 98_200, 99_100, 99_900, 100_000, 100_100,
     102_000, 115_000, 140_000,
   ]
@@ -23,7 +23,9 @@ pub fn spread(launch: Launch) -> List<Particle> {
     480_000, 620_000, 900_000,
   ]
   energies.flat_map(
-    energy => momenta.filter_map(momentum => Particle.launched(energy, momentum, launch))
+    energy => momenta.filter_map(
+      momentum => Particle.launched(from_steps(energy), momentum, launch)
+    )
   )
 }
 

@@ -2,16 +2,21 @@
 import ../model/grid { Grid, columns, rows }
 import ../physics/fate { Fate }
 import ../physics/orbit { Orbit }
-import ../physics/particle { Particle, one, real }
+import ../physics/particle { Energy, Momentum, Particle, in_steps, one, real }
 import ../physics/potential { level, peak_radius }
 import ./svg { Spot }
 
-pub fn spot(grid: Grid, energy: F64, momentum: F64) -> Spot {
+// Both are in steps of 0.00001.
+fn spot(grid: Grid, energy: F64, momentum: F64) -> Spot {
   Spot { x: grid.momenta.position(momentum), y: F64(rows) - grid.energies.position(energy) }
 }
 
-pub fn spot_of(grid: Grid, particle: Particle) -> Spot {
-  spot(grid, F64(particle.energy), F64(particle.momentum))
+pub fn spot_at(grid: Grid, energy: Energy, momentum: Momentum) -> Spot {
+  spot(grid, F64(energy) / F64(one), F64(momentum))
+}
+
+fn spot_of(grid: Grid, particle: Particle) -> Spot {
+  spot_at(grid, particle.energy, particle.momentum)
 }
 
 const shades = 10
@@ -34,7 +39,7 @@ fn runs(grid: Grid, orbits: [Orbit], farthest: Int) -> List<Run> {
       fate: orbit.fate,
       shade: shade(orbit, farthest),
       x: grid.momenta.index_of(orbit.particle.momentum),
-      y: rows - 1 - grid.energies.index_of(orbit.particle.energy),
+      y: rows - 1 - grid.energies.index_of(in_steps(orbit.particle.energy)),
     }
 
     if found.last() is some(last) and cell == Run { ..last, x: last.x + last.length, length: 1 } {

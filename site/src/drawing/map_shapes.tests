@@ -16,7 +16,7 @@ test "each orbit's cell is painted once, in its class" {
     expect 0 <= patch.shade < shades
     for (left, y, length) in rectangles(patch.outline) {
       for x in left..left + length {
-        cell = (102_400 - 80 * y, 330_000 + 1250 * x)
+        cell = (10_240_000_000 - 8_000_000 * y, 330_000 + 1250 * x)
         expect not painted.has(cell)
         painted[cell] = patch.fate
       }

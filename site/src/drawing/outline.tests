@@ -1,6 +1,6 @@
 import ../page { corners, reach_of }
 import ../physics/orbit { Orbit }
-import ../physics/particle { Energy, Heading, Launch, Momentum, Particle, real }
+import ../physics/particle { Energy, Heading, Launch, Momentum, Particle, from_steps, real }
 import ../physics/potential { closest_approach, farthest_reach, level, peak_radius }
 import ../physics/track { trace }
 import ../samples { launched }
@@ -34,20 +34,22 @@ test "no line is drawn beyond a turning point" (
 }
 
 test "nor is one of the widest orbits, or of those by the crest" {
-  energy: Energy = each(99_920, 99_999, 100_000)
+  energy = each(99_920, 99_999, 100_000)
   for momentum in [0, 399_999, 400_000, 400_001, 420_000, 900_000] {
-    expect_sound_outline(launched(energy, momentum, radius: 40, heading: each(Heading.all)))
+    expect_sound_outline(
+      launched(from_steps(energy), momentum, radius: 40, heading: each(Heading.all))
+    )
   }
 }
 
 test "nor is one of the roundest orbits at each radius" {
   // Of all the particles, this one has the least room between its turning points: 0.12%.
-  expect_sound_outline(launched(97_231, 454_375, radius: 17))
+  expect_sound_outline(launched(9_723_100_000, 454_375, radius: 17))
   for radius in 6..=40 {
     r = F64(radius)
     momentum = (1e5 * r / (r - 3.0).sqrt()).to_int_clamped(0, 900_000)
     energy = (1e5 * level(real(momentum), r)).ceil().to_int_clamped(80_000, 140_000)
-    expect_sound_outline(launched(energy, momentum, radius: radius))
+    expect_sound_outline(launched(from_steps(energy), momentum, radius: radius))
   }
 }
 
@@ -55,7 +57,9 @@ test "nor is one of those that whirl just under or over the peak" {
   for momentum in 350_000..=600_000 by 12_503 {
     peak = level(real(momentum), peak_radius(real(momentum)) else panic("it has a peak"))
     under = (peak * 1e5).floor().to_int_clamped(80_000, 139_999)
-    for energy in [under, under + 1] { expect_sound_outline(launched(energy, momentum, radius: 6)) }
+    for energy in [under, under + 1] {
+      expect_sound_outline(launched(from_steps(energy), momentum, radius: 6))
+    }
   }
 }
 

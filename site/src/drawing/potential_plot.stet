@@ -1,7 +1,7 @@
 // Where things go in the chart of the effective potential. Radius runs across on a logarithmic
 // scale from the horizon, and both ways the chart is 100 units long.
 import ../model/ticks { Tick, round_values }
-import ../physics/particle { Particle, real }
+import ../physics/particle { Particle, real, real_energy }
 import ../physics/potential { horizon, level, peak_radius }
 import ../physics/track { Track }
 import ./svg { Spot }
@@ -10,7 +10,7 @@ pub type Plot { momentum: F64, farthest: F64, lowest: F64, highest: F64 }
 
 // The chart takes in the well that the particle crosses, and the peak too unless that's far above.
 pub fn Plot.new(particle: Particle, track: Track) -> Plot {
-  (energy, momentum) = (real(particle.energy), real(particle.momentum))
+  (energy, momentum) = (real_energy(particle.energy), real(particle.momentum))
   peak = peak_radius(momentum) else 5.0
   outside = track.points.filter(point => point.radius >= peak)
   floor = outside.map(point => level(momentum, point.radius)).min() else energy

@@ -2,13 +2,15 @@
 // angular momentum.
 import ../physics/flower { Tolerance }
 import ../physics/orbit { Orbit }
-import ../physics/particle { Launch, Particle, can_be_at, least_energy, most_energy, most_momentum }
+import ../physics/particle {
+  Energy, Launch, Particle, can_be_at, from_steps, least_energy, most_energy, most_momentum, one,
+}
 import ./span { Span }
 
 pub const rows = 101
 pub const columns = 121
 
-const all_energies = Span { low: least_energy, high: most_energy }
+const all_energies = Span { low: least_energy / one, high: most_energy / one }
 const all_momenta = Span { low: 0, high: most_momentum }
 
 // Evenly spaced values.
@@ -53,6 +55,7 @@ fn fit(wanted: Span, count: Int, limits: Span) -> Ruler {
   Ruler { first, step, count }
 }
 
+// Both rulers are in steps of 0.00001, though a particle's energy is counted more finely.
 pub type Grid { pub readonly energies: Ruler, pub readonly momenta: Ruler }
   claim @energies.count == rows and @energies.is_within(all_energies)
   claim @momenta.count == columns and @momenta.is_within(all_momenta)
@@ -65,6 +68,13 @@ pub fn Grid.covering(energies: Span, momenta: Span) -> Grid {
   Grid { energies: fit(energies, rows, all_energies), momenta: fit(momenta, columns, all_momenta) }
 }
 
+pub fn Grid.energy_at(self, row: Int) -> Energy { from_steps(@energies.at(row)) }
+
+// The row that an energy is drawn in, which may be off the grid.
+pub fn Grid.row_of(self, energy: Energy) -> Int {
+  Ruler { ..@energies, first: @energies.first * one, step: @energies.step * one }.index_of(energy)
+}
+
 // Twice as wide and twice as tall, as far as the limits allow.
 pub fn Grid.zoomed_out(self) -> Grid {
   (energies, momenta) = (@energies.span(), @momenta.span())
@@ -73,7 +83,7 @@ pub fn Grid.zoomed_out(self) -> Grid {
 
 // A cell's energy and angular momentum.
 spec fn Grid.cell(self, row: Int, column: Int) -> (Int, Int) {
-  (@energies.first + row * @energies.step, @momenta.first + column * @momenta.step)
+  ((@energies.first + row * @energies.step) * one, @momenta.first + column * @momenta.step)
 }
 
 spec fn cell_of(orbit: Orbit) -> (Int, Int) { (orbit.particle.energy, orbit.particle.momentum) }
@@ -91,7 +101,9 @@ pub spec fn Ruler.has(self, value: Int) -> Bool {
 }
 
 pub spec fn Grid.has(self, orbit: Orbit) -> Bool {
-  @energies.has(orbit.particle.energy) and @momenta.has(orbit.particle.momentum)
+  orbit.particle.energy % one == 0
+    and @energies.has(orbit.particle.energy / one)
+    and @momenta.has(orbit.particle.momentum)
 }
 
 spec fn is_surveyed(cell: (Int, Int), launch: Launch, orbits: [Orbit]) -> Bool {
@@ -121,7 +133,7 @@ pub fn survey(grid: Grid, launch: Launch, tolerance: Tolerance) -> List<Orbit> {
       invariant every orbit in orbits { cell_of(orbit) < grid.cell(row, column) }
       invariant every orbit in orbits { orbit.is_judged_at(tolerance) }
 
-      found = Particle.launched(grid.energies.at(row), grid.momenta.at(column), launch)
+      found = Particle.launched(grid.energy_at(row), grid.momenta.at(column), launch)
       if found is some(particle) { orbits.push(Orbit(particle, tolerance)) }
     }
   }

@@ -1,4 +1,4 @@
-import ../physics/particle { Energy, Momentum }
+import ../physics/particle { Momentum, in_steps }
 
 expect home.energies == Ruler { first: 94_400, step: 80, count: 101 }
 expect home.momenta == Ruler { first: 330_000, step: 1250, count: 121 }
@@ -8,9 +8,10 @@ test "a grid covers what was asked for, and stays within the limits" (
   energies: (Energy, Energy),
   momenta: (Momentum, Momentum),
 ) {
-  grid = Grid.covering(Span.between(energies.0, energies.1), Span.between(momenta.0, momenta.1))
+  (first, second) = (in_steps(energies.0), in_steps(energies.1))
+  grid = Grid.covering(Span.between(first, second), Span.between(momenta.0, momenta.1))
   (tall, wide) = (grid.energies.span(), grid.momenta.span())
-  expect tall.has(energies.0) and tall.has(energies.1)
+  expect tall.has(first) and tall.has(second)
   expect wide.has(momenta.0) and wide.has(momenta.1)
   expect all_energies.has(tall.low) and all_energies.has(tall.high)
   expect all_momenta.has(wide.low) and all_momenta.has(wide.high)

@@ -1,5 +1,6 @@
 // The four quantities that can be brushed.
 import ../physics/orbit { Orbit }
+import ../physics/particle { in_steps }
 
 // A measure's values are whole numbers, with the decimal point `places` from the right.
 pub table Measure | label: Str         | unit: Str | places: Int | hint: Str {
@@ -11,7 +12,7 @@ pub table Measure | label: Str         | unit: Str | places: Int | hint: Str {
 
 pub fn Measure.read(self, orbit: Orbit) -> Int? {
   match self {
-    :energy => orbit.particle.energy
+    :energy => in_steps(orbit.particle.energy)
     :momentum => orbit.particle.momentum
     :closest => orbit.closest
     :rotation => orbit.rotation

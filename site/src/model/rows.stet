@@ -3,6 +3,7 @@ import fields
 import ../physics/orbit { Orbit }
 import ../physics/particle { Energy, Momentum }
 import ../physics/potential { farthest_reach }
+import ./energy_text { write_energy }
 import ./measure { Measure }
 
 pub data Row {
@@ -38,7 +39,7 @@ pub fn to_csv(orbits: [Orbit]) -> Text {
   var text = "{heading}\n"
   for orbit in orbits {
     (row, launch) = (Row(orbit), orbit.particle.launch)
-    text.add("{Measure.energy.number(row.energy)},{Measure.momentum.number(row.momentum)},")
+    text.add("{write_energy(row.energy)},{Measure.momentum.number(row.momentum)},")
     text.add("{launch.radius},{launch.heading.name},{orbit.fate.name},{row.borderline},")
     text.add("{field(row.closest)},{field(row.farthest)},{field(row.rotation)},")
     text.add("{field(row.petals.map(count => F64(count)))}\n")

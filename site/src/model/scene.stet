@@ -2,6 +2,7 @@
 import ../physics/fate { Fate }
 import ../physics/flower { Tolerance }
 import ../physics/particle { Energy, Heading, Launch, Momentum, Radius }
+import ./energy_text { read_energy, write_energy }
 import ./grid { Grid, home }
 import ./measure { Measure }
 import ./selection { Filter }
@@ -12,7 +13,7 @@ pub data Scene {
   launch: Launch = Launch { radius: 12, heading: :inward },
   tolerance: Tolerance = 5,
   filter: Filter = Filter {},
-  chosen: (Energy, Momentum) = (96_880, 383_750),
+  chosen: (Energy, Momentum) = (9_688_000_000, 383_750),
   is_squeezed: Bool = false,
 }
 
@@ -32,7 +33,7 @@ fn Scene.settings(self) -> List<Text> {
     "hide={@filter.hidden.map(fate => fate.name).join("_")}",
     "flowers={@filter.only_flowers}",
     "borderline={@filter.only_borderline}",
-    "e={Measure.energy.number(@chosen.0)}",
+    "e={write_energy(@chosen.0)}",
     "l={Measure.momentum.number(@chosen.1)}",
     "root={@is_squeezed}",
   ]
@@ -83,7 +84,7 @@ fn read_filter(query: Str) -> Filter {
 }
 
 fn read_chosen(query: Str, usual: (Energy, Momentum)) -> (Energy, Momentum) {
-  energy = Energy.of(Measure.energy.parse(setting(query, "e")) else -1)
+  energy = read_energy(setting(query, "e"))
   momentum = Momentum.of(Measure.momentum.parse(setting(query, "l")) else -1)
   (energy else usual.0, momentum else usual.1)
 }

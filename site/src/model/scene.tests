@@ -1,6 +1,12 @@
+import ../physics/particle { in_steps }
+
 expect Scene {}.query() == "" and Scene.read("") == Scene {}
 expect Scene.read("radius=5&e=7&l=x&tolerance=0&energy=1&heading=up&&=") == Scene {}
 expect Scene { filter: Filter { closest: Span.between(4000, 5250) } }.query() == "closest=4_5.25"
+
+// Only the chosen energy has more than five decimals.
+expect Scene.read("e=0.96880000014&l=3.900004&energy=0.970004_0.98&rows=0.944004_1.024").query()
+  == "e=0.9688000001&l=3.9&energy=0.97_0.98"
 
 test "a scene reads back as it was written" (
   corners: ((Energy, Momentum), (Energy, Momentum)),
@@ -14,7 +20,10 @@ test "a scene reads back as it was written" (
   for (measure, a, b) in brushes { filter.set_brush(measure, Span.between(a, b)) }
   for fate in hidden { filter.set_shown(fate, false) }
   (first, second) = corners
-  grid = Grid.covering(Span.between(first.0, second.0), Span.between(first.1, second.1))
+  grid = Grid.covering(
+    Span.between(in_steps(first.0), in_steps(second.0)),
+    Span.between(first.1, second.1),
+  )
   scene = Scene {
     grid,
     launch: setup.0,

@@ -1,6 +1,7 @@
 // Which orbits the brushes and switches pick out, and how many of each class that is.
 import ../physics/fate { Fate }
 import ../physics/orbit { Orbit }
+import ../physics/particle { in_steps }
 import ./measure { Measure }
 import ./span { Span }
 
@@ -46,7 +47,7 @@ fn passes(brush: Span?, value: Int?) -> Bool {
 }
 
 fn Filter.accepts(self, orbit: Orbit) -> Bool {
-  passes(@energy, orbit.particle.energy)
+  passes(@energy, in_steps(orbit.particle.energy))
     and passes(@momentum, orbit.particle.momentum)
     and passes(@closest, orbit.closest)
     and passes(@rotation, orbit.rotation)

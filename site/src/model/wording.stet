@@ -4,6 +4,7 @@ import ../physics/fate { is_near_escape, is_near_in_momentum, is_near_peak, marg
 import ../physics/orbit { Orbit }
 import ../physics/particle { Particle, real }
 import ../physics/potential { farthest_reach, peak_radius }
+import ./energy_text { write_energy }
 import ./measure { Measure }
 
 pub fn title(orbit: Orbit) -> Text {
@@ -11,7 +12,7 @@ pub fn title(orbit: Orbit) -> Text {
 }
 
 pub fn start(orbit: Orbit) -> Text {
-  energy = Measure.energy.number(orbit.particle.energy)
+  energy = write_energy(orbit.particle.energy)
   "E {energy} · L {Measure.momentum.number(orbit.particle.momentum)}"
 }
 

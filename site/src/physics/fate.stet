@@ -1,6 +1,6 @@
 // Each particle's class, from its heading and from what turns it around on either side.
 import ./barrier { Barrier, TrialEnergy, barrier }
-import ./particle { Heading, Momentum, Particle, most_momentum, one }
+import ./particle { Heading, Momentum, Particle, escape_energy, most_momentum, one }
 
 pub table Fate | label: Str {
   orbiting     | "Orbiting"
@@ -19,7 +19,7 @@ table decide(heading: Heading, inner: Barrier, turns_outside: Bool) -> Fate {
 }
 
 pub fn fate_at(energy: TrialEnergy, momentum: Momentum, heading: Heading) -> Fate {
-  decide(heading, barrier(energy, momentum), energy < one)
+  decide(heading, barrier(energy, momentum), energy < escape_energy)
 }
 
 pub fn fate(particle: Particle) -> Fate {
@@ -29,11 +29,12 @@ pub fn fate(particle: Particle) -> Fate {
 // A particle is borderline if its energy, or its angular momentum, is this near to one that would
 // change its class: 0.0005.
 pub const margin = 50
+const energy_margin = margin * one
 
 // Whether the barrier's peak is within the margin, and decides the particle's class.
 pub fn is_near_peak(particle: Particle) -> Bool {
-  (lower, higher) = (particle.energy - margin, particle.energy + margin)
-  leaves_anyway = particle.launch.heading == :outward and lower >= one
+  (lower, higher) = (particle.energy - energy_margin, particle.energy + energy_margin)
+  leaves_anyway = particle.launch.heading == :outward and lower >= escape_energy
   not leaves_anyway
     and barrier(lower, particle.momentum) != :open
     and barrier(higher, particle.momentum) != :wall
@@ -41,8 +42,8 @@ pub fn is_near_peak(particle: Particle) -> Bool {
 
 // Whether the escape energy is within the margin, and decides the particle's class.
 pub fn is_near_escape(particle: Particle) -> Bool {
-  (lower, higher) = (particle.energy - margin, particle.energy + margin)
-  if not (lower < one <= higher) { return false }
+  (lower, higher) = (particle.energy - energy_margin, particle.energy + energy_margin)
+  if not (lower < escape_energy <= higher) { return false }
   particle.launch.heading == :outward or barrier(lower, particle.momentum) != :open
 }
 

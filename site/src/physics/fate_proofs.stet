@@ -1,10 +1,10 @@
 // Proofs that each class means what it says about the effective potential. None of this runs.
-import ./barrier { TrialEnergy, barrier }
+import ./barrier { TrialEnergy, barrier, coefficients }
 import ./cubic {
   arches, cubic, dip_deepens, dip_is_clear, dip_is_deep, dip_is_shallow, dip_touches, rises,
 }
 import ./fate { fate, fate_at, is_borderline, margin }
-import ./particle { Momentum, Particle, can_be_at, most_momentum, one }
+import ./particle { Momentum, Particle, can_be_at, escape_energy, most_momentum, one }
 
 // The fraction top / bottom.
 pub spec data Place { top: Int, bottom: Int }
@@ -16,15 +16,13 @@ pub spec fn reaches(particle: Particle, place: Place) -> Bool {
 // Whether the particle's energy is exactly the potential there.
 pub spec fn touches(particle: Particle, place: Place) -> Bool {
   (e, l, top, bottom) = (particle.energy, particle.momentum, place.top, place.bottom)
-  e * e * top * top * top == (top - 2 * bottom) * (one * one * top * top + l * l * bottom * bottom)
+  e * e * top * top * top
+    == escape_energy * (top - 2 * bottom) * (one * one * top * top + l * l * bottom * bottom)
 }
 
-pub spec fn a_of(particle: Particle) -> Int { particle.momentum * particle.momentum }
-pub spec fn b_of(particle: Particle) -> Int { a_of(particle) - 12 * one * one }
-
-pub spec fn c_of(particle: Particle) -> Int {
-  108 * particle.energy * particle.energy - 72 * one * one - 2 * a_of(particle)
-}
+pub spec fn a_of(particle: Particle) -> Int { coefficients(particle.energy, particle.momentum).a }
+pub spec fn b_of(particle: Particle) -> Int { coefficients(particle.energy, particle.momentum).b }
+pub spec fn c_of(particle: Particle) -> Int { coefficients(particle.energy, particle.momentum).c }
 
 // The cubic has the sign of E² less the potential, however its fraction is scaled.
 pub proof fn cubic_is_the_gap(particle: Particle, top: Int, bottom: Int, scale: Int) {
@@ -35,8 +33,9 @@ pub proof fn cubic_is_the_gap(particle: Particle, top: Int, bottom: Int, scale: 
   claim (value >= 0) == can_be_at(particle.energy, particle.momentum, top, bottom)
   claim (value == 0) == touches(particle, Place { top, bottom })
 
-  spec gap = particle.energy * particle.energy * top * top * top
-    - (top - 2 * bottom) * (one * one * top * top + a_of(particle) * bottom * bottom)
+  spec gap = particle.energy * particle.energy * top * top * top - (top - 2 * bottom) * (
+    escape_energy * escape_energy * top * top + a_of(particle) * bottom * bottom
+  )
   signs_agree(value, scale, gap)
 }
 
@@ -108,7 +107,7 @@ spec fn is_blocked_inside(particle: Particle) -> Bool {
 }
 
 spec fn is_blocked_outside(particle: Particle) -> Bool {
-  not reaches(particle, Place { top: 1_000_000, bottom: 1 })
+  not reaches(particle, Place { top: 100_000_000_000, bottom: 1 })
 }
 
 spec fn is_on_crest(particle: Particle) -> Bool {
@@ -162,18 +161,16 @@ pub proof fn turns_are_real(particle: Particle) {
   claim if class == :falling and heading == :outward { is_blocked_outside(particle) }
 
   if barrier(particle.energy, particle.momentum) == :wall { walls_block(particle) }
-  more_energy_clears_more(particle.energy - margin, particle.energy, particle.momentum)
-  more_energy_clears_more(particle.energy, particle.energy + margin, particle.momentum)
+  more_energy_clears_more(particle.energy - margin * one, particle.energy, particle.momentum)
+  more_energy_clears_more(particle.energy, particle.energy + margin * one, particle.momentum)
 }
 
 proof fn more_energy_clears_more(lower: TrialEnergy, higher: TrialEnergy, momentum: Momentum) {
   require lower <= higher
   claim Int(barrier(lower, momentum)) <= Int(barrier(higher, momentum))
 
-  spec a = momentum * momentum
-  spec low = 108 * lower * lower - 72 * one * one - 2 * a
-  spec high = 108 * higher * higher - 72 * one * one - 2 * a
-  if low > 0 and a > 0 { squares_grow(a, low, high) }
+  spec (low, high) = (coefficients(lower, momentum), coefficients(higher, momentum))
+  if low.c > 0 and low.a > 0 { squares_grow(low.a, low.c, high.c) }
 }
 
 proof fn squares_grow(a: Int, low: Int, high: Int) {
@@ -185,10 +182,9 @@ proof fn more_momentum_blocks_more(energy: TrialEnergy, less: Momentum, more: Mo
   require less <= more
   claim Int(barrier(energy, more)) <= Int(barrier(energy, less))
 
-  spec (low, high) = (less * less, more * more)
-  spec c = 108 * energy * energy - 72 * one * one
-  if less < more and low > 12 * one * one and c > 2 * high {
-    dip_deepens(low, high, 12 * one * one, c - 2 * low, c - 2 * high)
+  spec (low, high) = (coefficients(energy, less), coefficients(energy, more))
+  if less < more and low.b > 0 and high.c > 0 {
+    dip_deepens(low.a, high.a, low.a - low.b, low.c, high.c)
   }
 }
 
@@ -197,11 +193,11 @@ proof fn more_momentum_blocks_more(energy: TrialEnergy, less: Momentum, more: Mo
 pub proof fn borders_are_marked(particle: Particle, other: Particle) {
   require other.launch == particle.launch
   require other.energy == particle.energy or other.momentum == particle.momentum
-  require -50 <= other.energy - particle.energy <= 50
+  require -5_000_000 <= other.energy - particle.energy <= 5_000_000
   require -50 <= other.momentum - particle.momentum <= 50
   claim is_borderline(particle) or fate(other) == fate(particle)
 
-  spec (lower, higher) = (particle.energy - margin, particle.energy + margin)
+  spec (lower, higher) = (particle.energy - margin * one, particle.energy + margin * one)
   more_energy_clears_more(lower, other.energy, particle.momentum)
   more_energy_clears_more(other.energy, higher, particle.momentum)
 
@@ -215,13 +211,14 @@ pub proof fn borders_are_marked(particle: Particle, other: Particle) {
 
 // Nothing else is marked: a borderline particle's class is different 0.0005 above its energy or its
 // angular momentum from what it is 0.0005 below, or else the peak is exactly 0.0005 above its
-// energy. The 50 is written out, so that this would refuse a wider margin.
+// energy. The margin is written out, so that this would refuse a wider one.
 pub proof fn only_borders_are_marked(particle: Particle) {
   require is_borderline(particle)
 
   spec (energy, momentum, heading) = (particle.energy, particle.momentum, particle.launch.heading)
   spec (less, more) = (max(momentum - 50, 0), min(momentum + 50, most_momentum))
-  claim fate_at(energy - 50, momentum, heading) != fate_at(energy + 50, momentum, heading)
+  claim fate_at(energy - 5_000_000, momentum, heading)
+      != fate_at(energy + 5_000_000, momentum, heading)
     or fate_at(energy, less, heading) != fate_at(energy, more, heading)
-    or barrier(energy + 50, momentum) == :crest
+    or barrier(energy + 5_000_000, momentum) == :crest
 }

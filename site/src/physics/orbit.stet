@@ -14,7 +14,7 @@ pub type Orbit {
   pub readonly closest: Int?,
   pub readonly rotation: Int?,
   pub readonly flower: Flower?,
-  pub readonly from_peak: Int,  // In hundred-thousandths, as the energy is.
+  pub readonly from_peak: Int,  // In hundred-thousandths.
 }
   claim @fate == fate(@particle) and @is_borderline == is_borderline(@particle)
 

@@ -1,11 +1,11 @@
 import math { pi }
 import ../samples { home_orbits, launched }
 import ./flower { Shape }
-import ./particle { Energy, Launch, Radius, real }
+import ./particle { Energy, Launch, Radius, from_steps, real }
 import ./potential { closest_approach, farthest_reach, level, peak_radius }
 
 test "an orbit has the figures of its particle" {
-  orbit = Orbit(launched(96_480, 370_000), 5)
+  orbit = Orbit(launched(9_648_000_000, 370_000), 5)
   expect (orbit.fate, orbit.is_borderline) == (:orbiting, true)
   expect orbit.closest == 4617 and orbit.rotation == 2750
   expect orbit.flower?.shape == Shape { petals: 4, turns: 11 }
@@ -61,7 +61,7 @@ test "the rotation and the flower agree with Darwin's integral, all over the bou
   (radius, tolerance): (Radius, Tolerance) = each((6, 10), (12, 5), (40, 1))
   for energy in 94_300..100_000 by 211 {
     for momentum in 346_500..900_000 by 2003 {
-      if Particle.launched(energy, momentum, Launch { radius, heading: :inward })
+      if Particle.launched(from_steps(energy), momentum, Launch { radius, heading: :inward })
           is some(particle) {
         expect_true_figures(particle, tolerance)
       }
@@ -73,7 +73,7 @@ test "so do those of the orbits that whirl most, just under the peak" {
   for momentum in 346_500..400_000 by 97 {
     peak = level(real(momentum), peak_radius(real(momentum)) else panic("it has a peak"))
     under = (peak * 1e5).floor().to_int_clamped(80_000, 140_000)
-    if Particle.launched(under, momentum, Launch { radius: 6, heading: :inward })
+    if Particle.launched(from_steps(under), momentum, Launch { radius: 6, heading: :inward })
         is some(particle) {
       expect_true_figures(particle, 10)
     }

@@ -2,11 +2,14 @@
 //
 // Its starting motion is kept in whole numbers, so that no rounding can decide its fate.
 
-// Energy and angular momentum are counted in hundred-thousandths, so this stands for 1.
+// Angular momentum is counted in hundred-thousandths, or steps, so this stands for 1.
 pub const one = 100_000
 
-pub const least_energy = 80_000
-pub const most_energy = 140_000
+// Energy is counted in ten-billionths, so each of its steps has `one` parts.
+pub const escape_energy = one * one
+
+pub const least_energy = 8_000_000_000
+pub const most_energy = 14_000_000_000
 pub const most_momentum = 900_000
 
 // Every stable orbit reaches 6 M or more, and the barrier's peak is always inside that.
@@ -32,7 +35,8 @@ pub type Particle {
 // Inward or outward motion has to turn around before any radius where this is false.
 pub spec fn can_be_at(energy: Int, momentum: Int, top: Int, bottom: Int) -> Bool {
   energy * energy * top * top * top
-    >= (top - 2 * bottom) * (one * one * top * top + momentum * momentum * bottom * bottom)
+    >= escape_energy * (top - 2 * bottom)
+      * (one * one * top * top + momentum * momentum * bottom * bottom)
 }
 
 // There's no such particle if its energy is below the potential where it would start.
@@ -42,11 +46,31 @@ pub fn Particle.launched(energy: Energy, momentum: Momentum, launch: Launch) -> 
     made.energy == energy and made.momentum == momentum and made.launch == launch
   }
 
-  r: Int = launch.radius
-  potential = (r - 2) * (one * one * r * r + momentum * momentum)
-  if energy * energy * r * r * r < potential { return none }
+  if not can_start(energy, momentum, launch.radius) { return none }
   Particle { energy, momentum, launch }
+}
+
+// The least energy with which a particle can start at a radius. It may be over most_energy.
+pub fn least_to_start(momentum: Momentum, radius: Radius) -> Int {
+  claim can_be_at(result, momentum, radius, 1) and not can_be_at(result - 1, momentum, radius, 1)
+
+  (2 * escape_energy).partition_point(energy => not can_start(energy, momentum, radius))
+}
+
+fn can_start(energy: Int, momentum: Momentum, radius: Radius) -> Bool {
+  claim result == can_be_at(energy, momentum, radius, 1)
+
+  r: Int = radius
+  potential = (r - 2) * (one * one * r * r + momentum * momentum)
+  i128(energy * r * r * r) * energy >= i128(potential) * escape_energy
 }
 
 // The number that a count of hundred-thousandths stands for.
 pub fn real(count: Int) -> F64 { F64(count) / F64(one) }
+
+pub fn real_energy(energy: Int) -> F64 { F64(energy) / F64(escape_energy) }
+
+// The grid and the brushes count energy in whole steps. This is the nearest.
+pub fn in_steps(energy: Energy) -> Int { (energy + one / 2) / one }
+
+pub fn from_steps(steps: Int) -> Energy { steps * one }

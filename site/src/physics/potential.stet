@@ -6,7 +6,7 @@
 import math { tau }
 import ./barrier { barrier }
 import ./fate { fate }
-import ./particle { Particle, one, real }
+import ./particle { Particle, escape_energy, real, real_energy }
 import ./turning { Mark, inner_mark, outer_mark }
 
 pub const horizon = 2.0
@@ -26,7 +26,7 @@ pub fn peak_radius(momentum: F64) -> F64? {
 // measured from the potential at r = 6, where the peak was when it vanished.
 pub fn energy_from_peak(particle: Particle) -> F64 {
   momentum = real(particle.momentum)
-  (real(particle.energy) - level(momentum, peak_radius(momentum) else 6.0)).abs()
+  (real_energy(particle.energy) - level(momentum, peak_radius(momentum) else 6.0)).abs()
 }
 
 // The depths at which E² equals the potential: the outer turning point, which isn't positive if the
@@ -37,7 +37,7 @@ pub data Roots { outer: F64, inner: F64, beyond: F64 }
 pub fn roots(particle: Particle) -> Roots? {
   if barrier(particle.energy, particle.momentum) == :open { return none }
 
-  (e, a) = (real(particle.energy), real(particle.momentum).powi(2))
+  (e, a) = (real_energy(particle.energy), real(particle.momentum).powi(2))
   (b, c) = (a - 12.0, 108.0 * e * e - 72.0 - 2.0 * a)
   dip = (b / a).sqrt()
   angle = (-c / (2.0 * b * dip)).clamp(-1.0, 1.0).acos()
@@ -52,7 +52,7 @@ pub fn roots(particle: Particle) -> Roots? {
 
 // The one real root of a particle that clears the barrier.
 pub fn lone_root(particle: Particle) -> F64 {
-  (e, l) = (real(particle.energy), real(particle.momentum))
+  (e, l) = (real_energy(particle.energy), real(particle.momentum))
   var forbidden = -1.0, allowed = start_depth(particle)
   for _ in 0..64 {
     u = (forbidden + allowed) / 2.0
@@ -84,7 +84,7 @@ fn closest_estimate(particle: Particle) -> F64? {
 // Where the particle stops going out, if it ever does, in hundred-thousandths and rounded down.
 pub fn farthest_mark(particle: Particle) -> Mark? {
   claim (result is not none) == match fate(particle) {
-    :orbiting => particle.energy < one
+    :orbiting => particle.energy < escape_energy
     :escaping => false
     :falling => particle.launch.heading == :outward
   }
@@ -93,7 +93,7 @@ pub fn farthest_mark(particle: Particle) -> Mark? {
 }
 
 fn farthest_estimate(particle: Particle) -> F64? {
-  if particle.energy >= one { return none }
+  if particle.energy >= escape_energy { return none }
   if roots(particle) is some(found) { return 1.0 / found.outer }
   if particle.launch.heading == :inward { return none }
   1.0 / lone_root(particle)
@@ -112,7 +112,7 @@ pub fn closest_approach(particle: Particle) -> F64? {
 }
 
 pub fn farthest_reach(particle: Particle) -> F64? {
-  claim if fate(particle) == :orbiting and particle.energy < one { result is not none }
+  claim if fate(particle) == :orbiting and particle.energy < escape_energy { result is not none }
   claim if fate(particle) == :escaping { result is none }
   claim match farthest_mark(particle) {
     some(mark) => result is some(radius) and real(mark) <= radius <= real(mark + 1)
@@ -142,7 +142,9 @@ pub fn turning_points(particle: Particle) -> List<F64> {
 // How many times the particle goes round the hole in a lap, which is from one closest approach to
 // the next. Newton's answer is always 1.
 pub fn rotation_per_lap(particle: Particle) -> F64? {
-  if particle.energy >= one or barrier(particle.energy, particle.momentum) != :wall { return none }
+  if particle.energy >= escape_energy or barrier(particle.energy, particle.momentum) != :wall {
+    return none
+  }
 
   // The angle is a complete elliptic integral, which Gauss's mean gives to full precision.
   Roots { outer, inner, beyond } = try roots(particle)

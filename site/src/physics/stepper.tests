@@ -1,11 +1,11 @@
 // A plain model of the motion for other files' tests. It steps the geodesic equation through
 // proper time, and knows nothing of barriers or of the cubic's roots.
-import ./particle { Particle, real }
+import ./particle { Particle, real, real_energy }
 
 pub data Motion { radius: F64, speed: F64, angle: F64 = 0.0 }
 
 pub fn start(particle: Particle) -> Motion {
-  (e, l, r) = (real(particle.energy), real(particle.momentum), F64(particle.launch.radius))
+  (e, l, r) = (real_energy(particle.energy), real(particle.momentum), F64(particle.launch.radius))
   speed = max(e * e - (1.0 - 2.0 / r) * (1.0 + l * l / (r * r)), 0.0).sqrt()
   Motion { radius: r, speed: if particle.launch.heading == :inward { -speed } else { speed } }
 }

@@ -1,5 +1,5 @@
 import ../samples { launched, spread }
-import ./particle { Energy, Heading, Launch, Momentum, Particle, real }
+import ./particle { Energy, Heading, Launch, Momentum, Particle, from_steps, real }
 import ./stepper
 
 test "every point of a track is where the stepped motion is at that time" {
@@ -59,21 +59,21 @@ test "so do those that are a hair from a border" {
   heading = each(Heading.all)
   for energy in 99_999..=100_001 {
     for momentum in [0, 399_999, 400_000, 400_001, 480_000] {
-      expect_sound_track(launched(energy, momentum, heading: heading))
+      expect_sound_track(launched(from_steps(energy), momentum, heading: heading))
     }
   }
 
   // These are by the innermost stable circular orbit, and on a nearly circular one.
   for momentum in 346_405..346_420 {
-    expect_sound_track(launched(94_282, momentum, radius: 6, heading: heading))
+    expect_sound_track(launched(9_428_200_000, momentum, radius: 6, heading: heading))
   }
 
-  expect_sound_track(launched(94_331, 347_000, radius: 6, heading: heading))
-  expect_sound_track(launched(96_226, 400_000, heading: heading))
+  expect_sound_track(launched(9_433_100_000, 347_000, radius: 6, heading: heading))
+  expect_sound_track(launched(9_622_600_000, 400_000, heading: heading))
 }
 
 test "a particle at the crest winds round r = 4 without crossing it" {
-  track = trace(Orbit(launched(100_000, 400_000), 5))
+  track = trace(Orbit(launched(10_000_000_000, 400_000), 5))
   last = track.at(track.duration() + 1.0)
   expect last.radius.is_near(4.0, 1e-6) and last.angle > 4.0 * tau
 }

@@ -3,10 +3,10 @@
 // A radius is in hundred-thousandths of M here. Each search takes a guess in M, which can only make
 // it quicker. turning_proofs.stet says what the answers mean.
 import ./barrier { barrier }
-import ./particle { Particle, can_be_at, one }
+import ./particle { Particle, can_be_at, escape_energy, one }
 
 // No particle with E < 1 gets this far out.
-const beyond_reach = 100_001 * one
+const beyond_reach = 10_000_000_001 * one
 
 pub type Mark = Int where 2 * one <= it <= beyond_reach
 
@@ -14,10 +14,19 @@ fn is_allowed(particle: Particle, radius: Mark) -> Bool {
   claim result == can_be_at(particle.energy, particle.momentum, radius, one)
 
   (e, l, r) = (particle.energy, particle.momentum, i128(radius))
-  without_spin = i128(e * e - one * one) * r + 2 * one * one * one
+  spin = i128(l * l) * (r - 2 * one)
 
-  // The first test keeps the second from overflowing, far beyond a turning point.
-  without_spin >= 0 and without_spin * r * r >= i128(l * l) * (r - 2 * one) * (one * one)
+  // A grid's energies are whole steps, for which there's a far quicker way.
+  if e % one == 0 {
+    without_spin = i128((e / one) * (e / one) - one * one) * r + 2 * one * one * one
+
+    // The first test keeps the second from overflowing, far beyond a turning point.
+    return without_spin >= 0 and without_spin * r * r >= spin * (one * one)
+  }
+
+  unit = i128(escape_energy) * escape_energy
+  needed = spin.mul_div(unit, r * r, :ceiling) else panic("it's under 2¹²⁷")
+  (i128(e) * e - unit) * r + 2 * one * unit >= needed
 }
 
 // Whether the particle comes in as far as this. It may be allowed on the far side of the barrier
@@ -39,7 +48,7 @@ pub fn inner_mark(particle: Particle, guess: F64) -> Mark {
 
 // The greatest radius that the particle goes out to. It turns between this and the next one up.
 pub fn outer_mark(particle: Particle, guess: F64) -> Mark {
-  proved require particle.energy < one
+  proved require particle.energy < escape_energy
   claim result >= particle.launch.radius * one
   claim can_be_at(particle.energy, particle.momentum, result, one)
   claim not can_be_at(particle.energy, particle.momentum, result + 1, one)

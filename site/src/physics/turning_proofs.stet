@@ -66,7 +66,7 @@ pub proof fn way_in_ends(particle: Particle, mark: Mark) {
 // it.
 proof fn stop_is_outside_peak(particle: Particle, radius: Int) {
   require barrier(particle.energy, particle.momentum) != :open, 0 < radius < 6 * one
-  require one * radius * radius > a_of(particle) * (radius - 3 * one)
+  require one * radius * radius > particle.momentum * particle.momentum * (radius - 3 * one)
 
   spec place = inside_barrier(particle)
   claim radius * place.bottom <= place.top * one
