@@ -89,6 +89,19 @@ test "no line of a wide orbit's portrait crosses either of its rings" {
   expect farthest <= number(tab, ".portrait .turn + .turn", "r")
 }
 
+test "the widest orbits are drawn between their turning points" {
+  (query, title, turning) = each(
+    ("e=0.9999999999&l=4.4", "Orbiting", "6.856 M to 9999999990.82 M"),
+    ("e=0.9999996938&l=4", "1 petal, 4 turns", "4.004 M to 3265831.821 M"),
+  )
+  tab = open_tab("/?{query}&root={each(false, true)}")
+  expect heading(tab).first() == title and heading(tab).last() == "Borderline"
+  expect tab.texts(css("#inspector dd"))[..2].join(" to ") == turning
+  (nearest, farthest) = reach_of(outline(tab, ".portrait .track"))
+  expect number(tab, ".portrait .hole + .turn", "r") <= nearest < 1.2
+  expect 999.99 < farthest <= number(tab, ".portrait .turn + .turn", "r")
+}
+
 test "the chosen particle is a flower only within the tolerance" {
   // Two laps of this orbit miss by 5.29°.
   tab = open_tab("/?e=0.976&l=4.01")

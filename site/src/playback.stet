@@ -1,5 +1,6 @@
 // Moves the chosen particle along its path, by its own clock.
 import icons { Icon }
+import ./model/wording { length }
 import ./physics/orbit { Orbit }
 import ./physics/track { Track, laps }
 import ./portrait { Portrait }
@@ -51,7 +52,7 @@ pub view Playback(orbit: Orbit, track: Track) {
         @progress = value / notches
       }
     />
-    <span class="clock">"τ {@now.time.to_fixed(0)} M · r {@now.radius.to_fixed(1)} M"</span>
+    <span class="clock">"τ {length(@now.time, 0)} · r {length(@now.radius, 1)}"</span>
   </div>
   <PotentialChart orbit={orbit} track={track} radius={@now.radius}/>
 }

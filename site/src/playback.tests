@@ -71,3 +71,17 @@ test "the potential's labels are level with their energies" {
   label = tab.bounding_box(css(".potential .up span", text: "0.97"))
   expect (label.y + label.height / 2.0).is_near(line, 1.0)
 }
+
+test "the widest orbit's clock and labels have room" {
+  tab = open_tab("/?e=0.9999999999&l=4.4")
+  tab.resize(each(360, 1280), 800)
+
+  // Its seven laps take 2.22e15 M each, and this is the middle of the fourth.
+  tab.type("Proper time", "500")
+  expect clock(tab).starts_with("τ 7.78e15 M · r 1")
+    and tab.bounding_box("Proper time").width > 60.0
+  expect tab.texts(css(".potential .across span")) == ["2", "1000", "1000000", "1000000000"]
+  labels = tab.bounding_boxes(css(".potential .across span"))
+  for i in 1..labels.size { expect not labels[i].overlaps(labels[i - 1]) }
+  expect not tab.overflows_horizontally(css("#inspector"))
+}

@@ -1,7 +1,10 @@
 // Particles and orbits for other files' tests.
 import ./model/grid { home, survey }
 import ./physics/orbit { Orbit }
-import ./physics/particle { Energy, Heading, Launch, Momentum, Particle, Radius, from_steps }
+import ./physics/particle {
+  Energy, Heading, Launch, Momentum, Particle, Radius, from_steps, least_to_start, real,
+}
+import ./physics/potential { level, peak_radius }
 
 pub fn launched(
   energy: Energy,
@@ -27,6 +30,37 @@ pub fn spread(launch: Launch) -> List<Particle> {
       momentum => Particle.launched(from_steps(energy), momentum, launch)
     )
   )
+}
+
+// The energies on either side of the barrier's peak, which floats can miss by one.
+pub fn beside_peak(momentum: Momentum, heading: Heading = :inward) -> List<Particle> {
+  peak = level(real(momentum), peak_radius(real(momentum)) else panic("it has a peak"))
+  under = (peak * 1e10).floor().to_int() else panic("a peak is finite")
+  [under - 1, under, under + 1, under + 2].filter_map(
+    energy => Particle.launched(energy, momentum, Launch { radius: 6, heading })
+  )
+}
+
+// The particles that ten decimals make hardest to draw.
+pub fn finest(heading: Heading) -> List<Particle> {
+  // The widest, which reach 10,000 million M, and the slowest to escape.
+  wide = [0, 399_999, 400_000, 400_001, 440_000, 900_000].flat_map(
+    momentum => [9_999_999_999, 10_000_000_001].map(e => launched(e, momentum, 40, heading)).list()
+  )
+
+  // The peaks that are nearest to an energy, and the lowest of all.
+  whirling = [346_411, 346_444, 346_474, 347_345, 376_390, 391_828, 628_745, 635_029].flat_map(
+    momentum => beside_peak(momentum, heading)
+  )
+
+  // The roundest of all has 0.0023% between its turning points.
+  round = [
+    (9_689_624_973, 433_011, 15), (9_856_658_149, 610_659, 34), (9_449_111_826, 350_000, 7),
+  ].map(((energy, momentum, radius)) => launched(energy, momentum, radius, heading))
+
+  // These linger at 6 M, just short of having a barrier.
+  lingering = [346_409, 346_410].map(l => launched(least_to_start(l, 6), l, 6, heading))
+  wide + whirling + round.list() + lingering.list()
 }
 
 // The orbits that the page opens with. Figures that tests expect of them were worked out by a

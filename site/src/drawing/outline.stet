@@ -3,8 +3,8 @@
 import ../physics/track { Track, clearance }
 import ./lens { Lens }
 
-// A corner is in ten-thousandths of the picture's unit. The widest orbit's inner ring is only 0.04
-// of a unit from the middle.
+// A corner is in ten-thousandths of the picture's unit. The widest orbits' inner rings are smaller
+// than that, and are rounded outward like any other.
 const fineness = 10_000.0
 
 type Length = Int where -20_000_000 <= it <= 20_000_000
@@ -34,8 +34,9 @@ pub fn Outline.new(track: Track, lens: Lens) -> Outline {
 
   // A line between two corners on the inner ring would cut inside it, so each is kept a little off
   // the ring. The whole units make up for rounding the rings and the corner.
+  room = clearance(track.inner, track.outer)
   corners = track.points.map(point => {
-    lifted = max(lens.distance(point.radius) * fineness, low * (1.0 + clearance)) + 2.0
+    lifted = max(lens.distance(point.radius) * fineness, low * (1.0 + room)) + 2.0
     Corner(min(lifted, high.floor() - 1.0), point.angle)
   })
 

@@ -3,7 +3,7 @@ import ../physics/orbit { Orbit }
 import ../physics/particle { Energy, Heading, Launch, Momentum, Particle, from_steps, real }
 import ../physics/potential { closest_approach, farthest_reach, level, peak_radius }
 import ../physics/track { trace }
-import ../samples { launched }
+import ../samples { finest, launched }
 
 // Reads the path's text back, in both lenses.
 fn expect_sound_outline(particle: Particle) {
@@ -43,7 +43,8 @@ test "nor is one of the widest orbits, or of those by the crest" {
 }
 
 test "nor is one of the roundest orbits at each radius" {
-  // Of all the particles, this one has the least room between its turning points: 0.12%.
+  // Of all the particles that a grid can have, this one has the least room between its turning
+  // points: 0.12%.
   expect_sound_outline(launched(9_723_100_000, 454_375, radius: 17))
   for radius in 6..=40 {
     r = F64(radius)
@@ -61,6 +62,11 @@ test "nor is one of those that whirl just under or over the peak" {
       expect_sound_outline(launched(from_steps(energy), momentum, radius: 6))
     }
   }
+}
+
+test "nor is one of those that take all ten decimals" {
+  set_time_limit(120s)
+  for particle in finest(each(Heading.all)) { expect_sound_outline(particle) }
 }
 
 test "a line is refused if it sags inside the inner ring, though both of its ends are outside" {

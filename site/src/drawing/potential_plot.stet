@@ -39,10 +39,12 @@ pub fn Plot.outline(self) -> Text {
 }
 
 pub fn Plot.radius_ticks(self) -> List<Tick> {
-  radii = if @farthest < 300.0 {
+  radii: List<Int> = if @farthest < 300.0 {
     [2, 5, 10, 20, 50, 100, 200]
+  } else if @farthest < 200_000.0 {
+    [2, 10, 100, 1000, 10_000, 100_000]
   } else {
-    [2, 10, 100, 1000, 10_000, 100_000, 1_000_000]
+    [2, 1000, 1_000_000, 1_000_000_000]
   }
 
   ticks = radii.map(radius => Tick { at: @spot(F64(radius), 0.0).x / 100.0, label: "{radius}" })

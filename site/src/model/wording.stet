@@ -54,6 +54,14 @@ pub fn border(orbit: Orbit) -> Text? {
   "Its energy is within {Measure.energy.number(margin)} of {near}."
 }
 
+// A time or a radius along a path. The widest orbits' are too long to write out in full.
+pub fn length(value: F64, places: Int) -> Text {
+  text = value.to_fixed(places)
+  if text.size <= 9 { return "{text} M" }
+  power = value.log10().floor()
+  "{(value / 10.0.pow(power)).to_fixed(2)}e{power} M"
+}
+
 pub data Fact { key name: Text, value: Text }
 
 pub fn facts(orbit: Orbit) -> List<Fact> {

@@ -41,8 +41,13 @@ fn is_under_middle(energy: TrialEnergy, momentum: Momentum) -> Bool {
   108 * i128(energy) * energy <= i128(middle) * escape_energy
 }
 
-// a·c² − 4b³, where 10³⁰ stands for 1. It's rounded, but never to zero.
-pub fn excess(energy: TrialEnergy, momentum: Momentum) -> i128 {
+// a·c² − 4b³, which floats alone would get wrong for an energy that's next to the peak's.
+pub fn real_excess(energy: TrialEnergy, momentum: Momentum) -> F64 {
+  F64(excess(energy, momentum)) / 1e30
+}
+
+// The same, where 10³⁰ stands for 1. It's rounded, but never to zero.
+fn excess(energy: TrialEnergy, momentum: Momentum) -> i128 {
   spec exact = coefficients(energy, momentum).excess()
   claim (result < 0) == (exact < 0) and (result == 0) == (exact == 0)
 

@@ -1,7 +1,7 @@
 import math { pi }
 import ../samples { home_orbits, launched }
 import ./flower { Shape }
-import ./particle { Energy, Launch, Radius, from_steps, real }
+import ./particle { Energy, Launch, Momentum, Radius, from_steps, real }
 import ./potential { closest_approach, farthest_reach, level, peak_radius }
 
 test "an orbit has the figures of its particle" {
@@ -67,6 +67,22 @@ test "the rotation and the flower agree with Darwin's integral, all over the bou
       }
     }
   }
+}
+
+// The figures are from a calculation to 60 digits.
+test "the tenth decimal of an energy is as good as the fifth" {
+  (energy, momentum, turns, inner, outer): (Energy, Momentum, F64, F64, F64) = each(
+    (9_877_458_769, 390_000, 7.60924039, 4.1112906452, 73.8856932560),
+    (9_899_477_146, 391_828, 8.39608277, 4.0890831287, 91.8042259751),
+    (9_506_089_148, 355_670, 11.04809940, 4.8911805765, 10.9768708674),
+    (9_999_999_999, 400_000, 5.80668904, 4.0000800024, 9999999992.500000),
+    (9_999_999_999, 440_000, 1.35085459, 6.8563333138, 9999999990.820000),
+    (9_449_111_826, 350_000, 2.64575135, 6.9995533772, 7.0004466228),
+  )
+  particle = launched(energy, momentum, radius: 7)
+  expect rotation_per_lap(particle) is some(found) and found.is_near(turns, 1e-7)
+  expect closest_approach(particle) is some(found) and found.is_near(inner, 1e-9)
+  expect farthest_reach(particle) is some(found) and found.is_near(outer, 1e-9 + 1e-15 * outer)
 }
 
 test "so do those of the orbits that whirl most, just under the peak" {

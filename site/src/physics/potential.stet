@@ -4,9 +4,9 @@
 // point exists, and where it is to within 0.00001 M, are settled exactly. Floats add the last
 // digits.
 import math { tau }
-import ./barrier { barrier }
+import ./barrier { barrier, real_excess }
 import ./fate { fate }
-import ./particle { Particle, escape_energy, real, real_energy }
+import ./particle { Energy, Particle, escape_energy, real, real_energy }
 import ./turning { Mark, inner_mark, outer_mark }
 
 pub const horizon = 2.0
@@ -40,23 +40,32 @@ pub fn roots(particle: Particle) -> Roots? {
   (e, a) = (real_energy(particle.energy), real(particle.momentum).powi(2))
   (b, c) = (a - 12.0, 108.0 * e * e - 72.0 - 2.0 * a)
   dip = (b / a).sqrt()
-  angle = (-c / (2.0 * b * dip)).clamp(-1.0, 1.0).acos()
-  [beyond, inner, outer] = [0.0, 1.0, 2.0].map(
-    n => (1.0 + 2.0 * dip * ((angle - n * tau) / 3.0).cos()) / 6.0
-  ) else panic("a cubic has three roots")
+
+  // Two roots can be so close that only the exact discriminant tells them apart.
+  angle = real_excess(particle.energy, particle.momentum).abs().sqrt().atan2(-c * a.sqrt())
+  [beyond, inner] = [0.0, tau].map(turn => (1.0 + 2.0 * dip * ((angle - turn) / 3.0).cos()) / 6.0)
+    else panic("there are two")
+
+  // The third can be as small as 1e-10, so it's taken from the product of all three.
+  outer = binding(particle.energy) / (2.0 * a * inner * beyond)
 
   // A particle that starts at a turning point mustn't be rounded to the wrong side of it.
   start = start_depth(particle)
   Roots { outer: min(outer, start), inner: max(inner, start), beyond: max(beyond, inner) }
 }
 
+// 1 − E², with all of its digits even when E is next to 1.
+fn binding(energy: Energy) -> F64 {
+  real_energy(escape_energy - energy) * real_energy(escape_energy + energy)
+}
+
 // The one real root of a particle that clears the barrier.
 pub fn lone_root(particle: Particle) -> F64 {
-  (e, l) = (real_energy(particle.energy), real(particle.momentum))
+  (bound, l) = (binding(particle.energy), real(particle.momentum))
   var forbidden = -1.0, allowed = start_depth(particle)
   for _ in 0..64 {
     u = (forbidden + allowed) / 2.0
-    if e * e >= (1.0 - 2.0 * u) * (1.0 + l * l * u * u) { allowed = u } else { forbidden = u }
+    if 2.0 * u - (1.0 - 2.0 * u) * l * l * u * u >= bound { allowed = u } else { forbidden = u }
   }
 
   allowed

@@ -18,8 +18,8 @@ pub type Track {
 const longest_arc = 3.0 * pi / 180.0
 
 // Points that are drawn this share outside the inner turning point are close enough together that
-// the lines between them stay outside it too.
-pub const clearance = 2e-5
+// the lines between them stay outside it too. The roundest orbits have less room to give.
+pub fn clearance(inner: F64, outer: F64) -> F64 { min(2e-5, (outer / inner - 1.0) / 4.0) }
 
 // A path that never ends stops this far short of the phase at which it would reach the crest.
 const crest_gap = 1e-4
@@ -42,7 +42,7 @@ pub fn trace(orbit: Orbit) -> Track {
   curve = Curve(orbit.particle)
   start = curve.phase_at(start_depth(orbit.particle))
   from = if orbit.particle.launch.heading == :inward { start } else { -start }
-  Track(follow(curve, from, last_phase(orbit, curve, from), inner), inner, outer)
+  Track(follow(curve, from, last_phase(orbit, curve, from), inner, outer), inner, outer)
 }
 
 // A radius at a turning point can be rounded to just beyond it, so each is held within them.
@@ -77,7 +77,8 @@ fn last_phase(orbit: Orbit, curve: Curve, from: F64) -> F64 {
   }
 }
 
-fn follow(curve: Curve, from: F64, to: F64, inner: F64) -> List<Point> {
+fn follow(curve: Curve, from: F64, to: F64, inner: F64, outer: F64) -> List<Point> {
+  room = clearance(inner, outer)
   var point = Point { radius: 1.0 / curve.depth(from) }, phase = from, step = 0.05
   var points: List<Point> = [point]
   while phase < to {
@@ -87,7 +88,7 @@ fn follow(curve: Curve, from: F64, to: F64, inner: F64) -> List<Point> {
     (angle, time) = curve.advance(phase, next)
     radius = 1.0 / curve.depth(next)
     if angle > longest_arc
-        or could_cut_in(min(point.radius, radius) / inner, angle)
+        or could_cut_in(min(point.radius, radius) / inner, angle, room)
         or not is_nearly_straight(curve, phase, next) {
       step *= 0.6
       continue
@@ -104,8 +105,8 @@ fn follow(curve: Curve, from: F64, to: F64, inner: F64) -> List<Point> {
 // Whether a line across this angle might sag inside the inner turning point, if its nearer end is
 // `ratio` times as far out. This allows for radii that are drawn by their square roots, and has a
 // little to spare for rounding.
-fn could_cut_in(ratio: F64, angle: F64) -> Bool {
-  max(ratio, 1.0 + 2.0 * clearance) * (1.0 - angle * angle / 2.0) < 1.0 + clearance / 10.0
+fn could_cut_in(ratio: F64, angle: F64, room: F64) -> Bool {
+  max(ratio, 1.0 + 2.0 * room) * (1.0 - angle * angle / 2.0) < 1.0 + room / 10.0
 }
 
 fn is_nearly_straight(curve: Curve, from: F64, to: F64) -> Bool {

@@ -1,4 +1,4 @@
-import ../samples { launched, spread }
+import ../samples { finest, launched, spread }
 import ./particle { Energy, Heading, Launch, Momentum, Particle, from_steps, real }
 import ./stepper
 
@@ -70,6 +70,23 @@ test "so do those that are a hair from a border" {
 
   expect_sound_track(launched(9_433_100_000, 347_000, radius: 6, heading: heading))
   expect_sound_track(launched(9_622_600_000, 400_000, heading: heading))
+}
+
+test "so do those that take all ten decimals" {
+  set_time_limit(120s)
+  for particle in finest(each(Heading.all)) { expect_sound_track(particle) }
+}
+
+// The angles are from a calculation to 60 digits.
+test "a particle that barely clears the peak whirls as often as it should" {
+  (energy, momentum, angle): (Energy, Momentum, F64) = each(
+    (9_877_458_770, 390_000, 31.76442),
+    (9_719_627_960, 376_390, 48.64267),
+    (13_612_807_844, 635_029, 39.46275),
+    (9_428_533_150, 346_474, 140.54426),
+  )
+  track = trace(Orbit(launched(energy, momentum, radius: 6), 5))
+  expect track.at(track.duration()).angle.is_near(angle, 1e-3)
 }
 
 test "a particle at the crest winds round r = 4 without crossing it" {
