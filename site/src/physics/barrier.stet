@@ -3,7 +3,7 @@
 // With x = 6/r − 1, the gap between E² and the potential is a positive multiple of the cubic
 // a·x³ − 3b·x + c. The hump is that cubic's dip at x = √(b/a), so the sign of its discriminant
 // says exactly whether the particle gets over.
-import ./particle { Momentum, escape_energy, one }
+import ./particle { Momentum, escape_energy, one, real, real_energy }
 
 // At a `crest` the energy is exactly that of the peak, which the particle nears for ever.
 pub type Barrier = wall | crest | open
@@ -28,22 +28,33 @@ pub fn barrier(energy: TrialEnergy, momentum: Momentum) -> Barrier {
 
   // With L² under 12, the potential has no hump at all.
   if momentum * momentum <= 12 * one * one { return :open }
-  if is_under_middle(energy, momentum) { return :wall }
+  (high, low) = split_c(energy, momentum)
+  if high < 0 or (high == 0 and low == 0) { return :wall }
 
   sign = excess(energy, momentum)
   if sign < 0 { :wall } else if sign == 0 { :crest } else { :open }
 }
 
-// Whether c ≤ 0, which puts E² no more than halfway up from the well's bottom to the peak.
-fn is_under_middle(energy: TrialEnergy, momentum: Momentum) -> Bool {
-  middle = 72 * one * one + 2 * momentum * momentum
-  if energy % one == 0 { return 108 * (energy / one) * (energy / one) <= middle }
-  108 * i128(energy) * energy <= i128(middle) * escape_energy
+// The square of c doesn't fit in 128 bits, so c is kept as two digits in this base.
+const base = 10_000_000_000
+
+fn split_c(energy: TrialEnergy, momentum: Momentum) -> (Int, Int) {
+  claim result.0 * base + result.1 == coefficients(energy, momentum).c and 0 <= result.1 < base
+
+  steps = energy / one
+  part = energy - steps * one
+  high = 108 * steps * steps - 72 * one * one - 2 * momentum * momentum
+  if part == 0 { return (high, 0) }
+
+  rest = 108 * part * (2 * steps * one + part)
+  (high + rest / base, rest % base)
 }
 
-// a·c² − 4b³, which floats alone would get wrong for an energy that's next to the peak's.
+// a·c² − 4b³. Floats are far quicker, but they'd lose all of a value that's next to zero.
 pub fn real_excess(energy: TrialEnergy, momentum: Momentum) -> F64 {
-  F64(excess(energy, momentum)) / 1e30
+  (e, a) = (real_energy(energy), real(momentum).powi(2))
+  estimate = a * (108.0 * e * e - 72.0 - 2.0 * a).powi(2) - 4.0 * (a - 12.0).powi(3)
+  if estimate.abs() > 0.01 { estimate } else { F64(excess(energy, momentum)) / 1e30 }
 }
 
 // The same, where 10³⁰ stands for 1. It's rounded, but never to zero.
@@ -53,18 +64,14 @@ fn excess(energy: TrialEnergy, momentum: Momentum) -> i128 {
 
   a = momentum * momentum
   b = i128(a - 12 * one * one)
-  middle = 72 * one * one + 2 * a
+  (high, low) = split_c(energy, momentum)
+  whole = i128(a) * high * high - 4 * b * b * b
 
-  // A grid's energies are whole steps. They need no product that's wider than 128 bits, which
-  // would make a survey forty times as slow.
-  if energy % one == 0 {
-    short_c = i128(108 * (energy / one) * (energy / one) - middle)
-    return short_c * short_c * a - 4 * b * b * b
-  }
+  // None of a grid's energies has a low digit, so a survey skips the rest.
+  if low == 0 { return whole }
 
-  c = 108 * i128(energy) * energy - i128(middle) * escape_energy
-  unit = i128(escape_energy) * escape_energy
-  floor = (c * a).mul_div(c, unit, :floor) else panic("it's under 2¹²⁷")
-  ceiling = (c * a).mul_div(c, unit, :ceiling) else panic("it's under 2¹²⁷")
-  (if floor < 4 * b * b * b { floor } else { ceiling }) - 4 * b * b * b
+  last = i128(a) * low * low
+  middle = i128(a) * 2 * high * low + last / base
+  floor = whole + middle.floor_div(base)
+  if floor == 0 and (middle % base != 0 or last % base != 0) { 1 } else { floor }
 }

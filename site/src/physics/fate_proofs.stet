@@ -33,9 +33,9 @@ pub proof fn cubic_is_the_gap(particle: Particle, top: Int, bottom: Int, scale: 
   claim (value >= 0) == can_be_at(particle.energy, particle.momentum, top, bottom)
   claim (value == 0) == touches(particle, Place { top, bottom })
 
-  spec gap = particle.energy * particle.energy * top * top * top - (top - 2 * bottom) * (
-    escape_energy * escape_energy * top * top + a_of(particle) * bottom * bottom
-  )
+  spec (e, l) = (particle.energy, particle.momentum)
+  spec gap = e * e * top * top * top
+    - escape_energy * (top - 2 * bottom) * (one * one * top * top + l * l * bottom * bottom)
   signs_agree(value, scale, gap)
 }
 
@@ -207,6 +207,10 @@ pub proof fn borders_are_marked(particle: Particle, other: Particle) {
   more_momentum_blocks_more(particle.energy, other.momentum, more)
   more_momentum_blocks_more(particle.energy, less, particle.momentum)
   more_momentum_blocks_more(particle.energy, particle.momentum, more)
+  if other.momentum == particle.momentum {
+    more_energy_clears_more(lower, particle.energy, particle.momentum)
+    more_energy_clears_more(particle.energy, higher, particle.momentum)
+  }
 }
 
 // Nothing else is marked: a borderline particle's class is different 0.0005 above its energy or its

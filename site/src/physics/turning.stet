@@ -8,25 +8,23 @@ import ./particle { Particle, can_be_at, escape_energy, one }
 // No particle with E < 1 gets this far out.
 const beyond_reach = 10_000_000_001 * one
 
+// What 1 comes to in E², and 2 M in E²·r.
+const squared_unit = i128(escape_energy) * escape_energy
+const twice_unit = 2 * one * squared_unit
+
 pub type Mark = Int where 2 * one <= it <= beyond_reach
 
 fn is_allowed(particle: Particle, radius: Mark) -> Bool {
   claim result == can_be_at(particle.energy, particle.momentum, radius, one)
 
   (e, l, r) = (particle.energy, particle.momentum, i128(radius))
-  spin = i128(l * l) * (r - 2 * one)
+  without_spin = i128(e - escape_energy) * (e + escape_energy) * r + twice_unit
+  spin = i128(l * l)
 
-  // A grid's energies are whole steps, for which there's a far quicker way.
-  if e % one == 0 {
-    without_spin = i128((e / one) * (e / one) - one * one) * r + 2 * one * one * one
-
-    // The first test keeps the second from overflowing, far beyond a turning point.
-    return without_spin >= 0 and without_spin * r * r >= spin * (one * one)
-  }
-
-  unit = i128(escape_energy) * escape_energy
-  needed = spin.mul_div(unit, r * r, :ceiling) else panic("it's under 2¹²⁷")
-  (i128(e) * e - unit) * r + 2 * one * unit >= needed
+  // This is without_spin·r² ≥ L²·(r − 2), whose sides don't fit. It's divided by r twice, and
+  // rounding the right side up each time changes no answer.
+  once = spin * squared_unit - spin * twice_unit / r
+  without_spin >= (once + r - 1) / r
 }
 
 // Whether the particle comes in as far as this. It may be allowed on the far side of the barrier
