@@ -160,7 +160,7 @@ pub fn rotation_per_lap(particle: Particle) -> F64? {
   1.0 / gauss_mean((2.0 * (beyond - outer)).sqrt(), (2.0 * (beyond - inner)).sqrt())
 }
 
-fn gauss_mean(first: F64, second: F64) -> F64 {
+pub fn gauss_mean(first: F64, second: F64) -> F64 {
   var a = first, b = second
   for _ in 0..8 { (a, b) = ((a + b) / 2.0, (a * b).sqrt()) }
   a
