@@ -42,11 +42,12 @@ fn why_it_falls(particle: Particle) -> Str {
 pub fn border(orbit: Orbit) -> Text? {
   claim (result is not none) == orbit.is_borderline
 
-  near = match (is_near_peak(orbit.particle), is_near_escape(orbit.particle)) {
+  (e, l, heading) = (orbit.particle.energy, orbit.particle.momentum, orbit.particle.launch.heading)
+  near = match (is_near_peak(e, l, heading), is_near_escape(e, l, heading)) {
     (true, true) => "both the barrier's peak and the escape energy"
     (true, false) => "the barrier's peak"
     (false, true) => "the escape energy"
-    (false, false) if is_near_in_momentum(orbit.particle) =>
+    (false, false) if is_near_in_momentum(e, l, heading) =>
       return "Its angular momentum is within {Measure.momentum.with_unit(margin)} of a border."
     (false, false) => return none
   }

@@ -1,6 +1,6 @@
 // Each particle's class, from its heading and from what turns it around on either side.
 import ./barrier { Barrier, TrialEnergy, barrier }
-import ./particle { Heading, Momentum, Particle, escape_energy, most_momentum, one }
+import ./particle { Energy, Heading, Momentum, Particle, escape_energy, most_momentum, one }
 
 pub table Fate | label: Str {
   orbiting     | "Orbiting"
@@ -32,29 +32,32 @@ pub const margin = 50
 const energy_margin = margin * one
 
 // Whether the barrier's peak is within the margin, and decides the particle's class.
-pub fn is_near_peak(particle: Particle) -> Bool {
-  (lower, higher) = (particle.energy - energy_margin, particle.energy + energy_margin)
-  leaves_anyway = particle.launch.heading == :outward and lower >= escape_energy
-  not leaves_anyway
-    and barrier(lower, particle.momentum) != :open
-    and barrier(higher, particle.momentum) != :wall
+pub fn is_near_peak(energy: Energy, momentum: Momentum, heading: Heading) -> Bool {
+  (lower, higher) = (energy - energy_margin, energy + energy_margin)
+  leaves_anyway = heading == :outward and lower >= escape_energy
+  not leaves_anyway and barrier(lower, momentum) != :open and barrier(higher, momentum) != :wall
 }
 
 // Whether the escape energy is within the margin, and decides the particle's class.
-pub fn is_near_escape(particle: Particle) -> Bool {
-  (lower, higher) = (particle.energy - energy_margin, particle.energy + energy_margin)
+pub fn is_near_escape(energy: Energy, momentum: Momentum, heading: Heading) -> Bool {
+  (lower, higher) = (energy - energy_margin, energy + energy_margin)
   if not (lower < escape_energy <= higher) { return false }
-  particle.launch.heading == :outward or barrier(lower, particle.momentum) != :open
+  heading == :outward or barrier(lower, momentum) != :open
 }
 
 // Whether an angular momentum within the margin would change the particle's class. Such a particle
 // is near the peak too, unless L is just under √12, where the barrier has yet to appear.
-pub fn is_near_in_momentum(particle: Particle) -> Bool {
-  (energy, heading) = (particle.energy, particle.launch.heading)
-  fate_at(energy, max(particle.momentum - margin, 0), heading)
-    != fate_at(energy, min(particle.momentum + margin, most_momentum), heading)
+pub fn is_near_in_momentum(energy: Energy, momentum: Momentum, heading: Heading) -> Bool {
+  fate_at(energy, max(momentum - margin, 0), heading)
+    != fate_at(energy, min(momentum + margin, most_momentum), heading)
+}
+
+pub fn is_borderline_at(energy: Energy, momentum: Momentum, heading: Heading) -> Bool {
+  is_near_peak(energy, momentum, heading)
+    or is_near_escape(energy, momentum, heading)
+    or is_near_in_momentum(energy, momentum, heading)
 }
 
 pub fn is_borderline(particle: Particle) -> Bool {
-  is_near_peak(particle) or is_near_escape(particle) or is_near_in_momentum(particle)
+  is_borderline_at(particle.energy, particle.momentum, particle.launch.heading)
 }

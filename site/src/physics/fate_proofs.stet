@@ -3,8 +3,8 @@ import ./barrier { TrialEnergy, barrier, coefficients }
 import ./cubic {
   arches, cubic, dip_deepens, dip_is_clear, dip_is_deep, dip_is_shallow, dip_touches, rises,
 }
-import ./fate { fate, fate_at, is_borderline, margin }
-import ./particle { Momentum, Particle, can_be_at, escape_energy, most_momentum, one }
+import ./fate { fate, fate_at, is_borderline, is_borderline_at, margin }
+import ./particle { Energy, Momentum, Particle, can_be_at, escape_energy, most_momentum, one }
 
 // The fraction top / bottom.
 pub spec data Place { top: Int, bottom: Int }
@@ -225,4 +225,12 @@ pub proof fn only_borders_are_marked(particle: Particle) {
       != fate_at(energy + 5_000_000, momentum, heading)
     or fate_at(energy, less, heading) != fate_at(energy, more, heading)
     or barrier(energy + 5_000_000, momentum) == :crest
+}
+
+// A particle that finishes laps has the same mark whichever way it's launched.
+pub proof fn marks_ignore_heading(energy: Energy, momentum: Momentum) {
+  require energy < escape_energy, barrier(energy, momentum) == :wall
+  claim is_borderline_at(energy, momentum, :inward) == is_borderline_at(energy, momentum, :outward)
+
+  more_energy_clears_more(energy - margin * one, energy, momentum)
 }

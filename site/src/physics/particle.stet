@@ -50,6 +50,34 @@ pub fn Particle.launched(energy: Energy, momentum: Momentum, launch: Launch) -> 
   Particle { energy, momentum, launch }
 }
 
+// The particle from the radius that's nearest to the launch's, of those where it can start.
+pub fn Particle.launched_near(energy: Energy, momentum: Momentum, launch: Launch) -> Particle? {
+  claim if result is some(made) {
+    made.energy == energy and made.momentum == momentum and made.launch.heading == launch.heading
+  }
+
+  claim every radius in least_radius..=most_radius {
+    if can_be_at(energy, momentum, radius, 1) {
+      result is some(made) and launch.distance_to(made.launch.radius) <= launch.distance_to(radius)
+    }
+  }
+
+  var nearest: Particle? = none
+  for radius in least_radius..=most_radius {
+    found = Particle.launched(energy, momentum, Launch { ..launch, radius }) else continue
+    if nearest is some(rival)
+        and launch.distance_to(rival.launch.radius) <= launch.distance_to(radius) {
+      continue
+    }
+
+    nearest = found
+  }
+
+  nearest
+}
+
+fn Launch.distance_to(self, radius: Radius) -> Int { (radius - @radius).abs() }
+
 // The least energy with which a particle can start at a radius. It may be over most_energy.
 pub fn least_to_start(momentum: Momentum, radius: Radius) -> Int {
   claim can_be_at(result, momentum, radius, 1) and not can_be_at(result - 1, momentum, radius, 1)

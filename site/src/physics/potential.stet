@@ -6,7 +6,7 @@
 import math { tau }
 import ./barrier { barrier, real_excess }
 import ./fate { fate }
-import ./particle { Energy, Particle, escape_energy, real, real_energy }
+import ./particle { Energy, Momentum, Particle, escape_energy, real, real_energy }
 import ./turning { Mark, inner_mark, outer_mark }
 
 pub const horizon = 2.0
@@ -34,24 +34,27 @@ pub fn energy_from_peak(particle: Particle) -> F64 {
 pub data Roots { outer: F64, inner: F64, beyond: F64 }
 
 // This is none for a particle that clears the barrier, whose cubic has only one real root.
-pub fn roots(particle: Particle) -> Roots? {
-  if barrier(particle.energy, particle.momentum) == :open { return none }
+pub fn roots_at(energy: Energy, momentum: Momentum) -> Roots? {
+  if barrier(energy, momentum) == :open { return none }
 
-  (e, a) = (real_energy(particle.energy), real(particle.momentum).powi(2))
+  (e, a) = (real_energy(energy), real(momentum).powi(2))
   (b, c) = (a - 12.0, 108.0 * e * e - 72.0 - 2.0 * a)
   dip = (b / a).sqrt()
 
   // Two roots can be so close that only the exact discriminant tells them apart.
-  angle = real_excess(particle.energy, particle.momentum).abs().sqrt().atan2(-c * a.sqrt())
+  angle = real_excess(energy, momentum).abs().sqrt().atan2(-c * a.sqrt())
   [beyond, inner] = [0.0, tau].map(turn => (1.0 + 2.0 * dip * ((angle - turn) / 3.0).cos()) / 6.0)
     else panic("there are two")
 
   // The third can be as small as 1e-10, so it's taken from the product of all three.
-  outer = binding(particle.energy) / (2.0 * a * inner * beyond)
+  Roots { outer: binding(energy) / (2.0 * a * inner * beyond), inner, beyond: max(beyond, inner) }
+}
 
-  // A particle that starts at a turning point mustn't be rounded to the wrong side of it.
+// A particle that starts at a turning point mustn't be rounded to the wrong side of it.
+pub fn roots(particle: Particle) -> Roots? {
+  found = try roots_at(particle.energy, particle.momentum)
   start = start_depth(particle)
-  Roots { outer: min(outer, start), inner: max(inner, start), beyond: max(beyond, inner) }
+  Roots { ..found, outer: min(found.outer, start), inner: max(found.inner, start) }
 }
 
 // 1 − E², with all of its digits even when E is next to 1.
@@ -151,12 +154,14 @@ pub fn turning_points(particle: Particle) -> List<F64> {
 // How many times the particle goes round the hole in a lap, which is from one closest approach to
 // the next. Newton's answer is always 1.
 pub fn rotation_per_lap(particle: Particle) -> F64? {
-  if particle.energy >= escape_energy or barrier(particle.energy, particle.momentum) != :wall {
-    return none
-  }
+  rotation_at(particle.energy, particle.momentum)
+}
+
+pub fn rotation_at(energy: Energy, momentum: Momentum) -> F64? {
+  if energy >= escape_energy or barrier(energy, momentum) != :wall { return none }
 
   // The angle is a complete elliptic integral, which Gauss's mean gives to full precision.
-  Roots { outer, inner, beyond } = try roots(particle)
+  Roots { outer, inner, beyond } = try roots_at(energy, momentum)
   1.0 / gauss_mean((2.0 * (beyond - outer)).sqrt(), (2.0 * (beyond - inner)).sqrt())
 }
 

@@ -1,0 +1,125 @@
+// The periodic table: for one angular momentum, the orbit that closes exactly into each shape.
+import ../physics/family { circular_member, last_member, member_with }
+import ../physics/fate { fate_at, is_borderline_at }
+import ../physics/fate_proofs { marks_ignore_heading }
+import ../physics/flower { Shape, most_petals }
+import ../physics/particle { Energy, Heading, Momentum, escape_energy, one, real }
+import ../physics/potential { roots_at, rotation_at }
+import ./span { Span }
+
+const most_turns_per_petal = 4
+
+// A shape of the table, and the angular momenta at which it exists.
+pub data Family { key shape: Shape, momenta: Span }
+
+pub const families = all_families()
+
+// The simplest shape comes first.
+fn all_families() -> List<Family> {
+  var found = List<Family>()
+  for petals in 1..=most_petals {
+    for turns in petals + 1..=most_turns_per_petal * petals {
+      if turns.gcd(petals) == 1 { found.push(Family(Shape { petals, turns })) }
+    }
+  }
+
+  found
+}
+
+fn Family.new(shape: Shape) -> Family {
+  low = (circular_member(shape).momentum * F64(one)).ceil()
+  high = (last_member(shape, _ => true).momentum * F64(one)).floor()
+  Family { shape, momenta: Span { low: whole(low), high: whole(high) } }
+}
+
+fn whole(value: F64) -> Int {
+  value.to_int() else panic("a bound orbit's figures are finite")
+}
+
+// The energy is rounded to ten decimals, and the figures are those of the rounded energy. None of
+// them depends on the launch, and the orbit may not cross a radius that it could be launched from.
+pub type Tile {
+  pub readonly key shape: Shape,
+  pub readonly energy: Energy,
+  pub readonly momentum: Momentum,
+  pub readonly is_borderline: Bool,
+  pub readonly closest: F64,
+  pub readonly farthest: F64,
+}
+  claim closes(@shape, @energy, @momentum)
+  claim every heading: Heading {
+    fate_at(@energy, @momentum, heading) == :orbiting
+      and @is_borderline == is_borderline_at(@energy, @momentum, heading)
+  }
+
+// Whether a lap for each petal comes to within 0.1° of the shape's turns.
+fn closes(shape: Shape, energy: Energy, momentum: Momentum) -> Bool {
+  rotation_at(energy, momentum) is some(turns)
+    and (turns * F64(shape.petals) - F64(shape.turns)).abs() * 360.0 <= 0.1
+}
+
+fn Tile.new(shape: Shape, momentum: Momentum) -> Tile {
+  claim result.shape == shape and result.momentum == momentum
+
+  energy: Energy = whole((member_with(shape, real(momentum)).energy * F64(escape_energy)).round())
+  if not closes(shape, energy, momentum) { panic("an orbit of the periodic table doesn't close") }
+
+  proof marks_ignore_heading(energy, momentum)
+  depths = roots_at(energy, momentum) else panic("an orbit that closes has turning points")
+  Tile {
+    shape,
+    energy,
+    momentum,
+    is_borderline: is_borderline_at(energy, momentum, :inward),
+    closest: 1.0 / depths.inner,
+    farthest: 1.0 / depths.outer,
+  }
+}
+
+pub data PeriodicTable { tiles: List<Tile>, missing: List<Family> }
+
+// Each of these shapes is a tile just when L is in its range, and otherwise it's missing.
+spec fn PeriodicTable.covers(self, some_families: [Family], momentum: Momentum) -> Bool {
+  @tiles.size + @missing.size == some_families.size and every family in some_families {
+    @tiles.any(tile => tile.shape == family.shape) == family.momenta.has(momentum)
+      and @missing.has(family) != family.momenta.has(momentum)
+  }
+}
+
+pub fn periodic_table(momentum: Momentum) -> PeriodicTable {
+  claim result.covers(families, momentum)
+  claim every tile in result.tiles { tile.momentum == momentum }
+  claim every i in 1..result.tiles.size { result.tiles[i - 1].energy <= result.tiles[i].energy }
+
+  var tiles = List<Tile>(), missing = List<Family>()
+  for done, family in families {
+    invariant tiles.size + missing.size == done
+    invariant every tile in tiles {
+      tile.momentum == momentum
+        and any seen in families[..done] { seen.shape == tile.shape and seen.momenta.has(momentum) }
+    }
+
+    invariant every seen in families[..done] {
+      if seen.momenta.has(momentum) {
+        tiles.any(tile => tile.shape == seen.shape)
+      } else {
+        missing.has(seen)
+      }
+    }
+
+    invariant every absent in missing { not absent.momenta.has(momentum) }
+
+    if family.momenta.has(momentum) {
+      tiles.push(Tile(family.shape, momentum))
+    } else {
+      missing.push(family)
+    }
+  }
+
+  prove every a in families {
+    every b in families { a.shape != b.shape or a == b }
+  }
+
+  prove PeriodicTable { tiles, missing }.covers(families, momentum)
+  PeriodicTable { tiles: tiles.sorted_by(tile => tile.energy), missing }
+}

@@ -1,0 +1,88 @@
+import ../physics/orbit { Orbit }
+import ../physics/particle { Launch, Particle, most_momentum }
+import ../physics/potential { closest_approach, farthest_reach }
+import ./energy_text { read_energy, write_energy }
+
+// These figures, and the energies below, are from a calculation to 60 digits that searched on E.
+test "there are 36 shapes, each with the least and the greatest L at which it exists" {
+  expected: List<(Int, Int, Int, Int)> = [
+    (1, 2, 357_771, 401_799), (1, 3, 348_569, 400_020), (1, 4, 347_089, 400_000),
+    (2, 3, 386_703, 418_460), (2, 5, 350_932, 400_192), (2, 7, 347_571, 400_002),
+    (3, 4, 418_979, 444_070), (3, 5, 371_306, 408_282), (3, 7, 352_406, 400_404),
+    (3, 8, 349_888, 400_091), (3, 10, 347_822, 400_004), (3, 11, 347_373, 400_001),
+    (4, 5, 450_835, 471_948), (4, 7, 366_500, 405_619), (4, 9, 353_373, 400_586),
+    (4, 11, 349_479, 400_063), (4, 13, 347_974, 400_006), (4, 15, 347_290, 400_000),
+    (5, 6, 481_429, 499_898), (5, 7, 402_778, 430_727), (5, 8, 376_308, 411_355),
+    (5, 9, 364_191, 404_463), (5, 11, 354_050, 400_733), (5, 12, 351_752, 400_300),
+    (5, 13, 350_264, 400_123), (5, 14, 349_263, 400_050), (5, 16, 348_074, 400_008),
+    (5, 17, 347_714, 400_003), (5, 18, 347_447, 400_001), (5, 19, 347_244, 400_000),
+    (6, 7, 510_630, 527_204), (6, 11, 362_842, 403_831), (6, 13, 354_548, 400_851),
+    (6, 17, 349_130, 400_043), (6, 19, 348_146, 400_009), (6, 23, 347_216, 400_000),
+  ]
+  expect families == expected.map(((petals, turns, low, high)) => Family {
+    shape: Shape { petals, turns },
+    momenta: Span { low, high },
+  })
+}
+
+test "each tile has its exact energy, rounded to ten decimals" {
+  expect periodic_table(390_000).tiles.map(tile => tile.energy) == [
+    9_629_031_378, 9_724_000_086, 9_765_245_135, 9_801_034_459, 9_816_572_576, 9_825_074_679,
+    9_852_497_633, 9_865_412_383, 9_867_034_796, 9_869_063_798, 9_871_599_714, 9_873_060_932,
+    9_874_595_748, 9_875_593_109, 9_876_055_913, 9_876_476_145, 9_876_665_034, 9_876_770_292,
+    9_877_120_583, 9_877_292_565, 9_877_314_573, 9_877_342_240, 9_877_377_065, 9_877_397_264,
+    9_877_418_598, 9_877_432_531, 9_877_439_016, 9_877_444_918, 9_877_447_575, 9_877_449_056,
+    9_877_453_993,
+  ]
+}
+
+test "a table has the shapes that exist at its L" {
+  (momentum, size) = each(
+    (383_750, 30),
+    (390_000, 31),
+    (350_000, 17),
+    (440_000, 1),
+    (340_000, 0),
+    (900_000, 0),
+    (0, 0),
+  )
+  table = periodic_table(momentum)
+  expect (table.tiles.size, table.missing.size) == (size, 36 - size)
+}
+
+// What someone gets by typing a tile's E and L, wherever it can start.
+fn expect_true_tile(tile: Tile, launch: Launch) {
+  energy = read_energy(write_energy(tile.energy)) else panic("it can be typed")
+  particle = Particle.launched_near(energy, tile.momentum, launch) else {
+    expect tile.closest.ceil() > tile.farthest
+    return
+  }
+
+  for tolerance in [1, 10] {
+    orbit = Orbit(particle, tolerance)
+    expect orbit.fate == :orbiting and orbit.is_borderline == tile.is_borderline
+    expect orbit.flower is some(found)
+      and found.shape == tile.shape
+      and found.miss_in_degrees() < 0.1
+    expect orbit.closest == (tile.closest * 1000.0).round().to_int()
+  }
+
+  expect farthest_reach(particle)?.round_to(3) == tile.farthest.round_to(3)
+  expect F64(particle.launch.radius)
+    == F64(launch.radius).clamp(tile.closest.ceil(), tile.farthest.floor())
+}
+
+type Tiled = Int where 347_000 <= it <= 528_000
+
+test "typing a tile's E and L gives its orbit" (momentum: Tiled, launch: Launch) {
+  for tile in periodic_table(momentum).tiles { expect_true_tile(tile, launch) }
+}
+
+test "so it does at both ends of each range, where rounding could make an orbit vanish or escape" {
+  launch = Launch { radius: each(6, 40), heading: each(Heading.all) }
+  for family in families {
+    for momentum in [family.momenta.low, family.momenta.high] {
+      expect_true_tile(Tile(family.shape, momentum), launch)
+    }
+  }
+}
