@@ -15,6 +15,16 @@ test "a link opens the view that it was copied from" {
   expect counts(tab) == "172 172 0 0"
 }
 
+test "a link keeps which tab is open, and Back returns to the one before" {
+  tab = open_tab("/")
+  tab.click("Table")
+  expect tab.address() == "/?tab=list"
+  tab.reload()
+  expect tab.count(css("tbody tr")) == 25
+  tab.back()
+  expect tab.count(css("tbody tr")) == 0 and tab.count(css(".tile")) == 24
+}
+
 test "Back undoes a whole drag or a click, and Forward does it again" {
   tab = open_tab("/")
   drag_on_map(tab, (40, 50), (72, 80))
@@ -59,6 +69,7 @@ fn controls() -> List<(Text, Text)> {
     ("Only flowers", "space"),
     ("Only borderline", "space"),
     ("Square-root radius", "space"),
+    ("Table", "enter"),
     ("Clear the energy brush", "enter"),
     ("Select all", "enter"),
     ("Zoom to selection", "enter"),

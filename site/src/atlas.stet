@@ -2,7 +2,7 @@
 import ./model/axis { Axis }
 import ./model/grid { Grid, columns, rows, survey }
 import ./model/measure { Measure }
-import ./model/scene { Scene }
+import ./model/scene { Scene, Tab }
 import ./model/selection { Filter, select, tally }
 import ./model/span { Span }
 import ./physics/fate { Fate }
@@ -18,6 +18,7 @@ pub var launch = first.launch
 pub var tolerance: Tolerance = first.tolerance
 pub var filter = first.filter
 pub var is_squeezed = first.is_squeezed
+pub var tab = first.tab
 
 // The particle that's being looked at. It needn't be selected, or even on the grid.
 pub var chosen: (Energy, Momentum) = first.chosen
@@ -29,11 +30,12 @@ pub live scene = Scene {
   filter: @filter,
   chosen: @chosen,
   is_squeezed: @is_squeezed,
+  tab: @tab,
 }
 
 pub fn show(next: Scene) {
   (@grid, @launch, @tolerance) = (next.grid, next.launch, next.tolerance)
-  (@filter, @chosen, @is_squeezed) = (next.filter, next.chosen, next.is_squeezed)
+  (@filter, @chosen, @is_squeezed, @tab) = (next.filter, next.chosen, next.is_squeezed, next.tab)
 }
 
 pub live orbits = survey(@grid, @launch, @tolerance)
@@ -76,6 +78,7 @@ pub fn move_choice(up: Int, right: Int) {
 }
 
 pub fn set_squeezed(is_on: Bool) { @is_squeezed = is_on }
+pub fn set_tab(next: Tab) { @tab = next }
 pub fn set_grid(take next: Grid) { @grid = next }
 pub fn set_launch(next: Launch) { @launch = next }
 pub fn set_tolerance(degrees: Tolerance) { @tolerance = degrees }

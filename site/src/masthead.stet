@@ -19,7 +19,9 @@ pub view Masthead() {
         <menus.Menu class="primary small">
           view label() { <Icon name={icons.telescope}/>"Sights" }
           for sight in sights {
-            <menus.MenuItem on.click={atlas.show(sight.scene)}>{sight.name}</menus.MenuItem>
+            <menus.MenuItem on.click={atlas.show(sight.seen_from(atlas.tab))}>
+              {sight.name}
+            </menus.MenuItem>
           }
         </menus.Menu>
         <button class="ghost small" on.click={@shows_guide = true}>"Guide"</button>

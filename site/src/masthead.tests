@@ -23,6 +23,13 @@ test "each sight shows what its note says" {
   expect tab.has_text(css(".note"), "Drag on any chart")
 }
 
+test "a sight leaves the table of the selection open" {
+  tab = open_tab("/?tab=list")
+  tab.click("Sights")
+  tab.click("Slingshots")
+  expect tab.address().contains("&tab=list&") and tab.count(css("tbody tr")) == 25
+}
+
 test "the guide opens and closes" {
   tab = open_tab("/")
   tab.click("Guide")

@@ -3,16 +3,10 @@ import widgets/tabs
 import ./address { write_step }
 import ./atlas
 import ./gallery { Gallery }
+import ./model/scene { Tab }
 import ./orbit_table { Download, OrbitTable }
 
-table Tab | label: Str {
-  paths   | "Paths"
-  list    | "Table"
-}
-
 pub view Results() {
-  var shown = Tab.paths
-
   <section class="panel results" aria-label="Selected orbits">
     <header>
       <tabs.Tabs
@@ -20,8 +14,8 @@ pub view Results() {
         class="tabs"
         aria-label="How to show them"
         items={Tab.all}
-        selected={@shown}
-        on.select={@shown = value}
+        selected={atlas.tab}
+        on.select={atlas.set_tab(value)}
       >
         view label(tab) { {tab.label} }
       </tabs.Tabs>
@@ -54,7 +48,7 @@ pub view Results() {
       if atlas.selected.is_empty() {
         <Nothing/>
       } else {
-        match @shown {
+        match atlas.tab {
           :paths => <Gallery/>
           :list => <OrbitTable/>
         }

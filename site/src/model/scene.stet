@@ -8,6 +8,11 @@ import ./measure { Measure }
 import ./selection { Filter }
 import ./span { Span }
 
+pub table Tab | label: Str {
+  paths       | "Paths"
+  list        | "Table"
+}
+
 pub data Scene {
   grid: Grid = home,
   launch: Launch = Launch { radius: 12, heading: :inward },
@@ -15,6 +20,7 @@ pub data Scene {
   filter: Filter = Filter {},
   chosen: (Energy, Momentum) = (9_688_000_000, 383_750),
   is_squeezed: Bool = false,
+  tab: Tab = :paths,
 }
 
 // The query string, which has just the settings that differ from the first screen's.
@@ -36,6 +42,7 @@ fn Scene.settings(self) -> List<Text> {
     "e={write_energy(@chosen.0)}",
     "l={Measure.momentum.number(@chosen.1)}",
     "root={@is_squeezed}",
+    "tab={@tab.name}",
   ]
   for measure in Measure.all {
     if @filter.brush(measure) is some(span) {
@@ -66,6 +73,7 @@ pub fn Scene.read(query: Str) -> Scene {
     filter: read_filter(query),
     chosen: read_chosen(query, usual.chosen),
     is_squeezed: setting(query, "root") == "true",
+    tab: Tab.from_name(setting(query, "tab")) else usual.tab,
   }
 }
 

@@ -1,7 +1,7 @@
 import ../physics/particle { in_steps }
 
 expect Scene {}.query() == "" and Scene.read("") == Scene {}
-expect Scene.read("radius=5&e=7&l=x&tolerance=0&energy=1&heading=up&&=") == Scene {}
+expect Scene.read("radius=5&e=7&l=x&tolerance=0&energy=1&heading=up&tab=x&&=") == Scene {}
 expect Scene { filter: Filter { closest: Span.between(4000, 5250) } }.query() == "closest=4_5.25"
 
 // Only the chosen energy has more than five decimals.
@@ -11,7 +11,7 @@ expect Scene.read("e=0.96880000014&l=3.900004&energy=0.970004_0.98&rows=0.944004
 test "a scene reads back as it was written" (
   corners: ((Energy, Momentum), (Energy, Momentum)),
   chosen: (Energy, Momentum),
-  setup: (Launch, Tolerance),
+  setup: (Launch, Tolerance, Tab),
   brushes: List<(Measure, Momentum, Momentum)>,
   hidden: List<Fate>,
   switches: (Bool, Bool, Bool),
@@ -31,6 +31,7 @@ test "a scene reads back as it was written" (
     filter,
     chosen,
     is_squeezed: switches.2,
+    tab: setup.2,
   }
 
   expect Scene.read(scene.query()) == scene

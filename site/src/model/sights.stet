@@ -1,11 +1,14 @@
 // Views of the atlas that are worth a visit.
 import ../physics/particle { Launch }
 import ./grid { Grid }
-import ./scene { Scene }
+import ./scene { Scene, Tab }
 import ./selection { Filter }
 import ./span { Span }
 
 pub data Sight { key name: Text, note: Text, scene: Scene }
+
+// A sight leaves the selection in the tab that's open.
+pub fn Sight.seen_from(self, open: Tab) -> Scene { Scene { ..@scene, tab: open } }
 
 fn over(energies: (Int, Int), momenta: (Int, Int)) -> Grid {
   Grid.covering(Span.between(energies.0, energies.1), Span.between(momenta.0, momenta.1))
