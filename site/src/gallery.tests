@@ -59,3 +59,11 @@ test "a tile draws its own orbit, and not the chosen one" {
   (nearest, farthest) = reach_of(outline(tab, ".tile path"))
   expect nearest.is_near(1000.0 * 6.627 / 32.403, 0.1) and 999.9 < farthest <= 1000.0
 }
+
+test "no Borderline tag is over a path" {
+  tab = open_tab("/?borderline=true")
+  tab.resize(each(360, 1280), 800)
+  (tags, pictures) = (tab.bounding_boxes(css(".tile .edge")), tab.bounding_boxes(css(".tile svg")))
+  expect tags.size >= 12 and tags.size == pictures.size
+  expect not tags.any(tag => pictures.any(picture => tag.overlaps(picture)))
+}

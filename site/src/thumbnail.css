@@ -1,6 +1,5 @@
 .thumbnail {
   height: 100%;
-  position: relative;
   display: flex;
   flex-direction: column;
   align-items: center;
@@ -21,9 +20,7 @@ b { font-size: 0.78rem; font-weight: 500; }
 small { color: var(--muted-foreground); font-size: 0.68rem; }
 
 .edge {
-  position: absolute;
-  top: 4px;
-  left: 4px;
+  margin-top: 2px;
   padding: 0 5px;
   border-radius: 3px;
   background: light-dark(#d5d9ea, rgb(244 246 255 / 85%));
