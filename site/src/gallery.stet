@@ -10,12 +10,9 @@ pub view Gallery() {
   live picks = shelves(atlas.selected, @shows_every_shape)
 
   if not @picks.flowers.is_empty() {
-    <Shelf
-      id="flowers"
-      title="Flowers"
-      note="The clearest selected example of each shape"
-      orbits={@picks.flowers}
-    />
+    <Shelf id="flowers" title="Flowers" note="The clearest selected example of each shape">
+      <Tiles orbits={@picks.flowers}/>
+    </Shelf>
     if @picks.shapes > shelf_size {
       <button class="small more" on.click={@shows_every_shape = not @shows_every_shape}>
         if @shows_every_shape { "Show fewer shapes" } else { "Show all {@picks.shapes} shapes" }
@@ -27,18 +24,23 @@ pub view Gallery() {
       id="others"
       title="Across the selection"
       note="Each class, from next to the barrier's peak to far from it"
-      orbits={@picks.others}
-    />
+    >
+      <Tiles orbits={@picks.others}/>
+    </Shelf>
   }
 }
 
-view Shelf(title: Str, note: Str, orbits: [Orbit], ...section) {
+pub view Shelf(title: Str, note: Str, children: view(), ...section) {
   <section class="shelf" ...>
     <header><h3>{title}</h3><p>{note}</p></header>
-    <div class="tiles">
-      for orbit in orbits key orbit.id() { <Tile orbit={orbit}/> }
-    </div>
+    children()
   </section>
+}
+
+view Tiles(orbits: [Orbit]) {
+  <div class="tiles">
+    for orbit in orbits key orbit.id() { <Tile orbit={orbit}/> }
+  </div>
 }
 
 view Tile(orbit: Orbit) {

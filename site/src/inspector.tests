@@ -1,5 +1,5 @@
 import test_tabs { BrowserTab, css, open_tab, role }
-import ./page { corners, counts, number, outline, point_at_cell, reach_of }
+import ./page { corners, counts, enter, number, outline, point_at_cell, reach_of }
 
 with test_tabs
 
@@ -7,11 +7,6 @@ fn heading(tab: BrowserTab) -> List<Text> { tab.texts(css("#inspector h2, #inspe
 
 fn start(tab: BrowserTab) -> Text {
   "{tab.value("Chosen energy")} {tab.value("Chosen angular momentum")}"
-}
-
-fn enter(tab: BrowserTab, field: Str, text: Str) {
-  tab.type(field, text)
-  tab.press("enter")
 }
 
 test "the chosen flower's figures are shown, and it's drawn between its two rings" {

@@ -28,6 +28,11 @@ pub fn drag_on_map(tab: BrowserTab, from: (Int, Int), to: (Int, Int)) {
   tab.pointer_up()
 }
 
+pub fn enter(tab: BrowserTab, field: Str, text: Str) {
+  tab.type(field, text)
+  tab.press("enter")
+}
+
 // What each brush takes in.
 pub fn ranges(tab: BrowserTab) -> List<Text> { tab.texts(css(".range")) }
 

@@ -1,18 +1,19 @@
-// The panel that shows the selected orbits.
+// The panel that shows the selected orbits, or the periodic table.
 import widgets/tabs
 import ./address { write_step }
 import ./atlas
 import ./gallery { Gallery }
 import ./model/scene { Tab }
 import ./orbit_table { Download, OrbitTable }
+import ./periodic_tab { PeriodicTab }
 
 pub view Results() {
-  <section class="panel results" aria-label="Selected orbits">
+  <section class="panel results" aria-label="Orbits">
     <header>
       <tabs.Tabs
         id="results"
         class="tabs"
-        aria-label="How to show them"
+        aria-label="What to show"
         items={Tab.all}
         selected={atlas.tab}
         on.select={atlas.set_tab(value)}
@@ -45,13 +46,11 @@ pub view Results() {
       <Download/>
     </header>
     <tabs.Panel id="results" class="shown">
-      if atlas.selected.is_empty() {
-        <Nothing/>
-      } else {
-        match atlas.tab {
-          :paths => <Gallery/>
-          :list => <OrbitTable/>
-        }
+      match (atlas.tab, atlas.selected.is_empty()) {
+        (:periodic, _) => <PeriodicTab/>
+        (_, true) => <Nothing/>
+        (:paths, _) => <Gallery/>
+        (:list, _) => <OrbitTable/>
       }
     </tabs.Panel>
   </section>

@@ -8,16 +8,32 @@ import ./physics/potential { horizon }
 import ./physics/track { trace }
 
 pub view Thumbnail(orbit: Orbit) {
+  <Card
+    class={orbit.fate.name}
+    class.flower={orbit.flower is not none}
+    title={wording.title(orbit)}
+    notes={[wording.start(orbit)]}
+    is_borderline={orbit.is_borderline}
+  >
+    <Picture orbit={orbit}/>
+  </Card>
+}
+
+pub view Card(title: Str, notes: [Text], is_borderline: Bool, children: view(), ...span) {
+  <span class="thumbnail" ...>
+    children()
+    <b>"{title} "</b>
+    for i, note in notes key i { <small>"{note} "</small> }
+    if is_borderline { <span class="edge">"Borderline"</span> }
+  </span>
+}
+
+pub view Picture(orbit: Orbit) {
   live track = trace(orbit)
   live lens = Lens(@track, atlas.is_squeezed)
 
-  <span class="thumbnail {orbit.fate.name}" class.flower={orbit.flower is not none}>
-    <svg viewBox="-1060 -1060 2120 2120" aria-hidden="true">
-      <circle r={@lens.distance(horizon)}/>
-      <path d={Outline(@track, @lens).text()}/>
-    </svg>
-    <b>"{wording.title(orbit)} "</b>
-    <small>"{wording.start(orbit)} "</small>
-    if orbit.is_borderline { <span class="edge">"Borderline"</span> }
-  </span>
+  <svg viewBox="-1060 -1060 2120 2120" aria-hidden="true">
+    <circle r={@lens.distance(horizon)}/>
+    <path d={Outline(@track, @lens).text()}/>
+  </svg>
 }

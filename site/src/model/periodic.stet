@@ -3,7 +3,8 @@ import ../physics/family { circular_member, last_member, member_with }
 import ../physics/fate { fate_at, is_borderline_at }
 import ../physics/fate_proofs { marks_ignore_heading }
 import ../physics/flower { Shape, most_petals }
-import ../physics/particle { Energy, Heading, Momentum, escape_energy, one, real }
+import ../physics/orbit { Orbit }
+import ../physics/particle { Energy, Heading, Launch, Momentum, Particle, escape_energy, one, real }
 import ../physics/potential { roots_at, rotation_at }
 import ./span { Span }
 
@@ -74,6 +75,17 @@ fn Tile.new(shape: Shape, momentum: Momentum) -> Tile {
     closest: 1.0 / depths.inner,
     farthest: 1.0 / depths.outer,
   }
+}
+
+// The orbit that choosing the tile gives, which is a flower at even the least tolerance.
+pub fn Tile.orbit_near(self, launch: Launch) -> Orbit? {
+  claim if result is some(orbit) {
+    (orbit.particle.energy, orbit.particle.momentum) == (@energy, @momentum)
+      and orbit.fate == :orbiting
+      and orbit.is_borderline == @is_borderline
+  }
+
+  Orbit(try Particle.launched_near(@energy, @momentum, launch), 1)
 }
 
 pub data PeriodicTable { tiles: List<Tile>, missing: List<Family> }

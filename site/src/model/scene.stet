@@ -11,6 +11,7 @@ import ./span { Span }
 pub table Tab | label: Str {
   paths       | "Paths"
   list        | "Table"
+  periodic    | "Periodic table"
 }
 
 pub data Scene {

@@ -2,10 +2,11 @@
 import ../physics/barrier { barrier }
 import ../physics/fate { is_near_escape, is_near_in_momentum, is_near_peak, margin }
 import ../physics/orbit { Orbit }
-import ../physics/particle { Particle, real }
+import ../physics/particle { Particle, least_radius, most_radius, real }
 import ../physics/potential { farthest_reach, peak_radius }
 import ./energy_text { write_energy }
 import ./measure { Measure }
+import ./periodic { Family, Tile }
 
 pub fn title(orbit: Orbit) -> Text {
   if orbit.flower is some(flower) { flower.shape.text() } else { orbit.fate.label }
@@ -82,4 +83,14 @@ pub fn facts(orbit: Orbit) -> List<Fact> {
 
 fn figure(orbit: Orbit, measure: Measure) -> Text {
   measure.read(orbit).map(value => measure.with_unit(value)) else "None"
+}
+
+pub fn need(family: Family) -> Text {
+  (low, high) = (family.momenta.low, family.momenta.high)
+  "needs L from {Measure.momentum.number(low)} to {Measure.momentum.number(high)}"
+}
+
+pub fn why_unreachable(tile: Tile) -> Text {
+  reach = "from {tile.closest.round_to(3)} to {tile.farthest.round_to(3)} M"
+  "It runs {reach}, so it can't start at any whole radius from {least_radius} to {most_radius} M."
 }

@@ -1,0 +1,82 @@
+// The orbits that close exactly at the chosen angular momentum, and the shapes that have none.
+import widgets/toasts
+import ./atlas
+import ./gallery { Shelf }
+import ./inspector { inspect }
+import ./model/energy_text { write_energy }
+import ./model/measure { Measure }
+import ./model/periodic { Tile, periodic_table }
+import ./model/wording
+import ./physics/particle { Particle }
+import ./thumbnail { Card, Picture }
+
+// This is apart from the chosen energy, so that choosing a tile doesn't make the table again.
+live momentum = atlas.chosen.1
+live table = periodic_table(@momentum)
+
+pub view PeriodicTab() {
+  live place = "at L = {Measure.momentum.number(@momentum)}"
+
+  if @table.tiles.is_empty() {
+    <p class="empty">"None of these shapes closes {@place}. Type an L that one of them needs."</p>
+  } else {
+    <Shelf
+      id="exact"
+      title="Exact orbits {@place}"
+      note="By rising energy, each with its zooms, whirls and vertex"
+    >
+      <div class="tiles">
+        for tile in @table.tiles { <TileView tile={tile}/> }
+      </div>
+    </Shelf>
+  }
+  if not @table.missing.is_empty() {
+    <Shelf id="missing" title="Missing shapes" note="No orbit closes into these {@place}">
+      <ul>
+        for family in @table.missing {
+          <li>"{family.shape.text()} " <span class="muted">{wording.need(family)}</span></li>
+        }
+      </ul>
+    </Shelf>
+  }
+}
+
+view TileView(tile: Tile) {
+  live drawn = tile.orbit_near(atlas.launch)
+
+  if @drawn is some(orbit) {
+    <button
+      class="plain tile"
+      aria-pressed={atlas.chosen == (tile.energy, tile.momentum)}
+      on.click={choose(orbit.particle)}
+    >
+      <TileCard tile={tile}><Picture orbit={orbit}/></TileCard>
+    </button>
+  } else {
+    <div class="unreachable">
+      <TileCard tile={tile}><span class="why">"{wording.why_unreachable(tile)} "</span></TileCard>
+    </div>
+  }
+}
+
+view TileCard(tile: Tile, children: view()) {
+  <Card
+    class="flower"
+    title={tile.shape.text()}
+    notes={[tile.shape.taxonomy(), "E {write_energy(tile.energy)}"]}
+    is_borderline={tile.is_borderline}
+  >
+    children()
+  </Card>
+}
+
+// Both changes are made at once, so they're one step for Back.
+fn choose(particle: Particle) {
+  (from, to) = (atlas.launch.radius, particle.launch.radius)
+  if to != from {
+    atlas.set_launch(particle.launch)
+    toasts.show("This orbit can't start at {from} M, so the launch has moved to {to} M.")
+  }
+
+  inspect(particle.energy, particle.momentum)
+}
