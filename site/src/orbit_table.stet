@@ -1,10 +1,8 @@
-// Every selected orbit, in a table that can be sorted and downloaded.
-import browser
-import icons { Icon }
+// Every selected orbit, in a table that can be sorted.
 import extra/data_table { column }
 import ./atlas
 import ./inspector { inspect }
-import ./model/rows { Row, to_csv }
+import ./model/rows { Row }
 import ./physics/particle { real, real_energy }
 
 pub view OrbitTable() {
@@ -53,17 +51,5 @@ view Chooser(row: Row) {
     on.click={inspect(row.energy, row.momentum)}
   >
     {real_energy(row.energy).to_fixed(5)}
-  </button>
-}
-
-pub view Download() {
-  <button
-    class="ghost icon small"
-    aria-label="Download the selection as CSV"
-    data-tip="Download the selection as CSV"
-    disabled={atlas.selected.is_empty()}
-    on.click={Files.download(File([to_csv(atlas.selected)], "orbits.csv"))}
-  >
-    <Icon name={icons.download}/>
   </button>
 }

@@ -12,7 +12,7 @@ import ./thumbnail { Card, Picture }
 
 // This is apart from the chosen energy, so that choosing a tile doesn't make the table again.
 live momentum = atlas.chosen.1
-live table = periodic_table(@momentum)
+pub live table = periodic_table(@momentum)
 
 pub view PeriodicTab() {
   live place = "at L = {Measure.momentum.number(@momentum)}"

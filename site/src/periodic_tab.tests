@@ -118,3 +118,20 @@ test "the table fits a phone, and no tag is over a path" {
     (tab.bounding_boxes(css("#exact .edge")), tab.bounding_boxes(css("#exact svg")))
   expect tags.size > 5 and not tags.any(tag => pictures.any(picture => tag.overlaps(picture)))
 }
+
+test "the table's download has a row for each tile, even one that can't be chosen" {
+  tab = open_tab("/?l=3.9&hide=orbiting_escaping_falling&tab=periodic")
+  tab.click("Download the periodic table as CSV")
+  rows = tab.downloads()[0].text().lines()
+  expect rows.size == 1 + 31
+  expect rows[0]
+    == "petals,turns,energy,angular_momentum,closest_approach,farthest_reach,borderline"
+  expect rows[1] == "2,3,0.9629031378,3.9,8.19,16.11,false"
+  expect rows[31] == "1,4,0.9877453993,3.9,4.118,73.882,true"
+
+  enter(tab, "Chosen angular momentum", "3.48569")
+  tab.click("Download the periodic table as CSV")
+  expect tab.downloads()[1].text().lines()[1] == "1,3,0.9441180097,3.48569,6.73,6.77,true"
+  enter(tab, "Chosen angular momentum", "9")
+  expect tab.is_disabled("Download the periodic table as CSV")
+}

@@ -1,10 +1,13 @@
 // The panel that shows the selected orbits, or the periodic table.
+import browser
+import icons { Icon }
 import widgets/tabs
 import ./address { write_step }
 import ./atlas
 import ./gallery { Gallery }
+import ./model/rows { tiles_to_csv, to_csv }
 import ./model/scene { Tab }
-import ./orbit_table { Download, OrbitTable }
+import ./orbit_table { OrbitTable }
 import ./periodic_tab { PeriodicTab }
 
 pub view Results() {
@@ -43,7 +46,19 @@ pub view Results() {
         />
         "Square-root radius"
       </label>
-      <Download/>
+      if atlas.tab == :periodic {
+        <Download
+          what="the periodic table"
+          disabled={periodic_tab.table.tiles.is_empty()}
+          on.click={save(tiles_to_csv(periodic_tab.table.tiles), "periodic-table.csv")}
+        />
+      } else {
+        <Download
+          what="the selection"
+          disabled={atlas.selected.is_empty()}
+          on.click={save(to_csv(atlas.selected), "orbits.csv")}
+        />
+      }
     </header>
     <tabs.Panel id="results" class="shown">
       match (atlas.tab, atlas.selected.is_empty()) {
@@ -54,6 +69,19 @@ pub view Results() {
       }
     </tabs.Panel>
   </section>
+}
+
+fn save(text: Str, name: Str) { Files.download(File([text], name)) }
+
+view Download(what: Str, ...button) {
+  <button
+    class="ghost icon small"
+    aria-label="Download {what} as CSV"
+    data-tip="Download {what} as CSV"
+    ...
+  >
+    <Icon name={icons.download}/>
+  </button>
 }
 
 view Nothing() {

@@ -5,6 +5,7 @@ import ../physics/particle { Energy, Momentum }
 import ../physics/potential { farthest_reach }
 import ./energy_text { write_energy }
 import ./measure { Measure }
+import ./periodic { Tile }
 
 pub data Row {
   energy: Energy,
@@ -43,6 +44,20 @@ pub fn to_csv(orbits: [Orbit]) -> Text {
     text.add("{launch.radius},{launch.heading.name},{orbit.fate.name},{row.borderline},")
     text.add("{field(row.closest)},{field(row.farthest)},{field(row.rotation)},")
     text.add("{field(row.petals.map(count => F64(count)))}\n")
+  }
+
+  text
+}
+
+const tile_heading = "petals,turns,energy,angular_momentum,closest_approach,farthest_reach,borderline"
+
+pub fn tiles_to_csv(tiles: [Tile]) -> Text {
+  var text = "{tile_heading}\n"
+  for tile in tiles {
+    text.add("{tile.shape.petals},{tile.shape.turns},")
+    text.add("{write_energy(tile.energy)},{Measure.momentum.number(tile.momentum)},")
+    text.add("{field(tile.closest.round_to(3))},{field(tile.farthest.round_to(3))},")
+    text.add("{tile.is_borderline}\n")
   }
 
   text
