@@ -42,6 +42,9 @@ pub view Guide(on.close) {
       </li>
       <li>"Zoom to selection lays a new, finer grid there, which turns up rarer flowers."</li>
       <li>
+        "The periodic table has the orbit that closes exactly into each simple shape, at the chosen L. The map shows where else the chosen flower's shape closes."
+      </li>
+      <li>
         "Each path is scaled to fit its picture. The black disc is the horizon, and the dashed rings are turning points."
       </li>
       <li>"A histogram's heights go by the square root of the count, so that rare orbits show."</li>

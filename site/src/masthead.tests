@@ -12,6 +12,7 @@ test "each sight shows what its note says" {
     ("The last stable orbits", "a sliver", "7,646 1,847 0 5,799", "4 petals, 11 turns"),
     ("Nearly Newton", "Mercury", "7,909 5,852 2,057 0", "Orbiting"),
     ("What goes up", "Thrown outward", "9,140 2,941 3,751 2,448", "Falling in"),
+    ("The periodic table", "just one energy", "9,140 2,942 1,764 4,434", "3 petals, 5 turns"),
   )
   tab = open_tab("/?hide=orbiting&tolerance=1")
   tab.click("Sights")
@@ -28,6 +29,17 @@ test "a sight leaves the table of the selection open" {
   tab.click("Sights")
   tab.click("Slingshots")
   expect tab.address().contains("&tab=list&") and tab.count(css("tbody tr")) == 25
+}
+
+test "the periodic table's sight opens its tab at L = 3.9, and another sight leaves it" {
+  tab = open_tab("/?tab=list")
+  tab.click("Sights")
+  tab.click("The periodic table")
+  expect tab.value("Chosen angular momentum") == "3.9" and tab.count(css("#exact .tile")) == 31
+  expect tab.texts(css("#exact [aria-pressed=true] b")) == ["3 petals, 5 turns"]
+  tab.click("Sights")
+  tab.click("The whole atlas")
+  expect tab.address() == "/" and tab.has_text(css(".note"), "Drag on any chart")
 }
 
 test "the guide opens and closes" {

@@ -7,8 +7,10 @@ import ./span { Span }
 
 pub data Sight { key name: Text, note: Text, scene: Scene }
 
-// A sight leaves the selection in the tab that's open.
-pub fn Sight.seen_from(self, open: Tab) -> Scene { Scene { ..@scene, tab: open } }
+// A sight of a selection can be seen in either of the selection's tabs, so it keeps the open one.
+pub fn Sight.seen_from(self, open: Tab) -> Scene {
+  if @scene.tab == :periodic or open == :periodic { @scene } else { Scene { ..@scene, tab: open } }
+}
 
 fn over(energies: (Int, Int), momenta: (Int, Int)) -> Grid {
   Grid.covering(Span.between(energies.0, energies.1), Span.between(momenta.0, momenta.1))
@@ -73,13 +75,20 @@ pub const sights: List<Sight> = [
       chosen: (9_760_400_000, 380_000),
     },
   },
+  Sight {
+    name: "The periodic table",
+    note: "For one L, each simple shape closes at just one energy. Choose a tile to see its family on the map.",
+    scene: Scene { chosen: (9_765_245_135, 390_000), tab: :periodic },
+  },
 ]
 
 // The note of the sight that a scene is still at, whichever particle has been chosen since.
 pub fn note_for(scene: Scene) -> Text {
-  index = sights.find_where(
+  // The periodic table is last, since only its tab sets it apart from the whole atlas.
+  index = sights.find_last_where(
     sight => (sight.scene.grid, sight.scene.launch, sight.scene.filter)
       == (scene.grid, scene.launch, scene.filter)
+      and (sight.scene.tab != :periodic or scene.tab == :periodic)
   )
   sights[index else 0].note
 }
