@@ -1,6 +1,7 @@
 .map {
   --hatching: repeating-linear-gradient(135deg, light-dark(#fff, #0a0d18) 0 5px, light-dark(#d5d9ea, #1a2034) 5px 6px);
   --soft-glow: color-mix(in srgb, var(--glow) 70%, transparent);
+  --family: light-dark(#b0179f, #ff7bef);
   display: flex;
   flex-direction: column;
 }
@@ -43,8 +44,10 @@ path { pointer-events: none; }
   fill: color-mix(in oklab, var(--tone) calc(9% + var(--shade) * 1.3%), var(--background));
 }
 
-.threshold, .marks.flower { fill: none; vector-effect: non-scaling-stroke; }
+.threshold, .casing, .family, .marks.flower { fill: none; vector-effect: non-scaling-stroke; }
 .threshold { stroke: color-mix(in srgb, var(--ink) 30%, transparent); }
+.casing { stroke: var(--soft-glow); stroke-width: 4.5; }
+.family { stroke: var(--family); stroke-width: 2; }
 .marks { stroke: var(--tone); }
 .marks.flower { stroke-width: 3.2; stroke-linecap: round; }
 
@@ -101,3 +104,7 @@ path { pointer-events: none; }
 .legend .borderline, .legend .shades, .legend .hatched { width: 22px; height: 10px; border-radius: 2px; }
 .legend .shades { background: linear-gradient(90deg, light-dark(#dce4ff, #222c52), var(--orbiting)); }
 .legend .hatched { background: var(--hatching); outline: 1px solid var(--border); }
+.legend .family { width: 22px; height: 2px; background: var(--family); }
+
+/* The family's line is there even when it's empty, so that choosing a particle doesn't move the map. */
+.legend .own-line { justify-content: center; width: 100%; min-height: 1lh; }

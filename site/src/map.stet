@@ -2,9 +2,12 @@
 import ./address { write_step }
 import ./atlas
 import ./brushing
-import ./drawing/map_shapes { Patch, escape_line, marks, name_spot, patches, peak_line, spot_at }
+import ./drawing/map_shapes {
+  Patch, escape_line, family_spots, marks, name_spot, patches, peak_line, spot_at,
+}
 import ./drawing/svg { Spot }
 import ./model/grid { columns, rows }
+import ./model/periodic { tabled_shape }
 import ./model/span { Span }
 import ./physics/fate { Fate }
 import ./thumbnail { Thumbnail }
@@ -12,6 +15,10 @@ import ./zoom_buttons { ZoomButtons }
 
 // The row and the column that the mouse is over.
 var hovered: (Int, Int)? = none
+
+// The chosen flower's shape, and the curve along which it closes exactly.
+live shape = if atlas.chosen_orbit is some(orbit) { tabled_shape(orbit) } else { none }
+live family = if @shape is some(shape) { family_spots(atlas.grid, shape) } else { [] }
 
 pub view FateMap() {
   <section class="panel map" aria-labelledby="map-title">
@@ -108,6 +115,10 @@ view Plot() {
     <path class="threshold" d={escape_line(atlas.grid)}/>
     <path class="threshold" d={peak_line(atlas.grid)}/>
     <path class="borderline marks" d={marks(atlas.grid, @borderline)}/>
+    if not @family.is_empty() {
+      <path class="casing" d={svg.line(@family)}/>
+      <path class="family" d={svg.line(@family)}/>
+    }
     <path class="flower marks" d={marks(atlas.grid, @flowers)}/>
     <Brush/>
   </svg>
@@ -157,5 +168,8 @@ view Legend() {
     <li><i class="borderline"></i>"Borderline"</li>
     <li><i class="shades"></i>"Nearer the barrier's peak"</li>
     <li><i class="hatched"></i>"Can't start at {atlas.launch.radius} M"</li>
+    <li class="own-line">
+      if @shape is some(shape) { <i class="family"></i>"{shape.text()} closes exactly" }
+    </li>
   </ul>
 }

@@ -1,5 +1,5 @@
 import test_tabs { css, open_tab }
-import ./page { corners, outline, point_at_cell }
+import ./page { corners, drag_on_map, enter, outline, point_at_cell }
 
 with test_tabs
 
@@ -69,4 +69,53 @@ test "each arrow key moves one cell, and none does as part of a shortcut" {
 
   tab.press(key)
   expect tab.address() == "/?{query}"
+}
+
+test "the map has the chosen flower's family, wherever the launch is" {
+  tab = open_tab("/")
+  expect tab.texts(css(".legend .own-line")) == ["3 petals, 5 turns closes exactly"]
+
+  // It runs from L 3.713 and E 0.954, through L 3.9 and E 0.97652, to L 4.083 and E 1.
+  line = outline(tab, "#map .family")
+  points = corners(line)
+  expect points.first() == (33.54, 88.03) and points.last() == (63.13, 30.5)
+  expect points.any(((x, y)) => (x - 48.5).hypot(y - 59.85) < 0.4)
+  tab.type("Launch radius", "20")
+  tab.click("Orbiting")
+  expect outline(tab, "#map .family") == line
+
+  // Its rows now start at E = 0.904, and are twice as far apart.
+  tab.click("Zoom the map out")
+  expect corners(outline(tab, "#map .family")).last()?.1 == 40.5
+}
+
+test "the family and its name go, without moving the map, unless one of the 36 shapes is chosen" {
+  // The first falls, the second is no flower, the third has 1 petal and 5 turns, and the last can't
+  // start.
+  (energy, title) = each(
+    ("0.99", "Falling in"),
+    ("0.977", "Orbiting"),
+    ("0.9877458701", "1 petal, 5 turns"),
+    ("0.9", "No such particle"),
+  )
+  tab = open_tab("/?e=0.97652&l=3.9")
+  tab.resize(360, 800)
+  before = tab.bounding_box(css(".map")).height
+  expect tab.count(css(".map .family")) == 2
+  enter(tab, "Chosen energy", energy)
+  expect tab.texts(css("#inspector h2")) == [title]
+  expect tab.count(css(".map .family")) == 0 and not tab.has_text(css(".legend"), "petal")
+  expect tab.bounding_box(css(".map")).height == before
+}
+
+test "a click or a drag can begin on the family's line" {
+  // The line goes through both of the cells that are pressed.
+  tab = open_tab("/")
+  point_at_cell(tab, 48, 41)
+  tab.pointer_down()
+  tab.pointer_up()
+  expect tab.address() == "/?e=0.9768&l=3.9"
+  tab.back()
+  drag_on_map(tab, (43, 31), (43, 50))
+  expect tab.address() == "/?energy=0.9688_0.984&momentum=3.8375_3.8375"
 }

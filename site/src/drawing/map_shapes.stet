@@ -1,6 +1,8 @@
 // What's drawn on the map. A cell is one unit square, and y runs down from the highest energy.
 import ../model/grid { Grid, columns, rows }
+import ../physics/family { Member, last_member, member_with }
 import ../physics/fate { Fate }
+import ../physics/flower { Shape }
 import ../physics/orbit { Orbit }
 import ../physics/particle { Energy, Momentum, Particle, in_steps, one, real }
 import ../physics/potential { level, peak_radius }
@@ -82,6 +84,31 @@ pub fn peak_line(grid: Grid) -> Text {
 pub fn escape_line(grid: Grid) -> Text {
   y = spot(grid, F64(one), 0.0).y
   svg.line([Spot { x: 0.0, y }, Spot { x: F64(columns), y }])
+}
+
+const family_pieces = 100
+
+// The part of a shape's family that's on the map. It only ever goes up and to the right.
+pub fn family_spots(grid: Grid, shape: Shape) -> List<Spot> {
+  first = last_member(shape, member => {
+    at = member_spot(grid, member)
+    at.x < 0.0 or at.y > F64(rows)
+  })
+
+  last = last_member(shape, member => {
+    at = member_spot(grid, member)
+    at.x <= F64(columns) and at.y >= 0.0
+  })
+
+  if first.momentum >= last.momentum { return [] }
+  List.filled_by(family_pieces + 1, i => {
+    momentum = first.momentum + (last.momentum - first.momentum) * F64(i) / F64(family_pieces)
+    member_spot(grid, member_with(shape, momentum))
+  })
+}
+
+fn member_spot(grid: Grid, member: Member) -> Spot {
+  spot(grid, member.energy * F64(one), member.momentum * F64(one))
 }
 
 // Where to write a class's name: halfway along the middle row of its cells. A class with too few

@@ -15,6 +15,12 @@ pub data Family { key shape: Shape, momenta: Span }
 
 pub const families = all_families()
 
+// The shape of an orbit's flower, if it's one of the table's.
+pub fn tabled_shape(orbit: Orbit) -> Shape? {
+  shape = try orbit.flower?.shape
+  if families.any(family => family.shape == shape) { shape } else { none }
+}
+
 // The simplest shape comes first.
 fn all_families() -> List<Family> {
   var found = List<Family>()

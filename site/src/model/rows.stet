@@ -49,7 +49,8 @@ pub fn to_csv(orbits: [Orbit]) -> Text {
   text
 }
 
-const tile_heading = "petals,turns,energy,angular_momentum,closest_approach,farthest_reach,borderline"
+const tile_heading =
+  "petals,turns,energy,angular_momentum,closest_approach,farthest_reach,borderline"
 
 pub fn tiles_to_csv(tiles: [Tile]) -> Text {
   var text = "{tile_heading}\n"

@@ -87,7 +87,7 @@ pub fn note_for(scene: Scene) -> Text {
   // The periodic table is last, since only its tab sets it apart from the whole atlas.
   index = sights.find_last_where(
     sight => (sight.scene.grid, sight.scene.launch, sight.scene.filter)
-      == (scene.grid, scene.launch, scene.filter)
+        == (scene.grid, scene.launch, scene.filter)
       and (sight.scene.tab != :periodic or scene.tab == :periodic)
   )
   sights[index else 0].note
