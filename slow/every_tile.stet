@@ -1,0 +1,46 @@
+// Makes every tile that the periodic table can have, and checks it against the particle that
+// someone gets by typing its E and L. It takes too long for the gate, so run it by hand:
+//
+//     stet build slow/every_tile.stet && tmp/every_tile
+import /site/src/drawing/lens { Lens }
+import /site/src/drawing/outline { Outline }
+import /site/src/model/energy_text { read_energy, write_energy }
+import /site/src/model/periodic { Tile, periodic_table }
+import /site/src/physics/orbit { Orbit }
+import /site/src/physics/particle { Launch, Particle, most_momentum }
+import /site/src/physics/potential { farthest_reach }
+import /site/src/physics/track { trace }
+
+fn is_true(tile: Tile) -> Bool {
+  energy = read_energy(write_energy(tile.energy)) else return false
+  launch = Launch { radius: 12, heading: :inward }
+  particle = Particle.launched_near(energy, tile.momentum, launch)
+    else return tile.closest.ceil() > tile.farthest
+  orbit = Orbit(particle, 5)
+
+  // A path that crossed a turning point would panic.
+  track = trace(orbit)
+  for is_squeezed in [false, true] { _ = Outline(track, Lens(track, is_squeezed)) }
+
+  energy == tile.energy
+    and orbit.flower is some(found)
+    and found.shape == tile.shape
+    and found.miss_in_degrees() <= 0.1
+    and orbit.closest == (tile.closest * 1000.0).round().to_int()
+    and farthest_reach(particle)?.round_to(3) == tile.farthest.round_to(3)
+}
+
+fn main() -> u8 {
+  var count = 0, wrong = 0
+  for momentum in 0..=most_momentum {
+    for tile in periodic_table(momentum).tiles {
+      count += 1
+      if is_true(tile) { continue }
+      wrong += 1
+      Console.print("{tile.shape.text()} is wrong at L = {momentum}e-5")
+    }
+  }
+
+  Console.print("{wrong} of {count} tiles are wrong")
+  if wrong == 0 { 0 } else { 1 }
+}
