@@ -14,9 +14,10 @@ test "the page opens with every particle selected, counted and marked" {
 
 test "the switches narrow the selection, and the counts still add up" {
   tab = open_tab("/")
+  expect tab.count(css("#cells .selected .falling")) > 0
   tab.click("Falling in")
   expect counts(tab) == "4,706 2,942 1,764 0"
-  expect tab.count(css("#map .selected .falling")) == 0
+  expect tab.count(css("#cells .selected .falling")) == 0
   tab.click("Only flowers")
   expect counts(tab) == "300 300 0 0"
   tab.click("Select all")

@@ -26,6 +26,7 @@
 .plot {
   position: relative;
   grid-area: plot;
+  container-type: inline-size;
   overflow: hidden;
   border-radius: 4px;
   background: var(--hatching);
@@ -46,8 +47,8 @@ path { pointer-events: none; }
 
 .threshold, .casing, .family, .marks.flower { fill: none; vector-effect: non-scaling-stroke; }
 .threshold { stroke: color-mix(in srgb, var(--ink) 30%, transparent); }
-.casing { stroke: var(--soft-glow); stroke-width: 4.5; }
-.family { stroke: var(--family); stroke-width: 2; }
+.casing { stroke: var(--soft-glow); stroke-width: 4; }
+.family { stroke: var(--family); stroke-width: 1.5; }
 .marks { stroke: var(--tone); }
 .marks.flower { stroke-width: 3.2; stroke-linecap: round; }
 
@@ -58,7 +59,7 @@ path { pointer-events: none; }
   position: absolute;
   translate: -50% -50%;
   color: color-mix(in srgb, var(--ink) 88%, transparent);
-  font: italic 1.15rem var(--font-heading);
+  font: italic clamp(0.8rem, 3.7cqw, 1.15rem) var(--font-heading);
   text-shadow: 0 0 3px var(--glow), 0 0 8px var(--soft-glow);
   white-space: nowrap;
   pointer-events: none;

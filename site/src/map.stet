@@ -2,9 +2,8 @@
 import ./address { write_step }
 import ./atlas
 import ./brushing
-import ./drawing/map_shapes {
-  Patch, escape_line, family_spots, marks, name_spot, patches, peak_line, spot_at,
-}
+import ./drawing/class_names { clear_spot, name_spots }
+import ./drawing/map_shapes { Patch, escape_line, family_spots, marks, patches, peak_line, spot_at }
 import ./drawing/svg { Spot }
 import ./model/grid { columns, rows }
 import ./model/periodic { tabled_shape }
@@ -15,6 +14,8 @@ import ./zoom_buttons { ZoomButtons }
 
 // The row and the column that the mouse is over.
 var hovered: (Int, Int)? = none
+
+live chosen_spot = spot_at(atlas.grid, atlas.chosen.0, atlas.chosen.1)
 
 // The chosen flower's shape, and the curve along which it closes exactly.
 live shape = if atlas.chosen_orbit is some(orbit) { tabled_shape(orbit) } else { none }
@@ -37,9 +38,11 @@ pub view FateMap() {
         aria-label="Map. The arrow keys choose a particle."
         on.keydown={step_across(event)}
       >
+        // The names are under all that's marked, for when they have no room to keep clear of it.
+        <Cells/>
+        for fate in Fate.all { <ClassName fate={fate}/> }
         <Plot/>
-        <ClassNames/>
-        <Pin at={spot_at(atlas.grid, atlas.chosen.0, atlas.chosen.1)} class="chosen">""</Pin>
+        <Pin at={@chosen_spot} class="chosen">""</Pin>
         if @hovered is some((row, column)) {
           <Preview row={row} column={column}/>
         }
@@ -88,12 +91,21 @@ view Preview(row: Int, column: Int) {
   }
 }
 
-view Plot() {
+view Cells() {
   live farthest = atlas.orbits.map(orbit => orbit.from_peak).max() else 0
   live everything = patches(atlas.grid, atlas.orbits, @farthest)
   live selected = patches(atlas.grid, atlas.selected, @farthest)
+
+  <svg id="cells" viewBox="0 0 {columns} {rows}" preserveAspectRatio="none" aria-hidden="true">
+    <g class="left-out"><Patches patches={@everything}/></g>
+    <g class="selected"><Patches patches={@selected}/></g>
+  </svg>
+}
+
+view Plot() {
   live flowers = atlas.selected.filter(orbit => orbit.flower is not none)
   live borderline = atlas.selected.filter(orbit => orbit.is_borderline)
+  live line = svg.line(@family)
 
   <svg
     id="map"
@@ -110,16 +122,13 @@ view Plot() {
     on.pointerup={if brushing.release(event) { choose_under(event) }}
     on.pointercancel={brushing.interrupt(event)}
   >
-    <g class="left-out"><Patches patches={@everything}/></g>
-    <g class="selected"><Patches patches={@selected}/></g>
     <path class="threshold" d={escape_line(atlas.grid)}/>
     <path class="threshold" d={peak_line(atlas.grid)}/>
     <path class="borderline marks" d={marks(atlas.grid, @borderline)}/>
-    if not @family.is_empty() {
-      <path class="casing" d={svg.line(@family)}/>
-      <path class="family" d={svg.line(@family)}/>
-    }
+    <path class="casing" d={@line}/>
     <path class="flower marks" d={marks(atlas.grid, @flowers)}/>
+    // The line is thinner than the flowers that it runs through, so both show.
+    if not @line.is_empty() { <path class="family" d={@line}/> }
     <Brush/>
   </svg>
 }
@@ -147,11 +156,11 @@ view Patches(patches: [Patch]) {
   }
 }
 
-view ClassNames() {
-  for fate in Fate.all {
-    if name_spot(atlas.grid, atlas.orbits, fate) is some(middle) {
-      <Pin at={middle} class="class-name">{fate.label}</Pin>
-    }
+view ClassName(fate: Fate) {
+  live places = name_spots(atlas.grid, atlas.orbits, fate)
+
+  if clear_spot(@places, @chosen_spot, @family) is some(place) {
+    <Pin at={place} class="class-name">{fate.label}</Pin>
   }
 }
 

@@ -1,4 +1,4 @@
-import test_tabs { css, open_tab }
+import test_tabs { BoundingBox, css, open_tab }
 import ./page { corners, drag_on_map, enter, outline, point_at_cell }
 
 with test_tabs
@@ -118,4 +118,25 @@ test "a click or a drag can begin on the family's line" {
   tab.back()
   drag_on_map(tab, (43, 31), (43, 50))
   expect tab.address() == "/?energy=0.9688_0.984&momentum=3.8375_3.8375"
+}
+
+test "a class's name keeps off the ring and the family's line, and is under the flowers" {
+  // The first two are where a name would be, and the last has its family beside one.
+  tab = open_tab("/?{each("e=0.996&l=3.6375", "e=0.9944&l=4.5375", "e=0.9944438671&l=4.4")}")
+  tab.resize(each(360, 1280), 800)
+  (map, names) = (tab.bounding_box(css("#map")), tab.bounding_boxes(css(".class-name")))
+  expect names.size == 3
+  expect not names.any(name => name.overlaps(tab.bounding_box(css(".map .chosen"))))
+  for (x, y) in corners(outline(tab, "#map .casing")) {
+    (left, top) = (map.x + map.width * x / 121.0, map.y + map.height * y / 101.0)
+    expect not names.any(name => name.overlaps(BoundingBox {
+      x: left,
+      y: top,
+      width: 0.1,
+      height: 0.1,
+    }))
+  }
+
+  // What comes later in the frame is drawn on top.
+  expect tab.count(css("#cells ~ .class-name")) == 3 and tab.count(css("#map ~ .class-name")) == 0
 }

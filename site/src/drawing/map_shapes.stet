@@ -17,7 +17,7 @@ pub fn spot_at(grid: Grid, energy: Energy, momentum: Momentum) -> Spot {
   spot(grid, F64(energy) / F64(one), F64(momentum))
 }
 
-fn spot_of(grid: Grid, particle: Particle) -> Spot {
+pub fn spot_of(grid: Grid, particle: Particle) -> Spot {
   spot_at(grid, particle.energy, particle.momentum)
 }
 
@@ -109,13 +109,4 @@ pub fn family_spots(grid: Grid, shape: Shape) -> List<Spot> {
 
 fn member_spot(grid: Grid, member: Member) -> Spot {
   spot(grid, member.energy * F64(one), member.momentum * F64(one))
-}
-
-// Where to write a class's name: halfway along the middle row of its cells. A class with too few
-// cells to hold its name has none.
-pub fn name_spot(grid: Grid, orbits: [Orbit], fate: Fate) -> Spot? {
-  members = orbits.filter_map(orbit => if orbit.fate == fate { orbit.particle } else { none })
-  if members.size < 600 { return none }
-  middle_row = members.filter(particle => particle.energy == members[members.size / 2].energy)
-  spot_of(grid, middle_row[middle_row.size / 2])
 }
