@@ -8,9 +8,11 @@ over energy E and angular momentum L, and classes each as orbiting, escaping or 
 - **Click** a cell or a path to watch that particle move along its orbit and its effective
   potential, or type any E and L.
 - **Zoom to selection** lays a finer grid there. Gold marks are flowers: orbits that nearly close.
-- **Sights** has places to start. The address holds the view, so it can be shared and Back undoes a
-  change. A run of moves along one slider, or of arrow keys on the map, is one change. The selection
-  can be downloaded as CSV.
+- **Periodic table** has the orbit that closes exactly into each simple shape, at the chosen L. The
+  map draws the curve along which the chosen flower's shape closes.
+- **Sights** has places to start. The address holds the view and the open tab, so it can be shared
+  and Back undoes a change. A run of moves along one slider, or of arrow keys on the map, is one
+  change. The selection and the periodic table can each be downloaded as CSV.
 
 It's written in Stet, whose pages are experimental, and it has only been tried in Chromium.
 
@@ -18,6 +20,8 @@ It's written in Stet, whose pages are experimental, and it has only been tried i
     stet prove          # proves the claims
     stet test           # runs the tests
     stet release        # writes the site to site/dist
+
+    stet build slow/every_tile.stet && tmp/every_tile    # checks every tile, in about five minutes
 
 ## What the words mean
 
@@ -46,6 +50,7 @@ nearest, with a tie going up. L, the grid and the brushes go in steps of 0.00001
   at which it can. One Back undoes both. A tile whose orbit crosses no whole radius can't be chosen.
 - A shape's **family** is the curve of E against L along which it closes exactly, from its circular
   orbit up to E = 1. The map draws it while the chosen particle is a flower of one of the 36 shapes.
+- A sight leaves Paths or Table open, whichever was. From the periodic table, it opens Paths.
 
 ## The rules, and what's proved
 
@@ -99,6 +104,22 @@ Its rotation and its flower are proved to come from the rotation that's calculat
 Given that, it's called a flower exactly when it closes within the tolerance, and with the fewest
 petals that do so. The calculation of the rotation is only tested.
 
+**Every orbit in the periodic table is orbiting, and closes into its shape within 0.1°.** That its
+calculated rotation closes is **checked on every call,** and a tile that failed would panic.
+
+- Given that, it's proved that a tile's orbit is orbiting at any launch, and has the tile's mark.
+- It's proved that the search for a launch keeps the E, the L and the heading, and finds the nearest
+  whole radius at which the particle can start, or none only if there isn't one.
+- That no tile fails the check is only tested, as are finding its E and its turning points, and that
+  typing its E gives the same flower. slow/every_tile.stet tries all 1,596,296 tiles.
+- E is found in floats, to about 1e-15. So two tiles whose exact E is within 3e-17 of halfway have
+  their tenth decimal rounded the other way: 6 petals, 17 turns at L = 3.62174, and 4 petals,
+  15 turns at L = 3.80898.
+
+**Each shape is a tile or is listed as missing, and never both.** It's proved that it's a tile just
+when L is in its range, that the two lists add up to the number of shapes, and that the tiles are in
+order of energy. The 36 shapes and their ranges are only tested, against a calculation to 60 digits.
+
 ## What's only tested
 
 - Classes, turning points, rotations and whole paths are compared with a Runge-Kutta integration of
@@ -106,8 +127,13 @@ petals that do so. The calculation of the rotation is only tested.
   compared with Darwin's integral, across the bound orbits and just under the peak.
 - The text of a path is read back, and each of its lines is measured against the turning points. That
   covers generated particles, the widest and the roundest orbits, and those beside the peak.
+- Reading and writing an E of ten decimals is tested on generated energies. The figures of the
+  hardest such orbits, and a table's energies, are compared with a calculation to 60 digits.
+- A family's curve is compared with the rotations on either side of it, and is tested to stay inside
+  zoomed maps. Page tests measure that no tag is over a path, and that the map's class names keep off
+  the ring and the curve.
 - The counts for several maps and brushes are compared with figures from a separate calculation.
-- Page tests read back the counts, the charts, the paths, the table and the CSV. They also try
+- Page tests read back the counts, the charts, the paths, both tables and their CSVs. They try
   interrupted drags, stray touches, mistyped numbers, mangled links and small screens, and Back after
   each kind of control.
 - No test sees colors. One reads the style sheets, and checks that each white has a color for paper.
@@ -115,13 +141,15 @@ petals that do so. The calculation of the rotation is only tested.
 ## The code
 
 In site/src, physics/ has the particles and the proofs of their classes and turning points, model/
-has the grid, the selection and links, and drawing/ turns those into shapes. None of them has a var
-or a view. atlas.stet has the page's state, and the files beside it are its views.
+has the grid, the selection, the periodic table and links, and drawing/ turns those into shapes. None
+of them has a var or a view. atlas.stet has the page's state, and the files beside it are its views.
 
 It uses Stet's look, data table, zoomable, range slider, tabs, menus, dialog, tooltips, toasts and
-icons. It leaves out three parts that might have fitted:
+icons. It leaves out these parts that might have fitted:
 
 - extra/zoomable and extra/gestures aren't used on the map, where a drag brushes and a zoom makes
   new particles instead of enlarging a picture.
+- extra/data_table isn't used for the periodic table, which is a shelf of pictures in a fixed order
+  and a list with a sentence for each missing shape.
 - extra/panes isn't used, since the panels reflow with a page that scrolls.
 - widgets/shortcuts isn't used, since the only keys are Escape and the map's arrows.

@@ -99,6 +99,10 @@ pub fn real(count: Int) -> F64 { F64(count) / F64(one) }
 pub fn real_energy(energy: Int) -> F64 { F64(energy) / F64(escape_energy) }
 
 // The grid and the brushes count energy in whole steps. This is the nearest.
-pub fn in_steps(energy: Energy) -> Int { (energy + one / 2) / one }
+pub fn in_steps(energy: Energy) -> Int {
+  claim -one <= 2 * (energy - result * one) < one
+
+  (energy + one / 2) / one
+}
 
 pub fn from_steps(steps: Int) -> Energy { steps * one }
