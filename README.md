@@ -96,7 +96,8 @@ side may have too little energy to start at the launch radius.
    path that failed would panic and not be drawn. It's proved that every point of a line that passes
    is between the two rings. That no path fails is only tested, as are the scale that turns a radius
    into a ring, and writing the corners out. To keep the lines outside the inner ring, a corner next
-   to it is drawn about 0.002% too far out. A line's thickness isn't counted.
+   to it is drawn up to 0.002% too far out, and then rounded to a ten-millionth of the picture's
+   radius. A line's thickness isn't counted.
 
 **The brushes act on each particle's own figures.** It's proved that an orbit's closest approach is
 within 0.0005 M of the true one, and that it has a rotation exactly when it's orbiting and not a tie.

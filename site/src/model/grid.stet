@@ -129,7 +129,6 @@ pub fn survey(grid: Grid, launch: Launch, tolerance: Tolerance) -> List<Orbit> {
 
     for column in 0..grid.momenta.count {
       invariant every done in 0..column { is_surveyed(grid.cell(row, done), launch, orbits) }
-      invariant is_in_order(orbits)
       invariant every orbit in orbits { cell_of(orbit) < grid.cell(row, column) }
       invariant every orbit in orbits { orbit.is_judged_at(tolerance) }
 

@@ -168,14 +168,6 @@ pub proof fn turns_are_real(particle: Particle) {
 proof fn more_energy_clears_more(lower: TrialEnergy, higher: TrialEnergy, momentum: Momentum) {
   require lower <= higher
   claim Int(barrier(lower, momentum)) <= Int(barrier(higher, momentum))
-
-  spec (low, high) = (coefficients(lower, momentum), coefficients(higher, momentum))
-  if low.c > 0 and low.a > 0 { squares_grow(low.a, low.c, high.c) }
-}
-
-proof fn squares_grow(a: Int, low: Int, high: Int) {
-  require a > 0, 0 < low <= high
-  claim low == high or a * low * low < a * high * high
 }
 
 proof fn more_momentum_blocks_more(energy: TrialEnergy, less: Momentum, more: Momentum) {

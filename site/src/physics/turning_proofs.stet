@@ -31,7 +31,6 @@ pub proof fn way_in_is_clear(particle: Particle, mark: Mark, place: Place) {
   cubic_is_the_gap(particle, radius, 1, top * mark)
   cubic_is_the_gap(particle, top, bottom, radius * mark)
   cubic_is_the_gap(particle, mark, one, top * radius)
-  prove start <= n <= end
   if mark >= 6 * one {
     arches(a, b, c, start, n, end, d)
   } else {
@@ -51,7 +50,6 @@ pub proof fn way_in_ends(particle: Particle, mark: Mark) {
   claim is_between(stop, mark - 1, particle.launch.radius * one)
   claim not reaches(particle, stop) or touches(particle, stop)
 
-  prove not comes_in_to(particle, mark - 1)
   prove barrier(particle.energy, particle.momentum) != :open
   if barrier(particle.energy, particle.momentum) == :wall {
     walls_block(particle)
