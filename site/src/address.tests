@@ -69,7 +69,6 @@ fn controls() -> List<(Text, Text)> {
     ("Only flowers", "space"),
     ("Only borderline", "space"),
     ("Square-root radius", "space"),
-    ("Table", "enter"),
     ("Clear the energy brush", "enter"),
     ("Select all", "enter"),
     ("Zoom to selection", "enter"),

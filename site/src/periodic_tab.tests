@@ -135,3 +135,10 @@ test "the table's download has a row for each tile, even one that can't be chose
   enter(tab, "Chosen angular momentum", "9")
   expect tab.is_disabled("Download the periodic table as CSV")
 }
+
+test "nothing that someone does at random breaks the table" {
+  set_time_limit(180s)
+  tab = open_tab("/?l=3.5&tab=periodic")
+  tab.set_frame_rate(5)
+  tab.run_random_steps(30)
+}
