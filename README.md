@@ -10,6 +10,7 @@ over energy E and angular momentum L, and classes each as orbiting, escaping or 
 - **Zoom to selection** lays a finer grid there. Gold marks are flowers: orbits that nearly close.
 - **Periodic table** has the orbit that closes exactly into each simple shape, at the chosen L. The
   map draws the curve along which the chosen flower's shape closes.
+- **Close-up** draws every path at one scale, with a rim at 10 M, to show the whirls by the hole.
 - **Sights** has places to start. The address holds the view and the open tab, so it can be shared
   and Back undoes a change. A run of moves along one slider, or of arrow keys on the map, is one
   change. The selection and the periodic table can each be downloaded as CSV.
@@ -22,6 +23,12 @@ It's written in Stet, whose pages are experimental, and it has only been tried i
     stet release        # writes the site to site/dist
 
     stet build slow/every_tile.stet && tmp/every_tile    # checks every tile, in about five minutes
+
+## An open question
+
+An orbit that never comes within 10 M lies wholly on a close-up's rim, though its closest approach is
+farther out. Is that drawing it beyond a turning point? The atlas takes the rim to stand for 10 M and
+everything beyond, says so in the picture, and draws no part of such an orbit inside the rim.
 
 ## What the words mean
 
@@ -51,6 +58,12 @@ nearest, with a tie going up. L, the grid and the brushes go in steps of 0.00001
 - A shape's **family** is the curve of E against L along which it closes exactly, from its circular
   orbit up to E = 1. The map draws it while the chosen particle is a flower of one of the 36 shapes.
 - A sight leaves Paths or Table open, whichever was. From the periodic table, it opens Paths.
+- A picture's **rim** is where its path's farthest point is drawn. In a **close-up** it's at 10 M
+  instead, with or without Square-root radius. Any part of a path that's farther out is drawn on the
+  rim at its true angle, as are the moving dot and the start mark, and a ring out there isn't drawn.
+  The whole path stays in the picture, unbroken, and turns through the same angle.
+- Close-up changes only the pictures of paths, and no class, mark, figure, count, clock or download.
+  It starts off, the link keeps it, Back undoes it, and opening a sight turns it off.
 
 ## The rules, and what's proved
 
