@@ -129,3 +129,57 @@ pub fn Track.at(self, time: F64) -> Point {
   radius = within(before.radius + share * (after.radius - before.radius), @inner, @outer)
   Point { radius, angle: before.angle + share * (after.angle - before.angle), time }
 }
+
+// The point at the same angle and time that's no farther out than `limit`.
+pub fn Point.held_to(self, limit: F64) -> Point {
+  if @radius > limit { Point { ..self, radius: limit } } else { self }
+}
+
+// The same path, except that it runs round the circle at `limit` wherever it would be outside that.
+pub fn Track.held_to(self, limit: F64) -> Track {
+  if @outer <= limit { return self }
+
+  // Straight lines can't follow a circle exactly. So if the inner turning point leaves them no room
+  // inside this one, they get a little outside it.
+  inner = min(@inner, limit)
+  outer = min(@outer, max(limit, inner * 1.0001))
+  room = clearance(inner, outer)
+
+  var points: List<Point> = [@points[0].held_to(limit)]
+  for i in 1..@points.size {
+    (from, to) = (@points[i - 1], @points[i])
+    points.extend(detour(from, to, limit, inner, room))
+    points.push(to.held_to(limit))
+  }
+
+  Track(points, inner, outer)
+}
+
+// The points on the circle at `limit` that a step needs between its ends: one where it crosses the
+// circle, and enough along it that no line sags inside the inner turning point.
+fn detour(from: Point, to: Point, limit: F64, inner: F64, room: F64) -> List<Point> {
+  if from.radius <= limit and to.radius <= limit { return [] }
+
+  // These are the shares of the step at which it joins the circle and leaves it.
+  crossing = (limit - from.radius) / (to.radius - from.radius)
+  joins = if from.radius < limit { crossing } else { 0.0 }
+  leaves = if to.radius < limit { crossing } else { 1.0 }
+
+  var pieces = 1
+  arc = (leaves - joins) * (to.angle - from.angle)
+  while could_cut_in(limit / inner, arc / F64(pieces), room) { pieces += 1 }
+
+  var points = List<Point>()
+  first = if from.radius < limit { 0 } else { 1 }
+  last = if to.radius < limit { pieces } else { pieces - 1 }
+  for piece in first..=last {
+    share = joins + (leaves - joins) * F64(piece) / F64(pieces)
+    points.push(Point {
+      radius: limit,
+      angle: from.angle + share * (to.angle - from.angle),
+      time: from.time + share * (to.time - from.time),
+    })
+  }
+
+  points
+}
