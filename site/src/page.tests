@@ -1,4 +1,5 @@
 // Ways for page tests to read the page back.
+import math { tau }
 import test_tabs { BrowserTab, css }
 
 // The size of the selection, and then of each class in it.
@@ -54,4 +55,18 @@ pub fn reach_of(path: Str) -> (F64, F64) {
   }
 
   (nearest, farthest)
+}
+
+// How many times a path goes counterclockwise round the origin, along its lines that come nearer
+// than `within` at either end.
+pub fn turns_of(path: Str, within: F64 = 2000.0) -> F64 {
+  points = corners(path)
+  var angle = 0.0
+  for i in 1..points.size {
+    ((x, y), (to_x, to_y)) = (points[i - 1], points[i])
+    if min(x.hypot(y), to_x.hypot(to_y)) >= within { continue }
+    angle += (y * to_x - x * to_y).atan2(x * to_x + y * to_y)
+  }
+
+  angle / tau
 }

@@ -2,15 +2,18 @@
 import ../physics/track { Point, Track }
 import ./svg { Spot }
 
-// A path's farthest point is drawn this far from the middle.
+// A lens's reach is drawn this far from the middle, and so is anything beyond it.
 pub const rim = 1000.0
+
+// Every close-up has this reach, in M. Any other picture reaches to its path's farthest point.
+const close_up_reach = 10.0
 
 // With `is_squeezed`, a radius is drawn by its square root, which opens out the whirls of a wide
 // orbit. Either way a greater radius is drawn farther out, and angles are true.
 pub data Lens { reach: F64, is_squeezed: Bool }
 
-pub fn Lens.new(track: Track, is_squeezed: Bool) -> Lens {
-  Lens { reach: track.outer, is_squeezed }
+pub fn Lens.new(track: Track, is_squeezed: Bool, is_close_up: Bool = false) -> Lens {
+  Lens { reach: if is_close_up { close_up_reach } else { track.outer }, is_squeezed }
 }
 
 pub fn Lens.distance(self, radius: F64) -> F64 {
@@ -19,9 +22,10 @@ pub fn Lens.distance(self, radius: F64) -> F64 {
 }
 
 pub fn Lens.spot(self, point: Point) -> Spot {
-  distance = @distance(point.radius)
+  distance = @distance(point.held_to(@reach).radius)
   Spot { x: distance * point.angle.cos(), y: -distance * point.angle.sin() }
 }
 
 expect Lens { reach: 40.0, is_squeezed: false }.distance(10.0) == 250.0
 expect Lens { reach: 40.0, is_squeezed: true }.distance(10.0) == 500.0
+expect Lens { reach: 10.0, is_squeezed: true }.spot(Point { radius: 40.0 }).x == rim

@@ -1,11 +1,14 @@
-import ../page { corners, reach_of }
+import math { tau }
+import ../page { corners, reach_of, turns_of }
 import ../physics/orbit { Orbit }
-import ../physics/particle { Energy, Heading, Launch, Momentum, Particle, from_steps, real }
+import ../physics/particle {
+  Energy, Heading, Launch, Momentum, Particle, from_steps, least_to_start, real,
+}
 import ../physics/potential { closest_approach, farthest_reach, level, peak_radius }
-import ../physics/track { trace }
+import ../physics/track { Track, trace }
 import ../samples { finest, launched }
 
-// Reads the path's text back, in both lenses.
+// Reads the path's text back, in every lens.
 fn expect_sound_outline(particle: Particle) {
   track = trace(Orbit(particle, 5))
   for is_squeezed in [false, true] {
@@ -22,6 +25,39 @@ fn expect_sound_outline(particle: Particle) {
       spot = lens.spot(track.points[i])
       expect (x - spot.x).hypot(y - spot.y) <= 2e-5 * spot.x.hypot(spot.y) + 3e-4
     }
+
+    expect_sound_close_up(track, is_squeezed)
+  }
+}
+
+// Where a close-up should draw a radius, worked out without a lens.
+fn close_up_distance(radius: F64, is_squeezed: Bool) -> F64 {
+  share = min(radius, 10.0) / 10.0
+  1000.0 * if is_squeezed { share.sqrt() } else { share }
+}
+
+fn expect_sound_close_up(track: Track, is_squeezed: Bool) {
+  text = Outline(track, Lens(track, is_squeezed, is_close_up: true)).text()
+  (nearest, farthest) = reach_of(text)
+  expect nearest >= close_up_distance(track.inner, is_squeezed)
+  if track.outer <= 10.0 or track.inner < 9.999 {
+    expect farthest <= close_up_distance(track.outer, is_squeezed)
+  } else {
+    expect farthest <= 1000.021
+  }
+
+  // It's one line, which turns as far as the particle does.
+  expect text.bytes.count(letter => letter == 'M') == 1
+  expect turns_of(text).is_near(track.points[track.points.size - 1].angle / tau, 1e-6)
+
+  // It goes through each of the track's points in turn, or through the rim at that angle.
+  drawn = corners(text)
+  var next = 0
+  for point in track.points {
+    distance = close_up_distance(point.radius, is_squeezed)
+    (x, y) = (distance * point.angle.cos(), -distance * point.angle.sin())
+    found = drawn[next..].find_where(at => (at.0 - x).hypot(at.1 - y) <= 2e-5 * distance + 3e-4)
+    next += found else panic("a point isn't drawn")
   }
 }
 
@@ -67,6 +103,28 @@ test "nor is one of those that whirl just under or over the peak" {
 test "nor is one of those that take all ten decimals" {
   set_time_limit(120s)
   for particle in finest(each(Heading.all)) { expect_sound_outline(particle) }
+}
+
+test "nor is one that turns just inside a close-up's rim, on it or just outside it" {
+  set_time_limit(120s)
+  turn = each(9.98, 9.998, 9.999, 9.9999, 10.0, 10.0001, 10.002)
+  heading = each(Heading.all)
+
+  // The circular orbit at 10 M has L = 3.77964. With less, this is the outer turning point.
+  for momentum in [0, 370_000, 377_950, 377_964, 377_965, 377_980, 400_000, 500_000, 700_000] {
+    energy = (1e10 * level(real(momentum), turn)).ceil().to_int() else panic("it's finite")
+    for radius in [9, 10, 12] {
+      launch = Launch { radius, heading }
+      expect_sound_outline(Particle.launched(energy, momentum, launch) else continue)
+    }
+  }
+}
+
+test "nor is one of the roundest orbits that straddle the rim" {
+  momentum = each(377_962..=377_967)
+  for extra in [0, 1, 100] {
+    expect_sound_outline(launched(least_to_start(momentum, 10) + extra, momentum, radius: 10))
+  }
 }
 
 test "a line is refused if it sags inside the inner ring, though both of its ends are outside" {
