@@ -69,6 +69,7 @@ fn controls() -> List<(Text, Text)> {
     ("Only flowers", "space"),
     ("Only borderline", "space"),
     ("Square-root radius", "space"),
+    ("Close-up", "space"),
     ("Clear the energy brush", "enter"),
     ("Select all", "enter"),
     ("Zoom to selection", "enter"),

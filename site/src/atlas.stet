@@ -18,6 +18,7 @@ pub var launch = first.launch
 pub var tolerance: Tolerance = first.tolerance
 pub var filter = first.filter
 pub var is_squeezed = first.is_squeezed
+pub var is_close_up = first.is_close_up
 pub var tab = first.tab
 
 // The particle that's being looked at. It needn't be selected, or even on the grid.
@@ -30,12 +31,14 @@ pub live scene = Scene {
   filter: @filter,
   chosen: @chosen,
   is_squeezed: @is_squeezed,
+  is_close_up: @is_close_up,
   tab: @tab,
 }
 
 pub fn show(next: Scene) {
   (@grid, @launch, @tolerance) = (next.grid, next.launch, next.tolerance)
-  (@filter, @chosen, @is_squeezed, @tab) = (next.filter, next.chosen, next.is_squeezed, next.tab)
+  (@filter, @chosen, @tab) = (next.filter, next.chosen, next.tab)
+  (@is_squeezed, @is_close_up) = (next.is_squeezed, next.is_close_up)
 }
 
 pub live orbits = survey(@grid, @launch, @tolerance)
@@ -78,6 +81,7 @@ pub fn move_choice(up: Int, right: Int) {
 }
 
 pub fn set_squeezed(is_on: Bool) { @is_squeezed = is_on }
+pub fn set_close_up(is_on: Bool) { @is_close_up = is_on }
 pub fn set_tab(next: Tab) { @tab = next }
 pub fn set_grid(take next: Grid) { @grid = next }
 pub fn set_launch(next: Launch) { @launch = next }

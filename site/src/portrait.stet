@@ -4,13 +4,13 @@ import ./atlas
 import ./drawing/lens { Lens }
 import ./drawing/outline { Outline }
 import ./physics/orbit { Orbit }
-import ./physics/potential { horizon, turning_points }
+import ./physics/potential { horizon }
 import ./physics/track { Point, Track }
 
 pub view Portrait(orbit: Orbit, track: Track, now: Point) {
   var zoom = Zoom.new()
-  live lens = Lens(track, atlas.is_squeezed)
-  live turns = turning_points(orbit.particle)
+  live lens = Lens(track, atlas.is_squeezed, is_close_up: atlas.is_close_up)
+  live rings = @lens.rings(orbit.particle)
   live outline = Outline(track, @lens).text()
   live here = @lens.spot(now)
   live start = @lens.spot(track.points[0])
@@ -26,7 +26,7 @@ pub view Portrait(orbit: Orbit, track: Track, now: Point) {
       </defs>
       <circle fill="url(#halo)" r={@lens.distance(horizon) * 1.7}/>
       <circle class="hole" r={@lens.distance(horizon)}/>
-      for i, radius in @turns key i { <circle class="turn" r={@lens.distance(radius)}/> }
+      for i, ring in @rings key i { <circle class="turn" r={ring}/> }
       <path class="track" d={@outline}/>
       <circle class="start" cx={@start.x} cy={@start.y} r={26.0 / @zoom.scale}/>
       <circle class="particle" cx={@here.x} cy={@here.y} r={32.0 / @zoom.scale}/>

@@ -37,15 +37,18 @@ pub view Results() {
           }
         />
       </label>
-      <label>
-        <input
-          type="checkbox"
-          role="switch"
+      <div class="lenses">
+        <Switch
+          label="Square-root radius"
           checked={atlas.is_squeezed}
           on.change={atlas.set_squeezed(checked)}
         />
-        "Square-root radius"
-      </label>
+        <Switch
+          label="Close-up"
+          checked={atlas.is_close_up}
+          on.change={atlas.set_close_up(checked)}
+        />
+      </div>
       if atlas.tab == :periodic {
         <Download
           what="the periodic table"
@@ -69,6 +72,10 @@ pub view Results() {
       }
     </tabs.Panel>
   </section>
+}
+
+view Switch(label: Str, ...input) {
+  <label><input type="checkbox" role="switch" .../>{label}</label>
 }
 
 fn save(text: Str, name: Str) { Files.download(File([text], name)) }

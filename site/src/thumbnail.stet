@@ -30,7 +30,7 @@ pub view Card(title: Str, notes: [Text], is_borderline: Bool, children: view(), 
 
 pub view Picture(orbit: Orbit) {
   live track = trace(orbit)
-  live lens = Lens(@track, atlas.is_squeezed)
+  live lens = Lens(@track, atlas.is_squeezed, is_close_up: atlas.is_close_up)
 
   <svg viewBox="-1060 -1060 2120 2120" aria-hidden="true">
     <circle r={@lens.distance(horizon)}/>

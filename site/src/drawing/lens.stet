@@ -1,4 +1,6 @@
 // How a path is laid out in a picture, whose middle is the hole and whose y runs down.
+import ../physics/particle { Particle }
+import ../physics/potential { turning_points }
 import ../physics/track { Point, Track }
 import ./svg { Spot }
 
@@ -24,6 +26,11 @@ pub fn Lens.distance(self, radius: F64) -> F64 {
 pub fn Lens.spot(self, point: Point) -> Spot {
   distance = @distance(point.held_to(@reach).radius)
   Spot { x: distance * point.angle.cos(), y: -distance * point.angle.sin() }
+}
+
+// How far out the particle's turning points are drawn. One that's beyond the rim has no ring.
+pub fn Lens.rings(self, particle: Particle) -> List<F64> {
+  turning_points(particle).filter(radius => radius <= @reach).map(radius => @distance(radius))
 }
 
 expect Lens { reach: 40.0, is_squeezed: false }.distance(10.0) == 250.0

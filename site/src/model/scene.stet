@@ -21,6 +21,7 @@ pub data Scene {
   filter: Filter = Filter {},
   chosen: (Energy, Momentum) = (9_688_000_000, 383_750),
   is_squeezed: Bool = false,
+  is_close_up: Bool = false,
   tab: Tab = :paths,
 }
 
@@ -43,6 +44,7 @@ fn Scene.settings(self) -> List<Text> {
     "e={write_energy(@chosen.0)}",
     "l={Measure.momentum.number(@chosen.1)}",
     "root={@is_squeezed}",
+    "closeup={@is_close_up}",
     "tab={@tab.name}",
   ]
   for measure in Measure.all {
@@ -74,6 +76,7 @@ pub fn Scene.read(query: Str) -> Scene {
     filter: read_filter(query),
     chosen: read_chosen(query, usual.chosen),
     is_squeezed: setting(query, "root") == "true",
+    is_close_up: setting(query, "closeup") == "true",
     tab: Tab.from_name(setting(query, "tab")) else usual.tab,
   }
 }

@@ -14,7 +14,7 @@ test "a scene reads back as it was written" (
   setup: (Launch, Tolerance, Tab),
   brushes: List<(Measure, Momentum, Momentum)>,
   hidden: List<Fate>,
-  switches: (Bool, Bool, Bool),
+  switches: (Bool, Bool, Bool, Bool),
 ) {
   var filter = Filter { only_flowers: switches.0, only_borderline: switches.1 }
   for (measure, a, b) in brushes { filter.set_brush(measure, Span.between(a, b)) }
@@ -31,6 +31,7 @@ test "a scene reads back as it was written" (
     filter,
     chosen,
     is_squeezed: switches.2,
+    is_close_up: switches.3,
     tab: setup.2,
   }
 

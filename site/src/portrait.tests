@@ -1,0 +1,191 @@
+// The close-up. A distance here is from a picture's middle, as a share of the rim's.
+import test_tabs { BrowserTab, css, open_tab }
+import ./page { corners, counts, enter, number, outline, reach_of, turns_of }
+
+with test_tabs
+
+fn open_close_up() -> BrowserTab {
+  tab = open_tab("/")
+  tab.click("Pause")
+  expect not tab.is_checked("Close-up")
+  tab.click("Close-up")
+  tab
+}
+
+fn choose(tab: BrowserTab, energy: Str, momentum: Str) {
+  enter(tab, "Chosen energy", energy)
+  enter(tab, "Chosen angular momentum", momentum)
+}
+
+fn choose_tile(tab: BrowserTab, momentum: Str, shape: Str) {
+  enter(tab, "Chosen angular momentum", momentum)
+  tab.click("Periodic table")
+  tab.click(css("#exact button", showing: shape))
+}
+
+fn share(distance: F64) -> F64 { (distance / 1000.0).round_to(3) }
+fn path(tab: BrowserTab) -> Text { outline(tab, ".portrait .track") }
+fn distances(tab: BrowserTab) -> List<F64> { corners(path(tab)).map(((x, y)) => x.hypot(y)) }
+fn radius_of(tab: BrowserTab, circle: Str) -> F64 { share(number(tab, circle, "r")) }
+fn clock(tab: BrowserTab) -> Text { tab.texts(css(".clock")).join("") }
+
+// Where the path starts and ends.
+fn ends(tab: BrowserTab) -> (F64, F64) {
+  all = distances(tab)
+  (share(all[0]), share(all[all.size - 1]))
+}
+
+// How near the path comes, and how far out it goes.
+fn extent(tab: BrowserTab) -> (F64, F64) {
+  (nearest, farthest) = reach_of(path(tab))
+  (share(nearest), share(farthest))
+}
+
+// How many times the path turns in all, and inside the rim.
+fn turns(tab: BrowserTab) -> (F64, F64) {
+  (turns_of(path(tab)).round_to(2), turns_of(path(tab), within: 999.99).round_to(2))
+}
+
+fn place_of(tab: BrowserTab, mark: Str) -> (F64, F64) {
+  (number(tab, ".portrait {mark}", "cx"), number(tab, ".portrait {mark}", "cy"))
+}
+
+fn distance_of(tab: BrowserTab, mark: Str) -> F64 {
+  (x, y) = place_of(tab, mark)
+  share(x.hypot(y))
+}
+
+fn rings(tab: BrowserTab) -> List<F64> {
+  selectors = [".portrait .hole + .turn", ".portrait .turn + .turn"]
+  selectors[..tab.count(css(".portrait .turn"))].map(ring => radius_of(tab, ring))
+}
+
+test "a close-up draws the chosen flower where it is inside 10 M, and on the rim outside that" {
+  set_time_limit(120s)
+  tab = open_close_up()
+  expect radius_of(tab, ".portrait .hole") == 0.2 and rings(tab) == [0.606]
+  expect ends(tab) == (1.0, 1.0) and extent(tab) == (0.606, 1.0) and turns(tab) == (5.0, 2.87)
+  shares = distances(tab).map(share)
+  var arrivals = 0
+  for i in 1..shares.size {
+    if shares[i] == 0.606 and shares[i - 1] > 0.606 { arrivals += 1 }
+  }
+
+  expect arrivals == 3
+  expect distance_of(tab, ".start") == 1.0 and distance_of(tab, ".particle") == 1.0
+  expect tab.texts(css("#inspector dd"))[..2] == ["6.064 M", "23.067 M"]
+  expect clock(tab) == "τ 0 M · r 12.0 M"
+
+  // Its tile in the gallery is drawn to the same scale.
+  expect outline(tab, "#flowers [aria-pressed=true] path") == path(tab)
+  expect tab.count(css(".tile circle[r='200']")) == 24
+}
+
+test "Square-root radius still applies, the link keeps both switches, and Back undoes each" {
+  set_time_limit(120s)
+  before = path(open_tab("/"))
+  tab = open_close_up()
+  tab.click("Square-root radius")
+  expect tab.address() == "/?root=true&closeup=true"
+  tab.reload()
+  expect tab.is_checked("Close-up") and tab.is_checked("Square-root radius")
+  expect radius_of(tab, ".portrait .hole") == 0.447 and rings(tab) == [0.779]
+  expect extent(tab) == (0.779, 1.0) and turns(tab) == (5.0, 2.87)
+  tab.back()
+  expect tab.is_checked("Close-up") and not tab.is_checked("Square-root radius")
+  tab.back()
+  expect not tab.is_checked("Close-up") and path(tab) == before and rings(tab) == [0.263, 1.0]
+}
+
+test "a close-up shows the whirls of an orbit that reaches millions of M" {
+  set_time_limit(120s)
+  tab = open_close_up()
+  choose_tile(tab, "4", "1 petal, 4 turns")
+  expect tab.count(css("#exact .tile")) == 31 and tab.count(css("#exact circle[r='200']")) == 31
+  expect extent(tab) == (0.4, 1.0) and turns(tab) == (4.0, 3.33)
+  expect outline(tab, "#exact [aria-pressed=true] path") == path(tab)
+  tab.type("Proper time", "500")
+  expect distance_of(tab, ".particle") == 1.0 and clock(tab).contains(" r 3265831.")
+}
+
+test "an orbit that stays inside the rim has both of its rings" {
+  set_time_limit(120s)
+  tab = open_close_up()
+  choose_tile(tab, "3.5", "1 petal, 3 turns")
+  expect extent(tab) == (0.588, 0.808) and rings(tab) == [0.588, 0.808]
+  expect distance_of(tab, ".start") == 0.8
+}
+
+test "a falling path goes from the rim to the hole, and an escaping one back to the rim" {
+  set_time_limit(120s)
+  tab = open_close_up()
+  choose(tab, "0.9992", "3.8375")
+  expect tab.texts(css("#inspector h2")) == ["Falling in"]
+  expect ends(tab) == (1.0, 0.2) and rings(tab) == []
+  choose(tab, "1.024", "4.2125")
+  expect tab.texts(css("#inspector h2")) == ["Escaping"]
+  expect ends(tab) == (1.0, 1.0) and extent(tab) == (0.429, 1.0) and rings(tab) == [0.429]
+}
+
+test "the particle at the crest winds from the rim onto its ring" {
+  set_time_limit(120s)
+  tab = open_close_up()
+  choose(tab, "1", "4")
+  expect ends(tab) == (1.0, 0.4) and rings(tab) == [0.4]
+  expect tab.texts(css("#inspector h2, #inspector .tag")) == ["Orbiting", "Borderline"]
+}
+
+test "an orbit that never comes within 10 M is all on the rim, and has no ring" {
+  set_time_limit(120s)
+  tab = open_tab("/?radius=40&e=0.9944&l=7.52")
+  whole = turns_of(path(tab))
+  tab.click("Close-up")
+  expect extent(tab) == (1.0, 1.0) and rings(tab) == []
+  expect whole > 7.0 and turns_of(path(tab)).is_near(whole, 1e-6)
+}
+
+test "the dot and the clock keep their place, and the dot its angle, when the switch changes" {
+  set_time_limit(120s)
+  tab = open_tab("/")
+  tab.type("Proper time", "200")
+  ((x, y), time) = (place_of(tab, ".particle"), clock(tab))
+  tab.click("Close-up")
+  (near_x, near_y) = place_of(tab, ".particle")
+  expect distance_of(tab, ".particle") == 1.0 and near_y.atan2(near_x).is_near(y.atan2(x), 1e-6)
+  expect clock(tab) == time
+}
+
+test "no count, figure, chart or download depends on Close-up" {
+  set_time_limit(120s)
+  tab = open_tab("/")
+  tab.click("Pause")
+  var seen = List<List<Text>>()
+  for _ in 0..2 {
+    expect tab.texts(css(".total")) == ["9,140 of 9,140 particles"]
+    tab.click("Download the selection as CSV")
+    gallery = tab.texts(css(".tile"))
+    tab.click("Periodic table")
+    tab.click("Download the periodic table as CSV")
+    seen.push(
+      gallery
+        + tab.texts(css(".tile, #missing li, #inspector dd, .clock, .switches b, .potential"))
+        + [counts(tab), outline(tab, ".potential .hill"), outline(tab, ".potential .visited")]
+    )
+    tab.click("Paths")
+    tab.click("Close-up")
+  }
+
+  [orbits, tiles, close_orbits, close_tiles] =
+    tab.downloads().map(file => file.text()) else panic("there are four")
+  expect seen[0] == seen[1] and orbits == close_orbits and tiles == close_tiles
+}
+
+test "opening a sight turns Close-up off, and Back turns it on again" {
+  set_time_limit(120s)
+  tab = open_close_up()
+  tab.click("Sights")
+  tab.click(each("The periodic table", "The whole atlas"))
+  expect not tab.is_checked("Close-up") and rings(tab).size == 2
+  tab.back()
+  expect tab.is_checked("Close-up") and rings(tab) == [0.606]
+}
