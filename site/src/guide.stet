@@ -47,6 +47,9 @@ pub view Guide(on.close) {
       <li>
         "Each path is scaled to fit its picture. The black disc is the horizon, and the dashed rings are turning points."
       </li>
+      <li>
+        "Close-up draws every path at one scale instead, to show its whirls. Its rim is at 10 M, and whatever is farther out is drawn on the rim, at its true angle."
+      </li>
       <li>"A histogram's heights go by the square root of the count, so that rare orbits show."</li>
     </ul>
     <footer><button class="primary" on.click={on.close()}>"Close"</button></footer>

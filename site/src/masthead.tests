@@ -46,6 +46,7 @@ test "the guide opens and closes" {
   tab = open_tab("/")
   tab.click("Guide")
   expect tab.has_text(role(:dialog), "within 0.0005 of the peak")
+  expect tab.has_text(role(:dialog), "Close-up draws every path at one scale")
   tab.press("escape")
   expect tab.count(role(:dialog)) == 0
 }

@@ -1,8 +1,25 @@
+figure { position: relative; margin: 0; }
 .portrait { border-radius: 10px; background: var(--background); }
 svg { display: block; width: 100%; height: auto; stroke-width: var(--pixel); }
 
 .hole { fill: black; stroke: #c3ccf5; }
 .turn { fill: none; stroke: #69739a; stroke-dasharray: calc(var(--pixel) * 3); }
+
+/* A close-up's rim is a soft, unbroken band, so that it isn't taken for a turning point. */
+.rim { fill: none; stroke: #69739a; stroke-opacity: 0.3; stroke-width: calc(var(--pixel) * 6); }
+
+figcaption {
+  position: absolute;
+  inset: 5px auto auto 7px;
+  margin: 0;
+  color: var(--muted-foreground);
+  font-size: 0.68rem;
+  line-height: 1.2;
+  pointer-events: none;
+}
+
+figcaption b { display: block; font-weight: 600; }
+
 .start { fill: var(--background); stroke: var(--ink); }
 
 .particle {

@@ -1,7 +1,7 @@
 // The large picture of the chosen orbit.
 import extra/zoomable { Zoom, Zoomable }
 import ./atlas
-import ./drawing/lens { Lens }
+import ./drawing/lens { Lens, rim }
 import ./drawing/outline { Outline }
 import ./physics/orbit { Orbit }
 import ./physics/potential { horizon }
@@ -15,21 +15,27 @@ pub view Portrait(orbit: Orbit, track: Track, now: Point) {
   live here = @lens.spot(now)
   live start = @lens.spot(track.points[0])
 
-  <Zoomable class="portrait" label="The chosen path" zoom={edit @zoom} most={32.0}>
-    // Lines keep their width on the screen as the picture is enlarged.
-    <svg viewBox="-1300 -1060 2600 2120" style.--pixel={7.5 / @zoom.scale} aria-hidden="true">
-      <defs>
-        <radialGradient id="halo">
-          <stop offset="0.45" stop-color="#aab8ff" stop-opacity="0.4"/>
-          <stop offset="1" stop-color="#aab8ff" stop-opacity="0"/>
-        </radialGradient>
-      </defs>
-      <circle fill="url(#halo)" r={@lens.distance(horizon) * 1.7}/>
-      <circle class="hole" r={@lens.distance(horizon)}/>
-      for i, ring in @rings key i { <circle class="turn" r={ring}/> }
-      <path class="track" d={@outline}/>
-      <circle class="start" cx={@start.x} cy={@start.y} r={26.0 / @zoom.scale}/>
-      <circle class="particle" cx={@here.x} cy={@here.y} r={32.0 / @zoom.scale}/>
-    </svg>
-  </Zoomable>
+  <figure>
+    <Zoomable class="portrait" label="The chosen path" zoom={edit @zoom} most={32.0}>
+      // Lines keep their width on the screen as the picture is enlarged.
+      <svg viewBox="-1300 -1060 2600 2120" style.--pixel={7.5 / @zoom.scale} aria-hidden="true">
+        <defs>
+          <radialGradient id="halo">
+            <stop offset="0.45" stop-color="#aab8ff" stop-opacity="0.4"/>
+            <stop offset="1" stop-color="#aab8ff" stop-opacity="0"/>
+          </radialGradient>
+        </defs>
+        if atlas.is_close_up { <circle class="rim" r={rim}/> }
+        <circle fill="url(#halo)" r={@lens.distance(horizon) * 1.7}/>
+        <circle class="hole" r={@lens.distance(horizon)}/>
+        for i, ring in @rings key i { <circle class="turn" r={ring}/> }
+        <path class="track" d={@outline}/>
+        <circle class="start" cx={@start.x} cy={@start.y} r={26.0 / @zoom.scale}/>
+        <circle class="particle" cx={@here.x} cy={@here.y} r={32.0 / @zoom.scale}/>
+      </svg>
+    </Zoomable>
+    if atlas.is_close_up {
+      <figcaption><b>"Rim: {@lens.reach} M "</b>"and beyond"</figcaption>
+    }
+  </figure>
 }

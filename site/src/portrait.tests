@@ -1,5 +1,5 @@
 // The close-up. A distance here is from a picture's middle, as a share of the rim's.
-import test_tabs { BrowserTab, css, open_tab }
+import test_tabs { BrowserTab, becomes_true, css, open_blank_tab, open_tab }
 import ./page { corners, counts, enter, number, outline, reach_of, turns_of }
 
 with test_tabs
@@ -28,6 +28,7 @@ fn path(tab: BrowserTab) -> Text { outline(tab, ".portrait .track") }
 fn distances(tab: BrowserTab) -> List<F64> { corners(path(tab)).map(((x, y)) => x.hypot(y)) }
 fn radius_of(tab: BrowserTab, circle: Str) -> F64 { share(number(tab, circle, "r")) }
 fn clock(tab: BrowserTab) -> Text { tab.texts(css(".clock")).join("") }
+fn rim_name(tab: BrowserTab) -> List<Text> { tab.texts(css(".portrait + figcaption")) }
 
 // Where the path starts and ends.
 fn ends(tab: BrowserTab) -> (F64, F64) {
@@ -64,6 +65,7 @@ test "a close-up draws the chosen flower where it is inside 10 M, and on the rim
   set_time_limit(120s)
   tab = open_close_up()
   expect radius_of(tab, ".portrait .hole") == 0.2 and rings(tab) == [0.606]
+  expect rim_name(tab) == ["Rim: 10 M and beyond"] and radius_of(tab, ".portrait .rim") == 1.0
   expect ends(tab) == (1.0, 1.0) and extent(tab) == (0.606, 1.0) and turns(tab) == (5.0, 2.87)
   shares = distances(tab).map(share)
   var arrivals = 0
@@ -90,11 +92,13 @@ test "Square-root radius still applies, the link keeps both switches, and Back u
   tab.reload()
   expect tab.is_checked("Close-up") and tab.is_checked("Square-root radius")
   expect radius_of(tab, ".portrait .hole") == 0.447 and rings(tab) == [0.779]
+  expect rim_name(tab) == ["Rim: 10 M and beyond"] and radius_of(tab, ".portrait .rim") == 1.0
   expect extent(tab) == (0.779, 1.0) and turns(tab) == (5.0, 2.87)
   tab.back()
   expect tab.is_checked("Close-up") and not tab.is_checked("Square-root radius")
   tab.back()
   expect not tab.is_checked("Close-up") and path(tab) == before and rings(tab) == [0.263, 1.0]
+  expect rim_name(tab) == [] and tab.count(css(".portrait .rim")) == 0
 }
 
 test "a close-up shows the whirls of an orbit that reaches millions of M" {
@@ -188,4 +192,34 @@ test "opening a sight turns Close-up off, and Back turns it on again" {
   expect not tab.is_checked("Close-up") and rings(tab).size == 2
   tab.back()
   expect tab.is_checked("Close-up") and rings(tab) == [0.606]
+}
+
+test "a close-up can be switched on by keyboard, and enlarged" {
+  set_time_limit(120s)
+  tab = open_tab("/")
+  tab.focus("Square-root radius")
+  tab.press("tab")
+  tab.press("space")
+  expect tab.is_checked("Close-up") and tab.is_focused("Close-up")
+  width = tab.bounding_box(css(".portrait .hole")).width
+  tab.click("Zoom in")
+  expect becomes_true(2s, () => tab.bounding_box(css(".portrait .hole")).width > 1.9 * width)
+  expect rim_name(tab) == ["Rim: 10 M and beyond"]
+}
+
+test "on any screen the switches are side by side, and the rim's name is clear of the rim" {
+  set_time_limit(120s)
+  tab = open_blank_tab()
+  tab.add_touch_screen()
+  tab.resize(each(320, 360, 820, 1280), 800)
+  tab.visit("/")
+  tab.tap("Close-up")
+  expect tab.bounding_box("Close-up").y == tab.bounding_box("Square-root radius").y
+  expect not tab.overflows_horizontally(css("html"))
+
+  name = tab.bounding_box(css(".portrait + figcaption"))
+  circle = tab.bounding_box(css(".portrait .rim"))
+  across = circle.x + circle.width / 2.0 - (name.x + name.width)
+  down = circle.y + circle.height / 2.0 - (name.y + name.height)
+  expect across.hypot(down) > circle.width / 2.0
 }

@@ -34,6 +34,6 @@ pub view Picture(orbit: Orbit) {
 
   <svg viewBox="-1060 -1060 2120 2120" aria-hidden="true">
     <circle r={@lens.distance(horizon)}/>
-    <path d={Outline(@track, @lens).text()}/>
+    <path class.close-up={atlas.is_close_up} d={Outline(@track, @lens).text()}/>
   </svg>
 }
