@@ -74,9 +74,7 @@ pub view Results() {
   </section>
 }
 
-view Switch(label: Str, ...input) {
-  <label><input type="checkbox" role="switch" .../>{label}</label>
-}
+view Switch(label: Str, ...input) {<label><input type="checkbox" role="switch" .../>{label}</label>}
 
 fn save(text: Str, name: Str) { Files.download(File([text], name)) }
 

@@ -137,6 +137,24 @@ pub fn Point.held_to(self, limit: F64) -> Point {
 
 // The same path, except that it runs round the circle at `limit` wherever it would be outside that.
 pub fn Track.held_to(self, limit: F64) -> Track {
+  require limit > 0.0
+  claim if @outer <= limit { identical(result, self) }
+  claim result.inner == min(@inner, limit) and result.outer <= @outer
+  claim every point in result.points { point.radius <= limit }
+
+  // No point is lost or turned, and none is made up inside the circle.
+  claim every point in @points {
+    any held in result.points { stands_for(held, point, limit) }
+  }
+
+  claim every held in result.points {
+    held.radius == limit or any point in @points { stands_for(held, point, limit) }
+  }
+
+  // It starts and ends at the same angles, so it turns as far.
+  claim stands_for(result.points[0], @points[0], limit)
+  claim stands_for(result.points[result.points.size - 1], @points[@points.size - 1], limit)
+
   if @outer <= limit { return self }
 
   // Straight lines can't follow a circle exactly. So if the inner turning point leaves them no room
@@ -155,9 +173,15 @@ pub fn Track.held_to(self, limit: F64) -> Track {
   Track(points, inner, outer)
 }
 
+spec fn stands_for(held: Point, point: Point, limit: F64) -> Bool {
+  held.radius == min(point.radius, limit) and identical(held.angle, point.angle)
+}
+
 // The points on the circle at `limit` that a step needs between its ends: one where it crosses the
 // circle, and enough along it that no line sags inside the inner turning point.
 fn detour(from: Point, to: Point, limit: F64, inner: F64, room: F64) -> List<Point> {
+  claim every point in result { identical(point.radius, limit) }
+
   if from.radius <= limit and to.radius <= limit { return [] }
 
   // These are the shares of the step at which it joins the circle and leaves it.
