@@ -22,7 +22,7 @@ It's written in Stet, whose pages are experimental, and it has only been tried i
     stet test           # runs the tests
     stet release        # writes the site to site/dist
 
-    stet build slow/every_tile.stet && tmp/every_tile    # checks every tile, in about five minutes
+    stet build slow/every_tile.stet && tmp/every_tile    # checks every tile, in about ten minutes
 
 ## An open question
 

@@ -20,7 +20,10 @@ fn is_true(tile: Tile) -> Bool {
 
   // A path that crossed a turning point would panic.
   track = trace(orbit)
-  for is_squeezed in [false, true] { _ = Outline(track, Lens(track, is_squeezed)) }
+  for is_squeezed in [false, true] {
+    _ = Outline(track, Lens(track, is_squeezed))
+    _ = Outline(track, Lens(track, is_squeezed, is_close_up: true))
+  }
 
   energy == tile.energy
     and orbit.flower is some(found)
