@@ -110,7 +110,20 @@ side may have too little energy to start at the launch radius.
    is between the two rings. That no path fails is only tested, as are the scale that turns a radius
    into a ring, and writing the corners out. To keep the lines outside the inner ring, a corner next
    to it is drawn up to 0.002% too far out, and then rounded to a ten-millionth of the picture's
-   radius. A line's thickness isn't counted.
+   radius. A line's thickness isn't counted. In a close-up, the rim stands in for a ring beyond it.
+
+**A close-up has the whole path, unbroken, and turns through the same angle.** It's proved that
+holding a path to the rim keeps each of its points at its angle, and at its radius or 10 M, whichever
+is less. The first and last stay first and last, and any point that's added is on the rim.
+
+- The order of the other points, and the angles of the added ones, are only tested. So are writing
+  them out as one line, placing the dot and the start mark, and leaving out a ring.
+- The lines are checked on every call, as above. Along the rim they can sag up to 0.04% inside it,
+  but never inside the inner ring. Where the closest approach is over 9.999 M, they can be up to
+  0.002% outside the rim instead.
+- It's proved that with Close-up off a picture reaches to its path's outer limit, and that a path
+  which is within the reach is left as it is.
+- That Close-up changes no class, mark, figure, count, clock or download is only tested.
 
 **The brushes act on each particle's own figures.** It's proved that an orbit's closest approach is
 within 0.0005 M of the true one, and that it has a rotation exactly when it's orbiting and not a tie.
@@ -141,6 +154,7 @@ order of energy. The 36 shapes and their ranges are only tested, against a calcu
   compared with Darwin's integral, across the bound orbits and just under the peak.
 - The text of a path is read back, and each of its lines is measured against the turning points. That
   covers generated particles, the widest and the roundest orbits, and those beside the peak.
+  Each is read back as a close-up too, as are orbits that turn within a hair of the rim.
 - Reading and writing an E of ten decimals is tested on generated energies. The figures of the
   hardest such orbits, and a table's energies, are compared with a calculation to 60 digits.
 - A family's curve is compared with the rotations on either side of it, and is tested to stay inside
