@@ -67,26 +67,27 @@ nearest, with a tie going up. L, the grid and the brushes go in steps of 0.00001
 
 ## The rules, and what's proved
 
-A proof is about calls that return. That none panics is only tested, and so is all that a view does
-with the answers.
+The proofs cover the calculations. For every rule below, it's only tested that the page reads what
+you type, drag or link to correctly, that it shows and downloads the answers correctly, and that no
+calculation stops with an error. **Checked on every call** means that the page tests its own answer
+each time, and stops with an error instead of showing one that fails.
 
 **Every particle has exactly one class, decided from its starting motion and turning points.** The
 class is worked out in whole numbers, with no rounding.
 
 - It's proved that the potential never stops a falling particle inside its start, or an escaping one
   outside it, and that one which ends up going against its heading has something in its way.
-- It's proved that an orbiting particle is blocked on both sides, unless it ties with the peak, and
-  even then it's blocked outside if it starts outward. A particle is treated as a tie only if its
-  energy is exactly the peak's, and one whose energy is exactly the peak's is never classed as
-  falling. A test finds that E = 1, L = 4 is the only tie.
-- It's proved that the survey has exactly one orbit for each cell where a particle can start, and no
-  others, each with the launch and the tolerance that were asked for.
+- It's proved that an orbiting particle is blocked on both sides, unless it's a **tie**, whose energy
+  is exactly the peak's. A tie is never classed as falling, and one that starts outward is orbiting
+  only if it's blocked outside. A test finds that E = 1, L = 4 is the only tie.
+- It's proved that the map has exactly one particle for each cell where one can start, and no others,
+  each with the chosen launch and the chosen angle for flowers.
 
 **Class counts add up to the selection.** It's proved that the selection is exactly the particles
 that pass every brush and switch, that each class's count is right, and that they add up to its size.
 
-- It's proved that every surveyed value has just one bin in its histogram, that each bar counts each
-  class in its bin, and that the bars add up to the selected particles that have that measure.
+- It's proved that each figure falls in just one bar of its histogram, that each bar's count of each
+  class is right, and that the bars add up to the selected particles that have that figure.
   Turning counts into heights is only tested.
 - It's proved that both shelves of the gallery come from the selection, and share no orbit. The first
   has one flower of each selected shape, or at least twelve shapes until all are asked for. The second
@@ -95,48 +96,49 @@ that pass every brush and switch, that each class's count is right, and that the
 
 **Borderline cases are marked.** It's proved that if a particle isn't marked, then changing either
 its energy or its angular momentum by up to 0.0005 can't change its class. Changing both at once can.
-It's proved that if it is marked, then the rule for classes gives different answers 0.0005 above and
-below one of the two, or else the peak is exactly 0.0005 above its energy. The particle on the other
-side may have too little energy to start at the launch radius.
+It's proved that a marked particle is near a border: the class 0.0005 above its E or its L differs
+from the class 0.0005 below, or else the peak is exactly 0.0005 above its E. The particle across the
+border may have too little energy to start at the launch radius.
 
-**A bound path is never drawn beyond its turning points.** This has three links.
+**A bound path is never drawn beyond its turning points.** The exception is a close-up of an orbit
+that never comes within 10 M. That's drawn on the rim, inside its closest approach, as the open
+question above says. The rule has three parts.
 
 1. It's proved that an orbiting particle has a closest approach, and a farthest reach if E < 1, and
    that each is within 0.00001 M of where the potential first stops it. Finer digits are only tested.
 2. It's proved that every point of its path lies between those two, as does the moving dot's radius.
    That holds because each is clamped to them. That the points follow the true motion is only tested.
-3. The straight lines that join the points are **checked on every call,** in whole numbers, and a
-   path that failed would panic and not be drawn. It's proved that every point of a line that passes
-   is between the two rings. That no path fails is only tested, as are the scale that turns a radius
-   into a ring, and writing the corners out. To keep the lines outside the inner ring, a corner next
-   to it is drawn up to 0.002% too far out, and then rounded to a ten-millionth of the picture's
-   radius. A line's thickness isn't counted. In a close-up, the rim stands in for a ring beyond it.
+3. The straight lines that join the points are **checked on every call.** It's proved that a line
+   which passes is wholly between the turning points' two rings, not counting its thickness. That no
+   path fails is only tested, as is putting the rings and the points at the right places in the
+   picture. To keep the lines outside the inner ring, a point next to it is drawn up to 0.002% too
+   far out, and then rounded to a ten-millionth of the picture's radius.
 
-**A close-up has the whole path, unbroken, and turns through the same angle.** It's proved that
-holding a path to the rim keeps each of its points at its angle, and at its radius or 10 M, whichever
-is less. The first and last stay first and last, and any point that's added is on the rim.
+**A close-up has the whole path, unbroken, and turns through the same angle.** This is proved only
+in part, for the list of points that's to be drawn. Each point keeps its angle, and its radius or
+10 M, whichever is less. The first and last stay first and last, and any added point is on the rim.
 
-- The order of the other points, and the angles of the added ones, are only tested. So are writing
-  them out as one line, placing the dot and the start mark, and leaving out a ring.
-- The lines are checked on every call, as above. Along the rim they can sag up to 0.04% inside it,
-  but never inside the inner ring. Where the closest approach is over 9.999 M, they can be up to
-  0.002% outside the rim instead.
-- It's proved that with Close-up off a picture reaches to its path's outer limit, and that a path
-  which is within the reach is left as it is.
+- That the picture shows them in order, at those angles and as one unbroken line, is only tested. So
+  are the angles of the added points, placing the dot and the start mark, and leaving out a ring.
+- The lines are checked on every call, as above, with the rim in place of a ring beyond it. Along the
+  rim they can sag up to 0.04% inside it, but never inside the inner ring. Where the closest approach
+  is over 9.999 M, they can be up to 0.002% outside the rim instead.
+- It's proved that with Close-up off, no point is moved to the rim or added.
 - That Close-up changes no class, mark, figure, count, clock or download is only tested.
 
 **The brushes act on each particle's own figures.** It's proved that an orbit's closest approach is
 within 0.0005 M of the true one, and that it has a rotation exactly when it's orbiting and not a tie.
-Its rotation and its flower are proved to come from the rotation that's calculated for its particle.
-Given that, it's called a flower exactly when it closes within the tolerance, and with the fewest
-petals that do so. The calculation of the rotation is only tested.
+The value of that rotation is only tested. Taking it as right, it's proved that an orbit is called a
+flower exactly when it closes within the chosen angle, and with the fewest petals that do so.
 
 **Every orbit in the periodic table is orbiting, and closes into its shape within 0.1°.** That its
-calculated rotation closes is **checked on every call,** and a tile that failed would panic.
+calculated rotation closes is **checked on every call.**
 
-- Given that, it's proved that a tile's orbit is orbiting at any launch, and has the tile's mark.
+- Given that, it's proved that a tile's orbit is orbiting at any launch, and is borderline just when
+  the tile says so.
 - It's proved that the search for a launch keeps the E, the L and the heading, and finds the nearest
-  whole radius at which the particle can start, or none only if there isn't one.
+  whole radius at which the particle can start, or none only if there isn't one. That choosing a tile
+  moves the launch there is only tested.
 - That no tile fails the check is only tested, as are finding its E and its turning points, and that
   typing its E gives the same flower. slow/every_tile.stet tries all 1,596,296 tiles.
 - E is found in floats, to about 1e-15. So two tiles whose exact E is within 3e-17 of halfway have
