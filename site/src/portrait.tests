@@ -1,6 +1,6 @@
 // The close-up. A distance here is from a picture's middle, as a share of the rim's.
 import test_tabs { BrowserTab, becomes_true, css, open_blank_tab, open_tab }
-import ./page { corners, counts, enter, number, outline, reach_of, turns_of }
+import ./page { corners, counts, enter, number, outline, point_at_cell, reach_of, turns_of }
 
 with test_tabs
 
@@ -28,7 +28,7 @@ fn path(tab: BrowserTab) -> Text { outline(tab, ".portrait .track") }
 fn distances(tab: BrowserTab) -> List<F64> { corners(path(tab)).map(((x, y)) => x.hypot(y)) }
 fn radius_of(tab: BrowserTab, circle: Str) -> F64 { share(number(tab, circle, "r")) }
 fn clock(tab: BrowserTab) -> Text { tab.texts(css(".clock")).join("") }
-fn rim_name(tab: BrowserTab) -> List<Text> { tab.texts(css(".portrait + figcaption")) }
+fn caption(tab: BrowserTab) -> List<Text> { tab.texts(css(".portrait + figcaption")) }
 
 // Where the path starts and ends.
 fn ends(tab: BrowserTab) -> (F64, F64) {
@@ -65,7 +65,7 @@ test "a close-up draws the chosen flower where it is inside 10 M, and on the rim
   set_time_limit(120s)
   tab = open_close_up()
   expect radius_of(tab, ".portrait .hole") == 0.2 and rings(tab) == [0.606]
-  expect rim_name(tab) == ["Rim: 10 M and beyond"] and radius_of(tab, ".portrait .rim") == 1.0
+  expect caption(tab) == ["Rim: 10 M and beyond"] and radius_of(tab, ".portrait .rim") == 1.0
   expect ends(tab) == (1.0, 1.0) and extent(tab) == (0.606, 1.0) and turns(tab) == (5.0, 2.87)
   shares = distances(tab).map(share)
   var arrivals = 0
@@ -92,13 +92,13 @@ test "Square-root radius still applies, the link keeps both switches, and Back u
   tab.reload()
   expect tab.is_checked("Close-up") and tab.is_checked("Square-root radius")
   expect radius_of(tab, ".portrait .hole") == 0.447 and rings(tab) == [0.779]
-  expect rim_name(tab) == ["Rim: 10 M and beyond"] and radius_of(tab, ".portrait .rim") == 1.0
+  expect caption(tab) == ["Rim: 10 M and beyond"] and radius_of(tab, ".portrait .rim") == 1.0
   expect extent(tab) == (0.779, 1.0) and turns(tab) == (5.0, 2.87)
   tab.back()
   expect tab.is_checked("Close-up") and not tab.is_checked("Square-root radius")
   tab.back()
   expect not tab.is_checked("Close-up") and path(tab) == before and rings(tab) == [0.263, 1.0]
-  expect rim_name(tab) == [] and tab.count(css(".portrait .rim")) == 0
+  expect caption(tab) == [] and tab.count(css(".portrait .rim")) == 0
 }
 
 test "a close-up shows the whirls of an orbit that reaches millions of M" {
@@ -139,13 +139,67 @@ test "the particle at the crest winds from the rim onto its ring" {
   expect tab.texts(css("#inspector h2, #inspector .tag")) == ["Orbiting", "Borderline"]
 }
 
-test "an orbit that never comes within 10 M is all on the rim, and has no ring" {
+const stays_outside = "Stays outside 10 M"
+
+test "an orbit that never comes inside 10 M keeps its own picture, which says so" {
   set_time_limit(120s)
-  tab = open_tab("/?radius=40&e=0.9944&l=7.52")
-  whole = turns_of(path(tab))
+  tab = open_close_up()
+  choose(tab, "0.9832", "4.8")
+  expect radius_of(tab, ".portrait .hole") == 0.044 and extent(tab) == (0.264, 1.0)
+  expect rings(tab) == [0.264, 1.0] and tab.count(css(".portrait .rim")) == 0
+  expect caption(tab) == [stays_outside]
+  expect distance_of(tab, ".start") == 0.264 and distance_of(tab, ".particle") == 0.264
+  tab.click("Square-root radius")
+  expect radius_of(tab, ".portrait .hole") == 0.21 and extent(tab) == (0.514, 1.0)
+  kept = path(tab)
   tab.click("Close-up")
-  expect extent(tab) == (1.0, 1.0) and rings(tab) == []
-  expect whole > 7.0 and turns_of(path(tab)).is_near(whole, 1e-6)
+  expect path(tab) == kept and not tab.has_text(css("body"), stays_outside)
+}
+
+test "so does its small picture, in the gallery and under the mouse" {
+  set_time_limit(120s)
+  tab = open_close_up()
+  (far, near) = (flower_tile(tab, "4 petals, 5 turns"), flower_tile(tab, "3 petals, 4 turns"))
+  expect radius_of(tab, "{far} circle") == 0.04 and tab.has_text(css(far), stays_outside)
+  expect radius_of(tab, "{near} circle") == 0.2 and not tab.has_text(css(near), stays_outside)
+
+  // This cell has E = 0.9832 and L = 4.8.
+  point_at_cell(tab, 120, 49)
+  expect radius_of(tab, ".preview circle") == 0.044 and tab.has_text(css(".preview"), stays_outside)
+}
+
+fn flower_tile(tab: BrowserTab, shape: Str) -> Text {
+  index = tab.texts(css("#flowers b")).find(shape) else panic("{shape} isn't in the gallery")
+  "#flowers .tile:nth-child({index + 1})"
+}
+
+test "a path is a close-up only if it comes inside 10 M, whether or not it's bound" {
+  set_time_limit(120s)
+  (query, expected) = each(
+    ("e=0.98081&l=4.5", stays_outside),
+    ("e=0.98082&l=4.5", "Rim: 10 M and beyond"),
+    ("radius=40&e=0.9944&l=7.52", stays_outside),
+    ("e=1.01&l=6", stays_outside),
+    ("heading=outward&e=1&l=3.8375", stays_outside),
+    ("radius=10&heading=outward&e=1.1&l=0", stays_outside),
+    ("radius=9&heading=outward&e=1&l=3.8375", "Rim: 10 M and beyond"),
+    ("heading=outward&e=0.99&l=3", "Rim: 10 M and beyond"),
+  )
+  tab = open_tab("/?{query}")
+  ordinary = path(tab)
+  tab.click("Close-up")
+  expect caption(tab) == [expected] and (path(tab) == ordinary) == (expected == stays_outside)
+}
+
+test "a tile of the periodic table that stays outside 10 M keeps its picture too" {
+  set_time_limit(120s)
+  tab = open_tab("/?l=5.2&tab=periodic")
+  ordinary = outline(tab, "#exact path")
+  expect tab.texts(css("#exact b")) == ["6 petals, 7 turns"]
+  expect not tab.has_text(css("#exact"), stays_outside)
+  tab.click("Close-up")
+  expect outline(tab, "#exact path") == ordinary and tab.has_text(css("#exact"), stays_outside)
+  expect radius_of(tab, "#exact circle") == (2.0 / 93.08).round_to(3)
 }
 
 test "the dot and the clock keep their place, and the dot its angle, when the switch changes" {
@@ -204,7 +258,7 @@ test "a close-up can be switched on by keyboard, and enlarged" {
   width = tab.bounding_box(css(".portrait .hole")).width
   tab.click("Zoom in")
   expect becomes_true(2s, () => tab.bounding_box(css(".portrait .hole")).width > 1.9 * width)
-  expect rim_name(tab) == ["Rim: 10 M and beyond"]
+  expect caption(tab) == ["Rim: 10 M and beyond"]
 }
 
 test "on any screen the switches are side by side, and the rim's name is clear of the rim" {
