@@ -15,6 +15,8 @@ const close_up_reach = 10.0
 pub data Lens { reach: F64, is_squeezed: Bool }
 
 pub fn Lens.new(track: Track, is_squeezed: Bool, is_close_up: Bool = false) -> Lens {
+  // Nothing is pulled in to a rim that's inside the closest approach.
+  claim track.inner <= result.reach
   claim result.reach == if is_close_up { 10.0 } else { track.outer }
 
   Lens { reach: if is_close_up { close_up_reach } else { track.outer }, is_squeezed }

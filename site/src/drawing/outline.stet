@@ -25,9 +25,12 @@ fn Band.holds(self, a: Corner, b: Corner) -> Bool {
 }
 
 pub fn Outline.new(track: Track, lens: Lens) -> Outline {
+  // Whatever the lens, the lines are checked against the particle's own turning points.
+  claim result.band.inner == (lens.distance(track.inner) * fineness).ceil().to_int()
+  claim F64(result.band.outer) <= lens.distance(track.outer) * fineness
+
   spec held = track.held_to(lens.reach)
   claim result.corners.size == held.points.size
-  claim result.band.inner == (lens.distance(held.inner) * fineness).ceil().to_int()
   claim result.band.outer == (lens.distance(held.outer) * fineness).floor().to_int()
 
   shown = track.held_to(lens.reach)

@@ -11,23 +11,42 @@ import ../samples { finest, launched }
 // Reads the path's text back, in every lens.
 fn expect_sound_outline(particle: Particle) {
   track = trace(Orbit(particle, 5))
+  least = track.points.map(point => point.radius).min() else panic("a track has points")
   for is_squeezed in [false, true] {
-    lens = Lens(track, is_squeezed)
-    text = Outline(track, lens).text()
-    (nearest, farthest) = reach_of(text)
-    expect nearest >= lens.distance(closest_approach(particle) else 2.0)
-    expect farthest <= lens.distance(farthest_reach(particle) else track.outer)
+    ordinary = Lens(track, is_squeezed)
+    whole = checked_text(particle, track, ordinary)
+    close = checked_text(particle, track, Lens(track, is_squeezed, is_close_up: true))
 
     // Keeping clear of the rings hardly moves a corner.
-    drawn = corners(text)
+    drawn = corners(whole)
     expect drawn.size == track.points.size
     for i, (x, y) in drawn {
-      spot = lens.spot(track.points[i])
+      spot = ordinary.spot(track.points[i])
       expect (x - spot.x).hypot(y - spot.y) <= 2e-5 * spot.x.hypot(spot.y) + 3e-4
     }
 
-    expect_sound_close_up(track, is_squeezed)
+    // Within 0.00001 M of the rim, either picture will do.
+    if least > 10.00001 or (least >= 9.99999 and close == whole) {
+      expect close == whole
+    } else {
+      expect_sound_close_up(close, track, is_squeezed)
+    }
   }
+}
+
+// Whatever the lens, neither a line nor a dot is drawn beyond the particle's own turning points.
+fn checked_text(particle: Particle, track: Track, lens: Lens) -> Text {
+  inner = lens.distance(closest_approach(particle) else 2.0)
+  outer = lens.distance(farthest_reach(particle) else track.outer)
+  text = Outline(track, lens).text()
+  (nearest, farthest) = reach_of(text)
+  expect inner <= nearest and farthest <= outer
+  for point in track.points {
+    spot = lens.spot(point)
+    expect inner - 1e-9 <= spot.x.hypot(spot.y) <= outer + 1e-9
+  }
+
+  text
 }
 
 // Where a close-up should draw a radius, worked out without a lens.
@@ -36,8 +55,7 @@ fn close_up_distance(radius: F64, is_squeezed: Bool) -> F64 {
   1000.0 * if is_squeezed { share.sqrt() } else { share }
 }
 
-fn expect_sound_close_up(track: Track, is_squeezed: Bool) {
-  text = Outline(track, Lens(track, is_squeezed, is_close_up: true)).text()
+fn expect_sound_close_up(text: Str, track: Track, is_squeezed: Bool) {
   (nearest, farthest) = reach_of(text)
   expect nearest >= close_up_distance(track.inner, is_squeezed)
   if track.outer <= 10.0 or track.inner < 9.999 {
@@ -107,7 +125,7 @@ test "nor is one of those that take all ten decimals" {
 
 test "nor is one that turns just inside a close-up's rim, on it or just outside it" {
   set_time_limit(120s)
-  turn = each(9.98, 9.998, 9.999, 9.9999, 10.0, 10.0001, 10.002)
+  turn = each(9.98, 9.998, 9.999, 9.9999, 9.99999, 9.999994, 10.0, 10.0001, 10.002)
   heading = each(Heading.all)
 
   // The circular orbit at 10 M has L = 3.77964. With less, this is the outer turning point.
