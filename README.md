@@ -10,7 +10,7 @@ over energy E and angular momentum L, and classes each as orbiting, escaping or 
 - **Zoom to selection** lays a finer grid there. Gold marks are flowers: orbits that nearly close.
 - **Periodic table** has the orbit that closes exactly into each simple shape, at the chosen L. The
   map draws the curve along which the chosen flower's shape closes.
-- **Close-up** draws every path at one scale, with a rim at 10 M, to show the whirls by the hole.
+- **Close-up** draws every path that comes inside 10 M at one scale, to show the whirls by the hole.
 - **Sights** has places to start. The address holds the view and the open tab, so it can be shared
   and Back undoes a change. A run of moves along one slider, or of arrow keys on the map, is one
   change. The selection and the periodic table can each be downloaded as CSV.
@@ -23,12 +23,6 @@ It's written in Stet, whose pages are experimental, and it has only been tried i
     stet release        # writes the site to site/dist
 
     stet build slow/every_tile.stet && tmp/every_tile    # checks every tile, in about ten minutes
-
-## An open question
-
-An orbit that never comes within 10 M lies wholly on a close-up's rim, though its closest approach is
-farther out. Is that drawing it beyond a turning point? The atlas takes the rim to stand for 10 M and
-everything beyond, says so in the picture, and draws no part of such an orbit inside the rim.
 
 ## What the words mean
 
@@ -62,6 +56,9 @@ nearest, with a tie going up. L, the grid and the brushes go in steps of 0.00001
   instead, with or without Square-root radius. Any part of a path that's farther out is drawn on the
   rim at its true angle, as are the moving dot and the start mark, and a ring out there isn't drawn.
   The whole path stays in the picture, unbroken, and turns through the same angle.
+- A path that never comes inside 10 M, bound or not, has no close-up. It keeps its ordinary picture,
+  and while Close-up is on, each picture of it says "Stays outside 10 M". If its least radius is
+  within 0.00001 M of 10 M, it may have either picture.
 - Close-up changes only the pictures of paths, and no class, mark, figure, count, clock or download.
   It starts off, the link keeps it, Back undoes it, and opening a sight turns it off.
 
@@ -100,19 +97,19 @@ It's proved that a marked particle is near a border: the class 0.0005 above its 
 from the class 0.0005 below, or else the peak is exactly 0.0005 above its E. The particle across the
 border may have too little energy to start at the launch radius.
 
-**A bound path is never drawn beyond its turning points.** The exception is a close-up of an orbit
-that never comes within 10 M. That's drawn on the rim, inside its closest approach, as the open
-question above says. The rule has three parts.
+**A bound path is never drawn beyond its turning points,** whatever switches are on. The rule has
+three parts.
 
 1. It's proved that an orbiting particle has a closest approach, and a farthest reach if E < 1, and
    that each is within 0.00001 M of where the potential first stops it. Finer digits are only tested.
 2. It's proved that every point of its path lies between those two, as does the moving dot's radius.
    That holds because each is clamped to them. That the points follow the true motion is only tested.
 3. The straight lines that join the points are **checked on every call.** It's proved that a line
-   which passes is wholly between the turning points' two rings, not counting its thickness. That no
-   path fails is only tested, as is putting the rings and the points at the right places in the
-   picture. To keep the lines outside the inner ring, a point next to it is drawn up to 0.002% too
-   far out, and then rounded to a ten-millionth of the picture's radius.
+   which passes is wholly between the particle's own turning points, at the picture's scale and not
+   counting its thickness. That goes for a close-up too, whose rim is proved never to be inside the
+   closest approach. That no path fails is only tested, as is putting the rings and the points at the
+   right places in the picture. To keep the lines outside the inner ring, a point next to it is drawn
+   up to 0.002% too far out, and then rounded to a ten-millionth of the picture's radius.
 
 **A close-up has the whole path, unbroken, and turns through the same angle.** This is proved only
 in part, for the list of points that's to be drawn. Each point keeps its angle, and its radius or
@@ -120,10 +117,12 @@ in part, for the list of points that's to be drawn. Each point keeps its angle, 
 
 - That the picture shows them in order, at those angles and as one unbroken line, is only tested. So
   are the angles of the added points, placing the dot and the start mark, and leaving out a ring.
-- The lines are checked on every call, as above, with the rim in place of a ring beyond it. Along the
-  rim they can sag up to 0.04% inside it, but never inside the inner ring. Where the closest approach
-  is over 9.999 M, they can be up to 0.002% outside the rim instead.
-- It's proved that with Close-up off, no point is moved to the rim or added.
+- The lines are checked on every call against the rim, as well as the turning points. Along the rim
+  they can sag up to 0.04% inside it, but never inside the inner ring. Where the closest approach is
+  over 9.999 M, they can be up to 0.002% outside the rim instead.
+- It's proved that with Close-up on, a path is given the close-up's scale if one of its points is
+  inside 9.99999 M, and keeps its own if none is inside 10 M. The words that say so are only tested.
+- It's proved that at a path's own scale, as with Close-up off, no point is moved to the rim or added.
 - That Close-up changes no class, mark, figure, count, clock or download is only tested.
 
 **The brushes act on each particle's own figures.** It's proved that an orbit's closest approach is
@@ -156,7 +155,7 @@ order of energy. The 36 shapes and their ranges are only tested, against a calcu
   compared with Darwin's integral, across the bound orbits and just under the peak.
 - The text of a path is read back, and each of its lines is measured against the turning points. That
   covers generated particles, the widest and the roundest orbits, and those beside the peak.
-  Each is read back as a close-up too, as are orbits that turn within a hair of the rim.
+  Each is read back with Close-up on too, as are orbits that turn within a hair of the rim.
 - Reading and writing an E of ten decimals is tested on generated energies. The figures of the
   hardest such orbits, and a table's energies, are compared with a calculation to 60 digits.
 - A family's curve is compared with the rotations on either side of it, and is tested to stay inside

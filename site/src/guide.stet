@@ -48,7 +48,7 @@ pub view Guide(on.close) {
         "Each path is scaled to fit its picture. The black disc is the horizon, and the dashed rings are turning points."
       </li>
       <li>
-        "Close-up draws every path at one scale instead, to show its whirls. Its rim is at 10 M, and whatever is farther out is drawn on the rim, at its true angle."
+        "Close-up draws every path that comes inside 10 M at one scale instead, to show its whirls. Its rim is at 10 M, and whatever is farther out is drawn on the rim, at its true angle. A path that stays outside 10 M keeps its own scale, and says so."
       </li>
       <li>"A histogram's heights go by the square root of the count, so that rare orbits show."</li>
     </ul>

@@ -46,7 +46,10 @@ test "the guide opens and closes" {
   tab = open_tab("/")
   tab.click("Guide")
   expect tab.has_text(role(:dialog), "within 0.0005 of the peak")
-  expect tab.has_text(role(:dialog), "Close-up draws every path at one scale")
+  expect tab.has_text(
+    role(:dialog),
+    "Close-up draws every path that comes inside 10 M at one scale",
+  )
   tab.press("escape")
   expect tab.count(role(:dialog)) == 0
 }

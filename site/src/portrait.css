@@ -19,6 +19,7 @@ figcaption {
 }
 
 figcaption b { display: block; font-weight: 600; }
+.outside { width: min-content; }
 
 .start { fill: var(--background); stroke: var(--ink); }
 

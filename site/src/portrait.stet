@@ -1,7 +1,7 @@
 // The large picture of the chosen orbit.
 import extra/zoomable { Zoom, Zoomable }
 import ./atlas
-import ./drawing/lens { Lens, rim }
+import ./drawing/lens { Lens, close_up_reach, rim }
 import ./drawing/outline { Outline }
 import ./physics/orbit { Orbit }
 import ./physics/potential { horizon }
@@ -25,7 +25,7 @@ pub view Portrait(orbit: Orbit, track: Track, now: Point) {
             <stop offset="1" stop-color="#aab8ff" stop-opacity="0"/>
           </radialGradient>
         </defs>
-        if atlas.is_close_up { <circle class="rim" r={rim}/> }
+        if @lens.framing == :close_up { <circle class="rim" r={rim}/> }
         <circle fill="url(#halo)" r={@lens.distance(horizon) * 1.7}/>
         <circle class="hole" r={@lens.distance(horizon)}/>
         for i, ring in @rings key i { <circle class="turn" r={ring}/> }
@@ -34,8 +34,10 @@ pub view Portrait(orbit: Orbit, track: Track, now: Point) {
         <circle class="particle" cx={@here.x} cy={@here.y} r={32.0 / @zoom.scale}/>
       </svg>
     </Zoomable>
-    if atlas.is_close_up {
-      <figcaption><b>"Rim: {@lens.reach} M "</b>"and beyond"</figcaption>
+    if @lens.framing == :close_up {
+      <figcaption><b>"Rim: {close_up_reach} M "</b>"and beyond"</figcaption>
+    } else if @lens.framing == :stays_outside {
+      <figcaption class="outside"><b>"Stays outside {close_up_reach} M"</b></figcaption>
     }
   </figure>
 }

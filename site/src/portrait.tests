@@ -80,7 +80,7 @@ test "a close-up draws the chosen flower where it is inside 10 M, and on the rim
 
   // Its tile in the gallery is drawn to the same scale.
   expect outline(tab, "#flowers [aria-pressed=true] path") == path(tab)
-  expect tab.count(css(".tile circle[r='200']")) == 24
+  expect tab.count(css(".tile circle[r='200']")) == 22 and tab.count(css(".tile .outside")) == 2
 }
 
 test "Square-root radius still applies, the link keeps both switches, and Back undoes each" {
@@ -179,7 +179,7 @@ test "a path is a close-up only if it comes inside 10 M, whether or not it's bou
     ("e=0.98081&l=4.5", stays_outside),
     ("e=0.98082&l=4.5", "Rim: 10 M and beyond"),
     ("radius=40&e=0.9944&l=7.52", stays_outside),
-    ("e=1.01&l=6", stays_outside),
+    ("radius=20&e=1.01&l=6", stays_outside),
     ("heading=outward&e=1&l=3.8375", stays_outside),
     ("radius=10&heading=outward&e=1.1&l=0", stays_outside),
     ("radius=9&heading=outward&e=1&l=3.8375", "Rim: 10 M and beyond"),
@@ -224,9 +224,10 @@ test "no count, figure, chart or download depends on Close-up" {
     gallery = tab.texts(css(".tile"))
     tab.click("Periodic table")
     tab.click("Download the periodic table as CSV")
+    words =
+      gallery + tab.texts(css(".tile, #missing li, #inspector dd, .clock, .switches b, .potential"))
     seen.push(
-      gallery
-        + tab.texts(css(".tile, #missing li, #inspector dd, .clock, .switches b, .potential"))
+      words.map(text => text.replace("{stays_outside} ", ""))
         + [counts(tab), outline(tab, ".potential .hill"), outline(tab, ".potential .visited")]
     )
     tab.click("Paths")
@@ -261,7 +262,7 @@ test "a close-up can be switched on by keyboard, and enlarged" {
   expect caption(tab) == ["Rim: 10 M and beyond"]
 }
 
-test "on any screen the switches are side by side, and the rim's name is clear of the rim" {
+test "on any screen the switches are side by side, and the caption is clear of the path" {
   set_time_limit(120s)
   tab = open_blank_tab()
   tab.add_touch_screen()
@@ -270,9 +271,14 @@ test "on any screen the switches are side by side, and the rim's name is clear o
   tab.tap("Close-up")
   expect tab.bounding_box("Close-up").y == tab.bounding_box("Square-root radius").y
   expect not tab.overflows_horizontally(css("html"))
+  expect_caption_outside(tab, ".portrait .rim")
+  choose(tab, "0.9832", "4.8")
+  expect_caption_outside(tab, ".portrait .turn + .turn")
+}
 
+fn expect_caption_outside(tab: BrowserTab, ring: Str) {
   name = tab.bounding_box(css(".portrait + figcaption"))
-  circle = tab.bounding_box(css(".portrait .rim"))
+  circle = tab.bounding_box(css(ring))
   across = circle.x + circle.width / 2.0 - (name.x + name.width)
   down = circle.y + circle.height / 2.0 - (name.y + name.height)
   expect across.hypot(down) > circle.width / 2.0

@@ -14,14 +14,13 @@
 svg { width: 86%; height: auto; margin-bottom: 2px; }
 path, circle { vector-effect: non-scaling-stroke; }
 path { fill: none; stroke: var(--tone); stroke-width: 1.2; stroke-linejoin: round; }
-
-/* In a close-up, a path that goes straight out from beyond the rim has no length, so it's a dot. */
-.close-up { stroke-linecap: round; }
-
 circle { fill: black; stroke: #6a7396; }
 
 b { font-size: 0.78rem; font-weight: 500; }
 small { color: var(--muted-foreground); font-size: 0.68rem; }
+
+/* This comes last, so that the titles in a row stay level. */
+.outside { order: 1; font-size: 0.68rem; font-style: italic; }
 
 .edge {
   margin-top: 2px;

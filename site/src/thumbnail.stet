@@ -1,6 +1,6 @@
 // A small picture of an orbit, with its name and its starting conditions.
 import ./atlas
-import ./drawing/lens { Lens }
+import ./drawing/lens { Lens, close_up_reach }
 import ./drawing/outline { Outline }
 import ./model/wording
 import ./physics/orbit { Orbit }
@@ -34,6 +34,9 @@ pub view Picture(orbit: Orbit) {
 
   <svg viewBox="-1060 -1060 2120 2120" aria-hidden="true">
     <circle r={@lens.distance(horizon)}/>
-    <path class.close-up={atlas.is_close_up} d={Outline(@track, @lens).text()}/>
+    <path d={Outline(@track, @lens).text()}/>
   </svg>
+  if @lens.framing == :stays_outside {
+    <span class="outside">"Stays outside {close_up_reach} M "</span>
+  }
 }

@@ -8,18 +8,33 @@ import ./svg { Spot }
 pub const rim = 1000.0
 
 // Every close-up has this reach, in M. Any other picture reaches to its path's farthest point.
-const close_up_reach = 10.0
+pub const close_up_reach = 10.0
+
+// A path that `stays_outside` a close-up's rim would lie wholly on it, so it's drawn as a `whole`.
+pub type Framing = whole | close_up | stays_outside
 
 // With `is_squeezed`, a radius is drawn by its square root, which opens out the whirls of a wide
 // orbit. Either way a greater radius is drawn farther out, and angles are true.
-pub data Lens { reach: F64, is_squeezed: Bool }
+pub data Lens { reach: F64, is_squeezed: Bool, framing: Framing = :whole }
 
 pub fn Lens.new(track: Track, is_squeezed: Bool, is_close_up: Bool = false) -> Lens {
   // Nothing is pulled in to a rim that's inside the closest approach.
   claim track.inner <= result.reach
-  claim result.reach == if is_close_up { 10.0 } else { track.outer }
+  claim result.reach == if result.framing == :close_up { 10.0 } else { track.outer }
+  claim (result.framing == :whole) == not is_close_up
+  claim if result.framing == :close_up { any point in track.points { point.radius < 10.0 } }
+  claim if result.framing == :stays_outside {
+    every point in track.points { point.radius >= 9.99999 }
+  }
 
-  Lens { reach: if is_close_up { close_up_reach } else { track.outer }, is_squeezed }
+  if not is_close_up { return Lens { reach: track.outer, is_squeezed } }
+
+  // A path that's launched outward from the rim can be rounded to just inside it.
+  if track.points.any(point => point.radius < close_up_reach - 1e-6) {
+    Lens { reach: close_up_reach, is_squeezed, framing: :close_up }
+  } else {
+    Lens { reach: track.outer, is_squeezed, framing: :stays_outside }
+  }
 }
 
 pub fn Lens.distance(self, radius: F64) -> F64 {

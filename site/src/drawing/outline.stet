@@ -10,7 +10,8 @@ const fineness = 10_000.0
 type Length = Int where -20_000_000 <= it <= 20_000_000
 data Corner { x: Length, y: Length }
 
-// The radii of the two rings, in the same units as a corner. The rim stands in for one beyond it.
+// The radii of the two rings, in the same units as a corner. A close-up's lines are held to its rim
+// as well, so `outer` is whichever of the two is nearer.
 data Band { inner: Length, outer: Length }
 
 pub type Outline { corners: List<Corner>, band: Band }
@@ -25,21 +26,22 @@ fn Band.holds(self, a: Corner, b: Corner) -> Bool {
 }
 
 pub fn Outline.new(track: Track, lens: Lens) -> Outline {
-  // Whatever the lens, the lines are checked against the particle's own turning points.
-  claim result.band.inner == (lens.distance(track.inner) * fineness).ceil().to_int()
-  claim F64(result.band.outer) <= lens.distance(track.outer) * fineness
-
   spec held = track.held_to(lens.reach)
   claim result.corners.size == held.points.size
-  claim result.band.outer == (lens.distance(held.outer) * fineness).floor().to_int()
+
+  // Whatever the lens, the lines are checked against the particle's own turning points.
+  spec farthest = min(lens.distance(track.outer), lens.distance(held.outer))
+  claim result.band.inner == (lens.distance(track.inner) * fineness).ceil().to_int()
+  claim result.band.outer == (farthest * fineness).floor().to_int()
 
   shown = track.held_to(lens.reach)
-  (low, high) = (lens.distance(shown.inner) * fineness, lens.distance(shown.outer) * fineness)
+  low = lens.distance(track.inner) * fineness
+  high = min(lens.distance(track.outer), lens.distance(shown.outer)) * fineness
   band = Band { inner: whole(low.ceil()), outer: whole(high.floor()) }
 
   // A line between two corners on the inner ring would cut inside it, so each is kept a little off
   // the ring. The whole units make up for rounding the rings and the corner.
-  room = clearance(shown.inner, shown.outer)
+  room = clearance(track.inner, shown.outer)
   corners = shown.points.map(point => {
     lifted = max(lens.distance(point.radius) * fineness, low * (1.0 + room)) + 2.0
     Corner(min(lifted, high.floor() - 1.0), point.angle)

@@ -137,9 +137,9 @@ pub fn Point.held_to(self, limit: F64) -> Point {
 
 // The same path, except that it runs round the circle at `limit` wherever it would be outside that.
 pub fn Track.held_to(self, limit: F64) -> Track {
-  require limit > 0.0
+  require limit > 0.0, @inner <= limit
   claim if @outer <= limit { identical(result, self) }
-  claim result.inner == min(@inner, limit) and result.outer <= @outer
+  claim identical(result.inner, @inner) and result.outer <= @outer
   claim every point in result.points { point.radius <= limit }
 
   // No point is lost or turned, and none is made up inside the circle.
@@ -159,18 +159,17 @@ pub fn Track.held_to(self, limit: F64) -> Track {
 
   // Straight lines can't follow a circle exactly. So if the inner turning point leaves them no room
   // inside this one, they get a little outside it.
-  inner = min(@inner, limit)
-  outer = min(@outer, max(limit, inner * 1.0001))
-  room = clearance(inner, outer)
+  outer = min(@outer, max(limit, @inner * 1.0001))
+  room = clearance(@inner, outer)
 
   var points: List<Point> = [@points[0].held_to(limit)]
   for i in 1..@points.size {
     (from, to) = (@points[i - 1], @points[i])
-    points.extend(detour(from, to, limit, inner, room))
+    points.extend(detour(from, to, limit, @inner, room))
     points.push(to.held_to(limit))
   }
 
-  Track(points, inner, outer)
+  Track(points, @inner, outer)
 }
 
 spec fn stands_for(held: Point, point: Point, limit: F64) -> Bool {

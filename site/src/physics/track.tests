@@ -119,6 +119,7 @@ test "a held track joins its circle and leaves it at the angles where the path c
 // This goes by the points' order, since the widest orbits' times are too large to tell them apart.
 fn expect_sound_hold(particle: Particle) {
   track = trace(Orbit(particle, 5))
+  if track.inner > 10.0 { return }  // It can't be held to a circle that's inside its turning point.
   var next = 0
   for point in track.held_to(10.0).points {
     after = track.points[next]
