@@ -51,6 +51,8 @@ nearest, with a tie going up. L, the grid and the brushes go in steps of 0.00001
   at which it can. One Back undoes both. A tile whose orbit crosses no whole radius can't be chosen.
 - A shape's **family** is the curve of E against L along which it closes exactly, from its circular
   orbit up to E = 1. The map draws it while the chosen particle is a flower of one of the 36 shapes.
+- A chart or a slider stays still while it's dragged on, so the same drag selects the same particles
+  however the page is scrolled. To that end the page always runs a window's height below the charts.
 - A sight leaves Paths or Table open, whichever was. From the periodic table, it opens Paths.
 - A picture's **rim** is where its path's farthest point is drawn. In a **close-up** it's at 10 M
   instead, with or without Square-root radius. Any part of a path that's farther out is drawn on the
@@ -165,6 +167,8 @@ order of energy. The 36 shapes and their ranges are only tested, against a calcu
 - Page tests read back the counts, the charts, the paths, both tables and their CSVs. They try
   interrupted drags, stray touches, mistyped numbers, mangled links and small screens, and Back after
   each kind of control.
+- Page tests drag on each chart and slider of a scrolled page, with each tab open, and measure that
+  it stays still. Others measure that a brush changes the size of nothing above the charts.
 - No test sees colors. One reads the style sheets, and checks that each white has a color for paper.
 
 ## The code

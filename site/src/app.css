@@ -6,6 +6,12 @@ main { display: grid; grid-template-columns: minmax(0, 1fr) clamp(330px, 27vw, 4
 .charts { display: grid; grid-template-columns: minmax(0, 1.75fr) minmax(280px, 1fr); gap: 12px; }
 .paths { grid-column: 1; }
 
+/* With a window's height below the charts, a small selection can't make the page so short that it
+   has to scroll back, and move the chart that's held. */
+@media screen {
+  .paths { min-height: 100vh; }
+}
+
 .side {
   position: sticky;
   top: 8px;

@@ -5,7 +5,8 @@
   gap: 6px 14px;
 }
 
-.total { min-width: 12.2rem; margin: 0; color: var(--muted-foreground); }
+/* Each count has room for all of the map's particles, so a brush can't make this row wrap anew. */
+.total { width: calc(12.7ch + var(--digits) * 2.3ch); margin: 0; color: var(--muted-foreground); white-space: nowrap; }
 .total b { color: var(--foreground); font-size: 1.3rem; }
 b { font-variant-numeric: tabular-nums; }
 
@@ -28,7 +29,7 @@ label:has(:checked) {
   background: color-mix(in srgb, var(--tone) 12%, transparent);
 }
 
-label b { min-width: 2.5em; color: var(--tone); text-align: right; }
+label b { width: calc(0.5ch + var(--digits) * 1ch); color: var(--tone); text-align: right; }
 input { --primary: var(--tone); margin: 0; accent-color: var(--tone); }
 button { margin-left: auto; }
 

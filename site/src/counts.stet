@@ -4,7 +4,7 @@ import ./model/selection { Filter }
 import ./physics/fate { Fate }
 
 pub view Counts() {
-  <section class="counts" aria-label="Selection">
+  <section class="counts" aria-label="Selection" style.--digits={"{atlas.orbits.size}".size}>
     <p class="total" role="status">
       <b>{atlas.selected.size.with_commas()}</b>
       " of {atlas.orbits.size.with_commas()} particles"

@@ -1,7 +1,16 @@
 .histogram { --thumb-width: 10px; display: flex; flex: 1; flex-direction: column; }
 
 header { display: flex; align-items: center; gap: 4px; min-height: 20px; font-size: 0.75rem; white-space: nowrap; }
-h3 { margin: 0 auto 0 0; overflow: hidden; font: 600 0.8rem var(--font-sans); text-overflow: ellipsis; }
+
+/* A title that wrapped to make room for a brush's range would move the charts. */
+h3 {
+  margin: 0 auto 0 0;
+  overflow: hidden;
+  font: 600 0.8rem var(--font-sans);
+  text-overflow: ellipsis;
+  white-space: nowrap;
+}
+
 .range { font-variant-numeric: tabular-nums; text-align: right; }
 .clear { display: flex; flex: none; width: auto; padding: 3px; border-radius: 4px; color: var(--muted-foreground); }
 .clear:hover { color: var(--foreground); }

@@ -7,12 +7,12 @@
 }
 
 h1 { grid-area: title; margin: 0; font-size: 1.75rem; font-weight: 500; letter-spacing: 0; }
-.note { grid-area: note; margin: 0; color: var(--muted-foreground); font-size: 0.87rem; }
+.note, .room { grid-area: note; align-self: start; margin: 0; color: var(--muted-foreground); font-size: 0.87rem; }
+.room { visibility: hidden; }
 
 .controls { display: flex; flex-wrap: wrap; grid-area: controls; align-items: center; gap: 8px 18px; }
 .tools { display: flex; align-items: center; gap: 4px; }
 
-/* The note changes as a drag begins, so it mustn't change height and move the chart that's held. */
 @media (max-width: 1260px) {
   .masthead { grid-template: "title controls" "note note" / minmax(0, 1fr) auto; }
 }
@@ -23,5 +23,4 @@ h1 { grid-area: title; margin: 0; font-size: 1.75rem; font-weight: 500; letter-s
 
 @media (max-width: 680px) {
   h1 { font-size: 1.5rem; }
-  .note { min-height: 3lh; }
 }

@@ -13,6 +13,8 @@ pub view Masthead() {
   <header class="masthead">
     <h1>"Atlas of Black Hole Orbits"</h1>
     <p class="note">{note_for(atlas.scene)}</p>
+    // The note changes as a drag begins. These keep room for any of them, so that no chart moves.
+    for sight in sights { <p class="room">{sight.note}</p> }
     <div class="controls">
       <Launcher/>
       <div class="tools">
