@@ -85,3 +85,30 @@ test "the widest orbit's clock and labels have room" {
   for i in 1..labels.size { expect not labels[i].overlaps(labels[i - 1]) }
   expect not tab.overflows_horizontally(css("#inspector"))
 }
+
+// These are from a calculation to 40 digits.
+test "the clock's radius is right on a wide orbit" {
+  tab = open_tab("/?e=0.9992&l=4")
+  expect clock_at(tab, 58) == "τ 28495 M · r 1100.3 M"
+  expect clock_at(tab, 1000) == "τ 491299 M · r 12.0 M"
+  tab.visit("/?e=0.9999996938&l=4")
+  expect clock_at(tab, 1) == "τ 13110740 M · r 91269.9 M"
+  expect clock_at(tab, 263) == "τ 3.45e9 M · r 2789850.3 M"
+  tab.visit("/?e=0.9999999999&l=4.4")
+  expect clock_at(tab, 143) == "τ 2.22e15 M · r 2.7949e8 M"
+  expect clock_at(tab, 1000) == "τ 1.56e16 M · r 12.0 M"
+}
+
+fn clock_at(tab: BrowserTab, notch: Int) -> Text {
+  tab.type("Proper time", "{notch}")
+  clock(tab)
+}
+
+test "the dot is where the clock says" {
+  tab = open_tab("/?e=0.9992&l=4")
+  expect clock_at(tab, 58).ends_with("r 1100.3 M")
+  (x, y) = (number(tab, ".portrait .particle", "cx"), number(tab, ".portrait .particle", "cy"))
+
+  // The hole is 2 M in radius.
+  expect (2.0 * x.hypot(y) / number(tab, ".portrait .hole", "r")).is_near(1100.3, 0.05)
+}
