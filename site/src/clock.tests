@@ -1,0 +1,121 @@
+// The clock's radius, against a model that steps the motion and knows nothing of a track.
+import ./model/wording { length }
+import ./physics/orbit { Orbit }
+import ./physics/particle { Energy, Heading, Launch, Momentum, Particle, escape_energy }
+import ./physics/potential { farthest_reach }
+import ./physics/stepper { Motion }
+import ./physics/track { laps, trace }
+import ./samples { spread }
+
+type Notch = Int where 0 <= it <= 1000
+type Digit = Int where 1 <= it <= 9
+
+fn time_step(now: Motion) -> F64 {
+  0.001 * now.radius / (now.speed.abs() + (1.0 / now.radius).sqrt())
+}
+
+fn time_until(particle: Particle, from: Motion, is_past: fn(Motion) -> Bool) -> F64 {
+  var now = from, time = 0.0, scale = 1.0
+  while scale > 1e-6 {
+    step = scale * time_step(now)
+    next = now.after(step, particle)
+    if is_past(next) { scale /= 2.0 } else { (now, time) = (next, time + step) }
+  }
+
+  time
+}
+
+fn radius_after(particle: Particle, from: Motion, time: F64) -> F64 {
+  var now = from, left = time
+  while left > 0.0 {
+    step = min(time_step(now), left)
+    (now, left) = (now.after(step, particle), left - step)
+  }
+
+  now.radius
+}
+
+fn true_radius(orbit: Orbit, notch: Notch) -> F64 {
+  (particle, launch) = (orbit.particle, F64(orbit.particle.launch.radius))
+  share = F64(if laps(orbit) is some(count) { notch * count % 1000 } else { notch }) / 1000.0
+  if share == 0.0 { return launch }
+  if share == 1.0 and orbit.fate == :falling { return 2.0 }
+
+  farthest = farthest_reach(particle) else {
+    (start, edge) = (stepper.start(particle), max(2.0 * launch, 20.0))
+    run = time_until(particle, start, now => now.radius < 2.0 or now.radius > edge)
+    return radius_after(particle, start, share * run)
+  }
+
+  // Stepping outward would lose the digits that decide how far a wide orbit goes. So this only
+  // falls from the top, and counts time from there. The way up is the same in reverse.
+  top = Motion { radius: farthest, speed: 0.0 }
+  fall = time_until(particle, top, now => now.speed > 0.0 or now.radius < 2.0)
+  to_launch = time_until(particle, top, now => now.speed > 0.0 or now.radius < launch)
+  first = if particle.launch.heading == :inward { to_launch } else { -to_launch }
+  time = first + share * if orbit.fate == :falling { fall - first } else { 2.0 * fall }
+  radius_after(particle, top, min(time, 2.0 * fall - time).abs())
+}
+
+fn shown_radius(orbit: Orbit, notch: Notch) -> Text {
+  track = trace(orbit)
+  length(track.at(F64(notch) / 1000.0 * track.duration()).radius, 1)
+}
+
+// It's right to within one in its last digit, which is its first decimal or at least its fifth
+// digit.
+fn expect_reading(shown: Str, radius: F64) {
+  number = shown.cut(' ').0
+  (digits, power) = number.cut('e')
+  unit = 10.0.pow((power?.to_float() else 0.0) - F64(digits.cut('.').1?.size else 0))
+  expect number.to_float() is some(value) and value.is_near(radius, unit)
+  expect unit <= 0.11 or (radius >= 1e4 and unit <= 1.01e-4 * radius)
+}
+
+fn expect_right_clock(particle: Particle, notch: Notch) {
+  orbit = Orbit(particle, 5)
+
+  // The particle at the crest has no end to step to.
+  if orbit.fate == :orbiting and laps(orbit) is none { return }
+  expect_reading(shown_radius(orbit, notch), true_radius(orbit, notch))
+}
+
+test "the clock's radius is right for its share of the run" (
+  energy: Energy,
+  momentum: Momentum,
+  launch: Launch,
+  notch: Notch,
+) {
+  set_time_limit(120s)
+  expect_right_clock(Particle.launched(energy, momentum, launch) else return, notch)
+}
+
+test "so it is however far out the particle goes" (
+  digit: Digit,
+  zeros: Digit,
+  momentum: Momentum,
+  launch: Launch,
+  notch: Notch,
+) {
+  set_time_limit(120s)
+  energy = escape_energy - digit * 10.pow(zeros - 1)
+  expect_right_clock(Particle.launched(energy, momentum, launch) else return, notch)
+}
+
+test "so it is just before the end of a lap, at it and just after it" {
+  set_time_limit(120s)
+  launch = Launch { radius: 12, heading: each(Heading.all) }
+  energy = escape_energy - each(1, 29, 3062, 100_000, 8_000_000)
+  for momentum in [0, 390_000, 400_000, 401_000, 405_000, 420_000, 500_000] {
+    particle = Particle.launched(energy, momentum, launch) else continue
+    for notch in [1, 143, 200, 250, 333, 500, 600, 857, 999, 1000] {
+      expect_right_clock(particle, notch)
+    }
+  }
+}
+
+test "so it is for each class of particle" {
+  set_time_limit(120s)
+  launch = Launch { radius: each(6, 40), heading: each(Heading.all) }
+  for i, particle in spread(launch) { expect_right_clock(particle, i * 37 % 1001) }
+}
