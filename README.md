@@ -53,6 +53,9 @@ nearest, with a tie going up. L, the grid and the brushes go in steps of 0.00001
   orbit up to E = 1. The map draws it while the chosen particle is a flower of one of the 36 shapes.
 - A chart or a slider stays still while it's dragged on, so the same drag selects the same particles
   however the page is scrolled. To that end the page always runs a window's height below the charts.
+- The **clock** gives the particle's own time and its radius, at the slider's share of the run. The
+  radius is right to within one in its last digit, and the dot is drawn there. It has one decimal, or
+  from 10,000,000 M up, five significant digits.
 - A sight leaves Paths or Table open, whichever was. From the periodic table, it opens Paths.
 - A picture's **rim** is where its path's farthest point is drawn. In a **close-up** it's at 10 M
   instead, with or without Square-root radius. Any part of a path that's farther out is drawn on the
@@ -155,6 +158,9 @@ order of energy. The 36 shapes and their ranges are only tested, against a calcu
 - Classes, turning points, rotations and whole paths are compared with a Runge-Kutta integration of
   the geodesic equation, for a spread of particles and launches. Rotations and flowers are also
   compared with Darwin's integral, across the bound orbits and just under the peak.
+- The clock's radius is read back to its last digit, against that integration, for generated
+  particles and steps of the slider, and for the widest orbits at the ends of their laps. Those that
+  whirl the longest are compared with a calculation to 40 digits.
 - The text of a path is read back, and each of its lines is measured against the turning points. That
   covers generated particles, the widest and the roundest orbits, and those beside the peak.
   Each is read back with Close-up on too, as are orbits that turn within a hair of the rim.

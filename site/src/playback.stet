@@ -1,7 +1,8 @@
 // Moves the chosen particle along its path, by its own clock.
 import icons { Icon }
-import ./model/wording { length }
+import ./model/wording
 import ./physics/orbit { Orbit }
+import ./physics/position { position }
 import ./physics/track { Track, laps }
 import ./portrait { Portrait }
 import ./potential_chart { PotentialChart }
@@ -16,7 +17,7 @@ var is_playing = not Window.matches_media("(prefers-reduced-motion: reduce)")
 pub view Playback(orbit: Orbit, track: Track) {
   // How far through the track's time the particle is, from 0 to 1.
   var progress = 0.0
-  live now = track.at(@progress * track.duration())
+  live now = position(orbit, track, @progress)
 
   task play {
     run while @is_playing
@@ -52,7 +53,7 @@ pub view Playback(orbit: Orbit, track: Track) {
         @progress = value / notches
       }
     />
-    <span class="clock">"τ {length(@now.time, 0)} · r {length(@now.radius, 1)}"</span>
+    <span class="clock">{wording.clock(@now)}</span>
   </div>
   <PotentialChart orbit={orbit} track={track} radius={@now.radius}/>
 }

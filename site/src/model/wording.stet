@@ -4,6 +4,7 @@ import ../physics/fate { is_near_escape, is_near_in_momentum, is_near_peak, marg
 import ../physics/orbit { Orbit }
 import ../physics/particle { Particle, least_radius, most_radius, real }
 import ../physics/potential { farthest_reach, peak_radius }
+import ../physics/track { Point }
 import ./energy_text { write_energy }
 import ./measure { Measure }
 import ./periodic { Family, Tile }
@@ -56,12 +57,17 @@ pub fn border(orbit: Orbit) -> Text? {
   "Its energy is within {Measure.energy.number(margin)} of {near}."
 }
 
-// A time or a radius along a path. The widest orbits' are too long to write out in full.
-pub fn length(value: F64, places: Int) -> Text {
+pub fn clock(now: Point) -> Text {
+  "τ {length(now.time, places: 0, digits: 3)} · r {length(now.radius, places: 1, digits: 5)}"
+}
+
+// A time or a radius along a path. The widest orbits' are too long to write out to `places`
+// decimals, so they get `digits` significant digits and an exponent.
+fn length(value: F64, places: Int, digits: Int) -> Text {
   text = value.to_fixed(places)
   if text.size <= 9 { return "{text} M" }
   power = value.log10().floor()
-  "{(value / 10.0.pow(power)).to_fixed(2)}e{power} M"
+  "{(value / 10.0.pow(power)).to_fixed(digits - 1)}e{power} M"
 }
 
 pub data Fact { key name: Text, value: Text }

@@ -56,9 +56,14 @@ fn Curve.rates(self, phase: F64) -> (F64, F64) {
   (l * pace, pace / (u * u))
 }
 
-// The angle and the time from one phase to another that's near it, by Simpson's rule.
+// The angle and the time from one phase to another that's near it, by Gauss's three-point rule.
+// Simpson's takes as many points, but would leave the clock's eighth digit wrong.
 pub fn Curve.advance(self, from: F64, to: F64) -> (F64, F64) {
-  (first, middle, last) = (@rates(from), @rates((from + to) / 2.0), @rates(to))
-  weight = (to - from) / 6.0
-  (weight * (first.0 + 4.0 * middle.0 + last.0), weight * (first.1 + 4.0 * middle.1 + last.1))
+  (center, half) = ((from + to) / 2.0, (to - from) / 2.0)
+  offset = half * 0.6.sqrt()
+  (first, middle, last) = (@rates(center - offset), @rates(center), @rates(center + offset))
+  (
+    half * (5.0 * (first.0 + last.0) + 8.0 * middle.0) / 9.0,
+    half * (5.0 * (first.1 + last.1) + 8.0 * middle.1) / 9.0,
+  )
 }

@@ -4,8 +4,8 @@ import ./curve { Curve }
 import ./orbit { Orbit }
 import ./potential { closest_approach, farthest_reach, horizon, start_depth, within }
 
-// `time` is the particle's own, since its launch.
-pub data Point { radius: F64, angle: F64 = 0.0, time: F64 = 0.0 }
+// `time` is the particle's own, since its launch, and `phase` is how far along its curve it is.
+pub data Point { radius: F64, angle: F64 = 0.0, time: F64 = 0.0, phase: F64 = 0.0 }
 
 pub type Track {
   pub readonly points: List<Point>,
@@ -79,7 +79,7 @@ fn last_phase(orbit: Orbit, curve: Curve, from: F64) -> F64 {
 
 fn follow(curve: Curve, from: F64, to: F64, inner: F64, outer: F64) -> List<Point> {
   room = clearance(inner, outer)
-  var point = Point { radius: 1.0 / curve.depth(from) }, phase = from, step = 0.05
+  var point = Point { radius: 1.0 / curve.depth(from), phase: from }, phase = from, step = 0.05
   var points: List<Point> = [point]
   while phase < to {
     // Stopping at each multiple of π puts a point on each turning point.
@@ -94,7 +94,7 @@ fn follow(curve: Curve, from: F64, to: F64, inner: F64, outer: F64) -> List<Poin
       continue
     }
 
-    point = Point { radius, angle: point.angle + angle, time: point.time + time }
+    point = Point { radius, angle: point.angle + angle, time: point.time + time, phase: next }
     points.push(point)
     (phase, step) = (next, min(step * 1.2, 0.1))
   }
@@ -115,20 +115,7 @@ fn is_nearly_straight(curve: Curve, from: F64, to: F64) -> Bool {
   (last - first).abs() <= 0.06 * middle and ((first + last) / 2.0 - middle).abs() <= 0.001 * middle
 }
 
-pub fn Track.duration(self) -> F64 { @points[@points.size - 1].time }
-
-// Where the particle is at a time, which stops at either end of the track.
-pub fn Track.at(self, time: F64) -> Point {
-  claim @inner <= result.radius <= @outer
-
-  index = @points.partition_point(point => point.time <= time)
-  if index == 0 { return @points[0] }
-  before = @points[index - 1]
-  after = @points.get(index) else return before
-  share = (time - before.time) / (after.time - before.time)
-  radius = within(before.radius + share * (after.radius - before.radius), @inner, @outer)
-  Point { radius, angle: before.angle + share * (after.angle - before.angle), time }
-}
+pub fn Track.end(self) -> Point { @points[@points.size - 1] }
 
 // The point at the same angle and time that's no farther out than `limit`.
 pub fn Point.held_to(self, limit: F64) -> Point {
@@ -201,6 +188,7 @@ fn detour(from: Point, to: Point, limit: F64, inner: F64, room: F64) -> List<Poi
       radius: limit,
       angle: from.angle + share * (to.angle - from.angle),
       time: from.time + share * (to.time - from.time),
+      phase: from.phase + share * (to.phase - from.phase),
     })
   }
 

@@ -86,19 +86,13 @@ test "a particle that barely clears the peak whirls as often as it should" {
     (9_428_533_150, 346_474, 140.54426),
   )
   track = trace(Orbit(launched(energy, momentum, radius: 6), 5))
-  expect track.at(track.duration()).angle.is_near(angle, 1e-3)
+  expect track.end().angle.is_near(angle, 1e-3)
 }
 
 test "a particle at the crest winds round r = 4 without crossing it" {
   track = trace(Orbit(launched(10_000_000_000, 400_000), 5))
-  last = track.at(track.duration() + 1.0)
+  last = track.end()
   expect last.radius.is_near(4.0, 1e-6) and last.angle > 4.0 * tau
-}
-
-test "between two points, a particle is partway from one to the next" {
-  points = [Point { radius: 10.0 }, Point { radius: 8.0, angle: 0.04, time: 4.0 }]
-  expect Track(points, 2.0, 10.0).at(1.0) == Point { radius: 9.5, angle: 0.01, time: 1.0 }
-  expect Track(points, 2.0, 10.0).at(-1.0) == points[0]
 }
 
 test "a held track joins its circle and leaves it at the angles where the path crosses it" {

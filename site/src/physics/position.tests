@@ -1,11 +1,10 @@
 // The clock's radius, against a model that steps the motion and knows nothing of a track.
-import ./model/wording { length }
-import ./physics/orbit { Orbit }
-import ./physics/particle { Energy, Heading, Launch, Momentum, Particle, escape_energy }
-import ./physics/potential { farthest_reach }
-import ./physics/stepper { Motion }
-import ./physics/track { laps, trace }
-import ./samples { spread }
+import ../model/wording
+import ../samples { finest, launched, spread }
+import ./particle { Energy, Heading, Launch, Momentum, Particle, escape_energy }
+import ./potential { farthest_reach }
+import ./stepper { Motion }
+import ./track { trace }
 
 type Notch = Int where 0 <= it <= 1000
 type Digit = Int where 1 <= it <= 9
@@ -58,8 +57,8 @@ fn true_radius(orbit: Orbit, notch: Notch) -> F64 {
 }
 
 fn shown_radius(orbit: Orbit, notch: Notch) -> Text {
-  track = trace(orbit)
-  length(track.at(F64(notch) / 1000.0 * track.duration()).radius, 1)
+  now = position(orbit, trace(orbit), F64(notch) / 1000.0)
+  wording.clock(now).cut_text(" r ").1 else panic("the clock has a radius")
 }
 
 // It's right to within one in its last digit, which is its first decimal or at least its fifth
@@ -118,4 +117,45 @@ test "so it is for each class of particle" {
   set_time_limit(120s)
   launch = Launch { radius: each(6, 40), heading: each(Heading.all) }
   for i, particle in spread(launch) { expect_right_clock(particle, i * 37 % 1001) }
+}
+
+// The stepped model can't follow a particle that's this near the peak, or at it. These radii are
+// from a calculation to 40 digits.
+test "so it is for those that whirl the longest" {
+  (energy, momentum, notch, expected): (Energy, Momentum, Notch, F64) = each(
+    (9_877_458_770, 390_000, 700, 4.1096),
+    (9_719_627_960, 376_390, 950, 4.0544),
+    (13_612_807_844, 635_029, 950, 3.1383),
+    (9_428_533_150, 346_474, 990, 4.5453),
+    (9_719_627_959, 376_390, 400, 18.8595),
+  )
+  orbit = Orbit(launched(energy, momentum, radius: 6), 5)
+  expect_reading(shown_radius(orbit, notch), expected)
+}
+
+test "a run passes through each point of its track, at that point's angle" {
+  set_time_limit(120s)
+  launch = Launch { radius: 12, heading: each(Heading.all) }
+  for particle in spread(launch) + [launched(escape_energy, 400_000)] {
+    orbit = Orbit(particle, 5)
+    track = trace(orbit)
+    for i in 0..track.points.size by 29 {
+      point = track.points[i]
+      now = position(orbit, track, point.time / track.end().time)
+      expect now.radius.is_near(point.radius, 1e-4) and now.angle.is_near(point.angle, 1e-4)
+      expect now.time.is_near(point.time, 1e-4)
+    }
+  }
+}
+
+test "a run starts and ends where its track does, even for those that take all ten decimals" {
+  set_time_limit(120s)
+  for particle in finest(each(Heading.all)) {
+    orbit = Orbit(particle, 5)
+    track = trace(orbit)
+    for (share, point) in [(0.0, track.points[0]), (1.0, track.end())] {
+      now = position(orbit, track, share)
+      expect now.radius.is_near(point.radius, 1e-6) and now.angle.is_near(point.angle, 1e-4)
+    }
+  }
 }
