@@ -67,3 +67,16 @@ test "no Borderline tag is over a path" {
   expect tags.size >= 12 and tags.size == pictures.size
   expect not tags.any(tag => pictures.any(picture => tag.overlaps(picture)))
 }
+
+test "Show all lasts through a look at the table, and through an empty selection" {
+  set_time_limit(120s)
+  tab = open_tab("/")
+  tab.click("Show all 18 shapes")
+  for name in ["Table", "Paths"] { tab.click(name) }
+  expect tab.count(css("#flowers .tile")) == 18
+  for _ in 0..2 {
+    for class in ["Orbiting", "Escaping", "Falling in"] { tab.click(class) }
+  }
+
+  expect tab.count(css("#flowers .tile")) == 18
+}

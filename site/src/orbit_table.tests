@@ -1,4 +1,5 @@
-import test_tabs { css, open_tab }
+import test_tabs { BrowserTab, css, open_tab }
+import ./page { counts, point_at_cell }
 
 with test_tabs
 
@@ -31,4 +32,29 @@ test "a later page of the table doesn't outlast a smaller selection" {
   tab.click(css("button", text: "366"))
   tab.click("Only flowers")
   expect tab.count(css("tbody tr")) == 25 and tab.has_text(css(".results"), " of 300")
+}
+
+fn sorted_by(tab: BrowserTab) -> (List<Text>, Text?) {
+  header = css("th[aria-sort]")
+  (tab.texts(header), tab.attribute(header, "aria-sort"))
+}
+
+test "the order and the rows per page last through a brush from the hatched part, and other tabs" {
+  set_time_limit(120s)
+  tab = open_tab("/?tab=list")
+  tab.click("Closest / M")
+  tab.type("Rows per page", "100")
+
+  // From L = 4.65, E = 0.952, by way of a brush that's empty, to L = 3.9, E = 0.992.
+  point_at_cell(tab, 108, 10)
+  tab.pointer_down()
+  point_at_cell(tab, 104, 14)
+  expect counts(tab) == "0 0 0 0"
+  point_at_cell(tab, 48, 60)
+  tab.pointer_up()
+  expect counts(tab).starts_with("1,770 ")
+  expect sorted_by(tab) == (["Closest / M"], "ascending") and tab.count(css("tbody tr")) == 100
+
+  for name in ["Paths", "Periodic table", "Table"] { tab.click(name) }
+  expect sorted_by(tab) == (["Closest / M"], "ascending") and tab.count(css("tbody tr")) == 100
 }
