@@ -56,6 +56,8 @@ nearest, with a tie going up. L, the grid and the brushes go in steps of 0.00001
 - The **clock** gives the particle's own time and its radius, at the slider's share of the run. The
   radius is right to within one in its last digit, and the dot is drawn there. It has one decimal, or
   from 10,000,000 M up, five significant digits.
+- The table's order and rows per page, and the gallery's **Show all,** last until they're changed or
+  the page is reloaded, even through an empty selection or another tab. The link doesn't keep them.
 - A sight leaves Paths or Table open, whichever was. From the periodic table, it opens Paths.
 - A picture's **rim** is where its path's farthest point is drawn. In a **close-up** it's at 10 M
   instead, with or without Square-root radius. Any part of a path that's farther out is drawn on the

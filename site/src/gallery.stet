@@ -5,8 +5,10 @@ import ./model/picks { shelf_size, shelves }
 import ./physics/orbit { Orbit }
 import ./thumbnail { Thumbnail }
 
+// This outlasts the view, which goes whenever the selection is empty or another tab is open.
+var shows_every_shape = false
+
 pub view Gallery() {
-  var shows_every_shape = false
   live picks = shelves(atlas.selected, @shows_every_shape)
 
   if not @picks.flowers.is_empty() {

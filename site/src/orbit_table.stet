@@ -1,11 +1,16 @@
 // Every selected orbit, in a table that can be sorted.
-import extra/data_table { column }
+import extra/data_table { Query, column }
 import ./atlas
 import ./inspector { inspect }
 import ./model/rows { Row }
 import ./physics/particle { real, real_energy }
 
+// The order and the rows per page outlast the view, which goes whenever the selection is empty or
+// another tab is open. It comes back at its first page.
+var query = Query {}
+
 pub view OrbitTable() {
+  var page = 1
   live columns = [
     column("energy", "Energy", numeric: true),
     column("momentum", "L / M", numeric: true),
@@ -21,7 +26,9 @@ pub view OrbitTable() {
     @rows,
     row => "{row.energy}/{row.momentum}",
     @columns,
+    @query.with_page(@page),
     default_sort: "-rotation",
+    on.query: (@query, @page) = (value, value.page),
   )
 
   <div class="stack">

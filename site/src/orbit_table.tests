@@ -32,6 +32,10 @@ test "a later page of the table doesn't outlast a smaller selection" {
   tab.click(css("button", text: "366"))
   tab.click("Only flowers")
   expect tab.count(css("tbody tr")) == 25 and tab.has_text(css(".results"), " of 300")
+  tab.click("Only flowers")
+  expect tab.texts(css("[aria-current=page]")) == ["12"]
+  for name in ["Paths", "Table"] { tab.click(name) }
+  expect tab.texts(css("[aria-current=page]")) == ["1"]
 }
 
 fn sorted_by(tab: BrowserTab) -> (List<Text>, Text?) {
