@@ -1,5 +1,5 @@
 import test_tabs { BrowserTab, css, open_tab }
-import ./page { corners, counts, outline }
+import ./page { corners, counts, outline, ranges }
 
 with test_tabs
 
@@ -79,4 +79,29 @@ test "each chart's bars add up to the selected particles that have its measure" 
 
   // The particle at the peak orbits, but never finishes a lap.
   expect drawn_counts(tab, "rotation", 2941) == [440, 0, 0]
+}
+
+test "moving one end of a sight's brush leaves the other, and Back undoes it" {
+  tab = open_tab("/")
+  tab.click("Sights")
+  tab.click("Slingshots")
+  tab.press_in("Least closest approach", "right")
+  expect ranges(tab) == ["3.437 to 4.5 M"] and counts(tab).starts_with("1,154 ")
+  tab.back()
+  expect ranges(tab) == ["3 to 4.5 M"] and counts(tab).starts_with("1,161 ")
+}
+
+test "moving one end of a link's brush leaves the other" {
+  tab = open_tab("/?closest=5_7")
+  expect counts(tab).starts_with("1,982 ")
+  tab.press_in("Greatest closest approach", "left")
+  expect ranges(tab) == ["5 to 6.964 M"] and counts(tab).starts_with("1,936 ")
+}
+
+test "a brush that's beyond its axis selects nothing more when it's narrowed" {
+  tab = open_tab("/?energy=1.1_1.2")
+  tab.press_in("Least energy", "right")
+  expect ranges(tab) == ["1.1 to 1.2"] and counts(tab) == "0 0 0 0"
+  tab.press_in("Least energy", "left")
+  expect ranges(tab) == ["1.024 to 1.2"] and counts(tab).starts_with("121 ")
 }
