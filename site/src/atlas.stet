@@ -5,6 +5,7 @@ import ./model/measure { Measure }
 import ./model/scene { Scene, Tab }
 import ./model/selection { Filter, select, tally }
 import ./model/span { Span }
+import ./model/thumbs { Thumb, with_thumb }
 import ./physics/fate { Fate }
 import ./physics/flower { Tolerance }
 import ./physics/orbit { Orbit }
@@ -62,6 +63,10 @@ pub fn set_brush(measure: Measure, values: Span?) { @filter.set_brush(measure, v
 
 pub fn brush_bins(measure: Measure, bins: Span?) {
   set_brush(measure, bins.map(chosen => @axes[Int(measure)].values_in(chosen)))
+}
+
+pub fn move_thumb(measure: Measure, thumb: Thumb, edge: Size) {
+  @filter = with_thumb(axis_of(measure), @filter, thumb, edge)
 }
 
 pub fn show_class(fate: Fate, is_shown: Bool) { @filter.set_shown(fate, is_shown) }

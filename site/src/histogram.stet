@@ -7,7 +7,7 @@ import ./brushing
 import ./drawing/bars { bars, chart_height, class_outline, whole_outline }
 import ./model/axis { Axis, extent }
 import ./model/measure { Measure }
-import ./model/span { Span }
+import ./model/thumbs { thumbs }
 import ./physics/fate { Fate }
 
 pub view Histogram(measure: Measure) {
@@ -75,23 +75,28 @@ view Bars(axis: Axis) {
   </svg>
 }
 
-// The slider's positions are the edges between bins. It lets a keyboard set the brush.
+// The slider lets a keyboard set the brush.
 view BrushSlider(axis: Axis) {
-  live bins = atlas.brushed_bins(axis.measure) else axis.all_bins()
+  live shown = thumbs(axis, atlas.filter)
   var edges = Range { low: 0, high: 0 }
 
-  task follow_brush {
-    restart on @bins
+  fn show_brush() { @edges = Range { low: @shown.low, high: @shown.high } }
 
-    @edges = Range { low: @bins.low, high: @bins.high + 1 }
+  task follow_brush {
+    restart on @shown
+
+    show_brush()
   }
 
   fn apply() {
-    // Where the thumbs meet, the brush keeps one bin.
-    low = min(@edges.low, if @edges.high == @edges.low { @bins.high } else { axis.bins.size })
-    chosen = Span { low, high: max(@edges.high - 1, low) }
-    atlas.brush_bins(axis.measure, if chosen == axis.all_bins() { none } else { chosen })
-    @edges = Range { low: chosen.low, high: chosen.high + 1 }
+    if @edges.low != @shown.low {
+      atlas.move_thumb(axis.measure, :least, @edges.low)
+    } else {
+      atlas.move_thumb(axis.measure, :greatest, @edges.high)
+    }
+
+    // A thumb that was pushed up against the other goes back.
+    show_brush()
     write_step(run: axis.measure.name)
   }
 

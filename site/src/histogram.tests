@@ -1,5 +1,5 @@
 import test_tabs { BrowserTab, css, open_tab }
-import ./page { corners, counts, outline, ranges }
+import ./page { corners, counts, number, outline, ranges }
 
 with test_tabs
 
@@ -104,4 +104,51 @@ test "a brush that's beyond its axis selects nothing more when it's narrowed" {
   expect ranges(tab) == ["1.1 to 1.2"] and counts(tab) == "0 0 0 0"
   tab.press_in("Least energy", "left")
   expect ranges(tab) == ["1.024 to 1.2"] and counts(tab).starts_with("121 ")
+}
+
+// The two ends of the one brush, as they're written, and the size of the selection.
+fn brush_and_count(tab: BrowserTab) -> (List<F64>, Int) {
+  ends = ranges(tab)[0].words().list().filter_map(word => word.to_float())
+  (ends, counts(tab).cut(' ').0.replace(",", "").to_int() else panic("a count is a number"))
+}
+
+// A thumb is 10 pixels wide, and its inner edge points at its value.
+fn drag_thumb(tab: BrowserTab, measure: Measure, thumb: Str, by: Int) {
+  slider = css("#chart-{measure.name} .slider")
+  bins = number(tab, "#chart-{measure.name} .slider input:last-of-type", "max")
+  pitch = (tab.bounding_box(slider).width - 20.0) / bins
+  edge = tab.value(thumb).to_float() else panic("a thumb is on an edge")
+  x = edge * pitch + if by > 0 { 5.0 } else { 15.0 }
+  tab.point_at(slider, x, 7.0)
+  tab.pointer_down()
+  tab.point_at(slider, x + F64(by) * pitch, 7.0)
+  tab.pointer_up()
+}
+
+test "on each slider, by key or by pointer, a thumb narrows the brush from its own end alone" {
+  set_time_limit(120s)
+  (measure, low, high) = each(
+    (Measure.energy, 0.96011, 1.01011),
+    (Measure.momentum, 3.61234, 7.0),
+    (Measure.closest, 1.0, 8.888),
+    (Measure.rotation, 1.333, 2.222),
+  )
+  tab = open_tab("/?{measure.name}={low}_{high}")
+  tab.click("Pause")
+  name = measure.label.lower_ascii()
+  var before = brush_and_count(tab)
+  for (by_pointer, is_least) in [(false, true), (false, false), (true, true), (true, false)] {
+    thumb = if is_least { "Least {name}" } else { "Greatest {name}" }
+    if by_pointer {
+      drag_thumb(tab, measure, thumb, if is_least { 5 } else { -5 })
+    } else {
+      tab.press_in(thumb, if is_least { "right" } else { "left" })
+    }
+
+    after = brush_and_count(tab)
+    (moved, kept) = if is_least { (0, 1) } else { (1, 0) }
+    expect after.0[kept] == before.0[kept] and after.0[moved] != before.0[moved]
+    expect before.0[0] <= after.0[0] and after.0[1] <= before.0[1] and after.1 <= before.1
+    before = after
+  }
 }

@@ -57,7 +57,7 @@ fn Filter.accepts(self, orbit: Orbit) -> Bool {
 }
 
 // An orbit that has no value for a measure is outside every brush on it.
-spec fn is_wanted(orbit: Orbit, filter: Filter) -> Bool {
+pub spec fn is_wanted(orbit: Orbit, filter: Filter) -> Bool {
   is_under_brushes = every measure: Measure {
     if filter.brush(measure) is some(span) {
       measure.read(orbit) is some(value) and span.low <= value <= span.high
