@@ -58,6 +58,9 @@ nearest, with a tie going up. L, the grid and the brushes go in steps of 0.00001
   from 10,000,000 M up, five significant digits.
 - The table's order and rows per page, and the gallery's **Show all,** last until they're changed or
   the page is reloaded, even through an empty selection or another tab. The link doesn't keep them.
+- A thumb of a histogram's **slider** moves its own end of the brush, to the edge of a bar, and the
+  other end stays exactly as it was. A brush that's opened to just the whole axis is cleared. One
+  that misses every bar, as a link's can, has its thumbs together, so it can only be widened.
 - A sight leaves Paths or Table open, whichever was. From the periodic table, it opens Paths.
 - A picture's **rim** is where its path's farthest point is drawn. In a **close-up** it's at 10 M
   instead, with or without Square-root radius. Any part of a path that's farther out is drawn on the
@@ -97,6 +100,11 @@ that pass every brush and switch, that each class's count is right, and that the
   has one flower of each selected shape, or at least twelve shapes until all are asked for. The second
   has twelve different ones of the rest, or as many as there are, and leaves out none of their
   classes. Which examples are chosen is only tested.
+
+**Narrowing a brush never adds a particle.** It's proved that moving a slider's thumb inward selects
+no particle that wasn't selected, wherever the brush came from. It's proved that the end which isn't
+moved stays exactly as it was, and that the other goes to its thumb's edge unless the thumbs meet.
+That the page tells which thumb was moved is only tested.
 
 **Borderline cases are marked.** It's proved that if a particle isn't marked, then changing either
 its energy or its angular momentum by up to 0.0005 can't change its class. Changing both at once can.

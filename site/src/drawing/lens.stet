@@ -22,7 +22,10 @@ pub fn Lens.new(track: Track, is_squeezed: Bool, is_close_up: Bool = false) -> L
   claim track.inner <= result.reach
   claim result.reach == if result.framing == :close_up { 10.0 } else { track.outer }
   claim (result.framing == :whole) == not is_close_up
-  claim if result.framing == :close_up { any point in track.points { point.radius < 10.0 } }
+  claim if result.framing == :close_up {
+    any point in track.points { point.radius < 10.0 }
+  }
+
   claim if result.framing == :stays_outside {
     every point in track.points { point.radius >= 9.99999 }
   }

@@ -80,11 +80,19 @@ fn widening_bins(values: Span) -> List<Span> {
 
 pub fn Axis.all_bins(self) -> Span { Span { low: 0, high: @bins.size - 1 } }
 
-// The first and last of the bins that share a value with `values`.
+// The edges on either side of the bins that share a value with `values`. Bin i is between edges i
+// and i + 1.
+pub fn Axis.edges_around(self, values: Span) -> Span {
+  Span {
+    low: @bins.partition_point(bin => bin.high < values.low),
+    high: @bins.partition_point(bin => bin.low <= values.high),
+  }
+}
+
+// The first and last of those bins.
 pub fn Axis.bins_in(self, values: Span) -> Span? {
-  low = @bins.partition_point(bin => bin.high < values.low)
-  high = @bins.partition_point(bin => bin.low <= values.high) - 1
-  if low <= high { Span { low, high } } else { none }
+  edges = @edges_around(values)
+  if edges.low < edges.high { Span { low: edges.low, high: edges.high - 1 } } else { none }
 }
 
 pub fn Axis.bin_of(self, value: Int) -> Int? {

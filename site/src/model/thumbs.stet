@@ -12,11 +12,8 @@ fn ends(axis: Axis, filter: Filter) -> Span {
   filter.brush(axis.measure) else axis.values_in(axis.all_bins())
 }
 
-// The edges that the thumbs are on.
-pub fn thumbs(axis: Axis, filter: Filter) -> Span {
-  bins = axis.bins_in(ends(axis, filter)) else axis.all_bins()
-  Span { low: bins.low, high: bins.high + 1 }
-}
+// The edges that the thumbs are on. They're on the same one if the brush misses every bin.
+pub fn thumbs(axis: Axis, filter: Filter) -> Span { axis.edges_around(ends(axis, filter)) }
 
 pub fn with_thumb(axis: Axis, filter: Filter, thumb: Thumb, edge: Size) -> Filter {
   require edge <= axis.bins.size
@@ -33,14 +30,37 @@ pub fn with_thumb(axis: Axis, filter: Filter, thumb: Thumb, edge: Size) -> Filte
     if is_narrowing and is_wanted(orbit, result) { is_wanted(orbit, filter) }
   }
 
-  // Where the thumbs meet, the brush keeps one bin.
-  at = thumbs(axis, filter)
-  chosen = match thumb {
-    :least => Span { low: min(edge, at.high - 1), high: at.high - 1 }
-    :greatest => Span { low: at.low, high: max(edge - 1, at.low) }
+  // Short of the other thumb, the end that's moved goes to its new edge.
+  claim if thumb == :least and edge != from.low and edge < from.high {
+    ends(axis, result).low == axis.bins[edge].low
   }
 
-  var moved = filter
-  moved.set_brush(axis.measure, if chosen == axis.all_bins() { none } else { axis.values_in(chosen) })
-  moved
+  claim if thumb == :greatest and edge != from.high and edge > from.low {
+    ends(axis, result).high == axis.bins[edge - 1].high
+  }
+
+  // The thumbs stop a bin apart, and one that gets nowhere leaves its end as it is.
+  (at, values) = (thumbs(axis, filter), ends(axis, filter))
+  moved = match thumb {
+    :least => {
+      to = min(edge, max(at.low, at.high - 1))
+      if to == at.low { return filter }
+      Span { ..values, low: axis.bins[to].low }
+    }
+    :greatest => {
+      to = max(edge, min(at.high, at.low + 1))
+      if to == at.high { return filter }
+      Span { ..values, high: axis.bins[to - 1].high }
+    }
+  }
+
+  whole = axis.values_in(axis.all_bins())
+  prove if is_narrowing {
+    values.low <= moved.low and moved.high <= values.high and moved != whole
+  }
+
+  // A slider that's opened to just the whole axis leaves no brush.
+  var next = filter
+  next.set_brush(axis.measure, if moved == whole { none } else { moved })
+  next
 }
