@@ -130,3 +130,8 @@ separate calculation.
   on white. Most of the legend's swatches are blank too.
 - **An orbit within a hair of the flower angle can go unmarked.** E = 0.98111, L = 3.86726 misses
   closing by 4.99997°, and isn't a flower at 5°. It was the only such cell on the maps that were tried.
+
+## Since these reviews
+
+The second review's four bugs are fixed, and so is the first review's close-up of an orbit that stays
+beyond 10 M. Everything else above stands.
