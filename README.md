@@ -51,7 +51,7 @@ nearest, with a tie going up. L, the grid and the brushes go in steps of 0.00001
   at which it can. One Back undoes both. A tile whose orbit crosses no whole radius can't be chosen.
 - A shape's **family** is the curve of E against L along which it closes exactly, from its circular
   orbit up to E = 1. The map draws it while the chosen particle is a flower of one of the 36 shapes.
-- A chart or a slider stays still while it's dragged on, so the same drag selects the same particles
+- A chart and its slider stay still while they're dragged on, so a drag selects the same particles
   however the page is scrolled. To that end the page always runs a window's height below the charts.
 - The **clock** gives the particle's own time and its radius, at the slider's share of the run. The
   radius is right to within one in its last digit, and the dot is drawn there. It has one decimal, or
