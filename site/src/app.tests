@@ -39,6 +39,17 @@ test "the launch decides which particles there are, and their classes" {
   expect tab.is_visible("No such particle")
 }
 
+test "a map where no particle can start says so, and keeps the chosen particle" {
+  tab = open_tab("/?rows=0.8_0.801")
+  expect tab.texts(css(".total")) == ["0 of 0 particles"]
+  expect tab.texts(css(".histogram .chart p")) == List.filled(4, "No particle on this map has one.")
+  expect tab.texts(css(".results .empty")) == [
+    "No particle on this map has the energy to start at 12 M. Zoom out, or change the launch radius.",
+  ]
+  expect tab.is_disabled("Download the selection as CSV") and tab.is_disabled("Zoom to selection")
+  expect tab.texts(css("#inspector h2")) == ["3 petals, 5 turns"]
+}
+
 test "a wider tolerance finds more flowers" {
   tab = open_tab("/")
   tab.type("Flower tolerance in degrees", "8")

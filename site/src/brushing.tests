@@ -91,3 +91,20 @@ test "a drag on a histogram brushes an outcome, and a click clears it" {
   tab.click(chart)
   expect counts(tab) == "9,140 2,942 1,764 4,434"
 }
+
+test "a brush on energy alone slides on its histogram and on the map, and L gets no brush" {
+  tab = open_tab("/?energy=0.984_1.008")
+
+  // From E = 0.992 to E = 1.
+  chart = css("#chart-energy .chart svg")
+  tab.point_at(chart, 60.5, 50.0)
+  tab.pointer_down()
+  tab.point_at(chart, 70.5, 50.0)
+  tab.pointer_up()
+  expect ranges(tab) == ["0.992 to 1.016"] and counts(tab) == "3,751 676 1,244 1,831"
+
+  // From L = 3.8, E = 0.992 to L = 4.2, E = 0.984.
+  tab.back()
+  drag_on_map(tab, (40, 60), (72, 50))
+  expect ranges(tab) == ["0.976 to 1"] and counts(tab) == "3,643 2,074 64 1,505"
+}

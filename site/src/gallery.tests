@@ -1,4 +1,4 @@
-import test_tabs { css, open_tab }
+import test_tabs { becomes_true, css, open_tab }
 import ./page { corners, number, outline, reach_of }
 
 with test_tabs
@@ -79,4 +79,24 @@ test "Show all lasts through a look at the table, and through an empty selection
   }
 
   expect tab.count(css("#flowers .tile")) == 18
+}
+
+test "on a phone, the shapes fold up again, and a path brings its particle's panel into view" {
+  set_time_limit(120s)
+  tab = open_tab("/")
+  tab.resize(390, 800)
+  for name in ["Show all 18 shapes", "Show fewer shapes"] { tab.click(name) }
+  expect tab.count(css("#flowers .tile")) == 12
+
+  // The panel is above the window until the path is pressed.
+  last = css("#others .tile:last-child")
+  tab.hover(last)
+  before = tab.bounding_box(css("#inspector"))
+  expect before.y + before.height < 0.0
+  tab.click(last)
+  expect tab.address() == "/?e=1.024&l=3.3"
+  expect becomes_true(2s, () => {
+    panel = tab.bounding_box(css("#inspector"))
+    panel.y >= -1.0 and panel.y + panel.height <= 801.0
+  })
 }

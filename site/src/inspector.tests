@@ -63,6 +63,16 @@ test "any energy and angular momentum can be typed, and a mistake is explained" 
   expect heading(tab) == ["Falling in"]
 }
 
+test "an angular momentum over the limit is refused, and a sixth decimal is rounded away" {
+  tab = open_tab("/")
+  enter(tab, "Chosen angular momentum", "9.00001")
+  expect tab.texts(role(:alert)) == ["Angular momentum has to be a number from 0 to 9."]
+  expect start(tab) == "0.9688 3.8375" and tab.address() == "/"
+  enter(tab, "Chosen angular momentum", "3,900006")
+  expect tab.count(role(:alert)) == 0
+  expect start(tab) == "0.9688 3.90001" and tab.address() == "/?l=3.90001"
+}
+
 test "an energy's tenth decimal can decide its class, and an eleventh is rounded away" {
   tab = open_tab("/?l=3.9")
   for (energy, class) in [("0.9877458769", "Orbiting"), ("0.987745877", "Falling in")] {

@@ -52,6 +52,14 @@ test "so it does when the tenth decimal decides which cell that is" {
   expect tab.address() == "/?{query}"
 }
 
+test "an arrow key brings a particle that's off the map onto it, and none takes it off again" {
+  tab = open_tab("/?e=1.2&l=7")
+  for key in ["left", "up", "right"] {
+    tab.press_in(css(".plot"), key)
+    expect tab.address() == "/?e=1.024&l=4.8" and tab.texts(css("#inspector h2")) == ["Escaping"]
+  }
+}
+
 test "the browser's key for Back doesn't choose another particle" {
   tab = open_tab("/")
   tab.press_in(css(".plot"), "alt+left")

@@ -26,6 +26,15 @@ test "the download has a line for each selected particle" {
     """
 }
 
+test "the download has an outward particle's farthest reach, if it comes back" {
+  tab = open_tab("/?heading=outward&energy=0.9992_1&momentum=3.8375_3.8375")
+  tab.click("Download the selection as CSV")
+  expect tab.downloads()[0].text().lines()[1..] == [
+    "0.9992,3.8375,12,outward,falling,false,,1243.105,,",
+    "1,3.8375,12,outward,escaping,true,,,,",
+  ]
+}
+
 test "a later page of the table doesn't outlast a smaller selection" {
   tab = open_tab("/")
   tab.click("Table")

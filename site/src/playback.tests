@@ -30,6 +30,15 @@ test "the slider takes a falling particle to the horizon" {
   expect outline(tab, ".potential .turns") == ""
 }
 
+test "the slider takes an escaping particle out to twice its launch radius, or at least 20 M" {
+  tab = open_tab("/?e=1.024&l=4.2125")
+  expect tab.texts(css("#inspector h2, #inspector dd"))[..2] == ["Escaping", "4.287 M"]
+  expect clock_at(tab, 500) == "τ 53 M · r 6.7 M"
+  expect clock_at(tab, 1000) == "τ 106 M · r 24.0 M"
+  tab.type("Launch radius", "6")
+  expect clock_at(tab, 1000) == "τ 74 M · r 20.0 M"
+}
+
 test "the energy line meets the potential at the turning points, and is above it between them" {
   tab = open_tab("/")
   [inner, outer] = corners(outline(tab, ".potential .turns")) else panic("there are two")

@@ -30,3 +30,12 @@ test "the map can't be zoomed into nothing, or out past its limits" {
   for _ in 0..4 { tab.click("Zoom the map out") }
   expect tab.is_disabled("Zoom the map out") and across(tab) == "0 2 4 6 8"
 }
+
+test "zooming to a brush on an outcome keeps that brush" {
+  tab = open_tab("/?rotation=2_3")
+  expect tab.texts(css(".total")) == ["111 of 9,140 particles"]
+  tab.click("Zoom to selection")
+  expect tab.texts(css(".total")) == ["689 of 10,890 particles"]
+  expect ranges(tab) == ["2 to 3 turns"] and counts(tab) == "689 689 0 0"
+  expect tab.address() == "/?rows=0.9525_0.9995&columns=3.58735_4.00015&rotation=2_3"
+}
