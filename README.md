@@ -187,6 +187,17 @@ order of energy. The 36 shapes and their ranges are only tested, against a calcu
   it stays still. Others measure that a brush changes the size of nothing above the charts.
 - No test sees colors. One reads the style sheets, and checks that each white has a color for paper.
 
+## Known limits
+
+- On a wide orbit, the dot skips the whirls, and dragging the time slider can step backward.
+- An E with over 15 digits before an exponent is misread.
+- Rounding can hide why a tile can't be chosen, and can leave unmarked a flower that's within a hair
+  of the angle.
+- A screen reader gets bar numbers from the brushes' sliders, and a light high-contrast theme hides
+  the dot.
+- The potential's chart can have just one energy label.
+- Sliding a whole brush snaps both of its ends to bars.
+
 ## The code
 
 In site/src, physics/ has the particles and the proofs of their classes and turning points, model/
