@@ -6,10 +6,11 @@ import ./model/scene { Scene, Tab }
 import ./model/selection { Filter, select, tally }
 import ./model/span { Span }
 import ./model/thumbs { Thumb, with_thumb }
+import ./physics/energy { Energy }
 import ./physics/fate { Fate }
 import ./physics/flower { Tolerance }
 import ./physics/orbit { Orbit }
-import ./physics/particle { Energy, Launch, Momentum, Particle }
+import ./physics/particle { Launch, Momentum, Particle }
 
 const first = Scene {}
 

@@ -1,8 +1,8 @@
 // The dialog that explains how to read the atlas.
 import widgets/dialog
-import ./physics/fate { margin }
+import ./model/energy_text { write_energy }
+import ./physics/fate { energy_margin }
 import ./physics/flower { most_petals }
-import ./physics/particle { real }
 
 pub view Guide(on.close) {
   <dialog.Dialog class="guide" aria-labelledby="guide-title" on.close={on.close()}>
@@ -25,7 +25,7 @@ pub view Guide(on.close) {
       <dd>"It heads inward, at once or after turning, and nothing stops it."</dd>
       <dt class="borderline">"Borderline"</dt>
       <dd>
-        "Its energy is within {real(margin)} of the peak or of 1, where that decides its class, or as small a change in L would alter its class. It still has one class."
+        "Its energy is within {write_energy(energy_margin)} of the peak or of 1, where that decides its class, or as small a change in L would alter its class. It still has one class."
       </dd>
       <dt class="flower">"Flower"</dt>
       <dd>

@@ -3,10 +3,9 @@ import ./atlas
 import ./model/energy_text { read_energy, write_energy }
 import ./model/measure { Measure }
 import ./model/wording
+import ./physics/energy { Energy, least_energy, most_energy }
 import ./physics/orbit { Orbit }
-import ./physics/particle {
-  Energy, Momentum, least_energy, least_to_start, most_energy, most_momentum, real,
-}
+import ./physics/particle { Momentum, least_to_start, most_momentum, real }
 import ./physics/track { trace }
 import ./playback { Playback }
 

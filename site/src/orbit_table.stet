@@ -3,7 +3,8 @@ import extra/data_table { Query, column }
 import ./atlas
 import ./inspector { inspect }
 import ./model/rows { Row }
-import ./physics/particle { real, real_energy }
+import ./physics/energy { real_energy }
+import ./physics/particle { real }
 
 // The order and the rows per page outlast the view, which goes whenever the selection is empty or
 // another tab is open. It comes back at its first page.
@@ -24,7 +25,7 @@ pub view OrbitTable() {
   live rows = atlas.selected.map(orbit => Row(orbit))
   live table = data_table.table(
     @rows,
-    row => "{row.energy}/{row.momentum}",
+    row => "{row.energy.units}/{row.momentum}",
     @columns,
     @query.with_page(@page),
     default_sort: "-rotation",

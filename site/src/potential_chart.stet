@@ -1,8 +1,8 @@
 // The chosen particle's effective potential, with its energy drawn across the radii that it visits.
 import ./drawing/potential_plot { Plot }
 import ./drawing/svg
+import ./physics/energy { real_energy }
 import ./physics/orbit { Orbit }
-import ./physics/particle { real_energy }
 import ./physics/potential { turning_points }
 import ./physics/track { Track }
 

@@ -1,9 +1,8 @@
 // Particles and orbits for other files' tests.
 import ./model/grid { home, survey }
+import ./physics/energy { Energy, FineEnergy, from_steps }
 import ./physics/orbit { Orbit }
-import ./physics/particle {
-  Energy, Heading, Launch, Momentum, Particle, Radius, from_steps, least_to_start, real,
-}
+import ./physics/particle { Heading, Launch, Momentum, Particle, Radius, least_to_start, real }
 import ./physics/potential { level, peak_radius }
 
 pub fn launched(
@@ -37,15 +36,16 @@ pub fn beside_peak(momentum: Momentum, heading: Heading = :inward) -> List<Parti
   peak = level(real(momentum), peak_radius(real(momentum)) else panic("it has a peak"))
   under = (peak * 1e10).floor().to_int() else panic("a peak is finite")
   [under - 1, under, under + 1, under + 2].filter_map(
-    energy => Particle.launched(energy, momentum, Launch { radius: 6, heading })
+    units => Particle.launched(FineEnergy.units(units), momentum, Launch { radius: 6, heading })
   )
 }
 
 // The particles that ten decimals make hardest to draw.
 pub fn finest(heading: Heading) -> List<Particle> {
   // The widest, which reach 10,000 million M, and the slowest to escape.
+  beside_one: List<Energy> = [0.9999999999, 1.0000000001]
   wide = [0, 399_999, 400_000, 400_001, 440_000, 900_000].flat_map(
-    momentum => [9_999_999_999, 10_000_000_001].map(e => launched(e, momentum, 40, heading)).list()
+    momentum => beside_one.map(e => launched(e, momentum, 40, heading))
   )
 
   // The peaks that are nearest to an energy, and the lowest of all.
@@ -55,8 +55,10 @@ pub fn finest(heading: Heading) -> List<Particle> {
 
   // The roundest of all has 0.0023% between its turning points.
   round = [
-    (9_689_624_973, 433_011, 15), (9_856_658_149, 610_659, 34), (9_449_111_826, 350_000, 7),
-  ].map(((energy, momentum, radius)) => launched(energy, momentum, radius, heading))
+    launched(0.9689624973, 433_011, 15, heading),
+    launched(0.9856658149, 610_659, 34, heading),
+    launched(0.9449111826, 350_000, 7, heading),
+  ]
 
   // These linger at 6 M, just short of having a barrier.
   lingering = [346_409, 346_410].map(l => launched(least_to_start(l, 6), l, 6, heading))

@@ -1,10 +1,11 @@
 // What's drawn on the map. A cell is one unit square, and y runs down from the highest energy.
 import ../model/grid { Grid, columns, rows }
+import ../physics/energy { Energy, escape_energy, in_real_steps, in_steps, real_in_steps }
 import ../physics/family { Member, last_member, member_with }
 import ../physics/fate { Fate }
 import ../physics/flower { Shape }
 import ../physics/orbit { Orbit }
-import ../physics/particle { Energy, Momentum, Particle, in_steps, one, real }
+import ../physics/particle { Momentum, Particle, steps_per_m, real }
 import ../physics/potential { level, peak_radius }
 import ./svg { Spot }
 
@@ -14,7 +15,7 @@ fn spot(grid: Grid, energy: F64, momentum: F64) -> Spot {
 }
 
 pub fn spot_at(grid: Grid, energy: Energy, momentum: Momentum) -> Spot {
-  spot(grid, F64(energy) / F64(one), F64(momentum))
+  spot(grid, in_real_steps(energy), F64(momentum))
 }
 
 pub fn spot_of(grid: Grid, particle: Particle) -> Spot {
@@ -75,14 +76,14 @@ pub fn peak_line(grid: Grid) -> Text {
   for column in -1..=columns {
     momentum = grid.momenta.at(column)
     radius = peak_radius(real(momentum)) else continue
-    spots.push(spot(grid, level(real(momentum), radius) * F64(one), F64(momentum)))
+    spots.push(spot(grid, real_in_steps(level(real(momentum), radius)), F64(momentum)))
   }
 
   svg.line(spots)
 }
 
 pub fn escape_line(grid: Grid) -> Text {
-  y = spot(grid, F64(one), 0.0).y
+  y = spot_at(grid, escape_energy, 0).y
   svg.line([Spot { x: 0.0, y }, Spot { x: F64(columns), y }])
 }
 
@@ -108,5 +109,5 @@ pub fn family_spots(grid: Grid, shape: Shape) -> List<Spot> {
 }
 
 fn member_spot(grid: Grid, member: Member) -> Spot {
-  spot(grid, member.energy * F64(one), member.momentum * F64(one))
+  spot(grid, real_in_steps(member.energy), member.momentum * F64(steps_per_m))
 }

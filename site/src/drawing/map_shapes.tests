@@ -1,6 +1,7 @@
 import ../model/grid { home }
 import ../model/periodic { families }
 import ../model/span { Span }
+import ../physics/energy { FineEnergy }
 import ../physics/potential { rotation_at }
 import ../samples { home_orbits }
 
@@ -14,12 +15,13 @@ fn rectangles(outline: Str) -> List<(Int, Int, Int)> {
 
 test "each orbit's cell is painted once, in its class" {
   orbits = home_orbits()
-  var painted = Map<(Int, Int), Fate>()
+  (top, row_height): (FineEnergy, FineEnergy) = (1.024, 0.0008)
+  var painted = Map<(FineEnergy, Int), Fate>()
   for patch in patches(home, orbits, 10_000) {
     expect 0 <= patch.shade < shades
     for (left, y, length) in rectangles(patch.outline) {
       for x in left..left + length {
-        cell = (10_240_000_000 - 8_000_000 * y, 330_000 + 1250 * x)
+        cell = (top - row_height * y, 330_000 + 1250 * x)
         expect not painted.has(cell)
         painted[cell] = patch.fate
       }
@@ -27,7 +29,7 @@ test "each orbit's cell is painted once, in its class" {
   }
 
   expect painted == Map.of(orbits, orbit => {
-    cell: (Int, Int) = (orbit.particle.energy, orbit.particle.momentum)
+    cell: (FineEnergy, Int) = (orbit.particle.energy, orbit.particle.momentum)
     (cell, orbit.fate)
   })
 }
@@ -63,7 +65,8 @@ test "a map that's zoomed onto a family has it from edge to edge, and no further
 ) {
   family = families[which]
   momentum = family.momenta.low + family.momenta.size() * share / 1000
-  energy = (member_with(family.shape, real(momentum)).energy * 1e5).round().to_int_clamped(0, one)
+  energy =
+    (member_with(family.shape, real(momentum)).energy * 1e5).round().to_int_clamped(0, 100_000)
   grid = Grid.covering(
     Span.between(energy, energy).widened(1 << sizes.0),
     Span.between(momentum, momentum).widened(1 << sizes.1),
@@ -97,7 +100,7 @@ test "each family's line is where the rotation passes its shape's" {
       (e, l) = values_at(home, middle)
       [below, above] = [e - 4.0, e + 4.0].map(
         energy => rotation_at(
-          min(energy * 1e5, 1e10 - 1.0).to_int_clamped(),
+          FineEnergy.units(min(energy * 1e5, 1e10 - 1.0).to_int_clamped()),
           l.round().to_int_clamped(),
         )
       ) else panic("there are two")

@@ -1,9 +1,8 @@
 import math { tau }
 import ../page { corners, reach_of, turns_of }
+import ../physics/energy { Energy, FineEnergy, from_steps }
 import ../physics/orbit { Orbit }
-import ../physics/particle {
-  Energy, Heading, Launch, Momentum, Particle, from_steps, least_to_start, real,
-}
+import ../physics/particle { Heading, Launch, Momentum, Particle, least_to_start, real }
 import ../physics/potential { closest_approach, farthest_reach, level, peak_radius }
 import ../physics/track { Track, trace }
 import ../samples { finest, launched }
@@ -99,7 +98,7 @@ test "nor is one of the widest orbits, or of those by the crest" {
 test "nor is one of the roundest orbits at each radius" {
   // Of all the particles that a grid can have, this one has the least room between its turning
   // points: 0.12%.
-  expect_sound_outline(launched(9_723_100_000, 454_375, radius: 17))
+  expect_sound_outline(launched(0.97231, 454_375, radius: 17))
   for radius in 6..=40 {
     r = F64(radius)
     momentum = (1e5 * r / (r - 3.0).sqrt()).to_int_clamped(0, 900_000)
@@ -130,7 +129,7 @@ test "nor is one that turns just inside a close-up's rim, on it or just outside 
 
   // The circular orbit at 10 M has L = 3.77964. With less, this is the outer turning point.
   for momentum in [0, 370_000, 377_950, 377_964, 377_965, 377_980, 400_000, 500_000, 700_000] {
-    energy = (1e10 * level(real(momentum), turn)).ceil().to_int() else panic("it's finite")
+    energy = FineEnergy.units((1e10 * level(real(momentum), turn)).ceil().to_int_clamped())
     for radius in [9, 10, 12] {
       launch = Launch { radius, heading }
       expect_sound_outline(Particle.launched(energy, momentum, launch) else continue)
@@ -141,7 +140,8 @@ test "nor is one that turns just inside a close-up's rim, on it or just outside 
 test "nor is one of the roundest orbits that straddle the rim" {
   momentum = each(377_962..=377_967)
   for extra in [0, 1, 100] {
-    expect_sound_outline(launched(least_to_start(momentum, 10) + extra, momentum, radius: 10))
+    energy = least_to_start(momentum, 10) + FineEnergy.units(extra)
+    expect_sound_outline(launched(energy, momentum, radius: 10))
   }
 }
 

@@ -1,7 +1,8 @@
 // Where things go in the chart of the effective potential. Radius runs across on a logarithmic
 // scale from the horizon, and both ways the chart is 100 units long.
 import ../model/ticks { Tick, round_values }
-import ../physics/particle { Particle, real, real_energy }
+import ../physics/energy { real_energy }
+import ../physics/particle { Particle, real }
 import ../physics/potential { horizon, level, peak_radius }
 import ../physics/track { Track }
 import ./svg { Spot }

@@ -1,12 +1,10 @@
 // How one particle's energy is written and read. The grid's and the brushes' are a Measure.
-import ../physics/particle { Energy, real_energy }
-
-type TenPlaces = Decimal(10)
+import ../physics/energy { Energy, FineEnergy, real_energy }
 
 const nonzero_digits = ascii_set("123456789")
 
 // The exact value, with no zeros at its end.
-pub fn write_energy(energy: Int) -> Text { real_energy(energy).without_exponent() }
+pub fn write_energy(energy: FineEnergy) -> Text { real_energy(energy).without_exponent() }
 
 // The nearest energy to a number that someone has typed, if that's within the limits.
 pub fn read_energy(text: Str) -> Energy? {
@@ -18,5 +16,5 @@ pub fn read_energy(text: Str) -> Energy? {
   (digits, exponent) = plain.cut('e')
   kept = digits.first_bytes((digits.find_in(nonzero_digits) else 0) + 15)
   number = try "{kept}e{exponent else "0"}".to_float()
-  Energy.of((try TenPlaces.from_float(number, :half_up)).units)
+  Energy.of(try FineEnergy.from_float(number, :half_up))
 }

@@ -1,16 +1,17 @@
 // The starting conditions that the atlas samples: a row for each energy, and a column for each
 // angular momentum.
+import ../physics/energy {
+  Energy, FineEnergy, energy_step, from_steps, in_steps, least_energy, most_energy,
+}
 import ../physics/flower { Tolerance }
 import ../physics/orbit { Orbit }
-import ../physics/particle {
-  Energy, Launch, Particle, can_be_at, from_steps, least_energy, most_energy, most_momentum, one,
-}
+import ../physics/particle { Launch, Particle, can_be_at, most_momentum }
 import ./span { Span }
 
 pub const rows = 101
 pub const columns = 121
 
-const all_energies = Span { low: least_energy / one, high: most_energy / one }
+const all_energies = Span { low: in_steps(least_energy), high: in_steps(most_energy) }
 const all_momenta = Span { low: 0, high: most_momentum }
 
 // Evenly spaced values.
@@ -55,7 +56,7 @@ fn fit(wanted: Span, count: Int, limits: Span) -> Ruler {
   Ruler { first, step, count }
 }
 
-// Both rulers are in steps of 0.00001, though a particle's energy is counted more finely.
+// Both rulers are in steps of 0.00001.
 pub type Grid { pub readonly energies: Ruler, pub readonly momenta: Ruler }
   claim @energies.count == rows and @energies.is_within(all_energies)
   claim @momenta.count == columns and @momenta.is_within(all_momenta)
@@ -70,9 +71,11 @@ pub fn Grid.covering(energies: Span, momenta: Span) -> Grid {
 
 pub fn Grid.energy_at(self, row: Int) -> Energy { from_steps(@energies.at(row)) }
 
-// The row that an energy is drawn in, which may be off the grid.
+// The row that an energy is drawn in, which may be off the grid. Rounding the energy to a step
+// first could put it in the next row.
 pub fn Grid.row_of(self, energy: Energy) -> Int {
-  Ruler { ..@energies, first: @energies.first * one, step: @energies.step * one }.index_of(energy)
+  (first, step) = (from_steps(@energies.first), from_steps(@energies.step))
+  Ruler { first: first.units, step: step.units, count: rows }.index_of(energy.units)
 }
 
 // Twice as wide and twice as tall, as far as the limits allow.
@@ -82,11 +85,13 @@ pub fn Grid.zoomed_out(self) -> Grid {
 }
 
 // A cell's energy and angular momentum.
-spec fn Grid.cell(self, row: Int, column: Int) -> (Int, Int) {
-  ((@energies.first + row * @energies.step) * one, @momenta.first + column * @momenta.step)
+spec fn Grid.cell(self, row: Int, column: Int) -> (FineEnergy, Int) {
+  (energy_step * (@energies.first + row * @energies.step), @momenta.first + column * @momenta.step)
 }
 
-spec fn cell_of(orbit: Orbit) -> (Int, Int) { (orbit.particle.energy, orbit.particle.momentum) }
+spec fn cell_of(orbit: Orbit) -> (FineEnergy, Int) {
+  (orbit.particle.energy, orbit.particle.momentum)
+}
 
 spec fn is_in_order(orbits: [Orbit]) -> Bool {
   every later in 0..orbits.size {
@@ -101,12 +106,12 @@ pub spec fn Ruler.has(self, value: Int) -> Bool {
 }
 
 pub spec fn Grid.has(self, orbit: Orbit) -> Bool {
-  orbit.particle.energy % one == 0
-    and @energies.has(orbit.particle.energy / one)
+  orbit.particle.energy % energy_step == 0
+    and @energies.has(orbit.particle.energy.units / energy_step.units)
     and @momenta.has(orbit.particle.momentum)
 }
 
-spec fn is_surveyed(cell: (Int, Int), launch: Launch, orbits: [Orbit]) -> Bool {
+spec fn is_surveyed(cell: (FineEnergy, Int), launch: Launch, orbits: [Orbit]) -> Bool {
   if can_be_at(cell.0, cell.1, launch.radius, 1) {
     any orbit in orbits { cell_of(orbit) == cell }
   }

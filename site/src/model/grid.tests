@@ -1,4 +1,5 @@
-import ../physics/particle { Momentum, in_steps }
+import ../physics/energy { in_steps }
+import ../physics/particle { Momentum }
 
 expect home.energies == Ruler { first: 94_400, step: 80, count: 101 }
 expect home.momenta == Ruler { first: 330_000, step: 1250, count: 121 }

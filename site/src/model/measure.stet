@@ -1,6 +1,6 @@
 // The four quantities that can be brushed.
+import ../physics/energy { in_steps }
 import ../physics/orbit { Orbit }
-import ../physics/particle { in_steps }
 
 // A measure's values are whole numbers, with the decimal point `places` from the right.
 pub table Measure | label: Str         | unit: Str | places: Int | hint: Str {

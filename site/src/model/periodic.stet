@@ -1,10 +1,11 @@
 // The periodic table: for one angular momentum, the orbit that closes exactly into each shape.
+import ../physics/energy { Energy, FineEnergy, energy_scale }
 import ../physics/family { circular_member, last_member, member_with }
 import ../physics/fate { fate_at, is_borderline_at }
 import ../physics/fate_proofs { marks_ignore_heading }
 import ../physics/flower { Shape, most_petals }
 import ../physics/orbit { Orbit }
-import ../physics/particle { Energy, Heading, Launch, Momentum, Particle, escape_energy, one, real }
+import ../physics/particle { Heading, Launch, Momentum, Particle, real, steps_per_m }
 import ../physics/potential { roots_at, rotation_at }
 import ./span { Span }
 
@@ -34,8 +35,8 @@ fn all_families() -> List<Family> {
 }
 
 fn Family.new(shape: Shape) -> Family {
-  low = (circular_member(shape).momentum * F64(one)).ceil()
-  high = (last_member(shape, _ => true).momentum * F64(one)).floor()
+  low = (circular_member(shape).momentum * F64(steps_per_m)).ceil()
+  high = (last_member(shape, _ => true).momentum * F64(steps_per_m)).floor()
   Family { shape, momenta: Span { low: whole(low), high: whole(high) } }
 }
 
@@ -68,7 +69,8 @@ fn closes(shape: Shape, energy: Energy, momentum: Momentum) -> Bool {
 fn Tile.new(shape: Shape, momentum: Momentum) -> Tile {
   claim result.shape == shape and result.momentum == momentum
 
-  energy: Energy = whole((member_with(shape, real(momentum)).energy * F64(escape_energy)).round())
+  exact = member_with(shape, real(momentum)).energy
+  energy: Energy = FineEnergy.units(whole((exact * F64(energy_scale)).round()))
   if not closes(shape, energy, momentum) { panic("an orbit of the periodic table doesn't close") }
 
   proof marks_ignore_heading(energy, momentum)

@@ -1,6 +1,6 @@
 import ../physics/orbit { Orbit }
-import ../physics/particle { Launch, Particle, most_momentum }
-import ../physics/potential { closest_approach, farthest_reach }
+import ../physics/particle { Launch, Particle }
+import ../physics/potential { farthest_reach }
 import ./energy_text { read_energy, write_energy }
 
 // These figures, and the energies below, are from a calculation to 60 digits that searched on E.
@@ -27,12 +27,12 @@ test "there are 36 shapes, each with the least and the greatest L at which it ex
 
 test "each tile has its exact energy, rounded to ten decimals" {
   expect periodic_table(390_000).tiles.map(tile => tile.energy) == [
-    9_629_031_378, 9_724_000_086, 9_765_245_135, 9_801_034_459, 9_816_572_576, 9_825_074_679,
-    9_852_497_633, 9_865_412_383, 9_867_034_796, 9_869_063_798, 9_871_599_714, 9_873_060_932,
-    9_874_595_748, 9_875_593_109, 9_876_055_913, 9_876_476_145, 9_876_665_034, 9_876_770_292,
-    9_877_120_583, 9_877_292_565, 9_877_314_573, 9_877_342_240, 9_877_377_065, 9_877_397_264,
-    9_877_418_598, 9_877_432_531, 9_877_439_016, 9_877_444_918, 9_877_447_575, 9_877_449_056,
-    9_877_453_993,
+    0.9629031378, 0.9724000086, 0.9765245135, 0.9801034459, 0.9816572576, 0.9825074679,
+    0.9852497633, 0.9865412383, 0.9867034796, 0.9869063798, 0.9871599714, 0.9873060932,
+    0.9874595748, 0.9875593109, 0.9876055913, 0.9876476145, 0.9876665034, 0.9876770292,
+    0.9877120583, 0.9877292565, 0.9877314573, 0.987734224, 0.9877377065, 0.9877397264,
+    0.9877418598, 0.9877432531, 0.9877439016, 0.9877444918, 0.9877447575, 0.9877449056,
+    0.9877453993,
   ]
 }
 

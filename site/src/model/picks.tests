@@ -27,8 +27,7 @@ test "a sample of a small selection has no orbit twice" {
 
 test "of two flowers of one shape, the one that closes well and isn't a ring is picked" {
   // These miss by 0.6° and 0.1°, and reach 1.7 and 3.8 times as far as they come near.
-  (ring, open) =
-    (Orbit(launched(9_568_000_000, 373_750), 5), Orbit(launched(9_688_000_000, 383_750), 5))
+  (ring, open) = (Orbit(launched(0.9568, 373_750), 5), Orbit(launched(0.9688, 383_750), 5))
   expect clearest_flowers([ring, open]) == [open] and clearest_flowers([open, ring]) == [open]
 }
 

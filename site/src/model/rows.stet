@@ -1,7 +1,8 @@
 // Orbits as rows of a table, and of a CSV file.
 import fields
+import ../physics/energy { Energy }
 import ../physics/orbit { Orbit }
-import ../physics/particle { Energy, Momentum }
+import ../physics/particle { Momentum }
 import ../physics/potential { farthest_reach }
 import ./energy_text { write_energy }
 import ./measure { Measure }

@@ -1,7 +1,8 @@
 // All that someone can set, and how it's written in the page's address.
+import ../physics/energy { Energy }
 import ../physics/fate { Fate }
 import ../physics/flower { Tolerance }
-import ../physics/particle { Energy, Heading, Launch, Momentum, Radius }
+import ../physics/particle { Heading, Launch, Momentum, Radius }
 import ./energy_text { read_energy, write_energy }
 import ./grid { Grid, home }
 import ./measure { Measure }
@@ -19,7 +20,7 @@ pub data Scene {
   launch: Launch = Launch { radius: 12, heading: :inward },
   tolerance: Tolerance = 5,
   filter: Filter = Filter {},
-  chosen: (Energy, Momentum) = (9_688_000_000, 383_750),
+  chosen: (Energy, Momentum) = (0.9688, 383_750),
   is_squeezed: Bool = false,
   is_close_up: Bool = false,
   tab: Tab = :paths,

@@ -1,4 +1,4 @@
-import ../physics/particle { in_steps }
+import ../physics/energy { in_steps }
 
 expect Scene {}.query() == "" and Scene.read("") == Scene {}
 expect Scene.read("radius=5&e=7&l=x&tolerance=0&energy=1&heading=up&tab=x&&=") == Scene {}

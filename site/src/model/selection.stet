@@ -1,7 +1,7 @@
 // Which orbits the brushes and switches pick out, and how many of each class that is.
+import ../physics/energy { in_steps }
 import ../physics/fate { Fate }
 import ../physics/orbit { Orbit }
-import ../physics/particle { in_steps }
 import ./measure { Measure }
 import ./span { Span }
 

@@ -1,6 +1,8 @@
 // What the page says about an orbit.
 import ../physics/barrier { barrier }
-import ../physics/fate { is_near_escape, is_near_in_momentum, is_near_peak, margin }
+import ../physics/fate {
+  is_near_escape, is_near_in_momentum, is_near_peak, energy_margin, momentum_margin,
+}
 import ../physics/orbit { Orbit }
 import ../physics/particle { Particle, least_radius, most_radius, real }
 import ../physics/potential { farthest_reach, peak_radius }
@@ -49,12 +51,11 @@ pub fn border(orbit: Orbit) -> Text? {
     (true, true) => "both the barrier's peak and the escape energy"
     (true, false) => "the barrier's peak"
     (false, true) => "the escape energy"
-    (false, false) if is_near_in_momentum(e, l, heading) =>
-      return "Its angular momentum is within {Measure.momentum.with_unit(margin)} of a border."
+    (false, false) if is_near_in_momentum(e, l, heading) => return "Its angular momentum is within {Measure.momentum.with_unit(momentum_margin)} of a border."
     (false, false) => return none
   }
 
-  "Its energy is within {Measure.energy.number(margin)} of {near}."
+  "Its energy is within {write_energy(energy_margin)} of {near}."
 }
 
 pub fn clock(now: Point) -> Text {

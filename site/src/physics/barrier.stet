@@ -3,20 +3,21 @@
 // With x = 6/r − 1, the gap between E² and the potential is a positive multiple of the cubic
 // a·x³ − 3b·x + c. The hump is that cubic's dip at x = √(b/a), so the sign of its discriminant
 // says exactly whether the particle gets over.
-import ./particle { Momentum, escape_energy, one, real, real_energy }
+import ./energy { FineEnergy, energy_scale, real_energy }
+import ./particle { Momentum, real, steps_per_m }
 
 // At a `crest` the energy is exactly that of the peak, which the particle nears for ever.
 pub type Barrier = wall | crest | open
 
 // This is wider than Energy, so that a particle's energy can be nudged.
-pub type TrialEnergy = Int where 0 <= it <= 2 * escape_energy
+pub type TrialEnergy = FineEnergy where 0 <= it <= 2
 
 pub spec data Coefficients { a: Int, b: Int, c: Int }
 
 // They're scaled so that all three are whole numbers.
-pub spec fn coefficients(energy: Int, momentum: Int) -> Coefficients {
-  (a, unit) = (momentum * momentum * escape_energy, escape_energy * escape_energy)
-  Coefficients { a, b: a - 12 * unit, c: 108 * energy * energy - 72 * unit - 2 * a }
+pub spec fn coefficients(energy: FineEnergy, momentum: Int) -> Coefficients {
+  (a, unit) = (momentum * momentum * energy_scale, energy_scale * energy_scale)
+  Coefficients { a, b: a - 12 * unit, c: 108 * energy.units * energy.units - 72 * unit - 2 * a }
 }
 
 spec fn Coefficients.excess(self) -> Int { @a * @c * @c - 4 * @b * @b * @b }
@@ -27,7 +28,7 @@ pub fn barrier(energy: TrialEnergy, momentum: Momentum) -> Barrier {
   claim (result == :crest) == (cubic.b > 0 and cubic.c > 0 and cubic.excess() == 0)
 
   // With L² under 12, the potential has no hump at all.
-  if momentum * momentum <= 12 * one * one { return :open }
+  if momentum * momentum <= 12 * steps_per_m * steps_per_m { return :open }
   (high, low) = split_c(energy, momentum)
   if high < 0 or (high == 0 and low == 0) { return :wall }
 
@@ -36,17 +37,18 @@ pub fn barrier(energy: TrialEnergy, momentum: Momentum) -> Barrier {
 }
 
 // The square of c doesn't fit in 128 bits, so c is kept as two digits in this base.
-const base = 10_000_000_000
+const base = root_of_base * root_of_base
+const root_of_base = 100_000
 
 fn split_c(energy: TrialEnergy, momentum: Momentum) -> (Int, Int) {
   claim result.0 * base + result.1 == coefficients(energy, momentum).c and 0 <= result.1 < base
 
-  steps = energy / one
-  part = energy - steps * one
-  high = 108 * steps * steps - 72 * one * one - 2 * momentum * momentum
-  if part == 0 { return (high, 0) }
+  upper = energy.units / root_of_base
+  lower = energy.units - upper * root_of_base
+  high = 108 * upper * upper - 72 * base - 2 * momentum * momentum
+  if lower == 0 { return (high, 0) }
 
-  rest = 108 * part * (2 * steps * one + part)
+  rest = 108 * lower * (2 * upper * root_of_base + lower)
   (high + rest / base, rest % base)
 }
 
@@ -63,7 +65,7 @@ fn excess(energy: TrialEnergy, momentum: Momentum) -> i128 {
   claim (result < 0) == (exact < 0) and (result == 0) == (exact == 0)
 
   a = momentum * momentum
-  b = i128(a - 12 * one * one)
+  b = i128(a - 12 * steps_per_m * steps_per_m)
   (high, low) = split_c(energy, momentum)
   whole = i128(a) * high * high - 4 * b * b * b
 

@@ -1,5 +1,6 @@
 import math { tau }
 import ../samples { launched }
+import ./energy { FineEnergy }
 import ./stepper
 
 test "a family starts at the circular orbit that turns 1/√(1 − 6/r) times in a lap" {
@@ -19,7 +20,8 @@ test "a family passes through its exact orbits, and ends at E = 1" {
 
 test "a member closes when its motion is stepped through" {
   (petals, turns) = each((1, 2), (2, 3), (1, 4), (6, 23))
-  energy = (member_with(Shape { petals, turns }, 3.9).energy * 1e10).round().to_int_clamped()
+  exact = member_with(Shape { petals, turns }, 3.9).energy
+  energy = FineEnergy.units((exact * 1e10).round().to_int_clamped())
   [first, _, third] = stepper.fly(launched(energy, 390_000)).turns else panic("it orbits")
   expect ((third.angle - first.angle) / tau).is_near(F64(turns) / F64(petals), 1e-4)
 }

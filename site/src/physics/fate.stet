@@ -1,6 +1,7 @@
 // Each particle's class, from its heading and from what turns it around on either side.
 import ./barrier { Barrier, TrialEnergy, barrier }
-import ./particle { Energy, Heading, Momentum, Particle, escape_energy, most_momentum, one }
+import ./energy { Energy, FineEnergy, escape_energy }
+import ./particle { Heading, Momentum, Particle, most_momentum }
 
 pub table Fate | label: Str {
   orbiting     | "Orbiting"
@@ -27,9 +28,9 @@ pub fn fate(particle: Particle) -> Fate {
 }
 
 // A particle is borderline if its energy, or its angular momentum, is this near to one that would
-// change its class: 0.0005.
-pub const margin = 50
-const energy_margin = margin * one
+// change its class. Both are 0.0005.
+pub const energy_margin: FineEnergy = 0.0005
+pub const momentum_margin = 50
 
 // Whether the barrier's peak is within the margin, and decides the particle's class.
 pub fn is_near_peak(energy: Energy, momentum: Momentum, heading: Heading) -> Bool {
@@ -48,8 +49,8 @@ pub fn is_near_escape(energy: Energy, momentum: Momentum, heading: Heading) -> B
 // Whether an angular momentum within the margin would change the particle's class. Such a particle
 // is near the peak too, unless L is just under √12, where the barrier has yet to appear.
 pub fn is_near_in_momentum(energy: Energy, momentum: Momentum, heading: Heading) -> Bool {
-  fate_at(energy, max(momentum - margin, 0), heading)
-    != fate_at(energy, min(momentum + margin, most_momentum), heading)
+  fate_at(energy, max(momentum - momentum_margin, 0), heading)
+    != fate_at(energy, min(momentum + momentum_margin, most_momentum), heading)
 }
 
 pub fn is_borderline_at(energy: Energy, momentum: Momentum, heading: Heading) -> Bool {

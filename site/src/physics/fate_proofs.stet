@@ -3,8 +3,9 @@ import ./barrier { TrialEnergy, barrier, coefficients }
 import ./cubic {
   arches, cubic, dip_deepens, dip_is_clear, dip_is_deep, dip_is_shallow, dip_touches, rises,
 }
-import ./fate { fate, fate_at, is_borderline, is_borderline_at, margin }
-import ./particle { Energy, Momentum, Particle, can_be_at, escape_energy, most_momentum, one }
+import ./energy { Energy, energy_scale, escape_energy }
+import ./fate { energy_margin, fate, fate_at, is_borderline, is_borderline_at, momentum_margin }
+import ./particle { Momentum, Particle, can_be_at, most_momentum, steps_per_m }
 
 // The fraction top / bottom.
 pub spec data Place { top: Int, bottom: Int }
@@ -15,9 +16,10 @@ pub spec fn reaches(particle: Particle, place: Place) -> Bool {
 
 // Whether the particle's energy is exactly the potential there.
 pub spec fn touches(particle: Particle, place: Place) -> Bool {
-  (e, l, top, bottom) = (particle.energy, particle.momentum, place.top, place.bottom)
+  (e, l, top, bottom) = (particle.energy.units, particle.momentum, place.top, place.bottom)
   e * e * top * top * top
-    == escape_energy * (top - 2 * bottom) * (one * one * top * top + l * l * bottom * bottom)
+    == energy_scale * (top - 2 * bottom)
+      * (steps_per_m * steps_per_m * top * top + l * l * bottom * bottom)
 }
 
 pub spec fn a_of(particle: Particle) -> Int { coefficients(particle.energy, particle.momentum).a }
@@ -33,9 +35,10 @@ pub proof fn cubic_is_the_gap(particle: Particle, top: Int, bottom: Int, scale: 
   claim (value >= 0) == can_be_at(particle.energy, particle.momentum, top, bottom)
   claim (value == 0) == touches(particle, Place { top, bottom })
 
-  spec (e, l) = (particle.energy, particle.momentum)
-  spec gap = e * e * top * top * top
-    - escape_energy * (top - 2 * bottom) * (one * one * top * top + l * l * bottom * bottom)
+  spec (e, l) = (particle.energy.units, particle.momentum)
+  spec gap = e * e * top * top * top - energy_scale * (top - 2 * bottom) * (
+    steps_per_m * steps_per_m * top * top + l * l * bottom * bottom
+  )
   signs_agree(value, scale, gap)
 }
 
@@ -161,8 +164,8 @@ pub proof fn turns_are_real(particle: Particle) {
   claim if class == :falling and heading == :outward { is_blocked_outside(particle) }
 
   if barrier(particle.energy, particle.momentum) == :wall { walls_block(particle) }
-  more_energy_clears_more(particle.energy - margin * one, particle.energy, particle.momentum)
-  more_energy_clears_more(particle.energy, particle.energy + margin * one, particle.momentum)
+  more_energy_clears_more(particle.energy - energy_margin, particle.energy, particle.momentum)
+  more_energy_clears_more(particle.energy, particle.energy + energy_margin, particle.momentum)
 }
 
 proof fn more_energy_clears_more(lower: TrialEnergy, higher: TrialEnergy, momentum: Momentum) {
@@ -185,16 +188,18 @@ proof fn more_momentum_blocks_more(energy: TrialEnergy, less: Momentum, more: Mo
 pub proof fn borders_are_marked(particle: Particle, other: Particle) {
   require other.launch == particle.launch
   require other.energy == particle.energy or other.momentum == particle.momentum
-  require -5_000_000 <= other.energy - particle.energy <= 5_000_000
+  require -0.0005 <= other.energy - particle.energy <= 0.0005
   require -50 <= other.momentum - particle.momentum <= 50
   claim is_borderline(particle) or fate(other) == fate(particle)
 
-  spec (lower, higher) = (particle.energy - margin * one, particle.energy + margin * one)
+  spec (lower, higher) = (particle.energy - energy_margin, particle.energy + energy_margin)
   more_energy_clears_more(lower, other.energy, particle.momentum)
   more_energy_clears_more(other.energy, higher, particle.momentum)
 
-  spec (less, more) =
-    (max(particle.momentum - margin, 0), min(particle.momentum + margin, most_momentum))
+  spec (less, more) = (
+    max(particle.momentum - momentum_margin, 0),
+    min(particle.momentum + momentum_margin, most_momentum),
+  )
   more_momentum_blocks_more(particle.energy, less, other.momentum)
   more_momentum_blocks_more(particle.energy, other.momentum, more)
   more_momentum_blocks_more(particle.energy, less, particle.momentum)
@@ -213,10 +218,9 @@ pub proof fn only_borders_are_marked(particle: Particle) {
 
   spec (energy, momentum, heading) = (particle.energy, particle.momentum, particle.launch.heading)
   spec (less, more) = (max(momentum - 50, 0), min(momentum + 50, most_momentum))
-  claim fate_at(energy - 5_000_000, momentum, heading)
-      != fate_at(energy + 5_000_000, momentum, heading)
+  claim fate_at(energy - 0.0005, momentum, heading) != fate_at(energy + 0.0005, momentum, heading)
     or fate_at(energy, less, heading) != fate_at(energy, more, heading)
-    or barrier(energy + 5_000_000, momentum) == :crest
+    or barrier(energy + 0.0005, momentum) == :crest
 }
 
 // A particle that finishes laps has the same mark whichever way it's launched.
@@ -224,5 +228,5 @@ pub proof fn marks_ignore_heading(energy: Energy, momentum: Momentum) {
   require energy < escape_energy, barrier(energy, momentum) == :wall
   claim is_borderline_at(energy, momentum, :inward) == is_borderline_at(energy, momentum, :outward)
 
-  more_energy_clears_more(energy - margin * one, energy, momentum)
+  more_energy_clears_more(energy - energy_margin, energy, momentum)
 }

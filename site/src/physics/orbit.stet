@@ -1,8 +1,9 @@
 // A particle with all that the atlas knows about it.
 import ./barrier { barrier }
+import ./energy { EnergySteps, real_in_steps }
 import ./fate { Fate, fate, is_borderline }
 import ./flower { Flower, Rotation, Tolerance, flower, full_turn }
-import ./particle { Particle, one }
+import ./particle { Particle }
 import ./potential { closest_mark, energy_from_peak, rotation_per_lap }
 
 // The closest approach and the rotation are in thousandths, just as they're shown, so a brush takes
@@ -14,7 +15,7 @@ pub type Orbit {
   pub readonly closest: Int?,
   pub readonly rotation: Int?,
   pub readonly flower: Flower?,
-  pub readonly from_peak: Int,  // In hundred-thousandths.
+  pub readonly from_peak: EnergySteps,
 }
   claim @fate == fate(@particle) and @is_borderline == is_borderline(@particle)
 
@@ -57,7 +58,7 @@ pub fn Orbit.new(particle: Particle, tolerance: Tolerance) -> Orbit {
     closest: closest_mark(particle).map(mark => (mark + 49) / 100),
     rotation: turns.map(count => rounded(count, 1000)),
     flower: if turns is some(count) { flower(rounded(count, full_turn), tolerance) } else { none },
-    from_peak: rounded(energy_from_peak(particle), one),
+    from_peak: rounded(real_in_steps(energy_from_peak(particle)), 1),
   }
 }
 
@@ -68,4 +69,4 @@ fn rounded(value: F64, scale: Int) -> Int {
 }
 
 // No two particles of one grid have the same id.
-pub fn Orbit.id(self) -> Text { "{@particle.energy}/{@particle.momentum}" }
+pub fn Orbit.id(self) -> Text { "{@particle.energy.units}/{@particle.momentum}" }

@@ -1,11 +1,12 @@
 import math { pi }
 import ../samples { home_orbits, launched }
+import ./energy { Energy, from_steps }
 import ./flower { Shape }
-import ./particle { Energy, Launch, Momentum, Radius, from_steps, real }
+import ./particle { Launch, Momentum, Radius, real }
 import ./potential { closest_approach, farthest_reach, level, peak_radius }
 
 test "an orbit has the figures of its particle" {
-  orbit = Orbit(launched(9_648_000_000, 370_000), 5)
+  orbit = Orbit(launched(0.9648, 370_000), 5)
   expect (orbit.fate, orbit.is_borderline) == (:orbiting, true)
   expect orbit.closest == 4617 and orbit.rotation == 2750
   expect orbit.flower?.shape == Shape { petals: 4, turns: 11 }
@@ -72,12 +73,12 @@ test "the rotation and the flower agree with Darwin's integral, all over the bou
 // The figures are from a calculation to 60 digits.
 test "the tenth decimal of an energy is as good as the fifth" {
   (energy, momentum, turns, inner, outer): (Energy, Momentum, F64, F64, F64) = each(
-    (9_877_458_769, 390_000, 7.60924039, 4.1112906452, 73.8856932560),
-    (9_899_477_146, 391_828, 8.39608277, 4.0890831287, 91.8042259751),
-    (9_506_089_148, 355_670, 11.04809940, 4.8911805765, 10.9768708674),
-    (9_999_999_999, 400_000, 5.80668904, 4.0000800024, 9999999992.500000),
-    (9_999_999_999, 440_000, 1.35085459, 6.8563333138, 9999999990.820000),
-    (9_449_111_826, 350_000, 2.64575135, 6.9995533772, 7.0004466228),
+    (0.9877458769, 390_000, 7.60924039, 4.1112906452, 73.8856932560),
+    (0.9899477146, 391_828, 8.39608277, 4.0890831287, 91.8042259751),
+    (0.9506089148, 355_670, 11.04809940, 4.8911805765, 10.9768708674),
+    (0.9999999999, 400_000, 5.80668904, 4.0000800024, 9999999992.500000),
+    (0.9999999999, 440_000, 1.35085459, 6.8563333138, 9999999990.820000),
+    (0.9449111826, 350_000, 2.64575135, 6.9995533772, 7.0004466228),
   )
   particle = launched(energy, momentum, radius: 7)
   expect rotation_per_lap(particle) is some(found) and found.is_near(turns, 1e-7)

@@ -1,23 +1,18 @@
 // A test particle near a Schwarzschild black hole, in units where G = c = M = 1.
 //
-// Its starting motion is kept in whole numbers, so that no rounding can decide its fate.
+// Its starting motion is kept exactly, so that no rounding can decide its fate.
+import ./energy { Energy, FineEnergy, energy_scale }
 
-// Angular momentum is counted in hundred-thousandths, or steps, so this stands for 1.
-pub const one = 100_000
+// Angular momentum and turning points are both in M, and are counted in steps of 0.00001 M.
+pub const steps_per_m = 100_000
 
-// Energy is counted in ten-billionths, so each of its steps has `one` parts.
-pub const escape_energy = one * one
-
-pub const least_energy = 8_000_000_000
-pub const most_energy = 14_000_000_000
 pub const most_momentum = 900_000
 
 // Every stable orbit reaches 6 M or more, and the barrier's peak is always inside that.
 pub const least_radius = 6
 pub const most_radius = 40
 
-// Both are per unit of the particle's mass.
-pub type Energy = Int where least_energy <= it <= most_energy
+// In steps, per unit of the particle's mass.
 pub type Momentum = Int where 0 <= it <= most_momentum
 
 pub type Radius = Int where least_radius <= it <= most_radius
@@ -33,10 +28,10 @@ pub type Particle {
 
 // Whether E² ≥ (1 − 2/r)(1 + L²/r²), the effective potential, at the radius r = top / bottom.
 // Inward or outward motion has to turn around before any radius where this is false.
-pub spec fn can_be_at(energy: Int, momentum: Int, top: Int, bottom: Int) -> Bool {
-  energy * energy * top * top * top
-    >= escape_energy * (top - 2 * bottom)
-      * (one * one * top * top + momentum * momentum * bottom * bottom)
+pub spec fn can_be_at(energy: FineEnergy, momentum: Int, top: Int, bottom: Int) -> Bool {
+  energy.units * energy.units * top * top * top
+    >= energy_scale * (top - 2 * bottom)
+      * (steps_per_m * steps_per_m * top * top + momentum * momentum * bottom * bottom)
 }
 
 // There's no such particle if its energy is below the potential where it would start.
@@ -79,30 +74,23 @@ pub fn Particle.launched_near(energy: Energy, momentum: Momentum, launch: Launch
 fn Launch.distance_to(self, radius: Radius) -> Int { (radius - @radius).abs() }
 
 // The least energy with which a particle can start at a radius. It may be over most_energy.
-pub fn least_to_start(momentum: Momentum, radius: Radius) -> Int {
-  claim can_be_at(result, momentum, radius, 1) and not can_be_at(result - 1, momentum, radius, 1)
+pub fn least_to_start(momentum: Momentum, radius: Radius) -> FineEnergy {
+  claim can_be_at(result, momentum, radius, 1)
+  claim not can_be_at(result - FineEnergy.units(1), momentum, radius, 1)
 
-  (2 * escape_energy).partition_point(energy => not can_start(energy, momentum, radius))
+  least = (2 * energy_scale).partition_point(
+    units => not can_start(FineEnergy.units(units), momentum, radius)
+  )
+  FineEnergy.units(least)
 }
 
-fn can_start(energy: Int, momentum: Momentum, radius: Radius) -> Bool {
+fn can_start(energy: FineEnergy, momentum: Momentum, radius: Radius) -> Bool {
   claim result == can_be_at(energy, momentum, radius, 1)
 
   r: Int = radius
-  potential = (r - 2) * (one * one * r * r + momentum * momentum)
-  i128(energy * r * r * r) * energy >= i128(potential) * escape_energy
+  potential = (r - 2) * (steps_per_m * steps_per_m * r * r + momentum * momentum)
+  i128(energy.units * r * r * r) * energy.units >= i128(potential) * energy_scale
 }
 
-// The number that a count of hundred-thousandths stands for.
-pub fn real(count: Int) -> F64 { F64(count) / F64(one) }
-
-pub fn real_energy(energy: Int) -> F64 { F64(energy) / F64(escape_energy) }
-
-// The grid and the brushes count energy in whole steps. This is the nearest.
-pub fn in_steps(energy: Energy) -> Int {
-  claim -one <= 2 * (energy - result * one) < one
-
-  (energy + one / 2) / one
-}
-
-pub fn from_steps(steps: Int) -> Energy { steps * one }
+// A count of steps, in M.
+pub fn real(steps: Int) -> F64 { F64(steps) / F64(steps_per_m) }

@@ -1,7 +1,8 @@
 // The clock's radius, against a model that steps the motion and knows nothing of a track.
 import ../model/wording
 import ../samples { finest, launched, spread }
-import ./particle { Energy, Heading, Launch, Momentum, Particle, escape_energy }
+import ./energy { Energy, FineEnergy, escape_energy }
+import ./particle { Heading, Launch, Momentum, Particle }
 import ./potential { farthest_reach }
 import ./stepper { Motion }
 import ./track { trace }
@@ -97,14 +98,14 @@ test "so it is however far out the particle goes" (
   notch: Notch,
 ) {
   set_time_limit(120s)
-  energy = escape_energy - digit * 10.pow(zeros - 1)
+  energy = escape_energy - FineEnergy.units(digit * 10.pow(zeros - 1))
   expect_right_clock(Particle.launched(energy, momentum, launch) else return, notch)
 }
 
 test "so it is just before the end of a lap, at it and just after it" {
   set_time_limit(120s)
   launch = Launch { radius: 12, heading: each(Heading.all) }
-  energy = escape_energy - each(1, 29, 3062, 100_000, 8_000_000)
+  energy: Energy = each(0.9999999999, 0.9999999971, 0.9999996938, 0.99999, 0.9992)
   for momentum in [0, 390_000, 400_000, 401_000, 405_000, 420_000, 500_000] {
     particle = Particle.launched(energy, momentum, launch) else continue
     for notch in [1, 143, 200, 250, 333, 500, 600, 857, 999, 1000] {
@@ -123,11 +124,11 @@ test "so it is for each class of particle" {
 // from a calculation to 40 digits.
 test "so it is for those that whirl the longest" {
   (energy, momentum, notch, expected): (Energy, Momentum, Notch, F64) = each(
-    (9_877_458_770, 390_000, 700, 4.1096),
-    (9_719_627_960, 376_390, 950, 4.0544),
-    (13_612_807_844, 635_029, 950, 3.1383),
-    (9_428_533_150, 346_474, 990, 4.5453),
-    (9_719_627_959, 376_390, 400, 18.8595),
+    (0.987745877, 390_000, 700, 4.1096),
+    (0.971962796, 376_390, 950, 4.0544),
+    (1.3612807844, 635_029, 950, 3.1383),
+    (0.942853315, 346_474, 990, 4.5453),
+    (0.9719627959, 376_390, 400, 18.8595),
   )
   orbit = Orbit(launched(energy, momentum, radius: 6), 5)
   expect_reading(shown_radius(orbit, notch), expected)

@@ -5,8 +5,9 @@
 // digits.
 import math { tau }
 import ./barrier { barrier, real_excess }
+import ./energy { Energy, escape_energy, real_energy }
 import ./fate { fate }
-import ./particle { Energy, Momentum, Particle, escape_energy, real, real_energy }
+import ./particle { Momentum, Particle, real }
 import ./turning { Mark, inner_mark, outer_mark }
 
 pub const horizon = 2.0

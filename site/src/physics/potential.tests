@@ -1,5 +1,6 @@
 import ../samples { launched, spread }
-import ./particle { Energy, Launch, Momentum, from_steps }
+import ./energy { Energy, from_steps }
+import ./particle { Launch, Momentum }
 import ./stepper
 
 fn is_about(found: F64?, expected: F64, tolerance: F64 = 1e-9) -> Bool {
@@ -10,10 +11,10 @@ expect is_about(peak_radius(4.0), 4.0) and is_about(level(4.0, 4.0), 1.0)
 expect peak_radius(3.46) is none
 
 // With E = 1, the cubic is u·(2L²u² − L²u + 2), and for L = 5 its roots are 0, 0.1 and 0.4.
-expect is_about(closest_approach(launched(10_000_000_000, 500_000)), 10.0)
+expect is_about(closest_approach(launched(1.0, 500_000)), 10.0)
 
 // Thrown straight up, a particle stops where 1 − 2/r = E².
-expect is_about(farthest_reach(launched(9_600_000_000, 0, heading: :outward)), 2.0 / 0.0784)
+expect is_about(farthest_reach(launched(0.96, 0, heading: :outward)), 2.0 / 0.0784)
 
 test "the turning points and the rotation are those of the stepped motion" {
   launch = Launch { radius: each(6, 12, 40), heading: each(:inward, :outward) }
@@ -34,13 +35,13 @@ test "the turning points and the rotation are those of the stepped motion" {
 }
 
 test "a particle at the crest nears r = 4 and never finishes a lap" {
-  expect is_about(closest_approach(launched(10_000_000_000, 400_000)), 4.0, 1e-6)
-  expect rotation_per_lap(launched(10_000_000_000, 400_000)) is none
+  expect is_about(closest_approach(launched(1.0, 400_000)), 4.0, 1e-6)
+  expect rotation_per_lap(launched(1.0, 400_000)) is none
 }
 
 test "a wide, round orbit advances by nearly 1/√(1 − 6/r)" {
   // The circular orbit at r = 39 has L = 6.5 and E = 0.987457….
-  expect is_about(rotation_per_lap(launched(9_874_600_000, 650_000, radius: 39)), 1.087115, 1e-5)
+  expect is_about(rotation_per_lap(launched(0.98746, 650_000, radius: 39)), 1.087115, 1e-5)
 }
 
 test "each turning point is on the potential, on its own side of the start" (

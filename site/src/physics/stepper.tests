@@ -1,6 +1,7 @@
 // A plain model of the motion for other files' tests. It steps the geodesic equation through
 // proper time, and knows nothing of barriers or of the cubic's roots.
-import ./particle { Particle, real, real_energy }
+import ./energy { real_energy }
+import ./particle { Particle, real }
 
 pub data Motion { radius: F64, speed: F64, angle: F64 = 0.0 }
 

@@ -1,5 +1,6 @@
 import ../samples { finest, launched, spread }
-import ./particle { Energy, Heading, Launch, Momentum, Particle, from_steps, real }
+import ./energy { Energy, from_steps }
+import ./particle { Heading, Launch, Momentum, Particle, real }
 import ./stepper
 
 test "every point of a track is where the stepped motion is at that time" {
@@ -65,11 +66,11 @@ test "so do those that are a hair from a border" {
 
   // These are by the innermost stable circular orbit, and on a nearly circular one.
   for momentum in 346_405..346_420 {
-    expect_sound_track(launched(9_428_200_000, momentum, radius: 6, heading: heading))
+    expect_sound_track(launched(0.94282, momentum, radius: 6, heading: heading))
   }
 
-  expect_sound_track(launched(9_433_100_000, 347_000, radius: 6, heading: heading))
-  expect_sound_track(launched(9_622_600_000, 400_000, heading: heading))
+  expect_sound_track(launched(0.94331, 347_000, radius: 6, heading: heading))
+  expect_sound_track(launched(0.96226, 400_000, heading: heading))
 }
 
 test "so do those that take all ten decimals" {
@@ -80,17 +81,17 @@ test "so do those that take all ten decimals" {
 // The angles are from a calculation to 60 digits.
 test "a particle that barely clears the peak whirls as often as it should" {
   (energy, momentum, angle): (Energy, Momentum, F64) = each(
-    (9_877_458_770, 390_000, 31.76442),
-    (9_719_627_960, 376_390, 48.64267),
-    (13_612_807_844, 635_029, 39.46275),
-    (9_428_533_150, 346_474, 140.54426),
+    (0.987745877, 390_000, 31.76442),
+    (0.971962796, 376_390, 48.64267),
+    (1.3612807844, 635_029, 39.46275),
+    (0.942853315, 346_474, 140.54426),
   )
   track = trace(Orbit(launched(energy, momentum, radius: 6), 5))
   expect track.end().angle.is_near(angle, 1e-3)
 }
 
 test "a particle at the crest winds round r = 4 without crossing it" {
-  track = trace(Orbit(launched(10_000_000_000, 400_000), 5))
+  track = trace(Orbit(launched(1.0, 400_000), 5))
   last = track.end()
   expect last.radius.is_near(4.0, 1e-6) and last.angle > 4.0 * tau
 }

@@ -1,23 +1,24 @@
 // Proofs that a particle's turning points are where the potential first stops it. None of this
 // runs.
 import ./barrier { barrier }
-import ./cubic { arches, cubic, descends }
+import ./cubic { arches, descends }
 import ./fate_proofs {
   Place, a_of, b_of, c_of, cubic_is_the_gap, inside_barrier, reaches, ties_are_exact, touches,
   walls_block,
 }
-import ./particle { Particle, one }
+import ./particle { Particle, steps_per_m }
 import ./potential { closest_mark, farthest_mark }
 import ./turning { Mark, comes_in_to }
 
 // Whether a place is from `low` to `high` hundred-thousandths.
 spec fn is_between(place: Place, low: Int, high: Int) -> Bool {
-  place.bottom > 0 and low * place.bottom <= place.top * one <= high * place.bottom
+  place.bottom > 0 and low * place.bottom <= place.top * steps_per_m <= high * place.bottom
 }
 
 // Nothing stops a particle between its start and its closest approach.
 pub proof fn way_in_is_clear(particle: Particle, mark: Mark, place: Place) {
-  require closest_mark(particle) == mark, is_between(place, mark, particle.launch.radius * one)
+  require closest_mark(particle) == mark,
+    is_between(place, mark, particle.launch.radius * steps_per_m)
   claim reaches(particle, place)
 
   spec (a, b, c) = (a_of(particle), b_of(particle), c_of(particle))
@@ -26,15 +27,15 @@ pub proof fn way_in_is_clear(particle: Particle, mark: Mark, place: Place) {
   spec d = top * radius * mark
   spec start = (6 - radius) * top * mark
   spec n = (6 * bottom - top) * radius * mark
-  spec end = (6 * one - mark) * top * radius
+  spec end = (6 * steps_per_m - mark) * top * radius
   prove comes_in_to(particle, mark)
   cubic_is_the_gap(particle, radius, 1, top * mark)
   cubic_is_the_gap(particle, top, bottom, radius * mark)
-  cubic_is_the_gap(particle, mark, one, top * radius)
-  if mark >= 6 * one {
+  cubic_is_the_gap(particle, mark, steps_per_m, top * radius)
+  if mark >= 6 * steps_per_m {
     arches(a, b, c, start, n, end, d)
   } else {
-    prove a * (6 * one - mark) * (6 * one - mark) <= b * mark * mark
+    prove a * (6 * steps_per_m - mark) * (6 * steps_per_m - mark) <= b * mark * mark
     descends(a, b, c, max(n, 0), end, d)
     if n < 0 { arches(a, b, c, start, n, 0, d) }
   }
@@ -45,9 +46,9 @@ pub proof fn way_in_is_clear(particle: Particle, mark: Mark, place: Place) {
 pub proof fn way_in_ends(particle: Particle, mark: Mark) {
   require closest_mark(particle) == mark
 
-  spec next = Place { top: mark - 1, bottom: one }
+  spec next = Place { top: mark - 1, bottom: steps_per_m }
   spec stop = if reaches(particle, next) { inside_barrier(particle) } else { next }
-  claim is_between(stop, mark - 1, particle.launch.radius * one)
+  claim is_between(stop, mark - 1, particle.launch.radius * steps_per_m)
   claim not reaches(particle, stop) or touches(particle, stop)
 
   prove barrier(particle.energy, particle.momentum) != :open
@@ -63,14 +64,17 @@ pub proof fn way_in_ends(particle: Particle, mark: Mark) {
 // The place that inside_barrier gives is at or outside the peak, and so beyond any radius inside
 // it.
 proof fn stop_is_outside_peak(particle: Particle, radius: Int) {
-  require barrier(particle.energy, particle.momentum) != :open, 0 < radius < 6 * one
-  require one * radius * radius > particle.momentum * particle.momentum * (radius - 3 * one)
+  require barrier(particle.energy, particle.momentum) != :open, 0 < radius < 6 * steps_per_m
+  require steps_per_m * radius * radius
+    > particle.momentum * particle.momentum * (radius - 3 * steps_per_m)
 
   spec place = inside_barrier(particle)
-  claim radius * place.bottom <= place.top * one
+  claim radius * place.bottom <= place.top * steps_per_m
 
   spec (a, b, c) = (a_of(particle), b_of(particle), c_of(particle))
-  if c > 0 { fractions_in_order(a, b, c, 2 * b, 6 * one - radius, radius) }
+  if c > 0 {
+    fractions_in_order(a, b, c, 2 * b, 6 * steps_per_m - radius, radius)
+  }
 }
 
 // If n / d is at most √(b / a) and m / e is more, they're in that order.
@@ -85,18 +89,19 @@ proof fn fractions_in_order(a: Int, b: Int, n: Int, d: Int, m: Int, e: Int) {
 // Nothing stops a particle between its start and its farthest reach, and it can't be 0.00001 M
 // beyond that.
 pub proof fn way_out_is_clear(particle: Particle, mark: Mark, place: Place) {
-  require farthest_mark(particle) == mark, is_between(place, particle.launch.radius * one, mark)
+  require farthest_mark(particle) == mark,
+    is_between(place, particle.launch.radius * steps_per_m, mark)
   claim reaches(particle, place)
-  claim not reaches(particle, Place { top: mark + 1, bottom: one })
+  claim not reaches(particle, Place { top: mark + 1, bottom: steps_per_m })
 
   spec (top, bottom) = (place.top, place.bottom)
   spec radius: Int = particle.launch.radius
   spec start = (6 - radius) * top * mark
   spec n = (6 * bottom - top) * radius * mark
-  spec end = (6 * one - mark) * top * radius
+  spec end = (6 * steps_per_m - mark) * top * radius
   cubic_is_the_gap(particle, radius, 1, top * mark)
   cubic_is_the_gap(particle, top, bottom, radius * mark)
-  cubic_is_the_gap(particle, mark, one, top * radius)
+  cubic_is_the_gap(particle, mark, steps_per_m, top * radius)
   prove end <= n <= start <= 0
   arches(a_of(particle), b_of(particle), c_of(particle), end, n, start, top * radius * mark)
 }
