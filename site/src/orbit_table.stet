@@ -2,9 +2,9 @@
 import extra/data_table { Query, column }
 import ./atlas
 import ./inspector { inspect }
+import ./model/measure { Measure }
 import ./model/rows { Row }
-import ./physics/energy { real_energy }
-import ./physics/particle { real }
+import ./physics/energy { in_steps }
 
 // The order and the rows per page outlast the view, which goes whenever the selection is empty or
 // another tab is open. It comes back at its first page.
@@ -37,7 +37,7 @@ pub view OrbitTable() {
       view cell(row, field) {
         match field {
           "energy" => <Chooser row={row}/>
-          "momentum" => "{real(row.momentum).to_fixed(5)}"
+          "momentum" => "{Measure.momentum.padded(row.momentum)}"
           "closest" => "{fixed(row.closest)}"
           "farthest" => "{fixed(row.farthest)}"
           "rotation" => "{fixed(row.rotation)}"
@@ -58,6 +58,6 @@ view Chooser(row: Row) {
     aria-current={if atlas.chosen == (row.energy, row.momentum) { "true" }}
     on.click={inspect(row.energy, row.momentum)}
   >
-    {real_energy(row.energy).to_fixed(5)}
+    {Measure.energy.padded(in_steps(row.energy))}
   </button>
 }

@@ -1,5 +1,6 @@
 // Where things go in the chart of the effective potential. Radius runs across on a logarithmic
 // scale from the horizon, and both ways the chart is 100 units long.
+import ../model/decimal_text { write_decimal }
 import ../model/ticks { Tick, round_values }
 import ../physics/energy { real_energy }
 import ../physics/particle { Particle, real }
@@ -56,6 +57,6 @@ pub fn Plot.energy_ticks(self) -> List<Tick> {
   [low, high] = [@lowest, @highest].map(energy => (energy * 1e4).to_int_clamped()) else return []
   round_values(low + 1, high, 4).map(count => {
     energy = F64(count) / 1e4
-    Tick { at: 1.0 - @spot(horizon, energy).y / 100.0, label: "{energy}" }
+    Tick { at: 1.0 - @spot(horizon, energy).y / 100.0, label: write_decimal(count, 4) }
   })
 }

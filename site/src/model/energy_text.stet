@@ -1,10 +1,10 @@
 // How one particle's energy is written and read. The grid's and the brushes' are a Measure.
-import ../physics/energy { Energy, FineEnergy, real_energy }
+import ../physics/energy { Energy, FineEnergy }
+import ./decimal_text { write_decimal }
 
 const nonzero_digits = ascii_set("123456789")
 
-// The exact value, with no zeros at its end.
-pub fn write_energy(energy: FineEnergy) -> Text { real_energy(energy).without_exponent() }
+pub fn write_energy(energy: FineEnergy) -> Text { write_decimal(energy.units, 10) }
 
 // The nearest energy to a number that someone has typed, if that's within the limits.
 pub fn read_energy(text: Str) -> Energy? {

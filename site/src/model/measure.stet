@@ -1,6 +1,7 @@
 // The four quantities that can be brushed.
 import ../physics/energy { in_steps }
 import ../physics/orbit { Orbit }
+import ./decimal_text { write_decimal }
 
 // A measure's values are whole numbers, with the decimal point `places` from the right.
 pub table Measure | label: Str         | unit: Str | places: Int | hint: Str {
@@ -21,8 +22,9 @@ pub fn Measure.read(self, orbit: Orbit) -> Int? {
 
 pub fn Measure.real(self, value: Int) -> F64 { F64(value) / 10.0.powi(@places) }
 
-// The exact value, with no zeros at its end.
-pub fn Measure.number(self, value: Int) -> Text { @real(value).without_exponent() }
+pub fn Measure.number(self, value: Int) -> Text { write_decimal(value, @places) }
+
+pub fn Measure.padded(self, value: Int) -> Text { write_decimal(value, @places, is_padded: true) }
 
 pub fn Measure.with_unit(self, value: Int) -> Text { "{@number(value)}{@unit}" }
 
