@@ -6,11 +6,10 @@ import ./model/scene { Scene, Tab }
 import ./model/selection { Filter, select, tally }
 import ./model/span { Span }
 import ./model/thumbs { Thumb, with_thumb }
-import ./physics/energy { Energy }
 import ./physics/fate { Fate }
 import ./physics/flower { Tolerance }
 import ./physics/orbit { Orbit }
-import ./physics/particle { Launch, Momentum, Particle }
+import ./physics/particle { Conditions, Launch, Particle }
 
 const first = Scene {}
 
@@ -24,7 +23,7 @@ pub var is_close_up = first.is_close_up
 pub var tab = first.tab
 
 // The particle that's being looked at. It needn't be selected, or even on the grid.
-pub var chosen: (Energy, Momentum) = first.chosen
+pub var chosen = first.chosen
 
 pub live scene = Scene {
   grid: @grid,
@@ -46,10 +45,10 @@ pub fn show(next: Scene) {
 pub live orbits = survey(@grid, @launch, @tolerance)
 pub live selected = select(@orbits, @filter)
 pub live counts = tally(@selected)
-pub live chosen_orbit = orbit_at(@chosen.0, @chosen.1)
+pub live chosen_orbit = orbit_at(@chosen)
 
-pub fn orbit_at(energy: Energy, momentum: Momentum) -> Orbit? {
-  Orbit(try Particle.launched(energy, momentum, @launch), @tolerance)
+pub fn orbit_at(conditions: Conditions) -> Orbit? {
+  Orbit(try Particle.launched(conditions.energy, conditions.momentum, @launch), @tolerance)
 }
 
 live axes = Measure.all.map(measure => Axis(measure, @grid, @orbits))
@@ -75,15 +74,15 @@ pub fn show_only_flowers(is_on: Bool) { @filter.only_flowers = is_on }
 pub fn show_only_borderline(is_on: Bool) { @filter.only_borderline = is_on }
 pub fn clear_filter() { @filter = Filter {} }
 
-pub fn choose(energy: Energy, momentum: Momentum) { @chosen = (energy, momentum) }
+pub fn choose(next: Conditions) { @chosen = next }
 
 pub fn choose_cell(row: Int, column: Int) {
-  choose(@grid.energy_at(row.clamp(0, rows - 1)), @grid.momenta.at(column.clamp(0, columns - 1)))
+  choose(@grid.conditions_at(row.clamp(0, rows - 1), column.clamp(0, columns - 1)))
 }
 
 // Moves by whole cells, and comes onto the map if the chosen particle was off it.
 pub fn move_choice(up: Int, right: Int) {
-  choose_cell(@grid.row_of(@chosen.0) + up, @grid.momenta.index_of(@chosen.1) + right)
+  choose_cell(@grid.row_of(@chosen.energy) + up, @grid.momenta.index_of(@chosen.momentum) + right)
 }
 
 pub fn set_squeezed(is_on: Bool) { @is_squeezed = is_on }

@@ -48,8 +48,8 @@ view Tiles(orbits: [Orbit]) {
 view Tile(orbit: Orbit) {
   <button
     class="plain tile"
-    aria-pressed={atlas.chosen == (orbit.particle.energy, orbit.particle.momentum)}
-    on.click={inspect(orbit.particle.energy, orbit.particle.momentum)}
+    aria-pressed={atlas.chosen == orbit.particle.conditions()}
+    on.click={inspect(orbit.particle.conditions())}
   >
     <Thumbnail orbit={orbit}/>
   </button>

@@ -5,13 +5,13 @@ import ./model/measure { Measure }
 import ./model/wording
 import ./physics/energy { Energy, least_energy, most_energy }
 import ./physics/orbit { Orbit }
-import ./physics/particle { Momentum, least_to_start, most_momentum, real }
+import ./physics/particle { Conditions, Momentum, least_to_start, most_momentum, real }
 import ./physics/track { trace }
 import ./playback { Playback }
 
 // On a narrow screen, the panel isn't beside the orbits that are picked from.
-pub fn inspect(energy: Energy, momentum: Momentum) {
-  atlas.choose(energy, momentum)
+pub fn inspect(conditions: Conditions) {
+  atlas.choose(conditions)
   if Window.matches_media("(max-width: 1140px)") { Window.scroll_into_view("inspector") }
 }
 
@@ -48,7 +48,7 @@ view Report(orbit: Orbit) {
 
 view NoParticle() {
   live radius = atlas.launch.radius
-  live least = write_energy(least_to_start(atlas.chosen.1, @radius))
+  live least = write_energy(least_to_start(atlas.chosen.momentum, @radius))
 
   <header><h2>"No such particle"</h2></header>
   <p class="reason">
@@ -66,7 +66,7 @@ view StartFields() {
     }
 
     @problem = ""
-    atlas.choose(energy, atlas.chosen.1)
+    atlas.choose(Conditions { ..atlas.chosen, energy })
   }
 
   fn set_momentum(text: Str) {
@@ -76,7 +76,7 @@ view StartFields() {
     }
 
     @problem = ""
-    atlas.choose(atlas.chosen.0, momentum)
+    atlas.choose(Conditions { ..atlas.chosen, momentum })
   }
 
   task forget_problem {
@@ -91,7 +91,7 @@ view StartFields() {
       <input
         aria-label="Chosen energy"
         inputmode="decimal"
-        value={write_energy(atlas.chosen.0)}
+        value={write_energy(atlas.chosen.energy)}
         on.change={set_energy(value)}
       />
     </label>
@@ -100,7 +100,7 @@ view StartFields() {
       <input
         aria-label="Chosen angular momentum"
         inputmode="decimal"
-        value={Measure.momentum.number(atlas.chosen.1)}
+        value={Measure.momentum.number(atlas.chosen.momentum)}
         on.change={set_momentum(value)}
       />
     </label>

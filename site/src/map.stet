@@ -15,7 +15,7 @@ import ./zoom_buttons { ZoomButtons }
 // The row and the column that the mouse is over.
 var hovered: (Int, Int)? = none
 
-live chosen_spot = spot_at(atlas.grid, atlas.chosen.0, atlas.chosen.1)
+live chosen_spot = spot_at(atlas.grid, atlas.chosen)
 
 // The chosen flower's shape, and the curve along which it closes exactly.
 live shape = if atlas.chosen_orbit is some(orbit) { tabled_shape(orbit) } else { none }
@@ -84,7 +84,7 @@ fn choose_under(event: PointerEvent) {
 
 // It sits in the bottom right corner, unless the pointer is near there.
 view Preview(row: Int, column: Int) {
-  if atlas.orbit_at(atlas.grid.energy_at(row), atlas.grid.momenta.at(column)) is some(orbit) {
+  if atlas.orbit_at(atlas.grid.conditions_at(row, column)) is some(orbit) {
     <div class="preview" class.aside={row < rows * 6 / 10 and column > columns * 6 / 10}>
       <Thumbnail orbit={orbit}/>
     </div>

@@ -55,8 +55,8 @@ fn fixed(value: F64?) -> Text { value.map(number => number.to_fixed(3)) else "" 
 view Chooser(row: Row) {
   <button
     class="link row-link"
-    aria-current={if atlas.chosen == (row.energy, row.momentum) { "true" }}
-    on.click={inspect(row.energy, row.momentum)}
+    aria-current={if atlas.chosen == row.conditions() { "true" }}
+    on.click={inspect(row.conditions())}
   >
     {Measure.energy.padded(in_steps(row.energy))}
   </button>

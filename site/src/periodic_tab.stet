@@ -11,7 +11,7 @@ import ./physics/particle { Particle }
 import ./thumbnail { Card, Picture }
 
 // This is apart from the chosen energy, so that choosing a tile doesn't make the table again.
-live momentum = atlas.chosen.1
+live momentum = atlas.chosen.momentum
 pub live table = periodic_table(@momentum)
 
 pub view PeriodicTab() {
@@ -47,7 +47,7 @@ view TileView(tile: Tile) {
   if @drawn is some(orbit) {
     <button
       class="plain tile"
-      aria-pressed={atlas.chosen == (tile.energy, tile.momentum)}
+      aria-pressed={atlas.chosen == orbit.particle.conditions()}
       on.click={choose(orbit.particle)}
     >
       <TileCard tile={tile}><Picture orbit={orbit}/></TileCard>
@@ -78,5 +78,5 @@ fn choose(particle: Particle) {
     toasts.show("This orbit can't start at {from} M, so the launch has moved to {to} M.")
   }
 
-  inspect(particle.energy, particle.momentum)
+  inspect(particle.conditions())
 }

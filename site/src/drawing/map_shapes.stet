@@ -1,11 +1,11 @@
 // What's drawn on the map. A cell is one unit square, and y runs down from the highest energy.
 import ../model/grid { Grid, columns, rows }
-import ../physics/energy { Energy, escape_energy, in_real_steps, in_steps, real_in_steps }
+import ../physics/energy { escape_energy, in_real_steps, in_steps, real_in_steps }
 import ../physics/family { Member, last_member, member_with }
 import ../physics/fate { Fate }
 import ../physics/flower { Shape }
 import ../physics/orbit { Orbit }
-import ../physics/particle { Momentum, Particle, steps_per_m, real }
+import ../physics/particle { Conditions, Particle, real, steps_per_m }
 import ../physics/potential { level, peak_radius }
 import ./svg { Spot }
 
@@ -14,13 +14,11 @@ fn spot(grid: Grid, energy: F64, momentum: F64) -> Spot {
   Spot { x: grid.momenta.position(momentum), y: F64(rows) - grid.energies.position(energy) }
 }
 
-pub fn spot_at(grid: Grid, energy: Energy, momentum: Momentum) -> Spot {
-  spot(grid, in_real_steps(energy), F64(momentum))
+pub fn spot_at(grid: Grid, conditions: Conditions) -> Spot {
+  spot(grid, in_real_steps(conditions.energy), F64(conditions.momentum))
 }
 
-pub fn spot_of(grid: Grid, particle: Particle) -> Spot {
-  spot_at(grid, particle.energy, particle.momentum)
-}
+pub fn spot_of(grid: Grid, particle: Particle) -> Spot { spot_at(grid, particle.conditions()) }
 
 const shades = 10
 
@@ -83,7 +81,7 @@ pub fn peak_line(grid: Grid) -> Text {
 }
 
 pub fn escape_line(grid: Grid) -> Text {
-  y = spot_at(grid, escape_energy, 0).y
+  y = spot(grid, in_real_steps(escape_energy), 0.0).y
   svg.line([Spot { x: 0.0, y }, Spot { x: F64(columns), y }])
 }
 

@@ -5,7 +5,7 @@ import ../physics/energy {
 }
 import ../physics/flower { Tolerance }
 import ../physics/orbit { Orbit }
-import ../physics/particle { Launch, Particle, can_be_at, most_momentum }
+import ../physics/particle { Conditions, Launch, Particle, can_be_at, most_momentum }
 import ./span { Span }
 
 pub const rows = 101
@@ -69,7 +69,9 @@ pub fn Grid.covering(energies: Span, momenta: Span) -> Grid {
   Grid { energies: fit(energies, rows, all_energies), momenta: fit(momenta, columns, all_momenta) }
 }
 
-pub fn Grid.energy_at(self, row: Int) -> Energy { from_steps(@energies.at(row)) }
+pub fn Grid.conditions_at(self, row: Int, column: Int) -> Conditions {
+  Conditions { energy: from_steps(@energies.at(row)), momentum: @momenta.at(column) }
+}
 
 // The row that an energy is drawn in, which may be off the grid. Rounding the energy to a step
 // first could put it in the next row.
@@ -137,7 +139,8 @@ pub fn survey(grid: Grid, launch: Launch, tolerance: Tolerance) -> List<Orbit> {
       invariant every orbit in orbits { cell_of(orbit) < grid.cell(row, column) }
       invariant every orbit in orbits { orbit.is_judged_at(tolerance) }
 
-      found = Particle.launched(grid.energy_at(row), grid.momenta.at(column), launch)
+      cell = grid.conditions_at(row, column)
+      found = Particle.launched(cell.energy, cell.momentum, launch)
       if found is some(particle) { orbits.push(Orbit(particle, tolerance)) }
     }
   }

@@ -2,7 +2,7 @@
 import fields
 import ../physics/energy { Energy }
 import ../physics/orbit { Orbit }
-import ../physics/particle { Momentum }
+import ../physics/particle { Conditions, Momentum }
 import ../physics/potential { farthest_reach }
 import ./energy_text { write_energy }
 import ./measure { Measure }
@@ -33,6 +33,8 @@ pub fn Row.new(orbit: Orbit) -> Row {
     borderline: orbit.is_borderline,
   }
 }
+
+pub fn Row.conditions(self) -> Conditions { Conditions { energy: @energy, momentum: @momentum } }
 
 const heading = "energy,angular_momentum,launch_radius,heading,class,borderline,closest_approach,farthest_reach,turns_per_lap,petals"
 

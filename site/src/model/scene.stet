@@ -1,8 +1,7 @@
 // All that someone can set, and how it's written in the page's address.
-import ../physics/energy { Energy }
 import ../physics/fate { Fate }
 import ../physics/flower { Tolerance }
-import ../physics/particle { Heading, Launch, Momentum, Radius }
+import ../physics/particle { Conditions, Heading, Launch, Momentum, Radius }
 import ./energy_text { read_energy, write_energy }
 import ./grid { Grid, home }
 import ./measure { Measure }
@@ -20,7 +19,7 @@ pub data Scene {
   launch: Launch = Launch { radius: 12, heading: :inward },
   tolerance: Tolerance = 5,
   filter: Filter = Filter {},
-  chosen: (Energy, Momentum) = (0.9688, 383_750),
+  chosen: Conditions = Conditions { energy: 0.9688, momentum: 383_750 },
   is_squeezed: Bool = false,
   is_close_up: Bool = false,
   tab: Tab = :paths,
@@ -42,8 +41,8 @@ fn Scene.settings(self) -> List<Text> {
     "hide={@filter.hidden.map(fate => fate.name).join("_")}",
     "flowers={@filter.only_flowers}",
     "borderline={@filter.only_borderline}",
-    "e={write_energy(@chosen.0)}",
-    "l={Measure.momentum.number(@chosen.1)}",
+    "e={write_energy(@chosen.energy)}",
+    "l={Measure.momentum.number(@chosen.momentum)}",
     "root={@is_squeezed}",
     "closeup={@is_close_up}",
     "tab={@tab.name}",
@@ -96,10 +95,10 @@ fn read_filter(query: Str) -> Filter {
   filter
 }
 
-fn read_chosen(query: Str, usual: (Energy, Momentum)) -> (Energy, Momentum) {
+fn read_chosen(query: Str, usual: Conditions) -> Conditions {
   energy = read_energy(setting(query, "e"))
   momentum = Momentum.of(Measure.momentum.parse(setting(query, "l")) else -1)
-  (energy else usual.0, momentum else usual.1)
+  Conditions { energy: energy else usual.energy, momentum: momentum else usual.momentum }
 }
 
 fn read_span(measure: Measure, text: Str) -> Span? {

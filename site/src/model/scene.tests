@@ -9,8 +9,8 @@ expect Scene.read("e=0.96880000014&l=3.900004&energy=0.970004_0.98&rows=0.944004
   == "e=0.9688000001&l=3.9&energy=0.97_0.98"
 
 test "a scene reads back as it was written" (
-  corners: ((Energy, Momentum), (Energy, Momentum)),
-  chosen: (Energy, Momentum),
+  corners: (Conditions, Conditions),
+  chosen: Conditions,
   setup: (Launch, Tolerance, Tab),
   brushes: List<(Measure, Momentum, Momentum)>,
   hidden: List<Fate>,
@@ -21,8 +21,8 @@ test "a scene reads back as it was written" (
   for fate in hidden { filter.set_shown(fate, false) }
   (first, second) = corners
   grid = Grid.covering(
-    Span.between(in_steps(first.0), in_steps(second.0)),
-    Span.between(first.1, second.1),
+    Span.between(in_steps(first.energy), in_steps(second.energy)),
+    Span.between(first.momentum, second.momentum),
   )
   scene = Scene {
     grid,

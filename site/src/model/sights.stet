@@ -1,5 +1,5 @@
 // Views of the atlas that are worth a visit.
-import ../physics/particle { Launch }
+import ../physics/particle { Conditions, Launch }
 import ./grid { Grid }
 import ./scene { Scene, Tab }
 import ./selection { Filter }
@@ -28,7 +28,7 @@ pub const sights: List<Sight> = [
     scene: Scene {
       grid: over((96_500, 98_500), (370_000, 388_000)),
       filter: Filter { rotation: Span.between(2000, 9000) },
-      chosen: (0.9834, 387_400),
+      chosen: Conditions { energy: 0.9834, momentum: 387_400 },
     },
   },
   Sight {
@@ -36,7 +36,7 @@ pub const sights: List<Sight> = [
     note: "Around E = 1 and L = 4, the slightest nudge decides whether a particle stays, leaves or falls.",
     scene: Scene {
       grid: over((99_600, 100_400), (397_000, 403_000)),
-      chosen: (1.0, 400_000),
+      chosen: Conditions { energy: 1.0, momentum: 400_000 },
       is_squeezed: true,
     },
   },
@@ -46,7 +46,7 @@ pub const sights: List<Sight> = [
     scene: Scene {
       grid: over((100_000, 130_000), (390_000, 630_000)),
       filter: Filter { closest: Span.between(3000, 4500) },
-      chosen: (1.14159, 500_000),
+      chosen: Conditions { energy: 1.14159, momentum: 500_000 },
     },
   },
   Sight {
@@ -55,7 +55,7 @@ pub const sights: List<Sight> = [
     scene: Scene {
       grid: over((94_300, 94_900), (347_000, 354_200)),
       launch: Launch { radius: 7, heading: :inward },
-      chosen: (0.9469, 352_040),
+      chosen: Conditions { energy: 0.9469, momentum: 352_040 },
     },
   },
   Sight {
@@ -64,18 +64,21 @@ pub const sights: List<Sight> = [
     scene: Scene {
       grid: over((98_000, 100_400), (420_000, 900_000)),
       launch: Launch { radius: 40, heading: :inward },
-      chosen: (0.9944, 752_000),
+      chosen: Conditions { energy: 0.9944, momentum: 752_000 },
     },
   },
   Sight {
     name: "What goes up",
     note: "Thrown outward, a particle with E ≥ 1 always leaves. One with less comes back to face the barrier.",
-    scene: Scene { launch: Launch { radius: 12, heading: :outward }, chosen: (0.97604, 380_000) },
+    scene: Scene {
+      launch: Launch { radius: 12, heading: :outward },
+      chosen: Conditions { energy: 0.97604, momentum: 380_000 },
+    },
   },
   Sight {
     name: "The periodic table",
     note: "For one L, each simple shape closes at just one energy. Choose a tile to see its family on the map.",
-    scene: Scene { chosen: (0.9765245135, 390_000), tab: :periodic },
+    scene: Scene { chosen: Conditions { energy: 0.9765245135, momentum: 390_000 }, tab: :periodic },
   },
 ]
 

@@ -19,12 +19,17 @@ pub type Radius = Int where least_radius <= it <= most_radius
 pub type Heading = inward | outward
 pub data Launch { radius: Radius, heading: Heading }
 
+// A place on the map. Whether a particle can start with these depends on the launch.
+pub data Conditions { energy: Energy, momentum: Momentum }
+
 pub type Particle {
   pub readonly energy: Energy,
   pub readonly momentum: Momentum,
   pub readonly launch: Launch,
 }
   claim can_be_at(@energy, @momentum, @launch.radius, 1)
+
+pub fn Particle.conditions(self) -> Conditions { Conditions { energy: @energy, momentum: @momentum } }
 
 // Whether E² ≥ (1 − 2/r)(1 + L²/r²), the effective potential, at the radius r = top / bottom.
 // Inward or outward motion has to turn around before any radius where this is false.
