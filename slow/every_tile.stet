@@ -4,6 +4,7 @@
 //     stet build slow/every_tile.stet && tmp/every_tile
 import /site/src/drawing/lens { Lens }
 import /site/src/drawing/outline { Outline }
+import /site/src/drawing/trail { Trail }
 import /site/src/model/energy_text { read_energy, write_energy }
 import /site/src/model/periodic { Tile, periodic_table }
 import /site/src/physics/orbit { Orbit }
@@ -21,8 +22,8 @@ fn is_true(tile: Tile) -> Bool {
   // A path that crossed a turning point would panic.
   track = trace(orbit)
   for is_squeezed in [false, true] {
-    _ = Outline(track, Lens(track, is_squeezed))
-    _ = Outline(track, Lens(track, is_squeezed, is_close_up: true))
+    _ = Outline(Trail(track, Lens(track, is_squeezed)))
+    _ = Outline(Trail(track, Lens(track, is_squeezed, is_close_up: true)))
   }
 
   energy == tile.energy

@@ -3,6 +3,7 @@ import extra/zoomable { Zoom, Zoomable }
 import ./atlas
 import ./drawing/lens { Lens, close_up_reach, rim }
 import ./drawing/outline { Outline }
+import ./drawing/trail { Trail }
 import ./physics/orbit { Orbit }
 import ./physics/potential { horizon }
 import ./physics/track { Point, Track }
@@ -11,7 +12,7 @@ pub view Portrait(orbit: Orbit, track: Track, now: Point) {
   var zoom = Zoom.new()
   live lens = Lens(track, atlas.is_squeezed, is_close_up: atlas.is_close_up)
   live rings = @lens.rings(orbit.particle)
-  live outline = Outline(track, @lens).text()
+  live outline = Outline(Trail(track, @lens)).text()
   live here = @lens.spot(now)
   live start = @lens.spot(track.points[0])
 

@@ -2,6 +2,7 @@
 import ./atlas
 import ./drawing/lens { Lens, close_up_reach }
 import ./drawing/outline { Outline }
+import ./drawing/trail { Trail }
 import ./model/wording
 import ./physics/orbit { Orbit }
 import ./physics/potential { horizon }
@@ -34,7 +35,7 @@ pub view Picture(orbit: Orbit) {
 
   <svg viewBox="-1060 -1060 2120 2120" aria-hidden="true">
     <circle r={@lens.distance(horizon)}/>
-    <path d={Outline(@track, @lens).text()}/>
+    <path d={Outline(Trail(@track, @lens)).text()}/>
   </svg>
   if @lens.framing == :stays_outside {
     <span class="outside">"Stays outside {close_up_reach} M "</span>

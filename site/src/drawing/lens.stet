@@ -46,7 +46,7 @@ pub fn Lens.distance(self, radius: F64) -> F64 {
 }
 
 pub fn Lens.spot(self, point: Point) -> Spot {
-  distance = @distance(point.held_to(@reach).radius)
+  distance = @distance(min(point.radius, @reach))
   Spot { x: distance * point.angle.cos(), y: -distance * point.angle.sin() }
 }
 

@@ -1,7 +1,8 @@
-// The straight lines that are drawn for a track, none of which crosses the rings of its turning
+// The straight lines that are drawn for a trail, none of which crosses the rings of its turning
 // points. Their corners are whole numbers, so what's checked is exactly what's written out.
-import ../physics/track { Track, clearance }
-import ./lens { Lens }
+import ../physics/track { clearance }
+import ./lens
+import ./trail { Trail }
 
 // A corner is in ten-thousandths of the picture's unit. The widest orbits' inner rings are smaller
 // than that, and are rounded outward like any other.
@@ -25,24 +26,19 @@ fn Band.holds(self, a: Corner, b: Corner) -> Bool {
     and max(dot(a, a), dot(b, b)) <= @outer * @outer
 }
 
-pub fn Outline.new(track: Track, lens: Lens) -> Outline {
-  spec held = track.held_to(lens.reach)
-  claim result.corners.size == held.points.size
+pub fn Outline.new(trail: Trail) -> Outline {
+  claim result.corners.size == trail.points.size
+  claim result.band.inner == (trail.lens.distance(trail.inner) * fineness).ceil().to_int()
+  claim result.band.outer == (trail.lens.distance(trail.outer) * fineness).floor().to_int()
 
-  // Whatever the lens, the lines are checked against the particle's own turning points.
-  spec farthest = min(lens.distance(track.outer), lens.distance(held.outer))
-  claim result.band.inner == (lens.distance(track.inner) * fineness).ceil().to_int()
-  claim result.band.outer == (farthest * fineness).floor().to_int()
-
-  shown = track.held_to(lens.reach)
-  low = lens.distance(track.inner) * fineness
-  high = min(lens.distance(track.outer), lens.distance(shown.outer)) * fineness
+  lens = trail.lens
+  (low, high) = (lens.distance(trail.inner) * fineness, lens.distance(trail.outer) * fineness)
   band = Band { inner: whole(low.ceil()), outer: whole(high.floor()) }
 
   // A line between two corners on the inner ring would cut inside it, so each is kept a little off
   // the ring. The whole units make up for rounding the rings and the corner.
-  room = clearance(track.inner, shown.outer)
-  corners = shown.points.map(point => {
+  room = clearance(trail.inner, trail.outer)
+  corners = trail.points.map(point => {
     lifted = max(lens.distance(point.radius) * fineness, low * (1.0 + room)) + 2.0
     Corner(min(lifted, high.floor() - 1.0), point.angle)
   })

@@ -6,6 +6,8 @@ import ../physics/particle { Heading, Launch, Momentum, Particle, least_to_start
 import ../physics/potential { closest_approach, farthest_reach, level, peak_radius }
 import ../physics/track { Track, trace }
 import ../samples { finest, launched }
+import ./lens { Lens }
+import ./trail { Trail }
 
 // Reads the path's text back, in every lens.
 fn expect_sound_outline(particle: Particle) {
@@ -37,7 +39,7 @@ fn expect_sound_outline(particle: Particle) {
 fn checked_text(particle: Particle, track: Track, lens: Lens) -> Text {
   inner = lens.distance(closest_approach(particle) else 2.0)
   outer = lens.distance(farthest_reach(particle) else track.outer)
-  text = Outline(track, lens).text()
+  text = Outline(Trail(track, lens)).text()
   (nearest, farthest) = reach_of(text)
   expect inner <= nearest and farthest <= outer
   for point in track.points {

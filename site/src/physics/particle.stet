@@ -29,7 +29,9 @@ pub type Particle {
 }
   claim can_be_at(@energy, @momentum, @launch.radius, 1)
 
-pub fn Particle.conditions(self) -> Conditions { Conditions { energy: @energy, momentum: @momentum } }
+pub fn Particle.conditions(self) -> Conditions {
+  Conditions { energy: @energy, momentum: @momentum }
+}
 
 // Whether E² ≥ (1 − 2/r)(1 + L²/r²), the effective potential, at the radius r = top / bottom.
 // Inward or outward motion has to turn around before any radius where this is false.

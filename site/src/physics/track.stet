@@ -18,8 +18,11 @@ pub type Track {
 const longest_arc = 3.0 * pi / 180.0
 
 // Points that are drawn this share outside the inner turning point are close enough together that
-// the lines between them stay outside it too. The roundest orbits have less room to give.
-pub fn clearance(inner: F64, outer: F64) -> F64 { min(2e-5, (outer / inner - 1.0) / 4.0) }
+// the lines between them stay outside it too.
+pub const full_clearance = 2e-5
+
+// The roundest orbits have less room to give, and give a quarter of what they have.
+pub fn clearance(inner: F64, outer: F64) -> F64 { min(full_clearance, (outer / inner - 1.0) / 4.0) }
 
 // A path that never ends stops this far short of the phase at which it would reach the crest.
 const crest_gap = 1e-4
@@ -46,12 +49,12 @@ pub fn trace(orbit: Orbit) -> Track {
 }
 
 // A radius at a turning point can be rounded to just beyond it, so each is held within them.
-fn Track.new(points: [Point], inner: F64, outer: F64) -> Track {
+pub fn Track.new(points: [Point], inner: F64, outer: F64) -> Track {
   require inner <= outer, points.size > 0
   claim identical(result.inner, inner) and identical(result.outer, outer)
 
-  held = points.map(point => Point { ..point, radius: within(point.radius, inner, outer) })
-  Track { points: held, inner, outer }
+  clamped = points.map(point => Point { ..point, radius: within(point.radius, inner, outer) })
+  Track { points: clamped, inner, outer }
 }
 
 // How far out the picture goes for a particle that has no outer turning point.
@@ -105,7 +108,7 @@ fn follow(curve: Curve, from: F64, to: F64, inner: F64, outer: F64) -> List<Poin
 // Whether a line across this angle might sag inside the inner turning point, if its nearer end is
 // `ratio` times as far out. This allows for radii that are drawn by their square roots, and has a
 // little to spare for rounding.
-fn could_cut_in(ratio: F64, angle: F64, room: F64) -> Bool {
+pub fn could_cut_in(ratio: F64, angle: F64, room: F64) -> Bool {
   max(ratio, 1.0 + 2.0 * room) * (1.0 - angle * angle / 2.0) < 1.0 + room / 10.0
 }
 
@@ -116,81 +119,3 @@ fn is_nearly_straight(curve: Curve, from: F64, to: F64) -> Bool {
 }
 
 pub fn Track.end(self) -> Point { @points[@points.size - 1] }
-
-// The point at the same angle and time that's no farther out than `limit`.
-pub fn Point.held_to(self, limit: F64) -> Point {
-  if @radius > limit { Point { ..self, radius: limit } } else { self }
-}
-
-// The same path, except that it runs round the circle at `limit` wherever it would be outside that.
-pub fn Track.held_to(self, limit: F64) -> Track {
-  require limit > 0.0, @inner <= limit
-  claim if @outer <= limit { identical(result, self) }
-  claim identical(result.inner, @inner) and result.outer <= @outer
-  claim every point in result.points { point.radius <= limit }
-
-  // No point is lost or turned, and none is made up inside the circle.
-  claim every point in @points {
-    any held in result.points { stands_for(held, point, limit) }
-  }
-
-  claim every held in result.points {
-    held.radius == limit or any point in @points { stands_for(held, point, limit) }
-  }
-
-  // It starts and ends at the same angles, so it turns as far.
-  claim stands_for(result.points[0], @points[0], limit)
-  claim stands_for(result.points[result.points.size - 1], @points[@points.size - 1], limit)
-
-  if @outer <= limit { return self }
-
-  // Straight lines can't follow a circle exactly. So if the inner turning point leaves them no room
-  // inside this one, they get a little outside it.
-  outer = min(@outer, max(limit, @inner * 1.0001))
-  room = clearance(@inner, outer)
-
-  var points: List<Point> = [@points[0].held_to(limit)]
-  for i in 1..@points.size {
-    (from, to) = (@points[i - 1], @points[i])
-    points.extend(detour(from, to, limit, @inner, room))
-    points.push(to.held_to(limit))
-  }
-
-  Track(points, @inner, outer)
-}
-
-spec fn stands_for(held: Point, point: Point, limit: F64) -> Bool {
-  held.radius == min(point.radius, limit) and identical(held.angle, point.angle)
-}
-
-// The points on the circle at `limit` that a step needs between its ends: one where it crosses the
-// circle, and enough along it that no line sags inside the inner turning point.
-fn detour(from: Point, to: Point, limit: F64, inner: F64, room: F64) -> List<Point> {
-  claim every point in result { identical(point.radius, limit) }
-
-  if from.radius <= limit and to.radius <= limit { return [] }
-
-  // These are the shares of the step at which it joins the circle and leaves it.
-  crossing = (limit - from.radius) / (to.radius - from.radius)
-  joins = if from.radius < limit { crossing } else { 0.0 }
-  leaves = if to.radius < limit { crossing } else { 1.0 }
-
-  var pieces = 1
-  arc = (leaves - joins) * (to.angle - from.angle)
-  while could_cut_in(limit / inner, arc / F64(pieces), room) { pieces += 1 }
-
-  var points = List<Point>()
-  first = if from.radius < limit { 0 } else { 1 }
-  last = if to.radius < limit { pieces } else { pieces - 1 }
-  for piece in first..=last {
-    share = joins + (leaves - joins) * F64(piece) / F64(pieces)
-    points.push(Point {
-      radius: limit,
-      angle: from.angle + share * (to.angle - from.angle),
-      time: from.time + share * (to.time - from.time),
-      phase: from.phase + share * (to.phase - from.phase),
-    })
-  }
-
-  points
-}

@@ -95,54 +95,3 @@ test "a particle at the crest winds round r = 4 without crossing it" {
   last = track.end()
   expect last.radius.is_near(4.0, 1e-6) and last.angle > 4.0 * tau
 }
-
-test "a held track joins its circle and leaves it at the angles where the path crosses it" {
-  points = [
-    Point { radius: 9.0 },
-    Point { radius: 13.0, angle: 0.04, time: 4.0 },
-    Point { radius: 11.0, angle: 0.0625, time: 6.0 },
-    Point { radius: 9.0, angle: 0.09375, time: 8.0 },
-  ]
-  held = Track(points, 2.0, 13.0).held_to(10.0)
-  expect (held.inner, held.outer) == (2.0, 10.0)
-  expect held.points.map(point => (point.radius, point.angle, point.time)) == [
-    (9.0, 0.0, 0.0), (10.0, 0.01, 1.0), (10.0, 0.04, 4.0), (10.0, 0.0625, 6.0),
-    (10.0, 0.078125, 7.0), (9.0, 0.09375, 8.0),
-  ]
-}
-
-// This goes by the points' order, since the widest orbits' times are too large to tell them apart.
-fn expect_sound_hold(particle: Particle) {
-  track = trace(Orbit(particle, 5))
-  if track.inner > 10.0 { return }  // It can't be held to a circle that's inside its turning point.
-  var next = 0
-  for point in track.held_to(10.0).points {
-    after = track.points[next]
-    if point == Point { ..after, radius: min(after.radius, 10.0) } {
-      next += 1
-      continue
-    }
-
-    // Any other point is on the circle, at an angle where the path isn't inside it.
-    before = track.points[next - 1]
-    expect point.radius == 10.0 and before.angle <= point.angle <= after.angle
-    if before.angle == after.angle { continue }
-    share = (point.angle - before.angle) / (after.angle - before.angle)
-    expect before.radius + share * (after.radius - before.radius) >= 10.0 - 1e-6
-  }
-
-  expect next == track.points.size
-}
-
-test "a held track keeps each point's angle, and adds only points on its circle" (
-  energy: Energy,
-  momentum: Momentum,
-  launch: Launch,
-) {
-  expect_sound_hold(Particle.launched(energy, momentum, launch) else return)
-}
-
-test "so does that of a particle that takes all ten decimals" {
-  set_time_limit(120s)
-  for particle in finest(each(Heading.all)) { expect_sound_hold(particle) }
-}
