@@ -1,4 +1,5 @@
 // What the page knows: the settings that people choose, and all that follows from them.
+import ./drawing/sketch { Sketch }
 import ./model/axis { Axis }
 import ./model/grid { Grid, columns, rows, survey }
 import ./model/measure { Measure }
@@ -10,6 +11,7 @@ import ./physics/fate { Fate }
 import ./physics/flower { Tolerance }
 import ./physics/orbit { Orbit }
 import ./physics/particle { Conditions, Launch, Particle }
+import ./physics/track { Track }
 
 const first = Scene {}
 
@@ -50,6 +52,8 @@ pub live chosen_orbit = orbit_at(@chosen)
 pub fn orbit_at(conditions: Conditions) -> Orbit? {
   Orbit(try Particle.launched(conditions.energy, conditions.momentum, @launch), @tolerance)
 }
+
+pub fn sketch_of(track: Track) -> Sketch { Sketch(track, @is_squeezed, @is_close_up) }
 
 live axes = Measure.all.map(measure => Axis(measure, @grid, @orbits))
 

@@ -1,18 +1,15 @@
 // The large picture of the chosen orbit.
 import extra/zoomable { Zoom, Zoomable }
 import ./atlas
-import ./drawing/lens { Lens, close_up_reach, rim }
-import ./drawing/outline { Outline }
-import ./drawing/trail { Trail }
+import ./drawing/lens { close_up_reach, rim }
 import ./physics/orbit { Orbit }
-import ./physics/potential { horizon }
 import ./physics/track { Point, Track }
 
 pub view Portrait(orbit: Orbit, track: Track, now: Point) {
   var zoom = Zoom.new()
-  live lens = Lens(track, atlas.is_squeezed, is_close_up: atlas.is_close_up)
+  live sketch = atlas.sketch_of(track)
+  live lens = @sketch.lens
   live rings = @lens.rings(orbit.particle)
-  live outline = Outline(Trail(track, @lens)).text()
   live here = @lens.spot(now)
   live start = @lens.spot(track.points[0])
 
@@ -27,18 +24,18 @@ pub view Portrait(orbit: Orbit, track: Track, now: Point) {
           </radialGradient>
         </defs>
         if @lens.framing == :close_up { <circle class="rim" r={rim}/> }
-        <circle fill="url(#halo)" r={@lens.distance(horizon) * 1.7}/>
-        <circle class="hole" r={@lens.distance(horizon)}/>
+        <circle fill="url(#halo)" r={@sketch.hole_radius * 1.7}/>
+        <circle class="hole" r={@sketch.hole_radius}/>
         for i, ring in @rings key i { <circle class="turn" r={ring}/> }
-        <path class="track" d={@outline}/>
+        <path class="track" d={@sketch.path}/>
         <circle class="start" cx={@start.x} cy={@start.y} r={26.0 / @zoom.scale}/>
         <circle class="particle" cx={@here.x} cy={@here.y} r={32.0 / @zoom.scale}/>
       </svg>
     </Zoomable>
     if @lens.framing == :close_up {
       <figcaption><b>"Rim: {close_up_reach} M "</b>"and beyond"</figcaption>
-    } else if @lens.framing == :stays_outside {
-      <figcaption class="outside"><b>"Stays outside {close_up_reach} M"</b></figcaption>
+    } else if @sketch.why_no_close_up is some(why) {
+      <figcaption class="outside"><b>{why}</b></figcaption>
     }
   </figure>
 }

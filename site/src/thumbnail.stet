@@ -1,11 +1,7 @@
 // A small picture of an orbit, with its name and its starting conditions.
 import ./atlas
-import ./drawing/lens { Lens, close_up_reach }
-import ./drawing/outline { Outline }
-import ./drawing/trail { Trail }
 import ./model/wording
 import ./physics/orbit { Orbit }
-import ./physics/potential { horizon }
 import ./physics/track { trace }
 
 pub view Thumbnail(orbit: Orbit) {
@@ -31,13 +27,11 @@ pub view Card(title: Str, notes: [Text], is_borderline: Bool, children: view(), 
 
 pub view Picture(orbit: Orbit) {
   live track = trace(orbit)
-  live lens = Lens(@track, atlas.is_squeezed, is_close_up: atlas.is_close_up)
+  live sketch = atlas.sketch_of(@track)
 
   <svg viewBox="-1060 -1060 2120 2120" aria-hidden="true">
-    <circle r={@lens.distance(horizon)}/>
-    <path d={Outline(Trail(@track, @lens)).text()}/>
+    <circle r={@sketch.hole_radius}/>
+    <path d={@sketch.path}/>
   </svg>
-  if @lens.framing == :stays_outside {
-    <span class="outside">"Stays outside {close_up_reach} M "</span>
-  }
+  if @sketch.why_no_close_up is some(why) { <span class="outside">"{why} "</span> }
 }
