@@ -9,8 +9,8 @@ import /site/src/model/energy_text { read_energy, write_energy }
 import /site/src/model/periodic { Tile, periodic_table }
 import /site/src/physics/orbit { Orbit }
 import /site/src/physics/particle { Launch, Particle, most_momentum }
-import /site/src/physics/potential { farthest_reach }
 import /site/src/physics/track { trace }
+import /site/src/physics/turning { farthest_reach }
 
 fn is_true(tile: Tile) -> Bool {
   energy = read_energy(write_energy(tile.energy)) else return false

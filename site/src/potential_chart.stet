@@ -3,8 +3,8 @@ import ./drawing/potential_plot { Plot }
 import ./drawing/svg
 import ./physics/energy { real_energy }
 import ./physics/orbit { Orbit }
-import ./physics/potential { turning_points }
 import ./physics/track { Track }
+import ./physics/turning { turning_points }
 
 pub view PotentialChart(orbit: Orbit, track: Track, radius: F64) {
   live plot = Plot(orbit.particle, track)

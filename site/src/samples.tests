@@ -70,3 +70,7 @@ pub fn finest(heading: Heading) -> List<Particle> {
 pub fn home_orbits(heading: Heading = :inward) -> List<Orbit> {
   survey(home, Launch { radius: 12, heading }, 5)
 }
+
+pub fn is_about(found: F64?, expected: F64, tolerance: F64 = 1e-9) -> Bool {
+  found is some(value) and value.is_near(expected, tolerance)
+}

@@ -1,7 +1,7 @@
 // How a path is laid out in a picture, whose middle is the hole and whose y runs down.
 import ../physics/particle { Particle }
-import ../physics/potential { turning_points }
 import ../physics/track { Point, Track }
+import ../physics/turning { turning_points }
 import ./svg { Spot }
 
 // A lens's reach is drawn this far from the middle, and so is anything beyond it.

@@ -2,7 +2,7 @@ import ../model/grid { home }
 import ../model/periodic { families }
 import ../model/span { Span }
 import ../physics/energy { FineEnergy }
-import ../physics/potential { rotation_at }
+import ../physics/rotation { rotation_at }
 import ../samples { home_orbits }
 
 // The left edge, the top and the length of each rectangle in an outline.

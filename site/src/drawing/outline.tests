@@ -3,8 +3,9 @@ import ../page { corners, reach_of, turns_of }
 import ../physics/energy { Energy, FineEnergy, from_steps }
 import ../physics/orbit { Orbit }
 import ../physics/particle { Heading, Launch, Momentum, Particle, least_to_start, real }
-import ../physics/potential { closest_approach, farthest_reach, level, peak_radius }
+import ../physics/potential { level, peak_radius }
 import ../physics/track { Track, trace }
+import ../physics/turning { closest_approach, farthest_reach }
 import ../samples { finest, launched }
 import ./lens { Lens }
 import ./trail { Trail }

@@ -6,7 +6,8 @@ import ../physics/fate_proofs { marks_ignore_heading }
 import ../physics/flower { Shape, most_petals }
 import ../physics/orbit { Orbit }
 import ../physics/particle { Heading, Launch, Momentum, Particle, real, steps_per_m }
-import ../physics/potential { roots_at, rotation_at }
+import ../physics/roots { roots_at }
+import ../physics/rotation { rotation_at }
 import ./span { Span }
 
 const most_turns_per_petal = 4

@@ -1,6 +1,6 @@
 import ../physics/orbit { Orbit }
 import ../physics/particle { Launch, Particle }
-import ../physics/potential { farthest_reach }
+import ../physics/turning { farthest_reach }
 import ./energy_text { read_energy, write_energy }
 
 // These figures, and the energies below, are from a calculation to 60 digits that searched on E.

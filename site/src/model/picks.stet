@@ -1,7 +1,7 @@
 // Which orbits of a selection the gallery shows.
 import ../physics/flower { Shape }
 import ../physics/orbit { Orbit }
-import ../physics/potential { roots }
+import ../physics/roots { roots }
 
 pub const shelf_size = 12
 

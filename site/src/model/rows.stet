@@ -3,7 +3,7 @@ import fields
 import ../physics/energy { Energy }
 import ../physics/orbit { Orbit }
 import ../physics/particle { Conditions, Momentum }
-import ../physics/potential { farthest_reach }
+import ../physics/turning { farthest_reach }
 import ./energy_text { write_energy }
 import ./measure { Measure }
 import ./periodic { Tile }

@@ -1,12 +1,13 @@
 // What the page says about an orbit.
 import ../physics/barrier { barrier }
 import ../physics/fate {
-  is_near_escape, is_near_in_momentum, is_near_peak, energy_margin, momentum_margin,
+  energy_margin, is_near_escape, is_near_in_momentum, is_near_peak, momentum_margin,
 }
 import ../physics/orbit { Orbit }
 import ../physics/particle { Particle, least_radius, most_radius, real }
-import ../physics/potential { farthest_reach, peak_radius }
+import ../physics/potential { peak_radius }
 import ../physics/track { Point }
+import ../physics/turning { farthest_reach }
 import ./energy_text { write_energy }
 import ./measure { Measure }
 import ./periodic { Family, Tile }

@@ -52,10 +52,16 @@ fn split_c(energy: TrialEnergy, momentum: Momentum) -> (Int, Int) {
   (high + rest / base, rest % base)
 }
 
+// The cubic's a, b and c in floats, with no scaling.
+pub fn real_coefficients(energy: TrialEnergy, momentum: Momentum) -> (F64, F64, F64) {
+  (e, a) = (real_energy(energy), real(momentum).powi(2))
+  (a, a - 12.0, 108.0 * e * e - 72.0 - 2.0 * a)
+}
+
 // a·c² − 4b³. Floats are far quicker, but they'd lose all of a value that's next to zero.
 pub fn real_excess(energy: TrialEnergy, momentum: Momentum) -> F64 {
-  (e, a) = (real_energy(energy), real(momentum).powi(2))
-  estimate = a * (108.0 * e * e - 72.0 - 2.0 * a).powi(2) - 4.0 * (a - 12.0).powi(3)
+  (a, b, c) = real_coefficients(energy, momentum)
+  estimate = a * c.powi(2) - 4.0 * b.powi(3)
   if estimate.abs() > 0.01 { estimate } else { F64(excess(energy, momentum)) / 1e30 }
 }
 

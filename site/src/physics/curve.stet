@@ -4,7 +4,7 @@
 // long a path is, no error can build up and carry it over the barrier.
 import ./barrier { real_excess }
 import ./particle { Particle, real }
-import ./potential { Roots, lone_root, roots }
+import ./roots { Roots, lone_root, roots }
 
 // A `swing` is between two roots, with the outer one at phase 0 and the inner one at π. A `dive`
 // has only an outer root, which is at phase 0. Both are heading outward just before phase 0.

@@ -1,7 +1,7 @@
 // The orbits that close exactly into one shape. They make a curve on which E and L rise together,
 // from a circular orbit up to E = 1.
 import ./flower { Shape }
-import ./potential { gauss_mean }
+import ./rotation { gauss_mean }
 
 pub data Member { energy: F64, momentum: F64 }
 

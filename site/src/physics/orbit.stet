@@ -2,9 +2,12 @@
 import ./barrier { barrier }
 import ./energy { EnergySteps, real_in_steps }
 import ./fate { Fate, fate, is_borderline }
+import ./floats { is_rounded, rounded }
 import ./flower { Flower, Rotation, Tolerance, flower, full_turn }
 import ./particle { Particle }
-import ./potential { closest_mark, energy_from_peak, rotation_per_lap }
+import ./potential { energy_from_peak }
+import ./rotation { rotation_per_lap }
+import ./turning { closest_mark }
 
 // The closest approach and the rotation are in thousandths, just as they're shown, so a brush takes
 // in exactly the particles whose figures are within it.
@@ -34,10 +37,6 @@ pub type Orbit {
     @rotation is some(shown) and is_rounded(turns, 1000, shown)
   }
 
-spec fn is_rounded(value: F64, scale: Int, count: Int) -> Bool {
-  F64(count) == (value * F64(scale)).round()
-}
-
 // Whether the orbit is marked with just the flower, if any, that its particle draws.
 pub spec fn Orbit.is_judged_at(self, tolerance: Tolerance) -> Bool {
   opaque
@@ -60,12 +59,6 @@ pub fn Orbit.new(particle: Particle, tolerance: Tolerance) -> Orbit {
     flower: if turns is some(count) { flower(rounded(count, full_turn), tolerance) } else { none },
     from_peak: rounded(real_in_steps(energy_from_peak(particle)), 1),
   }
-}
-
-fn rounded(value: F64, scale: Int) -> Int {
-  claim is_rounded(value, scale, result)
-
-  (value * F64(scale)).round().to_int() else panic("a rotation or a height isn't finite")
 }
 
 // No two particles of one grid have the same id.

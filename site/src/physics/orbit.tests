@@ -3,7 +3,8 @@ import ../samples { home_orbits, launched }
 import ./energy { Energy, from_steps }
 import ./flower { Shape }
 import ./particle { Launch, Momentum, Radius, real }
-import ./potential { closest_approach, farthest_reach, level, peak_radius }
+import ./potential { level, peak_radius }
+import ./turning { closest_approach, farthest_reach }
 
 test "an orbit has the figures of its particle" {
   orbit = Orbit(launched(0.9648, 370_000), 5)

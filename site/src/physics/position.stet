@@ -4,8 +4,8 @@
 // follows the particle's own curve from the point before.
 import math { tau }
 import ./curve { Curve }
+import ./floats { within }
 import ./orbit { Orbit }
-import ./potential { within }
 import ./track { Point, Track, laps }
 
 // `share` is how far through the track's time the particle is, from 0 to 1.

@@ -3,9 +3,9 @@ import ../model/wording
 import ../samples { finest, launched, spread }
 import ./energy { Energy, FineEnergy, escape_energy }
 import ./particle { Heading, Launch, Momentum, Particle }
-import ./potential { farthest_reach }
 import ./stepper { Motion }
 import ./track { trace }
+import ./turning { farthest_reach }
 
 type Notch = Int where 0 <= it <= 1000
 type Digit = Int where 1 <= it <= 9

@@ -1,8 +1,11 @@
 // The path that's drawn for an orbit, as points that are close enough to join with straight lines.
 import math { pi, tau }
 import ./curve { Curve }
+import ./floats { within }
 import ./orbit { Orbit }
-import ./potential { closest_approach, farthest_reach, horizon, start_depth, within }
+import ./potential { horizon }
+import ./roots { start_depth }
+import ./turning { closest_approach, farthest_reach }
 
 // `time` is the particle's own, since its launch, and `phase` is how far along its curve it is.
 pub data Point { radius: F64, angle: F64 = 0.0, time: F64 = 0.0, phase: F64 = 0.0 }

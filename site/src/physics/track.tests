@@ -1,6 +1,7 @@
 import ../samples { finest, launched, spread }
 import ./energy { Energy, from_steps }
 import ./particle { Heading, Launch, Momentum, Particle, real }
+import ./rotation { rotation_per_lap }
 import ./stepper
 
 test "every point of a track is where the stepped motion is at that time" {
@@ -39,7 +40,7 @@ fn expect_sound_track(particle: Particle) {
   match orbit.fate {
     :falling => expect last.radius.is_near(2.0, 1e-9)
     :escaping => expect last.radius.is_near(edge(orbit), 1e-6)
-    :orbiting => if potential.rotation_per_lap(particle) is some(turns) {
+    :orbiting => if rotation_per_lap(particle) is some(turns) {
       expect last.radius.is_near(first.radius, 1e-6)
       expect last.angle.is_near(F64(laps(orbit) else 0) * turns * tau, 1e-3)
       expect track.points.any(point => point.radius.is_near(track.inner, 1e-9 * track.inner))

@@ -4,7 +4,10 @@
 // it quicker. turning_proofs.stet says what the answers mean.
 import ./barrier { barrier }
 import ./energy { energy_scale, escape_energy }
-import ./particle { Particle, can_be_at, steps_per_m }
+import ./fate { fate }
+import ./floats { within }
+import ./particle { Particle, can_be_at, real, steps_per_m }
+import ./roots { lone_root, roots }
 
 // No particle with E < 1 gets this far out.
 const beyond_reach = 10_000_000_001 * steps_per_m
@@ -14,6 +17,76 @@ const squared_unit = i128(energy_scale) * energy_scale
 const twice_unit = 2 * steps_per_m * squared_unit
 
 pub type Mark = Int where 2 * steps_per_m <= it <= beyond_reach
+
+// Where the particle stops coming in, if it ever does, in hundred-thousandths and rounded up. One
+// that's launched outward and escapes never comes in.
+pub fn closest_mark(particle: Particle) -> Mark? {
+  claim (result is not none) == match fate(particle) {
+    :orbiting => true
+    :escaping => particle.launch.heading == :inward
+    :falling => false
+  }
+
+  inner_mark(particle, try closest_estimate(particle))
+}
+
+fn closest_estimate(particle: Particle) -> F64? {
+  if particle.launch.heading == :outward and fate(particle) == :escaping { return none }
+  1.0 / (try roots(particle)).inner
+}
+
+// Where the particle stops going out, if it ever does, in hundred-thousandths and rounded down.
+pub fn farthest_mark(particle: Particle) -> Mark? {
+  claim (result is not none) == match fate(particle) {
+    :orbiting => particle.energy < escape_energy
+    :escaping => false
+    :falling => particle.launch.heading == :outward
+  }
+
+  outer_mark(particle, try farthest_estimate(particle))
+}
+
+fn farthest_estimate(particle: Particle) -> F64? {
+  if particle.energy >= escape_energy { return none }
+  if roots(particle) is some(found) { return 1.0 / found.outer }
+  if particle.launch.heading == :inward { return none }
+  1.0 / lone_root(particle)
+}
+
+pub fn closest_approach(particle: Particle) -> F64? {
+  claim if fate(particle) == :orbiting { result is not none }
+  claim if fate(particle) == :falling { result is none }
+  claim match closest_mark(particle) {
+    some(mark) => result is some(radius) and real(mark - 1) <= radius <= real(mark)
+    none => result is none
+  }
+
+  estimate = try closest_estimate(particle)
+  within_step(estimate, inner_mark(particle, estimate) - 1)
+}
+
+pub fn farthest_reach(particle: Particle) -> F64? {
+  claim if fate(particle) == :orbiting and particle.energy < escape_energy { result is not none }
+  claim if fate(particle) == :escaping { result is none }
+  claim match farthest_mark(particle) {
+    some(mark) => result is some(radius) and real(mark) <= radius <= real(mark + 1)
+    none => result is none
+  }
+
+  estimate = try farthest_estimate(particle)
+  within_step(estimate, outer_mark(particle, estimate))
+}
+
+// Holds an estimate to the step of 0.00001 M that starts at `mark`.
+fn within_step(estimate: F64, mark: Mark) -> F64 {
+  claim real(mark) <= result <= real(mark + 1)
+
+  within(estimate, real(mark), real(mark + 1))
+}
+
+pub fn turning_points(particle: Particle) -> List<F64> {
+  [closest_approach(particle), farthest_reach(particle)].filter_map(radius => radius)
+}
 
 fn is_allowed(particle: Particle, radius: Mark) -> Bool {
   claim result == can_be_at(particle.energy, particle.momentum, radius, steps_per_m)

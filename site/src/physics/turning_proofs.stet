@@ -7,8 +7,7 @@ import ./fate_proofs {
   walls_block,
 }
 import ./particle { Particle, steps_per_m }
-import ./potential { closest_mark, farthest_mark }
-import ./turning { Mark, comes_in_to }
+import ./turning { Mark, closest_mark, comes_in_to, farthest_mark }
 
 // Whether a place is from `low` to `high` hundred-thousandths.
 spec fn is_between(place: Place, low: Int, high: Int) -> Bool {
