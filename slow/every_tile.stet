@@ -31,7 +31,7 @@ fn is_true(tile: Tile) -> Bool {
     and found.shape == tile.shape
     and found.miss_in_degrees() <= 0.1
     and orbit.closest == (tile.closest * 1000.0).round().to_int()
-    and farthest_reach(particle)?.round_to(3) == tile.farthest.round_to(3)
+    and farthest_reach(particle)?.radius.round_to(3) == tile.farthest.round_to(3)
 }
 
 fn main() -> u8 {

@@ -4,14 +4,14 @@ import ./drawing/svg
 import ./physics/energy { real_energy }
 import ./physics/orbit { Orbit }
 import ./physics/track { Track }
-import ./physics/turning { turning_points }
+import ./physics/turning { turning_radii }
 
 pub view PotentialChart(orbit: Orbit, track: Track, radius: F64) {
   live plot = Plot(orbit.particle, track)
   live energy = real_energy(orbit.particle.energy)
   live nearest = track.points.map(point => point.radius).min() else track.inner
   live visited = svg.line([@plot.spot(@nearest, @energy), @plot.spot(track.outer, @energy)])
-  live turns = svg.dots(turning_points(orbit.particle).map(turn => @plot.spot(turn, @energy)))
+  live turns = svg.dots(turning_radii(orbit.particle).map(turn => @plot.spot(turn, @energy)))
   live outline = @plot.outline()
   live level = @plot.spot(track.outer, @energy).y
 

@@ -1,7 +1,7 @@
 // How a path is laid out in a picture, whose middle is the hole and whose y runs down.
 import ../physics/particle { Particle }
 import ../physics/track { Point, Track }
-import ../physics/turning { turning_points }
+import ../physics/turning { turning_radii }
 import ./svg { Spot }
 
 // A lens's reach is drawn this far from the middle, and so is anything beyond it.
@@ -52,7 +52,7 @@ pub fn Lens.spot(self, point: Point) -> Spot {
 
 // How far out the particle's turning points are drawn. One that's beyond the rim has no ring.
 pub fn Lens.rings(self, particle: Particle) -> List<F64> {
-  turning_points(particle).filter(radius => radius <= @reach).map(radius => @distance(radius))
+  turning_radii(particle).filter(radius => radius <= @reach).map(radius => @distance(radius))
 }
 
 expect Lens { reach: 40.0, is_squeezed: false }.distance(10.0) == 250.0

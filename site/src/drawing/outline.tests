@@ -38,8 +38,8 @@ fn expect_sound_outline(particle: Particle) {
 
 // Whatever the lens, neither a line nor a dot is drawn beyond the particle's own turning points.
 fn checked_text(particle: Particle, track: Track, lens: Lens) -> Text {
-  inner = lens.distance(closest_approach(particle) else 2.0)
-  outer = lens.distance(farthest_reach(particle) else track.outer)
+  inner = lens.distance(closest_approach(particle)?.radius else 2.0)
+  outer = lens.distance(farthest_reach(particle)?.radius else track.outer)
   text = Outline(Trail(track, lens)).text()
   (nearest, farthest) = reach_of(text)
   expect inner <= nearest and farthest <= outer

@@ -67,7 +67,7 @@ fn expect_true_tile(tile: Tile, launch: Launch) {
     expect orbit.closest == (tile.closest * 1000.0).round().to_int()
   }
 
-  expect farthest_reach(particle)?.round_to(3) == tile.farthest.round_to(3)
+  expect farthest_reach(particle)?.radius.round_to(3) == tile.farthest.round_to(3)
   expect F64(particle.launch.radius)
     == F64(launch.radius).clamp(tile.closest.ceil(), tile.farthest.floor())
 }

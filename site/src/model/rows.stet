@@ -27,7 +27,7 @@ pub fn Row.new(orbit: Orbit) -> Row {
     momentum: orbit.particle.momentum,
     class: orbit.fate.label,
     closest: orbit.closest.map(value => Measure.closest.real(value)),
-    farthest: farthest_reach(orbit.particle).map(radius => radius.round_to(3)),
+    farthest: farthest_reach(orbit.particle).map(turn => turn.radius.round_to(3)),
     rotation: orbit.rotation.map(value => Measure.rotation.real(value)),
     petals: orbit.flower?.shape.petals,
     borderline: orbit.is_borderline,

@@ -75,7 +75,7 @@ fn length(value: F64, places: Int, digits: Int) -> Text {
 pub data Fact { key name: Text, value: Text }
 
 pub fn facts(orbit: Orbit) -> List<Fact> {
-  farthest = farthest_reach(orbit.particle).map(radius => "{radius.round_to(3)} M")
+  farthest = farthest_reach(orbit.particle).map(turn => "{turn.radius.round_to(3)} M")
   var found: List<Fact> = [
     Fact { name: "Closest approach", value: figure(orbit, :closest) },
     Fact { name: "Farthest reach", value: farthest else "None" },

@@ -7,7 +7,7 @@ import ./flower { Flower, Rotation, Tolerance, flower, full_turn }
 import ./particle { Particle }
 import ./potential { energy_from_peak }
 import ./rotation { rotation_per_lap }
-import ./turning { closest_mark }
+import ./turning { closest_approach }
 
 // The closest approach and the rotation are in thousandths, just as they're shown, so a brush takes
 // in exactly the particles whose figures are within it.
@@ -23,9 +23,9 @@ pub type Orbit {
   claim @fate == fate(@particle) and @is_borderline == is_borderline(@particle)
 
   // The closest approach is within 0.0005 M of both ends of the step in which the particle turns.
-  claim match closest_mark(@particle) {
-    some(mark) =>
-      @closest is some(shown) and shown * 100 - 50 <= mark - 1 and mark <= shown * 100 + 50
+  claim match closest_approach(@particle) {
+    some(turn) =>
+      @closest is some(shown) and shown * 100 - 50 <= turn.low and turn.low + 1 <= shown * 100 + 50
     none => @closest is none
   }
 
@@ -54,7 +54,7 @@ pub fn Orbit.new(particle: Particle, tolerance: Tolerance) -> Orbit {
     particle,
     fate: fate(particle),
     is_borderline: is_borderline(particle),
-    closest: closest_mark(particle).map(mark => (mark + 49) / 100),
+    closest: closest_approach(particle).map(turn => (turn.low + 50) / 100),
     rotation: turns.map(count => rounded(count, 1000)),
     flower: if turns is some(count) { flower(rounded(count, full_turn), tolerance) } else { none },
     from_peak: rounded(real_in_steps(energy_from_peak(particle)), 1),

@@ -40,7 +40,8 @@ fn turns_between(inner: F64, outer: F64) -> F64 {
 
 fn expect_true_figures(particle: Particle, tolerance: Tolerance) {
   orbit = Orbit(particle, tolerance)
-  (some(inner), some(outer)) = (closest_approach(particle), farthest_reach(particle)) else return
+  (some(inner), some(outer)) =
+    (closest_approach(particle)?.radius, farthest_reach(particle)?.radius) else return
   turns = turns_between(inner, outer)
   expect orbit.closest is some(shown) and F64(shown).is_near(1000.0 * inner, 0.5)
   expect orbit.rotation is some(shown) and F64(shown).is_near(1000.0 * turns, 0.501)
@@ -83,8 +84,9 @@ test "the tenth decimal of an energy is as good as the fifth" {
   )
   particle = launched(energy, momentum, radius: 7)
   expect rotation_per_lap(particle) is some(found) and found.is_near(turns, 1e-7)
-  expect closest_approach(particle) is some(found) and found.is_near(inner, 1e-9)
-  expect farthest_reach(particle) is some(found) and found.is_near(outer, 1e-9 + 1e-15 * outer)
+  expect closest_approach(particle)?.radius is some(found) and found.is_near(inner, 1e-9)
+  expect farthest_reach(particle)?.radius is some(found)
+    and found.is_near(outer, 1e-9 + 1e-15 * outer)
 }
 
 test "so do those of the orbits that whirl most, just under the peak" {

@@ -41,7 +41,7 @@ fn true_radius(orbit: Orbit, notch: Notch) -> F64 {
   if share == 0.0 { return launch }
   if share == 1.0 and orbit.fate == :falling { return 2.0 }
 
-  farthest = farthest_reach(particle) else {
+  farthest = farthest_reach(particle)?.radius else {
     (start, edge) = (stepper.start(particle), max(2.0 * launch, 20.0))
     run = time_until(particle, start, now => now.radius < 2.0 or now.radius > edge)
     return radius_after(particle, start, share * run)

@@ -32,19 +32,19 @@ const crest_gap = 1e-4
 
 pub fn trace(orbit: Orbit) -> Track {
   claim if closest_approach(orbit.particle) is some(closest) {
-    every point in result.points { point.radius >= closest }
+    every point in result.points { point.radius >= closest.radius }
   }
 
   claim if farthest_reach(orbit.particle) is some(farthest) {
-    every point in result.points { point.radius <= farthest }
+    every point in result.points { point.radius <= farthest.radius }
   }
 
   // The outline and the moving dot are held to these.
-  claim if closest_approach(orbit.particle) is some(closest) { result.inner == closest }
-  claim if farthest_reach(orbit.particle) is some(farthest) { result.outer == farthest }
+  claim if closest_approach(orbit.particle) is some(closest) { result.inner == closest.radius }
+  claim if farthest_reach(orbit.particle) is some(farthest) { result.outer == farthest.radius }
 
-  inner = closest_approach(orbit.particle) else horizon
-  outer = farthest_reach(orbit.particle) else edge(orbit)
+  inner = closest_approach(orbit.particle)?.radius else horizon
+  outer = farthest_reach(orbit.particle)?.radius else edge(orbit)
   curve = Curve(orbit.particle)
   start = curve.phase_at(start_depth(orbit.particle))
   from = if orbit.particle.launch.heading == :inward { start } else { -start }

@@ -10,7 +10,7 @@ test "every point of a track is where the stepped motion is at that time" {
   for particle in spread(launch) {
     // A lap out to a thousand M takes so long that two clocks which agree to one part in a million
     // put the particle in visibly different places when it comes back.
-    is_wide = farthest_reach(particle) is some(radius) and radius > 200.0
+    is_wide = farthest_reach(particle)?.radius is some(radius) and radius > 200.0
     drift = if is_wide { 1e-6 } else { 0.0 }
 
     var model = stepper.start(particle), now = 0.0
