@@ -9,14 +9,15 @@ import /site/src/model/energy_text { read_energy, write_energy }
 import /site/src/model/periodic { Tile, periodic_table }
 import /site/src/physics/orbit { Orbit }
 import /site/src/physics/particle { Launch, Particle, most_momentum }
+import /site/src/physics/roots { roots_at }
 import /site/src/physics/track { trace }
-import /site/src/physics/turning { farthest_reach }
 
 fn is_true(tile: Tile) -> Bool {
   energy = read_energy(write_energy(tile.energy)) else return false
   launch = Launch { radius: 12, heading: :inward }
+  depths = roots_at(energy, tile.momentum) else return false
   particle = Particle.launched_near(energy, tile.momentum, launch)
-    else return tile.closest.ceil() > tile.farthest
+    else return (1.0 / depths.inner).ceil() > 1.0 / depths.outer
   orbit = Orbit(particle, 5)
 
   // A path that crossed a turning point would panic.
@@ -30,8 +31,8 @@ fn is_true(tile: Tile) -> Bool {
     and orbit.flower is some(found)
     and found.shape == tile.shape
     and found.miss_in_degrees() <= 0.1
-    and orbit.closest == (tile.closest * 1000.0).round().to_int()
-    and farthest_reach(particle)?.radius.round_to(3) == tile.farthest.round_to(3)
+    and orbit.closest == tile.closest
+    and orbit.farthest() == tile.farthest
 }
 
 fn main() -> u8 {

@@ -2,9 +2,11 @@
 import extra/data_table { Query, column }
 import ./atlas
 import ./inspector { inspect }
+import ./model/decimal_text { write_thousandths }
 import ./model/measure { Measure }
 import ./model/rows { Row }
 import ./physics/energy { in_steps }
+import ./physics/orbit { Thousandths }
 
 // The order and the rows per page outlast the view, which goes whenever the selection is empty or
 // another tab is open. It comes back at its first page.
@@ -38,9 +40,9 @@ pub view OrbitTable() {
         match field {
           "energy" => <Chooser row={row}/>
           "momentum" => "{Measure.momentum.padded(row.momentum)}"
-          "closest" => "{fixed(row.closest)}"
-          "farthest" => "{fixed(row.farthest)}"
-          "rotation" => "{fixed(row.rotation)}"
+          "closest" => "{padded(row.closest)}"
+          "farthest" => "{padded(row.farthest)}"
+          "rotation" => "{padded(row.rotation)}"
           "borderline" => if row.borderline { "Borderline" }
           else => "{@table.cell_text(row, field)}"
         }
@@ -50,7 +52,9 @@ pub view OrbitTable() {
   </div>
 }
 
-fn fixed(value: F64?) -> Text { value.map(number => number.to_fixed(3)) else "" }
+fn padded(figure: Thousandths?) -> Text {
+  figure.map(count => write_thousandths(count, is_padded: true)) else ""
+}
 
 view Chooser(row: Row) {
   <button

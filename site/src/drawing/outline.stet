@@ -1,7 +1,6 @@
 // The straight lines that are drawn for a trail, none of which crosses the rings of its turning
 // points. Their corners are whole numbers, so what's checked is exactly what's written out.
 import ../physics/track { clearance }
-import ./lens
 import ./trail { Trail }
 
 // A corner is in ten-thousandths of the picture's unit. The widest orbits' inner rings are smaller

@@ -20,8 +20,6 @@ pub fn Measure.read(self, orbit: Orbit) -> Int? {
   }
 }
 
-pub fn Measure.real(self, value: Int) -> F64 { F64(value) / 10.0.powi(@places) }
-
 pub fn Measure.number(self, value: Int) -> Text { write_decimal(value, @places) }
 
 pub fn Measure.padded(self, value: Int) -> Text { write_decimal(value, @places, is_padded: true) }

@@ -3,8 +3,9 @@ import ../physics/energy { Energy, FineEnergy, energy_scale }
 import ../physics/family { circular_member, last_member, member_with }
 import ../physics/fate { fate_at, is_borderline_at }
 import ../physics/fate_proofs { marks_ignore_heading }
+import ../physics/floats { rounded }
 import ../physics/flower { Shape, most_petals }
-import ../physics/orbit { Orbit }
+import ../physics/orbit { Orbit, Thousandths, in_thousandths }
 import ../physics/particle { Heading, Launch, Momentum, Particle, real, steps_per_m }
 import ../physics/roots { roots_at }
 import ../physics/rotation { rotation_at }
@@ -52,8 +53,8 @@ pub type Tile {
   pub readonly energy: Energy,
   pub readonly momentum: Momentum,
   pub readonly is_borderline: Bool,
-  pub readonly closest: F64,
-  pub readonly farthest: F64,
+  pub readonly closest: Thousandths,
+  pub readonly farthest: Thousandths,
 }
   claim closes(@shape, @energy, @momentum)
   claim every heading: Heading {
@@ -71,7 +72,7 @@ fn Tile.new(shape: Shape, momentum: Momentum) -> Tile {
   claim result.shape == shape and result.momentum == momentum
 
   exact = member_with(shape, real(momentum)).energy
-  energy: Energy = FineEnergy.units(whole((exact * F64(energy_scale)).round()))
+  energy: Energy = FineEnergy.units(rounded(exact, energy_scale))
   if not closes(shape, energy, momentum) { panic("an orbit of the periodic table doesn't close") }
 
   proof marks_ignore_heading(energy, momentum)
@@ -81,8 +82,8 @@ fn Tile.new(shape: Shape, momentum: Momentum) -> Tile {
     energy,
     momentum,
     is_borderline: is_borderline_at(energy, momentum, :inward),
-    closest: 1.0 / depths.inner,
-    farthest: 1.0 / depths.outer,
+    closest: in_thousandths(1.0 / depths.inner),
+    farthest: in_thousandths(1.0 / depths.outer),
   }
 }
 

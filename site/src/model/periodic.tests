@@ -1,6 +1,5 @@
 import ../physics/orbit { Orbit }
 import ../physics/particle { Launch, Particle }
-import ../physics/turning { farthest_reach }
 import ./energy_text { read_energy, write_energy }
 
 // These figures, and the energies below, are from a calculation to 60 digits that searched on E.
@@ -53,8 +52,10 @@ test "a table has the shapes that exist at its L" {
 // What someone gets by typing a tile's E and L, wherever it can start.
 fn expect_true_tile(tile: Tile, launch: Launch) {
   energy = read_energy(write_energy(tile.energy)) else panic("it can be typed")
+  depths = roots_at(energy, tile.momentum) else panic("it has turning points")
+  (least_whole, most_whole) = ((1.0 / depths.inner).ceil(), (1.0 / depths.outer).floor())
   particle = Particle.launched_near(energy, tile.momentum, launch) else {
-    expect tile.closest.ceil() > tile.farthest
+    expect least_whole > most_whole
     return
   }
 
@@ -64,12 +65,10 @@ fn expect_true_tile(tile: Tile, launch: Launch) {
     expect orbit.flower is some(found)
       and found.shape == tile.shape
       and found.miss_in_degrees() < 0.1
-    expect orbit.closest == (tile.closest * 1000.0).round().to_int()
+    expect orbit.closest == tile.closest and orbit.farthest() == tile.farthest
   }
 
-  expect farthest_reach(particle)?.radius.round_to(3) == tile.farthest.round_to(3)
-  expect F64(particle.launch.radius)
-    == F64(launch.radius).clamp(tile.closest.ceil(), tile.farthest.floor())
+  expect F64(particle.launch.radius) == F64(launch.radius).clamp(least_whole, most_whole)
 }
 
 type Tiled = Int where 347_000 <= it <= 528_000

@@ -1,9 +1,9 @@
 // Orbits as rows of a table, and of a CSV file.
 import fields
 import ../physics/energy { Energy }
-import ../physics/orbit { Orbit }
+import ../physics/orbit { Orbit, Thousandths }
 import ../physics/particle { Conditions, Momentum }
-import ../physics/turning { farthest_reach }
+import ./decimal_text { write_thousandths }
 import ./energy_text { write_energy }
 import ./measure { Measure }
 import ./periodic { Tile }
@@ -12,9 +12,9 @@ pub data Row {
   energy: Energy,
   momentum: Momentum,
   class: Text,
-  closest: F64?,
-  farthest: F64?,
-  rotation: F64?,
+  closest: Thousandths?,
+  farthest: Thousandths?,
+  rotation: Thousandths?,
   petals: Int?,
   borderline: Bool,
 }
@@ -26,9 +26,9 @@ pub fn Row.new(orbit: Orbit) -> Row {
     energy: orbit.particle.energy,
     momentum: orbit.particle.momentum,
     class: orbit.fate.label,
-    closest: orbit.closest.map(value => Measure.closest.real(value)),
-    farthest: farthest_reach(orbit.particle).map(turn => turn.radius.round_to(3)),
-    rotation: orbit.rotation.map(value => Measure.rotation.real(value)),
+    closest: orbit.closest,
+    farthest: orbit.farthest(),
+    rotation: orbit.rotation,
     petals: orbit.flower?.shape.petals,
     borderline: orbit.is_borderline,
   }
@@ -46,7 +46,7 @@ pub fn to_csv(orbits: [Orbit]) -> Text {
     text.add("{write_energy(row.energy)},{Measure.momentum.number(row.momentum)},")
     text.add("{launch.radius},{launch.heading.name},{orbit.fate.name},{row.borderline},")
     text.add("{field(row.closest)},{field(row.farthest)},{field(row.rotation)},")
-    text.add("{field(row.petals.map(count => F64(count)))}\n")
+    text.add("{row.petals.map(count => "{count}") else ""}\n")
   }
 
   text
@@ -60,11 +60,11 @@ pub fn tiles_to_csv(tiles: [Tile]) -> Text {
   for tile in tiles {
     text.add("{tile.shape.petals},{tile.shape.turns},")
     text.add("{write_energy(tile.energy)},{Measure.momentum.number(tile.momentum)},")
-    text.add("{field(tile.closest.round_to(3))},{field(tile.farthest.round_to(3))},")
+    text.add("{field(tile.closest)},{field(tile.farthest)},")
     text.add("{tile.is_borderline}\n")
   }
 
   text
 }
 
-fn field(value: F64?) -> Text { value.map(number => number.without_exponent()) else "" }
+fn field(figure: Thousandths?) -> Text { figure.map(count => write_thousandths(count)) else "" }

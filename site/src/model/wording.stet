@@ -7,7 +7,7 @@ import ../physics/orbit { Orbit }
 import ../physics/particle { Particle, least_radius, most_radius, real }
 import ../physics/potential { peak_radius }
 import ../physics/track { Point }
-import ../physics/turning { farthest_reach }
+import ./decimal_text { write_thousandths }
 import ./energy_text { write_energy }
 import ./measure { Measure }
 import ./periodic { Family, Tile }
@@ -75,7 +75,7 @@ fn length(value: F64, places: Int, digits: Int) -> Text {
 pub data Fact { key name: Text, value: Text }
 
 pub fn facts(orbit: Orbit) -> List<Fact> {
-  farthest = farthest_reach(orbit.particle).map(turn => "{turn.radius.round_to(3)} M")
+  farthest = orbit.farthest().map(radius => "{write_thousandths(radius)} M")
   var found: List<Fact> = [
     Fact { name: "Closest approach", value: figure(orbit, :closest) },
     Fact { name: "Farthest reach", value: farthest else "None" },
@@ -99,6 +99,6 @@ pub fn need(family: Family) -> Text {
 }
 
 pub fn why_unreachable(tile: Tile) -> Text {
-  reach = "from {tile.closest.round_to(3)} to {tile.farthest.round_to(3)} M"
+  reach = "from {write_thousandths(tile.closest)} to {write_thousandths(tile.farthest)} M"
   "It runs {reach}, so it can't start at any whole radius from {least_radius} to {most_radius} M."
 }

@@ -7,16 +7,20 @@ import ./flower { Flower, Rotation, Tolerance, flower, full_turn }
 import ./particle { Particle }
 import ./potential { energy_from_peak }
 import ./rotation { rotation_per_lap }
-import ./turning { closest_approach }
+import ./turning { closest_approach, farthest_reach }
 
-// The closest approach and the rotation are in thousandths, just as they're shown, so a brush takes
-// in exactly the particles whose figures are within it.
+// Turning points and rotations are kept just as they're shown, so a brush takes in exactly the
+// particles whose figures are within it.
+pub type Thousandths = Int
+
+pub fn in_thousandths(value: F64) -> Thousandths { rounded(value, 1000) }
+
 pub type Orbit {
   pub readonly particle: Particle,
   pub readonly fate: Fate,
   pub readonly is_borderline: Bool,
-  pub readonly closest: Int?,
-  pub readonly rotation: Int?,
+  pub readonly closest: Thousandths?,
+  pub readonly rotation: Thousandths?,
   pub readonly flower: Flower?,
   pub readonly from_peak: EnergySteps,
 }
@@ -55,10 +59,15 @@ pub fn Orbit.new(particle: Particle, tolerance: Tolerance) -> Orbit {
     fate: fate(particle),
     is_borderline: is_borderline(particle),
     closest: closest_approach(particle).map(turn => (turn.low + 50) / 100),
-    rotation: turns.map(count => rounded(count, 1000)),
+    rotation: turns.map(in_thousandths),
     flower: if turns is some(count) { flower(rounded(count, full_turn), tolerance) } else { none },
     from_peak: rounded(real_in_steps(energy_from_peak(particle)), 1),
   }
+}
+
+// No brush needs this, so it isn't kept, and a survey doesn't pay for finding it.
+pub fn Orbit.farthest(self) -> Thousandths? {
+  farthest_reach(@particle).map(turn => in_thousandths(turn.radius))
 }
 
 // No two particles of one grid have the same id.
