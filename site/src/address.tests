@@ -133,5 +133,5 @@ test "a quick run of changes isn't undone by the address catching up" {
 
 test "a link that's been mangled still opens" {
   tab = open_tab("/?rows=-9e13_9e13&columns=5_5&rotation=-9e15_9e15&radius=lots&e=%20#top")
-  expect counts(tab).ends_with(" 0 0") and tab.value("Launch radius") == "12"
+  expect counts(tab) == "242 242 0 0" and tab.value("Launch radius") == "12"
 }

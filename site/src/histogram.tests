@@ -86,16 +86,16 @@ test "moving one end of a sight's brush leaves the other, and Back undoes it" {
   tab.click("Sights")
   tab.click("Slingshots")
   tab.press_in("Least closest approach", "right")
-  expect ranges(tab) == ["3.437 to 4.5 M"] and counts(tab).starts_with("1,154 ")
+  expect ranges(tab) == ["3.437 to 4.5 M"] and counts(tab) == "1,154 1 1,153 0"
   tab.back()
-  expect ranges(tab) == ["3 to 4.5 M"] and counts(tab).starts_with("1,161 ")
+  expect ranges(tab) == ["3 to 4.5 M"] and counts(tab) == "1,161 1 1,160 0"
 }
 
 test "moving one end of a link's brush leaves the other" {
   tab = open_tab("/?closest=5_7")
-  expect counts(tab).starts_with("1,982 ")
+  expect counts(tab) == "1,982 972 1,010 0"
   tab.press_in("Greatest closest approach", "left")
-  expect ranges(tab) == ["5 to 6.964 M"] and counts(tab).starts_with("1,936 ")
+  expect ranges(tab) == ["5 to 6.964 M"] and counts(tab) == "1,936 948 988 0"
 }
 
 test "a brush that's beyond its axis selects nothing more when it's narrowed" {
@@ -103,7 +103,7 @@ test "a brush that's beyond its axis selects nothing more when it's narrowed" {
   tab.press_in("Least energy", "right")
   expect ranges(tab) == ["1.1 to 1.2"] and counts(tab) == "0 0 0 0"
   tab.press_in("Least energy", "left")
-  expect ranges(tab) == ["1.024 to 1.2"] and counts(tab).starts_with("121 ")
+  expect ranges(tab) == ["1.024 to 1.2"] and counts(tab) == "121 0 50 71"
 }
 
 // The two ends of the one brush, as they're written, and the size of the selection.

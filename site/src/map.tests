@@ -1,5 +1,7 @@
 import test_tabs { BoundingBox, css, open_tab }
-import ./page { corners, drag_on_map, enter, outline, point_at_cell }
+import ./page {
+  cell_middle, corners, drag_on_map, enter, outline, place_in, point_at_cell, share_of_map,
+}
 
 with test_tabs
 
@@ -21,7 +23,7 @@ test "the particle under the mouse is previewed, out of the mouse's way" {
 test "the ring and the axes' labels are where their values are on the map" {
   tab = open_tab("/?e=1&l=4")
   map = tab.bounding_box(css("#map"))
-  (x, y) = (map.x + map.width * 56.5 / 121.0, map.y + map.height * 30.5 / 101.0)
+  (x, y) = place_in(map, share_of_map(cell_middle(56, 70)))
   ring = tab.bounding_box(css(".map .chosen"))
   across = tab.bounding_box(css(".map .ticks.across span", text: "4"))
   up = tab.bounding_box(css(".map .ticks.up span", text: "1"))
@@ -135,8 +137,8 @@ test "a class's name keeps off the ring and the family's line, and is under the 
   (map, names) = (tab.bounding_box(css("#map")), tab.bounding_boxes(css(".class-name")))
   expect names.size == 3
   expect not names.any(name => name.overlaps(tab.bounding_box(css(".map .chosen"))))
-  for (x, y) in corners(outline(tab, "#map .casing")) {
-    (left, top) = (map.x + map.width * x / 121.0, map.y + map.height * y / 101.0)
+  for corner in corners(outline(tab, "#map .casing")) {
+    (left, top) = place_in(map, share_of_map(corner))
     expect not names.any(name => name.overlaps(BoundingBox {
       x: left,
       y: top,

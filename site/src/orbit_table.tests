@@ -65,7 +65,7 @@ test "the order and the rows per page last through a brush from the hatched part
   expect counts(tab) == "0 0 0 0"
   point_at_cell(tab, 48, 60)
   tab.pointer_up()
-  expect counts(tab).starts_with("1,770 ")
+  expect counts(tab) == "1,770 1,758 0 12"
   expect sorted_by(tab) == (["Closest / M"], "ascending") and tab.count(css("tbody tr")) == 100
 
   for name in ["Paths", "Periodic table", "Table"] { tab.click(name) }

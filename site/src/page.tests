@@ -1,9 +1,11 @@
 // Ways for page tests to read the page back.
 import math { tau }
-import test_tabs { BrowserTab, css }
+import test_tabs { BoundingBox, BrowserTab, css }
 
 // The size of the selection, and then of each class in it.
 pub fn counts(tab: BrowserTab) -> Text { tab.texts(css(".total b, .classes b")).join(" ") }
+
+pub fn clock(tab: BrowserTab) -> Text { tab.texts(css(".clock")).join("") }
 
 // The pairs of numbers that follow each M or L in a path.
 pub fn corners(outline: Str) -> List<(F64, F64)> {
@@ -17,9 +19,20 @@ pub fn outline(tab: BrowserTab, selector: Str) -> Text {
   tab.attribute(css(selector), "d") else panic("{selector} isn't a path")
 }
 
-// Points at the middle of a cell of the map. Rows count up from the lowest energy.
+// The middle of a cell, in the map's own coordinates. Rows count up from the lowest energy.
+pub fn cell_middle(column: Int, row: Int) -> (F64, F64) { (F64(column) + 0.5, 100.5 - F64(row)) }
+
+// How far across and down the map such a place is, from 0 to 1.
+pub fn share_of_map(place: (F64, F64)) -> (F64, F64) { (place.0 / 121.0, place.1 / 101.0) }
+
+// Where in the window a box has the place that's these shares across and down it.
+pub fn place_in(box: BoundingBox, share: (F64, F64)) -> (F64, F64) {
+  (box.x + share.0 * box.width, box.y + share.1 * box.height)
+}
+
 pub fn point_at_cell(tab: BrowserTab, column: Int, row: Int) {
-  tab.point_at(css("#map"), F64(column) + 0.5, 100.5 - F64(row))
+  (x, y) = cell_middle(column, row)
+  tab.point_at(css("#map"), x, y)
 }
 
 pub fn drag_on_map(tab: BrowserTab, from: (Int, Int), to: (Int, Int)) {

@@ -1,9 +1,7 @@
 import test_tabs { BrowserTab, css, open_blank_tab, open_tab, wait }
-import ./page { corners, number, outline }
+import ./page { clock, corners, number, outline }
 
 with test_tabs
-
-fn clock(tab: BrowserTab) -> Text { tab.texts(css(".clock")).join("") }
 
 test "the particle moves until it's paused, and starts over when another is chosen" {
   tab = open_tab("/")

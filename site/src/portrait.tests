@@ -1,6 +1,6 @@
 // The close-up. A distance here is from a picture's middle, as a share of the rim's.
 import test_tabs { BrowserTab, becomes_true, css, open_blank_tab, open_tab }
-import ./page { corners, counts, enter, number, outline, point_at_cell, reach_of, turns_of }
+import ./page { clock, corners, counts, enter, number, outline, point_at_cell, reach_of, turns_of }
 
 with test_tabs
 
@@ -27,7 +27,6 @@ fn share(distance: F64) -> F64 { (distance / 1000.0).round_to(3) }
 fn path(tab: BrowserTab) -> Text { outline(tab, ".portrait .track") }
 fn distances(tab: BrowserTab) -> List<F64> { corners(path(tab)).map(((x, y)) => x.hypot(y)) }
 fn radius_of(tab: BrowserTab, circle: Str) -> F64 { share(number(tab, circle, "r")) }
-fn clock(tab: BrowserTab) -> Text { tab.texts(css(".clock")).join("") }
 fn caption(tab: BrowserTab) -> List<Text> { tab.texts(css(".portrait + figcaption")) }
 
 // Where the path starts and ends.

@@ -31,9 +31,20 @@ pub fn spread(launch: Launch) -> List<Particle> {
   )
 }
 
+// The energy of the barrier's peak, if there's a barrier.
+pub fn peak_energy(momentum: Momentum) -> F64? {
+  level(real(momentum), try peak_radius(real(momentum)))
+}
+
+// The last energy before the peak that a grid can have.
+pub fn under_peak(momentum: Momentum) -> Energy {
+  peak = peak_energy(momentum) else panic("it has a peak")
+  from_steps((peak * 1e5).floor().to_int() else panic("a peak is finite"))
+}
+
 // The energies on either side of the barrier's peak, which floats can miss by one.
 pub fn beside_peak(momentum: Momentum, heading: Heading = :inward) -> List<Particle> {
-  peak = level(real(momentum), peak_radius(real(momentum)) else panic("it has a peak"))
+  peak = peak_energy(momentum) else panic("it has a peak")
   under = (peak * 1e10).floor().to_int() else panic("a peak is finite")
   [under - 1, under, under + 1, under + 2].filter_map(
     units => Particle.launched(FineEnergy.units(units), momentum, Launch { radius: 6, heading })

@@ -5,7 +5,7 @@ import ./model/scene { Scene }
 import ./model/selection { Filter }
 import ./model/sights { sights }
 import ./model/span { Span }
-import ./page { counts, ranges }
+import ./page { cell_middle, counts, place_in, ranges, share_of_map }
 
 with test_tabs
 
@@ -40,13 +40,11 @@ fn drag_steadily(tab: BrowserTab, target: Str, from: (F64, F64), to: (F64, F64),
 
 fn point_in(tab: BrowserTab, box: BoundingBox, across: F64, down: F64) {
   page = tab.bounding_box(css(".page"))
-  (x, y) = (box.x + across * box.width, box.y + down * box.height)
+  (x, y) = place_in(box, (across, down))
   tab.point_at(css(".page"), x - page.x, y - page.y)
 }
 
-fn cell(column: Int, row: Int) -> (F64, F64) {
-  ((F64(column) + 0.5) / 121.0, (100.5 - F64(row)) / 101.0)
-}
+fn cell(column: Int, row: Int) -> (F64, F64) { share_of_map(cell_middle(column, row)) }
 
 test "a slow drag on a scrolled page selects the cells that it covers" {
   set_time_limit(120s)

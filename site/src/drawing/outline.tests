@@ -1,12 +1,12 @@
 import math { tau }
 import ../page { corners, reach_of, turns_of }
-import ../physics/energy { Energy, FineEnergy, from_steps }
+import ../physics/energy { Energy, FineEnergy, energy_step, from_steps }
 import ../physics/orbit { Orbit }
 import ../physics/particle { Heading, Launch, Momentum, Particle, least_to_start, real }
-import ../physics/potential { level, peak_radius }
+import ../physics/potential { level }
 import ../physics/track { Track, trace }
 import ../physics/turning { closest_approach, farthest_reach }
-import ../samples { finest, launched }
+import ../samples { finest, launched, under_peak }
 import ./lens { Lens }
 import ./trail { Trail }
 
@@ -112,10 +112,9 @@ test "nor is one of the roundest orbits at each radius" {
 
 test "nor is one of those that whirl just under or over the peak" {
   for momentum in 350_000..=600_000 by 12_503 {
-    peak = level(real(momentum), peak_radius(real(momentum)) else panic("it has a peak"))
-    under = (peak * 1e5).floor().to_int_clamped(80_000, 139_999)
-    for energy in [under, under + 1] {
-      expect_sound_outline(launched(from_steps(energy), momentum, radius: 6))
+    under = under_peak(momentum)
+    for energy in [under, under + energy_step] {
+      expect_sound_outline(launched(energy, momentum, radius: 6))
     }
   }
 }

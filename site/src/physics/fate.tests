@@ -1,7 +1,6 @@
-import ../samples { launched, spread }
+import ../samples { launched, peak_energy, spread }
 import ./energy { from_steps }
-import ./particle { Launch, most_momentum, real }
-import ./potential { level, peak_radius }
+import ./particle { Launch, most_momentum }
 import ./stepper
 
 // At r = 12 with L = 4, the potential is 25/27, whose root is 0.96225044864….
@@ -96,8 +95,8 @@ test "a particle that's exactly 0.0005 under the peak is marked, though the tie 
 test "E = 1 and L = 4 is the only tie with the peak" {
   var ties = List<(FineEnergy, Int)>()
   for momentum in 0..=most_momentum {
-    radius = peak_radius(real(momentum)) else continue
-    nearest = FineEnergy.units((level(real(momentum), radius) * 1e10).round().to_int_clamped())
+    peak = peak_energy(momentum) else continue
+    nearest = FineEnergy.units((peak * 1e10).round().to_int_clamped())
     if barrier(nearest, momentum) == :crest { ties.push((nearest, momentum)) }
   }
 

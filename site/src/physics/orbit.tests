@@ -1,9 +1,8 @@
 import math { pi }
-import ../samples { home_orbits, launched }
+import ../samples { home_orbits, launched, under_peak }
 import ./energy { Energy, from_steps }
 import ./flower { Shape }
-import ./particle { Launch, Momentum, Radius, real }
-import ./potential { level, peak_radius }
+import ./particle { Launch, Momentum, Radius }
 import ./turning { closest_approach, farthest_reach }
 
 test "an orbit has the figures of its particle" {
@@ -91,9 +90,7 @@ test "the tenth decimal of an energy is as good as the fifth" {
 
 test "so do those of the orbits that whirl most, just under the peak" {
   for momentum in 346_500..400_000 by 97 {
-    peak = level(real(momentum), peak_radius(real(momentum)) else panic("it has a peak"))
-    under = (peak * 1e5).floor().to_int_clamped(80_000, 140_000)
-    if Particle.launched(from_steps(under), momentum, Launch { radius: 6, heading: :inward })
+    if Particle.launched(under_peak(momentum), momentum, Launch { radius: 6, heading: :inward })
         is some(particle) {
       expect_true_figures(particle, 10)
     }

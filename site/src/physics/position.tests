@@ -10,14 +10,13 @@ import ./turning { farthest_reach }
 type Notch = Int where 0 <= it <= 1000
 type Digit = Int where 1 <= it <= 9
 
-fn time_step(now: Motion) -> F64 {
-  0.001 * now.radius / (now.speed.abs() + (1.0 / now.radius).sqrt())
-}
+// The clock has more digits to get right than a flight does, so its steps are shorter.
+const stride = 0.001
 
 fn time_until(particle: Particle, from: Motion, is_past: fn(Motion) -> Bool) -> F64 {
   var now = from, time = 0.0, scale = 1.0
   while scale > 1e-6 {
-    step = scale * time_step(now)
+    step = scale * now.time_step(stride)
     next = now.after(step, particle)
     if is_past(next) { scale /= 2.0 } else { (now, time) = (next, time + step) }
   }
@@ -28,7 +27,7 @@ fn time_until(particle: Particle, from: Motion, is_past: fn(Motion) -> Bool) -> 
 fn radius_after(particle: Particle, from: Motion, time: F64) -> F64 {
   var now = from, left = time
   while left > 0.0 {
-    step = min(time_step(now), left)
+    step = min(now.time_step(stride), left)
     (now, left) = (now.after(step, particle), left - step)
   }
 

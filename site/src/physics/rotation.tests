@@ -1,8 +1,7 @@
 import math { tau }
-import ../samples { is_about, launched, spread }
-import ./energy { from_steps }
-import ./particle { Launch, real }
-import ./potential { level, peak_radius }
+import ../samples { is_about, launched, spread, under_peak }
+import ./energy { energy_step }
+import ./particle { Launch }
 import ./stepper
 
 test "the rotation is that of the stepped motion" {
@@ -27,10 +26,9 @@ test "a wide, round orbit advances by nearly 1/√(1 − 6/r)" {
 
 test "the rotation stays finite, and grows, all the way up to the peak" {
   for momentum in 350_000..400_000 by 101 {
-    peak = level(real(momentum), peak_radius(real(momentum)) else panic("it has a peak"))
-    under = (peak * 1e5).floor().to_int_clamped(80_002, 140_000)
-    [lower, higher] = [under - 1, under].filter_map(
-      energy => rotation_per_lap(launched(from_steps(energy), momentum, radius: 6))
+    under = under_peak(momentum)
+    [lower, higher] = [under - energy_step, under].filter_map(
+      energy => rotation_per_lap(launched(energy, momentum, radius: 6))
     ) else panic("both orbit")
     expect 2.0 < lower < higher < 40.0
   }

@@ -35,6 +35,11 @@ pub fn Motion.after(self, time: F64, particle: Particle) -> Motion {
   @plus(first, time / 6.0).plus(second, time / 3.0).plus(third, time / 3.0).plus(fourth, time / 6.0)
 }
 
+// A time in which the particle moves by about this share of its radius.
+pub fn Motion.time_step(self, share: F64) -> F64 {
+  share * @radius / (@speed.abs() + (1.0 / @radius).sqrt())
+}
+
 pub type Ending = fell | left | stayed
 
 // What happened, with the radius and the angle of each of the first three turns.
@@ -46,7 +51,7 @@ pub fn fly(particle: Particle) -> Flight {
     if now.radius < 2.0 { return Flight { ending: :fell, turns } }
     if now.radius > 1e6 { return Flight { ending: :left, turns } }
 
-    time = 0.004 * now.radius / (now.speed.abs() + (1.0 / now.radius).sqrt())
+    time = now.time_step(0.004)
     next = now.after(time, particle)
     if (now.speed < 0.0) != (next.speed < 0.0) {
       turns.push(now.after(time * now.speed / (now.speed - next.speed), particle))
