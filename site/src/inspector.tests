@@ -1,5 +1,6 @@
 import test_tabs { BrowserTab, css, open_tab, role }
 import ./page { corners, counts, enter, number, outline, point_at_cell, reach_of }
+import ./portrait_readers { distances, hole_radius, path, rings }
 
 with test_tabs
 
@@ -15,11 +16,11 @@ test "the chosen flower's figures are shown, and it's drawn between its two ring
   expect tab.texts(css("#inspector dd"))
     == ["6.064 M", "23.067 M", "1.667 turns", "0.1°", "(3, 0, 2)"]
 
-  ring = number(tab, ".portrait .hole + .turn", "r")
+  ring = rings(tab)[0]
   expect ring.is_near(1000.0 * 6.064 / 23.067, 0.1)
-  expect number(tab, ".portrait .hole", "r").is_near(1000.0 * 2.0 / 23.067, 0.1)
-  points = corners(outline(tab, ".portrait .track"))
-  expect points.size > 600 and points.all(((x, y)) => ring <= x.hypot(y) <= 1000.0)
+  expect hole_radius(tab).is_near(1000.0 * 2.0 / 23.067, 0.1)
+  drawn = distances(tab)
+  expect drawn.size > 600 and drawn.all(distance => ring <= distance <= 1000.0)
   expect outline(tab, "#chart-energy .chosen") == "M31.5 0v100"
 }
 
@@ -78,7 +79,7 @@ test "an energy's tenth decimal can decide its class, and an eleventh is rounded
   for (energy, class) in [("0.9877458769", "Orbiting"), ("0.987745877", "Falling in")] {
     enter(tab, "Chosen energy", energy)
     expect heading(tab) == [class, "Borderline"] and tab.address() == "/?e={energy}&l=3.9"
-    expect corners(outline(tab, ".portrait .track")).size > 400
+    expect corners(path(tab)).size > 400
   }
 
   enter(tab, "Chosen energy", "0.98774539928")
@@ -89,9 +90,9 @@ test "an energy's tenth decimal can decide its class, and an eleventh is rounded
 
 test "no line of a wide orbit's portrait crosses either of its rings" {
   tab = open_tab("/?e={each("0.9992", "0.99999")}&l=4.2&root={each(false, true)}")
-  (nearest, farthest) = reach_of(outline(tab, ".portrait .track"))
-  expect nearest >= number(tab, ".portrait .hole + .turn", "r")
-  expect farthest <= number(tab, ".portrait .turn + .turn", "r")
+  (nearest, farthest) = reach_of(path(tab))
+  expect nearest >= rings(tab)[0]
+  expect farthest <= rings(tab)[1]
 }
 
 test "the widest orbits are drawn between their turning points" {
@@ -102,9 +103,9 @@ test "the widest orbits are drawn between their turning points" {
   tab = open_tab("/?{query}&root={each(false, true)}")
   expect heading(tab).first() == title and heading(tab).last() == "Borderline"
   expect tab.texts(css("#inspector dd"))[..2].join(" to ") == turning
-  (nearest, farthest) = reach_of(outline(tab, ".portrait .track"))
-  expect number(tab, ".portrait .hole + .turn", "r") <= nearest < 1.2
-  expect 999.99 < farthest <= number(tab, ".portrait .turn + .turn", "r")
+  (nearest, farthest) = reach_of(path(tab))
+  expect rings(tab)[0] <= nearest < 1.2
+  expect 999.99 < farthest <= rings(tab)[1]
 }
 
 test "the chosen particle is a flower only within the tolerance" {
@@ -118,6 +119,6 @@ test "the chosen particle is a flower only within the tolerance" {
 test "the portrait's rings follow the square-root switch" {
   tab = open_tab("/")
   tab.click("Square-root radius")
-  ring = number(tab, ".portrait .hole + .turn", "r")
+  ring = rings(tab)[0]
   expect ring.is_near(1000.0 * (6.064 / 23.067).sqrt(), 0.1)
 }

@@ -1,7 +1,13 @@
 import test_tabs { BrowserTab, css, open_blank_tab, open_tab, wait }
-import ./page { clock, corners, number, outline }
+import ./page { clock, corners, outline }
+import ./portrait_readers { distance_of, hole_radius, path, place_of }
 
 with test_tabs
+
+fn clock_at(tab: BrowserTab, notch: Int) -> Text {
+  tab.type("Proper time", "{notch}")
+  clock(tab)
+}
 
 test "the particle moves until it's paused, and starts over when another is chosen" {
   tab = open_tab("/")
@@ -61,13 +67,13 @@ test "nothing moves by itself for someone who asks for less motion" {
 
 test "the dot goes counterclockwise, by 5/3 of a turn in each lap" {
   tab = open_tab("/")
-  expect corners(outline(tab, ".portrait .track"))[1].1 < 0.0
+  expect corners(path(tab))[1].1 < 0.0
 
   // The first and second of its three laps end at 12 M, which is drawn at 520.
   for (notch, x, y) in [("333", -260.0, 450.0), ("667", -260.0, -450.0)] {
     tab.type("Proper time", notch)
-    expect number(tab, ".portrait .particle", "cx").is_near(x, 12.0)
-    expect number(tab, ".portrait .particle", "cy").is_near(y, 12.0)
+    (across, down) = place_of(tab, :particle)
+    expect across.is_near(x, 12.0) and down.is_near(y, 12.0)
   }
 }
 
@@ -106,16 +112,10 @@ test "the clock's radius is right on a wide orbit" {
   expect clock_at(tab, 1000) == "τ 1.56e16 M · r 12.0 M"
 }
 
-fn clock_at(tab: BrowserTab, notch: Int) -> Text {
-  tab.type("Proper time", "{notch}")
-  clock(tab)
-}
-
 test "the dot is where the clock says" {
   tab = open_tab("/?e=0.9992&l=4")
   expect clock_at(tab, 58).ends_with("r 1100.3 M")
-  (x, y) = (number(tab, ".portrait .particle", "cx"), number(tab, ".portrait .particle", "cy"))
 
   // The hole is 2 M in radius.
-  expect (2.0 * x.hypot(y) / number(tab, ".portrait .hole", "r")).is_near(1100.3, 0.05)
+  expect (2.0 * distance_of(tab, :particle) / hole_radius(tab)).is_near(1100.3, 0.05)
 }

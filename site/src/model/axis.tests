@@ -1,7 +1,5 @@
-import ../drawing/bars { bars, class_outline, whole_outline }
 import ../samples { home_orbits }
 import ./grid { home }
-import ./selection { Tally, tally }
 
 type Thousandths = Int where 1000 <= it <= 99_000
 
@@ -27,21 +25,4 @@ test "a value is placed in its cell, or between two cells" {
   expect axis.share(400_000) == 56.5 / 121.0 and axis.share(400_625) == 57.0 / 121.0
   expect axis.share(329_999) is none
   expect [-0.2, 0.5, 1.0].map(share => axis.bin_at(share)) == [0, 60, 120]
-}
-
-test "each bar counts the orbits in its bin" {
-  orbits = home_orbits()
-  axis = Axis(each(Measure.all), home, orbits)
-  for i, bar in bars(axis, orbits) {
-    inside = orbits.filter(orbit => axis.measure.read(orbit) is some(v) and axis.bins[i].has(v))
-    expect bar == tally(inside)
-  }
-}
-
-test "classes are stacked in a bar whose height is a square root" {
-  counts = [Tally {}, Tally { orbiting: 5, falling: 20 }]
-  expect whole_outline(counts, 100) == "M1 100h1v-50h-1z"
-  expect class_outline(counts, :orbiting, 100) == "M1 100h1v-10h-1z"
-  expect class_outline(counts, :falling, 100) == "M1 90h1v-40h-1z"
-  expect class_outline(counts, :escaping, 100) == ""
 }

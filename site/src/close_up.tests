@@ -1,6 +1,7 @@
 // The close-up. A distance here is from a picture's middle, as a share of the rim's.
 import test_tabs { BrowserTab, becomes_true, css, open_blank_tab, open_tab }
-import ./page { clock, corners, counts, enter, number, outline, point_at_cell, reach_of, turns_of }
+import ./page { clock, counts, enter, number, outline, point_at_cell, reach_of, turns_of }
+import ./portrait_readers { caption, distance_of, distances, hole_radius, path, place_of, rings }
 
 with test_tabs
 
@@ -24,10 +25,8 @@ fn choose_tile(tab: BrowserTab, momentum: Str, shape: Str) {
 }
 
 fn share(distance: F64) -> F64 { (distance / 1000.0).round_to(3) }
-fn path(tab: BrowserTab) -> Text { outline(tab, ".portrait .track") }
-fn distances(tab: BrowserTab) -> List<F64> { corners(path(tab)).map(((x, y)) => x.hypot(y)) }
+fn ring_shares(tab: BrowserTab) -> List<F64> { rings(tab).map(share) }
 fn radius_of(tab: BrowserTab, circle: Str) -> F64 { share(number(tab, circle, "r")) }
-fn caption(tab: BrowserTab) -> List<Text> { tab.texts(css(".portrait + figcaption")) }
 
 // Where the path starts and ends.
 fn ends(tab: BrowserTab) -> (F64, F64) {
@@ -46,24 +45,10 @@ fn turns(tab: BrowserTab) -> (F64, F64) {
   (turns_of(path(tab)).round_to(2), turns_of(path(tab), within: 999.99).round_to(2))
 }
 
-fn place_of(tab: BrowserTab, mark: Str) -> (F64, F64) {
-  (number(tab, ".portrait {mark}", "cx"), number(tab, ".portrait {mark}", "cy"))
-}
-
-fn distance_of(tab: BrowserTab, mark: Str) -> F64 {
-  (x, y) = place_of(tab, mark)
-  share(x.hypot(y))
-}
-
-fn rings(tab: BrowserTab) -> List<F64> {
-  selectors = [".portrait .hole + .turn", ".portrait .turn + .turn"]
-  selectors[..tab.count(css(".portrait .turn"))].map(ring => radius_of(tab, ring))
-}
-
 test "a close-up draws the chosen flower where it is inside 10 M, and on the rim outside that" {
   set_time_limit(120s)
   tab = open_close_up()
-  expect radius_of(tab, ".portrait .hole") == 0.2 and rings(tab) == [0.606]
+  expect share(hole_radius(tab)) == 0.2 and ring_shares(tab) == [0.606]
   expect caption(tab) == ["Rim: 10 M and beyond"] and radius_of(tab, ".portrait .rim") == 1.0
   expect ends(tab) == (1.0, 1.0) and extent(tab) == (0.606, 1.0) and turns(tab) == (5.0, 2.87)
   shares = distances(tab).map(share)
@@ -73,7 +58,7 @@ test "a close-up draws the chosen flower where it is inside 10 M, and on the rim
   }
 
   expect arrivals == 3
-  expect distance_of(tab, ".start") == 1.0 and distance_of(tab, ".particle") == 1.0
+  expect share(distance_of(tab, :start)) == 1.0 and share(distance_of(tab, :particle)) == 1.0
   expect tab.texts(css("#inspector dd"))[..2] == ["6.064 M", "23.067 M"]
   expect clock(tab) == "τ 0 M · r 12.0 M"
 
@@ -90,13 +75,13 @@ test "Square-root radius still applies, the link keeps both switches, and Back u
   expect tab.address() == "/?root=true&closeup=true"
   tab.reload()
   expect tab.is_checked("Close-up") and tab.is_checked("Square-root radius")
-  expect radius_of(tab, ".portrait .hole") == 0.447 and rings(tab) == [0.779]
+  expect share(hole_radius(tab)) == 0.447 and ring_shares(tab) == [0.779]
   expect caption(tab) == ["Rim: 10 M and beyond"] and radius_of(tab, ".portrait .rim") == 1.0
   expect extent(tab) == (0.779, 1.0) and turns(tab) == (5.0, 2.87)
   tab.back()
   expect tab.is_checked("Close-up") and not tab.is_checked("Square-root radius")
   tab.back()
-  expect not tab.is_checked("Close-up") and path(tab) == before and rings(tab) == [0.263, 1.0]
+  expect not tab.is_checked("Close-up") and path(tab) == before and ring_shares(tab) == [0.263, 1.0]
   expect caption(tab) == [] and tab.count(css(".portrait .rim")) == 0
 }
 
@@ -108,15 +93,15 @@ test "a close-up shows the whirls of an orbit that reaches millions of M" {
   expect extent(tab) == (0.4, 1.0) and turns(tab) == (4.0, 3.33)
   expect outline(tab, "#exact [aria-pressed=true] path") == path(tab)
   tab.type("Proper time", "500")
-  expect distance_of(tab, ".particle") == 1.0 and clock(tab).contains(" r 3265831.")
+  expect share(distance_of(tab, :particle)) == 1.0 and clock(tab).contains(" r 3265831.")
 }
 
 test "an orbit that stays inside the rim has both of its rings" {
   set_time_limit(120s)
   tab = open_close_up()
   choose_tile(tab, "3.5", "1 petal, 3 turns")
-  expect extent(tab) == (0.588, 0.808) and rings(tab) == [0.588, 0.808]
-  expect distance_of(tab, ".start") == 0.8
+  expect extent(tab) == (0.588, 0.808) and ring_shares(tab) == [0.588, 0.808]
+  expect share(distance_of(tab, :start)) == 0.8
 }
 
 test "a falling path goes from the rim to the hole, and an escaping one back to the rim" {
@@ -124,17 +109,17 @@ test "a falling path goes from the rim to the hole, and an escaping one back to 
   tab = open_close_up()
   choose(tab, "0.9992", "3.8375")
   expect tab.texts(css("#inspector h2")) == ["Falling in"]
-  expect ends(tab) == (1.0, 0.2) and rings(tab) == []
+  expect ends(tab) == (1.0, 0.2) and ring_shares(tab) == []
   choose(tab, "1.024", "4.2125")
   expect tab.texts(css("#inspector h2")) == ["Escaping"]
-  expect ends(tab) == (1.0, 1.0) and extent(tab) == (0.429, 1.0) and rings(tab) == [0.429]
+  expect ends(tab) == (1.0, 1.0) and extent(tab) == (0.429, 1.0) and ring_shares(tab) == [0.429]
 }
 
 test "the particle at the crest winds from the rim onto its ring" {
   set_time_limit(120s)
   tab = open_close_up()
   choose(tab, "1", "4")
-  expect ends(tab) == (1.0, 0.4) and rings(tab) == [0.4]
+  expect ends(tab) == (1.0, 0.4) and ring_shares(tab) == [0.4]
   expect tab.texts(css("#inspector h2, #inspector .tag")) == ["Orbiting", "Borderline"]
 }
 
@@ -144,12 +129,12 @@ test "an orbit that never comes inside 10 M keeps its own picture, which says so
   set_time_limit(120s)
   tab = open_close_up()
   choose(tab, "0.9832", "4.8")
-  expect radius_of(tab, ".portrait .hole") == 0.044 and extent(tab) == (0.264, 1.0)
-  expect rings(tab) == [0.264, 1.0] and tab.count(css(".portrait .rim")) == 0
+  expect share(hole_radius(tab)) == 0.044 and extent(tab) == (0.264, 1.0)
+  expect ring_shares(tab) == [0.264, 1.0] and tab.count(css(".portrait .rim")) == 0
   expect caption(tab) == [stays_outside]
-  expect distance_of(tab, ".start") == 0.264 and distance_of(tab, ".particle") == 0.264
+  expect share(distance_of(tab, :start)) == 0.264 and share(distance_of(tab, :particle)) == 0.264
   tab.click("Square-root radius")
-  expect radius_of(tab, ".portrait .hole") == 0.21 and extent(tab) == (0.514, 1.0)
+  expect share(hole_radius(tab)) == 0.21 and extent(tab) == (0.514, 1.0)
   kept = path(tab)
   tab.click("Close-up")
   expect path(tab) == kept and not tab.has_text(css("body"), stays_outside)
@@ -205,10 +190,11 @@ test "the dot and the clock keep their place, and the dot its angle, when the sw
   set_time_limit(120s)
   tab = open_tab("/")
   tab.type("Proper time", "200")
-  ((x, y), time) = (place_of(tab, ".particle"), clock(tab))
+  ((x, y), time) = (place_of(tab, :particle), clock(tab))
   tab.click("Close-up")
-  (near_x, near_y) = place_of(tab, ".particle")
-  expect distance_of(tab, ".particle") == 1.0 and near_y.atan2(near_x).is_near(y.atan2(x), 1e-6)
+  (near_x, near_y) = place_of(tab, :particle)
+  expect share(distance_of(tab, :particle)) == 1.0
+    and near_y.atan2(near_x).is_near(y.atan2(x), 1e-6)
   expect clock(tab) == time
 }
 
@@ -245,7 +231,7 @@ test "opening a sight turns Close-up off, and Back turns it on again" {
   tab.click(each("The periodic table", "The whole atlas"))
   expect not tab.is_checked("Close-up") and rings(tab).size == 2
   tab.back()
-  expect tab.is_checked("Close-up") and rings(tab) == [0.606]
+  expect tab.is_checked("Close-up") and ring_shares(tab) == [0.606]
 }
 
 test "a close-up can be switched on by keyboard, and enlarged" {
