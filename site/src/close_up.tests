@@ -140,7 +140,7 @@ test "an orbit that never comes inside 10 M keeps its own picture, which says so
   expect path(tab) == kept and not tab.has_text(css("body"), stays_outside)
 }
 
-test "so does its small picture, in the gallery and under the mouse" {
+test "a path that stays outside 10 M keeps its small picture, in the gallery and under the mouse" {
   set_time_limit(120s)
   tab = open_close_up()
   (far, near) = (flower_tile(tab, "4 petals, 5 turns"), flower_tile(tab, "3 petals, 4 turns"))

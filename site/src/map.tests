@@ -46,7 +46,7 @@ test "an arrow key steps from the cell that the ring is in" {
   expect tab.address() == "/?e=0.9696&l=3.8625"
 }
 
-test "so it does when the tenth decimal decides which cell that is" {
+test "an arrow key steps from the ring's cell when the tenth decimal decides which that is" {
   // Halfway between two rows is E = 0.9692.
   (energy, query) = each(("0.9691999999", "l=3.85"), ("0.9692", "e=0.9696&l=3.85"))
   tab = open_tab("/?e={energy}")

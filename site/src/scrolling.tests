@@ -54,7 +54,7 @@ test "a slow drag on a scrolled page selects the cells that it covers" {
   expect ranges(tab) == ["0.976 to 0.992", "4.2 to 4.4 M"] and counts(tab) == "357 357 0 0"
 }
 
-test "so does one that selects nothing" {
+test "a slow drag on a scrolled page brushes the cells that it covers, though they have no particle" {
   set_time_limit(120s)
   tab = open_still("/", 1400, 900)
   scroll_by(tab, css("#map"), 100.0)

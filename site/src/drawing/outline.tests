@@ -89,7 +89,7 @@ test "no line is drawn beyond a turning point" (
   expect_sound_outline(Particle.launched(energy, momentum, launch) else return)
 }
 
-test "nor is one of the widest orbits, or of those by the crest" {
+test "no line is drawn beyond a turning point of the widest orbits, or of those by the crest" {
   energy = each(99_920, 99_999, 100_000)
   for momentum in [0, 399_999, 400_000, 400_001, 420_000, 900_000] {
     expect_sound_outline(
@@ -98,7 +98,7 @@ test "nor is one of the widest orbits, or of those by the crest" {
   }
 }
 
-test "nor is one of the roundest orbits at each radius" {
+test "no line is drawn beyond a turning point of the roundest orbit at each radius" {
   // Of all the particles that a grid can have, this one has the least room between its turning
   // points: 0.12%.
   expect_sound_outline(launched(0.97231, 454_375, radius: 17))
@@ -110,7 +110,7 @@ test "nor is one of the roundest orbits at each radius" {
   }
 }
 
-test "nor is one of those that whirl just under or over the peak" {
+test "no line is drawn beyond a turning point of a path that whirls just under or over the peak" {
   for momentum in 350_000..=600_000 by 12_503 {
     under = under_peak(momentum)
     for energy in [under, under + energy_step] {
@@ -119,12 +119,12 @@ test "nor is one of those that whirl just under or over the peak" {
   }
 }
 
-test "nor is one of those that take all ten decimals" {
+test "no line is drawn beyond a turning point of a particle that takes all ten decimals" {
   set_time_limit(120s)
   for particle in finest(each(Heading.all)) { expect_sound_outline(particle) }
 }
 
-test "nor is one that turns just inside a close-up's rim, on it or just outside it" {
+test "no line is drawn beyond a turning point that's on a close-up's rim, or a hair to either side" {
   set_time_limit(120s)
   turn = each(9.98, 9.998, 9.999, 9.9999, 9.99999, 9.999994, 10.0, 10.0001, 10.002)
   heading = each(Heading.all)
@@ -139,7 +139,7 @@ test "nor is one that turns just inside a close-up's rim, on it or just outside 
   }
 }
 
-test "nor is one of the roundest orbits that straddle the rim" {
+test "no line is drawn beyond a turning point of the roundest orbits that straddle the rim" {
   momentum = each(377_962..=377_967)
   for extra in [0, 1, 100] {
     energy = least_to_start(momentum, 10) + FineEnergy.units(extra)

@@ -77,7 +77,8 @@ test "typing a tile's E and L gives its orbit" (momentum: Tiled, launch: Launch)
   for tile in periodic_table(momentum).tiles { expect_true_tile(tile, launch) }
 }
 
-test "so it does at both ends of each range, where rounding could make an orbit vanish or escape" {
+// There, rounding could make an orbit vanish or escape.
+test "typing a tile's E and L gives its orbit at both ends of each shape's range" {
   launch = Launch { radius: each(6, 40), heading: each(Heading.all) }
   for family in families {
     for momentum in [family.momenta.low, family.momenta.high] {

@@ -88,7 +88,7 @@ test "the tenth decimal of an energy is as good as the fifth" {
     and found.is_near(outer, 1e-9 + 1e-15 * outer)
 }
 
-test "so do those of the orbits that whirl most, just under the peak" {
+test "the rotation and the flower agree with Darwin's integral, just under the peak" {
   for momentum in 346_500..400_000 by 97 {
     if Particle.launched(under_peak(momentum), momentum, Launch { radius: 6, heading: :inward })
         is some(particle) {

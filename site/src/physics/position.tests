@@ -89,7 +89,7 @@ test "the clock's radius is right for its share of the run" (
   expect_right_clock(Particle.launched(energy, momentum, launch) else return, notch)
 }
 
-test "so it is however far out the particle goes" (
+test "the clock's radius is right however far out the particle goes" (
   digit: Digit,
   zeros: Digit,
   momentum: Momentum,
@@ -101,7 +101,7 @@ test "so it is however far out the particle goes" (
   expect_right_clock(Particle.launched(energy, momentum, launch) else return, notch)
 }
 
-test "so it is just before the end of a lap, at it and just after it" {
+test "the clock's radius is right just before the end of a lap, at it and just after it" {
   set_time_limit(120s)
   launch = Launch { radius: 12, heading: each(Heading.all) }
   energy: Energy = each(0.9999999999, 0.9999999971, 0.9999996938, 0.99999, 0.9992)
@@ -113,7 +113,7 @@ test "so it is just before the end of a lap, at it and just after it" {
   }
 }
 
-test "so it is for each class of particle" {
+test "the clock's radius is right for each class of particle" {
   set_time_limit(120s)
   launch = Launch { radius: each(6, 40), heading: each(Heading.all) }
   for i, particle in spread(launch) { expect_right_clock(particle, i * 37 % 1001) }
@@ -121,7 +121,7 @@ test "so it is for each class of particle" {
 
 // The stepped model can't follow a particle that's this near the peak, or at it. These radii are
 // from a calculation to 40 digits.
-test "so it is for those that whirl the longest" {
+test "the clock's radius is right for the particles that whirl the longest" {
   (energy, momentum, notch, expected): (Energy, Momentum, Notch, F64) = each(
     (0.987745877, 390_000, 700, 4.1096),
     (0.971962796, 376_390, 950, 4.0544),

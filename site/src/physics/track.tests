@@ -57,7 +57,7 @@ test "a track starts at the launch, and ends as its class says" (
   expect_sound_track(Particle.launched(energy, momentum, launch) else return)
 }
 
-test "so do those that are a hair from a border" {
+test "a track that's a hair from a border starts at the launch, and ends as its class says" {
   heading = each(Heading.all)
   for energy in 99_999..=100_001 {
     for momentum in [0, 399_999, 400_000, 400_001, 480_000] {
@@ -74,7 +74,7 @@ test "so do those that are a hair from a border" {
   expect_sound_track(launched(0.96226, 400_000, heading: heading))
 }
 
-test "so do those that take all ten decimals" {
+test "a track that takes all ten decimals starts at the launch, and ends as its class says" {
   set_time_limit(120s)
   for particle in finest(each(Heading.all)) { expect_sound_track(particle) }
 }
