@@ -6,17 +6,17 @@ import /site/src/drawing/lens { Lens }
 import /site/src/drawing/outline { Outline }
 import /site/src/drawing/trail { Trail }
 import /site/src/model/energy_text { read_energy, write_energy }
-import /site/src/model/periodic { Tile, periodic_table }
+import /site/src/model/periodic { ExactOrbit, periodic_table }
 import /site/src/physics/orbit { Orbit }
 import /site/src/physics/particle { Launch, Particle, most_momentum }
 import /site/src/physics/roots { roots_at }
 import /site/src/physics/track { trace }
 
-fn is_true(tile: Tile) -> Bool {
-  energy = read_energy(write_energy(tile.energy)) else return false
+fn is_true(exact: ExactOrbit) -> Bool {
+  energy = read_energy(write_energy(exact.energy)) else return false
   launch = Launch { radius: 12, heading: :inward }
-  depths = roots_at(energy, tile.momentum) else return false
-  particle = Particle.launched_near(energy, tile.momentum, launch)
+  depths = roots_at(energy, exact.momentum) else return false
+  particle = Particle.launched_near(energy, exact.momentum, launch)
     else return (1.0 / depths.inner).ceil() > 1.0 / depths.outer
   orbit = Orbit(particle, 5)
 
@@ -27,22 +27,22 @@ fn is_true(tile: Tile) -> Bool {
     _ = Outline(Trail(track, Lens(track, is_squeezed, is_close_up: true)))
   }
 
-  energy == tile.energy
+  energy == exact.energy
     and orbit.flower is some(found)
-    and found.shape == tile.shape
+    and found.shape == exact.shape
     and found.miss_in_degrees() <= 0.1
-    and orbit.closest == tile.closest
-    and orbit.farthest() == tile.farthest
+    and orbit.closest == exact.closest
+    and orbit.farthest() == exact.farthest
 }
 
 fn main() -> u8 {
   var count = 0, wrong = 0
   for momentum in 0..=most_momentum {
-    for tile in periodic_table(momentum).tiles {
+    for exact in periodic_table(momentum).orbits {
       count += 1
-      if is_true(tile) { continue }
+      if is_true(exact) { continue }
       wrong += 1
-      Console.print("{tile.shape.text()} is wrong at L = {momentum}e-5")
+      Console.print("{exact.shape.text()} is wrong at L = {momentum}e-5")
     }
   }
 

@@ -41,7 +41,7 @@ pub view FateMap() {
         // The names are under all that's marked, for when they have no room to keep clear of it.
         <Cells/>
         for fate in Fate.all { <ClassName fate={fate}/> }
-        <Plot/>
+        <Overlay/>
         <Pin at={@chosen_spot} class="chosen">""</Pin>
         if @hovered is some((row, column)) {
           <Preview row={row} column={column}/>
@@ -102,7 +102,8 @@ view Cells() {
   </svg>
 }
 
-view Plot() {
+// All that's drawn over the cells. It also hears the pointer.
+view Overlay() {
   live flowers = atlas.selected.filter(orbit => orbit.flower is not none)
   live borderline = atlas.selected.filter(orbit => orbit.is_borderline)
   live line = svg.line(@family)

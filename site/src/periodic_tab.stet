@@ -5,7 +5,7 @@ import ./gallery { Shelf }
 import ./inspector { inspect }
 import ./model/energy_text { write_energy }
 import ./model/measure { Measure }
-import ./model/periodic { Tile, periodic_table }
+import ./model/periodic { ExactOrbit, periodic_table }
 import ./model/wording
 import ./physics/particle { Particle }
 import ./thumbnail { Card, Picture }
@@ -17,7 +17,7 @@ pub live table = periodic_table(@momentum)
 pub view PeriodicTab() {
   live place = "at L = {Measure.momentum.number(@momentum)}"
 
-  if @table.tiles.is_empty() {
+  if @table.orbits.is_empty() {
     <p class="empty">"None of these shapes closes {@place}. Type an L that one of them needs."</p>
   } else {
     <Shelf
@@ -26,7 +26,7 @@ pub view PeriodicTab() {
       note="By rising energy, each with its zooms, whirls and vertex"
     >
       <div class="tiles">
-        for tile in @table.tiles { <TileView tile={tile}/> }
+        for exact in @table.orbits { <ExactTile exact={exact}/> }
       </div>
     </Shelf>
   }
@@ -41,8 +41,8 @@ pub view PeriodicTab() {
   }
 }
 
-view TileView(tile: Tile) {
-  live drawn = tile.orbit_near(atlas.launch)
+view ExactTile(exact: ExactOrbit) {
+  live drawn = exact.orbit_near(atlas.launch)
 
   if @drawn is some(orbit) {
     <button
@@ -50,21 +50,23 @@ view TileView(tile: Tile) {
       aria-pressed={atlas.chosen == orbit.particle.conditions()}
       on.click={choose(orbit.particle)}
     >
-      <TileCard tile={tile}><Picture orbit={orbit}/></TileCard>
+      <ExactCard exact={exact}><Picture orbit={orbit}/></ExactCard>
     </button>
   } else {
     <div class="unreachable">
-      <TileCard tile={tile}><span class="why">"{wording.why_unreachable(tile)} "</span></TileCard>
+      <ExactCard exact={exact}>
+        <span class="why">"{wording.why_unreachable(exact)} "</span>
+      </ExactCard>
     </div>
   }
 }
 
-view TileCard(tile: Tile, children: view()) {
+view ExactCard(exact: ExactOrbit, children: view()) {
   <Card
     class="flower"
-    title={tile.shape.text()}
-    notes={[tile.shape.taxonomy(), "E {write_energy(tile.energy)}"]}
-    is_borderline={tile.is_borderline}
+    title={exact.shape.text()}
+    notes={[exact.shape.taxonomy(), "E {write_energy(exact.energy)}"]}
+    is_borderline={exact.is_borderline}
   >
     children()
   </Card>

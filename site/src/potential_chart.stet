@@ -1,5 +1,5 @@
 // The chosen particle's effective potential, with its energy drawn across the radii that it visits.
-import ./drawing/potential_plot { Plot }
+import ./drawing/potential_plot { PotentialPlot }
 import ./drawing/svg
 import ./physics/energy { real_energy }
 import ./physics/orbit { Orbit }
@@ -7,7 +7,7 @@ import ./physics/track { Track }
 import ./physics/turning { turning_radii }
 
 pub view PotentialChart(orbit: Orbit, track: Track, radius: F64) {
-  live plot = Plot(orbit.particle, track)
+  live plot = PotentialPlot(orbit.particle, track)
   live energy = real_energy(orbit.particle.energy)
   live nearest = track.points.map(point => point.radius).min() else track.inner
   live visited = svg.line([@plot.spot(@nearest, @energy), @plot.spot(track.outer, @energy)])

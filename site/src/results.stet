@@ -5,7 +5,7 @@ import widgets/tabs
 import ./address { write_step }
 import ./atlas
 import ./gallery { Gallery }
-import ./model/rows { tiles_to_csv, to_csv }
+import ./model/rows { periodic_csv, to_csv }
 import ./model/scene { Tab }
 import ./orbit_table { OrbitTable }
 import ./periodic_tab { PeriodicTab }
@@ -52,8 +52,8 @@ pub view Results() {
       if atlas.tab == :periodic {
         <Download
           what="the periodic table"
-          disabled={periodic_tab.table.tiles.is_empty()}
-          on.click={save(tiles_to_csv(periodic_tab.table.tiles), "periodic-table.csv")}
+          disabled={periodic_tab.table.orbits.is_empty()}
+          on.click={save(periodic_csv(periodic_tab.table.orbits), "periodic-table.csv")}
         />
       } else {
         <Download

@@ -8,10 +8,10 @@ import ../physics/potential { horizon, level, peak_radius }
 import ../physics/track { Track }
 import ./svg { Spot }
 
-pub type Plot { momentum: F64, farthest: F64, lowest: F64, highest: F64 }
+pub type PotentialPlot { momentum: F64, farthest: F64, lowest: F64, highest: F64 }
 
 // The chart takes in the well that the particle crosses, and the peak too unless that's far above.
-pub fn Plot.new(particle: Particle, track: Track) -> Plot {
+pub fn PotentialPlot.new(particle: Particle, track: Track) -> PotentialPlot {
   (energy, momentum) = (real_energy(particle.energy), real(particle.momentum))
   peak = peak_radius(momentum) else 5.0
   outside = track.points.filter(point => point.radius >= peak)
@@ -19,10 +19,15 @@ pub fn Plot.new(particle: Particle, track: Track) -> Plot {
   depth = max(energy - floor, 0.002)
   ceiling = level(momentum, peak).clamp(energy, energy + 3.0 * depth)
   room = 0.25 * max(ceiling - floor, depth)
-  Plot { momentum, farthest: 1.7 * track.outer, lowest: floor - room, highest: ceiling + room }
+  PotentialPlot {
+    momentum,
+    farthest: 1.7 * track.outer,
+    lowest: floor - room,
+    highest: ceiling + room,
+  }
 }
 
-pub fn Plot.spot(self, radius: F64, energy: F64) -> Spot {
+pub fn PotentialPlot.spot(self, radius: F64, energy: F64) -> Spot {
   Spot {
     x: 100.0 * (radius / horizon).ln() / (@farthest / horizon).ln(),
     y: 100.0 * (@highest - energy) / (@highest - @lowest),
@@ -30,7 +35,7 @@ pub fn Plot.spot(self, radius: F64, energy: F64) -> Spot {
 }
 
 // The potential, closed along the chart's bottom so that it can be filled.
-pub fn Plot.outline(self) -> Text {
+pub fn PotentialPlot.outline(self) -> Text {
   curve = List.filled_by(301, i => {
     radius = horizon * (@farthest / horizon).pow(F64(i) / 300.0)
     spot = @spot(radius, level(@momentum, radius))
@@ -40,7 +45,7 @@ pub fn Plot.outline(self) -> Text {
   "{svg.line(curve)}H110V120z"
 }
 
-pub fn Plot.radius_ticks(self) -> List<Tick> {
+pub fn PotentialPlot.radius_ticks(self) -> List<Tick> {
   radii: List<Int> = if @farthest < 300.0 {
     [2, 5, 10, 20, 50, 100, 200]
   } else if @farthest < 200_000.0 {
@@ -53,7 +58,7 @@ pub fn Plot.radius_ticks(self) -> List<Tick> {
   ticks.filter(tick => tick.at < 0.96)
 }
 
-pub fn Plot.energy_ticks(self) -> List<Tick> {
+pub fn PotentialPlot.energy_ticks(self) -> List<Tick> {
   [low, high] = [@lowest, @highest].map(energy => (energy * 1e4).to_int_clamped()) else return []
   round_values(low + 1, high, 4).map(count => {
     energy = F64(count) / 1e4

@@ -46,9 +46,11 @@ fn whole(value: F64) -> Int {
   value.to_int() else panic("a bound orbit's figures are finite")
 }
 
+// The orbit that closes exactly into a shape, which has a tile in the periodic table.
+//
 // The energy is rounded to ten decimals, and the figures are those of the rounded energy. None of
 // them depends on the launch, and the orbit may not cross a radius that it could be launched from.
-pub type Tile {
+pub type ExactOrbit {
   pub readonly key shape: Shape,
   pub readonly energy: Energy,
   pub readonly momentum: Momentum,
@@ -68,16 +70,16 @@ fn closes(shape: Shape, energy: Energy, momentum: Momentum) -> Bool {
     and (turns * F64(shape.petals) - F64(shape.turns)).abs() * 360.0 <= 0.1
 }
 
-fn Tile.new(shape: Shape, momentum: Momentum) -> Tile {
+fn ExactOrbit.new(shape: Shape, momentum: Momentum) -> ExactOrbit {
   claim result.shape == shape and result.momentum == momentum
 
-  exact = member_with(shape, real(momentum)).energy
-  energy: Energy = FineEnergy.units(rounded(exact, energy_scale))
+  closing = member_with(shape, real(momentum)).energy
+  energy: Energy = FineEnergy.units(rounded(closing, energy_scale))
   if not closes(shape, energy, momentum) { panic("an orbit of the periodic table doesn't close") }
 
   proof marks_ignore_heading(energy, momentum)
   depths = roots_at(energy, momentum) else panic("an orbit that closes has turning points")
-  Tile {
+  ExactOrbit {
     shape,
     energy,
     momentum,
@@ -87,8 +89,8 @@ fn Tile.new(shape: Shape, momentum: Momentum) -> Tile {
   }
 }
 
-// The orbit that choosing the tile gives, which is a flower at even the least tolerance.
-pub fn Tile.orbit_near(self, launch: Launch) -> Orbit? {
+// The orbit that choosing its tile gives, which is a flower at even the least tolerance.
+pub fn ExactOrbit.orbit_near(self, launch: Launch) -> Orbit? {
   claim if result is some(orbit) {
     (orbit.particle.energy, orbit.particle.momentum) == (@energy, @momentum)
       and orbit.fate == :orbiting
@@ -98,32 +100,33 @@ pub fn Tile.orbit_near(self, launch: Launch) -> Orbit? {
   Orbit(try Particle.launched_near(@energy, @momentum, launch), 1)
 }
 
-pub data PeriodicTable { tiles: List<Tile>, missing: List<Family> }
+pub data PeriodicTable { orbits: List<ExactOrbit>, missing: List<Family> }
 
-// Each of these shapes is a tile just when L is in its range, and otherwise it's missing.
+// Each of these shapes has an orbit just when L is in its range, and otherwise it's missing.
 spec fn PeriodicTable.covers(self, some_families: [Family], momentum: Momentum) -> Bool {
-  @tiles.size + @missing.size == some_families.size and every family in some_families {
-    @tiles.any(tile => tile.shape == family.shape) == family.momenta.has(momentum)
+  @orbits.size + @missing.size == some_families.size and every family in some_families {
+    @orbits.any(exact => exact.shape == family.shape) == family.momenta.has(momentum)
       and @missing.has(family) != family.momenta.has(momentum)
   }
 }
 
 pub fn periodic_table(momentum: Momentum) -> PeriodicTable {
   claim result.covers(families, momentum)
-  claim every tile in result.tiles { tile.momentum == momentum }
-  claim every i in 1..result.tiles.size { result.tiles[i - 1].energy <= result.tiles[i].energy }
+  claim every exact in result.orbits { exact.momentum == momentum }
+  claim every i in 1..result.orbits.size { result.orbits[i - 1].energy <= result.orbits[i].energy }
 
-  var tiles = List<Tile>(), missing = List<Family>()
+  var orbits = List<ExactOrbit>(), missing = List<Family>()
   for done, family in families {
-    invariant tiles.size + missing.size == done
-    invariant every tile in tiles {
-      tile.momentum == momentum
-        and any seen in families[..done] { seen.shape == tile.shape and seen.momenta.has(momentum) }
+    invariant orbits.size + missing.size == done
+    invariant every exact in orbits {
+      exact.momentum == momentum and any seen in families[..done] {
+        seen.shape == exact.shape and seen.momenta.has(momentum)
+      }
     }
 
     invariant every seen in families[..done] {
       if seen.momenta.has(momentum) {
-        tiles.any(tile => tile.shape == seen.shape)
+        orbits.any(exact => exact.shape == seen.shape)
       } else {
         missing.has(seen)
       }
@@ -132,7 +135,7 @@ pub fn periodic_table(momentum: Momentum) -> PeriodicTable {
     invariant every absent in missing { not absent.momenta.has(momentum) }
 
     if family.momenta.has(momentum) {
-      tiles.push(Tile(family.shape, momentum))
+      orbits.push(ExactOrbit(family.shape, momentum))
     } else {
       missing.push(family)
     }
@@ -142,6 +145,6 @@ pub fn periodic_table(momentum: Momentum) -> PeriodicTable {
     every b in families { a.shape != b.shape or a == b }
   }
 
-  prove PeriodicTable { tiles, missing }.covers(families, momentum)
-  PeriodicTable { tiles: tiles.sorted_by(tile => tile.energy), missing }
+  prove PeriodicTable { orbits, missing }.covers(families, momentum)
+  PeriodicTable { orbits: orbits.sorted_by(exact => exact.energy), missing }
 }

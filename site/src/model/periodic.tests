@@ -25,7 +25,7 @@ test "there are 36 shapes, each with the least and the greatest L at which it ex
 }
 
 test "each tile has its exact energy, rounded to ten decimals" {
-  expect periodic_table(390_000).tiles.map(tile => tile.energy) == [
+  expect periodic_table(390_000).orbits.map(exact => exact.energy) == [
     0.9629031378, 0.9724000086, 0.9765245135, 0.9801034459, 0.9816572576, 0.9825074679,
     0.9852497633, 0.9865412383, 0.9867034796, 0.9869063798, 0.9871599714, 0.9873060932,
     0.9874595748, 0.9875593109, 0.9876055913, 0.9876476145, 0.9876665034, 0.9876770292,
@@ -46,26 +46,26 @@ test "a table has the shapes that exist at its L" {
     (0, 0),
   )
   table = periodic_table(momentum)
-  expect (table.tiles.size, table.missing.size) == (size, 36 - size)
+  expect (table.orbits.size, table.missing.size) == (size, 36 - size)
 }
 
 // What someone gets by typing a tile's E and L, wherever it can start.
-fn expect_true_tile(tile: Tile, launch: Launch) {
-  energy = read_energy(write_energy(tile.energy)) else panic("it can be typed")
-  depths = roots_at(energy, tile.momentum) else panic("it has turning points")
+fn expect_true_orbit(exact: ExactOrbit, launch: Launch) {
+  energy = read_energy(write_energy(exact.energy)) else panic("it can be typed")
+  depths = roots_at(energy, exact.momentum) else panic("it has turning points")
   (least_whole, most_whole) = ((1.0 / depths.inner).ceil(), (1.0 / depths.outer).floor())
-  particle = Particle.launched_near(energy, tile.momentum, launch) else {
+  particle = Particle.launched_near(energy, exact.momentum, launch) else {
     expect least_whole > most_whole
     return
   }
 
   for tolerance in [1, 10] {
     orbit = Orbit(particle, tolerance)
-    expect orbit.fate == :orbiting and orbit.is_borderline == tile.is_borderline
+    expect orbit.fate == :orbiting and orbit.is_borderline == exact.is_borderline
     expect orbit.flower is some(found)
-      and found.shape == tile.shape
+      and found.shape == exact.shape
       and found.miss_in_degrees() < 0.1
-    expect orbit.closest == tile.closest and orbit.farthest() == tile.farthest
+    expect orbit.closest == exact.closest and orbit.farthest() == exact.farthest
   }
 
   expect F64(particle.launch.radius) == F64(launch.radius).clamp(least_whole, most_whole)
@@ -74,7 +74,7 @@ fn expect_true_tile(tile: Tile, launch: Launch) {
 type Tiled = Int where 347_000 <= it <= 528_000
 
 test "typing a tile's E and L gives its orbit" (momentum: Tiled, launch: Launch) {
-  for tile in periodic_table(momentum).tiles { expect_true_tile(tile, launch) }
+  for exact in periodic_table(momentum).orbits { expect_true_orbit(exact, launch) }
 }
 
 // There, rounding could make an orbit vanish or escape.
@@ -82,7 +82,7 @@ test "typing a tile's E and L gives its orbit at both ends of each shape's range
   launch = Launch { radius: each(6, 40), heading: each(Heading.all) }
   for family in families {
     for momentum in [family.momenta.low, family.momenta.high] {
-      expect_true_tile(Tile(family.shape, momentum), launch)
+      expect_true_orbit(ExactOrbit(family.shape, momentum), launch)
     }
   }
 }

@@ -6,7 +6,7 @@ import ../physics/particle { Conditions, Momentum }
 import ./decimal_text { write_thousandths }
 import ./energy_text { write_energy }
 import ./measure { Measure }
-import ./periodic { Tile }
+import ./periodic { ExactOrbit }
 
 pub data Row {
   energy: Energy,
@@ -52,16 +52,16 @@ pub fn to_csv(orbits: [Orbit]) -> Text {
   text
 }
 
-const tile_heading =
+const periodic_heading =
   "petals,turns,energy,angular_momentum,closest_approach,farthest_reach,borderline"
 
-pub fn tiles_to_csv(tiles: [Tile]) -> Text {
-  var text = "{tile_heading}\n"
-  for tile in tiles {
-    text.add("{tile.shape.petals},{tile.shape.turns},")
-    text.add("{write_energy(tile.energy)},{Measure.momentum.number(tile.momentum)},")
-    text.add("{field(tile.closest)},{field(tile.farthest)},")
-    text.add("{tile.is_borderline}\n")
+pub fn periodic_csv(orbits: [ExactOrbit]) -> Text {
+  var text = "{periodic_heading}\n"
+  for exact in orbits {
+    text.add("{exact.shape.petals},{exact.shape.turns},")
+    text.add("{write_energy(exact.energy)},{Measure.momentum.number(exact.momentum)},")
+    text.add("{field(exact.closest)},{field(exact.farthest)},")
+    text.add("{exact.is_borderline}\n")
   }
 
   text

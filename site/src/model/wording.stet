@@ -10,7 +10,7 @@ import ../physics/track { Point }
 import ./decimal_text { write_thousandths }
 import ./energy_text { write_energy }
 import ./measure { Measure }
-import ./periodic { Family, Tile }
+import ./periodic { ExactOrbit, Family }
 
 pub fn title(orbit: Orbit) -> Text {
   if orbit.flower is some(flower) { flower.shape.text() } else { orbit.fate.label }
@@ -98,7 +98,7 @@ pub fn need(family: Family) -> Text {
   "needs L from {Measure.momentum.number(low)} to {Measure.momentum.number(high)}"
 }
 
-pub fn why_unreachable(tile: Tile) -> Text {
-  reach = "from {write_thousandths(tile.closest)} to {write_thousandths(tile.farthest)} M"
+pub fn why_unreachable(exact: ExactOrbit) -> Text {
+  reach = "from {write_thousandths(exact.closest)} to {write_thousandths(exact.farthest)} M"
   "It runs {reach}, so it can't start at any whole radius from {least_radius} to {most_radius} M."
 }
