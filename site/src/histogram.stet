@@ -4,7 +4,7 @@ import widgets/range_slider { Range }
 import ./address { write_step }
 import ./atlas
 import ./brushing
-import ./drawing/bars { bars, chart_height, class_outline, whole_outline }
+import ./drawing/bars { bars, chart_height, class_outline, total_outline }
 import ./model/axis { Axis, extent }
 import ./model/measure { Measure }
 import ./model/thumbs { thumbs }
@@ -65,7 +65,7 @@ view Bars(axis: Axis) {
     if atlas.brushed_bins(axis.measure) is some(bins) {
       <rect class="brush" x={bins.low} width={bins.size()} height={chart_height}/>
     }
-    <path class="left-out" d={whole_outline(@everything, @tallest)}/>
+    <path class="left-out" d={total_outline(@everything, @tallest)}/>
     for fate in Fate.all {
       <path class="bars {fate.name}" d={class_outline(@selected, fate, @tallest)}/>
     }

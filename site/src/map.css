@@ -45,15 +45,15 @@ path { pointer-events: none; }
   fill: color-mix(in oklab, var(--tone) calc(9% + var(--shade) * 1.3%), var(--background));
 }
 
-.threshold, .casing, .family, .marks.flower { fill: none; vector-effect: non-scaling-stroke; }
+.threshold, .casing, .family, .dots.flower { fill: none; vector-effect: non-scaling-stroke; }
 .threshold { stroke: color-mix(in srgb, var(--ink) 30%, transparent); }
 .casing { stroke: var(--soft-glow); stroke-width: 4; }
 .family { stroke: var(--family); stroke-width: 1.5; }
-.marks { stroke: var(--tone); }
-.marks.flower { stroke-width: 3.2; stroke-linecap: round; }
+.dots { stroke: var(--tone); }
+.dots.flower { stroke-width: 3.2; stroke-linecap: round; }
 
 /* A borderline cell is only tinted, so that its class still shows. */
-.marks.borderline { stroke-linecap: square; opacity: 0.5; shape-rendering: crispEdges; }
+.dots.borderline { stroke-linecap: square; opacity: 0.5; shape-rendering: crispEdges; }
 
 .class-name {
   position: absolute;

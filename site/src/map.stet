@@ -3,7 +3,9 @@ import ./address { write_step }
 import ./atlas
 import ./brushing
 import ./drawing/class_names { clear_spot, name_spots }
-import ./drawing/map_shapes { Patch, escape_line, family_spots, marks, patches, peak_line, spot_at }
+import ./drawing/map_shapes {
+  Patch, cell_dots, escape_line, family_spots, patches, peak_line, spot_at,
+}
 import ./drawing/svg { Spot }
 import ./model/grid { columns, rows }
 import ./model/periodic { tabled_shape }
@@ -38,7 +40,8 @@ pub view FateMap() {
         aria-label="Map. The arrow keys choose a particle."
         on.keydown={step_across(event)}
       >
-        // The names are under all that's marked, for when they have no room to keep clear of it.
+        // The names are under all that's in the overlay, for when they have no room to keep clear
+        // of it.
         <Cells/>
         for fate in Fate.all { <ClassName fate={fate}/> }
         <Overlay/>
@@ -125,9 +128,9 @@ view Overlay() {
   >
     <path class="threshold" d={escape_line(atlas.grid)}/>
     <path class="threshold" d={peak_line(atlas.grid)}/>
-    <path class="borderline marks" d={marks(atlas.grid, @borderline)}/>
+    <path class="borderline dots" d={cell_dots(atlas.grid, @borderline)}/>
     <path class="casing" d={@line}/>
-    <path class="flower marks" d={marks(atlas.grid, @flowers)}/>
+    <path class="flower dots" d={cell_dots(atlas.grid, @flowers)}/>
     // The line is thinner than the flowers that it runs through, so both show.
     if not @line.is_empty() { <path class="family" d={@line}/> }
     <Brush/>

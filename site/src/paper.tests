@@ -6,7 +6,7 @@ const sources: [(Str, Str)] = embed "../src/"
 // The words of some CSS, with its punctuation left out.
 fn terms(css: Str) -> List<Text> {
   var plain: Text = css
-  for mark in ["(", ")", ",", ";", ":"] { plain = plain.replace(mark, " ") }
+  for sign in ["(", ")", ",", ";", ":"] { plain = plain.replace(sign, " ") }
   plain.words().list().map(word => "{word}")
 }
 

@@ -59,7 +59,7 @@ pub fn class_outline(counts: [Tally], fate: Fate, tallest: Int) -> Text {
   outline
 }
 
-pub fn whole_outline(counts: [Tally], tallest: Int) -> Text {
+pub fn total_outline(counts: [Tally], tallest: Int) -> Text {
   var outline = ""
   for x, bar in counts {
     if bar.total() > 0 {

@@ -14,7 +14,7 @@ test "each bar counts the orbits in its bin" {
 
 test "classes are stacked in a bar whose height is a square root" {
   counts = [Tally {}, Tally { orbiting: 5, falling: 20 }]
-  expect whole_outline(counts, 100) == "M1 100h1v-50h-1z"
+  expect total_outline(counts, 100) == "M1 100h1v-50h-1z"
   expect class_outline(counts, :orbiting, 100) == "M1 100h1v-10h-1z"
   expect class_outline(counts, :falling, 100) == "M1 90h1v-40h-1z"
   expect class_outline(counts, :escaping, 100) == ""

@@ -1,4 +1,4 @@
-// Where on the map to write each class's name, so that it's out of the way of what's marked there.
+// Where on the map to write each class's name, so that it's out of the way of what's drawn there.
 import ../model/grid { Grid }
 import ../physics/fate { Fate }
 import ../physics/orbit { Orbit }
@@ -12,8 +12,9 @@ const half_height = 3.0
 // The chosen ring reaches about this far from its own middle.
 const ring_radius = 4.0
 
-fn covers(name: Spot, mark: Spot, margin: F64 = 0.0) -> Bool {
-  (mark.x - name.x).abs() <= half_width + margin and (mark.y - name.y).abs() <= half_height + margin
+fn covers(name: Spot, other: Spot, margin: F64 = 0.0) -> Bool {
+  (other.x - name.x).abs() <= half_width + margin
+    and (other.y - name.y).abs() <= half_height + margin
 }
 
 // The places where a name fits among its class's cells, with the best first: the one on the fewest
@@ -29,13 +30,13 @@ pub fn name_spots(grid: Grid, orbits: [Orbit], fate: Fate) -> List<Spot> {
   // The cells of a row come from left to right, and a class has one run of them.
   var runs = Map<Int, (F64, F64)>()
   for cell in cells {
-    runs.get_or_insert(whole(cell.y), (cell.x, cell.x)).1 = cell.x
+    runs.get_or_insert(rounded_down(cell.y), (cell.x, cell.x)).1 = cell.x
   }
 
   // Trying every other row and column is enough, and is four times as quick.
   places = cells.filter(
-    cell => whole(cell.x - middle.x) % 2 == 0
-      and whole(cell.y - middle.y) % 2 == 0
+    cell => rounded_down(cell.x - middle.x) % 2 == 0
+      and rounded_down(cell.y - middle.y) % 2 == 0
       and fits(cell, runs)
   )
   if places.is_empty() { return [middle] }
@@ -48,18 +49,18 @@ pub fn name_spots(grid: Grid, orbits: [Orbit], fate: Fate) -> List<Spot> {
       place,
     )
   )
-  ranked.sorted_by(rank => (rank.0, whole(rank.1))).map(rank => rank.2)
+  ranked.sorted_by(rank => (rank.0, rounded_down(rank.1))).map(rank => rank.2)
 }
 
 fn fits(name: Spot, runs: Map<Int, (F64, F64)>) -> Bool {
   [name.y - half_height, name.y + half_height].all(
-    y => runs.get(whole(y)) is some((left, right))
+    y => runs.get(rounded_down(y)) is some((left, right))
       and left <= name.x - half_width
       and name.x + half_width <= right
   )
 }
 
-fn whole(value: F64) -> Int { value.floor().to_int() else panic("a cell is on the map") }
+fn rounded_down(value: F64) -> Int { value.floor().to_int() else panic("a cell is on the map") }
 
 // The best of a name's places that's clear of the chosen ring and of the family's line, if any is.
 pub fn clear_spot(places: [Spot], ring: Spot, family: [Spot]) -> Spot? {

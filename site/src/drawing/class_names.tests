@@ -5,14 +5,14 @@ test "a name only goes among its own class's cells, and first where there are fe
   (fate, orbits) = (each(Fate.all), home_orbits())
   cells = Set.of(orbits.filter(orbit => orbit.fate == fate).map(orbit => {
     at = spot_of(home, orbit.particle)
-    (whole(at.x), whole(at.y))
+    (rounded_down(at.x), rounded_down(at.y))
   }))
 
   places = name_spots(home, orbits, fate)
   expect places.size > 100
   for place in places {
     for (right, down) in [(-10, -3), (10, -3), (0, 0), (-10, 3), (10, 3)] {
-      expect cells.has((whole(place.x) + right, whole(place.y) + down))
+      expect cells.has((rounded_down(place.x) + right, rounded_down(place.y) + down))
     }
   }
 

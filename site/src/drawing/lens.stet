@@ -10,18 +10,18 @@ pub const rim = 1000.0
 // Every close-up has this reach, in M. Any other picture reaches to its path's farthest point.
 pub const close_up_reach = 10.0
 
-// A path that `stays_outside` a close-up's rim would lie wholly on it, so it's drawn as a `whole`.
-pub type Framing = whole | close_up | stays_outside
+// A path that `stays_outside` a close-up's rim would lie wholly on it, so it keeps its own scale.
+pub type Framing = own_scale | close_up | stays_outside
 
 // With `is_squeezed`, a radius is drawn by its square root, which opens out the whirls of a wide
 // orbit. Either way a greater radius is drawn farther out, and angles are true.
-pub data Lens { reach: F64, is_squeezed: Bool, framing: Framing = :whole }
+pub data Lens { reach: F64, is_squeezed: Bool, framing: Framing = :own_scale }
 
 pub fn Lens.new(track: Track, is_squeezed: Bool, is_close_up: Bool = false) -> Lens {
   // Nothing is pulled in to a rim that's inside the closest approach.
   claim track.inner <= result.reach
   claim result.reach == if result.framing == :close_up { 10.0 } else { track.outer }
-  claim (result.framing == :whole) == not is_close_up
+  claim (result.framing == :own_scale) == not is_close_up
   claim if result.framing == :close_up {
     any point in track.points { point.radius < 10.0 }
   }

@@ -64,7 +64,7 @@ pub fn patches(grid: Grid, orbits: [Orbit], farthest: Int) -> List<Patch> {
   outlines.map((look, outline) => Patch { fate: look.0, shade: look.1, outline })
 }
 
-pub fn marks(grid: Grid, orbits: [Orbit]) -> Text {
+pub fn cell_dots(grid: Grid, orbits: [Orbit]) -> Text {
   svg.dots(orbits.map(orbit => spot_of(grid, orbit.particle)))
 }
 

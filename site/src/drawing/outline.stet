@@ -32,7 +32,7 @@ pub fn Outline.new(trail: Trail) -> Outline {
 
   lens = trail.lens
   (low, high) = (lens.distance(trail.inner) * fineness, lens.distance(trail.outer) * fineness)
-  band = Band { inner: whole(low.ceil()), outer: whole(high.floor()) }
+  band = Band { inner: to_length(low.ceil()), outer: to_length(high.floor()) }
 
   // A line between two corners on the inner ring would cut inside it, so each is kept a little off
   // the ring. The whole units make up for rounding the rings and the corner.
@@ -50,10 +50,13 @@ pub fn Outline.new(trail: Trail) -> Outline {
 }
 
 fn Corner.new(distance: F64, angle: F64) -> Corner {
-  Corner { x: whole((distance * angle.cos()).round()), y: whole((-distance * angle.sin()).round()) }
+  Corner {
+    x: to_length((distance * angle.cos()).round()),
+    y: to_length((-distance * angle.sin()).round()),
+  }
 }
 
-fn whole(value: F64) -> Length {
+fn to_length(value: F64) -> Length {
   value.to_int(-20_000_000, 20_000_000) else panic("a corner is far outside the picture")
 }
 

@@ -16,11 +16,11 @@ fn expect_sound_outline(particle: Particle) {
   least = track.points.map(point => point.radius).min() else panic("a track has points")
   for is_squeezed in [false, true] {
     ordinary = Lens(track, is_squeezed)
-    whole = checked_text(particle, track, ordinary)
+    unchanged = checked_text(particle, track, ordinary)
     close = checked_text(particle, track, Lens(track, is_squeezed, is_close_up: true))
 
     // Keeping clear of the rings hardly moves a corner.
-    drawn = corners(whole)
+    drawn = corners(unchanged)
     expect drawn.size == track.points.size
     for i, (x, y) in drawn {
       spot = ordinary.spot(track.points[i])
@@ -28,8 +28,8 @@ fn expect_sound_outline(particle: Particle) {
     }
 
     // Within 0.00001 M of the rim, either picture will do.
-    if least > 10.00001 or (least >= 9.99999 and close == whole) {
-      expect close == whole
+    if least > 10.00001 or (least >= 9.99999 and close == unchanged) {
+      expect close == unchanged
     } else {
       expect_sound_close_up(close, track, is_squeezed)
     }

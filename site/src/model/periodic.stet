@@ -39,11 +39,9 @@ fn all_families() -> List<Family> {
 fn Family.new(shape: Shape) -> Family {
   low = (circular_member(shape).momentum * F64(steps_per_m)).ceil()
   high = (last_member(shape, _ => true).momentum * F64(steps_per_m)).floor()
-  Family { shape, momenta: Span { low: whole(low), high: whole(high) } }
-}
-
-fn whole(value: F64) -> Int {
-  value.to_int() else panic("a bound orbit's figures are finite")
+  (some(least), some(most)) =
+    (low.to_int(), high.to_int()) else panic("a bound orbit's L is finite")
+  Family { shape, momenta: Span { low: least, high: most } }
 }
 
 // The orbit that closes exactly into a shape, which has a tile in the periodic table.

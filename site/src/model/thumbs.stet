@@ -54,13 +54,13 @@ pub fn with_thumb(axis: Axis, filter: Filter, thumb: Thumb, edge: Size) -> Filte
     }
   }
 
-  whole = axis.values_in(axis.all_bins())
+  all_values = axis.values_in(axis.all_bins())
   prove if is_narrowing {
-    values.low <= moved.low and moved.high <= values.high and moved != whole
+    values.low <= moved.low and moved.high <= values.high and moved != all_values
   }
 
   // A slider that's opened to just the whole axis leaves no brush.
   var next = filter
-  next.set_brush(axis.measure, if moved == whole { none } else { moved })
+  next.set_brush(axis.measure, if moved == all_values { none } else { moved })
   next
 }

@@ -73,13 +73,13 @@ fn excess(energy: TrialEnergy, momentum: Momentum) -> i128 {
   a = momentum * momentum
   b = i128(a - 12 * steps_per_m * steps_per_m)
   (high, low) = split_c(energy, momentum)
-  whole = i128(a) * high * high - 4 * b * b * b
+  leading = i128(a) * high * high - 4 * b * b * b
 
   // None of a grid's energies has a low digit, so a survey skips the rest.
-  if low == 0 { return whole }
+  if low == 0 { return leading }
 
   last = i128(a) * low * low
   middle = i128(a) * 2 * high * low + last / base
-  floor = whole + middle.floor_div(base)
+  floor = leading + middle.floor_div(base)
   if floor == 0 and (middle % base != 0 or last % base != 0) { 1 } else { floor }
 }

@@ -22,16 +22,18 @@ pub spec fn touches(particle: Particle, place: Place) -> Bool {
       * (steps_per_m * steps_per_m * top * top + l * l * bottom * bottom)
 }
 
-pub spec fn a_of(particle: Particle) -> Int { coefficients(particle.energy, particle.momentum).a }
-pub spec fn b_of(particle: Particle) -> Int { coefficients(particle.energy, particle.momentum).b }
-pub spec fn c_of(particle: Particle) -> Int { coefficients(particle.energy, particle.momentum).c }
+// The a, b and c of the particle's cubic.
+pub spec fn coefficients_of(particle: Particle) -> (Int, Int, Int) {
+  found = coefficients(particle.energy, particle.momentum)
+  (found.a, found.b, found.c)
+}
 
 // The cubic has the sign of E² less the potential, however its fraction is scaled.
 pub proof fn cubic_is_the_gap(particle: Particle, top: Int, bottom: Int, scale: Int) {
   require scale > 0
 
-  spec value =
-    cubic(a_of(particle), b_of(particle), c_of(particle), (6 * bottom - top) * scale, top * scale)
+  spec terms = coefficients(particle.energy, particle.momentum)
+  spec value = cubic(terms.a, terms.b, terms.c, (6 * bottom - top) * scale, top * scale)
   claim (value >= 0) == can_be_at(particle.energy, particle.momentum, top, bottom)
   claim (value == 0) == touches(particle, Place { top, bottom })
 
@@ -63,7 +65,7 @@ proof fn only_walls_block(particle: Particle, top: Int, bottom: Int) {
   claim can_be_at(particle.energy, particle.momentum, top, bottom)
   claim if top < 6 * bottom and touches(particle, Place { top, bottom }) { is_on_crest(particle) }
 
-  spec (a, b, c) = (a_of(particle), b_of(particle), c_of(particle))
+  spec (a, b, c) = coefficients_of(particle)
   spec radius: Int = particle.launch.radius
   spec (start, n, d) = ((6 - radius) * top, (6 * bottom - top) * radius, top * radius)
   cubic_is_the_gap(particle, radius, 1, top)
@@ -84,17 +86,18 @@ pub proof fn escaping_is_never_blocked(particle: Particle, top: Int, bottom: Int
   require fate(particle) == :escaping, bottom > 0, top >= particle.launch.radius * bottom
   claim can_be_at(particle.energy, particle.momentum, top, bottom)
 
+  spec (a, b, c) = coefficients_of(particle)
   spec radius: Int = particle.launch.radius
   spec (start, n, d) = ((6 - radius) * top, (6 * bottom - top) * radius, top * radius)
   cubic_is_the_gap(particle, radius, 1, top)
   cubic_is_the_gap(particle, top, bottom, radius)
   cubic_is_the_gap(particle, 1, 0, d)
-  arches(a_of(particle), b_of(particle), c_of(particle), -d, n, start, d)
+  arches(a, b, c, -d, n, start, d)
 }
 
 // A radius under the barrier's peak.
 pub spec fn inside_barrier(particle: Particle) -> Place {
-  (a, b, c) = (a_of(particle), b_of(particle), c_of(particle))
+  (a, b, c) = coefficients_of(particle)
   if c <= 0 {
     Place { top: 6 * a, bottom: a + b }
   } else {
@@ -121,7 +124,7 @@ pub proof fn walls_block(particle: Particle) {
   require barrier(particle.energy, particle.momentum) == :wall
   claim is_blocked_inside(particle)
 
-  spec (a, b, c) = (a_of(particle), b_of(particle), c_of(particle))
+  spec (a, b, c) = coefficients_of(particle)
   spec place = inside_barrier(particle)
   dip_is_deep(a, b, c)
   cubic_is_the_gap(particle, place.top, place.bottom, 1)
@@ -141,7 +144,7 @@ pub proof fn ties_are_exact(particle: Particle, top: Int, bottom: Int) {
   claim 0 < 2 * peak.bottom < peak.top < 6 * peak.bottom and touches(particle, peak)
   claim can_be_at(particle.energy, particle.momentum, top, bottom)
 
-  spec (a, b, c) = (a_of(particle), b_of(particle), c_of(particle))
+  spec (a, b, c) = coefficients_of(particle)
   only_walls_block(particle, top, bottom)
   dip_touches(a, b, c)
   cubic_is_the_gap(particle, peak.top, peak.bottom, 1)

@@ -3,7 +3,7 @@
 import ./barrier { barrier }
 import ./cubic { arches, descends }
 import ./fate_proofs {
-  Place, a_of, b_of, c_of, cubic_is_the_gap, inside_barrier, reaches, ties_are_exact, touches,
+  Place, coefficients_of, cubic_is_the_gap, inside_barrier, reaches, ties_are_exact, touches,
   walls_block,
 }
 import ./particle { Particle, steps_per_m }
@@ -20,7 +20,7 @@ pub proof fn way_in_is_clear(particle: Particle, closest: RadiusSteps, place: Pl
     is_between(place, closest, particle.launch.radius * steps_per_m)
   claim reaches(particle, place)
 
-  spec (a, b, c) = (a_of(particle), b_of(particle), c_of(particle))
+  spec (a, b, c) = coefficients_of(particle)
   spec (top, bottom) = (place.top, place.bottom)
   spec radius: Int = particle.launch.radius
   spec d = top * radius * closest
@@ -70,7 +70,7 @@ proof fn stop_is_outside_peak(particle: Particle, radius: Int) {
   spec place = inside_barrier(particle)
   claim radius * place.bottom <= place.top * steps_per_m
 
-  spec (a, b, c) = (a_of(particle), b_of(particle), c_of(particle))
+  spec (a, b, c) = coefficients_of(particle)
   if c > 0 {
     fractions_in_order(a, b, c, 2 * b, 6 * steps_per_m - radius, radius)
   }
@@ -93,6 +93,7 @@ pub proof fn way_out_is_clear(particle: Particle, farthest: RadiusSteps, place: 
   claim reaches(particle, place)
   claim not reaches(particle, Place { top: farthest + 1, bottom: steps_per_m })
 
+  spec (a, b, c) = coefficients_of(particle)
   spec (top, bottom) = (place.top, place.bottom)
   spec radius: Int = particle.launch.radius
   spec start = (6 - radius) * top * farthest
@@ -102,5 +103,5 @@ pub proof fn way_out_is_clear(particle: Particle, farthest: RadiusSteps, place: 
   cubic_is_the_gap(particle, top, bottom, radius * farthest)
   cubic_is_the_gap(particle, farthest, steps_per_m, top * radius)
   prove end <= n <= start <= 0
-  arches(a_of(particle), b_of(particle), c_of(particle), end, n, start, top * radius * farthest)
+  arches(a, b, c, end, n, start, top * radius * farthest)
 }
