@@ -10,14 +10,14 @@ import ./model/wording
 import ./physics/particle { Particle }
 import ./thumbnail { Card, Picture }
 
-// This is apart from the chosen energy, so that choosing a tile doesn't make the table again.
+// This is apart from the chosen energy, so that choosing a tile doesn't work them all out again.
 live momentum = atlas.chosen.momentum
-pub live table = periodic_table(@momentum)
+pub live shapes = periodic_table(@momentum)
 
 pub view PeriodicTab() {
   live place = "at L = {Measure.momentum.number(@momentum)}"
 
-  if @table.orbits.is_empty() {
+  if @shapes.orbits.is_empty() {
     <p class="empty">"None of these shapes closes {@place}. Type an L that one of them needs."</p>
   } else {
     <Shelf
@@ -26,14 +26,14 @@ pub view PeriodicTab() {
       note="By rising energy, each with its zooms, whirls and vertex"
     >
       <div class="tiles">
-        for exact in @table.orbits { <ExactTile exact={exact}/> }
+        for exact in @shapes.orbits { <ExactTile exact={exact}/> }
       </div>
     </Shelf>
   }
-  if not @table.missing.is_empty() {
+  if not @shapes.missing.is_empty() {
     <Shelf id="missing" title="Missing shapes" note="No orbit closes into these {@place}">
       <ul>
-        for family in @table.missing {
+        for family in @shapes.missing {
           <li>"{family.shape.text()} " <span class="muted">{wording.need(family)}</span></li>
         }
       </ul>

@@ -3,7 +3,7 @@ import ./page { corners, counts, enter, outline, reach_of }
 
 with test_tabs
 
-fn open_table(momentum: Str) -> BrowserTab {
+fn open_periodic_table(momentum: Str) -> BrowserTab {
   tab = open_tab("/")
   tab.click("Periodic table")
   enter(tab, "Chosen angular momentum", momentum)
@@ -14,7 +14,7 @@ fn tiles(tab: BrowserTab) -> List<Text> { tab.texts(css("#exact .thumbnail")) }
 fn missing(tab: BrowserTab) -> List<Text> { tab.texts(css("#missing li")) }
 fn tile_of(shape: Str) -> Text { css("#exact button", showing: shape) }
 
-test "the table has a tile for each shape that exists, whatever is selected" {
+test "the periodic table has a tile for each shape that exists, whatever is selected" {
   tab = open_tab("/")
   tab.click("Periodic table")
   shown = tiles(tab)
@@ -31,7 +31,7 @@ test "the table has a tile for each shape that exists, whatever is selected" {
 }
 
 test "a tile chooses its orbit, and the link opens the same particle and the same tab" {
-  tab = open_table("3.9")
+  tab = open_periodic_table("3.9")
   expect tiles(tab).size == 31 and tiles(tab).has("1 petal, 2 turns (1, 1, 0) E 0.9852497633")
   tab.click(tile_of("1 petal, 4 turns"))
   expect tab.address() == "/?e=0.9877453993&l=3.9&tab=periodic" and tab.count(css(".toast")) == 0
@@ -43,7 +43,7 @@ test "a tile chooses its orbit, and the link opens the same particle and the sam
 }
 
 test "a tile moves the launch if it has to, and one Back undoes both" {
-  tab = open_table("3.5")
+  tab = open_periodic_table("3.5")
   shown = tiles(tab)
   expect shown.size == 17
   if each(false, true) {
@@ -70,7 +70,7 @@ test "a launch that's too near moves out, and keeps its heading" {
 }
 
 test "a tile whose orbit crosses no whole radius says why it can't be chosen" {
-  tab = open_table("3.48569")
+  tab = open_periodic_table("3.48569")
   why = "It runs from 6.73 to 6.77 M, so it can't start at any whole radius from 6 to 40 M."
   expect tiles(tab)[0] == "{why} 1 petal, 3 turns (1, 2, 0) E 0.9441180097 Borderline"
   expect tab.count(tile_of("1 petal, 3 turns")) == 0 and tab.count(tile_of("1 petal, 4 turns")) == 1
@@ -80,8 +80,8 @@ test "a tile whose orbit crosses no whole radius says why it can't be chosen" {
   expect missing(tab).has("1 petal, 3 turns needs L from 3.48569 to 4.0002")
 }
 
-test "a table can have one tile, or none" {
-  tab = open_table("4.4")
+test "a periodic table can have one tile, or none" {
+  tab = open_periodic_table("4.4")
   expect tiles(tab) == ["3 petals, 4 turns (3, 0, 1) E 0.9944438671"] and missing(tab).size == 35
   for momentum in ["3.4", "9"] {
     enter(tab, "Chosen angular momentum", momentum)
@@ -91,7 +91,7 @@ test "a table can have one tile, or none" {
 }
 
 test "a shape's last tile reaches millions of M" {
-  tab = open_table("4")
+  tab = open_periodic_table("4")
   expect tiles(tab).last() == "1 petal, 4 turns (1, 3, 0) E 0.9999996938 Borderline"
   enter(tab, "Chosen angular momentum", "4.00001")
   expect not tab.has_text(css("#exact"), "1 petal, 4 turns")
@@ -110,7 +110,7 @@ test "a tile's path closes between its turning points, and follows the square-ro
   }
 }
 
-test "the table fits a phone, and no tag is over a path" {
+test "the periodic table fits a phone, and no tag is over a path" {
   tab = open_tab("/?l=3.48569&tab=periodic")
   tab.resize(each(360, 1280), 800)
   expect not tab.overflows_horizontally(css("html"))
@@ -119,7 +119,7 @@ test "the table fits a phone, and no tag is over a path" {
   expect tags.size > 5 and not tags.any(tag => pictures.any(picture => tag.overlaps(picture)))
 }
 
-test "the table's download has a row for each tile, even one that can't be chosen" {
+test "the periodic table's download has a row for each tile, even one that can't be chosen" {
   tab = open_tab("/?l=3.9&hide=orbiting_escaping_falling&tab=periodic")
   tab.click("Download the periodic table as CSV")
   rows = tab.downloads()[0].text().lines()
@@ -136,7 +136,7 @@ test "the table's download has a row for each tile, even one that can't be chose
   expect tab.is_disabled("Download the periodic table as CSV")
 }
 
-test "nothing that someone does at random breaks the table" {
+test "nothing that someone does at random breaks the periodic table" {
   set_time_limit(180s)
   tab = open_tab("/?l=3.5&tab=periodic")
   tab.set_frame_rate(5)

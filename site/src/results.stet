@@ -49,11 +49,11 @@ pub view Results() {
           on.change={atlas.set_close_up(checked)}
         />
       </div>
-      if atlas.tab == :periodic {
+      if atlas.tab == :periodic_table {
         <Download
           what="the periodic table"
-          disabled={periodic_tab.table.orbits.is_empty()}
-          on.click={save(periodic_csv(periodic_tab.table.orbits), "periodic-table.csv")}
+          disabled={periodic_tab.shapes.orbits.is_empty()}
+          on.click={save(periodic_csv(periodic_tab.shapes.orbits), "periodic-table.csv")}
         />
       } else {
         <Download
@@ -65,10 +65,10 @@ pub view Results() {
     </header>
     <tabs.Panel id="results" class="shown">
       match (atlas.tab, atlas.selected.is_empty()) {
-        (:periodic, _) => <PeriodicTab/>
+        (:periodic_table, _) => <PeriodicTab/>
         (_, true) => <Nothing/>
         (:paths, _) => <Gallery/>
-        (:list, _) => <OrbitTable/>
+        (:orbit_table, _) => <OrbitTable/>
       }
     </tabs.Panel>
   </section>

@@ -35,7 +35,7 @@ test "each tile has its exact energy, rounded to ten decimals" {
   ]
 }
 
-test "a table has the shapes that exist at its L" {
+test "a periodic table has the shapes that exist at its L" {
   (momentum, size) = each(
     (383_750, 30),
     (390_000, 31),
@@ -45,8 +45,8 @@ test "a table has the shapes that exist at its L" {
     (900_000, 0),
     (0, 0),
   )
-  table = periodic_table(momentum)
-  expect (table.orbits.size, table.missing.size) == (size, 36 - size)
+  shapes = periodic_table(momentum)
+  expect (shapes.orbits.size, shapes.missing.size) == (size, 36 - size)
 }
 
 // What someone gets by typing a tile's E and L, wherever it can start.

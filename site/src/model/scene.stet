@@ -8,10 +8,11 @@ import ./measure { Measure }
 import ./selection { Filter }
 import ./span { Span }
 
-pub table Tab | label: Str {
-  paths       | "Paths"
-  list        | "Table"
-  periodic    | "Periodic table"
+// Links that people have saved depend on `in_link`.
+pub table Tab    | label: Str       | in_link: Str {
+  paths          | "Paths"          | "paths"
+  orbit_table    | "Table"          | "list"
+  periodic_table | "Periodic table" | "periodic"
 }
 
 pub data Scene {
@@ -45,7 +46,7 @@ fn Scene.settings(self) -> List<Text> {
     "l={Measure.momentum.number(@chosen.momentum)}",
     "root={@is_squeezed}",
     "closeup={@is_close_up}",
-    "tab={@tab.name}",
+    "tab={@tab.in_link}",
   ]
   for measure in Measure.all {
     if @filter.brush(measure) is some(span) {
@@ -77,7 +78,7 @@ pub fn Scene.read(query: Str) -> Scene {
     chosen: read_chosen(query, usual.chosen),
     is_squeezed: setting(query, "root") == "true",
     is_close_up: setting(query, "closeup") == "true",
-    tab: Tab.from_name(setting(query, "tab")) else usual.tab,
+    tab: Tab.all.first_where(tab => tab.in_link == setting(query, "tab")) else usual.tab,
   }
 }
 

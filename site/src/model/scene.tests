@@ -4,6 +4,9 @@ expect Scene {}.query() == "" and Scene.read("") == Scene {}
 expect Scene.read("radius=5&e=7&l=x&tolerance=0&energy=1&heading=up&tab=x&&=") == Scene {}
 expect Scene { filter: Filter { closest: Span.between(4000, 5250) } }.query() == "closest=4_5.25"
 
+// A link has its own word for each tab.
+expect Tab.all.map(tab => Scene { tab }.query()) == ["", "tab=list", "tab=periodic"]
+
 // Only the chosen energy has more than five decimals.
 expect Scene.read("e=0.96880000014&l=3.900004&energy=0.970004_0.98&rows=0.944004_1.024").query()
   == "e=0.9688000001&l=3.9&energy=0.97_0.98"

@@ -9,7 +9,11 @@ pub data Sight { key name: Text, note: Text, scene: Scene }
 
 // A sight of a selection can be seen in either of the selection's tabs, so it keeps the open one.
 pub fn Sight.seen_from(self, open: Tab) -> Scene {
-  if @scene.tab == :periodic or open == :periodic { @scene } else { Scene { ..@scene, tab: open } }
+  if @scene.tab == :periodic_table or open == :periodic_table {
+    @scene
+  } else {
+    Scene { ..@scene, tab: open }
+  }
 }
 
 fn over(energies: (Int, Int), momenta: (Int, Int)) -> Grid {
@@ -78,7 +82,10 @@ pub const sights: List<Sight> = [
   Sight {
     name: "The periodic table",
     note: "For one L, each simple shape closes at just one energy. Choose a tile to see its family on the map.",
-    scene: Scene { chosen: Conditions { energy: 0.9765245135, momentum: 390_000 }, tab: :periodic },
+    scene: Scene {
+      chosen: Conditions { energy: 0.9765245135, momentum: 390_000 },
+      tab: :periodic_table,
+    },
   },
 ]
 
@@ -88,7 +95,7 @@ pub fn note_for(scene: Scene) -> Text {
   index = sights.find_last_where(
     sight => (sight.scene.grid, sight.scene.launch, sight.scene.filter)
         == (scene.grid, scene.launch, scene.filter)
-      and (sight.scene.tab != :periodic or scene.tab == :periodic)
+      and (sight.scene.tab != :periodic_table or scene.tab == :periodic_table)
   )
   sights[index else 0].note
 }
