@@ -53,17 +53,6 @@
 
 .panel > header h2 { margin: 0 auto 0 0; font-size: 1.15rem; font-weight: 500; }
 
-.ticks {
-  position: relative;
-  color: var(--muted-foreground);
-  font-size: 0.7rem;
-  font-variant-numeric: tabular-nums;
-}
-
-.ticks span { position: absolute; line-height: 1; }
-.ticks.across span { top: 4px; translate: -50% 0; }
-.ticks.up span { right: 5px; translate: 0 50%; }
-
 /* The gallery and the periodic table are both made of these. */
 .tiles { display: grid; grid-template-columns: repeat(6, minmax(0, 1fr)); gap: 8px; }
 @container (max-width: 780px) { .tiles { grid-template-columns: repeat(4, minmax(0, 1fr)); } }

@@ -16,11 +16,10 @@ h3 {
 .clear:hover { color: var(--foreground); }
 
 /* The thumbs' inner edges point at their values, so the chart is set in by a thumb on each side. */
-.chart, .ticks { margin-inline: var(--thumb-width); }
+.chart, .values { margin-inline: var(--thumb-width); }
 .chart { position: relative; flex: 1; min-height: 40px; }
 .chart p { margin: 12px 0 0; font-size: 0.75rem; text-align: center; }
-.ticks { height: 13px; }
-.ticks.across span { top: 1px; }
+.values { --label-gap: 1px; height: 13px; }
 
 svg {
   position: absolute;

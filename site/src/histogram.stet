@@ -3,6 +3,7 @@ import icons { Icon }
 import widgets/range_slider { Range }
 import ./address { write_step }
 import ./atlas
+import ./axis_labels { AxisLabels }
 import ./brushing
 import ./drawing/bars { bars, chart_height, class_outline, total_outline }
 import ./model/axis { Axis, extent }
@@ -36,11 +37,7 @@ pub view Histogram(measure: Measure) {
       }
     </div>
     <BrushSlider axis={@axis}/>
-    <div class="ticks across">
-      for tick in @axis.ticks(5) key tick.label {
-        <span style.left="{tick.at * 100.0}%">{tick.label}</span>
-      }
-    </div>
+    <AxisLabels class="values" direction={:across} ticks={@axis.ticks(5)}/>
   </div>
 }
 

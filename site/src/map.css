@@ -20,8 +20,8 @@
 .axis-name { color: var(--muted-foreground); font-size: 0.78rem; text-align: center; }
 .axis-name.up { grid-area: name-up; line-height: 1; writing-mode: vertical-rl; rotate: 180deg; }
 .axis-name.across { grid-area: name-across; }
-.ticks.up { grid-area: ticks-up; }
-.ticks.across { grid-area: ticks-across; }
+.energies { grid-area: ticks-up; }
+.momenta { grid-area: ticks-across; }
 
 .plot {
   position: relative;

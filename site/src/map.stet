@@ -1,6 +1,7 @@
 // The map of starting conditions, with a cell for each particle.
 import ./address { write_step }
 import ./atlas
+import ./axis_labels { AxisLabels }
 import ./brushing
 import ./drawing/class_names { clear_spot, name_spots }
 import ./drawing/map_shapes {
@@ -28,11 +29,7 @@ pub view FateMap() {
     <header><h2 id="map-title">"Starting conditions"</h2><ZoomButtons/></header>
     <div class="frame">
       <span class="axis-name up">"Energy E"</span>
-      <div class="ticks up">
-        for tick in atlas.axis_of(:energy).ticks(6) key tick.label {
-          <span style.bottom="{tick.at * 100.0}%">{tick.label}</span>
-        }
-      </div>
+      <AxisLabels class="energies" direction={:up} ticks={atlas.axis_of(:energy).ticks(6)}/>
       <div
         class="plot"
         tabindex="0"
@@ -50,11 +47,7 @@ pub view FateMap() {
           <Preview row={row} column={column}/>
         }
       </div>
-      <div class="ticks across">
-        for tick in atlas.axis_of(:momentum).ticks(8) key tick.label {
-          <span style.left="{tick.at * 100.0}%">{tick.label}</span>
-        }
-      </div>
+      <AxisLabels class="momenta" direction={:across} ticks={atlas.axis_of(:momentum).ticks(8)}/>
       <span class="axis-name across">"Angular momentum L / M"</span>
     </div>
     <Legend/>

@@ -5,8 +5,8 @@ figure {
   margin: 0;
 }
 
-.up { grid-area: up; }
-.across { grid-area: across; }
+.energies { grid-area: up; }
+.radii { grid-area: across; }
 
 svg { grid-area: chart; width: 100%; height: 100%; border-radius: 6px; background: var(--background); }
 

@@ -1,4 +1,5 @@
 // The chosen particle's effective potential, with its energy drawn across the radii that it visits.
+import ./axis_labels { AxisLabels }
 import ./drawing/potential_plot { PotentialPlot }
 import ./drawing/svg
 import ./physics/energy { real_energy }
@@ -16,11 +17,7 @@ pub view PotentialChart(orbit: Orbit, track: Track, radius: F64) {
   live level = @plot.spot(track.outer, @energy).y
 
   <figure class="potential">
-    <div class="ticks up">
-      for tick in @plot.energy_ticks() key tick.label {
-        <span style.bottom="{tick.at * 100.0}%">{tick.label}</span>
-      }
-    </div>
+    <AxisLabels class="energies" direction={:up} ticks={@plot.energy_ticks()}/>
     <svg
       viewBox="0 0 100 100"
       preserveAspectRatio="none"
@@ -33,11 +30,7 @@ pub view PotentialChart(orbit: Orbit, track: Track, radius: F64) {
       <path class="turns" d={@turns}/>
       <path class="particle" d={svg.dots([@plot.spot(radius, @energy)])}/>
     </svg>
-    <div class="ticks across">
-      for tick in @plot.radius_ticks() key tick.label {
-        <span style.left="{tick.at * 100.0}%">{tick.label}</span>
-      }
-    </div>
+    <AxisLabels class="radii" direction={:across} ticks={@plot.radius_ticks()}/>
     <figcaption>"Effective potential by r / M"</figcaption>
   </figure>
 }
