@@ -52,12 +52,3 @@
 }
 
 .panel > header h2 { margin: 0 auto 0 0; font-size: 1.15rem; font-weight: 500; }
-
-/* The gallery and the periodic table are both made of these. */
-.tiles { display: grid; grid-template-columns: repeat(6, minmax(0, 1fr)); gap: 8px; }
-@container (max-width: 780px) { .tiles { grid-template-columns: repeat(4, minmax(0, 1fr)); } }
-@container (max-width: 520px) { .tiles { grid-template-columns: repeat(3, minmax(0, 1fr)); } }
-
-.tile { display: block; padding: 0; border: 1px solid transparent; border-radius: 11px; }
-.tile:hover { border-color: #4a5480; }
-.tile[aria-pressed="true"] { border-color: var(--foreground); }

@@ -3,6 +3,7 @@ import ./atlas
 import ./inspector { inspect }
 import ./model/picks { shelf_size, shelves }
 import ./physics/orbit { Orbit }
+import ./shelf { Shelf, Tile, Tiles }
 import ./thumbnail { Thumbnail }
 
 // This outlasts the view, which goes whenever the selection is empty or another tab is open.
@@ -13,7 +14,7 @@ pub view Gallery() {
 
   if not @picks.flowers.is_empty() {
     <Shelf id="flowers" title="Flowers" note="The clearest selected example of each shape">
-      <Tiles orbits={@picks.flowers}/>
+      <OrbitTiles orbits={@picks.flowers}/>
     </Shelf>
     if @picks.shapes > shelf_size {
       <button class="small more" on.click={@shows_every_shape = not @shows_every_shape}>
@@ -27,30 +28,17 @@ pub view Gallery() {
       title="Across the selection"
       note="Each class, from next to the barrier's peak to far from it"
     >
-      <Tiles orbits={@picks.others}/>
+      <OrbitTiles orbits={@picks.others}/>
     </Shelf>
   }
 }
 
-pub view Shelf(title: Str, note: Str, children: view(), ...section) {
-  <section class="shelf" ...>
-    <header><h3>{title}</h3><p>{note}</p></header>
-    children()
-  </section>
-}
-
-view Tiles(orbits: [Orbit]) {
-  <div class="tiles">
-    for orbit in orbits key orbit.id() { <Tile orbit={orbit}/> }
-  </div>
-}
-
-view Tile(orbit: Orbit) {
-  <button
-    class="plain tile"
-    aria-pressed={atlas.chosen == orbit.particle.conditions()}
-    on.click={inspect(orbit.particle.conditions())}
-  >
-    <Thumbnail orbit={orbit}/>
-  </button>
+view OrbitTiles(orbits: [Orbit]) {
+  <Tiles>
+    for orbit in orbits key orbit.id() {
+      <Tile particle={orbit.particle} on.click={inspect(orbit.particle.conditions())}>
+        <Thumbnail orbit={orbit}/>
+      </Tile>
+    }
+  </Tiles>
 }

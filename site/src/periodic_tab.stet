@@ -1,13 +1,13 @@
 // The orbits that close exactly at the chosen angular momentum, and the shapes that have none.
 import widgets/toasts
 import ./atlas
-import ./gallery { Shelf }
 import ./inspector { inspect }
 import ./model/energy_text { write_energy }
 import ./model/measure { Measure }
 import ./model/periodic { ExactOrbit, periodic_table }
 import ./model/wording
 import ./physics/particle { Particle }
+import ./shelf { Shelf, Tile, Tiles }
 import ./thumbnail { Card, Picture }
 
 // This is apart from the chosen energy, so that choosing a tile doesn't work them all out again.
@@ -25,9 +25,9 @@ pub view PeriodicTab() {
       title="Exact orbits {@place}"
       note="By rising energy, each with its zooms, whirls and vertex"
     >
-      <div class="tiles">
+      <Tiles>
         for exact in @shapes.orbits { <ExactTile exact={exact}/> }
-      </div>
+      </Tiles>
     </Shelf>
   }
   if not @shapes.missing.is_empty() {
@@ -45,13 +45,9 @@ view ExactTile(exact: ExactOrbit) {
   live drawn = exact.orbit_near(atlas.launch)
 
   if @drawn is some(orbit) {
-    <button
-      class="plain tile"
-      aria-pressed={atlas.chosen == orbit.particle.conditions()}
-      on.click={choose(orbit.particle)}
-    >
+    <Tile particle={orbit.particle} on.click={choose(orbit.particle)}>
       <ExactCard exact={exact}><Picture orbit={orbit}/></ExactCard>
-    </button>
+    </Tile>
   } else {
     <div class="unreachable">
       <ExactCard exact={exact}>
