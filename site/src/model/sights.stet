@@ -20,12 +20,14 @@ fn over(energies: (Int, Int), momenta: (Int, Int)) -> Grid {
   Grid.covering(Span.between(energies.0, energies.1), Span.between(momenta.0, momenta.1))
 }
 
+const first_screen = Sight {
+  name: "The whole atlas",
+  note: "Each cell is a particle near a black hole. Drag on any chart to select, and click to look closer.",
+  scene: Scene {},
+}
+
 pub const sights: List<Sight> = [
-  Sight {
-    name: "The whole atlas",
-    note: "Each cell is a particle near a black hole. Drag on any chart to select, and click to look closer.",
-    scene: Scene {},
-  },
+  first_screen,
   Sight {
     name: "Zoom and whirl",
     note: "Just under the barrier's peak, an orbit whirls round the hole before it zooms out again.",
@@ -90,12 +92,16 @@ pub const sights: List<Sight> = [
 ]
 
 // The note of the sight that a scene is still at, whichever particle has been chosen since.
-pub fn note_for(scene: Scene) -> Text {
-  // The periodic table is last, since only its tab sets it apart from the whole atlas.
-  index = sights.find_last_where(
+pub fn note_for(scene: Scene) -> Text { (sight_at(scene, sights) else first_screen).note }
+
+// Two sights can differ only in their tabs, as the periodic table's and the first screen do. The
+// periodic table's counts only while its tab is open, and then it comes before the other.
+fn sight_at(scene: Scene, among: [Sight]) -> Sight? {
+  alike = among.filter(
     sight => (sight.scene.grid, sight.scene.launch, sight.scene.filter)
-        == (scene.grid, scene.launch, scene.filter)
-      and (sight.scene.tab != :periodic_table or scene.tab == :periodic_table)
+      == (scene.grid, scene.launch, scene.filter)
   )
-  sights[index else 0].note
+  periodic = alike.first_where(sight => sight.scene.tab == :periodic_table)
+  if scene.tab == :periodic_table and periodic is not none { return periodic }
+  alike.first_where(sight => sight.scene.tab != :periodic_table)
 }
