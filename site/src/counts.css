@@ -5,8 +5,22 @@
   gap: 6px 14px;
 }
 
-/* Each count has room for all of the map's particles, so a brush can't make this row wrap anew. */
-.total { width: calc(12.7ch + var(--digits) * 2.3ch); margin: 0; color: var(--muted-foreground); white-space: nowrap; }
+/* Each count has room for all of the map's particles, so a brush can't make this row wrap anew.
+   `--digits` is how many digits that number has. */
+.total {
+  /* "of", "particles" and their spaces take about 9.7ch, and two commas 1.2ch. The rest is to spare,
+     since fonts differ. */
+  --words: 12.7ch;
+
+  /* Each digit comes twice: 1ch in the map's count, and about 1.3ch in the selection's larger one. */
+  --digit-pair: 2.3ch;
+
+  width: calc(var(--words) + var(--digits) * var(--digit-pair));
+  margin: 0;
+  color: var(--muted-foreground);
+  white-space: nowrap;
+}
+
 .total b { color: var(--foreground); font-size: 1.3rem; }
 b { font-variant-numeric: tabular-nums; }
 
@@ -29,6 +43,7 @@ label:has(:checked) {
   background: color-mix(in srgb, var(--tone) 12%, transparent);
 }
 
+/* The half is for a comma. */
 label b { width: calc(0.5ch + var(--digits) * 1ch); color: var(--tone); text-align: right; }
 input { --primary: var(--tone); margin: 0; accent-color: var(--tone); }
 button { margin-left: auto; }
