@@ -101,7 +101,10 @@ fn sight_at(scene: Scene, among: [Sight]) -> Sight? {
     sight => (sight.scene.grid, sight.scene.launch, sight.scene.filter)
       == (scene.grid, scene.launch, scene.filter)
   )
-  periodic = alike.first_where(sight => sight.scene.tab == :periodic_table)
-  if scene.tab == :periodic_table and periodic is not none { return periodic }
+  if scene.tab == :periodic_table
+      and alike.first_where(sight => sight.scene.tab == :periodic_table) is some(periodic) {
+    return periodic
+  }
+
   alike.first_where(sight => sight.scene.tab != :periodic_table)
 }
