@@ -1,5 +1,6 @@
 import test_tabs { css, open_tab }
 import ./page { corners, counts, drag_on_map, outline }
+import ./portrait_readers { caption }
 
 with test_tabs
 
@@ -55,6 +56,21 @@ test "a wider tolerance finds more flowers" {
   tab.type("Flower tolerance in degrees", "8")
   expect tab.texts(css(".switches .flower b")) == ["487"]
   expect corners(outline(tab, "#map .flower")).size == 487
+}
+
+test "README.md's example gives the figures that it quotes" {
+  set_time_limit(120s)
+  tab = open_tab("/?rotation=2_3")
+  expect tab.texts(css(".total")) == ["111 of 9,140 particles"]
+  tab.click("Zoom to selection")
+  expect tab.texts(css(".total")) == ["689 of 10,890 particles"]
+  expect corners(outline(tab, "#map .flower")).size == 74
+  tab.click(css("#flowers .tile", showing: "3 petals, 7 turns"))
+  expect (tab.value("Chosen energy"), tab.value("Chosen angular momentum"))
+    == ("0.97741", "3.81783")
+  expect tab.texts(css("#inspector dd"))[..4] == ["4.514 M", "36.273 M", "2.334 turns", "0.8°"]
+  tab.click("Close-up")
+  expect caption(tab) == ["Rim: 10 M and beyond"]
 }
 
 test "the page fits a phone, a tablet and a laptop, and a drag doesn't move the map" {
